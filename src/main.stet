@@ -1,0 +1,42 @@
+// hem --listen HOST:PORT [--data DIR]
+//
+// The Snails' Endless Hem. README.md says how to play.
+import cli
+import net
+import system
+import tasks
+import server/account
+import server/listener
+import server/saved_state
+import ./talk
+import ./world { database }
+
+data Options is cli.Cli {
+  listen: net.Address,  // where players connect
+  data: cli.File?,      // the folder that holds the ribbon (data by default)
+}
+
+fn serve(options: Options) {
+  address = options.listen
+  has_listened = listener.serve(
+    address.host,
+    address.port,
+    talk.options,
+    port => Console.line("listening on {address.line_with_port(port)}"),
+    connection => talk.handle_connection(edit connection),
+    talk.send_goodbye,
+  )
+  if not has_listened { tasks.quit(1) }
+}
+
+fn main() {
+  system.private_file_modes()
+  options = cli.read<Options>("hem")
+  account.reserve_hash_memory()
+  folder: Path = options.data?.path() else "data"
+  with saved_state.Store = database.open_in(folder, saved_state.Options {}) {
+    with account.LoginCache = account.MemoryLoginCache.new() {
+      database.upkeep().run(() => serve(options))
+    }
+  }
+}

@@ -1,0 +1,67 @@
+// These tests run the real main on a simulated network, disk and clock.
+import tasks
+import server/scenarios { count_writes_containing, power_loss, start, write_bytes }
+
+with scenarios
+
+fn with_server(scenario: fn()) {
+  scenarios.run(main, settings: ["--listen", "127.0.0.1:8090"], scenario)
+}
+
+// Sends a line on the named connection, which stays open, and returns what arrives.
+fn send(connection: Str, line: Str) -> Text {
+  write_bytes(connection, "{line}\n", 2s).bytes().utf8_lossy()
+}
+
+// Hatches a snail, on a connection of the same name.
+fn hatch(name: Str) {
+  expect send(name, "hatch {name} lettuce leaf").contains("Welcome, {name}.")
+}
+
+fn wake(connection: Str, name: Str) -> Text { send(connection, "wake {name} lettuce leaf") }
+
+test "only her password wakes a snail, even after a power failure" {
+  with_server(() => {
+    hatch("ann")
+    power_loss()
+    start([])
+
+    expect send("thief", "hatch ANN another one").contains("already a snail of that name")
+    refused = write_bytes("thief", "wake ann another one\nlook\n", 2s)
+    expect refused.bytes() == "No snail wakes to that name and password.\n\n"
+    expect refused.is_closed()
+    expect wake("back", "ann").contains("Welcome, ann.")
+    expect count_writes_containing("lettuce leaf") == 0
+  })
+}
+
+test "a guest is told what's wrong, and is dropped only for what's no command" {
+  with_server(() => {
+    expect send("guest", "look").contains("You need a snail")
+    expect send("guest", "hatch ann").contains("hatch NAME PASSWORD")
+    expect send("guest", "hatch a1 lettuce leaf").contains("2 to 16 letters")
+    expect send("guest", "hatch ann short").contains("8 characters")
+
+    reply = write_bytes("guest", "EHLO there\nhatch ann lettuce leaf\n", 2s)
+    expect reply.is_closed() and not reply.contains("Welcome")
+  })
+}
+
+test "a snail's typing mistakes don't end her connection, and quit does" {
+  with_server(() => {
+    hatch("ann")
+    expect send("ann", "lokk").contains("no such command")
+    expect send("ann", "hatch bo lettuce leaf").contains("already a snail")
+    expect write_bytes("ann", "QUIT\r\n", 2s).is_closed()
+  })
+}
+
+test "when several hatch under one name at once, just one gets it" {
+  with_server(() => {
+    replies = simulate(only: [], () => {
+      tasks.map_index(3, i => send("egg-{i}", "hatch ann lettuce leaf {i}"))
+    })
+
+    expect replies.count(reply => reply.contains("Welcome")) == 1
+  })
+}

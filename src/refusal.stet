@@ -1,0 +1,26 @@
+// Why a command wasn't carried out. A refused command changes nothing.
+
+pub type Refusal =
+  | unknown_word
+  | usage(Text)
+  | bad_name
+  | name_taken
+  | too_many_snails
+  | hatching_too_fast
+  | bad_password
+  | not_awake
+  | already_awake
+
+pub fn Refusal.message(self) -> Text {
+  match self {
+    :unknown_word => "Your feelers find no such command. Try: help"
+    :usage(form) => "That goes like this: {form}"
+    :bad_name => "A snail's name is 2 to 16 letters, from a to z."
+    :name_taken => "There's already a snail of that name."
+    :too_many_snails => "The ribbon has no room for another snail."
+    :hatching_too_fast => "Too many eggs have come from your address. Try again in a while."
+    :bad_password => "Choose a password of 8 characters or more, and not a common one."
+    :not_awake => "You need a snail for that: hatch NAME PASSWORD, or wake NAME PASSWORD"
+    :already_awake => "You're already a snail."
+  }
+}

@@ -1,0 +1,39 @@
+// Hatching a new snail, and waking one with her password.
+import error
+import server/account
+import server/credentials
+import server/listener
+import server/rate
+import server/rules
+import ./refusal { Refusal }
+import ./snail { Name }
+import ./world { database }
+
+const hatchings = rate.Rate { name: "hatchings", n: 100, per: 1h }
+
+pub fn hatch(connection: listener.Connection, name: Name, password: Str) {
+  if not rate.spend(hatchings, "{connection.source()}", 1) { fail Refusal.hatching_too_fast }
+  hash = account.check_and_hash(
+    password,
+    account.PasswordRules {},
+  ) catch error.Error { status: 400, .. } {
+    fail Refusal.bad_password
+  }
+
+  database.change(rules.no_caller(), (world, _) => world.hatch(name, hash))
+}
+
+pub type Waking = woken | wrong_password | try_later
+
+pub fn wake(connection: listener.Connection, name: Name, password: Str) -> Waking {
+  outcome = account.authenticate_conn(
+    connection.socket,
+    credentials.wrap_password(name, password),
+    user => (user, try database.state().password_hash(user), 0),
+  )
+  match outcome {
+    :known(_) => :woken
+    :unknown | :bad | :expired | :bad_with_reason(_) => :wrong_password
+    :down | :failed(_) => :try_later
+  }
+}

@@ -1,0 +1,106 @@
+// Handles one connection. A change gets its reply only once it's on disk.
+import error
+import net
+import tasks
+import server/account
+import server/listener
+import ./help
+import ./protocol { max_line_size, Request }
+import ./refusal { Refusal }
+import ./sign_in
+import ./snail { Name }
+
+pub const options: listener.Options = listener.Options {
+  idle_timeout: 5m,
+  request_read_timeout: 5m,
+  shutdown_timeout: 4s,
+  files_per_connection: 0,
+  memory_per_connection: 256 << 10,
+  limits: tasks.Limits { cpu: :per_slice(10s), memory: account.hash_memory_bytes + (16 << 20) },
+}
+
+const farewell = "You draw into your shell. The ribbon will keep."
+
+// What to do after a line.
+type Next = reply(Text) | close(Text) | become(Name)
+
+pub fn handle_connection(edit connection: listener.Connection) {
+  say(edit connection, help.greeting)
+  loop {
+    connection.mark_idle()
+    line = connection.read_line(max_line_size)
+    next = answer_guest(connection, protocol.parse(line)) catch e {
+      match e {
+        // This may be some other protocol, whose later lines mustn't run as commands.
+        Refusal(:unknown_word) => Next.close("That's no command. Connect again, and try: help")
+        Refusal(refusal) => :reply(refusal.message())
+        error.Error(failure) => :reply(explain(failure))
+      }
+    }
+
+    match next {
+      :reply(text) => say(edit connection, text)
+      :close(text) => return say(edit connection, text)
+      :become(name) => return serve_snail(edit connection, name)
+    }
+  }
+}
+
+fn answer_guest(connection: listener.Connection, request: Request) -> Next {
+  match request {
+    :hatch(name, password) => {
+      sign_in.hatch(connection, name, password)
+      :become(name)
+    }
+    :wake(name, password) => match sign_in.wake(connection, name, password) {
+      :woken => :become(name)
+      :wrong_password => :close("No snail wakes to that name and password.")
+      :try_later => :reply("She can't be woken just now. Try again in a little while.")
+    }
+    :help => :reply(help.commands)
+    :quit => :close(farewell)
+    :look => fail Refusal.not_awake
+  }
+}
+
+fn serve_snail(edit connection: listener.Connection, name: Name) {
+  connection.idle_timeout = forever  // A snail may just sit. TCP keepalive drops a dead client.
+  say(edit connection, "Welcome, {name}.")
+  loop {
+    connection.mark_idle()
+    line = connection.read_line(max_line_size)
+    reply = answer_snail(name, protocol.parse(line)) catch refusal { refusal.message() }
+    say(edit connection, reply else return say(edit connection, farewell))
+  }
+}
+
+// Returns none if the player is leaving.
+fn answer_snail(name: Name, request: Request) -> Text? {
+  match request {
+    :hatch(_, _) | :wake(_, _) => fail Refusal.already_awake
+    :look => "You are {name}, on bare linen."
+    :help => help.commands
+    :quit => none
+  }
+}
+
+fn explain(failure: error.Error) -> Text {
+  Log.line("a command failed: {failure}")
+  if failure.had_no_effect() {
+    return "The loom is stuck, and nothing was done. Try again later."
+  }
+
+  "The loom is stuck, and that may or may not have been done. Look before you try again."
+}
+
+// A blank line follows each reply.
+fn say(edit connection: listener.Connection, text: Str) { connection.send("{text}\n\n") }
+
+pub fn send_goodbye(socket: net.Conn, reason: listener.EndReason) {
+  match reason {
+    :full => _ = Net.write(socket, "The ribbon is crowded. Try again later.\n\n")
+    :draining => _ = Net.write(socket, "The ribbon is being put away for now.\n\n")
+    :too_long => _ = Net.write(socket, "That line is too long.\n\n")
+    :idle | :stopped(_) | :closed | :aborted => {}
+  }
+}

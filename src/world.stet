@@ -1,0 +1,33 @@
+// Everything that's saved.
+import server/saved_state
+import server/store
+import ./refusal { Refusal }
+import ./snail { Name, Snail }
+
+const max_snails = 100_000
+
+pub type World { snails: store.Table<Text, Snail> = store.Table(max_rows: max_snails) }
+
+pub World is store.Tables
+
+pub const database = saved_state.Database<World>.new()
+
+pub fn World.new() -> World { World {} }
+
+pub World is saved_state.Stored {
+  fn rules(before: World, after: World, edit tx: saved_state.Tx) {
+    keeps_owners = after.snails.all_changes(before.snails, (_, was, now) => {
+      was is none or now?.password_hash == was?.password_hash
+    })
+
+    tx.guard_rule("a snail never passes to another player", keeps_owners)
+  }
+}
+
+pub fn World.password_hash(self, name: Str) -> Text? { @snails.get(name)?.password_hash }
+
+pub fn World.hatch(edit self, name: Name, password_hash: Str) {
+  if @snails.has(name) { fail Refusal.name_taken }
+  if @snails.size() >= max_snails { fail Refusal.too_many_snails }
+  @snails.insert(name, Snail { password_hash })
+}
