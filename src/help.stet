@@ -14,4 +14,7 @@ pub const commands = """
     hatch NAME PASSWORD   become a new snail
     wake NAME PASSWORD    come back as yours
     quit                  go to sleep where you are
+  Crawling
+    n ne e se s sw w nw   crawl a step, or many, as in: e 12
+    through               squeeze through the cloth, and come up half a lap away
   """

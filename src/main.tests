@@ -65,3 +65,21 @@ test "when several hatch under one name at once, just one gets it" {
     expect replies.count(reply => reply.contains("Welcome")) == 1
   })
 }
+
+test "crawling straight on goes over the other face and home" {
+  with_server(() => {
+    hatch("ann")
+    expect send("ann", "n 3").contains("at 30,2")
+    expect send("ann", "e 240").contains("at 270,2")
+    expect send("ann", "through").contains("at 30,8")
+    expect send("ann", "through e 240").contains("at 30,2")
+  })
+}
+
+test "a line that would go over the edge moves nothing" {
+  with_server(() => {
+    hatch("ann")
+    expect send("ann", "e 4 n 6").contains("over the ribbon's edge")
+    expect send("ann", "look").contains("at 30,5")
+  })
+}

@@ -1,18 +1,21 @@
 // Reads what a player types.
 import ./refusal { Refusal }
-import ./snail { Name }
+import ./ribbon { Direction, Steps }
+import ./snail { Move, Name }
 
 pub const max_line_size = 1024
 
 pub type Request =
   | hatch(name: Name, password: Text)
   | wake(name: Name, password: Text)
+  | moves(List<Move>)
   | look
   | help
   | quit
 
 pub fn parse(line: [u8]) -> Request {
-  (word, rest) = split_word(line.utf8() else fail Refusal.unknown_word)
+  text = line.utf8() else fail Refusal.unknown_word
+  (word, rest) = split_word(text)
   match word.lower_ascii() {
     "hatch" => {
       (name, password) = parse_credentials(rest, "hatch NAME PASSWORD")
@@ -25,7 +28,7 @@ pub fn parse(line: [u8]) -> Request {
     "" | "look" | "l" => :look
     "help" | "?" => :help
     "quit" => :quit
-    else => fail Refusal.unknown_word
+    else => :moves(parse_moves(text.lower_ascii()))
   }
 }
 
@@ -39,4 +42,42 @@ fn parse_credentials(text: Str, usage: Str) -> (Name, Text) {
   (name, password) = split_word(text)
   if password.is_empty() { fail Refusal.usage(usage) }
   (Name.of(name.lower_ascii()) else fail Refusal.bad_name, password)
+}
+
+const digits = ascii_set("0123456789")
+
+// A count follows its move, as in "e 3" or "e3".
+fn parse_moves(text: Str) -> List<Move> {
+  var words = Deque<Str>(), moves = List<Move>()
+  for word in text.words() {
+    at = word.find_in(digits) else word.size
+    if at > 0 { words.push_back(word[..at]) }
+    if at < word.size { words.push_back(word[at..]) }
+  }
+
+  while words.pop_front() is some(word) {
+    has_count = words.first() is some(next) and next[0].is_digit()
+    count = if has_count { words.pop_front() } else { none }
+    moves.push(parse_move(word, count))
+  }
+
+  moves
+}
+
+fn parse_move(word: Str, count: Str?) -> Move {
+  if Direction.from_name(word) is some(direction) {
+    return :crawl(direction, parse_steps(count else "1"))
+  }
+
+  move: Move = match word {
+    "through" => :through
+    else => fail Refusal.unknown_word
+  }
+
+  if count is not none { fail Refusal.bad_count }
+  move
+}
+
+fn parse_steps(count: Str) -> Steps {
+  Steps.of(count.parse_digits(10) else fail Refusal.bad_count) else fail Refusal.bad_count
 }

@@ -1,4 +1,5 @@
 // Why a command wasn't carried out. A refused command changes nothing.
+import ./ribbon
 
 pub type Refusal =
   | unknown_word
@@ -10,6 +11,8 @@ pub type Refusal =
   | bad_password
   | not_awake
   | already_awake
+  | bad_count
+  | over_the_edge
 
 pub fn Refusal.message(self) -> Text {
   match self {
@@ -22,5 +25,7 @@ pub fn Refusal.message(self) -> Text {
     :bad_password => "Choose a password of 8 characters or more, and not a common one."
     :not_awake => "You need a snail for that: hatch NAME PASSWORD, or wake NAME PASSWORD"
     :already_awake => "You're already a snail."
+    :bad_count => "A count goes after a direction, and is {ribbon.lap} at most, as in: e 12"
+    :over_the_edge => "That would take you over the ribbon's edge, so you do none of it."
   }
 }

@@ -4,11 +4,13 @@ import net
 import tasks
 import server/account
 import server/listener
+import server/rules
 import ./help
 import ./protocol { max_line_size, Request }
 import ./refusal { Refusal }
 import ./sign_in
 import ./snail { Name }
+import ./world { database }
 
 pub const options: listener.Options = listener.Options {
   idle_timeout: 5m,
@@ -59,7 +61,7 @@ fn answer_guest(connection: listener.Connection, request: Request) -> Next {
     }
     :help => :reply(help.commands)
     :quit => :close(farewell)
-    :look => fail Refusal.not_awake
+    :moves(_) | :look => fail Refusal.not_awake
   }
 }
 
@@ -69,7 +71,13 @@ fn serve_snail(edit connection: listener.Connection, name: Name) {
   loop {
     connection.mark_idle()
     line = connection.read_line(max_line_size)
-    reply = answer_snail(name, protocol.parse(line)) catch refusal { refusal.message() }
+    reply = answer_snail(name, protocol.parse(line)) catch e {
+      match e {
+        Refusal(refusal) => refusal.message()
+        error.Error(failure) => explain(failure)
+      }
+    }
+
     say(edit connection, reply else return say(edit connection, farewell))
   }
 }
@@ -78,11 +86,17 @@ fn serve_snail(edit connection: listener.Connection, name: Name) {
 fn answer_snail(name: Name, request: Request) -> Text? {
   match request {
     :hatch(_, _) | :wake(_, _) => fail Refusal.already_awake
-    :look => "You are {name}, on bare linen."
+    :moves(moves) => {
+      database.change(rules.no_caller(), (world, _) => world.play(name, moves))
+      look(name)
+    }
+    :look => look(name)
     :help => help.commands
     :quit => none
   }
 }
+
+fn look(name: Name) -> Text { "You are at {database.state().snail(name).spot.label()}." }
 
 fn explain(failure: error.Error) -> Text {
   Log.line("a command failed: {failure}")

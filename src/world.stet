@@ -2,7 +2,7 @@
 import server/saved_state
 import server/store
 import ./refusal { Refusal }
-import ./snail { Name, Snail }
+import ./snail { Move, Name, Snail }
 
 const max_snails = 100_000
 
@@ -29,5 +29,17 @@ pub fn World.password_hash(self, name: Str) -> Text? { @snails.get(name)?.passwo
 pub fn World.hatch(edit self, name: Name, password_hash: Str) {
   if @snails.has(name) { fail Refusal.name_taken }
   if @snails.size() >= max_snails { fail Refusal.too_many_snails }
-  @snails.insert(name, Snail { password_hash })
+  @snails.insert(name, Snail { password_hash, spot: snail.nest(@snails.size()) })
+}
+
+pub fn World.snail(self, name: Name) -> Snail {
+  @snails.get(name) else panic("a snail who has signed in is never removed")
+}
+
+// If this fails, the change that it's in is discarded, so a line is done whole or not at all.
+pub fn World.play(edit self, name: Name, moves: [Move]) {
+  var player = @snail(name)
+  for move in moves { player.make(move) }
+
+  @snails.put(name, player)
 }

@@ -1,0 +1,16 @@
+import ./ribbon
+
+test "a line may hold several moves, with or without a space before a count" {
+  expect parse("E 3 nw2  through s")
+    == :moves([:crawl(:e, 3), :crawl(:nw, 2), :through, :crawl(:s, 1)])
+}
+
+test "a count is at most a lap, and only follows what takes one" {
+  expect parse("e 480") == :moves([:crawl(:e, ribbon.lap)])
+  expect parse(each("e 481", "e 99999999999999999999999", "through 2", "e2x")) fails :bad_count
+  expect parse(each("3", "e 1 1", "e look", "east")) fails :unknown_word
+}
+
+test "any line is either read or refused" (line: List<u8>) {
+  _ = parse(line) catch _ { return }
+}
