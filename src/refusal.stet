@@ -13,6 +13,7 @@ pub type Refusal =
   | already_awake
   | bad_count
   | over_the_edge
+  | spool_empty
 
 pub fn Refusal.message(self) -> Text {
   match self {
@@ -27,5 +28,6 @@ pub fn Refusal.message(self) -> Text {
     :already_awake => "You're already a snail."
     :bad_count => "A count goes after a direction, and is {ribbon.lap} at most, as in: e 12"
     :over_the_edge => "That would take you over the ribbon's edge, so you do none of it."
+    :spool_empty => "Your spool would run out, so you do none of it. Unpick something, or snip."
   }
 }

@@ -44,6 +44,14 @@ pub fn Spot.step(self, direction: Direction) -> Spot? {
   Spot { along: around(@along + direction.east), across }
 }
 
+// The fewest steps from one to the other, without going through the cloth.
+pub fn Spot.distance(self, other: Spot) -> Int {
+  max(gap(@along, other.along), (@across - other.across).abs())
+}
+
+// How far apart two places are along the ribbon, the shorter way around.
+pub fn gap(a: Along, b: Along) -> Int { min(around(a - b), around(b - a)) }
+
 pub fn Spot.label(self) -> Text { "{@along},{@across}" }
 
 // Where a snail is after crawling straight on, one step at a time.

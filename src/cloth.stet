@@ -1,0 +1,99 @@
+// The thread on the ribbon. A stitch and its reverse are one row, so they can't disagree, and only
+// this module can edit the rows.
+import server/store
+import ./dye { Dye }
+import ./refusal { Refusal }
+import ./ribbon { Across, Along, Spot, Steps }
+import ./stitch { Lie, Slant, Stitch }
+
+// How many stitches one snail may have on the ribbon, so that she can't fill it alone.
+pub const spool_size = 2_000
+
+pub data Thread { maker: Text, dye: Dye }
+
+// The spot that a stitch was worked from, its slant's glyph there, and 1 if it runs underneath.
+type Key = (Along, Across, u8, u8)
+
+data ThreadIndexes { maker: store.Index<Text> }
+
+ThreadIndexes is store.Indexes<Key, Thread> {
+  fn add_keys(edit self, _key: Key, thread: Thread) { @maker.add(thread.maker) }
+}
+
+pub type Cloth { threads: store.Table<Key, Thread, store.InMemory, ThreadIndexes> = store.Table() }
+
+pub Cloth is store.Tables
+
+pub fn Cloth.new() -> Cloth { Cloth {} }
+
+fn key_of(stitch: Stitch) -> Key {
+  worked = if stitch.lie is :front | :underneath { stitch } else { stitch.reverse() }
+  (
+    worked.spot.along,
+    worked.spot.across,
+    worked.slant.glyph,
+    if worked.lie is :front { 0 } else { 1 },
+  )
+}
+
+// Returns the thread of this stitch, if anyone has made it.
+pub fn Cloth.thread(self, stitch: Stitch) -> Thread? { @threads.get(key_of(stitch)) }
+
+pub proof fn stitch_and_reverse_agree(cloth: Cloth, stitch: Stitch) {
+  claim cloth.thread(stitch) == cloth.thread(stitch.reverse())
+}
+
+pub fn Cloth.spool_left(self, maker: Str) -> Int {
+  spool_size - @threads.count_by(it => it.maker, maker)
+}
+
+// Makes a stitch and its reverse. If they're already there, they stay whose they were.
+pub fn Cloth.sew(edit self, stitch: Stitch, take thread: Thread) {
+  claim fails
+    == ((old self).thread(stitch) is none and (old self).spool_left(old thread.maker) <= 0)
+  claim if succeeds {
+    @thread(stitch) == ((old self).thread(stitch) else old thread)
+  }
+
+  claim every other: Stitch {
+    other == stitch or other == stitch.reverse() or @thread(other) == (old self).thread(other)
+  }
+
+  // No stitch is ever sewn away.
+  claim every other: Stitch {
+    if (old self).thread(other) is some(was) { @thread(other) == was }
+  }
+
+  key = key_of(stitch)
+  if @threads.has(key) { return }
+  if @spool_left(thread.maker) <= 0 { fail Refusal.spool_empty }
+  @threads.insert(key, thread)
+}
+
+// Takes out the stitches that `maker` has within `reach` steps of a spot, from either face.
+pub fn Cloth.unpick(edit self, maker: Str, spot: Spot, reach: Steps) {
+  // Nobody else's are touched.
+  claim every stitch: Stitch {
+    if (old self).thread(stitch) is some(was) and was.maker != maker { @thread(stitch) == was }
+  }
+
+  for key in @threads.all_with_key(it => it.maker, maker).keys() {
+    worked_from = Spot { along: key.0, across: key.1 }
+    if min(spot.distance(worked_from), spot.distance(worked_from.beneath())) <= reach {
+      @threads.remove(key)
+    }
+  }
+}
+
+// Every stitch at a spot, with those that were sewn from this face first.
+pub fn Cloth.stitches_at(self, spot: Spot) -> List<(Stitch, Thread)> {
+  var found = List<(Stitch, Thread)>()
+  for lie in Lie.all {
+    for slant in Slant.all {
+      stitch = Stitch { spot, slant, lie }
+      if @thread(stitch) is some(thread) { found.push((stitch, thread)) }
+    }
+  }
+
+  found
+}

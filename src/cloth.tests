@@ -1,0 +1,49 @@
+const here = Spot { along: 10, across: 2 }
+const beneath = Spot { along: 250, across: 8 }
+
+fn by(maker: Str) -> Thread { Thread { maker, dye: :woad } }
+
+fn flat_at(along: Along, across: Across) -> Stitch {
+  Stitch { spot: Spot { along, across }, slant: :flat, lie: :front }
+}
+
+test "thread that's run underneath lies on top half a lap away, flipped" {
+  var cloth = Cloth.new()
+  cloth.sew(Stitch { spot: here, slant: :rising, lie: :underneath }, by("ann"))
+  expect cloth.stitches_at(beneath)
+    == [(Stitch { spot: beneath, slant: :falling, lie: :loose }, by("ann"))]
+  expect cloth.spool_left("ann") == spool_size - 1
+}
+
+test "sewing another's stitch again doesn't make it yours to unpick" {
+  var cloth = Cloth.new()
+  cloth.sew(flat_at(10, 2), by("ann"))
+  cloth.sew(flat_at(10, 2), by("bo"))
+  cloth.sew(flat_at(250, 8), by("bo"))
+  expect cloth.stitches_at(here).size == 2
+
+  cloth.unpick("bo", here, ribbon.lap)
+  expect cloth.stitches_at(here) == [(flat_at(10, 2), by("ann"))]
+}
+
+test "unpicking reaches around the seam and through the cloth, and no further than asked" {
+  var cloth = Cloth.new()
+  near = [flat_at(478, 0), flat_at(2, 2), flat_at(241, 9)]
+  far = [flat_at(477, 0), flat_at(0, 3), flat_at(241, 1)]
+  for stitch in near { cloth.sew(stitch, by("ann")) }
+  for stitch in far { cloth.sew(stitch, by("ann")) }
+
+  cloth.unpick("ann", Spot { along: 0, across: 0 }, 2)
+  expect near.all(stitch => cloth.thread(stitch) is none)
+  expect far.all(stitch => cloth.thread(stitch) == by("ann"))
+}
+
+test "a spool runs out, and unpicking winds thread back onto it" {
+  var cloth = Cloth.new()
+  for i in 0..spool_size { cloth.sew(flat_at(i % 480, i / 480), by("ann")) }
+
+  expect cloth.sew(flat_at(0, 10), by("ann")) fails :spool_empty
+  cloth.sew(flat_at(1, 10), by("bo"))
+  cloth.unpick("ann", here, 0)
+  cloth.sew(flat_at(0, 10), by("ann"))
+}
