@@ -17,4 +17,13 @@ pub const commands = """
   Crawling
     n ne e se s sw w nw   crawl a step, or many, as in: e 12
     through               squeeze through the cloth, and come up half a lap away
+  Sewing (moves may share a line, as in: dip x e x ne x dye fern dip s 3)
+    x + / \\ - |           sew that stitch here
+    dip (d)               dip your needle: run your thread underneath, or on top again
+    snip, sew             stop trailing thread, or trail it on top
+    dye COLOR             change thread; dye by itself lists the colors
+    unpick [STEPS]        take out your own stitches here, or within that many steps
+  Looking
+    look (l)              see what's around you
+    feel (f)              whose threads are under your foot
   """

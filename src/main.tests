@@ -76,10 +76,51 @@ test "crawling straight on goes over the other face and home" {
   })
 }
 
-test "a line that would go over the edge moves nothing" {
+test "a line that would go over the edge moves nothing and sews nothing" {
   with_server(() => {
     hatch("ann")
     expect send("ann", "e 4 n 6").contains("over the ribbon's edge")
-    expect send("ann", "look").contains("at 30,5")
+    expect send("ann", "look").contains("at 30,5, trailing madder on top, with 2,000 stitches")
+  })
+}
+
+test "a neighbor feels the back of a stitch and the thread run under it, and can't unpick them" {
+  with_server(() => {
+    hatch("ann")
+    hatch("bo")
+    _ = send("ann", "snip sw dip dye woad ne /")
+    _ = send("bo", "- unpick 480")
+    expect send("ann", "feel")
+      == "/ ann's woad, sewn from this face\n/ ann's woad, run underneath\n\n"
+    expect send("bo", "feel")
+      == "\\ ann's woad, sewn from the other face\n\\ ann's woad, lying loose on top\n\n"
+
+    _ = send("ann", "unpick")
+    expect send("bo", "feel") == "Bare linen.\n\n"
+  })
+}
+
+test "when two sew the same stitch at once, it belongs to just one" {
+  with_server(() => {
+    hatch("ann")
+    hatch("bo")
+    _ = send("bo", "through")
+    replies = simulate(only: [], () => tasks.map(["ann", "bo"], name => send(name, "/")))
+    expect replies.count(reply => reply.contains("1,999 stitches")) == 1
+    expect replies.count(reply => reply.contains("2,000 stitches")) == 1
+  })
+}
+
+// This runs many times, with a crash, a power failure or a bad disk at each write in turn.
+test "whatever fails, a line is sewn whole or not at all, and is kept if it was answered" {
+  with_server(() => {
+    hatch("ann")
+    reply = simulate(() => send("ann", "e 3 x"))
+
+    _ = wake("back", "ann")
+    sight = send("back", "look")
+    was_saved = sight.contains("at 33,5") and sight.contains("1,995 stitches")
+    was_dropped = sight.contains("at 30,5") and sight.contains("2,000 stitches")
+    expect was_saved or (was_dropped and not reply.contains("at 33,5"))
   })
 }

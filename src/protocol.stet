@@ -1,4 +1,5 @@
 // Reads what a player types.
+import ./dye { Dye }
 import ./refusal { Refusal }
 import ./ribbon { Direction, Steps }
 import ./snail { Move, Name }
@@ -10,6 +11,7 @@ pub type Request =
   | wake(name: Name, password: Text)
   | moves(List<Move>)
   | look
+  | feel
   | help
   | quit
 
@@ -26,6 +28,7 @@ pub fn parse(line: [u8]) -> Request {
       :wake(name, password)
     }
     "" | "look" | "l" => :look
+    "feel" | "f" => :feel
     "help" | "?" => :help
     "quit" => :quit
     else => :moves(parse_moves(text.lower_ascii()))
@@ -48,36 +51,43 @@ const digits = ascii_set("0123456789")
 
 // A count follows its move, as in "e 3" or "e3".
 fn parse_moves(text: Str) -> List<Move> {
-  var words = Deque<Str>(), moves = List<Move>()
+  var words = Deque<Text>(), moves = List<Move>()
   for word in text.words() {
     at = word.find_in(digits) else word.size
     if at > 0 { words.push_back(word[..at]) }
     if at < word.size { words.push_back(word[at..]) }
   }
 
-  while words.pop_front() is some(word) {
-    has_count = words.first() is some(next) and next[0].is_digit()
-    count = if has_count { words.pop_front() } else { none }
-    moves.push(parse_move(word, count))
-  }
+  while words.pop_front() is some(word) { moves.push(parse_move(word, edit words)) }
 
   moves
 }
 
-fn parse_move(word: Str, count: Str?) -> Move {
+// Takes what belongs to this move from the words that follow it.
+fn parse_move(word: Str, edit rest: Deque<Text>) -> Move {
   if Direction.from_name(word) is some(direction) {
-    return :crawl(direction, parse_steps(count else "1"))
+    return :crawl(direction, take_count(edit rest) else 1)
   }
 
-  move: Move = match word {
+  match word {
     "through" => :through
+    "dip" | "d" => :dip
+    "snip" => :snip
+    "sew" => :sew
+    "x" => :stitch([:rising, :falling])
+    "+" => :stitch([:flat, :upright])
+    "/" => :stitch([:rising])
+    "\\" => :stitch([:falling])
+    "-" => :stitch([:flat])
+    "|" => :stitch([:upright])
+    "dye" => :dye(Dye.from_name(rest.pop_front() else "") else fail Refusal.no_such_dye)
+    "unpick" => :unpick(take_count(edit rest) else 0)
     else => fail Refusal.unknown_word
   }
-
-  if count is not none { fail Refusal.bad_count }
-  move
 }
 
-fn parse_steps(count: Str) -> Steps {
-  Steps.of(count.parse_digits(10) else fail Refusal.bad_count) else fail Refusal.bad_count
+fn take_count(edit words: Deque<Text>) -> Steps? {
+  if not (try words.first())[0].is_digit() { return none }
+  count = (try words.pop_front()).parse_digits(10) else fail Refusal.bad_count
+  Steps.of(count) else fail Refusal.bad_count
 }

@@ -7,10 +7,16 @@ test "a line may hold several moves, with or without a space before a count" {
 
 test "a count is at most a lap, and only follows what takes one" {
   expect parse("e 480") == :moves([:crawl(:e, ribbon.lap)])
-  expect parse(each("e 481", "e 99999999999999999999999", "through 2", "e2x")) fails :bad_count
-  expect parse(each("3", "e 1 1", "e look", "east")) fails :unknown_word
+  expect parse(each("e 481", "e 99999999999999999999999", "e2x")) fails :bad_count
+  expect parse(each("3", "through 2", "e 1 1", "e look", "east")) fails :unknown_word
 }
 
 test "any line is either read or refused" (line: List<u8>) {
   _ = parse(line) catch _ { return }
+}
+
+test "stitches, dyes and unpicking mix with crawling" {
+  expect parse(`dye Fern \ e unpick unpick 3`)
+    == :moves([:dye(:fern), :stitch([:falling]), :crawl(:e, 1), :unpick(0), :unpick(3)])
+  expect parse(each("dye", "dye tartan", "dye 3")) fails :no_such_dye
 }

@@ -1,4 +1,5 @@
 // Why a command wasn't carried out. A refused command changes nothing.
+import ./dye { Dye }
 import ./ribbon
 
 pub type Refusal =
@@ -14,6 +15,7 @@ pub type Refusal =
   | bad_count
   | over_the_edge
   | spool_empty
+  | no_such_dye
 
 pub fn Refusal.message(self) -> Text {
   match self {
@@ -26,8 +28,9 @@ pub fn Refusal.message(self) -> Text {
     :bad_password => "Choose a password of 8 characters or more, and not a common one."
     :not_awake => "You need a snail for that: hatch NAME PASSWORD, or wake NAME PASSWORD"
     :already_awake => "You're already a snail."
-    :bad_count => "A count goes after a direction, and is {ribbon.lap} at most, as in: e 12"
+    :bad_count => "A count is a number up to {ribbon.lap}, as in: e 12"
     :over_the_edge => "That would take you over the ribbon's edge, so you do none of it."
     :spool_empty => "Your spool would run out, so you do none of it. Unpick something, or snip."
+    :no_such_dye => "The dyes are {Dye.all.map(dye => dye.name).join(", ")}."
   }
 }

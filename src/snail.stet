@@ -1,28 +1,72 @@
 // A player's snail, and the moves that she can make.
+import ./cloth { Cloth, Thread }
+import ./dye { Dye }
 import ./refusal { Refusal }
 import ./ribbon { Direction, Spot, Steps }
+import ./stitch { Lie, Slant, Stitch }
 
 pub type Name = Text where 2 <= it.size <= 16 and it.bytes.all(byte => byte is 'a'..='z')
 
-pub data Snail { password_hash: Text, spot: Spot }
+// What a snail's thread does as she crawls.
+pub type Trail = on_top | underneath | snipped
 
-pub type Move = crawl(Direction, Steps) | through
+pub data Snail { password_hash: Text, spot: Spot, dye: Dye, trail: Trail = :on_top }
+
+pub type Move =
+  | crawl(Direction, Steps)
+  | through
+  | dip
+  | snip
+  | sew
+  | stitch(List<Slant>)
+  | dye(Dye)
+  | unpick(reach: Steps)
 
 // This has no factor in common with the cloth's length, so the nests spread over all of it.
 const nest_spacing = 37
 
 // Snails hatch in pairs, on opposite faces of one piece of cloth, so each soon has a neighbor.
-pub fn nest(snails_before: Size) -> Spot {
+fn nest(snails_before: Size) -> Spot {
   along = ribbon.around(30 + snails_before / 2 * nest_spacing)
   spot = Spot { along, across: ribbon.middle }
   if snails_before % 2 == 0 { spot } else { spot.beneath() }
 }
 
-pub fn Snail.make(edit self, move: Move) {
+pub fn hatchling(password_hash: Str, snails_before: Size) -> Snail {
+  Snail { password_hash, spot: nest(snails_before), dye: Dye.all[snails_before % Dye.all.size] }
+}
+
+table slant_of(direction: Direction) -> Slant {
+  :e or :w   => :flat
+  :n or :s   => :upright
+  :ne or :sw => :rising
+  :nw or :se => :falling
+}
+
+pub fn Snail.make(edit self, name: Name, move: Move, edit cloth: Cloth) {
+  thread = Thread { maker: name, dye: @dye }
   match move {
-    :crawl(direction, steps) => for _ in 0..steps {
-      @spot = @spot.step(direction) else fail Refusal.over_the_edge
-    }
+    :crawl(direction, steps) => for _ in 0..steps { @crawl(direction, thread, edit cloth) }
     :through => @spot = @spot.beneath()
+    :dip => @trail = if @trail is :underneath { :on_top } else { :underneath }
+    :snip => @trail = :snipped
+    :sew => @trail = :on_top
+    :stitch(slants) => for slant in slants {
+      cloth.sew(Stitch { spot: @spot, slant, lie: :front }, thread)
+    }
+    :dye(color) => @dye = color
+    :unpick(reach) => cloth.unpick(name, @spot, reach)
   }
+}
+
+// Takes one step, and leaves a stitch where it ends.
+fn Snail.crawl(edit self, direction: Direction, thread: Thread, edit cloth: Cloth) {
+  @spot = @spot.step(direction) else fail Refusal.over_the_edge
+  lie: Lie = match @trail {
+    :on_top => :front
+    :underneath => :underneath
+    :snipped => return
+  }
+
+  cloth.sew(Stitch { spot: @spot, slant: slant_of(direction), lie }, thread)
 }

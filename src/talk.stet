@@ -10,6 +10,7 @@ import ./protocol { max_line_size, Request }
 import ./refusal { Refusal }
 import ./sign_in
 import ./snail { Name }
+import ./view
 import ./world { database }
 
 pub const options: listener.Options = listener.Options {
@@ -61,7 +62,7 @@ fn answer_guest(connection: listener.Connection, request: Request) -> Next {
     }
     :help => :reply(help.commands)
     :quit => :close(farewell)
-    :moves(_) | :look => fail Refusal.not_awake
+    :moves(_) | :look | :feel => fail Refusal.not_awake
   }
 }
 
@@ -91,12 +92,13 @@ fn answer_snail(name: Name, request: Request) -> Text? {
       look(name)
     }
     :look => look(name)
+    :feel => view.feel(database.state(), name)
     :help => help.commands
     :quit => none
   }
 }
 
-fn look(name: Name) -> Text { "You are at {database.state().snail(name).spot.label()}." }
+fn look(name: Name) -> Text { view.look(database.state(), name) }
 
 fn explain(failure: error.Error) -> Text {
   Log.line("a command failed: {failure}")

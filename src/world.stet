@@ -1,12 +1,17 @@
 // Everything that's saved.
 import server/saved_state
 import server/store
+import ./cloth { Cloth }
 import ./refusal { Refusal }
 import ./snail { Move, Name, Snail }
+import ./stitch { Stitch }
 
 const max_snails = 100_000
 
-pub type World { snails: store.Table<Text, Snail> = store.Table(max_rows: max_snails) }
+pub type World {
+  snails: store.Table<Text, Snail> = store.Table(max_rows: max_snails),
+  pub readonly cloth: Cloth = Cloth.new(),
+}
 
 pub World is store.Tables
 
@@ -29,7 +34,7 @@ pub fn World.password_hash(self, name: Str) -> Text? { @snails.get(name)?.passwo
 pub fn World.hatch(edit self, name: Name, password_hash: Str) {
   if @snails.has(name) { fail Refusal.name_taken }
   if @snails.size() >= max_snails { fail Refusal.too_many_snails }
-  @snails.insert(name, Snail { password_hash, spot: snail.nest(@snails.size()) })
+  @snails.insert(name, snail.hatchling(password_hash, @snails.size()))
 }
 
 pub fn World.snail(self, name: Name) -> Snail {
@@ -38,8 +43,15 @@ pub fn World.snail(self, name: Name) -> Snail {
 
 // If this fails, the change that it's in is discarded, so a line is done whole or not at all.
 pub fn World.play(edit self, name: Name, moves: [Move]) {
+  // Whatever a snail does, every other snail's stitches stay just as they were.
+  claim every stitch: Stitch {
+    if (old @cloth).thread(stitch) is some(was) and was.maker != name {
+      @cloth.thread(stitch) == was
+    }
+  }
+
   var player = @snail(name)
-  for move in moves { player.make(move) }
+  for move in moves { player.make(name, move, edit @cloth) }
 
   @snails.put(name, player)
 }
