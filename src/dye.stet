@@ -17,4 +17,6 @@ pub table Dye | shade: u8 {
 // What stands for a dye where there's no color.
 pub fn Dye.letter(self) -> u8 { @name[0] }
 
+pub fn Dye.from_letter(letter: u8) -> Dye? { Dye.all.first_where(dye => dye.letter() == letter) }
+
 expect Set.of(Dye.all.map(dye => dye.letter())).size == Dye.all.size

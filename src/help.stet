@@ -9,6 +9,8 @@ pub const greeting = """
     help                  all the commands
   """
 
+pub const first_steps = "Try: dip x e x ne x, and then: peek"
+
 pub const commands = """
   Coming and going
     hatch NAME PASSWORD   become a new snail
@@ -26,4 +28,7 @@ pub const commands = """
   Looking
     look (l)              see what's around you
     feel (f)              whose threads are under your foot
+    peek (p)              see the other face of the cloth
+    view plain|color|letters   show dyes not at all, in color, or by their initials
+  In a picture, @ is you, * is a tangle, and a dot is the pucker of a thread underneath.
   """

@@ -124,3 +124,22 @@ test "whatever fails, a line is sewn whole or not at all, and is kept if it was 
     expect was_saved or (was_dropped and not reply.contains("at 33,5"))
   })
 }
+
+// The rows of a picture that have anything in them, cut down to the middle of a snail's view.
+fn middle_of(reply: Str) -> List<Text> {
+  rows = reply.lines()[1..12].filter(row => row.size > 2)
+  rows.map(row => "{row[..3]}{row[28..]}")
+}
+
+test "a tidy rose leaves a tangle in the neighbor's view" {
+  with_server(() => {
+    hatch("ann")
+    hatch("bo")
+    expect middle_of(send("ann", "dip n2 x e2 x s x sw2 x snip e"))
+      == [` 3     x.x`, ` 4     . x`, ` 5      .`, ` 6     x@`]
+    expect middle_of(send("bo", "look"))
+      == [` 4      x`, ` 5      @\`, ` 6      | *`, ` 7      *-*`]
+    expect middle_of(send("ann", "peek")) == [` 4     x`, ` 5      \`, ` 6     | *`, ` 7     *-*`]
+    expect middle_of(send("bo", "view letters"))[3] == " 7      mmm"
+  })
+}

@@ -1,5 +1,6 @@
 // Reads what a player types.
 import ./dye { Dye }
+import ./picture { Lens }
 import ./refusal { Refusal }
 import ./ribbon { Direction, Steps }
 import ./snail { Move, Name }
@@ -11,6 +12,7 @@ pub type Request =
   | wake(name: Name, password: Text)
   | moves(List<Move>)
   | look
+  | peek
   | feel
   | help
   | quit
@@ -28,6 +30,7 @@ pub fn parse(line: [u8]) -> Request {
       :wake(name, password)
     }
     "" | "look" | "l" => :look
+    "peek" | "p" => :peek
     "feel" | "f" => :feel
     "help" | "?" => :help
     "quit" => :quit
@@ -82,6 +85,9 @@ fn parse_move(word: Str, edit rest: Deque<Text>) -> Move {
     "|" => :stitch([:upright])
     "dye" => :dye(Dye.from_name(rest.pop_front() else "") else fail Refusal.no_such_dye)
     "unpick" => :unpick(take_count(edit rest) else 0)
+    "view" => :view(
+      Lens.from_name(rest.pop_front() else "") else fail Refusal.usage("view plain|color|letters")
+    )
     else => fail Refusal.unknown_word
   }
 }

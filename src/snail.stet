@@ -1,6 +1,7 @@
 // A player's snail, and the moves that she can make.
 import ./cloth { Cloth, Thread }
 import ./dye { Dye }
+import ./picture { Lens }
 import ./refusal { Refusal }
 import ./ribbon { Direction, Spot, Steps }
 import ./stitch { Lie, Slant, Stitch }
@@ -10,7 +11,13 @@ pub type Name = Text where 2 <= it.size <= 16 and it.bytes.all(byte => byte is '
 // What a snail's thread does as she crawls.
 pub type Trail = on_top | underneath | snipped
 
-pub data Snail { password_hash: Text, spot: Spot, dye: Dye, trail: Trail = :on_top }
+pub data Snail {
+  password_hash: Text,
+  spot: Spot,
+  dye: Dye,
+  trail: Trail = :on_top,
+  lens: Lens = :plain,
+}
 
 pub type Move =
   | crawl(Direction, Steps)
@@ -21,6 +28,7 @@ pub type Move =
   | stitch(List<Slant>)
   | dye(Dye)
   | unpick(reach: Steps)
+  | view(Lens)
 
 // This has no factor in common with the cloth's length, so the nests spread over all of it.
 const nest_spacing = 37
@@ -56,6 +64,7 @@ pub fn Snail.make(edit self, name: Name, move: Move, edit cloth: Cloth) {
     }
     :dye(color) => @dye = color
     :unpick(reach) => cloth.unpick(name, @spot, reach)
+    :view(lens) => @lens = lens
   }
 }
 

@@ -62,13 +62,13 @@ fn answer_guest(connection: listener.Connection, request: Request) -> Next {
     }
     :help => :reply(help.commands)
     :quit => :close(farewell)
-    :moves(_) | :look | :feel => fail Refusal.not_awake
+    :moves(_) | :look | :peek | :feel => fail Refusal.not_awake
   }
 }
 
 fn serve_snail(edit connection: listener.Connection, name: Name) {
   connection.idle_timeout = forever  // A snail may just sit. TCP keepalive drops a dead client.
-  say(edit connection, "Welcome, {name}.")
+  say(edit connection, "Welcome, {name}. {help.first_steps}\n{look(name)}")
   loop {
     connection.mark_idle()
     line = connection.read_line(max_line_size)
@@ -92,6 +92,7 @@ fn answer_snail(name: Name, request: Request) -> Text? {
       look(name)
     }
     :look => look(name)
+    :peek => view.peek(database.state(), name)
     :feel => view.feel(database.state(), name)
     :help => help.commands
     :quit => none

@@ -1,10 +1,28 @@
 // Puts what a snail can see and feel into words.
 import ./cloth { Thread }
+import ./picture
 import ./snail { Name, Trail }
 import ./stitch { Stitch }
 import ./world { World }
 
+const sight = 30  // how far a snail sees each way
+
 pub fn look(world: World, name: Name) -> Text {
+  me = world.snail(name)
+  var scene = picture.around(world.cloth, me.spot.along, sight)
+  scene.put(me.spot, '@')
+  "{scene.draw(me.lens)}\n{status(world, name)}"
+}
+
+// The other face, as those who are on it see it.
+pub fn peek(world: World, name: Name) -> Text {
+  me = world.snail(name)
+  beneath = me.spot.beneath()
+  scene = picture.around(world.cloth, beneath.along, sight)
+  "{scene.draw(me.lens)}\nThis is the other face, half a lap away. You're under {beneath.label()}."
+}
+
+fn status(world: World, name: Name) -> Text {
   me = world.snail(name)
   left = world.cloth.spool_left(name).with_noun("stitch", "stitches")
   "You are at {me.spot.label()}, {describe_trail(me.trail, me.dye.name)}, with {left} on your spool."

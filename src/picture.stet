@@ -1,0 +1,109 @@
+// Pictures of the ribbon: what each spot looks like, and how that's put on a player's screen.
+import ./cloth { Cloth, Thread }
+import ./dye { Dye }
+import ./ribbon { Along, Spot }
+import ./stitch { Slant, Stitch }
+
+// How a player's client shows dyes: not at all, by a terminal's colors, or each as its initial.
+pub type Lens = plain | color | letters
+
+// For each spot in a row, what's drawn there and its dye's letter. A space stands for none.
+data Row { glyphs: List<u8> = [], dyes: List<u8> = [] }
+
+// A stretch of the ribbon, from edge to edge. Its first column is at `start`.
+pub data Picture { start: Along, columns: Size, rows: List<Row> }
+
+pub fn of(cloth: Cloth, start: Along, columns: Size) -> Picture {
+  var rows = List<Row>()
+  for across in 0..ribbon.width {
+    var row = Row {}
+    for column in 0..columns {
+      stitches = cloth.stitches_at(Spot { along: ribbon.around(start + column), across })
+      row.glyphs.push(glyph(stitches.map(((stitch, _)) => stitch)))
+      row.dyes.push(top_dye(stitches)?.letter() else ' ')
+    }
+
+    rows.push(row)
+  }
+
+  Picture { start, columns, rows }
+}
+
+// The stretch that lies within `reach` steps of `center`.
+pub fn around(cloth: Cloth, center: Along, reach: Size) -> Picture {
+  of(cloth, ribbon.around(center - reach), 2 * reach + 1)
+}
+
+fn glyph(stitches: [Stitch]) -> u8 {
+  // A cross covers what's under it, so that a rose stays tidy on the face that it was sewn from.
+  sewn = stitches.filter(stitch => stitch.lie is :front).map(stitch => stitch.slant)
+  if sewn.has(:rising) and sewn.has(:falling) { return 'x' }
+
+  showing = stitches.filter(stitch => stitch.lie is not :underneath).map(stitch => stitch.slant)
+  match Slant.all.filter(slant => showing.has(slant)) {
+    [] => if stitches.is_empty() { ' ' } else { '.' }
+    [slant] => slant.glyph
+    [:rising, :falling] => 'x'
+    [:flat, :upright] => '+'
+    else => '*'
+  }
+}
+
+fn top_dye(stitches: [(Stitch, Thread)]) -> Dye? {
+  (_, thread) = try stitches.first_where(((stitch, _)) => stitch.lie is not :underneath)
+  thread.dye
+}
+
+// Draws something on top of the thread, if its spot is in the picture.
+pub fn Picture.put(edit self, spot: Spot, symbol: u8) {
+  column = ribbon.around(spot.along - @start)
+  if column >= @columns { return }
+  edit row = @rows[spot.across]
+  row.glyphs[column] = symbol
+  row.dyes[column] = ' '
+}
+
+const panel_columns = 61
+
+// The picture between the ribbon's two edges. A long one is cut into panels that fit a terminal.
+pub fn Picture.draw(self, lens: Lens) -> Text {
+  var lines = List<Text>()
+  step = if @columns <= panel_columns { panel_columns } else { panel_columns - 1 }
+  for from in 0..@columns by step {
+    to = min(from + step, @columns)
+    lines.push("   {ruler(@start + from, to - from)}")
+    for across, row in @rows {
+      number = "{across}".pad_start(2)
+      lines.push("{number} {draw_row(row.glyphs[from..to], row.dyes[from..to], lens)}".trim_end())
+    }
+
+    lines.push("   {"=".repeat(to - from)}")
+  }
+
+  lines.join("\n")
+}
+
+// The north edge, with a number starting at every tenth place where there's room for it.
+fn ruler(start: Int, columns: Int) -> Text {
+  var edge = ""
+  while edge.size < columns {
+    along = ribbon.around(start + edge.size)
+    label = "{along}"
+    edge.add(if along % 10 == 0 and edge.size + label.size <= columns { label } else { "=" })
+  }
+
+  edge
+}
+
+fn draw_row(glyphs: [u8], dyes: [u8], lens: Lens) -> Text {
+  var line = ""
+  for column, symbol in glyphs {
+    match (lens, Dye.from_letter(dyes[column])) {
+      (:plain, _) | (_, none) => line.push_char(Char(symbol))
+      (:letters, some(color)) => line.push_char(Char(color.letter()))
+      (:color, some(color)) => line.add("\u{1b}[38;5;{color.shade}m{Char(symbol)}\u{1b}[0m")
+    }
+  }
+
+  line
+}
