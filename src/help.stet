@@ -25,10 +25,14 @@ pub const commands = """
     snip, sew             stop trailing thread, or trail it on top
     dye COLOR             change thread; dye by itself lists the colors
     unpick [STEPS]        take out your own stitches here, or within that many steps
+  Knots
+    knot NOTE             tie a note here, to be read from either face
+    read (r)              read the knots within 5 steps
+    untie                 take out your own knot here
   Looking
     look (l)              see what's around you
     feel (f)              whose threads are under your foot
     peek (p)              see the other face of the cloth
     view plain|color|letters   show dyes not at all, in color, or by their initials
-  In a picture, @ is you, * is a tangle, and a dot is the pucker of a thread underneath.
+  In a picture, @ is you, o is a knot, * is a tangle, and . is thread underneath.
   """

@@ -143,3 +143,20 @@ test "a tidy rose leaves a tangle in the neighbor's view" {
     expect middle_of(send("bo", "view letters"))[3] == " 7      mmm"
   })
 }
+
+test "a knot is read from the other face, and only its maker unties it" {
+  with_server(() => {
+    hatch("ann")
+    hatch("bo")
+    _ = send("ann", "snip n2")
+    expect send("ann", "knot Is that a heron?").contains("at 30,3 says: Is that a heron?")
+    expect middle_of(send("bo", "look")) == [" 5      @", " 7      o"]
+    expect send("bo", "read") == "ann's knot at 270,7 says: Is that a heron?\n\n"
+
+    expect send("bo", "snip s2 untie").contains("Only the snail who tied")
+    _ = send("bo", "snip s2 unpick 9")
+    expect send("bo", "knot mine now").contains("a knot here already")
+    _ = send("ann", "untie")
+    expect send("bo", "read").contains("no knot")
+  })
+}

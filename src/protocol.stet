@@ -1,5 +1,6 @@
 // Reads what a player types.
 import ./dye { Dye }
+import ./knots { Note }
 import ./picture { Lens }
 import ./refusal { Refusal }
 import ./ribbon { Direction, Steps }
@@ -14,6 +15,7 @@ pub type Request =
   | look
   | peek
   | feel
+  | read_knots
   | help
   | quit
 
@@ -32,6 +34,8 @@ pub fn parse(line: [u8]) -> Request {
     "" | "look" | "l" => :look
     "peek" | "p" => :peek
     "feel" | "f" => :feel
+    "knot" => :moves([:tie(Note.of(rest) else fail Refusal.bad_note)])
+    "read" | "r" => :read_knots
     "help" | "?" => :help
     "quit" => :quit
     else => :moves(parse_moves(text.lower_ascii()))
@@ -85,6 +89,7 @@ fn parse_move(word: Str, edit rest: Deque<Text>) -> Move {
     "|" => :stitch([:upright])
     "dye" => :dye(Dye.from_name(rest.pop_front() else "") else fail Refusal.no_such_dye)
     "unpick" => :unpick(take_count(edit rest) else 0)
+    "untie" => :untie
     "view" => :view(
       Lens.from_name(rest.pop_front() else "") else fail Refusal.usage("view plain|color|letters")
     )

@@ -20,3 +20,10 @@ test "stitches, dyes and unpicking mix with crawling" {
     == :moves([:dye(:fern), :stitch([:falling]), :crawl(:e, 1), :unpick(0), :unpick(3)])
   expect parse(each("dye", "dye tartan", "dye 3")) fails :no_such_dye
 }
+
+test "a note keeps its case, and can't take over a reader's terminal" {
+  expect parse("KNOT  Héron, e 3 ") == :moves([:tie("Héron, e 3")])
+  expect parse("knot {"𝄞".repeat(200)}") is :moves(_)
+  note = each("", "a\u{1b}[2J", "a\rb", "a\u{9b}b", "a\u{202e}b", "a".repeat(201))
+  expect parse("knot {note}") fails :bad_note
+}

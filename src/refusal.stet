@@ -1,5 +1,6 @@
 // Why a command wasn't carried out. A refused command changes nothing.
 import ./dye { Dye }
+import ./knots
 import ./ribbon
 
 pub type Refusal =
@@ -16,6 +17,11 @@ pub type Refusal =
   | over_the_edge
   | spool_empty
   | no_such_dye
+  | bad_note
+  | knot_in_the_way
+  | too_many_knots
+  | no_knot
+  | not_your_knot
 
 pub fn Refusal.message(self) -> Text {
   match self {
@@ -32,5 +38,10 @@ pub fn Refusal.message(self) -> Text {
     :over_the_edge => "That would take you over the ribbon's edge, so you do none of it."
     :spool_empty => "Your spool would run out, so you do none of it. Unpick something, or snip."
     :no_such_dye => "The dyes are {Dye.all.map(dye => dye.name).join(", ")}."
+    :bad_note => "A knot holds a note of 1 to {knots.max_note_chars} printable characters."
+    :knot_in_the_way => "There's a knot here already."
+    :too_many_knots => "You have {knots.max_knots_each} knots tied. Untie one first."
+    :no_knot => "There's no knot here."
+    :not_your_knot => "Only the snail who tied that knot can untie it."
   }
 }

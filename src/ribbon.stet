@@ -52,6 +52,11 @@ pub fn Spot.distance(self, other: Spot) -> Int {
 // How far apart two places are along the ribbon, the shorter way around.
 pub fn gap(a: Along, b: Along) -> Int { min(around(a - b), around(b - a)) }
 
+// The places within `reach` of `center`, from west to east.
+pub fn stretch(center: Along, reach: Steps) -> List<Along> {
+  List.filled_by(2 * reach + 1, i => around(center - reach + i))
+}
+
 pub fn Spot.label(self) -> Text { "{@along},{@across}" }
 
 // Where a snail is after crawling straight on, one step at a time.

@@ -1,6 +1,7 @@
 // A player's snail, and the moves that she can make.
 import ./cloth { Cloth, Thread }
 import ./dye { Dye }
+import ./knots { Knot, Knots, Note }
 import ./picture { Lens }
 import ./refusal { Refusal }
 import ./ribbon { Direction, Spot, Steps }
@@ -28,6 +29,8 @@ pub type Move =
   | stitch(List<Slant>)
   | dye(Dye)
   | unpick(reach: Steps)
+  | tie(Note)
+  | untie
   | view(Lens)
 
 // This has no factor in common with the cloth's length, so the nests spread over all of it.
@@ -51,7 +54,7 @@ table slant_of(direction: Direction) -> Slant {
   :nw or :se => :falling
 }
 
-pub fn Snail.make(edit self, name: Name, move: Move, edit cloth: Cloth) {
+pub fn Snail.make(edit self, name: Name, move: Move, edit cloth: Cloth, edit knots: Knots) {
   thread = Thread { maker: name, dye: @dye }
   match move {
     :crawl(direction, steps) => for _ in 0..steps { @crawl(direction, thread, edit cloth) }
@@ -64,6 +67,8 @@ pub fn Snail.make(edit self, name: Name, move: Move, edit cloth: Cloth) {
     }
     :dye(color) => @dye = color
     :unpick(reach) => cloth.unpick(name, @spot, reach)
+    :tie(note) => knots.tie(@spot, Knot { maker: name, note })
+    :untie => knots.untie(name, @spot)
     :view(lens) => @lens = lens
   }
 }

@@ -62,7 +62,7 @@ fn answer_guest(connection: listener.Connection, request: Request) -> Next {
     }
     :help => :reply(help.commands)
     :quit => :close(farewell)
-    :moves(_) | :look | :peek | :feel => fail Refusal.not_awake
+    :moves(_) | :look | :peek | :feel | :read_knots => fail Refusal.not_awake
   }
 }
 
@@ -94,6 +94,7 @@ fn answer_snail(name: Name, request: Request) -> Text? {
     :look => look(name)
     :peek => view.peek(database.state(), name)
     :feel => view.feel(database.state(), name)
+    :read_knots => view.read_knots(database.state(), name)
     :help => help.commands
     :quit => none
   }

@@ -2,7 +2,9 @@
 import server/saved_state
 import server/store
 import ./cloth { Cloth }
+import ./knots { Knots }
 import ./refusal { Refusal }
+import ./ribbon { Spot }
 import ./snail { Move, Name, Snail }
 import ./stitch { Stitch }
 
@@ -11,6 +13,7 @@ const max_snails = 100_000
 pub type World {
   snails: store.Table<Text, Snail> = store.Table(max_rows: max_snails),
   pub readonly cloth: Cloth = Cloth.new(),
+  pub readonly knots: Knots = Knots.new(),
 }
 
 pub World is store.Tables
@@ -43,15 +46,19 @@ pub fn World.snail(self, name: Name) -> Snail {
 
 // If this fails, the change that it's in is discarded, so a line is done whole or not at all.
 pub fn World.play(edit self, name: Name, moves: [Move]) {
-  // Whatever a snail does, every other snail's stitches stay just as they were.
+  // Whatever a snail does, every other snail's stitches and knots stay just as they were.
   claim every stitch: Stitch {
     if (old @cloth).thread(stitch) is some(was) and was.maker != name {
       @cloth.thread(stitch) == was
     }
   }
 
+  claim every spot: Spot {
+    if (old @knots).at(spot) is some(was) and was.maker != name { @knots.at(spot) == was }
+  }
+
   var player = @snail(name)
-  for move in moves { player.make(name, move, edit @cloth) }
+  for move in moves { player.make(name, move, edit @cloth, edit @knots) }
 
   @snails.put(name, player)
 }

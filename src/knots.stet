@@ -1,0 +1,81 @@
+// Notes tied in knots. A knot goes through the cloth, so it can be read from either face.
+import server/store
+import ./refusal { Refusal }
+import ./ribbon { Across, Along, Spot, Steps }
+
+pub const max_knots_each = 50
+pub const max_note_chars = 200
+
+// Other players' terminals print this, so it can't hold an escape or a line break.
+pub type Note = Text where is_printable(it, max_note_chars)
+
+pub fn is_printable(text: Str, max_chars: Int) -> Bool {
+  1 <= text.char_count() <= max_chars and not text.chars.any(char => char.is_unsafe_to_print())
+}
+
+pub data Knot { maker: Text, note: Note }
+
+type Key = (Along, Across)
+
+data KnotIndexes { maker: store.Index<Text> }
+
+KnotIndexes is store.Indexes<Key, Knot> {
+  fn add_keys(edit self, _key: Key, knot: Knot) { @maker.add(knot.maker) }
+}
+
+pub type Knots { tied: store.Table<Key, Knot, store.InMemory, KnotIndexes> = store.Table() }
+
+pub Knots is store.Tables
+
+pub fn Knots.new() -> Knots { Knots {} }
+
+fn key_of(spot: Spot) -> Key {
+  first = if spot.along < ribbon.length { spot } else { spot.beneath() }
+  (first.along, first.across)
+}
+
+pub fn Knots.at(self, spot: Spot) -> Knot? { @tied.get(key_of(spot)) }
+
+pub proof fn both_faces_read_alike(knots: Knots, spot: Spot) {
+  claim knots.at(spot) == knots.at(spot.beneath())
+}
+
+pub fn Knots.tie(edit self, spot: Spot, knot: Knot) {
+  claim if succeeds { @at(spot) == knot }
+
+  // No knot is ever tied over.
+  claim every other: Spot {
+    if (old self).at(other) is some(was) { @at(other) == was }
+  }
+
+  if @at(spot) is not none { fail Refusal.knot_in_the_way }
+  if @tied.count_by(it => it.maker, knot.maker) >= max_knots_each { fail Refusal.too_many_knots }
+  @tied.insert(key_of(spot), knot)
+}
+
+pub fn Knots.untie(edit self, maker: Str, spot: Spot) {
+  claim succeeds == ((old self).at(spot) is some(knot) and knot.maker == maker)
+  claim if succeeds { @at(spot) is none }
+
+  // Nobody else's is touched.
+  claim every other: Spot {
+    if (old self).at(other) is some(was) and was.maker != maker { @at(other) == was }
+  }
+
+  knot = @at(spot) else fail Refusal.no_knot
+  if knot.maker != maker { fail Refusal.not_your_knot }
+  @tied.remove(key_of(spot))
+}
+
+// The knots within `reach` steps of a spot, from west to east.
+pub fn Knots.near(self, center: Spot, reach: Steps) -> List<(Spot, Knot)> {
+  var found = List<(Spot, Knot)>()
+  for along in ribbon.stretch(center.along, reach) {
+    for across in 0..ribbon.width {
+      spot = Spot { along, across }
+      if center.distance(spot) <= reach and @at(spot) is some(knot) { found.push((spot, knot)) }
+    }
+  }
+
+  found
+}
