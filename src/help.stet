@@ -19,6 +19,7 @@ pub const commands = """
   Crawling
     n ne e se s sw w nw   crawl a step, or many, as in: e 12
     through               squeeze through the cloth, and come up half a lap away
+    tug                   tug at the cloth, for a snail directly beneath you to feel
   Sewing (moves may share a line, as in: dip x e x ne x dye fern dip s 3)
     x + / \\ - |           sew that stitch here
     dip (d)               dip your needle: run your thread underneath, or on top again
@@ -34,5 +35,6 @@ pub const commands = """
     feel (f)              whose threads are under your foot
     peek (p)              see the other face of the cloth
     view plain|color|letters   show dyes not at all, in color, or by their initials
-  In a picture, @ is you, o is a knot, * is a tangle, and . is thread underneath.
+  In a picture, @ is you, & is another snail,
+  o is a knot, * is a tangle, and . is thread underneath.
   """

@@ -8,6 +8,7 @@ import tasks
 import server/account
 import server/listener
 import server/saved_state
+import ./awake { Awake }
 import ./talk
 import ./world { database }
 
@@ -35,7 +36,7 @@ fn main() {
   account.reserve_hash_memory()
   folder: Path = options.data?.path() else "data"
   with saved_state.Store = database.open_in(folder, saved_state.Options {}) {
-    with account.LoginCache = account.MemoryLoginCache.new() {
+    with account.LoginCache = account.MemoryLoginCache.new(), Awake = awake.new() {
       database.upkeep().run(() => serve(options))
     }
   }

@@ -1,6 +1,6 @@
 // These tests run the real main on a simulated network, disk and clock.
 import tasks
-import server/scenarios { count_writes_containing, power_loss, start, write_bytes }
+import server/scenarios { close, count_writes_containing, power_loss, start, write_bytes }
 
 with scenarios
 
@@ -8,8 +8,12 @@ fn with_server(scenario: fn()) {
   scenarios.run(main, settings: ["--listen", "127.0.0.1:8090"], scenario)
 }
 
-// Sends a line on the named connection, which stays open, and returns what arrives.
+// Returns the notices that have come on a connection since it was last used.
+fn notices(connection: Str) -> Text { write_bytes(connection, "", 10ms).bytes().utf8_lossy() }
+
+// Sends a line on the named connection, which stays open, and returns the reply.
 fn send(connection: Str, line: Str) -> Text {
+  _ = notices(connection)
   write_bytes(connection, "{line}\n", 2s).bytes().utf8_lossy()
 }
 
@@ -139,7 +143,7 @@ test "a tidy rose leaves a tangle in the neighbor's view" {
       == [` 3     x.x`, ` 4     . x`, ` 5      .`, ` 6     x@`]
     expect middle_of(send("bo", "look"))
       == [` 4      x`, ` 5      @\`, ` 6      | *`, ` 7      *-*`]
-    expect middle_of(send("ann", "peek")) == [` 4     x`, ` 5      \`, ` 6     | *`, ` 7     *-*`]
+    expect middle_of(send("ann", "peek")) == [` 4     x`, ` 5     &\`, ` 6     | *`, ` 7     *-*`]
     expect middle_of(send("bo", "view letters"))[3] == " 7      mmm"
   })
 }
@@ -158,5 +162,46 @@ test "a knot is read from the other face, and only its maker unties it" {
     expect send("bo", "knot mine now").contains("a knot here already")
     _ = send("ann", "untie")
     expect send("bo", "read").contains("no knot")
+  })
+}
+
+test "a snail feels the tug of one directly beneath her, and of nobody else" {
+  with_server(() => {
+    hatch("ann")
+    hatch("bo")
+    expect notices("ann") == "* A tug: bo is directly beneath you.\n\n"
+    expect not send("ann", "n2").contains("tug")
+
+    // The same row number isn't beneath her, since the other face is flipped.
+    expect not send("bo", "n2").contains("tug")
+    expect notices("ann") == ""
+    _ = send("bo", "s5")
+    expect notices("ann") == "* A tug: bo passes beneath you.\n\n"
+    expect send("bo", "n").contains("You feel the tug of ann beneath you.")
+
+    close("ann")
+    expect not send("bo", "tug").contains("tug")
+  })
+}
+
+test "snails on one face see each other" {
+  with_server(() => {
+    hatch("ann")
+    hatch("bo")
+    _ = send("bo", "snip through e2")
+    sight = send("ann", "look")
+    expect middle_of(sight) == [" 5      @ &"] and sight.contains("You see bo at 32,5.")
+  })
+}
+
+test "waking a snail again ends her earlier connection, and she stays awake" {
+  with_server(() => {
+    hatch("ann")
+    hatch("bo")
+    expect wake("again", "bo").contains("Welcome, bo.")
+    expect write_bytes("bo", "", 1s).is_closed()
+
+    _ = send("ann", "tug")
+    expect notices("again").contains("ann is directly beneath you")
   })
 }

@@ -78,6 +78,7 @@ fn parse_move(word: Str, edit rest: Deque<Text>) -> Move {
 
   match word {
     "through" => :through
+    "tug" => :tug
     "dip" | "d" => :dip
     "snip" => :snip
     "sew" => :sew

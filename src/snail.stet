@@ -23,6 +23,7 @@ pub data Snail {
 pub type Move =
   | crawl(Direction, Steps)
   | through
+  | tug
   | dip
   | snip
   | sew
@@ -54,11 +55,23 @@ table slant_of(direction: Direction) -> Slant {
   :nw or :se => :falling
 }
 
-pub fn Snail.make(edit self, name: Name, move: Move, edit cloth: Cloth, edit knots: Knots) {
+// Returns the spots that she crawled onto.
+pub fn Snail.make(
+  edit self,
+  name: Name,
+  move: Move,
+  edit cloth: Cloth,
+  edit knots: Knots,
+) -> List<Spot> {
+  var path = List<Spot>()
   thread = Thread { maker: name, dye: @dye }
   match move {
-    :crawl(direction, steps) => for _ in 0..steps { @crawl(direction, thread, edit cloth) }
+    :crawl(direction, steps) => for _ in 0..steps {
+      @crawl(direction, thread, edit cloth)
+      path.push(@spot)
+    }
     :through => @spot = @spot.beneath()
+    :tug => {}  // Every move tugs at the cloth, and this one does nothing else.
     :dip => @trail = if @trail is :underneath { :on_top } else { :underneath }
     :snip => @trail = :snipped
     :sew => @trail = :on_top
@@ -71,6 +84,8 @@ pub fn Snail.make(edit self, name: Name, move: Move, edit cloth: Cloth, edit kno
     :untie => knots.untie(name, @spot)
     :view(lens) => @lens = lens
   }
+
+  path
 }
 
 // Takes one step, and leaves a stitch where it ends.

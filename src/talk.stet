@@ -1,17 +1,16 @@
-// Handles one connection. A change gets its reply only once it's on disk.
+// Handles one connection, first as a guest's and then as a snail's.
 import error
 import net
 import tasks
 import server/account
 import server/listener
-import server/rules
+import ./awake
+import ./commands
 import ./help
 import ./protocol { max_line_size, Request }
 import ./refusal { Refusal }
 import ./sign_in
 import ./snail { Name }
-import ./view
-import ./world { database }
 
 pub const options: listener.Options = listener.Options {
   idle_timeout: 5m,
@@ -67,12 +66,18 @@ fn answer_guest(connection: listener.Connection, request: Request) -> Next {
 }
 
 fn serve_snail(edit connection: listener.Connection, name: Name) {
+  session = awake.begin(name)
   connection.idle_timeout = forever  // A snail may just sit. TCP keepalive drops a dead client.
-  say(edit connection, "Welcome, {name}. {help.first_steps}\n{look(name)}")
+  say(edit connection, commands.welcome(name))
   loop {
+    notices = session.take_notices()
+      else return say(edit connection, "Your snail has been woken somewhere else.")
+    for notice in notices { say(edit connection, "* {notice}") }
+
     connection.mark_idle()
-    line = connection.read_line(max_line_size)
-    reply = answer_snail(name, protocol.parse(line)) catch e {
+    line = connection.read_line_or(max_line_size, session.news_key(), () => session.has_news())
+      else continue
+    reply = commands.answer(name, protocol.parse(line)) catch e {
       match e {
         Refusal(refusal) => refusal.message()
         error.Error(failure) => explain(failure)
@@ -82,25 +87,6 @@ fn serve_snail(edit connection: listener.Connection, name: Name) {
     say(edit connection, reply else return say(edit connection, farewell))
   }
 }
-
-// Returns none if the player is leaving.
-fn answer_snail(name: Name, request: Request) -> Text? {
-  match request {
-    :hatch(_, _) | :wake(_, _) => fail Refusal.already_awake
-    :moves(moves) => {
-      database.change(rules.no_caller(), (world, _) => world.play(name, moves))
-      look(name)
-    }
-    :look => look(name)
-    :peek => view.peek(database.state(), name)
-    :feel => view.feel(database.state(), name)
-    :read_knots => view.read_knots(database.state(), name)
-    :help => help.commands
-    :quit => none
-  }
-}
-
-fn look(name: Name) -> Text { view.look(database.state(), name) }
 
 fn explain(failure: error.Error) -> Text {
   Log.line("a command failed: {failure}")

@@ -40,12 +40,17 @@ pub fn World.hatch(edit self, name: Name, password_hash: Str) {
   @snails.insert(name, snail.hatchling(password_hash, @snails.size()))
 }
 
-pub fn World.snail(self, name: Name) -> Snail {
+pub fn World.snail(self, name: Str) -> Snail {
   @snails.get(name) else panic("a snail who has signed in is never removed")
 }
 
-// If this fails, the change that it's in is discarded, so a line is done whole or not at all.
-pub fn World.play(edit self, name: Name, moves: [Move]) {
+pub fn World.spot_of(self, name: Str) -> Spot {
+  @snails.read(name, one => one.spot) else panic("a snail who has signed in is never removed")
+}
+
+// Returns the spots where she pulled at the cloth. If this fails, the change that it's in is
+// discarded, so a line is done whole or not at all.
+pub fn World.play(edit self, name: Name, moves: [Move]) -> Set<Spot> {
   // Whatever a snail does, every other snail's stitches and knots stay just as they were.
   claim every stitch: Stitch {
     if (old @cloth).thread(stitch) is some(was) and was.maker != name {
@@ -57,8 +62,12 @@ pub fn World.play(edit self, name: Name, moves: [Move]) {
     if (old @knots).at(spot) is some(was) and was.maker != name { @knots.at(spot) == was }
   }
 
-  var player = @snail(name)
-  for move in moves { player.make(name, move, edit @cloth, edit @knots) }
+  var player = @snail(name), path = Set<Spot>()
+  for move in moves {
+    path.extend(player.make(name, move, edit @cloth, edit @knots))
+    path.add(player.spot)
+  }
 
   @snails.put(name, player)
+  path
 }

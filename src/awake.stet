@@ -1,0 +1,71 @@
+// Which snails are connected, and the notices that each has yet to be sent. None of this is saved.
+import shared_state { SharedState, Table, Tx, Visitor }
+import tasks
+
+// A client that falls this far behind misses the later ones, which are only scenery.
+const max_notices = 32
+const news_came = tasks.Notify.new()
+
+data Inbox { session: Int, notices: List<Text> = [] }
+
+pub type Roll { inboxes: Table<Text, Inbox> = Table(), sessions_begun: Int = 0 }
+
+pub shared port Awake = SharedState<Roll>
+
+fn Roll.visit_tables(edit self, edit visitor: Visitor) { @inboxes.visit(edit visitor) }
+
+pub fn new() -> SharedState<Roll> { shared_state.new(Roll {}, Roll.visit_tables) }
+
+// One connection's hold on a snail. However the connection ends, this is dropped and she sleeps.
+pub unique type Session { name: Text, id: Int } cleanup end(name, id)
+
+// Takes the snail over from any earlier session, whose client may be long gone.
+pub fn begin(name: Str) -> Session {
+  id = shared_state.change(Awake, (roll, tx) => {
+    roll.sessions_begun += 1
+    roll.inboxes.put(name, Inbox { session: roll.sessions_begun })
+    tx.wake_all(news_came.derive_from_text(name))
+    roll.sessions_begun
+  })
+
+  Session { name, id }
+}
+
+fn end(name: Str, id: Int) {
+  shared_state.change(Awake, (roll, _) => if roll.is_current(name, id) {
+    roll.inboxes.remove(name)
+  })
+}
+
+fn Roll.is_current(self, name: Str, id: Int) -> Bool { @inboxes.get(name)?.session == id }
+
+// This is woken when `has_news` may have become true.
+pub fn Session.news_key(self) -> tasks.Notify { news_came.derive_from_text(@name) }
+
+pub fn Session.has_news(self) -> Bool {
+  shared_state.read(Awake, roll => {
+    not roll.is_current(@name, @id) or not roll.inboxes.at(@name).notices.is_empty()
+  })
+}
+
+// Returns none if another session has taken over.
+pub fn Session.take_notices(self) -> List<Text>? {
+  shared_state.change(Awake, (roll, _) => {
+    if not roll.is_current(@name, @id) { return none }
+    replace(edit roll.inboxes.at_to_edit(@name).notices, [])
+  })
+}
+
+pub fn names() -> List<Text> { shared_state.read(Awake, roll => roll.inboxes.keys()) }
+
+pub data Notice { to: Text, text: Text }
+
+pub fn deliver(notices: [Notice]) {
+  shared_state.change(Awake, (roll, tx) => for notice in notices { roll.deliver(edit tx, notice) })
+}
+
+fn Roll.deliver(edit self, edit tx: Tx, notice: Notice) {
+  edit inbox = @inboxes.get_to_edit(notice.to) else return
+  if inbox.notices.size < max_notices { inbox.notices.push(notice.text) }
+  tx.wake_all(news_came.derive_from_text(notice.to))
+}
