@@ -1,6 +1,7 @@
 // The thread on the ribbon. A stitch and its reverse are one row, so they can't disagree, and only
 // this module can edit the rows.
 import server/store
+import ./ancient { Age }
 import ./dye { Dye }
 import ./refusal { Refusal }
 import ./ribbon { Across, Along, Spot, Steps }
@@ -9,7 +10,7 @@ import ./stitch { Lie, Slant, Stitch }
 // How many stitches one snail may have on the ribbon, so that she can't fill it alone.
 pub const spool_size = 2_000
 
-pub data Thread { maker: Text, dye: Dye }
+pub data Thread { maker: Text, dye: Dye, sewn: Age = Age {} }
 
 // The spot that a stitch was worked from, its slant's glyph there, and 1 if it runs underneath.
 type Key = (Along, Across, u8, u8)
@@ -83,6 +84,54 @@ pub fn Cloth.unpick(edit self, maker: Str, spot: Spot, reach: Steps) {
       @threads.remove(key)
     }
   }
+}
+
+// Dyes the old thread where the ancient snail is, from edge to edge and right through the cloth.
+pub fn Cloth.redye(edit self, now: Age) {
+  // She makes no stitch and takes none away, and each stays its maker's.
+  claim every stitch: Stitch { @thread(stitch)?.maker == (old self).thread(stitch)?.maker }
+
+  // Old thread that she's on gets the season's color, and any other is left alone.
+  claim every stitch: Stitch {
+    if (old self).thread(stitch) is some(was) {
+      if (stitch.spot.along - now.steps) % ribbon.length == 0
+          and was.sewn.steps + ribbon.lap <= now.steps {
+        @thread(stitch) == Thread { ..was, dye: now.season().dye }
+      } else {
+        @thread(stitch) == was
+      }
+    }
+  }
+
+  @redye_column(now.spot().along, now)
+  @redye_column(now.spot().beneath().along, now)
+}
+
+fn Cloth.redye_column(edit self, along: Along, now: Age) {
+  claim every key: Key {
+    match (old @threads).row(key) {
+      none => @threads.row(key) is none
+      some(was) => @threads.row(key) == if key.0 == along { was.redyed(now) } else { was }
+    }
+  }
+
+  keys = @threads.all().under(along).keys()
+  for done, key in keys {
+    invariant every other: Key {
+      match (old @threads).row(other) {
+        none => @threads.row(other) is none
+        some(was) => @threads.row(other)
+          == if keys[..done].has(other) { was.redyed(now) } else { was }
+      }
+    }
+
+    thread = @threads.get(key) else panic("the walk found it")
+    if thread.redyed(now) != thread { @threads.put(key, thread.redyed(now)) }
+  }
+}
+
+fn Thread.redyed(self, now: Age) -> Thread {
+  if now.finds_old(@sewn) { Thread { ..self, dye: now.season().dye } } else { self }
 }
 
 // Every stitch at a spot, with those that were sewn from this face first.

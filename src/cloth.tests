@@ -47,3 +47,21 @@ test "a spool runs out, and unpicking winds thread back onto it" {
   cloth.unpick("ann", here, 0)
   cloth.sew(flat_at(0, 10), by("ann"))
 }
+
+test "thread is redyed once it's a lap old, on both faces, and only where the ancient snail is" {
+  var cloth = Cloth.new()
+  autumn = Age { steps: 6 * ribbon.lap + 10 }
+  ages = [
+    (flat_at(10, 0), 480),
+    (flat_at(250, 0), 480),
+    (flat_at(10, 1), 479),
+    (flat_at(11, 0), 999),
+  ]
+  for (stitch, steps_ago) in ages {
+    cloth.sew(stitch, Thread { ..by("ann"), sewn: Age { steps: autumn.steps - steps_ago } })
+  }
+
+  cloth.redye(autumn)
+  expect ages.filter_map(((stitch, _)) => cloth.thread(stitch)?.dye)
+    == [:bracken, :bracken, :woad, :woad]
+}

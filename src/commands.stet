@@ -18,6 +18,7 @@ pub fn answer(name: Name, request: Request) -> Text? {
     :peek => view.peek(database.state(), name, awake.names())
     :feel => view.feel(database.state(), name)
     :read_knots => view.read_knots(database.state(), name)
+    :season => view.season(database.state())
     :help => help.commands
     :quit => none
   }

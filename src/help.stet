@@ -34,7 +34,8 @@ pub const commands = """
     look (l)              see what's around you
     feel (f)              whose threads are under your foot
     peek (p)              see the other face of the cloth
+    season                where Old Selvage is, and what color she's dyeing old thread
     view plain|color|letters   show dyes not at all, in color, or by their initials
-  In a picture, @ is you, & is another snail,
+  In a picture, @ is you, & is another snail, Q is Old Selvage,
   o is a knot, * is a tangle, and . is thread underneath.
   """

@@ -1,4 +1,4 @@
-// hem --listen HOST:PORT [--data DIR]
+// hem --listen HOST:PORT [--data DIR] [--pace DURATION]
 //
 // The Snails' Endless Hem. README.md says how to play.
 import cli
@@ -9,12 +9,16 @@ import server/account
 import server/listener
 import server/saved_state
 import ./awake { Awake }
+import ./rounds
 import ./talk
 import ./world { database }
+
+type Pace = Duration where it >= 1ms
 
 data Options is cli.Cli {
   listen: net.Address,  // where players connect
   data: cli.File?,      // the folder that holds the ribbon (data by default)
+  pace: Pace = 10s,     // how long the ancient snail takes over each step
 }
 
 fn serve(options: Options) {
@@ -26,6 +30,7 @@ fn serve(options: Options) {
     port => Console.line("listening on {address.line_with_port(port)}"),
     connection => talk.handle_connection(edit connection),
     talk.send_goodbye,
+    background: () => rounds.run(options.pace),
   )
   if not has_listened { tasks.quit(1) }
 }

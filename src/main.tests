@@ -1,11 +1,11 @@
 // These tests run the real main on a simulated network, disk and clock.
 import tasks
-import server/scenarios { close, count_writes_containing, power_loss, start, write_bytes }
+import server/scenarios { close, count_writes_containing, power_loss, start, wait, write_bytes }
 
 with scenarios
 
-fn with_server(scenario: fn()) {
-  scenarios.run(main, settings: ["--listen", "127.0.0.1:8090"], scenario)
+fn with_server(pace: Str = "1h", scenario: fn()) {
+  scenarios.run(main, settings: ["--listen", "127.0.0.1:8090", "--pace", pace], scenario)
 }
 
 // Returns the notices that have come on a connection since it was last used.
@@ -190,7 +190,8 @@ test "snails on one face see each other" {
     hatch("bo")
     _ = send("bo", "snip through e2")
     sight = send("ann", "look")
-    expect middle_of(sight) == [" 5      @ &"] and sight.contains("You see bo at 32,5.")
+    expect middle_of(sight) == [" 5      @ &"]
+    expect sight.contains("You see Old Selvage at 0,5 and bo at 32,5.")
   })
 }
 
@@ -203,5 +204,27 @@ test "waking a snail again ends her earlier connection, and she stays awake" {
 
     _ = send("ann", "tug")
     expect notices("again").contains("ann is directly beneath you")
+  })
+}
+
+test "the ancient snail circles, is felt as she passes, and carries on after a restart" {
+  with_server("1s", () => {
+    hatch("ann")
+    hatch("bo")
+    _ = send("ann", "x")
+    wait(40s)
+    expect notices("ann") == "* Old Selvage glides by, smelling of celadon.\n\n"
+    expect notices("bo").contains("tug: Old Selvage is beneath you.")
+
+    wait(4m)
+    power_loss()
+    start([])
+    _ = wake("ann again", "ann")
+    expect send("ann again", "feel").contains("ann's madder")
+
+    wait(4m)
+    expect notices("ann again").contains("Old Selvage begins her lap 2. It's spring.")
+    expect send("ann again", "feel").contains("ann's celadon")
+    expect send("ann again", "season").contains("on her lap 2")
   })
 }

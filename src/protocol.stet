@@ -16,6 +16,7 @@ pub type Request =
   | peek
   | feel
   | read_knots
+  | season
   | help
   | quit
 
@@ -36,6 +37,7 @@ pub fn parse(line: [u8]) -> Request {
     "feel" | "f" => :feel
     "knot" => :moves([:tie(Note.of(rest) else fail Refusal.bad_note)])
     "read" | "r" => :read_knots
+    "season" => :season
     "help" | "?" => :help
     "quit" => :quit
     else => :moves(parse_moves(text.lower_ascii()))

@@ -1,4 +1,5 @@
 // A player's snail, and the moves that she can make.
+import ./ancient { Age }
 import ./cloth { Cloth, Thread }
 import ./dye { Dye }
 import ./knots { Knot, Knots, Note }
@@ -60,11 +61,12 @@ pub fn Snail.make(
   edit self,
   name: Name,
   move: Move,
+  now: Age,
   edit cloth: Cloth,
   edit knots: Knots,
 ) -> List<Spot> {
   var path = List<Spot>()
-  thread = Thread { maker: name, dye: @dye }
+  thread = Thread { maker: name, dye: @dye, sewn: now }
   match move {
     :crawl(direction, steps) => for _ in 0..steps {
       @crawl(direction, thread, edit cloth)

@@ -61,7 +61,7 @@ fn answer_guest(connection: listener.Connection, request: Request) -> Next {
     }
     :help => :reply(help.commands)
     :quit => :close(farewell)
-    :moves(_) | :look | :peek | :feel | :read_knots => fail Refusal.not_awake
+    :moves(_) | :look | :peek | :feel | :read_knots | :season => fail Refusal.not_awake
   }
 }
 

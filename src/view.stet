@@ -1,4 +1,5 @@
 // Puts what a snail can see and feel into words.
+import ./ancient
 import ./awake { Notice }
 import ./cloth { Thread }
 import ./knots { Knot }
@@ -19,20 +20,26 @@ pub fn look(world: World, name: Name, awake_names: [Text]) -> Text {
   var lines: List<Text> = [scene.draw(me.lens), status(world, name)]
   if world.knots.at(me.spot) is some(knot) { lines.push(describe_knot(me.spot, knot)) }
 
-  others = awake_names.filter(other => other != name)
-  in_sight = others.filter(other => me.spot.distance(world.spot_of(other)) <= sight)
-  if not in_sight.is_empty() {
-    lines.push(
-      "You see {some_of(in_sight.map(other => "{other} at {world.spot_of(other).label()}"))}."
-    )
+  var others =
+    awake_names.filter(other => other != name).map(other => (other, world.spot_of(other)))
+  others.insert(0, (ancient.name, world.age.spot()))
+  (lines + company(me.spot, others)).join("\n")
+}
+
+// Who can be seen or felt from a spot.
+fn company(here: Spot, others: [(Text, Spot)]) -> List<Text> {
+  var in_sight = List<Text>(), beneath = List<Text>(), lines = List<Text>()
+  for (other, spot) in others {
+    if here.distance(spot) <= sight { in_sight.push("{other} at {spot.label()}") }
+    if spot == here.beneath() { beneath.push(other) }
   }
 
-  beneath = others.filter(other => world.spot_of(other) == me.spot.beneath())
+  if not in_sight.is_empty() { lines.push("You see {some_of(in_sight)}.") }
   if not beneath.is_empty() {
     lines.push("You feel the tug of {some_of(beneath)} beneath you.")
   }
 
-  lines.join("\n")
+  lines
 }
 
 // The other face, as those who are on it see it.
@@ -47,6 +54,7 @@ fn scene_at(world: World, center: Spot, awake_names: [Text]) -> Picture {
   var scene = picture.around(world.cloth, center.along, sight)
   for (spot, _) in world.knots.near(center, sight) { scene.put(spot, 'o') }
   for name in awake_names { scene.put(world.spot_of(name), '&') }
+  scene.put(world.age.spot(), 'Q')
 
   scene
 }
@@ -108,4 +116,34 @@ pub fn tugs(world: World, name: Name, path: Set<Spot>, awake_names: [Text]) -> L
     doing = if beneath == now_at { "is directly" } else { "passes" }
     Notice { to: other, text: "A tug: {name} {doing} beneath you." }
   })
+}
+
+pub fn season(world: World) -> Text {
+  age = world.age
+  """
+    It's {age.season().name}. {ancient.name} is at {age.spot().label()}, on her lap {age.lap()}.
+    Thread that has lain a whole lap turns {age.season().dye.name} as she passes.
+    """
+}
+
+// What the snails notice of the step that the ancient one has just taken.
+pub fn ancient_news(world: World, awake_names: [Text]) -> List<Notice> {
+  (age, her_spot) = (world.age, world.age.spot())
+  dye = age.season().dye.name
+  var notices = List<Notice>()
+  for name in awake_names {
+    if her_spot.along == 0 {
+      text = "{ancient.name} begins her lap {age.lap()}. It's {age.season().name}."
+      notices.push(Notice { to: name, text })
+    }
+
+    spot = world.spot_of(name)
+    if spot.along == her_spot.along {
+      notices.push(Notice { to: name, text: "{ancient.name} glides by, smelling of {dye}." })
+    } else if spot.beneath() == her_spot {
+      notices.push(Notice { to: name, text: "A slow, deep tug: {ancient.name} is beneath you." })
+    }
+  }
+
+  notices
 }

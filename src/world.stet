@@ -1,6 +1,7 @@
 // Everything that's saved.
 import server/saved_state
 import server/store
+import ./ancient { Age }
 import ./cloth { Cloth }
 import ./knots { Knots }
 import ./refusal { Refusal }
@@ -14,6 +15,7 @@ pub type World {
   snails: store.Table<Text, Snail> = store.Table(max_rows: max_snails),
   pub readonly cloth: Cloth = Cloth.new(),
   pub readonly knots: Knots = Knots.new(),
+  pub readonly age: Age = Age {},
 }
 
 pub World is store.Tables
@@ -64,10 +66,16 @@ pub fn World.play(edit self, name: Name, moves: [Move]) -> Set<Spot> {
 
   var player = @snail(name), path = Set<Spot>()
   for move in moves {
-    path.extend(player.make(name, move, edit @cloth, edit @knots))
+    path.extend(player.make(name, move, @age, edit @cloth, edit @knots))
     path.add(player.spot)
   }
 
   @snails.put(name, player)
   path
+}
+
+// The ancient snail takes one step.
+pub fn World.advance(edit self) {
+  @age = @age.next()
+  @cloth.redye(@age)
 }

@@ -1,0 +1,18 @@
+// Keeps Old Selvage crawling for as long as the server runs.
+import tasks
+import server/rules
+import ./awake
+import ./view
+import ./world { database }
+
+pub fn run(pace: Duration) {
+  while tasks.sleep(pace) is :woke {
+    // If a step can't be saved, she takes it again next time.
+    tasks.isolated(take_step) catch e { Log.line("the ancient snail lost a step: {e}") }
+  }
+}
+
+fn take_step() {
+  database.change(rules.no_caller(), (world, _) => world.advance())
+  awake.deliver(view.ancient_news(database.state(), awake.names()))
+}
