@@ -1,8 +1,10 @@
 // Carries out a signed-in snail's requests. A change gets its reply only once it's on disk.
 import server/rules
+import server/store
 import ./awake
 import ./help
-import ./protocol { Request }
+import ./picture { Lens }
+import ./protocol { Request, Unrolling }
 import ./refusal { Refusal }
 import ./ribbon { Spot }
 import ./snail { Move, Name }
@@ -19,6 +21,7 @@ pub fn answer(name: Name, request: Request) -> Text? {
     :feel => view.feel(database.state(), name)
     :read_knots => view.read_knots(database.state(), name)
     :season => view.season(database.state())
+    :unroll(unrolling) => unroll(unrolling, database.state().snail(name).lens)
     :help => help.commands
     :quit => none
   }
@@ -27,6 +30,13 @@ pub fn answer(name: Name, request: Request) -> Text? {
 pub fn welcome(name: Name) -> Text {
   tug(name, Set.of([database.state().spot_of(name)]))
   "Welcome, {name}. {help.first_steps}\n{look(name)}"
+}
+
+// A guest may ask for this too.
+pub fn unroll(unrolling: Unrolling, usual_lens: Lens) -> Text {
+  lens = unrolling.lens else usual_lens
+  lap = unrolling.lap else return view.unroll_today(database.state(), lens)
+  store.read_state(database.state(), world => view.unroll_lap(world, lap, lens))
 }
 
 fn look(name: Name) -> Text { view.look(database.state(), name, awake.names()) }

@@ -6,6 +6,7 @@ pub const greeting = """
 
     hatch NAME PASSWORD   become a new snail
     wake NAME PASSWORD    come back as yours
+    unroll                see the whole ribbon
     help                  all the commands
   """
 
@@ -35,6 +36,7 @@ pub const commands = """
     feel (f)              whose threads are under your foot
     peek (p)              see the other face of the cloth
     season                where Old Selvage is, and what color she's dyeing old thread
+    unroll [LAP]          the whole ribbon, today or at the end of one of her laps
     view plain|color|letters   show dyes not at all, in color, or by their initials
   In a picture, @ is you, & is another snail, Q is Old Selvage,
   o is a knot, * is a tangle, and . is thread underneath.

@@ -67,6 +67,14 @@ pub fn Knots.untie(edit self, maker: Str, spot: Spot) {
   @tied.remove(key_of(spot))
 }
 
+// Where the knots show, on both faces.
+pub fn Knots.spots(self) -> List<Spot> {
+  @tied.all().keys().flat_map(((along, across)) => {
+    spot = Spot { along, across }
+    [spot, spot.beneath()]
+  })
+}
+
 // The knots within `reach` steps of a spot, from west to east.
 pub fn Knots.near(self, center: Spot, reach: Steps) -> List<(Spot, Knot)> {
   var found = List<(Spot, Knot)>()

@@ -8,6 +8,7 @@ import tasks
 import server/account
 import server/listener
 import server/saved_state
+import server/saved_state_disk
 import ./awake { Awake }
 import ./rounds
 import ./talk
@@ -40,7 +41,7 @@ fn main() {
   options = cli.read<Options>("hem")
   account.reserve_hash_memory()
   folder: Path = options.data?.path() else "data"
-  with saved_state.Store = database.open_in(folder, saved_state.Options {}) {
+  with saved_state.Store = saved_state_disk.open_in(database, folder) {
     with account.LoginCache = account.MemoryLoginCache.new(), Awake = awake.new() {
       database.upkeep().run(() => serve(options))
     }

@@ -228,3 +228,22 @@ test "the ancient snail circles, is felt as she passes, and carries on after a r
     expect send("ann again", "season").contains("on her lap 2")
   })
 }
+
+test "a guest unrolls an earlier lap as it was, after unpicking and a power failure" {
+  with_server("100ms", () => {
+    hatch("ann")
+    _ = send("ann", "n x e3")
+    expect send("guest", "unroll 1").contains("still on her first lap")
+    then = send("guest", "unroll").lines()[..104].join("\n")
+    expect then.count("x---") == 1 and then.count("*---") == 1
+
+    wait(50s)
+    _ = send("ann", "unpick 9")
+    power_loss()
+    start([])
+    expect send("later", "unroll 1").starts_with(then)
+    expect send("later", "unroll 1 letters").count("mmmm") == 2
+    expect not send("later", "unroll").contains("---")
+    expect send("later", "unroll 2").contains("has finished laps 1 to 1")
+  })
+}

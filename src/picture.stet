@@ -8,7 +8,7 @@ import ./stitch { Slant, Stitch }
 pub type Lens = plain | color | letters
 
 // For each spot in a row, what's drawn there and its dye's letter. A space stands for none.
-data Row { glyphs: List<u8> = [], dyes: List<u8> = [] }
+pub data Row { glyphs: List<u8> = [], dyes: List<u8> = [] }
 
 // A stretch of the ribbon, from edge to edge. Its first column is at `start`.
 pub data Picture { start: Along, columns: Size, rows: List<Row> }
@@ -27,11 +27,6 @@ pub fn of(cloth: Cloth, start: Along, columns: Size) -> Picture {
   }
 
   Picture { start, columns, rows }
-}
-
-// The stretch that lies within `reach` steps of `center`.
-pub fn around(cloth: Cloth, center: Along, reach: Size) -> Picture {
-  of(cloth, ribbon.around(center - reach), 2 * reach + 1)
 }
 
 fn glyph(stitches: [Stitch]) -> u8 {

@@ -31,7 +31,7 @@ test "a lens shows dyes as letters or as colors" {
 }
 
 test "a picture runs on over the seam" {
-  var picture = around(sampler(), 479, 10)
+  var picture = of(sampler(), 469, 21)
   picture.put(Spot { along: 478, across: 0 }, '@')
   picture.put(Spot { along: 10, across: 0 }, '&')
   expect picture.draw(:plain).lines()[..2] == ["   =470=======0=========", " 0          @ /.x+ x"]

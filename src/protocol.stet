@@ -8,6 +8,9 @@ import ./snail { Move, Name }
 
 pub const max_line_size = 1024
 
+// With no lap it's the ribbon as it is now, and with no lens it's the player's usual one.
+pub data Unrolling { lap: Int? = none, lens: Lens? = none }
+
 pub type Request =
   | hatch(name: Name, password: Text)
   | wake(name: Name, password: Text)
@@ -17,6 +20,7 @@ pub type Request =
   | feel
   | read_knots
   | season
+  | unroll(Unrolling)
   | help
   | quit
 
@@ -38,6 +42,7 @@ pub fn parse(line: [u8]) -> Request {
     "knot" => :moves([:tie(Note.of(rest) else fail Refusal.bad_note)])
     "read" | "r" => :read_knots
     "season" => :season
+    "unroll" => :unroll(parse_unrolling(rest.lower_ascii()) else fail Refusal.usage(unroll_usage))
     "help" | "?" => :help
     "quit" => :quit
     else => :moves(parse_moves(text.lower_ascii()))
@@ -54,6 +59,18 @@ fn parse_credentials(text: Str, usage: Str) -> (Name, Text) {
   (name, password) = split_word(text)
   if password.is_empty() { fail Refusal.usage(usage) }
   (Name.of(name.lower_ascii()) else fail Refusal.bad_name, password)
+}
+
+const unroll_usage = "unroll [LAP] [plain|color|letters]"
+
+fn parse_unrolling(text: Str) -> Unrolling? {
+  match text.words().list() {
+    [] => Unrolling {}
+    [lap] if lap[0].is_digit() => Unrolling { lap: try lap.to_int() }
+    [lens] => Unrolling { lens: try Lens.from_name(lens) }
+    [lap, lens] => Unrolling { lap: try lap.to_int(), lens: try Lens.from_name(lens) }
+    else => none
+  }
 }
 
 const digits = ascii_set("0123456789")

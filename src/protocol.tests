@@ -27,3 +27,11 @@ test "a note keeps its case, and can't take over a reader's terminal" {
   note = each("", "a\u{1b}[2J", "a\rb", "a\u{9b}b", "a\u{202e}b", "a".repeat(201))
   expect parse("knot {note}") fails :bad_note
 }
+
+test "unroll takes a lap, a lens, both or neither" {
+  expect parse("unroll") == :unroll(Unrolling {})
+  expect parse("unroll 12") == :unroll(Unrolling { lap: 12 })
+  expect parse("unroll Color") == :unroll(Unrolling { lens: :color })
+  expect parse("unroll 2 letters") == :unroll(Unrolling { lap: 2, lens: :letters })
+  expect parse(each("unroll all", "unroll 1 2", "unroll 99999999999999999999")) fails :usage(_)
+}

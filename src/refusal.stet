@@ -1,4 +1,5 @@
 // Why a command wasn't carried out. A refused command changes nothing.
+import ./ancient
 import ./dye { Dye }
 import ./knots
 import ./ribbon
@@ -22,6 +23,7 @@ pub type Refusal =
   | too_many_knots
   | no_knot
   | not_your_knot
+  | no_such_lap(laps_done: Int)
 
 pub fn Refusal.message(self) -> Text {
   match self {
@@ -43,5 +45,7 @@ pub fn Refusal.message(self) -> Text {
     :too_many_knots => "You have {knots.max_knots_each} knots tied. Untie one first."
     :no_knot => "There's no knot here."
     :not_your_knot => "Only the snail who tied that knot can untie it."
+    :no_such_lap(0) => "{ancient.name} is still on her first lap. For the ribbon today: unroll"
+    :no_such_lap(laps_done) => "{ancient.name} has finished laps 1 to {laps_done}."
   }
 }

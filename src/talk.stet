@@ -59,6 +59,7 @@ fn answer_guest(connection: listener.Connection, request: Request) -> Next {
       :wrong_password => :close("No snail wakes to that name and password.")
       :try_later => :reply("She can't be woken just now. Try again in a little while.")
     }
+    :unroll(unrolling) => :reply(commands.unroll(unrolling, :plain))
     :help => :reply(help.commands)
     :quit => :close(farewell)
     :moves(_) | :look | :peek | :feel | :read_knots | :season => fail Refusal.not_awake

@@ -3,7 +3,7 @@ import ./ancient
 import ./awake { Notice }
 import ./cloth { Thread }
 import ./knots { Knot }
-import ./picture { Picture }
+import ./picture { Lens, Picture }
 import ./ribbon { Spot }
 import ./snail { Name, Trail }
 import ./stitch { Stitch }
@@ -51,8 +51,7 @@ pub fn peek(world: World, name: Name, awake_names: [Text]) -> Text {
 }
 
 fn scene_at(world: World, center: Spot, awake_names: [Text]) -> Picture {
-  var scene = picture.around(world.cloth, center.along, sight)
-  for (spot, _) in world.knots.near(center, sight) { scene.put(spot, 'o') }
+  var scene = world.stretch(ribbon.around(center.along - sight), 2 * sight + 1)
   for name in awake_names { scene.put(world.spot_of(name), '&') }
   scene.put(world.age.spot(), 'Q')
 
@@ -146,4 +145,15 @@ pub fn ancient_news(world: World, awake_names: [Text]) -> List<Notice> {
   }
 
   notices
+}
+
+pub fn unroll_today(world: World, lens: Lens) -> Text {
+  caption =
+    "The ribbon today, on {ancient.name}'s lap {world.age.lap()}, in {world.age.season().name}."
+  "{world.whole_ribbon().draw(lens)}\n{caption}"
+}
+
+pub fn unroll_lap(world: World, lap: Int, lens: Lens) -> Text {
+  drawing = world.on_lap(lap).draw(lens)
+  "{drawing}\nThe ribbon as {ancient.name} finished her lap {lap}, in {ancient.season_of(lap).name}."
 }

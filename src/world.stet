@@ -1,11 +1,13 @@
 // Everything that's saved.
 import server/saved_state
 import server/store
+import ./album { Album }
 import ./ancient { Age }
 import ./cloth { Cloth }
 import ./knots { Knots }
+import ./picture { Picture }
 import ./refusal { Refusal }
-import ./ribbon { Spot }
+import ./ribbon { Along, Spot }
 import ./snail { Move, Name, Snail }
 import ./stitch { Stitch }
 
@@ -16,6 +18,7 @@ pub type World {
   pub readonly cloth: Cloth = Cloth.new(),
   pub readonly knots: Knots = Knots.new(),
   pub readonly age: Age = Age {},
+  album: Album = Album.new(),
 }
 
 pub World is store.Tables
@@ -31,6 +34,10 @@ pub World is saved_state.Stored {
     })
 
     tx.guard_rule("a snail never passes to another player", keeps_owners)
+
+    keeps_past = after.age.steps >= before.age.steps
+      and after.album.keeps_laps(before.album, before.age.laps_done())
+    tx.guard_rule("a finished lap never changes", keeps_past)
   }
 }
 
@@ -77,5 +84,22 @@ pub fn World.play(edit self, name: Name, moves: [Move]) -> Set<Spot> {
 // The ancient snail takes one step.
 pub fn World.advance(edit self) {
   @age = @age.next()
+  if @age.spot().along == 0 { @album.add(@age.laps_done(), @whole_ribbon()) }
   @cloth.redye(@age)
+}
+
+// The thread and knots on a stretch of the ribbon.
+pub fn World.stretch(self, start: Along, columns: Size) -> Picture {
+  var scene = picture.of(@cloth, start, columns)
+  for spot in @knots.spots() { scene.put(spot, 'o') }
+
+  scene
+}
+
+pub fn World.whole_ribbon(self) -> Picture { @stretch(0, ribbon.lap) }
+
+// The whole ribbon as it was when the ancient snail finished this lap.
+pub fn World.on_lap(self, lap: Int) -> Picture {
+  if not 1 <= lap <= @age.laps_done() { fail Refusal.no_such_lap(@age.laps_done()) }
+  @album.page(lap) else panic("the first lap always has a page")
 }
