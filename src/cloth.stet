@@ -48,6 +48,12 @@ pub fn Cloth.spool_left(self, maker: Str) -> Int {
   spool_size - @threads.count_by(it => it.maker, maker)
 }
 
+// How many stitches `maker` has sewn through from this face, within `reach` along the ribbon.
+pub fn Cloth.count_sewn(self, maker: Str, center: Along, reach: Steps) -> Int {
+  keys = @threads.all_with_key(it => it.maker, maker).keys()
+  keys.count(((along, _, _, underneath)) => underneath == 0 and ribbon.gap(along, center) <= reach)
+}
+
 // Makes a stitch and its reverse. If they're already there, they stay whose they were.
 pub fn Cloth.sew(edit self, stitch: Stitch, take thread: Thread) {
   claim fails

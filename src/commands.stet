@@ -2,7 +2,9 @@
 import server/rules
 import server/store
 import ./awake
+import ./gallery
 import ./help
+import ./motifs { Title }
 import ./picture { Lens }
 import ./protocol { Request, Unrolling }
 import ./refusal { Refusal }
@@ -22,6 +24,9 @@ pub fn answer(name: Name, request: Request) -> Text? {
     :read_knots => view.read_knots(database.state(), name)
     :season => view.season(database.state())
     :unroll(unrolling) => unroll(unrolling, database.state().snail(name).lens)
+    :name_motif(title) => name_motif(name, title)
+    :show_motif(number) => gallery.show(database.state(), number, database.state().snail(name).lens)
+    :list_motifs(latest) => gallery.list(database.state(), latest)
     :help => help.commands
     :quit => none
   }
@@ -49,4 +54,15 @@ fn play(name: Name, moves: [Move]) -> Text {
 
 fn tug(name: Name, path: Set<Spot>) {
   awake.deliver(view.tugs(database.state(), name, path, awake.names()))
+}
+
+fn name_motif(name: Name, title: Title) -> Text {
+  number = database.change(rules.no_caller(), (world, _) => world.name_motif(name, title)) else {
+    awake.deliver(gallery.offer_news(database.state(), name, title, awake.names()))
+    return "You call this side \"{title}\". It's a motif once a snail on the other face names hers."
+  }
+
+  world = database.state()
+  awake.deliver(gallery.motif_news(world, number, awake.names().filter(other => other != name)))
+  gallery.show(world, number, world.snail(name).lens)
 }

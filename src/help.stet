@@ -31,6 +31,10 @@ pub const commands = """
     knot NOTE             tie a note here, to be read from either face
     read (r)              read the knots within 5 steps
     untie                 take out your own knot here
+  Motifs (one snail on each face sews 8 stitches or more, and names her own side)
+    name TITLE            name your side of the cloth, 7 steps each way from here
+    motifs [NUMBER]       list the latest motifs, or those up to a number
+    motif NUMBER          see both faces of one, as they were when it was named
   Looking
     look (l)              see what's around you
     feel (f)              whose threads are under your foot

@@ -247,3 +247,40 @@ test "a guest unrolls an earlier lap as it was, after unpicking and a power fail
     expect send("later", "unroll 2").contains("has finished laps 1 to 1")
   })
 }
+
+test "two snails name a motif, and it outlasts its thread and a power failure" {
+  with_server(() => {
+    hatch("ann")
+    hatch("bo")
+    _ = send("ann", "dip x e x e x e x")
+    _ = send("bo", "n4 e4")
+    expect send("ann", "name a rose").contains("once a snail on the other face")
+    expect notices("bo").contains(`ann calls her side "a rose"`)
+    expect send("bo", "look").contains(`ann calls her side "a rose"`)
+
+    motif = send("bo", "name a heron")
+    caption = `Motif 1, from lap 1: ann's "a rose" at 33 and bo's "a heron" at 273.`
+    expect motif.contains("xxxx") and motif.contains(caption)
+    expect notices("ann").contains(caption)
+    expect send("ann", "unpick 9").contains(caption)
+
+    power_loss()
+    start([])
+    _ = wake("back", "ann")
+    expect send("back", "motif 1") == motif
+    expect send("back", "motifs") == "{caption}\n\n"
+    expect send("back", "motif 2").contains("No motif has that number")
+  })
+}
+
+test "when both name their sides at once, there's one motif" {
+  with_server(() => {
+    for name in ["ann", "bo"] {
+      hatch(name)
+      _ = send(name, "n4 e4")
+    }
+
+    _ = simulate(only: [], () => tasks.map(["ann", "bo"], name => send(name, "name a hook")))
+    expect send("ann", "motifs").count("Motif") == 1
+  })
+}

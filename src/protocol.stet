@@ -1,6 +1,7 @@
 // Reads what a player types.
 import ./dye { Dye }
 import ./knots { Note }
+import ./motifs { Title }
 import ./picture { Lens }
 import ./refusal { Refusal }
 import ./ribbon { Direction, Steps }
@@ -21,6 +22,9 @@ pub type Request =
   | read_knots
   | season
   | unroll(Unrolling)
+  | name_motif(Title)
+  | show_motif(Int)
+  | list_motifs(latest: Int?)
   | help
   | quit
 
@@ -43,6 +47,10 @@ pub fn parse(line: [u8]) -> Request {
     "read" | "r" => :read_knots
     "season" => :season
     "unroll" => :unroll(parse_unrolling(rest.lower_ascii()) else fail Refusal.usage(unroll_usage))
+    "name" => :name_motif(Title.of(rest) else fail Refusal.bad_title)
+    "motif" => :show_motif(rest.to_int() else fail Refusal.usage("motif NUMBER"))
+    "motifs" if rest.is_empty() => :list_motifs(none)
+    "motifs" => :list_motifs(rest.to_int() else fail Refusal.usage("motifs [NUMBER]"))
     "help" | "?" => :help
     "quit" => :quit
     else => :moves(parse_moves(text.lower_ascii()))

@@ -2,6 +2,7 @@
 import ./ancient
 import ./dye { Dye }
 import ./knots
+import ./motifs
 import ./ribbon
 
 pub type Refusal =
@@ -24,6 +25,10 @@ pub type Refusal =
   | no_knot
   | not_your_knot
   | no_such_lap(laps_done: Int)
+  | bad_title
+  | too_little_work
+  | too_many_motifs
+  | no_such_motif
 
 pub fn Refusal.message(self) -> Text {
   match self {
@@ -47,5 +52,10 @@ pub fn Refusal.message(self) -> Text {
     :not_your_knot => "Only the snail who tied that knot can untie it."
     :no_such_lap(0) => "{ancient.name} is still on her first lap. For the ribbon today: unroll"
     :no_such_lap(laps_done) => "{ancient.name} has finished laps 1 to {laps_done}."
+    :bad_title => "A motif's name is 1 to {motifs.max_title_chars} printable characters."
+    :too_little_work => "First sew {motifs.min_stitches} stitches on this face, "
+      + "within {motifs.reach} steps east or west of here."
+    :too_many_motifs => "You've named {motifs.max_motifs_each} motifs, which is a life's work."
+    :no_such_motif => "No motif has that number. Try: motifs"
   }
 }

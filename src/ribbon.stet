@@ -28,12 +28,15 @@ pub table Direction | east: Int | south: Int {
 // Where any number of steps east of the start comes to.
 pub fn around(steps: Int) -> Along { steps.floor_mod(lap) }
 
+// The same place along the cloth, on its other face.
+pub fn opposite(along: Along) -> Along { around(along + length) }
+
 // The other face of the same piece of cloth.
 pub fn Spot.beneath(self) -> Spot {
   // It's half a lap away, flipped edge for edge.
   claim (result.along - @along).abs() * 2 == lap and result.across + @across == width - 1
 
-  Spot { along: around(@along + length), across: width - 1 - @across }
+  Spot { along: opposite(@along), across: width - 1 - @across }
 }
 
 // Returns none at the edge. The ribbon has no ends.

@@ -62,7 +62,7 @@ fn answer_guest(connection: listener.Connection, request: Request) -> Next {
     :unroll(unrolling) => :reply(commands.unroll(unrolling, :plain))
     :help => :reply(help.commands)
     :quit => :close(farewell)
-    :moves(_) | :look | :peek | :feel | :read_knots | :season => fail Refusal.not_awake
+    else => fail Refusal.not_awake
   }
 }
 

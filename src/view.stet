@@ -2,6 +2,7 @@
 import ./ancient
 import ./awake { Notice }
 import ./cloth { Thread }
+import ./gallery
 import ./knots { Knot }
 import ./picture { Lens, Picture }
 import ./ribbon { Spot }
@@ -23,7 +24,7 @@ pub fn look(world: World, name: Name, awake_names: [Text]) -> Text {
   var others =
     awake_names.filter(other => other != name).map(other => (other, world.spot_of(other)))
   others.insert(0, (ancient.name, world.age.spot()))
-  (lines + company(me.spot, others)).join("\n")
+  (lines + company(me.spot, others) + gallery.nearby(world, name)).join("\n")
 }
 
 // Who can be seen or felt from a spot.

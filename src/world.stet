@@ -5,6 +5,7 @@ import ./album { Album }
 import ./ancient { Age }
 import ./cloth { Cloth }
 import ./knots { Knots }
+import ./motifs { Motifs, Side, Title }
 import ./picture { Picture }
 import ./refusal { Refusal }
 import ./ribbon { Along, Spot }
@@ -18,6 +19,7 @@ pub type World {
   pub readonly cloth: Cloth = Cloth.new(),
   pub readonly knots: Knots = Knots.new(),
   pub readonly age: Age = Age {},
+  pub readonly motifs: Motifs = Motifs.new(),
   album: Album = Album.new(),
 }
 
@@ -38,6 +40,9 @@ pub World is saved_state.Stored {
     keeps_past = after.age.steps >= before.age.steps
       and after.album.keeps_laps(before.album, before.age.laps_done())
     tx.guard_rule("a finished lap never changes", keeps_past)
+
+    keeps_motifs = after.motifs.named.all_old_rows(before.motifs.named, _ => false)
+    tx.guard_rule("a named motif never changes", keeps_motifs)
   }
 }
 
@@ -79,6 +84,11 @@ pub fn World.play(edit self, name: Name, moves: [Move]) -> Set<Spot> {
 
   @snails.put(name, player)
   path
+}
+
+// Returns the new motif's number, or none if the other face has yet to be named.
+pub fn World.name_motif(edit self, name: Name, title: Title) -> Int? {
+  @motifs.name(Side { maker: name, center: @spot_of(name).along, title }, @cloth, @age.lap())
 }
 
 // The ancient snail takes one step.

@@ -1,4 +1,5 @@
 import server/saved_state { fake_tx, run_rules }
+import ./gallery
 import ./protocol
 
 fn world_of(names: [Name]) -> World {
@@ -49,4 +50,63 @@ test "the store refuses a change to the past, or to a snail's password" {
   expect not is_allowed(world, after => after.album.add(2, after.whole_ribbon()))
   expect not is_allowed(world, after => { after.age = Age {} })
   expect not is_allowed(world, after => after.snails.put("ann", snail.hatchling("other", 0)))
+}
+
+// ann starts at 30, and bo directly beneath her at 270.
+fn rose_and_heron() -> World {
+  var world = world_of(["ann", "bo"])
+  for name in ["ann", "bo"] { world.type_in(name, "snip w4 sew e8 snip w4") }
+
+  world
+}
+
+test "a motif is made when the second face is named, and an offer is answered once" {
+  var world = rose_and_heron()
+  expect world.name_motif("ann", "rose") is none
+  world.type_in("bo", "e7")
+  expect world.name_motif("bo", "heron") == 1
+  expect world.motifs.named.get(1)?.second == Side { maker: "bo", center: 270, title: "heron" }
+
+  world.type_in("bo", "w7")
+  expect world.name_motif("bo", "heron") is none
+}
+
+test "no motif is made alone, from one face, from afar, or of work that has been unpicked" {
+  var world = rose_and_heron()
+  _ = world.name_motif("ann", "rose")
+  (name, line) = each(
+    ("ann", "through sew e4 n w8 snip e4"),
+    ("bo", "through sew n e4 n w8 snip e4"),
+    ("bo", "sew e16 snip w8"),
+  )
+  world.type_in(name, line)
+  expect world.name_motif(name, "heron") is none
+
+  var unpicked = rose_and_heron()
+  _ = unpicked.name_motif("ann", "rose")
+  unpicked.type_in("ann", "unpick")
+  expect unpicked.name_motif("bo", "heron") is none
+}
+
+test "only her own stitches, sewn through from this face and nearby, let a snail name it" {
+  var world = rose_and_heron()
+  _ = world.name_motif("ann", "rose")
+  world.type_in("bo", "unpick 9")
+  world.type_in("bo", each("sew e7", "dip e4 w8", "through sew n5 s9 through", "sew e8 snip w8"))
+  expect world.name_motif("bo", "heron") fails :too_little_work
+}
+
+test "a snail's motifs run out, and they're listed a page at a time" {
+  var world = rose_and_heron()
+  for _ in 0..motifs.max_motifs_each {
+    _ = world.name_motif("ann", "rose")
+    _ = world.name_motif("bo", "heron")
+  }
+
+  expect world.name_motif("ann", "rose") fails :too_many_motifs
+  expect gallery.list(world, none).ends_with("For earlier ones: motifs 80")
+  expect gallery.list(world, 2).lines().size == 2
+  expect gallery.list(world, 0) fails :no_such_motif
+  expect world.motifs.numbers_at(263, 3) == [98, 99, 100]
+  expect world.motifs.numbers_at(262, 3).is_empty()
 }

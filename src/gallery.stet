@@ -1,0 +1,59 @@
+// Puts motifs, and offers to name one, into words.
+import ./awake { Notice }
+import ./motifs { Motif, Side, Title }
+import ./picture { Lens }
+import ./refusal { Refusal }
+import ./ribbon
+import ./world { World }
+
+const page_size = 20
+const max_nearby = 3
+
+fn describe(side: Side) -> Text { "{side.maker}'s \"{side.title}\" at {side.center}" }
+
+fn caption(number: Int, motif: Motif) -> Text {
+  "Motif {number}, from lap {motif.lap}: {describe(motif.first)} and {describe(motif.second)}."
+}
+
+fn caption_of(world: World, number: Int) -> Text {
+  caption(number, world.motifs.named.get(number) else panic("a motif is never removed"))
+}
+
+pub fn show(world: World, number: Int, lens: Lens) -> Text {
+  motif = world.motifs.named.get(number) else fail Refusal.no_such_motif
+  "{motif.pictures.0.draw(lens)}\n{motif.pictures.1.draw(lens)}\n{caption(number, motif)}"
+}
+
+// Lists one page of motifs, counting down from `latest`.
+pub fn list(world: World, latest: Int?) -> Text {
+  named = world.motifs.named
+  if named.size() == 0 { return "No motif has been named yet." }
+  rows = named.all().through(latest else named.size()).reversed().limit(page_size).to_list()
+  (earliest, _) = rows.last() else fail Refusal.no_such_motif
+  captions = rows.map(((number, motif)) => caption(number, motif)).join("\n")
+  if earliest == 1 { captions } else { "{captions}\nFor earlier ones: motifs {earliest - 1}" }
+}
+
+fn invitation(maker: Str, title: Title) -> Text {
+  "Beneath you, {maker} calls her side \"{title}\", and waits for a name for this one."
+}
+
+// The motifs that a snail is standing in, and the offers that she could answer.
+pub fn nearby(world: World, name: Str) -> List<Text> {
+  along = world.spot_of(name).along
+  offers = world.motifs.offers_beneath(name, along, world.cloth)
+  world.motifs.numbers_at(along, max_nearby).map(number => caption_of(world, number))
+    + offers.first_items(max_nearby).map(offer => invitation(offer.maker, offer.title))
+}
+
+pub fn offer_news(world: World, name: Str, title: Title, awake_names: [Text]) -> List<Notice> {
+  beneath = world.spot_of(name).beneath()
+  awake_names
+    .filter(other => ribbon.gap(world.spot_of(other).along, beneath.along) <= motifs.reach)
+    .map(other => Notice { to: other, text: invitation(name, title) })
+}
+
+pub fn motif_news(world: World, number: Int, awake_names: [Text]) -> List<Notice> {
+  text = "Newly named! {caption_of(world, number)}"
+  awake_names.map(other => Notice { to: other, text })
+}

@@ -1,0 +1,107 @@
+// Motifs that two snails have named. One offers a name for her face of a stretch of cloth, and the
+// motif is made when a snail on the other face names that side.
+import server/store
+import ./cloth { Cloth }
+import ./knots
+import ./picture { Picture }
+import ./refusal { Refusal }
+import ./ribbon { Along, opposite }
+
+pub const reach = 7  // A motif runs this far each way from its center, and from edge to edge.
+pub const min_stitches = 8
+pub const max_motifs_each = 100
+pub const max_title_chars = 40
+
+pub type Title = Text where knots.is_printable(it, max_title_chars)
+
+// One snail's name for the stretch of her face around `center`.
+pub data Side { maker: Text, center: Along, title: Title }
+
+// The pictures are from when it was named, so they outlast any unpicking.
+pub data Motif { first: Side, second: Side, pictures: (Picture, Picture), lap: Int }
+
+data OfferIndexes { center: store.Index<Along> }
+
+OfferIndexes is store.Indexes<Text, Side> {
+  fn add_keys(edit self, _maker: Text, side: Side) { @center.add(side.center) }
+}
+
+data MotifIndexes { maker: store.Index<Text>, center: store.Index<Along> }
+
+MotifIndexes is store.Indexes<Int, Motif> {
+  fn add_keys(edit self, _number: Int, motif: Motif) {
+    for side in [motif.first, motif.second] {
+      @maker.add(side.maker)
+      @center.add(side.center)
+    }
+  }
+}
+
+pub type Motifs {
+  // Each snail's latest offer, until it's answered.
+  offers: store.Table<Text, Side, store.InMemory, OfferIndexes> = store.Table(),
+  // These are numbered from 1.
+  pub readonly named: store.Table<Int, Motif, store.InMemory, MotifIndexes> = store.Table(),
+}
+
+pub Motifs is store.Tables
+
+pub fn Motifs.new() -> Motifs { Motifs {} }
+
+fn is_worked(side: Side, cloth: Cloth) -> Bool {
+  cloth.count_sewn(side.maker, side.center, reach) >= min_stitches
+}
+
+fn Motifs.has_room(self, maker: Str) -> Bool {
+  @named.count_by(it => it.maker, maker) < max_motifs_each
+}
+
+// The offers that a snail here could answer, nearest first.
+pub fn Motifs.offers_beneath(self, name: Str, along: Along, cloth: Cloth) -> List<Side> {
+  ribbon.stretch(opposite(along), reach)
+    .sorted_by(center => ribbon.gap(center, opposite(along)))
+    .flat_map(center => @offers.all_with_key(it => it.center, center).values())
+    .filter(offer => offer.maker != name and is_worked(offer, cloth) and @has_room(offer.maker))
+}
+
+// Names `side`. Returns the new motif's number, or none if this is only an offer so far.
+pub fn Motifs.name(edit self, side: Side, cloth: Cloth, lap: Int) -> Int? {
+  // A motif takes two snails on opposite faces, each with enough stitches sewn from her own.
+  claim every number: Int {
+    if @named.row(number) is some(motif) and (old @named).row(number) is none {
+      motif.first.maker != motif.second.maker
+        and (motif.first.center - motif.second.center).abs() == ribbon.length
+        and cloth.count_sewn(motif.first.maker, motif.first.center, reach) >= min_stitches
+        and cloth.count_sewn(motif.second.maker, motif.second.center, reach) >= min_stitches
+    }
+  }
+
+  if not @has_room(side.maker) { fail Refusal.too_many_motifs }
+  for first in @offers_beneath(side.maker, side.center, cloth) {
+    second = Side { ..side, center: opposite(first.center) }
+    if not is_worked(second, cloth) { continue }
+
+    number = @named.size() + 1
+    pictures = (portrait(first, cloth), portrait(second, cloth))
+    @named.insert(number, Motif { first, second, pictures, lap })
+    @offers.remove(first.maker)
+    return number
+  }
+
+  if not is_worked(side, cloth) { fail Refusal.too_little_work }
+  @offers.put(side.maker, side)
+  none
+}
+
+fn portrait(side: Side, cloth: Cloth) -> Picture {
+  picture.of(cloth, ribbon.around(side.center - reach), 2 * reach + 1)
+}
+
+// The numbers of the latest few motifs that take in this place.
+pub fn Motifs.numbers_at(self, along: Along, count: Size) -> List<Int> {
+  numbers = ribbon.stretch(along, reach).flat_map(center => {
+    @named.all_with_key(it => it.center, center).reversed().limit(count).keys()
+  })
+
+  numbers.sorted().last_items(count)
+}
