@@ -1,6 +1,9 @@
 // These tests run the real main on a simulated network, disk and clock.
 import tasks
-import server/scenarios { close, count_writes_containing, power_loss, start, wait, write_bytes }
+import server/scenarios {
+  checkpoint, close, count_writes_containing, power_loss, start, wait, write_bytes,
+  write_bytes_until,
+}
 
 with scenarios
 
@@ -282,5 +285,18 @@ test "when both name their sides at once, there's one motif" {
 
     _ = simulate(only: [], () => tasks.map(["ann", "bo"], name => send(name, "name a hook")))
     expect send("ann", "motifs").count("Motif") == 1
+  })
+}
+
+test "a flood of lines is slowed, and every one is answered" {
+  with_server(() => {
+    hatch("ann")
+    since = checkpoint()
+    replies = write_bytes_until("ann", "feel\n".repeat(250), 1m, reply => {
+      reply.bytes().utf8_lossy().count("Bare linen.") == 250
+    })
+
+    expect replies.bytes() == "Bare linen.\n\n".repeat(250)
+    expect 4_000 <= checkpoint().at - since.at <= 6_000
   })
 }

@@ -4,6 +4,7 @@ import net
 import tasks
 import server/account
 import server/listener
+import server/rate
 import ./awake
 import ./commands
 import ./help
@@ -21,6 +22,9 @@ pub const options: listener.Options = listener.Options {
   limits: tasks.Limits { cpu: :per_slice(10s), memory: account.hash_memory_bytes + (16 << 20) },
 }
 
+// A faster client is made to wait, so that it can't hog the loom or flood a neighbor with tugs.
+const line_rate = rate.Rate { name: "lines", n: 10, per: 1s, burst: 200 }
+
 const farewell = "You draw into your shell. The ribbon will keep."
 
 // What to do after a line.
@@ -31,6 +35,7 @@ pub fn handle_connection(edit connection: listener.Connection) {
   loop {
     connection.mark_idle()
     line = connection.read_line(max_line_size)
+    wait_for_turn(edit connection, "guest {connection.source()}")
     next = answer_guest(connection, protocol.parse(line)) catch e {
       match e {
         // This may be some other protocol, whose later lines mustn't run as commands.
@@ -78,6 +83,7 @@ fn serve_snail(edit connection: listener.Connection, name: Name) {
     connection.mark_idle()
     line = connection.read_line_or(max_line_size, session.news_key(), () => session.has_news())
       else continue
+    wait_for_turn(edit connection, name)
     reply = commands.answer(name, protocol.parse(line)) catch e {
       match e {
         Refusal(refusal) => refusal.message()
@@ -86,6 +92,13 @@ fn serve_snail(edit connection: listener.Connection, name: Name) {
     }
 
     say(edit connection, reply else return say(edit connection, farewell))
+  }
+}
+
+fn wait_for_turn(edit connection: listener.Connection, who: Str) {
+  while not rate.spend(line_rate, who, 1) {
+    connection.flush()
+    if tasks.sleep(100ms) is not :woke { fail listener.EndReason.aborted }
   }
 }
 
