@@ -1,18 +1,19 @@
-// What the server tells a newcomer.
+// What the server tells a newcomer. A blank line ends a reply, so these have none.
 
 pub const greeting = """
   THE SNAILS' ENDLESS HEM
   One linen ribbon with a half twist in it, and the snails who embroider it.
-
     hatch NAME PASSWORD   become a new snail
     wake NAME PASSWORD    come back as yours
     unroll                see the whole ribbon
     help                  all the commands
   """
 
-pub const first_steps = "Try: dip x e x ne x, and then: peek"
+pub const first_steps = "Try: dip x e x ne x, and then: peek. In a terminal, try: view color"
 
 pub const commands = """
+  A lap is 480 steps, over both faces of the ribbon. The back of each stitch, and any
+  thread that you run underneath, lies on top 240 steps away, flipped edge for edge.
   Coming and going
     hatch NAME PASSWORD   become a new snail
     wake NAME PASSWORD    come back as yours
@@ -41,7 +42,7 @@ pub const commands = """
     peek (p)              see the other face of the cloth
     season                where Old Selvage is, and what color she's dyeing old thread
     unroll [LAP]          the whole ribbon, today or at the end of one of her laps
-    view plain|color|letters   show dyes not at all, in color, or by their initials
+    view color            show dyes in color; or view letters, or view plain
   In a picture, @ is you, & is another snail, Q is Old Selvage,
   o is a knot, * is a tangle, and . is thread underneath.
   """
