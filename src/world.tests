@@ -110,3 +110,20 @@ test "a snail's motifs run out, and they're listed a page at a time" {
   expect world.motifs.numbers_at(263, 3) == [98, 99, 100]
   expect world.motifs.numbers_at(262, 3).is_empty()
 }
+
+test "a step leaves a stitch that slants the way it went" {
+  var world = world_of(["ann"])
+  (direction, glyph) = each(
+    ("n", '|'),
+    ("ne", '/'),
+    ("e", '-'),
+    ("se", '\\'),
+    ("s", '|'),
+    ("sw", '/'),
+    ("w", '-'),
+    ("nw", '\\'),
+  )
+  world.type_in("ann", direction)
+  [(stitch, _)] = world.cloth.stitches_at(world.spot_of("ann")) else panic("not just one stitch")
+  expect Char(stitch.slant.glyph) == glyph and stitch.lie is :front
+}

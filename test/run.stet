@@ -1,0 +1,104 @@
+// Plays on the built server: a crowd sews at once, the costliest lines are sent, and then the
+// server is killed and has to show the same ribbon. PROGRAM is its path, and PORT is a free port.
+import exec
+import net
+import settings
+import tasks
+
+const crowd_size = 44
+
+type Client { socket: net.Conn, unread: Text = "" }
+
+// Returns the next reply, and skips notices. Each ends with a blank line.
+fn Client.reply(edit self) -> Text {
+  loop {
+    while not @unread.contains("\n\n") {
+      @unread.add((@socket.next() else panic("the server hung up")).utf8_lossy())
+    }
+
+    (first, rest) = @unread.cut_text("\n\n")
+    reply: Text = first
+    @unread = rest else ""
+    if not reply.starts_with("* ") { return reply }
+  }
+}
+
+fn Client.send(self, line: Str) { @socket.add("{line}\n".bytes) }
+
+fn Client.ask(edit self, line: Str) -> Text {
+  @send(line)
+  @reply()
+}
+
+fn check(reply: Str, expected: Str) {
+  if not reply.contains(expected) { panic("expected {expected}, but got {reply}") }
+}
+
+fn connect(port: net.Port) -> Client {
+  var client = Client { socket: net.connect("127.0.0.1", port) }
+  check(client.reply(), "ENDLESS HEM")
+  client
+}
+
+fn start_server(port: net.Port, pace: Str) -> exec.Child {
+  program = Env.get("PROGRAM") else panic("PROGRAM isn't set")
+  command = exec.any_program(program, ["--listen", "127.0.0.1:{port}", "--pace", pace])
+  :started(server) = exec.start(command, exec.Start { output: :pipe, error: :inherit })
+    else panic("the server didn't start")
+  if Exec.stream(server, :output)?.next() is none { panic("the server didn't start") }
+  server
+}
+
+// Each line is as long as a line may be.
+fn send_costliest_lines(port: net.Port) {
+  var ann = connect(port)
+  check(ann.ask("hatch ann lettuce leaf"), "Welcome")
+  check(ann.ask("e480 unpick480 ".repeat(68)), "2,000 stitches")
+  check(ann.ask("e480 ".repeat(204)), "1,520 stitches")
+  check(ann.ask("n e480 n e480 n e480 n e480"), "spool would run out")
+  check(ann.ask("n e480 n e480 n e480"), "77 stitches")
+  check(ann.ask("unpick ".repeat(146)), "79 stitches")
+  check(ann.ask("knot {"𝄞".repeat(200)}"), "ann's knot")
+}
+
+// Four snails go around each row at once, and between them they cover the ribbon.
+fn sew_in_a_crowd(port: net.Port) {
+  var crowd = List<Client>()
+  for i in 0..crowd_size {
+    var client = connect(port)
+    name = "snail{Char(u8('a' + i / 26))}{Char(u8('a' + i % 26))}"
+    check(client.ask("hatch {name} lettuce leaf"), "Welcome")
+    check(client.ask("snip n5 s{i % 11}"), "You are at")
+    crowd.push(client)
+  }
+
+  lines: List<Text> = ["sew e120", "snip dip e120", "e x ".repeat(120), "e | ".repeat(120)]
+  for _ in 0..4 {
+    for i, client in crowd { client.send(lines[i / 11]) }
+    for edit client in crowd { check(client.reply(), "You are at") }
+  }
+}
+
+fn main() {
+  port = settings.port("PORT") else panic("PORT isn't set")
+  first_run = start_server(port, "1h")
+  send_costliest_lines(port)
+  sew_in_a_crowd(port)
+  var guest = connect(port)
+  ribbon = guest.ask("unroll color")
+  if ribbon.count("x") != 480 * 11 - 2 { panic("all but the knot should be crosses: {ribbon}") }
+  _ = exec.stop(first_run, :kill, 10s)
+
+  second_run = start_server(port, "1h")
+  guest = connect(port)
+  check(guest.ask("unroll color"), ribbon)
+  if exec.stop(second_run, :term, 10s) is not :exited(0) { panic("it didn't stop cleanly") }
+
+  // Nothing is old until her first lap ends, and by the end of her second it's all redyed.
+  third_run = start_server(port, "1ms")
+  guest = connect(port)
+  while not guest.ask("unroll 2").contains("finished her lap 2") { _ = tasks.sleep(200ms) }
+  check(guest.ask("unroll 1 color"), ribbon.cut_last('\n').0)
+  check(guest.ask("unroll 2 letters"), "10 {"c".repeat(60)}")
+  if exec.stop(third_run, :term, 10s) is not :exited(0) { panic("it didn't stop cleanly") }
+}
