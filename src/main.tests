@@ -37,6 +37,7 @@ test "only her password wakes a snail, even after a power failure" {
     refused = write_bytes("thief", "wake ann another one\nlook\n", 2s)
     expect refused.bytes() == "No snail wakes to that name and password.\n\n"
     expect refused.is_closed()
+    expect wake("stranger", "nobody").contains("No snail wakes")
     expect wake("back", "ann").contains("Welcome, ann.")
     expect count_writes_containing("lettuce leaf") == 0
   })
@@ -58,6 +59,8 @@ test "a snail's typing mistakes don't end her connection, and quit does" {
   with_server(() => {
     hatch("ann")
     expect send("ann", "lokk").contains("no such command")
+    expect send("ann", "e ".repeat(600)) == "That line is too long, so none of it was done.\n\n"
+    expect send("ann", "look").contains("at 30,5")
     expect send("ann", "hatch bo lettuce leaf").contains("already a snail")
     expect write_bytes("ann", "QUIT\r\n", 2s).is_closed()
   })

@@ -25,6 +25,7 @@ pub const options: listener.Options = listener.Options {
 // A faster client is made to wait, so that it can't hog the loom or flood a neighbor with tugs.
 const line_rate = rate.Rate { name: "lines", n: 10, per: 1s, burst: 200 }
 
+const too_long = "That line is too long, so none of it was done."
 const farewell = "You draw into your shell. The ribbon will keep."
 
 // What to do after a line.
@@ -81,8 +82,7 @@ fn serve_snail(edit connection: listener.Connection, name: Name) {
     for notice in notices { say(edit connection, "* {notice}") }
 
     connection.mark_idle()
-    line = connection.read_line_or(max_line_size, session.news_key(), () => session.has_news())
-      else continue
+    line = read_line_or_news(edit connection, session) else continue
     wait_for_turn(edit connection, name)
     reply = commands.answer(name, protocol.parse(line)) catch e {
       match e {
@@ -92,6 +92,19 @@ fn serve_snail(edit connection: listener.Connection, name: Name) {
     }
 
     say(edit connection, reply else return say(edit connection, farewell))
+  }
+}
+
+// Returns none if there's news to send first, or if the line was too long and has been answered.
+fn read_line_or_news(edit connection: listener.Connection, session: awake.Session) -> List<u8>? {
+  connection.read_line_or(
+    max_line_size,
+    session.news_key(),
+    () => session.has_news(),
+  ) catch :too_long {
+    connection.skip_line()
+    say(edit connection, too_long)
+    none
   }
 }
 
@@ -118,7 +131,7 @@ pub fn send_goodbye(socket: net.Conn, reason: listener.EndReason) {
   match reason {
     :full => _ = Net.write(socket, "The ribbon is crowded. Try again later.\n\n")
     :draining => _ = Net.write(socket, "The ribbon is being put away for now.\n\n")
-    :too_long => _ = Net.write(socket, "That line is too long.\n\n")
+    :too_long => _ = Net.write(socket, "{too_long}\n\n")
     :idle | :stopped(_) | :closed | :aborted => {}
   }
 }
