@@ -306,11 +306,12 @@ test "a flood of lines is slowed, and every one is answered" {
 
 test "whatever fails as the ancient snail finishes a lap, that lap can be unrolled" {
   set_time_limit(120s)
-  with_server("100ms", () => {
+  with_server("300ms", () => {
     hatch("ann")
     _ = send("ann", "e3")
-    while not send("ann", "season").contains("is at 47") { wait(500ms) }
-    simulate(() => wait(1200ms))
+    wait(140s)
+    while not send("ann", "season").contains("is at 479") {}
+    simulate(() => wait(400ms))
 
     wait(3s)
     expect send("guest", "unroll 1").count("---") == 2
