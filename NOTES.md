@@ -19,3 +19,29 @@
 5. The ancient snail changes only the color of thread, and only of old thread.
 6. An earlier lap always unrolls as it looked then.
 7. A motif takes two different snails, who have each worked on it from their own face.
+
+## Other rules
+- A line of moves is done whole or not at all, so one that goes over the edge does nothing.
+- A step leaves its stitch on the spot where it ends. Sewing a stitch that's already there does
+  nothing, and it stays its first maker's.
+- Threads share a spot: `/` and `\` show as `x`, `-` and `|` as `+`, and any other mix as `*`. A cross
+  sewn from this face hides whatever else is there. The color is that of one thread, and one sewn
+  from this face comes first.
+- `unpick` takes your stitches from both faces, and winds them back onto your spool.
+- Snails hatch in pairs, one directly beneath the other.
+- Only a snail who's connected is seen or felt. Waking her again ends her earlier connection.
+- A notice begins with `* `, and a blank line ends each notice and reply. A client that's 32 notices
+  behind misses the later ones.
+- One knot fits on a spot, counting both faces. `read` reaches 5 steps.
+- Old Selvage crawls east along the middle row, and only while the server runs. She dyes from edge
+  to edge and through the cloth. A season is 3 laps: celadon, honey, bracken and then dusk.
+- An unrolled ribbon shows thread and knots, but not snails or notes.
+- A motif runs 7 steps each way from where the first snail named it. Each maker needs 8 stitches
+  there, sewn through from her own face, and a cross counts as two. The second stands within it, on
+  the other face, and answers the nearest offer that she can. A snail has one offer at a time.
+- Naming a motif doesn't lock its cloth. It keeps its pictures from when it was named.
+- A name is 2 to 16 letters, in any case. A password is 8 characters or more, and can't be changed.
+- A guest's connection is closed after a wrong password, a line that's no command, or 5 idle minutes.
+- Quotas: a snail has 2,000 stitches and 50 knots on the ribbon at once, and 100 motifs. A line is
+  1,024 bytes, a note 200 characters and a motif's name 40. There's room for 100,000 snails, and an
+  address may try to hatch 100 an hour. After a burst of 200 lines, a client is slowed to 10 a second.
