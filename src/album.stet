@@ -3,7 +3,12 @@
 import server/store
 import ./picture { Picture }
 
-pub type Album { pages: store.Table<Int, Picture, store.OnDisk> = store.Table() }
+pub type Album {
+  pages: store.Table<Int, Picture, store.OnDisk> = store.Table(),
+  // A copy of just the last page, in memory, so that an unreadable one can't stop the ancient snail
+  // from finishing a lap.
+  latest: store.Table<Int, Picture> = store.Table(),
+}
 
 pub Album is store.Tables
 
@@ -15,7 +20,10 @@ pub fn Album.page(self, lap: Int) -> Picture? {
 }
 
 pub fn Album.add(edit self, lap: Int, take page: Picture) {
-  if @page(lap) != page { @pages.insert(lap, page) }
+  if @latest.all().values().has(page) { return }
+  @latest.clear()
+  @latest.put(lap, page)
+  @pages.put(lap, page)
 }
 
 // Whether the laps up to `laps_done` look as they did in `before`.

@@ -37,6 +37,7 @@ test "each finished lap unrolls as it looked then, whatever is done later" {
 
   // She redyes on laps 2 and 4, and laps 3 and 6 are quiet ones.
   expect looks[0] != looks[1] and looks[1] == looks[2] and looks[4] == looks[5]
+  expect looks[3] != looks[4] and looks[5] != looks[6]
   expect world.on_lap(each(0, 8)) fails :no_such_lap(..)
 }
 
