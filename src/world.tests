@@ -1,6 +1,8 @@
 import server/saved_state { fake_tx, run_rules }
+import ./dye { Dye }
 import ./gallery
 import ./protocol
+import ./stitch { Lie }
 
 fn world_of(names: [Name]) -> World {
   var world = World.new()
@@ -127,4 +129,49 @@ test "a step leaves a stitch that slants the way it went" {
   world.type_in("ann", direction)
   [(stitch, _)] = world.cloth.stitches_at(world.spot_of("ann")) else panic("not just one stitch")
   expect Char(stitch.slant.glyph) == glyph and stitch.lie is :front
+}
+
+test "dip, snip and sew choose where the next step's thread lies" {
+  var world = world_of(["ann"])
+  (line, lies) = each<(Str, List<Lie>)>(
+    ("dip", [:underneath]),
+    ("dip dip", [:front]),
+    ("dip dip dip", [:underneath]),
+    ("snip", []),
+    ("snip dip", [:underneath]),
+    ("snip sew", [:front]),
+    ("dip sew", [:front]),
+    ("dip snip", []),
+  )
+  world.type_in("ann", "{line} e")
+  expect world.cloth.stitches_at(world.spot_of("ann")).map(((stitch, _)) => stitch.lie) == lies
+}
+
+fn World.dyes_under(self, name: Name) -> List<Dye> {
+  @cloth.stitches_at(@spot_of(name)).map(((_, thread)) => thread.dye)
+}
+
+test "thread sewn late in a lap keeps its color until it has lain a whole lap" {
+  var world = world_of(["ann"])
+  world.age = Age { steps: 400 }
+  world.type_in("ann", "e |")
+
+  // She passes 31 and its other face at steps 511, 751 and 991. Only the last is a lap after 400.
+  while world.age.steps < 990 { world.advance() }
+  expect world.dyes_under("ann") == [:madder, :madder]
+  world.advance()
+  expect world.dyes_under("ann") == [:celadon, :celadon]
+}
+
+test "the ancient snail dyes for three laps in each season's color" {
+  var world = world_of(["ann"]), dyes = List<Dye>()
+  world.type_in("ann", "/")
+  for laps_done in 1..=12 {
+    world.age = Age { steps: laps_done * 480 + 29 }
+    world.advance()
+    dyes.append(world.dyes_under("ann"))
+  }
+
+  expect dyes.map(dye => dye.name).join(" ")
+    == "celadon celadon honey honey honey bracken bracken bracken dusk dusk dusk celadon"
 }
