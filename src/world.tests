@@ -114,6 +114,65 @@ test "a snail's motifs run out, and they're listed a page at a time" {
   expect world.motifs.numbers_at(262, 3).is_empty()
 }
 
+// Takes a snail along her row to this place, where she sews just enough to name her side.
+fn World.settle(edit self, name: Name, along: Along) {
+  @type_in(name, "snip e{ribbon.around(along - @spot_of(name).along)} w4 sew e8 snip w4")
+}
+
+test "a motif keeps a picture of each face, 7 steps each way" {
+  var world = rose_and_heron()
+  world.type_in("ann", "n2 w7 x e14 / e | s2 w8")
+  _ = world.name_motif("ann", "rose")
+  world.type_in("bo", "e3")
+  _ = world.name_motif("bo", "heron")
+
+  (first, second) = world.motifs.named.get(1)?.pictures else panic("no motif")
+  expect first.draw(:plain).lines()[4..7] == [" 3 x             /", " 4", " 5     --------"]
+  expect second.draw(:plain).lines()[6..9] == [" 5     --------", " 6", ` 7 x             \`]
+  expect (first.start, second.start) == (23, 263)
+}
+
+test "the nearest offer is answered, whichever was made first" {
+  var world = world_of(["ann", "bo", "cy"])
+  world.settle("ann", 30)
+  world.type_in("cy", "snip n")
+  world.settle("cy", 35)
+  order: [Name; 2] = each(["ann", "cy"], ["cy", "ann"])
+  for name in order { _ = world.name_motif(name, "rose") }
+
+  (along, nearest, other) = each((272, "ann", "cy"), (273, "cy", "ann"))
+  world.settle("bo", along)
+  for number in 1..=2 { expect world.name_motif("bo", "heron") == number }
+  expect world.motifs.named.all().values().map(motif => motif.first.maker) == [nearest, other]
+}
+
+test "an offer isn't answered once its maker has 100 motifs" {
+  var world = world_of(["ann", "bo", "cy"])
+  world.settle("ann", 30)
+  _ = world.name_motif("ann", "rose")
+
+  // Her offer waits while she answers others elsewhere.
+  world.settle("ann", 130)
+  world.settle("bo", 370)
+  answered = each(99, 100)
+  for _ in 0..answered {
+    _ = world.name_motif("bo", "heron")
+    _ = world.name_motif("ann", "reed")
+  }
+
+  world.settle("cy", 270)
+  expect gallery.nearby(world, "cy").any(line => line.contains("waits for")) == (answered == 99)
+  expect world.name_motif("cy", "stem") == if answered == 99 { 100 } else { none }
+}
+
+test "a snail's new offer takes the place of her last" {
+  var world = rose_and_heron()
+  _ = world.name_motif("ann", "rose")
+  world.settle("ann", 130)
+  _ = world.name_motif("ann", "reed")
+  expect world.name_motif("bo", "heron") is none
+}
+
 test "a step leaves a stitch that slants the way it went" {
   var world = world_of(["ann"])
   (direction, glyph) = each(
