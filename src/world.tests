@@ -1,6 +1,7 @@
 import server/saved_state { fake_tx, run_rules }
 import ./dye { Dye }
 import ./gallery
+import ./motifs
 import ./protocol
 import ./stitch { Lie }
 
@@ -72,6 +73,20 @@ test "a motif is made when the second face is named, and an offer is answered on
 
   world.type_in("bo", "w7")
   expect world.name_motif("bo", "heron") is none
+}
+
+test "the store refuses to change or forget a named motif" {
+  var world = rose_and_heron()
+  _ = world.name_motif("ann", "rose")
+  _ = world.name_motif("bo", "heron")
+  _ = world.name_motif("ann", "another rose")
+
+  expect is_allowed(world, after => { _ = after.name_motif("bo", "another heron") })
+  expect not is_allowed(world, after => motifs.forget(edit after.motifs, 1))
+  expect not is_allowed(
+    world,
+    after => motifs.tamper(edit after.motifs, 1, motif => motif.first.title = "weed"),
+  )
 }
 
 test "no motif is made alone, from one face, from afar, or of work that has been unpicked" {

@@ -1,0 +1,6 @@
+// These do what no code in the server does, so that world.tests can see the store refuse it.
+pub fn tamper(edit motifs: Motifs, number: Int, make_edit: fn(edit Motif)) {
+  _ = motifs.named.update(number, make_edit)
+}
+
+pub fn forget(edit motifs: Motifs, number: Int) { motifs.named.remove(number) }
