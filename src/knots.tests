@@ -1,8 +1,8 @@
 fn knot_by(maker: Str) -> Knot { Knot { maker, note: "hello" } }
 
-test "a snail's knots run out, until she unties one" {
+test "a snail's knots run out at 50, until she unties one" {
   var knots = Knots.new()
-  for along in 0..max_knots_each { knots.tie(Spot { along, across: 0 }, knot_by("ann")) }
+  for along in 0..50 { knots.tie(Spot { along, across: 0 }, knot_by("ann")) }
 
   free = Spot { along: 0, across: 1 }
   expect knots.tie(free, knot_by("ann")) fails :too_many_knots

@@ -60,6 +60,8 @@ test "a snail's typing mistakes don't end her connection, and quit does" {
     hatch("ann")
     expect send("ann", "lokk").contains("no such command")
     expect send("ann", "e ".repeat(600)) == "That line is too long, so none of it was done.\n\n"
+    expect send("ann", "look".pad_end(1025)).contains("too long")
+    expect send("ann", "look".pad_end(1024)).contains("at 30,5")
     expect send("ann", "look").contains("at 30,5")
     expect send("ann", "hatch bo lettuce leaf").contains("already a snail")
     expect write_bytes("ann", "QUIT\r\n", 2s).is_closed()
@@ -73,6 +75,36 @@ test "when several hatch under one name at once, just one gets it" {
     })
 
     expect replies.count(reply => reply.contains("Welcome")) == 1
+  })
+}
+
+test "an address may try to hatch 100 snails an hour, on any number of connections" {
+  with_server(() => {
+    for i in 0..99 {
+      expect send("egg-{i % 2}", "hatch ann short").contains("8 characters")
+    }
+
+    hatch("ann")
+    expect send("early", "hatch bo lettuce leaf").contains("Too many eggs")
+    expect wake("back", "ann").contains("Welcome, ann.")
+
+    wait(55m)
+    expect send("still early", "hatch bo lettuce leaf").contains("Too many eggs")
+    wait(10m)
+    hatch("bo")
+  })
+}
+
+test "an idle guest is dropped after 5 minutes, and an idle snail isn't" {
+  with_server(() => {
+    hatch("ann")
+    _ = send("guest", "help")
+    wait(290s)
+    expect not write_bytes("guest", "", 1s).is_closed()
+    wait(20s)
+    expect write_bytes("guest", "", 1s).is_closed()
+    wait(20m)
+    expect send("ann", "look").contains("at 30,5")
   })
 }
 
@@ -162,6 +194,11 @@ test "a knot is read from the other face, and only its maker unties it" {
     expect send("ann", "knot Is that a heron?").contains("at 30,3 says: Is that a heron?")
     expect middle_of(send("bo", "look")) == [" 5      @", " 7      o"]
     expect send("bo", "read") == "ann's knot at 270,7 says: Is that a heron?\n\n"
+
+    expect send("ann", "snip e5").contains("at 35,3") and send("ann", "read").contains("heron")
+    expect send("ann", "e untie") == "There's no knot here.\n\n"
+    expect send("ann", "e").contains("at 36,3") and send("ann", "read").contains("no knot")
+    _ = send("ann", "w6")
 
     expect send("bo", "snip s2 untie").contains("Only the snail who tied")
     _ = send("bo", "snip s2 unpick 9")

@@ -35,3 +35,14 @@ test "unroll takes a lap, a lens, both or neither" {
   expect parse("unroll 2 letters") == :unroll(Unrolling { lap: 2, lens: :letters })
   expect parse(each("unroll all", "unroll 1 2", "unroll 99999999999999999999")) fails :usage(_)
 }
+
+test "a snail's name is 2 to 16 letters, in any case" {
+  name = each("Bo", "ABCDEFGHijklmnop")
+  expect parse("hatch {name} Lettuce leaf") == :hatch(name.lower_ascii(), "Lettuce leaf")
+  expect parse("hatch {each("b", "abcdefghijklmnopq", "b0", "zoë")} lettuce leaf") fails :bad_name
+}
+
+test "a motif's name is 1 to 40 characters, and can't take over a reader's terminal" {
+  expect parse("name {"É".repeat(40)}") == :name_motif("É".repeat(40))
+  expect parse("name {each("", "a\u{1b}[2J", "a".repeat(41))}") fails :bad_title
+}

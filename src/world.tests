@@ -249,3 +249,12 @@ test "the ancient snail dyes for three laps in each season's color" {
   expect dyes.map(dye => dye.name).join(" ")
     == "celadon celadon honey honey honey bracken bracken bracken dusk dusk dusk celadon"
 }
+
+test "there's room for 100,000 snails" {
+  var world = World.new()
+  egg = snail.hatchling("hash", 0)
+  for i in 1..100_000 { world.snails.put("{i}", egg) }
+
+  world.hatch("ann", "hash")
+  expect world.hatch("bo", "hash") fails :too_many_snails
+}
