@@ -1,8 +1,8 @@
 // These tests run the real main on a simulated network, disk and clock.
 import tasks
 import server/scenarios {
-  checkpoint, close, count_writes_containing, power_loss, start, wait, write_bytes,
-  write_bytes_until,
+  checkpoint, close, count_writes_containing, power_loss, send_sigterm, set_disk_fault, start, wait,
+  write_bytes, write_bytes_until,
 }
 
 with scenarios
@@ -325,6 +325,80 @@ test "when both name their sides at once, there's one motif" {
 
     _ = simulate(only: [], () => tasks.map(["ann", "bo"], name => send(name, "name a hook")))
     expect send("ann", "motifs").count("Motif") == 1
+  })
+}
+
+test "a knot's note, an unanswered offer and a snail's choices survive a restart" {
+  with_server(() => {
+    hatch("ann")
+    _ = send("ann", "n4 e4")
+    _ = send("ann", "knot Is that a heron?")
+    _ = send("ann", "name a hook")
+    (choice, status) = each(("dip", "running fern underneath"), ("snip", "fern thread snipped"))
+    sight = send("ann", "dye fern {choice} view letters")
+    expect sight.contains(status) and sight.contains("mmmm")
+
+    if each(true, false) { power_loss() } else { send_sigterm() }
+    start([])
+    _ = wake("back", "ann")
+    expect send("back", "look") == sight
+    expect send("back", "read") == "ann's knot at 34,1 says: Is that a heron?\n\n"
+
+    hatch("bo")
+    expect send("bo", "n4 e4").contains(`ann calls her side "a hook"`)
+    expect send("bo", "name an eye").contains(`ann's "a hook" at 34 and bo's "an eye" at 274`)
+  })
+}
+
+test "whatever fails as a snail hatches, she wakes to her password or her name is still free" {
+  with_server(() => {
+    reply = simulate(() => send("egg", "hatch ann lettuce leaf"))
+
+    power_loss()
+    start([])
+    does_wake = wake("back", "ann").contains("Welcome, ann.")
+    expect send("other", "hatch ann another one").contains("Welcome, ann.") == not does_wake
+    if reply.contains("Welcome") { expect does_wake }
+    if reply.contains("nothing was done") { expect not does_wake }
+  })
+}
+
+test "whatever fails as a motif is named, either it's made or its offer still stands" {
+  with_server(() => {
+    for name in ["ann", "bo"] {
+      hatch(name)
+      _ = send(name, "n4 e4")
+    }
+
+    _ = send("ann", "name a hook")
+    reply = simulate(() => send("bo", "name an eye"))
+
+    power_loss()
+    start([])
+    caption = `Motif 1, from lap 1: ann's "a hook" at 34 and bo's "an eye" at 274.`
+    sight = wake("back", "bo")
+    was_made = sight.contains(caption)
+    expect sight.contains("waits for a name") == not was_made
+    if reply.contains(caption) { expect was_made and send("back", "motif 1") == reply }
+    if reply.contains("nothing was done") { expect not was_made }
+
+    // Naming it again doesn't make a second one.
+    _ = send("back", "name an eye")
+    expect send("back", "motifs") == "{caption}\n\n"
+  })
+}
+
+test "on a full disk a snail is told that nothing was done, and she can still look" {
+  with_server(() => {
+    hatch("ann")
+    before = send("ann", "look")
+    set_disk_fault(:full)
+    expect send("ann", "e 3 x").contains("nothing was done")
+    expect send("ann", "look") == before
+
+    set_disk_fault(:ok)
+    wait(1m)
+    expect send("ann", "e 3 x").contains("at 33,5")
   })
 }
 
