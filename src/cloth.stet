@@ -152,3 +152,22 @@ pub fn Cloth.stitches_at(self, spot: Spot) -> List<(Stitch, Thread)> {
 
   found
 }
+
+// Whether each stitch that has been sewn, altered or unpicked since `before` is `name`'s, and each
+// that she has sewn is dated `now`.
+pub fn Cloth.is_changed_only_by(self, name: Str, before: Cloth, now: Age) -> Bool {
+  @threads.all_changes(before.threads, (_, was, thread) => {
+    (was is none or was?.maker == name)
+      and (thread is none or (thread?.maker == name and thread?.sewn == now))
+  })
+}
+
+// Whether all that has changed since `before` is the color of thread that's a lap old by `now`.
+pub fn Cloth.is_only_redyed(self, before: Cloth, now: Age) -> Bool {
+  @threads.all_changes(before.threads, (_, old_row, new_row) => {
+    old_row is some(was)
+      and new_row is some(thread)
+      and thread == Thread { ..was, dye: thread.dye }
+      and was.sewn.steps + ribbon.lap <= now.steps
+  })
+}

@@ -1,5 +1,4 @@
 // Carries out a signed-in snail's requests. A change gets its reply only once it's on disk.
-import server/rules
 import server/store
 import ./awake
 import ./gallery
@@ -11,7 +10,7 @@ import ./refusal { Refusal }
 import ./ribbon { Spot }
 import ./snail { Move, Name }
 import ./view
-import ./world { database }
+import ./world { database, save }
 
 // Returns none if the player is leaving.
 pub fn answer(name: Name, request: Request) -> Text? {
@@ -47,7 +46,7 @@ pub fn unroll(unrolling: Unrolling, usual_lens: Lens) -> Text {
 fn look(name: Name) -> Text { view.look(database.state(), name, awake.names()) }
 
 fn play(name: Name, moves: [Move]) -> Text {
-  path = database.change(rules.no_caller(), (world, _) => world.play(name, moves))
+  path = save(:snail(name), world => world.play(name, moves))
   tug(name, path)
   look(name)
 }
@@ -57,7 +56,7 @@ fn tug(name: Name, path: Set<Spot>) {
 }
 
 fn name_motif(name: Name, title: Title) -> Text {
-  number = database.change(rules.no_caller(), (world, _) => world.name_motif(name, title)) else {
+  number = save(:snail(name), world => world.name_motif(name, title)) else {
     awake.deliver(gallery.offer_news(database.state(), name, title, awake.names()))
     return "You call this side \"{title}\". It's a motif once a snail on the other face names hers."
   }

@@ -87,3 +87,14 @@ pub fn Knots.near(self, center: Spot, reach: Steps) -> List<(Spot, Knot)> {
 
   found
 }
+
+// Whether each knot that has been tied, altered or untied since `before` is `name`'s.
+pub fn Knots.is_changed_only_by(self, name: Str, before: Knots) -> Bool {
+  @tied.all_changes(before.tied, (_, was, knot) => {
+    (was is none or was?.maker == name) and (knot is none or knot?.maker == name)
+  })
+}
+
+pub fn Knots.is_unchanged(self, before: Knots) -> Bool {
+  @tied.all_changes(before.tied, (_, _, _) => false)
+}

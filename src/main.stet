@@ -14,6 +14,9 @@ import ./rounds
 import ./talk
 import ./world { database }
 
+// No command can get around the rules about who may change what.
+claim never uses saved_state.Database.change except [world.save]
+
 type Pace = Duration where it >= 1ms
 
 data Options is cli.Cli {

@@ -105,3 +105,21 @@ pub fn Motifs.numbers_at(self, along: Along, count: Size) -> List<Int> {
 
   numbers.sorted().last_items(count)
 }
+
+// Whether each offer that has been made since `before` is `name`'s, and each new motif is her
+// answer to an offer that was waiting.
+pub fn Motifs.is_changed_only_by(self, name: Str, before: Motifs) -> Bool {
+  @offers.all_changes(before.offers, (maker, _, offer) => {
+    offer is none or (maker == name and offer?.maker == name)
+  })
+    and @named.all_changes(before.named, (_, _, row) => {
+      row is some(motif)
+        and motif.second.maker == name
+        and before.offers.get(motif.first.maker) == motif.first
+    })
+}
+
+pub fn Motifs.is_unchanged(self, before: Motifs) -> Bool {
+  @offers.all_changes(before.offers, (_, _, _) => false)
+    and @named.all_changes(before.named, (_, _, _) => false)
+}

@@ -1,9 +1,8 @@
 // Keeps Old Selvage crawling for as long as the server runs.
 import tasks
-import server/rules
 import ./awake
 import ./view
-import ./world { database }
+import ./world { database, save }
 
 pub fn run(pace: Duration) {
   while tasks.sleep(pace) is :woke {
@@ -13,6 +12,6 @@ pub fn run(pace: Duration) {
 }
 
 fn take_step() {
-  database.change(rules.no_caller(), (world, _) => world.advance())
+  save(:ancient, world => world.advance())
   awake.deliver(view.ancient_news(database.state(), awake.names()))
 }

@@ -4,10 +4,9 @@ import server/account
 import server/credentials
 import server/listener
 import server/rate
-import server/rules
 import ./refusal { Refusal }
 import ./snail { Name }
-import ./world { database }
+import ./world { database, save }
 
 const hatchings = rate.Rate { name: "hatchings", n: 100, per: 1h }
 
@@ -20,7 +19,7 @@ pub fn hatch(connection: listener.Connection, name: Name, password: Str) {
     fail Refusal.bad_password
   }
 
-  database.change(rules.no_caller(), (world, _) => world.hatch(name, hash))
+  save(:snail(name), world => world.hatch(name, hash))
 }
 
 pub type Waking = woken | wrong_password | try_later

@@ -1,4 +1,7 @@
 // Everything that's saved.
+part saving
+
+import server/rules
 import server/saved_state
 import server/store
 import ./album { Album }
@@ -28,23 +31,6 @@ pub World is store.Tables
 pub const database = saved_state.Database<World>.new()
 
 pub fn World.new() -> World { World {} }
-
-pub World is saved_state.Stored {
-  fn rules(before: World, after: World, edit tx: saved_state.Tx) {
-    keeps_owners = after.snails.all_changes(before.snails, (_, was, now) => {
-      was is none or now?.password_hash == was?.password_hash
-    })
-
-    tx.guard_rule("a snail never passes to another player", keeps_owners)
-
-    keeps_past = after.age.steps >= before.age.steps
-      and after.album.keeps_laps(before.album, before.age.laps_done())
-    tx.guard_rule("a finished lap never changes", keeps_past)
-
-    keeps_motifs = after.motifs.named.all_old_rows(before.motifs.named, _ => false)
-    tx.guard_rule("a named motif never changes", keeps_motifs)
-  }
-}
 
 pub fn World.password_hash(self, name: Str) -> Text? { @snails.get(name)?.password_hash }
 

@@ -1,0 +1,75 @@
+// A rule that allowed too much would be proved too, so these try edits that no command makes.
+import ./cloth { Thread }
+import ./knots { Knot }
+
+fn may(hand: Hand, before: World, make_edit: fn(edit World)) -> Bool {
+  var after = copy before, tx = saved_state.fake_tx("", Moment.epoch())
+  make_edit(edit after)
+  hand.rules(before, after, edit tx)
+  tx.broken_rule is none
+}
+
+// Which of ann, bo and the ancient snail may make this edit.
+fn who_may(before: World, make_edit: fn(edit World)) -> List<Hand> {
+  hands: List<Hand> = [:snail("ann"), :snail("bo"), :ancient]
+  hands.filter(hand => may(hand, before, make_edit))
+}
+
+test "only a snail herself may move, or sew, unpick, tie and untie in her name" {
+  var world = rose_and_heron()
+  world.type_in("ann", "knot hello")
+  world.age = Age { steps: 1_000 }
+  line = each("e", "x", "unpick", "unpick dye woad -", "untie", "dye woad")
+  expect who_may(world, after => after.type_in("ann", line)) == [:snail("ann")]
+
+  knot = Knot { maker: "ann", note: "forged" }
+  expect who_may(world, after => after.knots.tie(Spot { along: 0, across: 0 }, knot))
+    == [:snail("ann")]
+  expect who_may(world, after => after.hatch("cy", "hash")) == []
+  expect may(:snail("cy"), world, after => after.hatch("cy", "hash"))
+}
+
+test "nobody may take over another's stitch or knot, or misdate her own thread" {
+  var world = rose_and_heron()
+  world.type_in("ann", "knot hello")
+  world.age = Age { steps: 1_000 }
+  spot = world.spot_of("ann")
+  stitch = Stitch { spot, slant: :flat, lie: :front }
+  (maker, sewn) = each(("bo", world.age), ("bo", Age {}), ("ann", Age { steps: 960 }))
+  expect who_may(world, after => {
+    after.cloth.unpick("ann", spot, 0)
+    after.cloth.sew(
+      Stitch { ..stitch, spot: spot.beneath(), lie: :back },
+      Thread { maker, dye: :woad, sewn },
+    )
+  }) == []
+
+  expect who_may(world, after => {
+    after.knots.untie("ann", spot)
+    after.knots.tie(spot, Knot { maker: "bo", note: "hello" })
+  }) == []
+}
+
+test "only the ancient snail may redye, and only thread that's a lap old" {
+  var world = rose_and_heron()
+  world.age = Age { steps: 30 }
+  world.type_in("ann", "n |")
+  lap_later = Age { steps: 30 + 480 }
+
+  world.age = lap_later
+  expect who_may(world, after => after.cloth.redye(lap_later)) == [:ancient]
+  world.age = Age { steps: lap_later.steps - 1 }
+  expect who_may(world, after => after.cloth.redye(lap_later)) == []
+}
+
+test "only a snail herself may make an offer, or answer one that was made earlier" {
+  var world = rose_and_heron()
+  expect who_may(world, after => { _ = after.name_motif("ann", "rose") }) == [:snail("ann")]
+  expect who_may(world, after => {
+    _ = after.name_motif("ann", "rose")
+    _ = after.name_motif("bo", "heron")
+  }) == []
+
+  _ = world.name_motif("ann", "rose")
+  expect who_may(world, after => { _ = after.name_motif("bo", "heron") }) == [:snail("bo")]
+}
