@@ -153,6 +153,17 @@ pub fn Cloth.stitches_at(self, spot: Spot) -> List<(Stitch, Thread)> {
   found
 }
 
+// What `is_changed_only_by` means, for every row. It's in this form that a proof follows it
+// through a line of moves.
+pub spec fn Cloth.is_work_of(self, name: Str, before: Cloth, now: Age) -> Bool {
+  @threads.has_same_origin(before.threads) and every key: Key {
+    if @threads.row(key) != before.threads.row(key) {
+      (if before.threads.row(key) is some(was) { was.maker == name })
+        and (if @threads.row(key) is some(thread) { thread.maker == name and thread.sewn == now })
+    }
+  }
+}
+
 // Whether each stitch that has been sewn, altered or unpicked since `before` is `name`'s, and each
 // that she has sewn is dated `now`.
 pub fn Cloth.is_changed_only_by(self, name: Str, before: Cloth, now: Age) -> Bool {

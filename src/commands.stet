@@ -10,7 +10,7 @@ import ./refusal { Refusal }
 import ./ribbon { Spot }
 import ./snail { Move, Name }
 import ./view
-import ./world { database, save }
+import ./world { database, save_for }
 
 // Returns none if the player is leaving.
 pub fn answer(name: Name, request: Request) -> Text? {
@@ -46,7 +46,7 @@ pub fn unroll(unrolling: Unrolling, usual_lens: Lens) -> Text {
 fn look(name: Name) -> Text { view.look(database.state(), name, awake.names()) }
 
 fn play(name: Name, moves: [Move]) -> Text {
-  path = save(:snail(name), world => world.play(name, moves))
+  path = save_for(name, (world, me) => world.play(me, moves))
   tug(name, path)
   look(name)
 }
@@ -56,7 +56,7 @@ fn tug(name: Name, path: Set<Spot>) {
 }
 
 fn name_motif(name: Name, title: Title) -> Text {
-  number = save(:snail(name), world => world.name_motif(name, title)) else {
+  number = save_for(name, (world, me) => world.name_motif(me, title)) else {
     awake.deliver(gallery.offer_news(database.state(), name, title, awake.names()))
     return "You call this side \"{title}\". It's a motif once a snail on the other face names hers."
   }

@@ -88,6 +88,16 @@ pub fn Knots.near(self, center: Spot, reach: Steps) -> List<(Spot, Knot)> {
   found
 }
 
+// What `is_changed_only_by` means, for every row.
+pub spec fn Knots.is_work_of(self, name: Str, before: Knots) -> Bool {
+  @tied.has_same_origin(before.tied) and every key: Key {
+    if @tied.row(key) != before.tied.row(key) {
+      (if before.tied.row(key) is some(was) { was.maker == name })
+        and (if @tied.row(key) is some(knot) { knot.maker == name })
+    }
+  }
+}
+
 // Whether each knot that has been tied, altered or untied since `before` is `name`'s.
 pub fn Knots.is_changed_only_by(self, name: Str, before: Knots) -> Bool {
   @tied.all_changes(before.tied, (_, was, knot) => {

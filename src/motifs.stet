@@ -56,11 +56,20 @@ fn Motifs.has_room(self, maker: Str) -> Bool {
   @named.count_by(it => it.maker, maker) < max_motifs_each
 }
 
+fn Motifs.offers_at(self, center: Along) -> List<Side> {
+  claim every offer in result { offer.center == center }
+
+  @offers.all_with_key(it => it.center, center).values()
+}
+
 // The offers that a snail here could answer, nearest first.
 pub fn Motifs.offers_beneath(self, name: Str, along: Along, cloth: Cloth) -> List<Side> {
+  claim every offer in result { @offers_at(offer.center).has(offer) and offer.maker != name }
+  claim every offer in result { is_worked(offer, cloth) }
+
   ribbon.stretch(opposite(along), reach)
     .sorted_by(center => ribbon.gap(center, opposite(along)))
-    .flat_map(center => @offers.all_with_key(it => it.center, center).values())
+    .flat_map(center => @offers_at(center))
     .filter(offer => offer.maker != name and is_worked(offer, cloth) and @has_room(offer.maker))
 }
 
@@ -74,6 +83,23 @@ pub fn Motifs.name(edit self, side: Side, cloth: Cloth, lap: Int) -> Int? {
         and cloth.count_sewn(motif.first.maker, motif.first.center, reach) >= min_stitches
         and cloth.count_sewn(motif.second.maker, motif.second.center, reach) >= min_stitches
     }
+  }
+
+  // It either answers one offer that was waiting, or becomes her own offer.
+  claim if succeeds and result is some(number) {
+    (old @named).row(number) is none
+      and @named.differs_only_at(old @named, number)
+      and @named.row(number) is some(motif)
+      and (motif.second.maker, motif.second.title) == (side.maker, side.title)
+      and (old self).offers_at(motif.first.center).has(motif.first)
+      and @offers.differs_only_at(old @offers, motif.first.maker)
+      and @offers.row(motif.first.maker) is none
+  }
+
+  claim if succeeds and result is none {
+    identical(@named, old @named)
+      and @offers.differs_only_at(old @offers, side.maker)
+      and @offers.row(side.maker) == side
   }
 
   if not @has_room(side.maker) { fail Refusal.too_many_motifs }
@@ -115,7 +141,7 @@ pub fn Motifs.is_changed_only_by(self, name: Str, before: Motifs) -> Bool {
     and @named.all_changes(before.named, (_, _, row) => {
       row is some(motif)
         and motif.second.maker == name
-        and before.offers.get(motif.first.maker) == motif.first
+        and before.offers_at(motif.first.center).has(motif.first)
     })
 }
 

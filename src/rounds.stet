@@ -2,7 +2,7 @@
 import tasks
 import ./awake
 import ./view
-import ./world { database, save }
+import ./world { database, save_ancient_step }
 
 pub fn run(pace: Duration) {
   while tasks.sleep(pace) is :woke {
@@ -12,6 +12,6 @@ pub fn run(pace: Duration) {
 }
 
 fn take_step() {
-  save(:ancient, world => world.advance())
+  save_ancient_step()
   awake.deliver(view.ancient_news(database.state(), awake.names()))
 }

@@ -1,40 +1,51 @@
 // How a change to the world is saved, and the rules that every change has to keep.
 part of world
 
-// Who a change is made for.
-pub type Hand = snail(Name) | ancient
-
-// The only way to change the saved world, as a claim in main.stet says. The store doesn't know who
-// is connected, so the rules about who may do what are applied here. Returns once it's on disk.
-pub inline fn save<T: Copy + Owned, E: Copy + Owned>(
-  hand: Hand,
-  make_edit: fn(edit World) -> T fails E,
+// Makes a change for one snail, and returns once it's on disk. The store doesn't know who is
+// connected, so her rule is applied here. `make_edit` is handed the name, since a proof can't tell
+// that one which it captured is the same.
+pub inline fn save_for<T: Copy + Owned, E: Copy + Owned>(
+  name: Name,
+  make_edit: fn(edit World, Name) -> T fails E,
 ) -> T {
   database.change(rules.no_caller(), (world, tx) => {
     before = copy world
-    outcome = make_edit(edit world)
-    hand.rules(before, world, edit tx)
+    outcome = make_edit(edit world, name)
+    is_her_own = world.is_changed_only_by(name, before)
+    tx.guard_rule("a snail changes only what's hers", is_her_own)
+    must_be_proved(is_her_own)
     outcome
   })
 }
 
-fn Hand.rules(self, before: World, after: World, edit tx: saved_state.Tx) {
-  match self {
-    :snail(name) => {
-      is_her_own = after.cloth.is_changed_only_by(name, before.cloth, before.age)
-        and after.knots.is_changed_only_by(name, before.knots)
-        and after.motifs.is_changed_only_by(name, before.motifs)
-        and after.snails.all_changes(before.snails, (changed, _, _) => changed == name)
-      tx.guard_rule("a snail changes only what's hers", is_her_own)
-    }
-    :ancient => {
-      only_redyes = after.cloth.is_only_redyed(before.cloth, after.age)
-        and after.knots.is_unchanged(before.knots)
-        and after.motifs.is_unchanged(before.motifs)
-        and after.snails.all_changes(before.snails, (_, _, _) => false)
-      tx.guard_rule("the ancient snail changes only the color of old thread", only_redyes)
-    }
-  }
+// Moves the ancient snail on by a step, and returns once it's on disk.
+pub fn save_ancient_step() {
+  database.change(rules.no_caller(), (world, tx) => {
+    before = copy world
+    world.advance()
+    only_redyes = world.is_only_redyed(before)
+    tx.guard_rule("the ancient snail changes only the color of old thread", only_redyes)
+    must_be_proved(only_redyes)
+  })
+}
+
+// A closure can't have a `proved require` of its own.
+fn must_be_proved(rule: Bool) {
+  proved require rule
+}
+
+fn World.is_changed_only_by(self, name: Name, before: World) -> Bool {
+  @cloth.is_changed_only_by(name, before.cloth, before.age)
+    and @knots.is_changed_only_by(name, before.knots)
+    and @motifs.is_changed_only_by(name, before.motifs)
+    and @snails.all_changes(before.snails, (changed, _, _) => changed == name)
+}
+
+fn World.is_only_redyed(self, before: World) -> Bool {
+  @cloth.is_only_redyed(before.cloth, @age)
+    and @knots.is_unchanged(before.knots)
+    and @motifs.is_unchanged(before.motifs)
+    and @snails.all_changes(before.snails, (_, _, _) => false)
 }
 
 // These hold whoever a change is made for.
@@ -44,13 +55,16 @@ pub World is saved_state.Stored {
       was is none or now?.password_hash == was?.password_hash
     })
 
-    tx.guard_rule("a snail never passes to another player", keeps_owners)
+    kept_keeps_owners = tx.keeps_rule("a snail never passes to another player", keeps_owners)
+    proved require kept_keeps_owners
 
     keeps_past = after.age.steps >= before.age.steps
       and after.album.keeps_laps(before.album, before.age.laps_done())
-    tx.guard_rule("a finished lap never changes", keeps_past)
+    kept_keeps_past = tx.keeps_rule("a finished lap never changes", keeps_past)
+    proved require kept_keeps_past
 
     keeps_motifs = after.motifs.named.all_old_rows(before.motifs.named, _ => false)
-    tx.guard_rule("a named motif never changes", keeps_motifs)
+    kept_keeps_motifs = tx.keeps_rule("a named motif never changes", keeps_motifs)
+    proved require kept_keeps_motifs
   }
 }

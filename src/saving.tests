@@ -2,11 +2,15 @@
 import ./cloth { Thread }
 import ./knots { Knot }
 
+type Hand = snail(Name) | ancient
+
 fn may(hand: Hand, before: World, make_edit: fn(edit World)) -> Bool {
-  var after = copy before, tx = saved_state.fake_tx("", Moment.epoch())
+  var after = copy before
   make_edit(edit after)
-  hand.rules(before, after, edit tx)
-  tx.broken_rule is none
+  match hand {
+    :snail(name) => after.is_changed_only_by(name, before)
+    :ancient => after.is_only_redyed(before)
+  }
 }
 
 // Which of ann, bo and the ancient snail may make this edit.

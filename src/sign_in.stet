@@ -6,7 +6,7 @@ import server/listener
 import server/rate
 import ./refusal { Refusal }
 import ./snail { Name }
-import ./world { database, save }
+import ./world { database, save_for }
 
 const hatchings = rate.Rate { name: "hatchings", n: 100, per: 1h }
 
@@ -19,7 +19,7 @@ pub fn hatch(connection: listener.Connection, name: Name, password: Str) {
     fail Refusal.bad_password
   }
 
-  save(:snail(name), world => world.hatch(name, hash))
+  save_for(name, (world, me) => world.hatch(me, hash))
 }
 
 pub type Waking = woken | wrong_password | try_later

@@ -65,6 +65,9 @@ pub fn Snail.make(
   edit cloth: Cloth,
   edit knots: Knots,
 ) -> List<Spot> {
+  // All that she sews or ties is in her name and dated now, and she takes out only her own.
+  claim cloth.is_work_of(name, old cloth, now) and knots.is_work_of(name, old knots)
+
   var path = List<Spot>()
   thread = Thread { maker: name, dye: @dye, sewn: now }
   match move {

@@ -35,6 +35,13 @@ pub fn World.new() -> World { World {} }
 pub fn World.password_hash(self, name: Str) -> Text? { @snails.get(name)?.password_hash }
 
 pub fn World.hatch(edit self, name: Name, password_hash: Str) {
+  claim identical(self, World { ..old self, snails: @snails })
+  claim if succeeds {
+    (old @snails).row(name) is none
+      and @snails.differs_only_at(old @snails, name)
+      and @snails.row(name)?.password_hash == password_hash
+  }
+
   if @snails.has(name) { fail Refusal.name_taken }
   if @snails.size() >= max_snails { fail Refusal.too_many_snails }
   @snails.insert(name, snail.hatchling(password_hash, @snails.size()))
@@ -61,6 +68,9 @@ pub fn World.play(edit self, name: Name, moves: [Move]) -> Set<Spot> {
   claim every spot: Spot {
     if (old @knots).at(spot) is some(was) and was.maker != name { @knots.at(spot) == was }
   }
+
+  claim @cloth.is_work_of(name, old @cloth, @age) and @knots.is_work_of(name, old @knots)
+  claim if succeeds { @snails.differs_only_at(old @snails, name) }
 
   var player = @snail(name), path = Set<Spot>()
   for move in moves {
