@@ -1,4 +1,7 @@
 // A rule that allowed too much would be proved too, so these try edits that no command makes.
+import error
+import system { FakeDisk }
+import server/saved_state_disk
 import ./cloth { Thread }
 import ./knots { Knot }
 
@@ -76,4 +79,18 @@ test "only a snail herself may make an offer, or answer one that was made earlie
 
   _ = world.name_motif("ann", "rose")
   expect who_may(world, after => { _ = after.name_motif("bo", "heron") }) == [:snail("bo")]
+}
+
+test "a change that's made for one snail, and unpicks another's work, isn't saved"
+    with Fs, Disk, FileInfo, FileControl = FakeDisk.new() {
+  with saved_state.Store = saved_state_disk.open_in(database, "data") {
+    save_for("ann", (world, me) => world.hatch(me, "hash"))
+    _ = save_for("ann", (world, me) => world.play(me, [:crawl(:e, 3)]))
+    expect save_for("bo", (world, _) => world.play("ann", [:unpick(9)])) fails error.Error {
+      status: 500,
+      ..,
+    }
+
+    expect database.state().cloth.spool_left("ann") == 1_997
+  }
 }
