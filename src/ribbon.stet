@@ -63,7 +63,7 @@ pub fn stretch(center: Along, reach: Steps) -> List<Along> {
 pub fn Spot.label(self) -> Text { "{@along},{@across}" }
 
 // Where a snail is after crawling straight on, one step at a time.
-spec fn crawled(from: Spot, direction: Direction, steps: Int) -> Spot? {
+pub spec fn crawled(from: Spot, direction: Direction, steps: Int) -> Spot? {
   if steps <= 0 { return from }
   (try crawled(from, direction, steps - 1)).step(direction)
 }

@@ -56,6 +56,21 @@ table slant_of(direction: Direction) -> Slant {
   :nw or :se => :falling
 }
 
+// Where a move takes a snail, or none if that's over the edge.
+pub spec fn moved(from: Spot, move: Move) -> Spot? {
+  match move {
+    :crawl(direction, steps) => ribbon.crawled(from, direction, steps)
+    :through => from.beneath()
+    else => from
+  }
+}
+
+// The same for a line of moves.
+pub spec fn moved_by_all(from: Spot, moves: [Move]) -> Spot? {
+  last = moves.last() else return from
+  moved(try moved_by_all(from, moves[..moves.size - 1]), last)
+}
+
 // Returns the spots that she crawled onto.
 pub fn Snail.make(
   edit self,
@@ -68,10 +83,20 @@ pub fn Snail.make(
   // All that she sews or ties is in her name and dated now, and she takes out only her own.
   claim cloth.is_work_of(name, old cloth, now) and knots.is_work_of(name, old knots)
 
+  claim if succeeds { moved(old @spot, move) == @spot }
+  claim @password_hash == old @password_hash
+
+  // Only an empty spool can stop her from crawling straight on, and never once she has snipped.
+  claim if move is :crawl(:e | :w, _) {
+    succeeds or (fails Refusal.spool_empty and old @trail is not :snipped)
+  }
+
   var path = List<Spot>()
   thread = Thread { maker: name, dye: @dye, sewn: now }
   match move {
-    :crawl(direction, steps) => for _ in 0..steps {
+    :crawl(direction, steps) => for done in 0..steps {
+      invariant ribbon.crawled(old @spot, direction, done) == @spot
+
       @crawl(direction, thread, edit cloth)
       path.push(@spot)
     }

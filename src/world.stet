@@ -72,10 +72,30 @@ pub fn World.play(edit self, name: Name, moves: [Move]) -> Set<Spot> {
   claim @cloth.is_work_of(name, old @cloth, @age) and @knots.is_work_of(name, old @knots)
   claim if succeeds { @snails.differs_only_at(old @snails, name) }
 
+  // She's saved where her moves lead, one step at a time.
+  claim if succeeds and (old @snails).row(name) is some(was) {
+    @snails.row(name) is some(now) and snail.moved_by_all(was.spot, moves) == now.spot
+  }
+
+  // So one crawl straight on has her on the other face after half a lap, and home after a whole.
+  claim if succeeds and moves is [:crawl(:e | :w, steps)] and steps > 0 {
+    (old @snails).row(name) is some(was)
+      and @snails.row(name) is some(now)
+      and (now.spot == was.spot) == (steps == ribbon.lap)
+      and (now.spot.beneath().along == was.spot.along) == (steps * 2 == ribbon.lap)
+  }
+
   var player = @snail(name), path = Set<Spot>()
-  for move in moves {
+  spec home = player.spot
+  for done, move in moves {
+    invariant snail.moved_by_all(home, moves[..done]) == player.spot
+
     path.extend(player.make(name, move, @age, edit @cloth, edit @knots))
     path.add(player.spot)
+  }
+
+  proof if moves is [:crawl(direction, steps)] and direction is :e | :w and steps > 0 {
+    ribbon.straight_on_leads_home(home, direction, steps)
   }
 
   @snails.put(name, player)
