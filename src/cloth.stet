@@ -84,6 +84,17 @@ pub fn Cloth.unpick(edit self, maker: Str, spot: Spot, reach: Steps) {
     if (old self).thread(stitch) is some(was) and was.maker != maker { @thread(stitch) == was }
   }
 
+  // Hers go if they're within reach on either face, and stay if they aren't.
+  claim every stitch: Stitch {
+    if (old self).thread(stitch) is some(was) and was.maker == maker {
+      if spot.distance(stitch.spot) <= reach or spot.distance(stitch.spot.beneath()) <= reach {
+        @thread(stitch) is none
+      } else {
+        @thread(stitch) == was
+      }
+    }
+  }
+
   for key in @threads.all_with_key(it => it.maker, maker).keys() {
     worked_from = Spot { along: key.0, across: key.1 }
     if min(spot.distance(worked_from), spot.distance(worked_from.beneath())) <= reach {

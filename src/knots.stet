@@ -40,8 +40,15 @@ pub proof fn both_faces_read_alike(knots: Knots, spot: Spot) {
   claim knots.at(spot) == knots.at(spot.beneath())
 }
 
+fn Knots.count_of(self, maker: Str) -> Int { @tied.count_by(it => it.maker, maker) }
+
 pub fn Knots.tie(edit self, spot: Spot, knot: Knot) {
+  claim succeeds
+    == ((old self).at(spot) is none and (old self).count_of(knot.maker) < max_knots_each)
   claim if succeeds { @at(spot) == knot }
+  claim every other: Spot {
+    other == spot or other == spot.beneath() or @at(other) == (old self).at(other)
+  }
 
   // No knot is ever tied over.
   claim every other: Spot {
@@ -49,7 +56,7 @@ pub fn Knots.tie(edit self, spot: Spot, knot: Knot) {
   }
 
   if @at(spot) is not none { fail Refusal.knot_in_the_way }
-  if @tied.count_by(it => it.maker, knot.maker) >= max_knots_each { fail Refusal.too_many_knots }
+  if @count_of(knot.maker) >= max_knots_each { fail Refusal.too_many_knots }
   @tied.insert(key_of(spot), knot)
 }
 

@@ -83,6 +83,13 @@ pub fn Snail.make(
   // All that she sews or ties is in her name and dated now, and she takes out only her own.
   claim cloth.is_work_of(name, old cloth, now) and knots.is_work_of(name, old knots)
 
+  claim if succeeds and move is :tie(note) { knots.at(@spot) == Knot { maker: name, note } }
+  claim if succeeds and move is :stitch(slants) {
+    every slant in slants {
+      cloth.thread(Stitch { spot: @spot, slant, lie: :front }) is not none
+    }
+  }
+
   claim if succeeds { moved(old @spot, move) == @spot }
   claim @password_hash == old @password_hash
 

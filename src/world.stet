@@ -109,6 +109,17 @@ pub fn World.name_motif(edit self, name: Name, title: Title) -> Int? {
 
 // The ancient snail takes one step.
 pub fn World.advance(edit self) {
+  claim @age.steps == old @age.steps + 1
+
+  // No old thread that she reaches is missed.
+  claim every stitch: Stitch {
+    if (old @cloth).thread(stitch) is some(was)
+        and (stitch.spot.along - @age.steps) % ribbon.length == 0
+        and was.sewn.steps + ribbon.lap <= @age.steps {
+      @cloth.thread(stitch)?.dye == @age.season().dye
+    }
+  }
+
   @age = @age.next()
   if @age.spot().along == 0 { @album.add(@age.laps_done(), @whole_ribbon()) }
   @cloth.redye(@age)
