@@ -58,19 +58,63 @@ fn Motifs.has_room(self, maker: Str) -> Bool {
 
 fn Motifs.offers_at(self, center: Along) -> List<Side> {
   claim every offer in result { offer.center == center }
+  claim every maker: Text {
+    if @offers.row(maker) is some(offer) and offer.center == center { result.has(offer) }
+  }
 
   @offers.all_with_key(it => it.center, center).values()
 }
 
+// Whether a snail at `along` stands within an offer that's open to her, on its other face.
+spec fn Motifs.is_open(self, offer: Side, name: Str, along: Along, cloth: Cloth) -> Bool {
+  offer.maker != name
+    and ribbon.gap(offer.center, opposite(along)) <= reach
+    and is_worked(offer, cloth)
+    and @has_room(offer.maker)
+}
+
+spec fn Motifs.can_answer(self, side: Side, offer: Side, cloth: Cloth) -> Bool {
+  @is_open(offer, side.maker, side.center, cloth)
+    and @has_room(side.maker)
+    and is_worked(Side { ..side, center: opposite(offer.center) }, cloth)
+}
+
 // The offers that a snail here could answer, nearest first.
 pub fn Motifs.offers_beneath(self, name: Str, along: Along, cloth: Cloth) -> List<Side> {
-  claim every offer in result { @offers_at(offer.center).has(offer) and offer.maker != name }
-  claim every offer in result { is_worked(offer, cloth) }
+  claim every offer in result {
+    @offers_at(offer.center).has(offer) and @is_open(offer, name, along, cloth)
+  }
 
-  ribbon.stretch(opposite(along), reach)
-    .sorted_by(center => ribbon.gap(center, opposite(along)))
-    .flat_map(center => @offers_at(center))
+  claim every maker: Text {
+    if @offers.row(maker) is some(offer) and @is_open(offer, name, along, cloth) {
+      result.has(offer)
+    }
+  }
+
+  claim every far in 0..result.size {
+    every near in 0..far {
+      ribbon.gap(result[near].center, opposite(along))
+        <= ribbon.gap(result[far].center, opposite(along))
+    }
+  }
+
+  @offers_near(opposite(along))
     .filter(offer => offer.maker != name and is_worked(offer, cloth) and @has_room(offer.maker))
+    .sorted_by(offer => ribbon.gap(offer.center, opposite(along)))
+}
+
+fn Motifs.offers_near(self, along: Along) -> List<Side> {
+  claim every offer in result {
+    @offers_at(offer.center).has(offer) and ribbon.gap(offer.center, along) <= reach
+  }
+
+  claim every maker: Text {
+    if @offers.row(maker) is some(offer) and ribbon.gap(offer.center, along) <= reach {
+      result.has(offer)
+    }
+  }
+
+  ribbon.stretch(along, reach).flat_map(center => @offers_at(center))
 }
 
 // Names `side`. Returns the new motif's number, or none if this is only an offer so far.
@@ -100,6 +144,24 @@ pub fn Motifs.name(edit self, side: Side, cloth: Cloth, lap: Int) -> Int? {
     identical(@named, old @named)
       and @offers.differs_only_at(old @offers, side.maker)
       and @offers.row(side.maker) == side
+  }
+
+  // She stands within it, both have room for it, and it keeps a picture of each one's face.
+  claim if succeeds and result is some(number) and @named.row(number) is some(motif) {
+    (old self).is_open(motif.first, side.maker, side.center, cloth)
+      and (old self).has_room(side.maker)
+      and motif.pictures == (portrait(motif.first, cloth), portrait(motif.second, cloth))
+  }
+
+  // If there's an offer that she can answer, a motif is made, and no such offer is nearer.
+  claim every maker: Text {
+    if (old @offers).row(maker) is some(offer) and (old self).can_answer(side, offer, cloth) {
+      succeeds
+        and result is some(number)
+        and @named.row(number) is some(motif)
+        and ribbon.gap(motif.first.center, opposite(side.center))
+          <= ribbon.gap(offer.center, opposite(side.center))
+    }
   }
 
   if not @has_room(side.maker) { fail Refusal.too_many_motifs }

@@ -57,7 +57,18 @@ pub fn gap(a: Along, b: Along) -> Int { min(around(a - b), around(b - a)) }
 
 // The places within `reach` of `center`, from west to east.
 pub fn stretch(center: Along, reach: Steps) -> List<Along> {
-  List.filled_by(2 * reach + 1, i => around(center - reach + i))
+  claim every along: Along { result.has(along) == (gap(along, center) <= reach) }
+
+  places = List.filled_by(2 * reach + 1, i => around(center - reach + i))
+  prove every along: Along {
+    if around(along - center) <= reach { places[reach + around(along - center)] == along }
+  }
+
+  prove every along: Along {
+    if around(center - along) <= reach { places[reach - around(center - along)] == along }
+  }
+
+  places
 }
 
 pub fn Spot.label(self) -> Text { "{@along},{@across}" }
