@@ -194,6 +194,14 @@ pub fn Motifs.numbers_at(self, along: Along, count: Size) -> List<Int> {
   numbers.sorted().last_items(count)
 }
 
+// The store's rule for a new motif. It doesn't use `is_worked`, so as not to share a slip with it.
+pub fn Motif.is_made_by_two(self, cloth: Cloth) -> Bool {
+  @first.maker != @second.maker
+    and (@first.center - @second.center).abs() == ribbon.length
+    and cloth.count_sewn(@first.maker, @first.center, reach) >= min_stitches
+    and cloth.count_sewn(@second.maker, @second.center, reach) >= min_stitches
+}
+
 // Whether each offer that has been made since `before` is `name`'s, and each new motif is her
 // answer to an offer that was waiting.
 pub fn Motifs.is_changed_only_by(self, name: Str, before: Motifs) -> Bool {

@@ -4,3 +4,8 @@ pub fn tamper(edit motifs: Motifs, number: Int, make_edit: fn(edit Motif)) {
 }
 
 pub fn forget(edit motifs: Motifs, number: Int) { motifs.named.remove(number) }
+
+pub fn forge(edit motifs: Motifs, first: Side, second: Side) {
+  blank = Picture { start: 0, columns: 0, rows: [] }
+  motifs.named.insert(99, Motif { first, second, pictures: (blank, blank), lap: 1 })
+}

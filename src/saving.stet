@@ -51,20 +51,27 @@ fn World.is_only_redyed(self, before: World) -> Bool {
 // These hold whoever a change is made for.
 pub World is saved_state.Stored {
   fn rules(before: World, after: World, edit tx: saved_state.Tx) {
-    keeps_owners = after.snails.all_changes(before.snails, (_, was, now) => {
+    same_owners = after.snails.all_changes(before.snails, (_, was, now) => {
       was is none or now?.password_hash == was?.password_hash
     })
 
-    kept_keeps_owners = tx.keeps_rule("a snail never passes to another player", keeps_owners)
-    proved require kept_keeps_owners
+    kept_owners = tx.keeps_rule("a snail never passes to another player", same_owners)
+    proved require kept_owners
 
-    keeps_past = after.age.steps >= before.age.steps
+    same_past = after.age.steps >= before.age.steps
       and after.album.keeps_laps(before.album, before.age.laps_done())
-    kept_keeps_past = tx.keeps_rule("a finished lap never changes", keeps_past)
-    proved require kept_keeps_past
+    kept_past = tx.keeps_rule("a finished lap never changes", same_past)
+    proved require kept_past
 
-    keeps_motifs = after.motifs.named.all_old_rows(before.motifs.named, _ => false)
-    kept_keeps_motifs = tx.keeps_rule("a named motif never changes", keeps_motifs)
-    proved require kept_keeps_motifs
+    same_motifs = after.motifs.named.all_old_rows(before.motifs.named, _ => false)
+    kept_motifs = tx.keeps_rule("a named motif never changes", same_motifs)
+    proved require kept_motifs
+
+    made_by_two = after.motifs.named.all_changes(before.motifs.named, (_, was, now) => {
+      was is not none or (now is some(motif) and motif.is_made_by_two(after.cloth))
+    })
+
+    kept_makers = tx.keeps_rule("a motif takes a snail's work on each face", made_by_two)
+    proved require kept_makers
   }
 }

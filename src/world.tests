@@ -89,6 +89,21 @@ test "the store refuses to change or forget a named motif" {
   )
 }
 
+test "the store refuses a motif without two snails' work on opposite faces" {
+  var world = rose_and_heron()
+  world.type_in("ann", "through sew n e4 n w8 snip e4")
+  (first, second, is_fair) = each(
+    (("ann", 30), ("bo", 270), true),
+    (("ann", 30), ("ann", 270), false),
+    (("ann", 270), ("bo", 270), false),
+    (("bo", 30), ("ann", 270), false),
+    (("ann", 270), ("bo", 30), false),
+  )
+  [one, other] = [first, second].map(((maker, center)) => Side { maker, center, title: "rose" })
+    else panic("there are two")
+  expect is_allowed(world, after => motifs.forge(edit after.motifs, one, other)) == is_fair
+}
+
 test "no motif is made alone, from one face, from afar, or of work that has been unpicked" {
   var world = rose_and_heron()
   _ = world.name_motif("ann", "rose")
