@@ -1,0 +1,252 @@
+// Three snails play at random, on the real world and on a plain model of NOTES.md. The model keeps
+// a stitch once for each face, and shares no code or constants with the server.
+import random
+import ./motifs { Side }
+import ./picture { Picture }
+import ./protocol
+import ./refusal { Refusal }
+import ./ribbon { Spot }
+import ./snail { Name }
+import ./world { World }
+
+type Place = (Int, Int)  // along and across
+
+data Piece { place: Place, slant: Char, lie: Text }
+data Yarn { maker: Text, dye: Text, sewn: Int }
+data Player { place: Place, dye: Text, trail: Text = "front" }
+data Offer { maker: Text, center: Int }
+
+data Model {
+  players: Map<Text, Player>,
+  pieces: Map<Piece, Yarn> = Map(),
+  knots: Map<Place, Text> = Map(),
+  offers: List<Offer> = [],
+  motifs: List<(Offer, Offer)> = [],
+  steps: Int = 0,
+  laps: List<Map<Place, Char>> = [],
+}
+
+fn under(place: Place) -> Place { ((place.0 + 240) % 480, 10 - place.1) }
+
+fn apart(a: Int, b: Int) -> Int { min((a - b).abs(), 480 - (a - b).abs()) }
+
+fn Model.sew(edit self, name: Str, slant: Char, lie: Str) {
+  me = @players[name]
+  if @pieces.has(Piece { place: me.place, slant, lie }) { return }
+  yarn = Yarn { maker: name, dye: me.dye, sewn: @steps }
+  @pieces[Piece { place: me.place, slant, lie }] = yarn
+  flipped = match slant {
+    '/' => '\\'
+    '\\' => '/'
+    else => slant
+  }
+
+  other_lie = if lie == "front" { "back" } else { "loose" }
+  @pieces[Piece { place: under(me.place), slant: flipped, lie: other_lie }] = yarn
+}
+
+// Returns false if the move is refused.
+fn Model.make(edit self, name: Str, word: Str) -> Bool {
+  var me = @players[name]
+  match word {
+    "n" | "ne" | "e" | "se" | "s" | "sw" | "w" | "nw" => {
+      (east, south) = (word.count("e") - word.count("w"), word.count("s") - word.count("n"))
+      me.place = ((me.place.0 + east + 480) % 480, me.place.1 + south)
+      if not 0 <= me.place.1 <= 10 { return false }
+      @players[name] = me
+      slant: Char = if east == 0 {
+        '|'
+      } else if south == 0 {
+        '-'
+      } else if east == south {
+        '\\'
+      } else {
+        '/'
+      }
+
+      if me.trail != "snipped" { @sew(name, slant, me.trail) }
+    }
+    "x" => for slant in `/\`.chars { @sew(name, slant, "front") }
+    "+" => for slant in "-|".chars { @sew(name, slant, "front") }
+    "through" => me.place = under(me.place)
+    "dip" => me.trail = if me.trail == "underneath" { "front" } else { "underneath" }
+    "snip" => me.trail = "snipped"
+    "sew" => me.trail = "front"
+    "dye woad" => me.dye = "woad"
+    "unpick 1" => @pieces.retain((piece, yarn) => {
+      yarn.maker != name or [piece.place, under(piece.place)].all(place => {
+        apart(place.0, me.place.0) > 1 or (place.1 - me.place.1).abs() > 1
+      })
+    })
+    "knot hello" => {
+      if @knots.has(me.place) { return false }
+      for place in [me.place, under(me.place)] { @knots[place] = name }
+    }
+    "untie" => {
+      if @knots.get(me.place) != name { return false }
+      for place in [me.place, under(me.place)] { @knots.swap_remove(place) }
+    }
+    else => panic("the model has no {word}")
+  }
+
+  @players[name] = me
+  true
+}
+
+fn Model.is_worked(self, side: Offer) -> Bool {
+  @pieces.count((piece, yarn) => {
+    yarn.maker == side.maker and piece.lie == "front" and apart(piece.place.0, side.center) <= 7
+  }) >= 8
+}
+
+// Returns false if it's refused. NOTES.md leaves a tie open, and this breaks one as the server
+// does.
+fn Model.name_side(edit self, name: Str) -> Bool {
+  along = @players[name].place.0
+  for offset in [0, -1, 1, -2, 2, -3, 3, -4, 4, -5, 5, -6, 6, -7, 7] {
+    second = Offer { maker: name, center: (along + offset + 480) % 480 }
+    for first in @offers.sorted_by(offer => offer.maker[..]) {
+      if first.maker == name or apart(first.center, second.center) != 240 { continue }
+      if not @is_worked(first) or not @is_worked(second) { continue }
+      @motifs.push((first, second))
+      @offers.retain(offer => offer != first)
+      return true
+    }
+  }
+
+  if not @is_worked(Offer { maker: name, center: along }) { return false }
+  @offers.retain(offer => offer.maker != name)
+  @offers.push(Offer { maker: name, center: along })
+  true
+}
+
+fn Model.advance(edit self) {
+  @steps += 1
+  if @steps % 480 == 0 { @laps.push(@glyphs()) }
+  dye = ["celadon", "honey", "bracken", "dusk"][@steps / 480 / 3 % 4]
+  for piece, edit yarn in @pieces {
+    if piece.place.0 % 240 == @steps % 240 and @steps - yarn.sewn >= 480 { yarn.dye = dye }
+  }
+}
+
+// What an unrolled ribbon shows wherever it isn't bare.
+fn Model.glyphs(self) -> Map<Place, Char> {
+  var glyphs = Map<Place, Char>()
+  for place, here in @pieces.keys().group_by(piece => piece.place) {
+    front = Set.of(here.filter(piece => piece.lie == "front").map(piece => piece.slant))
+    showing = Set.of(here.filter(piece => piece.lie != "underneath").map(piece => piece.slant))
+    glyphs[place] = match showing.keys().sorted() {
+      _ if front.has('/') and front.has('\\') => 'x'
+      [] => '.'
+      [slant] => slant
+      ['/', '\\'] => 'x'
+      ['-', '|'] => '+'
+      else => '*'
+    }
+  }
+
+  for place, _ in @knots { glyphs[place] = 'o' }
+
+  glyphs
+}
+
+fn glyphs_of(picture: Picture) -> Map<Place, Char> {
+  var glyphs = Map<Place, Char>()
+  for across, row in picture.rows {
+    for along, glyph in row.glyphs {
+      if glyph != ' ' { glyphs[(along, across)] = Char(glyph) }
+    }
+  }
+
+  glyphs
+}
+
+fn spot_at(place: Place) -> Spot { Spot { along: place.0, across: place.1 } }
+
+fn offer_of(side: Side) -> Offer { Offer { maker: side.maker, center: side.center } }
+
+fn expect_alike(world: World, model: Model) {
+  for name, player in model.players {
+    expect world.spot_of(name) == spot_at(player.place)
+    expect world.cloth.spool_left(name)
+      == 2_000 - model.pieces.count((_, yarn) => yarn.maker == name) / 2
+  }
+
+  var pieces = Map<Piece, Yarn>()
+  for place in Set.of(model.pieces.keys().map(piece => piece.place)) {
+    for (stitch, thread) in world.cloth.stitches_at(spot_at(place)) {
+      pieces[Piece { place, slant: Char(stitch.slant.glyph), lie: stitch.lie.name }] = Yarn {
+        maker: thread.maker,
+        dye: thread.dye.name,
+        sewn: thread.sewn.steps,
+      }
+    }
+  }
+
+  expect pieces == model.pieces
+  expect model.knots.all((place, maker) => world.knots.at(spot_at(place))?.maker == maker)
+  made = world.motifs.named.all().values()
+  expect made.map(motif => (offer_of(motif.first), offer_of(motif.second))) == model.motifs
+}
+
+const names: [Name] = ["ann", "bo", "cy"]
+
+const shared_moves: [Str] = [
+  "n", "ne", "e", "se", "s", "sw", "w", "nw", "x", "x", "+", "through", "dip", "snip", "sew",
+  "dye woad", "unpick 1", "untie",
+]
+
+// The store discards a change that fails, and so does this.
+fn try_edit(edit world: World, make_edit: fn(edit World) fails Refusal) -> Bool {
+  var draft = copy world
+  make_edit(edit draft) catch _ { return false }
+  world = draft
+  true
+}
+
+fn type_in(edit world: World, name: Name, line: Str) -> Bool {
+  try_edit(edit world, draft => {
+    :moves(moves) = protocol.parse(line) else panic("that's no move")
+    _ = draft.play(name, moves)
+  })
+}
+
+test "the world agrees with a plain model" (seed: u64) {
+  set_time_limit(120s)
+  var rng = random.new(seed), world = World.new(), model = Model { players: Map() }
+
+  // They start around the seam, where a wrong sum would show.
+  for (name, line, place) in [
+    ("ann", "w31", (479, 5)),
+    ("bo", "w29", (241, 5)),
+    ("cy", "w65", (2, 5)),
+  ] {
+    world.hatch(name, "hash")
+    expect type_in(edit world, name, "snip {line} sew dye fern")
+    model.players[name] = Player { place, dye: "fern" }
+  }
+
+  for _ in 0..400 {
+    name = names[rng.below(3)]
+    match rng.below(20) {
+      0 => for _ in 0..rng.below(500) {
+        world.advance()
+        model.advance()
+      }
+      1..=4 => expect try_edit(edit world, draft => { _ = draft.name_motif(name, "rose") })
+        == model.name_side(name)
+      5 => expect type_in(edit world, name, "knot hello") == model.make(name, "knot hello")
+      else => {
+        words = List.filled_by(1 + rng.below(5), _ => shared_moves[rng.below(shared_moves.size)])
+        var draft = copy model
+        is_done = words.all(word => draft.make(name, word))
+        if is_done { model = draft }
+        expect type_in(edit world, name, words.join(" ")) == is_done
+      }
+    }
+  }
+
+  expect_alike(world, model)
+  expect glyphs_of(world.whole_ribbon()) == model.glyphs()
+  for index, glyphs in model.laps { expect glyphs_of(world.on_lap(index + 1)) == glyphs }
+}
