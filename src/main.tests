@@ -43,6 +43,36 @@ test "only her password wakes a snail, even after a power failure" {
   })
 }
 
+// Every kind of reply and refusal that a guest, a neighbor or ann herself is sent.
+fn replies_around(password: Str) -> List<Text> {
+  var replies = List<Text>()
+  with_server(() => {
+    replies.push(send("ann", "hatch ann {password}"))
+    hatch("bo")
+    for name in ["ann", "bo"] {
+      for line in [
+        "n4 e4", "knot hello", "name a hook", "look", "peek", "feel", "read", "season", "unroll",
+        "unroll 1", "motifs", "motif 1", "help", "n9", "through s2 untie", "wake ann a guess",
+      ] {
+        replies.push(send(name, line))
+      }
+    }
+
+    replies.push(notices("ann"))
+    for line in ["unroll", "hatch ann a wild guess", "wake ann a wild guess"] {
+      replies.push(send("guest", line))
+    }
+
+    replies.push(send("back", "wake ann {password}"))
+  })
+
+  replies
+}
+
+test "no reply depends on a snail's password" {
+  expect replies_around("lettuce leaf") == replies_around("a much longer dandelion")
+}
+
 test "a guest is told what's wrong, and is dropped only for what's no command" {
   with_server(() => {
     expect send("guest", "look").contains("You need a snail")
