@@ -372,6 +372,7 @@ test "a knot's note, an unanswered offer and a snail's choices survive a restart
     start([])
     _ = wake("back", "ann")
     expect send("back", "look") == sight
+    expect send("back", "unroll").contains("mmmm")
     expect send("back", "read") == "ann's knot at 34,1 says: Is that a heron?\n\n"
 
     hatch("bo")
@@ -442,6 +443,27 @@ test "a flood of lines is slowed, and every one is answered" {
 
     expect replies.bytes() == "Bare linen.\n\n".repeat(250)
     expect 4_000 <= checkpoint().at - since.at <= 6_000
+  })
+}
+
+test "guests at one address share the limit on lines" {
+  with_server(() => {
+    since = checkpoint()
+    for guest in ["one", "two"] {
+      _ = write_bytes_until(guest, "look\n".repeat(125), 1m, reply => {
+        reply.bytes().utf8_lossy().count("You need a snail") == 125
+      })
+    }
+
+    expect 4_000 <= checkpoint().at - since.at <= 6_000
+  })
+}
+
+test "at her usual pace, the ancient snail takes a step every 10 seconds" {
+  scenarios.run(main, settings: ["--listen", "127.0.0.1:8090"], () => {
+    hatch("ann")
+    wait(65s)
+    expect send("ann", "season").contains("is at 6,5")
   })
 }
 

@@ -30,6 +30,14 @@ test "a lens shows dyes as letters or as colors" {
   expect of(sampler(), 0, 2).draw(:color).lines()[1] == " 0 \u{1b}[38;5;33m/\u{1b}[0m."
 }
 
+test "where threads share a spot, the color is that of one sewn from this face" {
+  var cloth = Cloth.new()
+  sew(edit cloth, 0, Slant.all, each(:back, :loose, :underneath))
+  stitch = Stitch { spot: Spot { along: 0, across: 0 }, slant: each(Slant.all), lie: :front }
+  cloth.sew(stitch, Thread { maker: "bo", dye: :fern })
+  expect of(cloth, 0, 1).draw(:letters).lines()[1] == " 0 f"
+}
+
 test "a picture runs on over the seam" {
   var picture = of(sampler(), 469, 21)
   picture.put(Spot { along: 478, across: 0 }, '@')

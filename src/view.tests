@@ -1,0 +1,42 @@
+import ./protocol
+
+fn ann_and_bo() -> World {
+  var world = World.new()
+  for name in ["ann", "bo"] { world.hatch(name, "hash") }
+
+  world
+}
+
+fn type_in(edit world: World, name: Name, line: Str) {
+  :moves(moves) = protocol.parse(line) else panic("that's no move")
+  _ = world.play(name, moves)
+}
+
+test "a snail is told of another just when she's in the picture" {
+  var world = ann_and_bo()
+  (line, is_seen) = each(("e30", true), ("e31", false), ("n w30", true), ("n w31", false))
+  type_in(edit world, "bo", "snip through {line}")
+  seen = look(world, "ann", ["ann", "bo"])
+  expect seen.contains("bo at") == is_seen and seen.contains("&") == is_seen
+}
+
+test "an offer is announced only to those who stand within it, on the other face" {
+  var world = ann_and_bo()
+  (line, is_told) = each(("e7", true), ("w7", true), ("e8", false), ("through", false))
+  type_in(edit world, "bo", line)
+  told = gallery.offer_news(world, "ann", "rose", ["ann", "bo"]).map(notice => notice.to)
+  expect told == if is_told { ["bo"] } else { [] }
+}
+
+test "an earlier lap and a motif are captioned with their own time" {
+  var world = ann_and_bo()
+  for _ in 0..3 * ribbon.lap { world.advance() }
+  for name in ["ann", "bo"] {
+    type_in(edit world, name, "n4 e4")
+    _ = world.name_motif(name, "a hook")
+  }
+
+  expect unroll_lap(world, 3, :plain).ends_with("finished her lap 3, in spring.")
+  expect unroll_today(world, :plain).ends_with("lap 4, in summer.")
+  expect gallery.list(world, none).starts_with("Motif 1, from lap 4:")
+}
