@@ -69,6 +69,10 @@ test "only the ancient snail may redye, and only thread that's a lap old" {
   expect who_may(world, after => after.cloth.redye(lap_later)) == []
 }
 
+test "only the ancient snail moves the ribbon's clock" {
+  expect who_may(rose_and_heron(), after => after.advance()) == [:ancient]
+}
+
 test "only a snail herself may make an offer, or answer one that was made earlier" {
   var world = rose_and_heron()
   expect who_may(world, after => { _ = after.name_motif("ann", "rose") }) == [:snail("ann")]
