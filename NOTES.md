@@ -14,11 +14,13 @@
 1. Every stitch and its reverse agree: what I sew here is there half a lap away, flipped edge for
    edge, in the same thread.
 2. Crawling straight on takes me over both faces and home.
-3. Nobody can unpick my stitches or untie my knots but me.
+3. Nobody can unpick my stitches or untie my knots but me, and nobody else can work in my name.
 4. Whatever I was told is done survives a restart.
 5. The ancient snail changes only the color of thread, and only of old thread.
 6. An earlier lap always unrolls as it looked then.
-7. A motif takes two different snails, who have each worked on it from their own face.
+7. A motif takes two different snails, who have each worked on it from their own face. Once it's
+   named, it never changes.
+8. Only my password wakes my snail, and no reply gives it away.
 
 ## Other rules
 - A line of moves is done whole or not at all, so one that goes over the edge does nothing.
@@ -38,7 +40,8 @@
 - An unrolled ribbon shows thread and knots, but not snails or notes.
 - A motif runs 7 steps each way from where the first snail named it. Each maker needs 8 stitches
   there, sewn through from her own face, and a cross counts as two. The second stands within it, on
-  the other face, and answers the nearest offer that she can. A snail has one offer at a time.
+  the other face, and answers the nearest offer that she can. A tie goes to the western one, and
+  then to the maker whose name sorts first. A snail has one offer at a time.
 - Naming a motif doesn't lock its cloth. It keeps its pictures from when it was named.
 - A name is 2 to 16 letters, in any case. A password is 8 characters or more, and can't be changed.
 - A guest's connection is closed after a wrong password, a line that's no command, or 5 idle minutes.

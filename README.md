@@ -53,23 +53,44 @@ a thread underneath. Next time, come back with `wake ann lettuce leaf`.
 The moves from crawling down to `view` can share a line. NOTES.md has the smaller rules.
 
 ## What's proved
-- **A stitch and its reverse agree.** Looking up either finds the same thread, and the reverse is
-  half a lap away, flipped edge for edge. A knot is the same from both faces too. Turning stitches
-  into pictures is only tested.
-- **Stepping straight on, east or west, leads over the other face and home** in one lap and no
-  sooner. That the crawl command takes those steps is only tested.
-- **No line of moves changes another snail's stitches or knots.** That a player is the snail she
-  says she is, and that new work is put in her name, is only tested.
-- **Redyeing changes only color,** and only of thread that's a lap old where the ancient snail is,
-  all of which takes the season's dye. The order of the seasons, and her rounds, are only tested.
+These are proved of every change that's saved, so a command that's added later has to keep them too.
+They're also checked as each change runs, and nothing is saved if one is broken.
+- **A snail changes only her own stitches, knots and snail.** All that she sews, ties or names is in
+  her name, and new thread is dated to that moment. That a player is the snail she says she is, and
+  that her line is saved as that snail's, is only tested.
+- **The ancient snail changes only the color of thread that's a lap old.** She makes or removes no
+  stitch, and touches no knot, motif, offer or snail. Nobody else moves her on.
 - **A new motif has two different makers on opposite faces,** each with at least 8 stitches counted
-  for her side. The counting, and that both gave it a name, are only tested.
+  for her side. One had offered her name for it, and the other answers. The counting is only tested.
+- **A finished lap's saved picture never changes,** nor does a named motif, nor a snail's password.
+  What a lap's picture holds, and finding the right one to unroll, are only tested.
 
-The proofs take the store's word for how its tables behave.
+These are proved of the code that carries out each command. Reading a typed line as those commands,
+and putting the world into words and pictures, are only tested.
+- **A stitch and its reverse agree.** Looking up either finds the same thread, and the reverse is
+  half a lap away, flipped edge for edge. A knot is the same from both faces too.
+- **Crawling straight on, east or west, leads over the other face and home** in one lap and no
+  sooner, and only an empty spool can refuse it. After any line of moves, a snail is saved where
+  its steps lead. Which way each direction points, and the thread that she trails, are only tested.
+- **A stitch or knot that's accepted is there,** and `unpick` takes out just those of hers that are
+  within reach. Measuring that distance is only tested.
+- **Each of the ancient snail's steps gives the season's dye to all the old thread where she is,**
+  and to no other. The order of the seasons, and her pace, are only tested.
+- **Naming a side answers the nearest offer that can be answered,** if there is one. Neither maker
+  had reached her quota of motifs, and the motif keeps a picture of each face. Counting a snail's
+  motifs, and measuring the distance, are only tested.
 
-Three rules are checked on every change, and nothing is saved if one is broken: a finished lap's
-picture never changes, nor does a named motif, nor a snail's password.
+The proofs take the store's word for how its tables behave, and say nothing of a call that panics.
 
-The rest is only tested. That includes tugs, what each lap's picture holds, and that whatever was
-answered survives a crash or a power failure. test/run.stet covers the whole ribbon with stitches on
-the built server, sends the costliest lines, and kills it.
+## What's only tested
+- **Whatever was answered survives a restart.** src/main.tests runs the server on a simulated disk.
+  It tries crashes, power failures and disk faults during a line of moves, a hatching, a naming and
+  the end of a lap.
+- **No reply depends on a password,** beyond whether she hatches or wakes. One test plays the same
+  scene with two passwords, and compares the replies.
+- **Moves, knots, motifs, redyeing and each lap's picture follow NOTES.md.** src/model.tests has
+  three snails play at random, and compares the outcome with a plain model.
+- Tugs, notices, views, rate limits and the numbers in the quotas have tests of their own. Every
+  simulated client has the same address, so no test shows that two addresses are limited apart.
+- test/run.stet covers the whole ribbon with stitches on the built server, sends the costliest
+  lines, and kills it.

@@ -99,8 +99,7 @@ fn Model.is_worked(self, side: Offer) -> Bool {
   }) >= 8
 }
 
-// Returns false if it's refused. NOTES.md leaves a tie open, and this breaks one as the server
-// does.
+// Returns false if it's refused.
 fn Model.name_side(edit self, name: Str) -> Bool {
   along = @players[name].place.0
   for offset in [0, -1, 1, -2, 2, -3, 3, -4, 4, -5, 5, -6, 6, -7, 7] {
