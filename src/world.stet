@@ -35,6 +35,7 @@ pub fn World.new() -> World { World {} }
 pub fn World.password_hash(self, name: Str) -> Text? { @snails.get(name)?.password_hash }
 
 pub fn World.hatch(edit self, name: Name, password_hash: Str) {
+  claim succeeds == ((old @snails).row(name) is none and (old @snails).size() < max_snails)
   claim identical(self, World { ..old self, snails: @snails })
   claim if succeeds {
     (old @snails).row(name) is none
@@ -84,6 +85,8 @@ pub fn World.play(edit self, name: Name, moves: [Move]) -> Set<Spot> {
       and (now.spot == was.spot) == (steps == ribbon.lap)
       and (now.spot.beneath().along == was.spot.along) == (steps * 2 == ribbon.lap)
   }
+
+  claim if moves is [:crawl(:e | :w, _)] { succeeds or fails Refusal.spool_empty }
 
   var player = @snail(name), path = Set<Spot>()
   spec home = player.spot
