@@ -38,6 +38,14 @@ test "where threads share a spot, the color is that of one sewn from this face" 
   expect of(cloth, 0, 1).draw(:letters).lines()[1] == " 0 f"
 }
 
+test "a cross keeps its own color over the stem that it hides" {
+  var cloth = Cloth.new()
+  stem = Stitch { spot: Spot { along: 0, across: 0 }, slant: :flat, lie: :front }
+  cloth.sew(stem, Thread { maker: "bo", dye: :fern })
+  sew(edit cloth, 0, [:rising, :falling], :front)
+  expect of(cloth, 0, 1).draw(:letters).lines()[1] == " 0 w"
+}
+
 test "a picture runs on over the seam" {
   var picture = of(sampler(), 469, 21)
   picture.put(Spot { along: 478, across: 0 }, '@')
