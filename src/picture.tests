@@ -46,6 +46,29 @@ test "a cross keeps its own color over the stem that it hides" {
   expect of(cloth, 0, 1).draw(:letters).lines()[1] == " 0 w"
 }
 
+test "a spot's color is that of a thread which is drawn there" (threads: List<(Slant, Lie, Dye)>) {
+  var cloth = Cloth.new()
+  spot = Spot { along: 0, across: 0 }
+  for (slant, lie, dye) in threads {
+    cloth.sew(Stitch { spot, slant, lie }, Thread { maker: "ann", dye })
+  }
+
+  (picture, stitches) = (of(cloth, 0, 1), cloth.stitches_at(spot))
+  symbol = Char(picture.rows[0].glyphs[0])
+  strokes = match symbol {
+    'x' => `/\`
+    '+' => "-|"
+    '*' => `-|/\`
+    else => "{symbol}"
+  }
+
+  on_top = stitches.filter(((stitch, _)) => stitch.lie is not :underneath)
+  expect on_top.is_empty() or on_top.any(((stitch, thread)) => {
+    strokes.has(stitch.slant.glyph)
+      and picture.draw(:color).contains(";{thread.dye.shade}m{symbol}")
+  })
+}
+
 test "a picture runs on over the seam" {
   var picture = of(sampler(), 469, 21)
   picture.put(Spot { along: 478, across: 0 }, '@')
