@@ -27,8 +27,8 @@
 - A step leaves its stitch on the spot where it ends. Sewing a stitch that's already there does
   nothing, and it stays its first maker's.
 - Threads share a spot: `/` and `\` show as `x`, `-` and `|` as `+`, and any other mix as `*`. A cross
-  sewn from this face hides whatever else is there. The color is that of one thread, and one sewn
-  from this face comes first.
+  sewn from this face hides whatever else is there. The color is that of one thread that shows, and
+  one sewn from this face comes first.
 - `unpick` takes your stitches from both faces, and winds them back onto your spool.
 - Snails hatch in pairs, one directly beneath the other.
 - Only a snail who's connected is seen or felt. Waking her again ends her earlier connection.

@@ -19,8 +19,9 @@ pub fn of(cloth: Cloth, start: Along, columns: Size) -> Picture {
     var row = Row {}
     for column in 0..columns {
       stitches = cloth.stitches_at(Spot { along: ribbon.around(start + column), across })
-      row.glyphs.push(glyph(stitches.map(((stitch, _)) => stitch)))
-      row.dyes.push(top_dye(stitches)?.letter() else ' ')
+      shown = showing(stitches)
+      row.glyphs.push(if stitches.is_empty() { ' ' } else { glyph(shown) })
+      row.dyes.push(if shown is [(_, thread), ..] { thread.dye.letter() } else { ' ' })
     }
 
     rows.push(row)
@@ -29,24 +30,23 @@ pub fn of(cloth: Cloth, start: Along, columns: Size) -> Picture {
   Picture { start, columns, rows }
 }
 
-fn glyph(stitches: [Stitch]) -> u8 {
+// Those of a spot's stitches that can be seen.
+fn showing(stitches: [(Stitch, Thread)]) -> List<(Stitch, Thread)> {
   // A cross covers what's under it, so that a rose stays tidy on the face that it was sewn from.
-  sewn = stitches.filter(stitch => stitch.lie is :front).map(stitch => stitch.slant)
-  if sewn.has(:rising) and sewn.has(:falling) { return 'x' }
+  cross =
+    stitches.filter(((stitch, _)) => stitch.lie is :front and stitch.slant is :rising | :falling)
+  if cross.size == 2 { return cross }
+  stitches.filter(((stitch, _)) => stitch.lie is not :underneath)
+}
 
-  showing = stitches.filter(stitch => stitch.lie is not :underneath).map(stitch => stitch.slant)
-  match Slant.all.filter(slant => showing.has(slant)) {
-    [] => if stitches.is_empty() { ' ' } else { '.' }
+fn glyph(shown: [(Stitch, Thread)]) -> u8 {
+  match Slant.all.filter(slant => shown.any(((stitch, _)) => stitch.slant == slant)) {
+    [] => '.'
     [slant] => slant.glyph
     [:rising, :falling] => 'x'
     [:flat, :upright] => '+'
     else => '*'
   }
-}
-
-fn top_dye(stitches: [(Stitch, Thread)]) -> Dye? {
-  (_, thread) = try stitches.first_where(((stitch, _)) => stitch.lie is not :underneath)
-  thread.dye
 }
 
 // Draws something on top of the thread, if its spot is in the picture.
