@@ -40,3 +40,12 @@ test "an earlier lap and a motif are captioned with their own time" {
   expect unroll_today(world, :plain).ends_with("lap 4, in summer.")
   expect gallery.list(world, none).starts_with("Motif 1, from lap 4:")
 }
+
+test "in letters, oak thread doesn't pass for a knot" {
+  var world = ann_and_bo()
+  for line in ["view letters dye oak e3 snip e2", "knot hello", "e2"] {
+    type_in(edit world, "ann", line)
+  }
+
+  expect look(world, "ann", ["ann"]).lines()[6].count("o") == 1
+}
