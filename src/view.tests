@@ -1,3 +1,4 @@
+import ./dye { Dye }
 import ./protocol
 
 fn ann_and_bo() -> World {
@@ -48,4 +49,16 @@ test "in letters, oak thread doesn't pass for a knot" {
   }
 
   expect look(world, "ann", ["ann"]).lines()[6].count("o") == 1
+}
+
+test "no dye's letter is a mark that means something else" {
+  var world = ann_and_bo()
+  for line in ["snip n x e + e / e \\ e - e | e / - dip e snip e", "knot hello", "w8 s"] {
+    type_in(edit world, "ann", line)
+  }
+
+  type_in(edit world, "bo", "snip through e")
+  marks = look(world, "ann", ["ann", "bo"]).lines()[..13].join("")
+  expect `x+/\-|*.o@&Q`.bytes.all(mark => marks.bytes.has(mark))
+  expect Dye.all.filter(dye => marks.bytes.has(dye.letter())) == []
 }
