@@ -41,7 +41,7 @@ a thread underneath. Next time, come back with `wake ann lettuce leaf`.
 | `unpick`, `unpick 5` | take out your own stitches, here or within 5 steps |
 | `through` | squeeze through the cloth, and come up half a lap away |
 | `tug` | tug at the cloth. A snail directly beneath feels this, and any other move |
-| `view color`, `view letters`, `view plain` | choose how dyes are shown |
+| `view color`, `view letters`, `view plain` | choose how dyes are shown. A dye's letter is its initial, but oak's is `k` |
 | `look`, `peek`, `feel` | see this face, the other face, or whose thread is underfoot |
 | `knot Is that a heron?`, `read`, `untie` | leave a note, read those nearby, or take yours out |
 | `name a rose` | name your side. It's a motif once a snail on the other face names hers |

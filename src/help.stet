@@ -42,7 +42,7 @@ pub const commands = """
     peek (p)              see the other face of the cloth
     season                where Old Selvage is, and what color she's dyeing old thread
     unroll [LAP]          the whole ribbon, today or at the end of one of her laps
-    view color            show dyes in color; or view letters, or view plain
+    view color            show dyes in color; or view letters (oak is k), or view plain
   In a picture, @ is you, & is another snail, Q is Old Selvage,
   o is a knot, * is a tangle, and . is thread underneath.
   """

@@ -4,10 +4,10 @@ import ./dye { Dye }
 import ./ribbon { Along, Spot }
 import ./stitch { Slant, Stitch }
 
-// How a player's client shows dyes: not at all, by a terminal's colors, or each as its initial.
+// How a player's client shows dyes: not at all, by a terminal's colors, or each as a letter.
 pub type Lens = plain | color | letters
 
-// For each spot in a row, what's drawn there and its dye's letter. A space stands for none.
+// For each spot in a row, what's drawn there and its dye's code. A space stands for none.
 pub data Row { glyphs: List<u8> = [], dyes: List<u8> = [] }
 
 // A stretch of the ribbon, from edge to edge. Its first column is at `start`.
@@ -21,7 +21,7 @@ pub fn of(cloth: Cloth, start: Along, columns: Size) -> Picture {
       stitches = cloth.stitches_at(Spot { along: ribbon.around(start + column), across })
       shown = showing(stitches)
       row.glyphs.push(if stitches.is_empty() { ' ' } else { glyph(shown) })
-      row.dyes.push(if shown is [(_, thread), ..] { thread.dye.letter() } else { ' ' })
+      row.dyes.push(if shown is [(_, thread), ..] { thread.dye.code } else { ' ' })
     }
 
     rows.push(row)
@@ -93,9 +93,9 @@ fn ruler(start: Int, columns: Int) -> Text {
 fn draw_row(glyphs: [u8], dyes: [u8], lens: Lens) -> Text {
   var line = ""
   for column, symbol in glyphs {
-    match (lens, Dye.from_letter(dyes[column])) {
+    match (lens, Dye.from_code(dyes[column])) {
       (:plain, _) | (_, none) => line.push_char(Char(symbol))
-      (:letters, some(color)) => line.push_char(Char(color.letter()))
+      (:letters, some(color)) => line.push_char(Char(color.letter))
       (:color, some(color)) => line.add("\u{1b}[38;5;{color.shade}m{Char(symbol)}\u{1b}[0m")
     }
   }

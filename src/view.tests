@@ -60,5 +60,5 @@ test "no dye's letter is a mark that means something else" {
   type_in(edit world, "bo", "snip through e")
   marks = look(world, "ann", ["ann", "bo"]).lines()[..13].join("")
   expect `x+/\-|*.o@&Q`.bytes.all(mark => marks.bytes.has(mark))
-  expect Dye.all.filter(dye => marks.bytes.has(dye.letter())) == []
+  expect Dye.all.filter(dye => marks.bytes.has(dye.letter)) == []
 }
