@@ -257,6 +257,15 @@ test "a snail feels the tug of one directly beneath her, and of nobody else" {
   })
 }
 
+test "a snail feels the one beneath her leave" {
+  with_server(() => {
+    hatch("ann")
+    hatch("bo")
+    _ = send("ann", each("e", "through"))
+    expect notices("bo") == "* A tug: ann passes beneath you.\n\n"
+  })
+}
+
 test "snails on one face see each other" {
   with_server(() => {
     hatch("ann")
