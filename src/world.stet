@@ -78,6 +78,13 @@ pub fn World.play(edit self, name: Name, moves: [Move]) -> Set<Spot> {
     @snails.row(name) is some(now) and snail.moved_by_all(was.spot, moves) == now.spot
   }
 
+  // She pulls at the cloth wherever one of her moves begins or ends.
+  claim if succeeds and (old @snails).row(name) is some(was) {
+    every done in 0..=moves.size {
+      snail.moved_by_all(was.spot, moves[..done]) is some(spot) and result.has(spot)
+    }
+  }
+
   // So one crawl straight on has her on the other face after half a lap, and home after a whole.
   claim if succeeds and moves is [:crawl(:e | :w, steps)] and steps > 0 {
     (old @snails).row(name) is some(was)
@@ -92,6 +99,9 @@ pub fn World.play(edit self, name: Name, moves: [Move]) -> Set<Spot> {
   spec home = player.spot
   for done, move in moves {
     invariant snail.moved_by_all(home, moves[..done]) == player.spot
+    invariant every earlier in 0..=done {
+      snail.moved_by_all(home, moves[..earlier]) is some(spot) and path.has(spot)
+    }
 
     path.extend(player.make(name, move, @age, edit @cloth, edit @knots))
     path.add(player.spot)
