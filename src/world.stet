@@ -95,7 +95,8 @@ pub fn World.play(edit self, name: Name, moves: [Move]) -> Set<Spot> {
 
   claim if moves is [:crawl(:e | :w, _)] { succeeds or fails Refusal.spool_empty }
 
-  var player = @snail(name), path = Set<Spot>()
+  var player = @snail(name)
+  var path = Set.of([player.spot])
   spec home = player.spot
   for done, move in moves {
     invariant snail.moved_by_all(home, moves[..done]) == player.spot
