@@ -455,6 +455,24 @@ test "a flood of lines is slowed, and every one is answered" {
   })
 }
 
+// How long ann waits for the replies to a line that she sends many times at once.
+fn time_to_answer(line: Str, times: Size) -> Duration {
+  since = checkpoint()
+  replies = write_bytes_until("ann", "{line}\n".repeat(times), 2m, reply => {
+    reply.bytes().utf8_lossy().count("\n\n") == times
+  })
+
+  expect replies.bytes().utf8_lossy().count("\n\n") == times
+  Duration.from_ms(checkpoint().at - since.at)
+}
+
+test "a flood of lines that are too long is slowed" {
+  with_server(() => {
+    hatch("ann")
+    expect 4s <= time_to_answer("x".repeat(1025), 250) <= 6s
+  })
+}
+
 test "guests at one address share the limit on lines" {
   with_server(() => {
     since = checkpoint()
