@@ -473,6 +473,14 @@ test "a flood of lines that are too long is slowed" {
   })
 }
 
+test "every line takes a turn, however it's answered" {
+  with_server(() => {
+    hatch("ann")
+    line = each("", "tug", "n9", "lokk", "e 481", "motif 1", "wake bo lettuce leaf")
+    expect 4s <= time_to_answer(line.pad_end(each(0, 1025)), 250) <= 6s
+  })
+}
+
 test "guests at one address share the limit on lines" {
   with_server(() => {
     since = checkpoint()
