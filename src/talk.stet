@@ -28,6 +28,9 @@ const line_rate = rate.Rate { name: "lines", n: 10, per: 1s, burst: 200 }
 const too_long = "That line is too long, so none of it was done."
 const farewell = "You draw into your shell. The ribbon will keep."
 
+// What a snail has typed.
+type Line = request(Request) | unreadable(why: Text)
+
 // What to do after a line.
 type Next = reply(Text) | close(Text) | become(Name)
 
@@ -84,27 +87,37 @@ fn serve_snail(edit connection: listener.Connection, name: Name) {
     connection.mark_idle()
     line = read_line_or_news(edit connection, session) else continue
     wait_for_turn(edit connection, name)
-    reply = commands.answer(name, protocol.parse(line)) catch e {
-      match e {
-        Refusal(refusal) => refusal.message()
-        error.Error(failure) => explain(failure)
-      }
-    }
-
-    say(edit connection, reply else return say(edit connection, farewell))
+    reply = answer_snail(name, line) else return say(edit connection, farewell)
+    say(edit connection, reply)
   }
 }
 
-// Returns none if there's news to send first, or if the line was too long and has been answered.
-fn read_line_or_news(edit connection: listener.Connection, session: awake.Session) -> List<u8>? {
-  connection.read_line_or(
+// Returns none if there's news to send first.
+fn read_line_or_news(edit connection: listener.Connection, session: awake.Session) -> Line? {
+  arrived = connection.read_line_or(
     max_line_size,
     session.news_key(),
     () => session.has_news(),
   ) catch :too_long {
     connection.skip_line()
-    say(edit connection, too_long)
-    none
+    return :unreadable(too_long)
+  }
+
+  bytes = try arrived
+  request = protocol.parse(bytes) catch refusal { return :unreadable(refusal.message()) }
+  :request(request)
+}
+
+// Returns none if the player is leaving.
+fn answer_snail(name: Name, line: Line) -> Text? {
+  match line {
+    :unreadable(why) => why
+    :request(request) => commands.answer(name, request) catch e {
+      match e {
+        Refusal(refusal) => refusal.message()
+        error.Error(failure) => explain(failure)
+      }
+    }
   }
 }
 
