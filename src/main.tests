@@ -481,6 +481,13 @@ test "every line takes a turn, however it's answered" {
   })
 }
 
+test "lines that sew and unpick lap after lap are slowed" {
+  with_server(() => {
+    hatch("ann")
+    expect time_to_answer("e480 unpick480 ".repeat(68), 4) >= 4s
+  })
+}
+
 test "guests at one address share the limit on lines" {
   with_server(() => {
     since = checkpoint()
