@@ -488,6 +488,24 @@ test "lines that sew and unpick lap after lap are slowed" {
   })
 }
 
+test "250 laps or 2,500 unpickings take as long as 250 lines, however they're packed" {
+  with_server(() => {
+    hatch("ann")
+    work = each("e480 ", "w240 w240 ", "dip e480 ", "unpick ".repeat(10))
+    per_line = each(1, 10)
+    ending = each("", "n9")  // A line that's refused at its end has done the work too.
+    expect 4s <= time_to_answer(work.repeat(per_line) + ending, 250 / per_line) <= 6s
+  })
+}
+
+test "the longest line of honest embroidery takes one turn, and the longest crawl is answered" {
+  with_server(() => {
+    hatch("ann")
+    expect time_to_answer("e x ".repeat(256), 200) < 1s
+    expect 20s <= time_to_answer("e480 ".repeat(205).trim(), 1) <= 21s
+  })
+}
+
 test "guests at one address share the limit on lines" {
   with_server(() => {
     since = checkpoint()
