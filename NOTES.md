@@ -48,3 +48,4 @@
 - Quotas: a snail has 2,000 stitches and 50 knots on the ribbon at once, and 100 motifs. A line is
   1,024 bytes, a note 200 characters and a motif's name 40. There's room for 100,000 snails, and an
   address may try to hatch 100 an hour. After a burst of 200 lines, a client is slowed to 10 a second.
+  A long line counts as one for each whole lap that it crawls, and ten `unpick`s count as a lap.

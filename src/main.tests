@@ -501,8 +501,9 @@ test "250 laps or 2,500 unpickings take as long as 250 lines, however they're pa
 test "the longest line of honest embroidery takes one turn, and the longest crawl is answered" {
   with_server(() => {
     hatch("ann")
-    expect time_to_answer("e x ".repeat(256), 200) < 1s
-    expect 20s <= time_to_answer("e480 ".repeat(205).trim(), 1) <= 21s
+    embroidering = time_to_answer("e x ".repeat(256), 200)
+    expect embroidering < 1s
+    expect 20s <= embroidering + time_to_answer("e480 ".repeat(205).trim(), 1) <= 21s
   })
 }
 

@@ -12,6 +12,7 @@ import ./protocol { max_line_size, Request }
 import ./refusal { Refusal }
 import ./sign_in
 import ./snail { Name }
+import ./ribbon
 
 pub const options: listener.Options = listener.Options {
   idle_timeout: 5m,
@@ -86,7 +87,7 @@ fn serve_snail(edit connection: listener.Connection, name: Name) {
 
     connection.mark_idle()
     line = read_line_or_news(edit connection, session) else continue
-    wait_for_turn(edit connection, name)
+    for _ in 0..line.turns() { wait_for_turn(edit connection, name) }
     reply = answer_snail(name, line) else return say(edit connection, farewell)
     say(edit connection, reply)
   }
@@ -119,6 +120,18 @@ fn answer_snail(name: Name, line: Line) -> Text? {
       }
     }
   }
+}
+
+// A line takes a turn for each lap's worth of work in it, since one can hold hundreds of laps.
+fn Line.turns(self) -> Int {
+  :request(:moves(moves)) = self else return 1
+  steps = moves.sum(move => match move {
+    :crawl(_, count) => Int(count)
+    :unpick(_) => ribbon.lap / 10  // It looks through all of her stitches.
+    else => 0
+  })
+
+  max(steps / ribbon.lap, 1)
 }
 
 fn wait_for_turn(edit connection: listener.Connection, who: Str) {
