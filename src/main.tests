@@ -507,6 +507,18 @@ test "the longest line of honest embroidery takes one turn, and the longest craw
   })
 }
 
+test "a line that's waiting for its turn isn't done once the snail has been woken elsewhere" {
+  with_server(() => {
+    hatch("ann")
+    _ = time_to_answer("feel", 200)
+    _ = write_bytes("ann", "{"unpick 9 ".repeat(100)}e5\n", 10ms)
+    expect wake("again", "ann").contains("at 30,5")
+    wait(5s)
+    expect send("again", "look").contains("at 30,5")
+    expect notices("ann") == "Your snail has been woken somewhere else.\n\n"
+  })
+}
+
 test "guests at one address share the limit on lines" {
   with_server(() => {
     since = checkpoint()
