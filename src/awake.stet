@@ -39,6 +39,11 @@ fn end(name: Str, id: Int) {
 
 fn Roll.is_current(self, name: Str, id: Int) -> Bool { @inboxes.get(name)?.session == id }
 
+// Whether no other session has taken over.
+pub fn Session.is_current(self) -> Bool {
+  shared_state.read(Awake, roll => roll.is_current(@name, @id))
+}
+
 // This is woken when `has_news` may have become true.
 pub fn Session.news_key(self) -> tasks.Notify { news_came.derive_from_text(@name) }
 

@@ -77,6 +77,12 @@ fn answer_guest(connection: listener.Connection, request: Request) -> Next {
 }
 
 fn serve_snail(edit connection: listener.Connection, name: Name) {
+  // A connection acts for a snail only if she's still its own once it has waited its turn.
+  claim before commands.answer(_, _) {
+    (last awake.Session.is_current returned true)
+      and after wait_for_turn returned _ { awake.Session.is_current returned true }
+  }
+
   session = awake.begin(name)
   connection.idle_timeout = forever  // A snail may just sit. TCP keepalive drops a dead client.
   say(edit connection, commands.welcome(name))
