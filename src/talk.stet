@@ -94,6 +94,7 @@ fn serve_snail(edit connection: listener.Connection, name: Name) {
     connection.mark_idle()
     line = read_line_or_news(edit connection, session) else continue
     for _ in 0..line.turns() { wait_for_turn(edit connection, name) }
+    if not session.is_current() { continue }
     reply = answer_snail(name, line) else return say(edit connection, farewell)
     say(edit connection, reply)
   }
