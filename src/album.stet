@@ -30,3 +30,8 @@ pub fn Album.add(edit self, lap: Int, take page: Picture) {
 pub fn Album.keeps_laps(self, before: Album, laps_done: Int) -> Bool {
   @pages.all_changes(before.pages, (lap, _, _) => lap > laps_done)
 }
+
+pub fn Album.is_unchanged(self, before: Album) -> Bool {
+  @pages.all_changes(before.pages, (_, _, _) => false)
+    and @latest.all_changes(before.latest, (_, _, _) => false)
+}

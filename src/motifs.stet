@@ -131,7 +131,8 @@ pub fn Motifs.name(edit self, side: Side, cloth: Cloth, lap: Int) -> Int? {
 
   // It either answers one offer that was waiting, or becomes her own offer.
   claim if succeeds and result is some(number) {
-    (old @named).row(number) is none
+    number == (old @named).size() + 1
+      and (old @named).row(number) is none
       and @named.differs_only_at(old @named, number)
       and @named.row(number) is some(motif)
       and (motif.second.maker, motif.second.title) == (side.maker, side.title)
@@ -202,11 +203,13 @@ pub fn Motif.is_made_by_two(self, cloth: Cloth) -> Bool {
     and cloth.count_sewn(@second.maker, @second.center, reach) >= min_stitches
 }
 
-// Whether each offer that has been made since `before` is `name`'s, and each new motif is her
-// answer to an offer that was waiting.
+// Whether each offer that has changed since `before` is `name`'s, or has become the next motif, and
+// each new motif is her answer to an offer that was waiting.
 pub fn Motifs.is_changed_only_by(self, name: Str, before: Motifs) -> Bool {
-  @offers.all_changes(before.offers, (maker, _, offer) => {
-    offer is none or (maker == name and offer?.maker == name)
+  answered = @named.get(before.named.size() + 1)?.first.maker
+  @offers.all_changes(before.offers, (maker, _, row) => match row {
+    some(offer) => maker == name and offer.maker == name
+    none => maker == name or maker == answered
   })
     and @named.all_changes(before.named, (_, _, row) => {
       row is some(motif)

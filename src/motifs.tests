@@ -9,3 +9,5 @@ pub fn forge(edit motifs: Motifs, first: Side, second: Side) {
   blank = Picture { start: 0, columns: 0, rows: [] }
   motifs.named.insert(99, Motif { first, second, pictures: (blank, blank), lap: 1 })
 }
+
+pub fn withdraw(edit motifs: Motifs, maker: Str) { motifs.offers.remove(maker) }

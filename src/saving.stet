@@ -39,6 +39,7 @@ fn World.is_changed_only_by(self, name: Name, before: World) -> Bool {
     and @knots.is_changed_only_by(name, before.knots)
     and @motifs.is_changed_only_by(name, before.motifs)
     and @snails.all_changes(before.snails, (changed, _, _) => changed == name)
+    and @album.is_unchanged(before.album)
     and @age == before.age  // Moving the clock on would make everyone's thread old.
 }
 

@@ -85,6 +85,16 @@ test "only a snail herself may make an offer, or answer one that was made earlie
   expect who_may(world, after => { _ = after.name_motif("bo", "heron") }) == [:snail("bo")]
 }
 
+test "nobody may take away another's offer without answering it" {
+  var world = rose_and_heron()
+  _ = world.name_motif("ann", "rose")
+  expect who_may(world, after => motifs.withdraw(edit after.motifs, "ann")) == [:snail("ann")]
+}
+
+test "only the ancient snail may add a lap's picture" {
+  expect who_may(rose_and_heron(), after => after.album.add(2, after.whole_ribbon())) == [:ancient]
+}
+
 test "a change that's made for one snail, and unpicks another's work, isn't saved"
     with Fs, Disk, FileInfo, FileControl = FakeDisk.new() {
   with saved_state.Store = saved_state_disk.open_in(database, "data") {
