@@ -90,12 +90,33 @@ pub fn Snail.make(
     }
   }
 
+  claim if succeeds and move is :untie { knots.at(@spot) is none }
+
+  // Unpicking takes just those of her stitches that are within reach of her, on either face.
+  claim if move is :unpick(reach) {
+    every stitch: Stitch {
+      if (old cloth).thread(stitch) is some(was) and was.maker == name {
+        (cloth.thread(stitch) is none)
+          == (@spot.distance(stitch.spot) <= reach
+            or @spot.distance(stitch.spot.beneath()) <= reach)
+      }
+    }
+  }
+
+  // No other move loses or alters a stitch, even one of her own.
+  claim if move is not :unpick(_) {
+    every stitch: Stitch {
+      if (old cloth).thread(stitch) is some(was) { cloth.thread(stitch) == was }
+    }
+  }
+
   claim if succeeds { moved(old @spot, move) == @spot }
   claim @password_hash == old @password_hash
 
   // Only an empty spool can stop her from crawling straight on, and never once she has snipped.
   claim if move is :crawl(:e | :w, _) {
-    succeeds or (fails Refusal.spool_empty and old @trail is not :snipped)
+    succeeds
+      or (fails Refusal.spool_empty and cloth.spool_left(name) <= 0 and old @trail is not :snipped)
   }
 
   var path = List<Spot>()
