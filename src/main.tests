@@ -532,6 +532,32 @@ test "guests at one address share the limit on lines" {
   })
 }
 
+// Connects from another machine, sends the lines, and returns all that comes back.
+fn visit_from(machine: Str, lines: Str) -> Text {
+  scenarios.host(machine).run_function(() => {
+    var replies = ""
+    {
+      socket = net.connect("server", 8090)
+      socket.add("{lines}quit\n".bytes)
+      while socket.next() is some(bytes) { replies.add(bytes.utf8_lossy()) }
+    } catch e {
+      panic("the visit failed: {e}")
+    }
+
+    replies
+  })
+}
+
+test "one address doesn't use up another's hatchings or lines" {
+  scenarios.run(main, settings: ["--listen", "0.0.0.0:8090"], () => {
+    expect visit_from("busy", "hatch ann short\n".repeat(200)).count("Too many eggs") == 100
+
+    since = checkpoint()
+    replies = visit_from("quiet", "look\n".repeat(150) + "hatch bo lettuce leaf\n")
+    expect replies.contains("Welcome, bo.") and checkpoint().at - since.at < 2_000
+  })
+}
+
 test "at her usual pace, the ancient snail takes a step every 10 seconds" {
   scenarios.run(main, settings: ["--listen", "127.0.0.1:8090"], () => {
     hatch("ann")
