@@ -5,5 +5,6 @@ limits src/main.stet
   may listen on $--listen
   may edit $--data, data
   may read $BACKUP_SENT
+  only src/world may use src/snail.Snail.hash
   only src/sign_in may use src/world.World.password_hash
   nobody may use saved_state.Tx.skip_proof

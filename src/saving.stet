@@ -54,7 +54,7 @@ fn World.is_only_redyed(self, before: World) -> Bool {
 pub World is saved_state.Stored {
   fn rules(before: World, after: World, edit tx: saved_state.Tx) {
     same_owners = after.snails.all_changes(before.snails, (_, was, now) => {
-      was is none or now?.password_hash == was?.password_hash
+      was is none or now?.hash() == was?.hash()
     })
 
     kept_owners = tx.keeps_rule("a snail never passes to another player", same_owners)

@@ -1,4 +1,5 @@
 // A player's snail, and the moves that she can make.
+import server/store
 import ./ancient { Age }
 import ./cloth { Cloth, Thread }
 import ./dye { Dye }
@@ -13,13 +14,19 @@ pub type Name = Text where 2 <= it.size <= 16 and it.bytes.all(byte => byte is '
 // What a snail's thread does as she crawls.
 pub type Trail = on_top | underneath | snipped
 
-pub data Snail {
+// The hash is private, so that code which is handed a snail to describe can't put it in a reply.
+pub type Snail {
   password_hash: Text,
-  spot: Spot,
-  dye: Dye,
-  trail: Trail = :on_top,
-  lens: Lens = :plain,
+  pub spot: Spot,
+  pub dye: Dye,
+  pub trail: Trail = :on_top,
+  pub lens: Lens = :plain,
 }
+
+pub Snail is store.Row
+
+// package.stet says who may call this.
+pub fn Snail.hash(self) -> Text { @password_hash }
 
 pub type Move =
   | crawl(Direction, Steps)

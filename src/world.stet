@@ -32,7 +32,7 @@ pub const database = saved_state.Database<World>.new()
 
 pub fn World.new() -> World { World {} }
 
-pub fn World.password_hash(self, name: Str) -> Text? { @snails.get(name)?.password_hash }
+pub fn World.password_hash(self, name: Str) -> Text? { @snails.get(name)?.hash() }
 
 pub fn World.hatch(edit self, name: Name, password_hash: Str) {
   claim succeeds == ((old @snails).row(name) is none and (old @snails).size() < max_snails)
@@ -40,7 +40,7 @@ pub fn World.hatch(edit self, name: Name, password_hash: Str) {
   claim if succeeds {
     (old @snails).row(name) is none
       and @snails.differs_only_at(old @snails, name)
-      and @snails.row(name)?.password_hash == password_hash
+      and @snails.row(name)?.hash() == password_hash
   }
 
   if @snails.has(name) { fail Refusal.name_taken }
