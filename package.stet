@@ -7,4 +7,4 @@ limits src/main.stet
   may read $BACKUP_SENT
   only src/world may use src/snail.Snail.hash
   only src/sign_in may use src/world.World.password_hash
-  nobody may use saved_state.Tx.skip_proof
+  nobody may use saved_state.Tx.skip_proof, saved_state.Database.write
