@@ -8,7 +8,16 @@
 - **When is a motif "good"?** The server can't judge art. It's good when two snails, one on each
   face, have each sewn some of it and each give their side a name.
 - **Is adding to another's work, or redyeing it, unpicking?** It's taken not to be. So nothing can
-  remove a vandal's thread but the vandal, and the spec has no moderator.
+  remove a vandal's thread but the vandal, and the spec has no moderator. One visitor with 11 snails
+  can cover the ribbon in a second, and then nobody can ever sew through it again. To undo that,
+  there would have to be a moderator, or abandoned thread would have to wear away.
+- **May a spool stop a snail from crawling straight on?** It does, until she snips or unpicks. She
+  could instead crawl on with no thread, but then a line would be only partly sewn.
+- **May the same work be named again?** It may, up to each maker's quota. Motifs are kept in memory
+  for good, so one address can add about 20 MB an hour. Each could instead need new stitches.
+- **Should the snails at one address share a limit on lines?** They don't, since that would slow a
+  classroom. So 100 snails at one address can delay everyone's moves by about half a second, and
+  those of players at the same address by 20 seconds. Behind a proxy, that's every player.
 
 ## Rules that must always hold
 1. Every stitch and its reverse agree: what I sew here is there half a lap away, flipped edge for
@@ -24,6 +33,7 @@
 
 ## Other rules
 - A line of moves is done whole or not at all, so one that goes over the edge does nothing.
+- A command that takes nothing, such as `look` or `quit`, ignores the rest of its line.
 - A step leaves its stitch on the spot where it ends. Sewing a stitch that's already there does
   nothing, and it stays its first maker's.
 - Threads share a spot: `/` and `\` show as `x`, `-` and `|` as `+`, and any other mix as `*`. A cross
@@ -31,7 +41,8 @@
   one sewn from this face comes first.
 - `unpick` takes your stitches from both faces, and winds them back onto your spool.
 - Snails hatch in pairs, one directly beneath the other.
-- Only a snail who's connected is seen or felt. Waking her again ends her earlier connection.
+- Only a snail who's connected is seen or felt. Waking her again ends her earlier connection,
+  and drops any line that's waiting for its turn there.
 - A notice begins with `* `, and a blank line ends each notice and reply. A client that's 32 notices
   behind misses the later ones.
 - One knot fits on a spot, counting both faces. `read` reaches 5 steps.
@@ -44,6 +55,7 @@
   then to the maker whose name sorts first. A snail has one offer at a time.
 - Naming a motif doesn't lock its cloth. It keeps its pictures from when it was named.
 - A name is 2 to 16 letters, in any case. A password is 8 characters or more, and can't be changed.
+  After five wrong ones, an address has to wait before it tries that name again.
 - A guest's connection is closed after a wrong password, a line that's no command, or 5 idle minutes.
 - Quotas: a snail has 2,000 stitches and 50 knots on the ribbon at once, and 100 motifs. A line is
   1,024 bytes, a note 200 characters and a motif's name 40. There's room for 100,000 snails, and an

@@ -56,8 +56,9 @@ The moves from crawling down to `view` can share a line. NOTES.md has the smalle
 These are proved of every change that's saved, so a command that's added later has to keep them too.
 They're also checked as each change runs, and nothing is saved if one is broken.
 - **A snail changes only her own stitches, knots and snail.** All that she sews, ties or names is in
-  her name, and new thread is dated to that moment. That a player is the snail she says she is, and
-  that her line is saved as that snail's, is only tested.
+  her name, and new thread is dated to that moment. She adds no lap's picture, and takes away
+  another's offer only by answering it. That a player is the snail she says she is, and that her
+  line is saved as that snail's, is only tested.
 - **The ancient snail changes only the color of thread that's a lap old.** She makes or removes no
   stitch, and touches no knot, motif, offer or snail. Nobody else moves her on.
 - **A new motif has two different makers on opposite faces,** each with at least 8 stitches counted
@@ -73,7 +74,12 @@ and putting the world into words and pictures, are only tested.
   sooner, and only an empty spool can refuse it. After any line of moves, a snail is saved where
   its steps lead. Which way each direction points, and the thread that she trails, are only tested.
 - **A stitch or knot that's accepted is there,** and `unpick` takes out just those of hers that are
-  within reach. Measuring that distance is only tested.
+  within reach. No other move takes any out. That's proved of one move. Measuring the distance, and
+  saving the work of every move in a line, are only tested.
+- **A snail pulls at the cloth wherever one of her moves begins or ends.** The steps in between,
+  and telling whoever is beneath, are only tested.
+- **A connection starts a command only if its snail is still its own** after waiting for its turn.
+  Keeping track of whose she is, is only tested.
 - **Each of the ancient snail's steps gives the season's dye to all the old thread where she is,**
   and to no other. The order of the seasons, and her pace, are only tested.
 - **Naming a side answers the nearest offer that can be answered,** if there is one. Neither maker
@@ -87,10 +93,10 @@ The proofs take the store's word for how its tables behave, and say nothing of a
   It tries crashes, power failures and disk faults during a line of moves, a hatching, a naming and
   the end of a lap.
 - **No reply depends on a password,** beyond whether she hatches or wakes. One test plays the same
-  scene with two passwords, and compares the replies.
+  scene with two passwords, and compares the replies. The compiler keeps the code that words a reply
+  from reading a password's hash.
 - **Moves, knots, motifs, redyeing and each lap's picture follow NOTES.md.** src/model.tests has
   three snails play at random, and compares the outcome with a plain model.
-- Tugs, notices, views, rate limits and the numbers in the quotas have tests of their own. Every
-  simulated client has the same address, so no test shows that two addresses are limited apart.
+- Tugs, notices, views, rate limits and the numbers in the quotas have tests of their own.
 - test/run.stet covers the whole ribbon with stitches on the built server, sends the costliest
   lines, and kills it.
