@@ -216,6 +216,47 @@ test "a tidy rose leaves a tangle in the neighbor's view" {
   })
 }
 
+test "stitches sewn over another's can be named, and stay when she unpicks hers" {
+  with_server(() => {
+    hatch("ann")
+    hatch("bo")
+    _ = send("ann", "e480")
+    expect send("bo", "e8").contains("at 278,5, trailing saffron on top, with 1,992 stitches")
+    expect send("bo", "feel").trim().lines() == [
+      "- bo's saffron, sewn from this face",
+      "- ann's madder, sewn from this face",
+      "- ann's madder, sewn from the other face",
+    ]
+    expect send("bo", "name a stem").contains("once a snail on the other face")
+
+    expect send("ann", "e8").contains("1,520 stitches")
+    expect send("ann", "name a vine")
+      .contains(`Motif 1, from lap 1: bo's "a stem" at 278 and ann's "a vine" at 38.`)
+    expect send("ann", "unpick480").contains("2,000 stitches")
+    expect send("bo", "feel") == "- bo's saffron, sewn from this face\n\n"
+  })
+}
+
+test "the thread sewn last shows from either face, even after a restart, until it's unpicked" {
+  with_server(() => {
+    hatch("ann")
+    hatch("bo")
+    _ = send("ann", "dye fern x snip e2")
+    expect middle_of(send("bo", "through dye rose x snip e view letters")) == [" 5     r@&"]
+    expect middle_of(send("bo", "peek")) == [" 5     r"]
+
+    // Sewing it again doesn't bring hers to the top.
+    expect send("ann", "w2 x e2").contains("1,998 stitches")
+    expect middle_of(send("bo", "look")) == [" 5     r@&"]
+
+    power_loss()
+    start([])
+    _ = wake("back", "bo")
+    expect middle_of(send("back", "look")) == [" 5     r@"]
+    expect middle_of(send("back", "unpick 1")) == [" 5     f@"]
+  })
+}
+
 test "a knot is read from the other face, and only its maker unties it" {
   with_server(() => {
     hatch("ann")

@@ -62,3 +62,34 @@ test "no dye's letter is a mark that means something else" {
   expect `x+/\-|*.o@&Q`.bytes.all(mark => marks.bytes.has(mark))
   expect Dye.all.filter(dye => marks.bytes.has(dye.letter)) == []
 }
+
+test "a buried thread is redyed by its own age, and stays buried" {
+  var world = ann_and_bo()
+  type_in(edit world, "ann", "dye fern x snip e2")
+  for _ in 0..500 { world.advance() }
+  type_in(edit world, "bo", "through dye rose x")
+  for _ in 0..10 { world.advance() }
+  expect feel(world, "bo").lines() == [
+    "/ bo's rose, sewn from this face",
+    "/ ann's celadon, sewn from this face",
+    `\ bo's rose, sewn from this face`,
+    `\ ann's celadon, sewn from this face`,
+  ]
+
+  type_in(edit world, "bo", "snip e")
+  expect world.stretch(30, 1).draw(:letters).lines()[6] == " 5 r"
+}
+
+test "a snail can sew and name her work on a ribbon that others have covered" {
+  var world = World.new()
+  for row in 0..ribbon.width {
+    name: Name = "vandal{Char(u8('a' + row))}"
+    world.hatch(name, "hash")
+    type_in(edit world, name, "snip n5 s{row} {"x + e ".repeat(480)}")
+  }
+
+  world.hatch("ann", "hash")
+  type_in(edit world, "ann", "dye rose x e x e x e x e x")
+  expect status(world, "ann").contains("1,986 stitches")
+  expect world.name_motif("ann", "a rose") is none
+}
