@@ -40,6 +40,10 @@ fn key_of(stitch: Stitch) -> Key {
 // Returns the thread of this stitch, if anyone has made it.
 pub fn Cloth.thread(self, stitch: Stitch) -> Thread? { @threads.get(key_of(stitch)) }
 
+pub spec fn Cloth.is_sewn_by(self, maker: Str, stitch: Stitch) -> Bool {
+  @thread(stitch)?.maker == maker
+}
+
 pub proof fn stitch_and_reverse_agree(cloth: Cloth, stitch: Stitch) {
   claim cloth.thread(stitch) == cloth.thread(stitch.reverse())
 }

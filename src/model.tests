@@ -14,27 +14,29 @@ type Place = (Int, Int)  // along and across
 data Piece { place: Place, slant: Char, lie: Text }
 data Yarn { maker: Text, dye: Text, sewn: Int }
 data Player { place: Place, dye: Text, trail: Text = "front" }
+data Look { glyph: Char, dye: Char = ' ' }  // The dye is its initial.
 data Offer { maker: Text, center: Int }
 
 data Model {
   players: Map<Text, Player>,
-  pieces: Map<Piece, Yarn> = Map(),
+  pieces: Map<Piece, List<Yarn>> = Map(),  // latest first
   knots: Map<Place, Text> = Map(),
   offers: List<Offer> = [],
   motifs: List<(Offer, Offer)> = [],
   steps: Int = 0,
-  laps: List<Map<Place, Char>> = [],
+  laps: List<Map<Place, Look>> = [],
 }
 
 fn under(place: Place) -> Place { ((place.0 + 240) % 480, 10 - place.1) }
 
 fn apart(a: Int, b: Int) -> Int { min((a - b).abs(), 480 - (a - b).abs()) }
 
+fn has_hers(pile: [Yarn], name: Str) -> Bool { pile.any(yarn => yarn.maker == name) }
+
 fn Model.sew(edit self, name: Str, slant: Char, lie: Str) {
   me = @players[name]
-  if @pieces.has(Piece { place: me.place, slant, lie }) { return }
-  yarn = Yarn { maker: name, dye: me.dye, sewn: @steps }
-  @pieces[Piece { place: me.place, slant, lie }] = yarn
+  piece = Piece { place: me.place, slant, lie }
+  if @pieces.get(piece) is some(pile) and has_hers(pile, name) { return }
   flipped = match slant {
     '/' => '\\'
     '\\' => '/'
@@ -42,7 +44,9 @@ fn Model.sew(edit self, name: Str, slant: Char, lie: Str) {
   }
 
   other_lie = if lie == "front" { "back" } else { "loose" }
-  @pieces[Piece { place: under(me.place), slant: flipped, lie: other_lie }] = yarn
+  for face in [piece, Piece { place: under(me.place), slant: flipped, lie: other_lie }] {
+    @pieces.get_or_insert(face, []).insert(0, Yarn { maker: name, dye: me.dye, sewn: @steps })
+  }
 }
 
 // Returns false if the move is refused.
@@ -73,11 +77,17 @@ fn Model.make(edit self, name: Str, word: Str) -> Bool {
     "snip" => me.trail = "snipped"
     "sew" => me.trail = "front"
     "dye woad" => me.dye = "woad"
-    "unpick 1" => @pieces.retain((piece, yarn) => {
-      yarn.maker != name or [piece.place, under(piece.place)].all(place => {
-        apart(place.0, me.place.0) > 1 or (place.1 - me.place.1).abs() > 1
-      })
-    })
+    "unpick 1" => {
+      for piece, edit pile in @pieces {
+        is_near = [piece.place, under(piece.place)].any(place => {
+          apart(place.0, me.place.0) <= 1 and (place.1 - me.place.1).abs() <= 1
+        })
+
+        if is_near { pile.retain(yarn => yarn.maker != name) }
+      }
+
+      @pieces.retain((_, pile) => not pile.is_empty())
+    }
     "knot hello" => {
       if @knots.has(me.place) { return false }
       for place in [me.place, under(me.place)] { @knots[place] = name }
@@ -94,8 +104,8 @@ fn Model.make(edit self, name: Str, word: Str) -> Bool {
 }
 
 fn Model.is_worked(self, side: Offer) -> Bool {
-  @pieces.count((piece, yarn) => {
-    yarn.maker == side.maker and piece.lie == "front" and apart(piece.place.0, side.center) <= 7
+  @pieces.count((piece, pile) => {
+    has_hers(pile, side.maker) and piece.lie == "front" and apart(piece.place.0, side.center) <= 7
   }) >= 8
 }
 
@@ -121,43 +131,58 @@ fn Model.name_side(edit self, name: Str) -> Bool {
 
 fn Model.advance(edit self) {
   @steps += 1
-  if @steps % 480 == 0 { @laps.push(@glyphs()) }
+  if @steps % 480 == 0 { @laps.push(@looks()) }
   dye = ["celadon", "honey", "bracken", "dusk"][@steps / 480 / 3 % 4]
-  for piece, edit yarn in @pieces {
-    if piece.place.0 % 240 == @steps % 240 and @steps - yarn.sewn >= 480 { yarn.dye = dye }
+  for piece, edit pile in @pieces {
+    if piece.place.0 % 240 != @steps % 240 { continue }
+    for edit yarn in pile {
+      if @steps - yarn.sewn >= 480 { yarn.dye = dye }
+    }
   }
 }
 
 // What an unrolled ribbon shows wherever it isn't bare.
-fn Model.glyphs(self) -> Map<Place, Char> {
-  var glyphs = Map<Place, Char>()
+fn Model.looks(self) -> Map<Place, Look> {
+  var looks = Map<Place, Look>()
   for place, here in @pieces.keys().group_by(piece => piece.place) {
     front = Set.of(here.filter(piece => piece.lie == "front").map(piece => piece.slant))
     showing = Set.of(here.filter(piece => piece.lie != "underneath").map(piece => piece.slant))
-    glyphs[place] = match showing.keys().sorted() {
-      _ if front.has('/') and front.has('\\') => 'x'
+    if front.has('/') and front.has('\\') {
+      looks[place] = Look { glyph: 'x', dye: @dye_of(Piece { place, slant: '/', lie: "front" }) }
+      continue
+    }
+
+    glyph: Char = match showing.keys().sorted() {
       [] => '.'
       [slant] => slant
       ['/', '\\'] => 'x'
       ['-', '|'] => '+'
       else => '*'
     }
+
+    first = ["front", "back", "loose"]
+      .flat_map(lie => `-|/\`.char_list().map(slant => Piece { place, slant, lie }))
+      .first_where(piece => here.has(piece))
+    looks[place] = Look { glyph, dye: if first is some(piece) { @dye_of(piece) } else { ' ' } }
   }
 
-  for place, _ in @knots { glyphs[place] = 'o' }
+  for place, _ in @knots { looks[place] = Look { glyph: 'o' } }
 
-  glyphs
+  looks
 }
 
-fn glyphs_of(picture: Picture) -> Map<Place, Char> {
-  var glyphs = Map<Place, Char>()
+fn Model.dye_of(self, piece: Piece) -> Char { Char(@pieces[piece][0].dye[0]) }
+
+fn looks_of(picture: Picture) -> Map<Place, Look> {
+  var looks = Map<Place, Look>()
   for across, row in picture.rows {
     for along, glyph in row.glyphs {
-      if glyph != ' ' { glyphs[(along, across)] = Char(glyph) }
+      if glyph == ' ' { continue }
+      looks[(along, across)] = Look { glyph: Char(glyph), dye: Char(row.dyes[along]) }
     }
   }
 
-  glyphs
+  looks
 }
 
 fn spot_at(place: Place) -> Spot { Spot { along: place.0, across: place.1 } }
@@ -168,17 +193,14 @@ fn expect_alike(world: World, model: Model) {
   for name, player in model.players {
     expect world.spot_of(name) == spot_at(player.place)
     expect world.cloth.spool_left(name)
-      == 2_000 - model.pieces.count((_, yarn) => yarn.maker == name) / 2
+      == 2_000 - model.pieces.count((_, pile) => has_hers(pile, name)) / 2
   }
 
-  var pieces = Map<Piece, Yarn>()
+  var pieces = Map<Piece, List<Yarn>>()
   for place in Set.of(model.pieces.keys().map(piece => piece.place)) {
     for (stitch, thread) in world.cloth.stitches_at(spot_at(place)) {
-      pieces[Piece { place, slant: Char(stitch.slant.glyph), lie: stitch.lie.name }] = Yarn {
-        maker: thread.maker,
-        dye: thread.dye.name,
-        sewn: thread.sewn.steps,
-      }
+      piece = Piece { place, slant: Char(stitch.slant.glyph), lie: stitch.lie.name }
+      pieces[piece] = [Yarn { maker: thread.maker, dye: thread.dye.name, sewn: thread.sewn.steps }]
     }
   }
 
@@ -215,14 +237,14 @@ test "the world agrees with a plain model" (seed: u64) {
   var rng = random.new(seed), world = World.new(), model = Model { players: Map() }
 
   // They start around the seam, where a wrong sum would show.
-  for (name, line, place) in [
-    ("ann", "w31", (479, 5)),
-    ("bo", "w29", (241, 5)),
-    ("cy", "w65", (2, 5)),
+  for (name, line, place, dye) in [
+    ("ann", "w31", (479, 5), "fern"),
+    ("bo", "w29", (241, 5), "rose"),
+    ("cy", "w65", (2, 5), "plum"),
   ] {
     world.hatch(name, "hash")
-    expect type_in(edit world, name, "snip {line} sew dye fern")
-    model.players[name] = Player { place, dye: "fern" }
+    expect type_in(edit world, name, "snip {line} sew dye {dye}")
+    model.players[name] = Player { place, dye }
   }
 
   for _ in 0..400 {
@@ -246,6 +268,6 @@ test "the world agrees with a plain model" (seed: u64) {
   }
 
   expect_alike(world, model)
-  expect glyphs_of(world.whole_ribbon()) == model.glyphs()
-  for index, glyphs in model.laps { expect glyphs_of(world.on_lap(index + 1)) == glyphs }
+  expect looks_of(world.whole_ribbon()) == model.looks()
+  for index, looks in model.laps { expect looks_of(world.on_lap(index + 1)) == looks }
 }

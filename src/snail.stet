@@ -63,6 +63,12 @@ table slant_of(direction: Direction) -> Slant {
   :nw or :se => :falling
 }
 
+table lie_of(trail: Trail) -> Lie? {
+  :on_top     => :front
+  :underneath => :underneath
+  :snipped    => none
+}
+
 // Where a move takes a snail, or none if that's over the edge.
 pub spec fn moved(from: Spot, move: Move) -> Spot? {
   match move {
@@ -91,9 +97,17 @@ pub fn Snail.make(
   claim cloth.is_work_of(name, old cloth, now) and knots.is_work_of(name, old knots)
 
   claim if succeeds and move is :tie(note) { knots.at(@spot) == Knot { maker: name, note } }
+
+  // Whatever others have sewn there, each stitch that she types or trails is her own.
   claim if succeeds and move is :stitch(slants) {
     every slant in slants {
-      cloth.thread(Stitch { spot: @spot, slant, lie: :front }) is not none
+      cloth.is_sewn_by(name, Stitch { spot: @spot, slant, lie: :front })
+    }
+  }
+
+  claim if succeeds and move is :crawl(direction, _) and lie_of(@trail) is some(lie) {
+    every spot in result {
+      cloth.is_sewn_by(name, Stitch { spot, slant: slant_of(direction), lie })
     }
   }
 
@@ -156,11 +170,6 @@ pub fn Snail.make(
 // Takes one step, and leaves a stitch where it ends.
 fn Snail.crawl(edit self, direction: Direction, thread: Thread, edit cloth: Cloth) {
   @spot = @spot.step(direction) else fail Refusal.over_the_edge
-  lie: Lie = match @trail {
-    :on_top => :front
-    :underneath => :underneath
-    :snipped => return
-  }
-
+  lie = lie_of(@trail) else return
   cloth.sew(Stitch { spot: @spot, slant: slant_of(direction), lie }, thread)
 }
