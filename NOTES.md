@@ -7,10 +7,7 @@
   while her thread runs underneath. A separate command takes the snail herself through.
 - **When is a motif "good"?** The server can't judge art. It's good when two snails, one on each
   face, have each sewn some of it and each give their side a name.
-- **Is adding to another's work, or redyeing it, unpicking?** It's taken not to be. So nothing can
-  remove a vandal's thread but the vandal, and the spec has no moderator. One visitor with 11 snails
-  can cover the ribbon in a second, and then nobody can ever sew through it again. To undo that,
-  there would have to be a moderator, or abandoned thread would have to wear away.
+- **Is adding to another's work, or redyeing it, unpicking?** It's taken not to be.
 - **May a spool stop a snail from crawling straight on?** It does, until she snips or unpicks. She
   could instead crawl on with no thread, but then a line would be only partly sewn.
 - **May the same work be named again?** It may, up to each maker's quota. Motifs are kept in memory
@@ -30,12 +27,19 @@
 7. A motif takes two different snails, who have each worked on it from their own face. Once it's
    named, it never changes.
 8. Only my password wakes my snail, and no reply gives it away.
+9. Whatever others have sewn, a stitch that I'm told is sewn is mine, on both faces, until I unpick
+   it.
 
 ## Other rules
 - A line of moves is done whole or not at all, so one that goes over the edge does nothing.
 - A command that takes nothing, such as `look` or `quit`, ignores the rest of its line.
-- A step leaves its stitch on the spot where it ends. Sewing a stitch that's already there does
-  nothing, and it stays its first maker's.
+- A step leaves its stitch on the spot where it ends.
+- Each snail has her own stitch, even where others have the very same one. It costs one from her
+  spool, and counts toward her motifs. Sewing a stitch that she already has does nothing.
+- Where several snails have a stitch, the one sewn last shows, from either face. Unpick it, and the
+  one before shows.
+- `feel` gives a line for each snail's thread, latest first. After five for one stitch, it gives that
+  stitch's mark and the count left, as in `- and 2 more`.
 - Threads share a spot: `/` and `\` show as `x`, `-` and `|` as `+`, and any other mix as `*`. A cross
   sewn from this face hides whatever else is there. The color is that of one thread that shows, and
   one sewn from this face comes first.
@@ -47,7 +51,8 @@
   behind misses the later ones.
 - One knot fits on a spot, counting both faces. `read` reaches 5 steps.
 - Old Selvage crawls east along the middle row, and only while the server runs. She dyes from edge
-  to edge and through the cloth. A season is 3 laps: celadon, honey, bracken and then dusk.
+  to edge and through the cloth, each thread by its own age, buried or not. That never changes which
+  lies on top. A season is 3 laps: celadon, honey, bracken and then dusk.
 - An unrolled ribbon shows thread and knots, but not snails or notes.
 - A motif runs 7 steps each way from where the first snail named it. Each maker needs 8 stitches
   there, sewn through from her own face, and a cross counts as two. The second stands within it, on

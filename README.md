@@ -50,7 +50,8 @@ a thread underneath. Next time, come back with `wake ann lettuce leaf`.
 | `unroll`, `unroll 1`, `unroll 1 color` | see the whole ribbon, today or after one of her laps. This needs no snail |
 | `help`, `quit` | |
 
-The moves from crawling down to `view` can share a line. NOTES.md has the smaller rules.
+The moves from crawling down to `view` can share a line. You can sew over anyone's thread, and hers
+stays under yours. NOTES.md has the smaller rules.
 
 ## What's proved
 These are proved of every change that's saved, so a command that's added later has to keep them too.
@@ -68,14 +69,15 @@ They're also checked as each change runs, and nothing is saved if one is broken.
 
 These are proved of the code that carries out each command. Reading a typed line as those commands,
 and putting the world into words and pictures, are only tested.
-- **A stitch and its reverse agree.** Looking up either finds the same thread, and the reverse is
+- **A stitch and its reverse agree.** Looking up either finds the same threads, and the reverse is
   half a lap away, flipped edge for edge. A knot is the same from both faces too.
 - **Crawling straight on, east or west, leads over the other face and home** in one lap and no
   sooner, and only an empty spool can refuse it. After any line of moves, a snail is saved where
-  its steps lead. Which way each direction points, and the thread that she trails, are only tested.
-- **A stitch or knot that's accepted is there,** and `unpick` takes out just those of hers that are
-  within reach. No other move takes any out. That's proved of one move. Measuring the distance, and
-  saving the work of every move in a line, are only tested.
+  its steps lead. Which way each direction points is only tested.
+- **A stitch that a snail types or trails is her own, whatever others have sewn there,** and a knot
+  that's accepted is there. `unpick` takes out just those of her stitches that are within reach, and
+  no other move takes any out. That's proved of one move. Which stitch a step leaves, which thread
+  lies on top, measuring the distance, and saving the work of every move in a line are only tested.
 - **A snail pulls at the cloth wherever one of her moves begins or ends.** The steps in between,
   and telling whoever is beneath, are only tested.
 - **A connection starts a command only if its snail is still its own** after waiting for its turn.

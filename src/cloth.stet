@@ -1,5 +1,5 @@
-// The thread on the ribbon. A stitch and its reverse are one row, so they can't disagree, and only
-// this module can edit the rows.
+// The thread on the ribbon. A snail's stitch and its reverse are one row, so they can't disagree,
+// and only this module can edit the rows.
 import server/store
 import ./ancient { Age }
 import ./dye { Dye }
@@ -13,21 +13,35 @@ pub const spool_size = 2_000
 pub data Thread { maker: Text, dye: Dye, sewn: Age = Age {} }
 
 // The spot that a stitch was worked from, its slant's glyph there, and 1 if it runs underneath.
-type Key = (Along, Across, u8, u8)
+type Pile = (Along, Across, u8, u8)
 
-data ThreadIndexes { maker: store.Index<Text> }
+// A pile and a layer in it. Later thread is on a higher layer, and unpicking may leave gaps.
+type Key = (Along, Across, u8, u8, Int)
+
+// A maker and a pile, in an order that keeps her stitches through one column together.
+type OwnKey = (Text, u8, Along, Across, u8)
+
+fn own_key(maker: Str, pile: Pile) -> OwnKey { (maker, pile.3, pile.0, pile.1, pile.2) }
+
+data ThreadIndexes { maker: store.Index<Text>, own: store.Index<OwnKey> }
 
 ThreadIndexes is store.Indexes<Key, Thread> {
-  fn add_keys(edit self, _key: Key, thread: Thread) { @maker.add(thread.maker) }
+  fn add_keys(edit self, key: Key, thread: Thread) {
+    @maker.add(thread.maker)
+    @own.add_unique(own_key(thread.maker, pile_at(key)))
+  }
 }
 
 pub type Cloth { threads: store.Table<Key, Thread, store.InMemory, ThreadIndexes> = store.Table() }
 
-pub Cloth is store.Tables
+// The first version had one thread for each stitch, and no layers.
+pub Cloth is store.Tables { threads as store.key_version(2, by: on_first_layer) }
+
+fn on_first_layer(pile: Pile) -> Key? { key_at(pile, 0) }
 
 pub fn Cloth.new() -> Cloth { Cloth {} }
 
-fn key_of(stitch: Stitch) -> Key {
+fn pile_of(stitch: Stitch) -> Pile {
   worked = if stitch.lie is :front | :underneath { stitch } else { stitch.reverse() }
   (
     worked.spot.along,
@@ -37,15 +51,31 @@ fn key_of(stitch: Stitch) -> Key {
   )
 }
 
-// Returns the thread of this stitch, if anyone has made it.
-pub fn Cloth.thread(self, stitch: Stitch) -> Thread? { @threads.get(key_of(stitch)) }
+fn key_at(pile: Pile, layer: Int) -> Key { (pile.0, pile.1, pile.2, pile.3, layer) }
 
-pub spec fn Cloth.is_sewn_by(self, maker: Str, stitch: Stitch) -> Bool {
-  @thread(stitch)?.maker == maker
+fn pile_at(key: Key) -> Pile { (key.0, key.1, key.2, key.3) }
+
+pub spec fn Cloth.thread(self, stitch: Stitch, layer: Int) -> Thread? {
+  @threads.row(key_at(pile_of(stitch), layer))
 }
 
-pub proof fn stitch_and_reverse_agree(cloth: Cloth, stitch: Stitch) {
-  claim cloth.thread(stitch) == cloth.thread(stitch.reverse())
+pub spec fn Cloth.is_sewn_by(self, maker: Str, stitch: Stitch) -> Bool {
+  any layer: Int { @thread(stitch, layer)?.maker == maker }
+}
+
+// The latest few threads of this stitch, from the top down.
+pub fn Cloth.top_threads(self, stitch: Stitch, count: Size) -> List<Thread> {
+  @threads.all().under(pile_of(stitch)).reversed().limit(count).values()
+}
+
+pub fn Cloth.count_threads(self, stitch: Stitch) -> Int { @threads.count_under(pile_of(stitch)) }
+
+pub proof fn stitch_and_reverse_agree(cloth: Cloth, stitch: Stitch, count: Size) {
+  claim every layer: Int {
+    cloth.thread(stitch, layer) == cloth.thread(stitch.reverse(), layer)
+  }
+
+  claim cloth.top_threads(stitch, count) == cloth.top_threads(stitch.reverse(), count)
 }
 
 pub fn Cloth.spool_left(self, maker: Str) -> Int {
@@ -54,47 +84,64 @@ pub fn Cloth.spool_left(self, maker: Str) -> Int {
 
 // How many stitches `maker` has sewn through from this face, within `reach` along the ribbon.
 pub fn Cloth.count_sewn(self, maker: Str, center: Along, reach: Steps) -> Int {
-  keys = @threads.all_with_key(it => it.maker, maker).keys()
-  keys.count(((along, _, _, underneath)) => underneath == 0 and ribbon.gap(along, center) <= reach)
+  require reach < ribbon.length  // A longer stretch would overlap itself.
+
+  ribbon.stretch(center, reach).sum(along => {
+    @threads.all_by(it => it.own).under((maker, 0, along)).count()
+  })
 }
 
-// Makes a stitch and its reverse. If they're already there, they stay whose they were.
+// Makes a stitch and its reverse, over any that others have there. If the maker already has it,
+// hers stays as it is.
 pub fn Cloth.sew(edit self, stitch: Stitch, take thread: Thread) {
   claim fails
-    == ((old self).thread(stitch) is none and (old self).spool_left(old thread.maker) <= 0)
-  claim if succeeds {
-    @thread(stitch) == ((old self).thread(stitch) else old thread)
-  }
+    == (not (old self).is_sewn_by(old thread.maker, stitch)
+      and (old self).spool_left(old thread.maker) <= 0)
+  claim if succeeds { @is_sewn_by(old thread.maker, stitch) }
+  claim if fails or (old self).is_sewn_by(old thread.maker, stitch) { identical(self, old self) }
+  claim @is_work_of(old thread.maker, old self, old thread.sewn)
 
-  claim every other: Stitch {
-    other == stitch or other == stitch.reverse() or @thread(other) == (old self).thread(other)
+  // All that's new is this thread, on this stitch.
+  claim every other: Stitch, layer: Int {
+    if (old self).thread(other, layer) is none and @thread(other, layer) is some(added) {
+      added == old thread and (other == stitch or other == stitch.reverse())
+    }
   }
 
   // No stitch is ever sewn away.
-  claim every other: Stitch {
-    if (old self).thread(other) is some(was) { @thread(other) == was }
+  claim every other: Stitch, layer: Int {
+    if (old self).thread(other, layer) is some(was) { @thread(other, layer) == was }
   }
 
-  key = key_of(stitch)
-  if @threads.has(key) { return }
+  pile = pile_of(stitch)
+  if @has_own(thread.maker, pile) { return }
   if @spool_left(thread.maker) <= 0 { fail Refusal.spool_empty }
-  @threads.insert(key, thread)
+  top = @threads.all().under(pile).reversed().limit(1).keys().first()
+  @threads.insert(key_at(pile, if top is some(key) { key.4 + 1 } else { 0 }), thread)
+}
+
+fn Cloth.has_own(self, maker: Str, pile: Pile) -> Bool {
+  @threads.find(it => it.own, own_key(maker, pile)) is not none
 }
 
 // Takes out the stitches that `maker` has within `reach` steps of a spot, from either face.
 pub fn Cloth.unpick(edit self, maker: Str, spot: Spot, reach: Steps) {
+  claim every now: Age { @is_work_of(maker, old self, now) }
+
   // Nobody else's are touched.
-  claim every stitch: Stitch {
-    if (old self).thread(stitch) is some(was) and was.maker != maker { @thread(stitch) == was }
+  claim every stitch: Stitch, layer: Int {
+    if (old self).thread(stitch, layer) is some(was) and was.maker != maker {
+      @thread(stitch, layer) == was
+    }
   }
 
   // Hers go if they're within reach on either face, and stay if they aren't.
-  claim every stitch: Stitch {
-    if (old self).thread(stitch) is some(was) and was.maker == maker {
+  claim every stitch: Stitch, layer: Int {
+    if (old self).thread(stitch, layer) is some(was) and was.maker == maker {
       if spot.distance(stitch.spot) <= reach or spot.distance(stitch.spot.beneath()) <= reach {
-        @thread(stitch) is none
+        @thread(stitch, layer) is none
       } else {
-        @thread(stitch) == was
+        @thread(stitch, layer) == was
       }
     }
   }
@@ -109,17 +156,19 @@ pub fn Cloth.unpick(edit self, maker: Str, spot: Spot, reach: Steps) {
 
 // Dyes the old thread where the ancient snail is, from edge to edge and right through the cloth.
 pub fn Cloth.redye(edit self, now: Age) {
-  // She makes no stitch and takes none away, and each stays its maker's.
-  claim every stitch: Stitch { @thread(stitch)?.maker == (old self).thread(stitch)?.maker }
+  // She makes no stitch and takes none away, and each stays its maker's, on its own layer.
+  claim every stitch: Stitch, layer: Int {
+    @thread(stitch, layer)?.maker == (old self).thread(stitch, layer)?.maker
+  }
 
-  // Old thread that she's on gets the season's color, and any other is left alone.
-  claim every stitch: Stitch {
-    if (old self).thread(stitch) is some(was) {
+  // Old thread that she's on gets the season's color, buried or not, and any other is left alone.
+  claim every stitch: Stitch, layer: Int {
+    if (old self).thread(stitch, layer) is some(was) {
       if (stitch.spot.along - now.steps) % ribbon.length == 0
           and was.sewn.steps + ribbon.lap <= now.steps {
-        @thread(stitch) == Thread { ..was, dye: now.season().dye }
+        @thread(stitch, layer) == Thread { ..was, dye: now.season().dye }
       } else {
-        @thread(stitch) == was
+        @thread(stitch, layer) == was
       }
     }
   }
@@ -155,17 +204,39 @@ fn Thread.redyed(self, now: Age) -> Thread {
   if now.finds_old(@sewn) { Thread { ..self, dye: now.season().dye } } else { self }
 }
 
-// Every stitch at a spot, with those that were sewn from this face first.
+// Every stitch at a spot and its top thread, with those that were sewn from this face first.
 pub fn Cloth.stitches_at(self, spot: Spot) -> List<(Stitch, Thread)> {
   var found = List<(Stitch, Thread)>()
+  tops = @tops_worked_from(spot) + @tops_worked_from(spot.beneath())
   for lie in Lie.all {
     for slant in Slant.all {
       stitch = Stitch { spot, slant, lie }
-      if @thread(stitch) is some(thread) { found.push((stitch, thread)) }
+      pile = pile_of(stitch)
+      if tops.first_where(top => top.0 == pile) is some(top) { found.push((stitch, top.1)) }
     }
   }
 
   found
+}
+
+// The top thread of each pile. At a buried thread the walk starts again from the next pile, so that
+// a deep one costs no more than a shallow one.
+fn Cloth.tops_worked_from(self, spot: Spot) -> List<(Pile, Thread)> {
+  var tops = List<(Pile, Thread)>(), is_done = false
+  while not is_done {
+    is_done = true
+    for row in @threads.all().under((spot.along, spot.across)).before(tops.last()?.0).reversed() {
+      pile = pile_at(row.key())
+      if pile == tops.last()?.0 {
+        is_done = false
+        break
+      }
+
+      tops.push((pile, row.value()))
+    }
+  }
+
+  tops
 }
 
 // What `is_changed_only_by` means, for every row. It's in this form that a proof follows it

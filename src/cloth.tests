@@ -15,7 +15,7 @@ test "thread that's run underneath lies on top half a lap away, flipped" {
   expect cloth.spool_left("ann") == spool_size - 1
 }
 
-test "sewing another's stitch again doesn't make it yours to unpick" {
+test "sewing over another's stitch doesn't make hers yours to unpick" {
   var cloth = Cloth.new()
   cloth.sew(flat_at(10, 2), by("ann"))
   cloth.sew(flat_at(10, 2), by("bo"))
@@ -26,6 +26,16 @@ test "sewing another's stitch again doesn't make it yours to unpick" {
   expect cloth.stitches_at(here) == [(flat_at(10, 2), by("ann"))]
 }
 
+test "a stitch goes on top of the pile, whatever has been unpicked from it" {
+  var cloth = Cloth.new()
+  for maker in ["cy", "ann", "bo"] { cloth.sew(flat_at(10, 2), by(maker)) }
+
+  (maker, order) = each(("cy", "cy bo ann"), ("ann", "ann bo cy"), ("bo", "bo ann cy"))
+  cloth.unpick(maker, here, 0)
+  cloth.sew(flat_at(10, 2), by(maker))
+  expect cloth.top_threads(flat_at(10, 2), 9).map(thread => thread.maker).join(" ") == order
+}
+
 test "unpicking reaches around the seam and through the cloth, and no further than asked" {
   var cloth = Cloth.new()
   near = [flat_at(478, 0), flat_at(2, 2), flat_at(241, 9)]
@@ -34,8 +44,8 @@ test "unpicking reaches around the seam and through the cloth, and no further th
   for stitch in far { cloth.sew(stitch, by("ann")) }
 
   cloth.unpick("ann", Spot { along: 0, across: 0 }, 2)
-  expect near.all(stitch => cloth.thread(stitch) is none)
-  expect far.all(stitch => cloth.thread(stitch) == by("ann"))
+  expect near.all(stitch => cloth.top_threads(stitch, 9) == [])
+  expect far.all(stitch => cloth.top_threads(stitch, 9) == [by("ann")])
 }
 
 test "a spool runs out, and unpicking winds thread back onto it" {
@@ -44,6 +54,7 @@ test "a spool runs out, and unpicking winds thread back onto it" {
 
   expect cloth.sew(flat_at(0, 10), by("ann")) fails :spool_empty
   cloth.sew(flat_at(1, 10), by("bo"))
+  expect cloth.sew(flat_at(1, 10), by("ann")) fails :spool_empty
   cloth.unpick("ann", here, 0)
   cloth.sew(flat_at(0, 10), by("ann"))
 }
@@ -62,6 +73,6 @@ test "thread is redyed once it's a lap old, on both faces, and only where the an
   }
 
   cloth.redye(autumn)
-  expect ages.filter_map(((stitch, _)) => cloth.thread(stitch)?.dye)
+  expect ages.flat_map(((stitch, _)) => cloth.top_threads(stitch, 9)).map(thread => thread.dye)
     == [:bracken, :bracken, :woad, :woad]
 }

@@ -172,14 +172,37 @@ test "a neighbor feels the back of a stitch and the thread run under it, and can
   })
 }
 
-test "when two sew the same stitch at once, it belongs to just one" {
+test "when two sew the same stitch at once, each has her own" {
   with_server(() => {
     hatch("ann")
     hatch("bo")
     _ = send("bo", "through")
     replies = simulate(only: [], () => tasks.map(["ann", "bo"], name => send(name, "/")))
-    expect replies.count(reply => reply.contains("1,999 stitches")) == 1
-    expect replies.count(reply => reply.contains("2,000 stitches")) == 1
+    expect replies.count(reply => reply.contains("1,999 stitches")) == 2
+    expect send("ann", "feel").trim().lines().sorted()
+      == ["/ ann's madder, sewn from this face", "/ bo's saffron, sewn from this face"]
+  })
+}
+
+test "feel lists a stitch's five latest threads, and counts the rest" {
+  with_server(() => {
+    for name in ["ann", "bo", "cy", "di", "ed", "fay", "gil"] { hatch(name) }
+    for (name, steps) in [("gil", 111), ("fay", 314), ("ed", 74), ("di", 277), ("cy", 37)] {
+      expect send(name, "snip w{steps} -").contains("at 30,5")
+    }
+
+    expect send("cy", "feel").trim().lines().size == 5
+    _ = send("bo", "snip through -")
+    expect send("bo", "feel").ends_with("from this face\n- and 1 more\n\n")
+    _ = send("ann", "snip -")
+    expect send("ann", "feel").trim().lines() == [
+      "- ann's madder, sewn from this face",
+      "- bo's saffron, sewn from this face",
+      "- cy's woad, sewn from this face",
+      "- di's fern, sewn from this face",
+      "- ed's plum, sewn from this face",
+      "- and 2 more",
+    ]
   })
 }
 

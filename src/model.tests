@@ -198,9 +198,12 @@ fn expect_alike(world: World, model: Model) {
 
   var pieces = Map<Piece, List<Yarn>>()
   for place in Set.of(model.pieces.keys().map(piece => piece.place)) {
-    for (stitch, thread) in world.cloth.stitches_at(spot_at(place)) {
+    for (stitch, top) in world.cloth.stitches_at(spot_at(place)) {
+      expect world.cloth.top_threads(stitch, 1) == [top]
       piece = Piece { place, slant: Char(stitch.slant.glyph), lie: stitch.lie.name }
-      pieces[piece] = [Yarn { maker: thread.maker, dye: thread.dye.name, sewn: thread.sewn.steps }]
+      pieces[piece] = world.cloth.top_threads(stitch, 99).map(thread => {
+        Yarn { maker: thread.maker, dye: thread.dye.name, sewn: thread.sewn.steps }
+      })
     }
   }
 

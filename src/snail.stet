@@ -115,9 +115,9 @@ pub fn Snail.make(
 
   // Unpicking takes just those of her stitches that are within reach of her, on either face.
   claim if move is :unpick(reach) {
-    every stitch: Stitch {
-      if (old cloth).thread(stitch) is some(was) and was.maker == name {
-        (cloth.thread(stitch) is none)
+    every stitch: Stitch, layer: Int {
+      if (old cloth).thread(stitch, layer) is some(was) and was.maker == name {
+        (cloth.thread(stitch, layer) is none)
           == (@spot.distance(stitch.spot) <= reach
             or @spot.distance(stitch.spot.beneath()) <= reach)
       }
@@ -126,8 +126,8 @@ pub fn Snail.make(
 
   // No other move loses or alters a stitch, even one of her own.
   claim if move is not :unpick(_) {
-    every stitch: Stitch {
-      if (old cloth).thread(stitch) is some(was) { cloth.thread(stitch) == was }
+    every stitch: Stitch, layer: Int {
+      if (old cloth).thread(stitch, layer) is some(was) { cloth.thread(stitch, layer) == was }
     }
   }
 

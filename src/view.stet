@@ -1,7 +1,7 @@
 // Puts what a snail can see and feel into words.
 import ./ancient
 import ./awake { Notice }
-import ./cloth { Thread }
+import ./cloth { Cloth, Thread }
 import ./gallery
 import ./knots { Knot }
 import ./picture { Lens, Picture }
@@ -83,7 +83,15 @@ fn describe_trail(trail: Trail, dye: Str) -> Text {
 pub fn feel(world: World, name: Name) -> Text {
   stitches = world.cloth.stitches_at(world.snail(name).spot)
   if stitches.is_empty() { return "Bare linen." }
-  stitches.map(((stitch, thread)) => describe_stitch(stitch, thread)).join("\n")
+  stitches.flat_map(((stitch, _)) => describe_pile(world.cloth, stitch)).join("\n")
+}
+
+fn describe_pile(cloth: Cloth, stitch: Stitch) -> List<Text> {
+  var lines = cloth.top_threads(stitch, max_listed).map(thread => describe_stitch(stitch, thread))
+  left = cloth.count_threads(stitch) - lines.size
+  if left > 0 { lines.push("{Char(stitch.slant.glyph)} and {left} more") }
+
+  lines
 }
 
 fn describe_stitch(stitch: Stitch, thread: Thread) -> Text {

@@ -60,9 +60,9 @@ pub fn World.spot_of(self, name: Str) -> Spot {
 // discarded, so a line is done whole or not at all.
 pub fn World.play(edit self, name: Name, moves: [Move]) -> Set<Spot> {
   // Whatever a snail does, every other snail's stitches and knots stay just as they were.
-  claim every stitch: Stitch {
-    if (old @cloth).thread(stitch) is some(was) and was.maker != name {
-      @cloth.thread(stitch) == was
+  claim every stitch: Stitch, layer: Int {
+    if (old @cloth).thread(stitch, layer) is some(was) and was.maker != name {
+      @cloth.thread(stitch, layer) == was
     }
   }
 
@@ -126,11 +126,11 @@ pub fn World.advance(edit self) {
   claim @age.steps == old @age.steps + 1
 
   // No old thread that she reaches is missed.
-  claim every stitch: Stitch {
-    if (old @cloth).thread(stitch) is some(was)
+  claim every stitch: Stitch, layer: Int {
+    if (old @cloth).thread(stitch, layer) is some(was)
         and (stitch.spot.along - @age.steps) % ribbon.length == 0
         and was.sewn.steps + ribbon.lap <= @age.steps {
-      @cloth.thread(stitch)?.dye == @age.season().dye
+      @cloth.thread(stitch, layer)?.dye == @age.season().dye
     }
   }
 
