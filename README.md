@@ -101,4 +101,4 @@ The proofs take the store's word for how its tables behave, and say nothing of a
   three snails play at random, and compares the outcome with a plain model.
 - Tugs, notices, views, rate limits and the numbers in the quotas have tests of their own.
 - test/run.stet covers the whole ribbon with stitches on the built server, sends the costliest
-  lines, and kills it.
+  lines, and kills it. It also opens a ribbon that an earlier build saved.

@@ -1,6 +1,7 @@
 // Plays on the built server: a crowd sews at once, the costliest lines are sent, and then the
 // server is killed and has to show the same ribbon. PROGRAM is its path, and PORT is a free port.
 import exec
+import io
 import net
 import settings
 import tasks
@@ -40,13 +41,18 @@ fn connect(port: net.Port) -> Client {
   client
 }
 
-fn start_server(port: net.Port, pace: Str) -> exec.Child {
+fn start_server(port: net.Port, pace: Str, data: Str = "data") -> exec.Child {
   program = Env.get("PROGRAM") else panic("PROGRAM isn't set")
-  command = exec.any_program(program, ["--listen", "127.0.0.1:{port}", "--pace", pace])
+  command =
+    exec.any_program(program, ["--listen", "127.0.0.1:{port}", "--pace", pace, "--data", data])
   :started(server) = exec.start(command, exec.Start { output: :pipe, error: :inherit })
     else panic("the server didn't start")
   if Exec.stream(server, :output)?.next() is none { panic("the server didn't start") }
   server
+}
+
+fn stop_server(take server: exec.Child) {
+  if exec.stop(server, :term, 10s) is not :exited(0) { panic("it didn't stop cleanly") }
 }
 
 // Each line is as long as a line may be.
@@ -79,8 +85,31 @@ fn sew_in_a_crowd(port: net.Port) {
   }
 }
 
+// A build from before stitches had layers saved this, after these lines:
+//   ann: dip x e x e x e x ne; unpick snip sw; name a rose
+//   bo: n4 e4; name a heron
+const first_ribbon = embed "first_ribbon/"
+
+fn sew_over_an_old_ribbon(port: net.Port) {
+  io.make_folders("old")
+  for (name, bytes) in first_ribbon { io.save("old/{name}", bytes) }
+
+  server = start_server(port, "1h", "old")
+  var ann = connect(port), bo = connect(port)
+  check(ann.ask("wake ann lettuce leaf"), "1,989 stitches")
+  check(bo.ask("wake bo lettuce leaf"), " x***\n")
+  check(bo.ask("motif 1"), `ann's "a rose" at 33 and bo's "a heron" at 273`)
+  check(ann.ask("x"), "1,989 stitches")
+  check(bo.ask("snip w s4 through /"), "1,991 stitches")
+  check(bo.ask("feel"), "/ bo's saffron, sewn from this face\n/ ann's madder, sewn from this face")
+  check(ann.ask("unpick 3"), "2,000 stitches")
+  stop_server(server)
+}
+
 fn main() {
   port = settings.port("PORT") else panic("PORT isn't set")
+  sew_over_an_old_ribbon(port)
+
   first_run = start_server(port, "1h")
   send_costliest_lines(port)
   sew_in_a_crowd(port)
@@ -92,7 +121,7 @@ fn main() {
   second_run = start_server(port, "1h")
   guest = connect(port)
   check(guest.ask("unroll color"), ribbon)
-  if exec.stop(second_run, :term, 10s) is not :exited(0) { panic("it didn't stop cleanly") }
+  stop_server(second_run)
 
   // Nothing is old until her first lap ends, and by the end of her second it's all redyed.
   third_run = start_server(port, "1ms")
@@ -100,5 +129,5 @@ fn main() {
   while not guest.ask("unroll 2").contains("finished her lap 2") { _ = tasks.sleep(200ms) }
   check(guest.ask("unroll 1 color"), ribbon.cut_last('\n').0)
   check(guest.ask("unroll 2 letters"), "10 {"c".repeat(60)}")
-  if exec.stop(third_run, :term, 10s) is not :exited(0) { panic("it didn't stop cleanly") }
+  stop_server(third_run)
 }
