@@ -102,3 +102,4 @@ The proofs take the store's word for how its tables behave, and say nothing of a
 - Tugs, notices, views, rate limits and the numbers in the quotas have tests of their own.
 - test/run.stet covers the whole ribbon with stitches on the built server, sends the costliest
   lines, and kills it. It also opens a ribbon that an earlier build saved.
+- test/piles.stet times a step, `look` and `unroll` with 100 spools piled on the same stitches.

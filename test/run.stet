@@ -5,55 +5,9 @@ import io
 import net
 import settings
 import tasks
+import ./harness { check, Client, connect, hatch, start_server, stop_server }
 
 const crowd_size = 44
-
-type Client { socket: net.Conn, unread: Text = "" }
-
-// Returns the next reply, and skips notices. Each ends with a blank line.
-fn Client.reply(edit self) -> Text {
-  loop {
-    while not @unread.contains("\n\n") {
-      @unread.add((@socket.next() else panic("the server hung up")).utf8_lossy())
-    }
-
-    (first, rest) = @unread.cut_text("\n\n")
-    reply: Text = first
-    @unread = rest else ""
-    if not reply.starts_with("* ") { return reply }
-  }
-}
-
-fn Client.send(self, line: Str) { @socket.add("{line}\n".bytes) }
-
-fn Client.ask(edit self, line: Str) -> Text {
-  @send(line)
-  @reply()
-}
-
-fn check(reply: Str, expected: Str) {
-  if not reply.contains(expected) { panic("expected {expected}, but got {reply}") }
-}
-
-fn connect(port: net.Port) -> Client {
-  var client = Client { socket: net.connect("127.0.0.1", port) }
-  check(client.reply(), "ENDLESS HEM")
-  client
-}
-
-fn start_server(port: net.Port, pace: Str, data: Str = "data") -> exec.Child {
-  program = Env.get("PROGRAM") else panic("PROGRAM isn't set")
-  command =
-    exec.any_program(program, ["--listen", "127.0.0.1:{port}", "--pace", pace, "--data", data])
-  :started(server) = exec.start(command, exec.Start { output: :pipe, error: :inherit })
-    else panic("the server didn't start")
-  if Exec.stream(server, :output)?.next() is none { panic("the server didn't start") }
-  server
-}
-
-fn stop_server(take server: exec.Child) {
-  if exec.stop(server, :term, 10s) is not :exited(0) { panic("it didn't stop cleanly") }
-}
 
 // Each line is as long as a line may be.
 fn send_costliest_lines(port: net.Port) {
@@ -71,9 +25,7 @@ fn send_costliest_lines(port: net.Port) {
 fn sew_in_a_crowd(port: net.Port) {
   var crowd = List<Client>()
   for i in 0..crowd_size {
-    var client = connect(port)
-    name = "snail{Char(u8('a' + i / 26))}{Char(u8('a' + i % 26))}"
-    check(client.ask("hatch {name} lettuce leaf"), "Welcome")
+    var client = hatch(port, i)
     check(client.ask("snip n5 s{i % 11}"), "You are at")
     crowd.push(client)
   }

@@ -1,0 +1,57 @@
+// Starts the built server, whose path is in PROGRAM, and talks to it.
+import exec
+import net
+
+pub type Client { socket: net.Conn, unread: Text = "" }
+
+// Returns the next reply, and skips notices. Each ends with a blank line.
+pub fn Client.reply(edit self) -> Text {
+  loop {
+    while not @unread.contains("\n\n") {
+      @unread.add((@socket.next() else panic("the server hung up")).utf8_lossy())
+    }
+
+    (first, rest) = @unread.cut_text("\n\n")
+    reply: Text = first
+    @unread = rest else ""
+    if not reply.starts_with("* ") { return reply }
+  }
+}
+
+pub fn Client.send(self, line: Str) { @socket.add("{line}\n".bytes) }
+
+pub fn Client.ask(edit self, line: Str) -> Text {
+  @send(line)
+  @reply()
+}
+
+pub fn check(reply: Str, expected: Str) {
+  if not reply.contains(expected) { panic("expected {expected}, but got {reply}") }
+}
+
+pub fn connect(port: net.Port) -> Client {
+  var client = Client { socket: net.connect("127.0.0.1", port) }
+  check(client.reply(), "ENDLESS HEM")
+  client
+}
+
+pub fn start_server(port: net.Port, pace: Str, data: Str = "data") -> exec.Child {
+  program = Env.get("PROGRAM") else panic("PROGRAM isn't set")
+  command =
+    exec.any_program(program, ["--listen", "127.0.0.1:{port}", "--pace", pace, "--data", data])
+  :started(server) = exec.start(command, exec.Start { output: :pipe, error: :inherit })
+    else panic("the server didn't start")
+  if Exec.stream(server, :output)?.next() is none { panic("the server didn't start") }
+  server
+}
+
+pub fn stop_server(take server: exec.Child) {
+  if exec.stop(server, :term, 10s) is not :exited(0) { panic("it didn't stop cleanly") }
+}
+
+pub fn hatch(port: net.Port, number: Size) -> Client {
+  var client = connect(port)
+  name = "snail{Char(u8('a' + number / 26))}{Char(u8('a' + number % 26))}"
+  check(client.ask("hatch {name} lettuce leaf"), "Welcome")
+  client
+}
