@@ -148,6 +148,32 @@ test "crawling straight on goes over the other face and home" {
   })
 }
 
+test "a crawl goes on when the spool runs out, and says where the thread was snipped" {
+  with_server(() => {
+    hatch("ann")
+    before = "You are at 30,1, trailing madder on top, with 76 stitches on your spool."
+    expect send("ann", "e480 n e480 n e480 n e480 n").contains(before)
+    expect send("ann", "e480 x").contains("Your spool would run out, so you do none of it.")
+    expect send("ann", "look").contains(before)
+
+    expect send("ann", "e480").lines()[13..15] == [
+      "You are at 30,1, your madder thread snipped, with 0 stitches on your spool.",
+      "Your spool ran out at 107,1, so your thread was snipped.",
+    ]
+    expect not send("ann", "look").contains("ran out")
+
+    // Her own stitches need no thread.
+    var sight = send("ann", "sew e76")
+    expect sight.contains("at 106,1, trailing madder on top") and not sight.contains("ran out")
+    expect sight.lines()[2] == " 1 {"-".repeat(30)}@"
+    expect send("ann", "feel").starts_with("- ann's madder, sewn from this face")
+
+    sight = send("ann", "dip ne sew e2")
+    expect sight.contains("at 109,0, your madder thread snipped")
+    expect sight.count("ran out") == 1 and sight.contains("ran out at 107,0,")
+  })
+}
+
 test "a line that would go over the edge moves nothing and sews nothing" {
   with_server(() => {
     hatch("ann")
