@@ -1,4 +1,4 @@
-// Three snails play at random, on the real world and on a plain model of NOTES.md. The model keeps
+// Four snails play at random, on the real world and on a plain model of NOTES.md. The model keeps
 // a stitch once for each face, and shares no code or constants with the server.
 import random
 import ./motifs { Side }
@@ -13,7 +13,7 @@ type Place = (Int, Int)  // along and across
 
 data Piece { place: Place, slant: Char, lie: Text }
 data Yarn { maker: Text, dye: Text, sewn: Int }
-data Player { place: Place, dye: Text, trail: Text = "front" }
+data Player { place: Place, dye: Text, trail: Text = "front", spool: Int = 2_000 }
 data Look { glyph: Char, dye: Char = ' ' }  // The dye is its initial.
 data Offer { maker: Text, center: Int }
 
@@ -33,10 +33,12 @@ fn apart(a: Int, b: Int) -> Int { min((a - b).abs(), 480 - (a - b).abs()) }
 
 fn has_hers(pile: [Yarn], name: Str) -> Bool { pile.any(yarn => yarn.maker == name) }
 
-fn Model.sew(edit self, name: Str, slant: Char, lie: Str) {
+// Returns false if she needs thread and has none.
+fn Model.sew(edit self, name: Str, slant: Char, lie: Str) -> Bool {
   me = @players[name]
   piece = Piece { place: me.place, slant, lie }
-  if @pieces.get(piece) is some(pile) and has_hers(pile, name) { return }
+  if @pieces.get(piece) is some(pile) and has_hers(pile, name) { return true }
+  if @spool_left(name) == 0 { return false }
   flipped = match slant {
     '/' => '\\'
     '\\' => '/'
@@ -47,6 +49,12 @@ fn Model.sew(edit self, name: Str, slant: Char, lie: Str) {
   for face in [piece, Piece { place: under(me.place), slant: flipped, lie: other_lie }] {
     @pieces.get_or_insert(face, []).insert(0, Yarn { maker: name, dye: me.dye, sewn: @steps })
   }
+
+  true
+}
+
+fn Model.spool_left(self, name: Str) -> Int {
+  @players[name].spool - @pieces.count((_, pile) => has_hers(pile, name)) / 2
 }
 
 // Returns false if the move is refused.
@@ -68,10 +76,10 @@ fn Model.make(edit self, name: Str, word: Str) -> Bool {
         '/'
       }
 
-      if me.trail != "snipped" { @sew(name, slant, me.trail) }
+      if me.trail != "snipped" and not @sew(name, slant, me.trail) { me.trail = "snipped" }
     }
-    "x" => for slant in `/\`.chars { @sew(name, slant, "front") }
-    "+" => for slant in "-|".chars { @sew(name, slant, "front") }
+    "x" => return @sew(name, '/', "front") and @sew(name, '\\', "front")
+    "+" => return @sew(name, '-', "front") and @sew(name, '|', "front")
     "through" => me.place = under(me.place)
     "dip" => me.trail = if me.trail == "underneath" { "front" } else { "underneath" }
     "snip" => me.trail = "snipped"
@@ -173,11 +181,12 @@ fn Model.looks(self) -> Map<Place, Look> {
 
 fn Model.dye_of(self, piece: Piece) -> Char { Char(@pieces[piece][0].dye[0]) }
 
+// This leaves out the patch that di sewed before play began.
 fn looks_of(picture: Picture) -> Map<Place, Look> {
   var looks = Map<Place, Look>()
   for across, row in picture.rows {
     for along, glyph in row.glyphs {
-      if glyph == ' ' { continue }
+      if glyph == ' ' or 100 <= along % 240 < 145 { continue }
       looks[(along, across)] = Look { glyph: Char(glyph), dye: Char(row.dyes[along]) }
     }
   }
@@ -192,8 +201,7 @@ fn offer_of(side: Side) -> Offer { Offer { maker: side.maker, center: side.cente
 fn expect_alike(world: World, model: Model) {
   for name, player in model.players {
     expect world.spot_of(name) == spot_at(player.place)
-    expect world.cloth.spool_left(name)
-      == 2_000 - model.pieces.count((_, pile) => has_hers(pile, name)) / 2
+    expect world.cloth.spool_left(name) == model.spool_left(name)
   }
 
   var pieces = Map<Piece, List<Yarn>>()
@@ -213,7 +221,7 @@ fn expect_alike(world: World, model: Model) {
   expect made.map(motif => (offer_of(motif.first), offer_of(motif.second))) == model.motifs
 }
 
-const names: [Name] = ["ann", "bo", "cy"]
+const names: [Name] = ["ann", "bo", "cy", "di"]
 
 const shared_moves: [Str] = [
   "n", "ne", "e", "se", "s", "sw", "w", "nw", "x", "x", "+", "through", "dip", "snip", "sew",
@@ -244,14 +252,20 @@ test "the world agrees with a plain model" (seed: u64) {
     ("ann", "w31", (479, 5), "fern"),
     ("bo", "w29", (241, 5), "rose"),
     ("cy", "w65", (2, 5), "plum"),
+    ("di", "w68", (239, 5), "ivory"),
   ] {
     world.hatch(name, "hash")
     expect type_in(edit world, name, "snip {line} sew dye {dye}")
     model.players[name] = Player { place, dye }
   }
 
-  for _ in 0..400 {
-    name = names[rng.below(3)]
+  // di has used all but 20 of her stitches, well out of everyone's way.
+  patch = List.filled(11, "{"x + e ".repeat(45)} w45").join(" s ")
+  expect type_in(edit world, "di", "snip n5 w139 {patch} e139 n5 sew")
+  model.players["di"].spool = 20
+
+  for _ in 0..530 {
+    name = names[rng.below(names.size)]
     match rng.below(20) {
       0 => for _ in 0..rng.below(500) {
         world.advance()

@@ -134,11 +134,9 @@ pub fn Snail.make(
   claim if succeeds { moved(old @spot, move) == @spot }
   claim @password_hash == old @password_hash
 
-  // Only an empty spool can stop her from crawling straight on, and never once she has snipped.
-  claim if move is :crawl(:e | :w, _) {
-    succeeds
-      or (fails Refusal.spool_empty and cloth.spool_left(name) <= 0 and old @trail is not :snipped)
-  }
+  // Only the edge can stop a crawl, so nothing stops one that's straight on.
+  claim if move is :crawl(_, _) { succeeds or fails Refusal.over_the_edge }
+  claim if move is :crawl(:e | :w, _) { succeeds }
 
   var path = List<Spot>()
   thread = Thread { maker: name, dye: @dye, sewn: now }

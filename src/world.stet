@@ -93,7 +93,8 @@ pub fn World.play(edit self, name: Name, moves: [Move]) -> Set<Spot> {
       and (now.spot.beneath().along == was.spot.along) == (steps * 2 == ribbon.lap)
   }
 
-  claim if moves is [:crawl(:e | :w, _)] { succeeds or fails Refusal.spool_empty }
+  // Whatever is left on her spool, a line that only crawls straight on is never refused.
+  claim if moves.all(move => move is :crawl(:e | :w, _)) { succeeds }
 
   var player = @snail(name)
   var path = Set.of([player.spot])
