@@ -8,8 +8,6 @@
 - **When is a motif "good"?** The server can't judge art. It's good when two snails, one on each
   face, have each sewn some of it and each give their side a name.
 - **Is adding to another's work, or redyeing it, unpicking?** It's taken not to be.
-- **May a spool stop a snail from crawling straight on?** It does, until she snips or unpicks. She
-  could instead crawl on with no thread, but then a line would be only partly sewn.
 - **May the same work be named again?** It may, up to each maker's quota. Motifs are kept in memory
   for good, so one address can add about 20 MB an hour. Each could instead need new stitches.
 - **Should the snails at one address share a limit on lines?** They don't, since that would slow a
@@ -19,7 +17,7 @@
 ## Rules that must always hold
 1. Every stitch and its reverse agree: what I sew here is there half a lap away, flipped edge for
    edge, in the same thread.
-2. Crawling straight on takes me over both faces and home.
+2. Crawling straight on takes me over both faces and home, whatever is left on my spool.
 3. Nobody can unpick my stitches or untie my knots but me, and nobody else can work in my name.
 4. Whatever I was told is done survives a restart.
 5. The ancient snail changes only the color of thread, and only of old thread.
@@ -31,7 +29,11 @@
    it.
 
 ## Other rules
-- A line of moves is done whole or not at all, so one that goes over the edge does nothing.
+- A line of moves is done whole or not at all, so one that goes over the edge does nothing. Nor does
+  one with a typed stitch, such as `x`, that the spool can't cover.
+- A crawl is never refused for want of thread. When a step needs a new stitch and the spool is empty,
+  the thread is snipped and the line goes on. The reply names the first spot left unsewn, once, just
+  after "You are at …". A step over your own stitch needs no thread, and snips nothing.
 - A command that takes nothing, such as `look` or `quit`, ignores the rest of its line.
 - A step leaves its stitch on the spot where it ends.
 - Each snail has her own stitch, even where others have the very same one. It costs one from her

@@ -51,7 +51,8 @@ a thread underneath. Next time, come back with `wake ann lettuce leaf`.
 | `help`, `quit` | |
 
 The moves from crawling down to `view` can share a line. You can sew over anyone's thread, and hers
-stays under yours. NOTES.md has the smaller rules.
+stays under yours. If your spool runs out as you crawl, your thread is snipped and you go on.
+NOTES.md has the smaller rules.
 
 ## What's proved
 These are proved of every change that's saved, so a command that's added later has to keep them too.
@@ -72,12 +73,15 @@ and putting the world into words and pictures, are only tested.
 - **A stitch and its reverse agree.** Looking up either finds the same threads, and the reverse is
   half a lap away, flipped edge for edge. A knot is the same from both faces too.
 - **Crawling straight on, east or west, leads over the other face and home** in one lap and no
-  sooner, and only an empty spool can refuse it. After any line of moves, a snail is saved where
-  its steps lead. Which way each direction points is only tested.
-- **A stitch that a snail types or trails is her own, whatever others have sewn there,** and a knot
-  that's accepted is there. `unpick` takes out just those of her stitches that are within reach, and
-  no other move takes any out. That's proved of one move. Which stitch a step leaves, which thread
-  lies on top, measuring the distance, and saving the work of every move in a line are only tested.
+  sooner, whatever is left on the spool. Only the edge can refuse any other crawl. After any line of
+  moves, a snail is saved where its steps lead. Which way each direction points is only tested.
+- **A crawl snips the thread only if the spool is empty and a step needs a new stitch.** It then gives
+  the first spot that it left unsewn. Choosing the first of a whole line's is only tested.
+- **A stitch that a snail types or trails is her own, whatever others have sewn there,** up to
+  where her spool runs out, and a knot that's accepted is there. `unpick` takes out just those of her
+  stitches that are within reach, and no other move takes any out. That's proved of one move. Which
+  stitch a step leaves, which thread lies on top, measuring the distance, and saving the work of
+  every move in a line are only tested.
 - **A snail pulls at the cloth wherever one of her moves begins or ends.** The steps in between,
   and telling whoever is beneath, are only tested.
 - **A connection starts a command only if its snail is still its own** after waiting for its turn.
@@ -98,7 +102,7 @@ The proofs take the store's word for how its tables behave, and say nothing of a
   scene with two passwords, and compares the replies. The compiler keeps the code that words a reply
   from reading a password's hash.
 - **Moves, knots, motifs, redyeing and each lap's picture follow NOTES.md.** src/model.tests has
-  three snails play at random, and compares the outcome with a plain model.
+  four snails play at random, and compares the outcome with a plain model.
 - Tugs, notices, views, rate limits and the numbers in the quotas have tests of their own.
 - test/run.stet covers the whole ribbon with stitches on the built server, sends the costliest
   lines, and kills it. It also opens a ribbon that an earlier build saved.

@@ -46,9 +46,9 @@ pub fn unroll(unrolling: Unrolling, usual_lens: Lens) -> Text {
 fn look(name: Name) -> Text { view.look(database.state(), name, awake.names()) }
 
 fn play(name: Name, moves: [Move]) -> Text {
-  path = save_for(name, (world, me) => world.play(me, moves))
-  tug(name, path)
-  look(name)
+  outcome = save_for(name, (world, me) => world.play(me, moves))
+  tug(name, outcome.path)
+  view.look(database.state(), name, awake.names(), outcome.ran_out)
 }
 
 fn tug(name: Name, path: Set<Spot>) {

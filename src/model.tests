@@ -24,6 +24,7 @@ data Model {
   offers: List<Offer> = [],
   motifs: List<(Offer, Offer)> = [],
   steps: Int = 0,
+  unsewn: List<Place> = [],  // each place where a spool ran out
   laps: List<Map<Place, Look>> = [],
 }
 
@@ -76,7 +77,10 @@ fn Model.make(edit self, name: Str, word: Str) -> Bool {
         '/'
       }
 
-      if me.trail != "snipped" and not @sew(name, slant, me.trail) { me.trail = "snipped" }
+      if me.trail != "snipped" and not @sew(name, slant, me.trail) {
+        me.trail = "snipped"
+        @unsewn.push(me.place)
+      }
     }
     "x" => return @sew(name, '/', "front") and @sew(name, '\\', "front")
     "+" => return @sew(name, '-', "front") and @sew(name, '|', "front")
@@ -236,10 +240,11 @@ fn try_edit(edit world: World, make_edit: fn(edit World) fails Refusal) -> Bool 
   true
 }
 
-fn type_in(edit world: World, name: Name, line: Str) -> Bool {
+fn type_in(edit world: World, name: Name, line: Str, runs_out: Place? = none) -> Bool {
   try_edit(edit world, draft => {
     :moves(moves) = protocol.parse(line) else panic("that's no move")
-    _ = draft.play(name, moves)
+    outcome = draft.play(name, moves)
+    expect outcome.ran_out == runs_out.map(spot_at)
   })
 }
 
@@ -278,8 +283,9 @@ test "the world agrees with a plain model" (seed: u64) {
         words = List.filled_by(1 + rng.below(5), _ => shared_moves[rng.below(shared_moves.size)])
         var draft = copy model
         is_done = words.all(word => draft.make(name, word))
+        runs_out = draft.unsewn.get(model.unsewn.size)
         if is_done { model = draft }
-        expect type_in(edit world, name, words.join(" ")) == is_done
+        expect type_in(edit world, name, words.join(" "), runs_out) == is_done
       }
     }
   }

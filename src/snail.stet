@@ -84,7 +84,13 @@ pub spec fn moved_by_all(from: Spot, moves: [Move]) -> Spot? {
   moved(try moved_by_all(from, moves[..moves.size - 1]), last)
 }
 
-// Returns the spots that she crawled onto.
+// The spots that a snail came onto, and the first that she had no thread for.
+pub data Track { spots: List<Spot> = [], ran_out: Spot? = none }
+
+spec fn Track.has_run_out_by(self, step: Int) -> Bool {
+  any earlier, spot in @spots { earlier <= step and @ran_out == spot }
+}
+
 pub fn Snail.make(
   edit self,
   name: Name,
@@ -92,7 +98,7 @@ pub fn Snail.make(
   now: Age,
   edit cloth: Cloth,
   edit knots: Knots,
-) -> List<Spot> {
+) -> Track {
   // All that she sews or ties is in her name and dated now, and she takes out only her own.
   claim cloth.is_work_of(name, old cloth, now) and knots.is_work_of(name, old knots)
 
@@ -105,9 +111,29 @@ pub fn Snail.make(
     }
   }
 
-  claim if succeeds and move is :crawl(direction, _) and lie_of(@trail) is some(lie) {
-    every spot in result {
+  claim if succeeds and move is :crawl(direction, _) and lie_of(old @trail) is some(lie) {
+    every step, spot in result.spots {
       cloth.is_sewn_by(name, Stitch { spot, slant: slant_of(direction), lie })
+        or result.has_run_out_by(step)
+    }
+  }
+
+  // A crawl snips her thread just when it says that she ran out, which takes an empty spool and a
+  // stitch that isn't hers yet.
+  claim if succeeds and result.ran_out is some(spot) {
+    move is :crawl(direction, _)
+      and lie_of(old @trail) is some(lie)
+      and not cloth.is_sewn_by(name, Stitch { spot, slant: slant_of(direction), lie })
+      and cloth.spool_left(name) <= 0
+      and @trail is :snipped
+  }
+
+  claim if succeeds and move is :crawl(_, _) and result.ran_out is none { @trail == old @trail }
+
+  // Her track has each spot that a crawl brings her to.
+  claim if succeeds and move is :crawl(direction, steps) {
+    result.spots.size == steps and every step, spot in result.spots {
+      ribbon.crawled(old @spot, direction, step + 1) == spot
     }
   }
 
@@ -138,15 +164,9 @@ pub fn Snail.make(
   claim if move is :crawl(_, _) { succeeds or fails Refusal.over_the_edge }
   claim if move is :crawl(:e | :w, _) { succeeds }
 
-  var path = List<Spot>()
   thread = Thread { maker: name, dye: @dye, sewn: now }
   match move {
-    :crawl(direction, steps) => for done in 0..steps {
-      invariant ribbon.crawled(old @spot, direction, done) == @spot
-
-      @crawl(direction, thread, edit cloth)
-      path.push(@spot)
-    }
+    :crawl(direction, steps) => return @crawl(direction, steps, thread, edit cloth)
     :through => @spot = @spot.beneath()
     :tug => {}  // Every move tugs at the cloth, and this one does nothing else.
     :dip => @trail = if @trail is :underneath { :on_top } else { :underneath }
@@ -162,12 +182,37 @@ pub fn Snail.make(
     :view(lens) => @lens = lens
   }
 
-  path
+  Track {}
 }
 
-// Takes one step, and leaves a stitch where it ends.
-fn Snail.crawl(edit self, direction: Direction, thread: Thread, edit cloth: Cloth) {
-  @spot = @spot.step(direction) else fail Refusal.over_the_edge
-  lie = lie_of(@trail) else return
-  cloth.sew(Stitch { spot: @spot, slant: slant_of(direction), lie }, thread)
+// Each step leaves a stitch where it ends. If her spool runs out, her thread is snipped.
+fn Snail.crawl(
+  edit self,
+  direction: Direction,
+  steps: Steps,
+  thread: Thread,
+  edit cloth: Cloth,
+) -> Track {
+  var track = Track {}
+  for done in 0..steps {
+    invariant ribbon.crawled(old @spot, direction, done) == @spot
+    invariant @trail == if track.ran_out is none { old @trail } else { :snipped }
+    invariant track.ran_out is none or track.has_run_out_by(track.spots.size - 1)
+    invariant if lie_of(old @trail) is some(lie) {
+      every step, spot in track.spots {
+        cloth.is_sewn_by(thread.maker, Stitch { spot, slant: slant_of(direction), lie })
+          or track.has_run_out_by(step)
+      }
+    }
+
+    @spot = @spot.step(direction) else fail Refusal.over_the_edge
+    track.spots.push(@spot)
+    lie = lie_of(@trail) else continue
+    cloth.sew(Stitch { spot: @spot, slant: slant_of(direction), lie }, thread) catch :spool_empty {
+      @trail = :snipped
+      track.ran_out = @spot
+    }
+  }
+
+  track
 }

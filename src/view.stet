@@ -14,11 +14,15 @@ const sight = 30  // how far a snail sees each way
 const reading_reach = 5
 const max_listed = 5
 
-pub fn look(world: World, name: Name, awake_names: [Text]) -> Text {
+pub fn look(world: World, name: Name, awake_names: [Text], ran_out: Spot? = none) -> Text {
   me = world.snail(name)
   var scene = scene_at(world, me.spot, awake_names)
   scene.put(me.spot, '@')
   var lines: List<Text> = [scene.draw(me.lens), status(world, name)]
+  if ran_out is some(spot) {
+    lines.push("Your spool ran out at {spot.label()}, so your thread was snipped.")
+  }
+
   if world.knots.at(me.spot) is some(knot) { lines.push(describe_knot(me.spot, knot)) }
 
   var others =

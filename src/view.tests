@@ -93,3 +93,15 @@ test "a snail can sew and name her work on a ribbon that others have covered" {
   expect status(world, "ann").contains("1,986 stitches")
   expect world.name_motif("ann", "a rose") is none
 }
+
+test "running out is told just after where she is, even if she unpicks and sews on" {
+  var world = ann_and_bo()
+  for line in ["{"e480 n ".repeat(4)} e76", "knot the end"] { type_in(edit world, "ann", line) }
+
+  outcome = world.play("ann", [:crawl(:n, 1), :unpick(1), :sew, :crawl(:s, 1)])
+  expect look(world, "ann", ["ann"], outcome.ran_out).lines()[13..] == [
+    "You are at 106,1, trailing madder on top, with 1 stitch on your spool.",
+    "Your spool ran out at 106,0, so your thread was snipped.",
+    "ann's knot at 106,1 says: the end",
+  ]
+}

@@ -56,9 +56,11 @@ pub fn World.spot_of(self, name: Str) -> Spot {
   @snails.read(name, one => one.spot) else panic("a snail who has signed in is never removed")
 }
 
-// Returns the spots where she pulled at the cloth. If this fails, the change that it's in is
-// discarded, so a line is done whole or not at all.
-pub fn World.play(edit self, name: Name, moves: [Move]) -> Set<Spot> {
+// Where a line of moves pulled at the cloth, and the first spot that it had no thread for.
+pub data Outcome { path: Set<Spot>, ran_out: Spot? }
+
+// If this fails, the change that it's in is discarded, so a line is done whole or not at all.
+pub fn World.play(edit self, name: Name, moves: [Move]) -> Outcome {
   // Whatever a snail does, every other snail's stitches and knots stay just as they were.
   claim every stitch: Stitch, layer: Int {
     if (old @cloth).thread(stitch, layer) is some(was) and was.maker != name {
@@ -81,7 +83,7 @@ pub fn World.play(edit self, name: Name, moves: [Move]) -> Set<Spot> {
   // She pulls at the cloth wherever one of her moves begins or ends.
   claim if succeeds and (old @snails).row(name) is some(was) {
     every done in 0..=moves.size {
-      snail.moved_by_all(was.spot, moves[..done]) is some(spot) and result.has(spot)
+      snail.moved_by_all(was.spot, moves[..done]) is some(spot) and result.path.has(spot)
     }
   }
 
@@ -98,6 +100,7 @@ pub fn World.play(edit self, name: Name, moves: [Move]) -> Set<Spot> {
 
   var player = @snail(name)
   var path = Set.of([player.spot])
+  var ran_out: Spot? = none
   spec home = player.spot
   for done, move in moves {
     invariant snail.moved_by_all(home, moves[..done]) == player.spot
@@ -105,8 +108,10 @@ pub fn World.play(edit self, name: Name, moves: [Move]) -> Set<Spot> {
       snail.moved_by_all(home, moves[..earlier]) is some(spot) and path.has(spot)
     }
 
-    path.extend(player.make(name, move, @age, edit @cloth, edit @knots))
+    track = player.make(name, move, @age, edit @cloth, edit @knots)
+    path.extend(track.spots)
     path.add(player.spot)
+    ran_out = ran_out else track.ran_out
   }
 
   proof if moves is [:crawl(direction, steps)] and direction is :e | :w and steps > 0 {
@@ -114,7 +119,7 @@ pub fn World.play(edit self, name: Name, moves: [Move]) -> Set<Spot> {
   }
 
   @snails.put(name, player)
-  path
+  Outcome { path, ran_out }
 }
 
 // Returns the new motif's number, or none if the other face has yet to be named.

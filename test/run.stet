@@ -15,9 +15,10 @@ fn send_costliest_lines(port: net.Port) {
   check(ann.ask("hatch ann lettuce leaf"), "Welcome")
   check(ann.ask("e480 unpick480 ".repeat(68)), "2,000 stitches")
   check(ann.ask("e480 ".repeat(204)), "1,520 stitches")
-  check(ann.ask("n e480 n e480 n e480 n e480"), "spool would run out")
+  check(ann.ask("n e480 n e480 n e480 n e480 x"), "spool would run out")
   check(ann.ask("n e480 n e480 n e480"), "77 stitches")
   check(ann.ask("unpick ".repeat(146)), "79 stitches")
+  check(ann.ask("n {"sew e480 ".repeat(113)}"), "Your spool ran out at 109,1,")
   check(ann.ask("knot {"𝄞".repeat(200)}"), "ann's knot")
 }
 
