@@ -108,3 +108,24 @@ test "a change that's made for one snail, and unpicks another's work, isn't save
     expect database.state().cloth.spool_left("ann") == 1_997
   }
 }
+
+// 10,000 snails can pile 70 MB of thread on one column. Long names make do with fewer here.
+test "no pile of thread is too deep for the ancient snail to pass"
+    with Fs, Disk, FileInfo, FileControl = FakeDisk.new() {
+  set_time_limit(120s)
+  with saved_state.Store = saved_state_disk.open_in(database, "data") {
+    stitch = Stitch { spot: Spot { along: 30, across: 5 }, slant: :flat, lie: :front }
+    for batch in 0..4 {
+      database.change(rules.no_caller(), (world, _) => {
+        world.age = Age { steps: ribbon.lap + 29 }
+        for i in 0..2_200 {
+          world.cloth.sew(stitch, Thread { maker: "{batch} {i}".pad_end(8_000), dye: :woad })
+        }
+      })
+    }
+
+    save_ancient_step()
+    dyes = database.state().cloth.top_threads(stitch, 9_999).map(thread => thread.dye)
+    expect dyes.size == 8_800 and dyes.all(dye => dye is :celadon)
+  }
+}
