@@ -12,7 +12,7 @@ import server/saved_state_disk
 import ./awake { Awake }
 import ./rounds
 import ./talk
-import ./world { database }
+import ./world { database, store_options }
 
 // No command can get around the rules about who may change what.
 claim never uses saved_state.Database.change except [world.save_for, world.save_ancient_step]
@@ -44,7 +44,7 @@ fn main() {
   options = cli.read<Options>("hem")
   account.reserve_hash_memory()
   folder: Path = options.data?.path() else "data"
-  with saved_state.Store = saved_state_disk.open_in(database, folder) {
+  with saved_state.Store = saved_state_disk.open_in(database, folder, store_options) {
     with account.LoginCache = account.MemoryLoginCache.new(), Awake = awake.new() {
       database.upkeep().run(() => serve(options))
     }

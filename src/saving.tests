@@ -113,7 +113,7 @@ test "a change that's made for one snail, and unpicks another's work, isn't save
 test "no pile of thread is too deep for the ancient snail to pass"
     with Fs, Disk, FileInfo, FileControl = FakeDisk.new() {
   set_time_limit(120s)
-  with saved_state.Store = saved_state_disk.open_in(database, "data") {
+  with saved_state.Store = saved_state_disk.open_in(database, "data", store_options) {
     stitch = Stitch { spot: Spot { along: 30, across: 5 }, slant: :flat, lie: :front }
     for batch in 0..4 {
       database.change(rules.no_caller(), (world, _) => {

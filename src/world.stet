@@ -1,6 +1,7 @@
 // Everything that's saved.
 part saving
 
+import system
 import server/rules
 import server/saved_state
 import server/store
@@ -29,6 +30,10 @@ pub type World {
 pub World is store.Tables
 
 pub const database = saved_state.Database<World>.new()
+
+// One step of the ancient snail's redyes all that's piled on a column, which has no bound but the
+// number of snails. If the store refused it for its size, she could never get past.
+pub const store_options = saved_state.Options { max_change_bytes: system.no_limit }
 
 pub fn World.new() -> World { World {} }
 
