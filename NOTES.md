@@ -1,24 +1,17 @@
 # Notes
 
 ## Open questions about the spec
-- **What is a lap?** "Half a lap away" is the other face, so a lap is taken to be the whole trip
-  over both faces: twice the length of the cloth.
-- **What dips?** The needle does, and the snail stays where she is, so she can watch her own side
-  while her thread runs underneath. A separate command takes the snail herself through.
-- **When is a motif "good"?** The server can't judge art. It's good when two snails, one on each
-  face, have each sewn some of it and each give their side a name.
-- **Is adding to another's work, or redyeing it, unpicking?** It's taken not to be.
-- **May the same work be named again?** It may, up to each maker's quota. Motifs are kept in memory
-  for good, so one address can add about 20 MB an hour. Each could instead need new stitches.
-- **Should the snails at one address share a limit on lines?** They don't, since that would slow a
-  classroom. So 100 snails at one address can delay everyone's moves by about half a second, and
-  those of players at the same address by 20 seconds. Behind a proxy, that's every player.
+- **May Old Selvage take several saves over one step?** She takes one, and all moves wait for it. With
+  10,000 snails' thread on one column, that's about 9 seconds and 550 MB, once a season. Smaller saves
+  would spare the wait, but a column could then be seen half dyed.
 
 ## Rules that must always hold
 1. Every stitch and its reverse agree: what I sew here is there half a lap away, flipped edge for
    edge, in the same thread.
 2. Crawling straight on takes me over both faces and home, whatever is left on my spool.
 3. Nobody can unpick my stitches or untie my knots but me, and nobody else can work in my name.
+   Adding to my work, sewing over it and redyeing it aren't unpicking. There's no moderator, and
+   thread doesn't wear away.
 4. Whatever I was told is done survives a restart.
 5. The ancient snail changes only the color of thread, and only of old thread.
 6. An earlier lap always unrolls as it looked then.
@@ -29,6 +22,8 @@
    it.
 
 ## Other rules
+- A lap is the whole trip over both faces, which is twice the length of the cloth.
+- The needle dips, and the snail stays where she is. `through` takes the snail herself through.
 - A line of moves is done whole or not at all, so one that goes over the edge does nothing. Nor does
   one with a typed stitch, such as `x`, that the spool can't cover.
 - A crawl is never refused for want of thread. When a step needs a new stitch and the spool is empty,
@@ -56,6 +51,8 @@
   to edge and through the cloth, each thread by its own age, buried or not. That never changes which
   lies on top. A season is 3 laps: celadon, honey, bracken and then dusk.
 - An unrolled ribbon shows thread and knots, but not snails or notes.
+- A motif is good when two snails, one on each face, have each sewn some of it and each name their
+  side. The same work may be named again, up to each maker's quota.
 - A motif runs 7 steps each way from where the first snail named it. Each maker needs 8 stitches
   there, sewn through from her own face, and a cross counts as two. The second stands within it, on
   the other face, and answers the nearest offer that she can. A tie goes to the western one, and
@@ -68,3 +65,4 @@
   1,024 bytes, a note 200 characters and a motif's name 40. There's room for 100,000 snails, and an
   address may try to hatch 100 an hour. After a burst of 200 lines, a client is slowed to 10 a second.
   A long line counts as one for each whole lap that it crawls, and ten `unpick`s count as a lap.
+  Snails at one address share no limit on lines.

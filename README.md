@@ -13,6 +13,30 @@ somebody else's view.
 long the ancient snail takes over a step, so a lap takes her 80 minutes. Try `--pace 100ms` to watch
 the seasons turn. There's no TLS, so players shouldn't use a password that matters.
 
+A ribbon from before snails could sew over each other opens as it was. The earlier build can't open
+it again, so copy the folder first if you may want to go back.
+
+### Memory
+Stitches and motifs are kept in memory, and nothing clears them away. One address can hatch 100
+snails an hour. As measured on the built server, over 500 snails with the longest names, that adds:
+
+| By | In an hour | Memory |
+|-|-|-|
+| stitches | 100 full spools, or 200,000 stitches | about 18 MB |
+| motifs | 5,000, since the same work may be named again | about 15 MB |
+
+Together that's about 800 MB a day. Once three quarters of `STET_MEMORY` (or of the machine's memory)
+is in use, hatching fails with "The loom is stuck". Leave room for Old Selvage too, who briefly needs
+about 300 bytes for each thread that she redyes in a step.
+
+### Behind a proxy
+The server sees only the proxy's address, so it takes all of its players for one visitor.
+- They share the 100 hatchings an hour, and guests share one limit on lines.
+- Anyone's five wrong passwords for a snail make her owner wait too.
+- Each snail has her own limit on lines, but an address takes its turns as one. With 100 snails at one
+  address sending the costliest lines, a step took 0.2 s from another address, and 21 s from theirs.
+  Behind a proxy, everyone waits the 21 s.
+
 ## Playing
 
 Connect with any line-by-line client, such as `nc 127.0.0.1 7000`, and type:
