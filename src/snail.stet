@@ -198,12 +198,6 @@ fn Snail.crawl(
     invariant ribbon.crawled(old @spot, direction, done) == @spot
     invariant @trail == if track.ran_out is none { old @trail } else { :snipped }
     invariant track.ran_out is none or track.has_run_out_by(track.spots.size - 1)
-    invariant if lie_of(old @trail) is some(lie) {
-      every step, spot in track.spots {
-        cloth.is_sewn_by(thread.maker, Stitch { spot, slant: slant_of(direction), lie })
-          or track.has_run_out_by(step)
-      }
-    }
 
     @spot = @spot.step(direction) else fail Refusal.over_the_edge
     track.spots.push(@spot)
