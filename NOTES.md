@@ -1,9 +1,9 @@
 # Notes
 
 ## Open questions about the spec
-- **May Old Selvage take several saves over one step?** She takes one, and all moves wait for it. With
-  10,000 snails' thread on one column, that's about 9 seconds and 550 MB, once a season. Smaller saves
-  would spare the wait, but a column could then be seen half dyed.
+- **May Old Selvage take several saves over one step?** She takes one, and all moves wait for it.
+  With 10,000 snails' thread on one column, that's about 9 seconds and 550 MB, once a season.
+  Smaller saves would spare the wait, but a column could then be seen half dyed.
 
 ## Rules that must always hold
 1. Every stitch and its reverse agree: what I sew here is there half a lap away, flipped edge for
@@ -26,20 +26,20 @@
 - The needle dips, and the snail stays where she is. `through` takes the snail herself through.
 - A line of moves is done whole or not at all, so one that goes over the edge does nothing. Nor does
   one with a typed stitch, such as `x`, that the spool can't cover.
-- A crawl is never refused for want of thread. When a step needs a new stitch and the spool is empty,
-  the thread is snipped and the line goes on. The reply names the first spot left unsewn, once, just
-  after "You are at …". A step over your own stitch needs no thread, and snips nothing.
+- A crawl is never refused for want of thread. When a step needs a new stitch and the spool is
+  empty, the thread is snipped and the line goes on. The reply names the first spot left unsewn,
+  once, just after "You are at …". A step over your own stitch needs no thread, and snips nothing.
 - A command that takes nothing, such as `look` or `quit`, ignores the rest of its line.
 - A step leaves its stitch on the spot where it ends.
 - Each snail has her own stitch, even where others have the very same one. It costs one from her
   spool, and counts toward her motifs. Sewing a stitch that she already has does nothing.
 - Where several snails have a stitch, the one sewn last shows, from either face. Unpick it, and the
   one before shows.
-- `feel` gives a line for each snail's thread, latest first. After five for one stitch, it gives that
-  stitch's mark and the count left, as in `- and 2 more`.
-- Threads share a spot: `/` and `\` show as `x`, `-` and `|` as `+`, and any other mix as `*`. A cross
-  sewn from this face hides whatever else is there. The color is that of one thread that shows, and
-  one sewn from this face comes first.
+- `feel` gives a line for each snail's thread, latest first. After five for one stitch, it gives
+  that stitch's mark and the count left, as in `- and 2 more`.
+- Threads share a spot: `/` and `\` show as `x`, `-` and `|` as `+`, and any other mix as `*`. A
+  cross sewn from this face hides whatever else is there. The color is that of one thread that
+  shows, and one sewn from this face comes first.
 - `unpick` takes your stitches from both faces, and winds them back onto your spool.
 - Snails hatch in pairs, one directly beneath the other.
 - Only a snail who's connected is seen or felt. Waking her again ends her earlier connection,
@@ -60,9 +60,10 @@
 - Naming a motif doesn't lock its cloth. It keeps its pictures from when it was named.
 - A name is 2 to 16 letters, in any case. A password is 8 characters or more, and can't be changed.
   After five wrong ones, an address has to wait before it tries that name again.
-- A guest's connection is closed after a wrong password, a line that's no command, or 5 idle minutes.
+- A guest's connection is closed after a wrong password, a line that's no command, or 5 idle
+  minutes.
 - Quotas: a snail has 2,000 stitches and 50 knots on the ribbon at once, and 100 motifs. A line is
   1,024 bytes, a note 200 characters and a motif's name 40. There's room for 100,000 snails, and an
-  address may try to hatch 100 an hour. After a burst of 200 lines, a client is slowed to 10 a second.
-  A long line counts as one for each whole lap that it crawls, and ten `unpick`s count as a lap.
-  Snails at one address share no limit on lines.
+  address may try to hatch 100 an hour. After a burst of 200 lines, a client is slowed to 10 a
+  second. A long line counts as one for each whole lap that it crawls, and ten `unpick`s count as a
+  lap. Snails at one address share no limit on lines.

@@ -25,17 +25,17 @@ snails an hour. As measured on the built server, over 500 snails with the longes
 | stitches | 100 full spools, or 200,000 stitches | about 18 MB |
 | motifs | 5,000, since the same work may be named again | about 15 MB |
 
-Together that's about 800 MB a day. Once three quarters of `STET_MEMORY` (or of the machine's memory)
-is in use, hatching fails with "The loom is stuck". Leave room for Old Selvage too, who briefly needs
-about 300 bytes for each thread that she redyes in a step.
+Together that's about 800 MB a day. Once three quarters of `STET_MEMORY` (or of the machine's
+memory) is in use, hatching fails with "The loom is stuck". Leave room for Old Selvage too, who
+briefly needs about 300 bytes for each thread that she redyes in a step.
 
 ### Behind a proxy
 The server sees only the proxy's address, so it takes all of its players for one visitor.
 - They share the 100 hatchings an hour, and guests share one limit on lines.
 - Anyone's five wrong passwords for a snail make her owner wait too.
-- Each snail has her own limit on lines, but an address takes its turns as one. With 100 snails at one
-  address sending the costliest lines, a step took 0.2 s from another address, and 21 s from theirs.
-  Behind a proxy, everyone waits the 21 s.
+- Each snail has her own limit on lines, but an address takes its turns as one. With 100 snails at
+  one address sending the costliest lines, a step took 0.2 s from another address, and 21 s from
+  theirs. Behind a proxy, everyone waits the 21 s.
 
 ## Playing
 
@@ -95,14 +95,16 @@ They're also checked as each change runs, and nothing is saved if one is broken.
 These are proved of the code that carries out each command. Reading a typed line as those commands,
 and putting the world into words and pictures, are only tested.
 - **A stitch and its reverse agree.** Looking up either finds the same threads, and the reverse is
-  half a lap away, flipped edge for edge. A knot is the same from both faces too.
+  half a lap away, flipped edge for edge. A knot is the same from both faces too. Gathering a spot's
+  stitches for a picture is only tested.
 - **Crawling straight on, east or west, leads over the other face and home** in one lap and no
   sooner, whatever is left on the spool. Only the edge can refuse any other crawl. After any line of
   moves, a snail is saved where its steps lead. Which way each direction points is only tested.
-- **A crawl snips the thread only if the spool is empty and a step needs a new stitch.** It then gives
-  the first spot that it left unsewn. Choosing the first of a whole line's is only tested.
-- **A stitch that a snail types or trails is her own, whatever others have sewn there,** up to
-  where her spool runs out, and a knot that's accepted is there. `unpick` takes out just those of her
+- **A crawl snips the thread only if the spool is empty and a step needs a new stitch.** It then
+  gives the first spot that it left unsewn. Counting the spool, and choosing the first such spot in
+  a whole line, are only tested.
+- **A stitch that a snail types or trails is her own, whatever others have sewn there,** up to where
+  her spool runs out, and a knot that's accepted is there. `unpick` takes out just those of her
   stitches that are within reach, and no other move takes any out. That's proved of one move. Which
   stitch a step leaves, which thread lies on top, measuring the distance, and saving the work of
   every move in a line are only tested.
