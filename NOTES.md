@@ -1,9 +1,7 @@
 # Notes
 
 ## Open questions about the spec
-- **May Old Selvage take several saves over one step?** She takes one, and all moves wait for it.
-  With 10,000 snails' thread on one column, that's about 9 seconds and 550 MB, once a season.
-  Smaller saves would spare the wait, but a column could then be seen half dyed.
+None.
 
 ## Rules that must always hold
 1. Every stitch and its reverse agree: what I sew here is there half a lap away, flipped edge for
@@ -20,6 +18,9 @@
 8. Only my password wakes my snail, and no reply gives it away.
 9. Whatever others have sewn, a stitch that I'm told is sewn is mine, on both faces, until I unpick
    it.
+10. `news` tells me each piece of my news exactly once. No full reply, restart or other snail's
+    asking drops or repeats any.
+11. `news` and `go` change no stitch, knot, offer or motif.
 
 ## Other rules
 - A lap is the whole trip over both faces, which is twice the length of the cloth.
@@ -29,6 +30,9 @@
 - A crawl is never refused for want of thread. When a step needs a new stitch and the spool is
   empty, the thread is snipped and the line goes on. The reply names the first spot left unsewn,
   once, just after "You are at …". A step over your own stitch needs no thread, and snips nothing.
+- `go` crawls the shorter way along her row, east if they're equal, and then north or south. It sews
+  nothing, and leaves her thread set as it was. For tugs and the limit on lines, it's that crawl. A
+  missing, malformed or off-ribbon spot refuses the whole line.
 - A command that takes nothing, such as `look` or `quit`, ignores the rest of its line.
 - A step leaves its stitch on the spot where it ends.
 - Each snail has her own stitch, even where others have the very same one. It costs one from her
@@ -49,7 +53,8 @@
 - One knot fits on a spot, counting both faces. `read` reaches 5 steps.
 - Old Selvage crawls east along the middle row, and only while the server runs. She dyes from edge
   to edge and through the cloth, each thread by its own age, buried or not. That never changes which
-  lies on top. A season is 3 laps: celadon, honey, bracken and then dusk.
+  lies on top. A season is 3 laps: celadon, honey, bracken and then dusk. Each of her steps is one
+  save, so a column is never half dyed.
 - An unrolled ribbon shows thread and knots, but not snails or notes.
 - A motif is good when two snails, one on each face, have each sewn some of it and each name their
   side. The same work may be named again, up to each maker's quota.
@@ -58,6 +63,20 @@
   the other face, and answers the nearest offer that she can. A tie goes to the western one, and
   then to the maker whose name sorts first. A snail has one offer at a time.
 - Naming a motif doesn't lock its cloth. It keeps its pictures from when it was named.
+- News is what other snails have done that she hasn't yet heard by `news`, connected or not: stitches
+  and knots by her work, a waiting offer that she could answer with her work by going there, and a
+  motif that answered her offer. Whatever has since been unpicked, untied, replaced or answered isn't
+  news. Nor is dyeing, or anything on a ribbon from before there was news.
+- For each thing, her work is her stitches and knots that were there before it, and still are. By her
+  work is within 3 steps on either face, as `unpick 3` measures.
+- An offer isn't news while its maker has too few stitches left there. If she sews enough again, it's
+  news to those who haven't heard it. Naming a side again makes a new offer, even in the same words.
+- `news` goes in the order that things happened. A sewer's stitches share a line for each 60-step
+  panel that she stood in. A reply stops just before the first thing that needs an eleventh line, says
+  "There's more news.", and the next goes on from there.
+- News is heard once its reply is saved, even if the connection or the server then fails before it
+  arrives. `news again` repeats her latest reply that had news, word for word, and marks nothing.
+- If she has news when she wakes, the welcome's last line says so. Waking marks nothing as heard.
 - A name is 2 to 16 letters, in any case. A password is 8 characters or more, and can't be changed.
   After five wrong ones, an address has to wait before it tries that name again.
 - A guest's connection is closed after a wrong password, a line that's no command, or 5 idle
