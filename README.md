@@ -59,6 +59,7 @@ a thread underneath. Next time, come back with `wake ann lettuce leaf`.
 | Type | To |
 |-|-|
 | `n` `ne` `e` `se` `s` `sw` `w` `nw`, or `e 12` | crawl, trailing thread. A lap is 480 steps, and the ribbon is 11 wide |
+| `go 33,4`, `go 33` | crawl to a spot, or to that place on your row, and sew nothing on the way |
 | `dip`, `snip`, `sew` | run your thread underneath (or on top again), not at all, or on top |
 | `x` `+` `/` `\` `-` `\|` | sew that stitch here |
 | `dye woad` | change thread. `dye` lists the colors |

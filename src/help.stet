@@ -20,6 +20,7 @@ pub const commands = """
     quit                  go to sleep where you are
   Crawling
     n ne e se s sw w nw   crawl a step, or many, as in: e 12
+    go ALONG[,ACROSS]     crawl to a spot without sewing, as in: go 33,4
     through               squeeze through the cloth, and come up half a lap away
     tug                   tug at the cloth, for a snail directly beneath you to feel
   Sewing (moves may share a line, as in: dip x e x ne x dye fern dip s 3)

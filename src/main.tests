@@ -356,6 +356,26 @@ test "a snail feels the one beneath her leave" {
   })
 }
 
+test "go crawls east on a tie, is felt on the way, and sews nothing" {
+  with_server(() => {
+    for name in ["ann", "bo", "cy", "di"] { hatch(name) }
+    for name in ["cy", "di"] { _ = notices(name) }
+
+    status = "You are at 270,2, running madder underneath, with 2,000 stitches on your spool."
+    expect send("ann", "dip go 270,2").contains(status)
+    expect notices("di") == "* A tug: ann passes beneath you.\n\n"
+    expect notices("cy") == ""
+
+    for line in ["x go 480,5", "x go 3,11", "x go 3,", "x go"] {
+      expect send("ann", line) == "That goes like this: go ALONG[,ACROSS]\n\n"
+    }
+
+    expect send("ann", "look").contains(status)
+    expect send("ann", "go 33").contains("at 33,2")
+    expect send("guest", "go 33").contains("You need a snail")
+  })
+}
+
 test "snails on one face see each other" {
   with_server(() => {
     hatch("ann")
@@ -585,6 +605,19 @@ test "250 laps or 2,500 unpickings take as long as 250 lines, however they're pa
     per_line = each(1, 10)
     ending = each("", "n9")  // A line that's refused at its end has done the work too.
     expect 4s <= time_to_answer(work.repeat(per_line) + ending, 250 / per_line) <= 6s
+  })
+}
+
+test "go takes as many turns as its crawl would" {
+  with_server(() => {
+    hatch("ann")
+    laps = each("go 270 go 30 ", "through go 30 through go 30 ", "go 260,0 go 30,5 go 35 go 30 ")
+    expect 4s <= time_to_answer(laps.repeat(10), 25) <= 6s
+  })
+
+  with_server(() => {
+    hatch("ann")
+    expect time_to_answer("go 31 go 30,6 ".repeat(70), 200) < 1s
   })
 }
 

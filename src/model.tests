@@ -84,6 +84,8 @@ fn Model.make(edit self, name: Str, word: Str) -> Bool {
     }
     "x" => return @sew(name, '/', "front") and @sew(name, '\\', "front")
     "+" => return @sew(name, '-', "front") and @sew(name, '|', "front")
+    "go 1,4" => me.place = (1, 4)
+    "go 238" => me.place.0 = 238
     "through" => me.place = under(me.place)
     "dip" => me.trail = if me.trail == "underneath" { "front" } else { "underneath" }
     "snip" => me.trail = "snipped"
@@ -229,7 +231,7 @@ const names: [Name] = ["ann", "bo", "cy", "di"]
 
 const shared_moves: [Str] = [
   "n", "ne", "e", "se", "s", "sw", "w", "nw", "x", "x", "+", "through", "dip", "snip", "sew",
-  "dye woad", "unpick 1", "untie",
+  "dye woad", "unpick 1", "untie", "go 1,4", "go 238",
 ]
 
 // The store discards a change that fails, and so does this.

@@ -4,7 +4,7 @@ import ./knots { Note }
 import ./motifs { Title }
 import ./picture { Lens }
 import ./refusal { Refusal }
-import ./ribbon { Direction, Steps }
+import ./ribbon { Across, Along, Direction, Steps }
 import ./snail { Move, Name }
 
 pub const max_line_size = 1024
@@ -104,6 +104,7 @@ fn parse_move(word: Str, edit rest: Deque<Text>) -> Move {
   }
 
   match word {
+    "go" => parse_go(rest.pop_front() else "") else fail Refusal.usage("go ALONG[,ACROSS]")
     "through" => :through
     "tug" => :tug
     "dip" | "d" => :dip
@@ -123,6 +124,13 @@ fn parse_move(word: Str, edit rest: Deque<Text>) -> Move {
     )
     else => fail Refusal.unknown_word
   }
+}
+
+fn parse_go(spot: Str) -> Move? {
+  (first, rest) = spot.cut(',')
+  along = try Along.of(try first.parse_digits(10))
+  second = rest else return :go(along, none)
+  :go(along, try Across.of(try second.parse_digits(10)))
 }
 
 fn take_count(edit words: Deque<Text>) -> Steps? {

@@ -21,6 +21,14 @@ test "stitches, dyes and unpicking mix with crawling" {
   expect parse(each("dye", "dye tartan", "dye 3")) fails :no_such_dye
 }
 
+test "go takes a place or a spot on the ribbon, and nothing else" {
+  expect parse("GO 479,10 - go0 go 0,0")
+    == :moves([:go(479, 10), :stitch([:flat]), :go(0, none), :go(0, 0)])
+  spot = each("", "x", "480", "3,11", "3,", ",3", "3, 4", "-3", "3,-4", "3,+4", "3,4,5", "3x")
+  expect parse("go {spot}") fails :usage("go ALONG[,ACROSS]")
+  expect parse("go 99999999999999999999999") fails :usage(_)
+}
+
 test "a note keeps its case, and can't take over a reader's terminal" {
   expect parse("KNOT  Héron, e 3 ") == :moves([:tie("Héron, e 3")])
   expect parse("knot {"𝄞".repeat(200)}") is :moves(_)

@@ -52,6 +52,20 @@ pub fn Spot.distance(self, other: Spot) -> Int {
   max(gap(@along, other.along), (@across - other.across).abs())
 }
 
+// The spots that a snail comes onto as she crawls the shorter way along her row, east if they're
+// equal, and then north or south.
+pub fn Spot.way_to(self, goal: Spot) -> List<Spot> {
+  east = if around(goal.along - @along) <= length { 1 } else { -1 }
+  var way = List.filled_by(gap(@along, goal.along), i => {
+    Spot { along: around(@along + east * (i + 1)), across: @across }
+  })
+
+  for across in @across + 1..=goal.across { way.push(Spot { ..goal, across }) }
+  for across in reverse goal.across..@across { way.push(Spot { ..goal, across }) }
+
+  way
+}
+
 // How far apart two places are along the ribbon, the shorter way around.
 pub fn gap(a: Along, b: Along) -> Int { min(around(a - b), around(b - a)) }
 

@@ -6,7 +6,7 @@ import ./dye { Dye }
 import ./knots { Knot, Knots, Note }
 import ./picture { Lens }
 import ./refusal { Refusal }
-import ./ribbon { Direction, Spot, Steps }
+import ./ribbon { Across, Along, Direction, Spot, Steps }
 import ./stitch { Lie, Slant, Stitch }
 
 pub type Name = Text where 2 <= it.size <= 16 and it.bytes.all(byte => byte is 'a'..='z')
@@ -30,6 +30,7 @@ pub fn Snail.hash(self) -> Text { @password_hash }
 
 pub type Move =
   | crawl(Direction, Steps)
+  | go(Along, Across?)
   | through
   | tug
   | dip
@@ -73,6 +74,7 @@ table lie_of(trail: Trail) -> Lie? {
 pub spec fn moved(from: Spot, move: Move) -> Spot? {
   match move {
     :crawl(direction, steps) => ribbon.crawled(from, direction, steps)
+    :go(along, across) => Spot { along, across: across else from.across }
     :through => from.beneath()
     else => from
   }
@@ -82,6 +84,30 @@ pub spec fn moved(from: Spot, move: Move) -> Spot? {
 pub spec fn moved_by_all(from: Spot, moves: [Move]) -> Spot? {
   last = moves.last() else return from
   moved(try moved_by_all(from, moves[..moves.size - 1]), last)
+}
+
+// How many steps a line of moves would crawl. One that goes over the edge is counted to its end, as
+// if that crawl had kept to its row.
+pub fn count_steps(from: Spot, moves: [Move]) -> Int {
+  var steps = 0, spot = from
+  for move in moves {
+    match move {
+      :crawl(direction, count) => {
+        steps += count
+        spot.along = ribbon.around(spot.along + direction.east * count)
+        spot.across = Across.of(spot.across + direction.south * count) else spot.across
+      }
+      :go(along, across) => {
+        goal = Spot { along, across: across else spot.across }
+        steps += spot.way_to(goal).size
+        spot = copy goal
+      }
+      :through => spot = spot.beneath()
+      else => {}
+    }
+  }
+
+  steps
 }
 
 // The spots that a snail came onto, and the first that she had no thread for.
@@ -164,9 +190,18 @@ pub fn Snail.make(
   claim if move is :crawl(_, _) { succeeds or fails Refusal.over_the_edge }
   claim if move is :crawl(:e | :w, _) { succeeds }
 
+  // Nothing stops `go`, and it changes only where she is.
+  claim if move is :go(_, _) {
+    succeeds
+      and identical(self, Snail { ..old self, spot: @spot })
+      and identical(cloth, old cloth)
+      and identical(knots, old knots)
+  }
+
   thread = Thread { maker: name, dye: @dye, sewn: now }
   match move {
     :crawl(direction, steps) => return @crawl(direction, steps, thread, edit cloth)
+    :go(along, across) => return @go(Spot { along, across: across else @spot.across })
     :through => @spot = @spot.beneath()
     :tug => {}  // Every move tugs at the cloth, and this one does nothing else.
     :dip => @trail = if @trail is :underneath { :on_top } else { :underneath }
@@ -183,6 +218,12 @@ pub fn Snail.make(
   }
 
   Track {}
+}
+
+fn Snail.go(edit self, goal: Spot) -> Track {
+  track = Track { spots: @spot.way_to(goal) }
+  @spot = goal
+  track
 }
 
 // Each step leaves a stitch where it ends. If her spool runs out, her thread is snipped.

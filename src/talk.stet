@@ -13,6 +13,7 @@ import ./refusal { Refusal }
 import ./sign_in
 import ./snail { Name }
 import ./ribbon
+import ./world { database }
 
 pub const options: listener.Options = listener.Options {
   idle_timeout: 5m,
@@ -93,7 +94,7 @@ fn serve_snail(edit connection: listener.Connection, name: Name) {
 
     connection.mark_idle()
     line = read_line_or_news(edit connection, session) else continue
-    for _ in 0..line.turns() { wait_for_turn(edit connection, name) }
+    for _ in 0..line.turns(name) { wait_for_turn(edit connection, name) }
     if not session.is_current() { continue }
     reply = answer_snail(name, line) else return say(edit connection, farewell)
     say(edit connection, reply)
@@ -130,15 +131,13 @@ fn answer_snail(name: Name, line: Line) -> Text? {
 }
 
 // A line takes a turn for each lap's worth of work in it, since one can hold hundreds of laps.
-fn Line.turns(self) -> Int {
+fn Line.turns(self, name: Name) -> Int {
   :request(:moves(moves)) = self else return 1
-  steps = moves.sum(move => match move {
-    :crawl(_, count) => Int(count)
-    :unpick(_) => ribbon.lap / 10  // It looks through all of her stitches.
-    else => 0
-  })
+  crawling = snail.count_steps(database.state().spot_of(name), moves)
 
-  max(steps / ribbon.lap, 1)
+  // Each one looks through all of her stitches.
+  unpicking = moves.count(move => move is :unpick(_)) * (ribbon.lap / 10)
+  max((crawling + unpicking) / ribbon.lap, 1)
 }
 
 fn wait_for_turn(edit connection: listener.Connection, who: Str) {

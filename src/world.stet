@@ -103,6 +103,11 @@ pub fn World.play(edit self, name: Name, moves: [Move]) -> Outcome {
   // Whatever is left on her spool, a line that only crawls straight on is never refused.
   claim if moves.all(move => move is :crawl(:e | :w, _)) { succeeds }
 
+  // A line that only goes changes no stitch, knot, offer or motif.
+  claim if moves.all(move => move is :go(_, _)) {
+    succeeds and identical(self, World { ..old self, snails: @snails })
+  }
+
   var player = @snail(name)
   var path = Set.of([player.spot])
   var ran_out: Spot? = none

@@ -3,6 +3,7 @@ import ./dye { Dye }
 import ./gallery
 import ./motifs
 import ./protocol
+import ./ribbon { Across }
 import ./stitch { Lie }
 
 fn world_of(names: [Name]) -> World {
@@ -234,6 +235,26 @@ test "dip, snip and sew choose where the next step's thread lies" {
   )
   world.type_in("ann", "{line} e")
   expect world.cloth.stitches_at(world.spot_of("ann")).map(((stitch, _)) => stitch.lie) == lies
+}
+
+test "go takes the path and the steps of a crawl along her row, and then north or south" {
+  var world = world_of(["ann"])
+  world.type_in("ann", "snip {each("", "through n2", "nw5 w25", "s5 w31")}")
+  from = world.spot_of("ann")
+  (east, across) = (each(-239, -40, -1, 0, 1, 239, 240), each<Across>(0, 4, 5, 10))
+  go: Move = :go(ribbon.around(from.along + east), across)
+  crawls: List<Move> = [
+    :crawl(if east < 0 { :w } else { :e }, east.abs()),
+    :crawl(if across < from.across { :n } else { :s }, (across - from.across).abs()),
+  ]
+
+  var crawled = copy world
+  expect world.play("ann", [go]) == crawled.play("ann", crawls)
+  expect world.spot_of("ann") == crawled.spot_of("ann")
+
+  // It's counted from wherever the moves before it lead.
+  expect snail.count_steps(from, [go]) == snail.count_steps(from, crawls)
+  expect snail.count_steps(from, crawls + [go, go]) == snail.count_steps(from, crawls)
 }
 
 fn World.dyes_under(self, name: Name) -> List<Dye> {
