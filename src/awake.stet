@@ -4,7 +4,7 @@ import tasks
 
 // A client that falls this far behind misses the later ones, which are only scenery.
 const max_notices = 32
-const news_came = tasks.Notify.new()
+const notice_came = tasks.Notify.new()
 
 data Inbox { session: Int, notices: List<Text> = [] }
 
@@ -24,7 +24,7 @@ pub fn begin(name: Str) -> Session {
   id = shared_state.change(Awake, (roll, tx) => {
     roll.sessions_begun += 1
     roll.inboxes.put(name, Inbox { session: roll.sessions_begun })
-    tx.wake_all(news_came.derive_from_text(name))
+    tx.wake_all(notice_came.derive_from_text(name))
     roll.sessions_begun
   })
 
@@ -44,10 +44,10 @@ pub fn Session.is_current(self) -> Bool {
   shared_state.read(Awake, roll => roll.is_current(@name, @id))
 }
 
-// This is woken when `has_news` may have become true.
-pub fn Session.news_key(self) -> tasks.Notify { news_came.derive_from_text(@name) }
+// This is woken when `has_notices` may have become true.
+pub fn Session.notice_key(self) -> tasks.Notify { notice_came.derive_from_text(@name) }
 
-pub fn Session.has_news(self) -> Bool {
+pub fn Session.has_notices(self) -> Bool {
   shared_state.read(Awake, roll => {
     not roll.is_current(@name, @id) or not roll.inboxes.at(@name).notices.is_empty()
   })
@@ -72,5 +72,5 @@ pub fn deliver(notices: [Notice]) {
 fn Roll.deliver(edit self, edit tx: Tx, notice: Notice) {
   edit inbox = @inboxes.get_to_edit(notice.to) else return
   if inbox.notices.size < max_notices { inbox.notices.push(notice.text) }
-  tx.wake_all(news_came.derive_from_text(notice.to))
+  tx.wake_all(notice_came.derive_from_text(notice.to))
 }

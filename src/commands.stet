@@ -57,11 +57,11 @@ fn tug(name: Name, path: Set<Spot>) {
 
 fn name_motif(name: Name, title: Title) -> Text {
   number = save_for(name, (world, me) => world.name_motif(me, title)) else {
-    awake.deliver(gallery.offer_news(database.state(), name, title, awake.names()))
+    awake.deliver(gallery.offer_notices(database.state(), name, title, awake.names()))
     return "You call this side \"{title}\". It's a motif once a snail on the other face names hers."
   }
 
   world = database.state()
-  awake.deliver(gallery.motif_news(world, number, awake.names().filter(other => other != name)))
+  awake.deliver(gallery.motif_notices(world, number, awake.names().filter(other => other != name)))
   gallery.show(world, number, world.snail(name).lens)
 }

@@ -46,14 +46,14 @@ pub fn nearby(world: World, name: Str) -> List<Text> {
     + offers.first_items(max_nearby).map(offer => invitation(offer.maker, offer.title))
 }
 
-pub fn offer_news(world: World, name: Str, title: Title, awake_names: [Text]) -> List<Notice> {
+pub fn offer_notices(world: World, name: Str, title: Title, awake_names: [Text]) -> List<Notice> {
   beneath = world.spot_of(name).beneath()
   awake_names
     .filter(other => ribbon.gap(world.spot_of(other).along, beneath.along) <= motifs.reach)
     .map(other => Notice { to: other, text: invitation(name, title) })
 }
 
-pub fn motif_news(world: World, number: Int, awake_names: [Text]) -> List<Notice> {
+pub fn motif_notices(world: World, number: Int, awake_names: [Text]) -> List<Notice> {
   text = "Newly named! {caption_of(world, number)}"
   awake_names.map(other => Notice { to: other, text })
 }

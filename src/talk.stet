@@ -93,7 +93,7 @@ fn serve_snail(edit connection: listener.Connection, name: Name) {
     for notice in notices { say(edit connection, "* {notice}") }
 
     connection.mark_idle()
-    line = read_line_or_news(edit connection, session) else continue
+    line = read_line_or_notices(edit connection, session) else continue
     for _ in 0..line.turns(name) { wait_for_turn(edit connection, name) }
     if not session.is_current() { continue }
     reply = answer_snail(name, line) else return say(edit connection, farewell)
@@ -101,12 +101,12 @@ fn serve_snail(edit connection: listener.Connection, name: Name) {
   }
 }
 
-// Returns none if there's news to send first.
-fn read_line_or_news(edit connection: listener.Connection, session: awake.Session) -> Line? {
+// Returns none if there are notices to send first.
+fn read_line_or_notices(edit connection: listener.Connection, session: awake.Session) -> Line? {
   arrived = connection.read_line_or(
     max_line_size,
-    session.news_key(),
-    () => session.has_news(),
+    session.notice_key(),
+    () => session.has_notices(),
   ) catch :too_long {
     connection.skip_line()
     return :unreadable(too_long)

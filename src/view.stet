@@ -139,7 +139,7 @@ pub fn season(world: World) -> Text {
 }
 
 // What the snails notice of the step that the ancient one has just taken.
-pub fn ancient_news(world: World, awake_names: [Text]) -> List<Notice> {
+pub fn ancient_notices(world: World, awake_names: [Text]) -> List<Notice> {
   (age, her_spot) = (world.age, world.age.spot())
   dye = age.season().dye.name
   var notices = List<Notice>()

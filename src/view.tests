@@ -25,7 +25,7 @@ test "an offer is announced only to those who stand within it, on the other face
   var world = ann_and_bo()
   (line, is_told) = each(("e7", true), ("w7", true), ("e8", false), ("through", false))
   type_in(edit world, "bo", line)
-  told = gallery.offer_news(world, "ann", "rose", ["ann", "bo"]).map(notice => notice.to)
+  told = gallery.offer_notices(world, "ann", "rose", ["ann", "bo"]).map(notice => notice.to)
   expect told == if is_told { ["bo"] } else { [] }
 }
 
