@@ -5,12 +5,13 @@ import ./ancient { Age }
 import ./dye { Dye }
 import ./refusal { Refusal }
 import ./ribbon { Across, Along, Spot, Steps }
+import ./serial { Serial }
 import ./stitch { Lie, Slant, Stitch }
 
 // How many stitches one snail may have on the ribbon, so that she can't fill it alone.
 pub const spool_size = 2_000
 
-pub data Thread { maker: Text, dye: Dye, sewn: Age = Age {} }
+pub data Thread { maker: Text, dye: Dye, sewn: Age = Age {}, serial: Serial = 0 }
 
 // The spot that a stitch was worked from, its slant's glyph there, and 1 if it runs underneath.
 type Pile = (Along, Across, u8, u8)

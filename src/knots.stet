@@ -2,6 +2,7 @@
 import server/store
 import ./refusal { Refusal }
 import ./ribbon { Across, Along, Spot, Steps }
+import ./serial { Serial }
 
 pub const max_knots_each = 50
 pub const max_note_chars = 200
@@ -13,7 +14,8 @@ pub fn is_printable(text: Str, max_chars: Int) -> Bool {
   1 <= text.char_count() <= max_chars and not text.chars.any(char => char.is_unsafe_to_print())
 }
 
-pub data Knot { maker: Text, note: Note }
+// `tied_at` tells which face it was tied from. One from before there were serials has none.
+pub data Knot { maker: Text, note: Note, serial: Serial = 0, tied_at: Spot? = none }
 
 type Key = (Along, Across)
 

@@ -6,6 +6,7 @@ import ./knots
 import ./picture { Picture }
 import ./refusal { Refusal }
 import ./ribbon { Along, opposite }
+import ./serial { Serial }
 
 pub const reach = 7  // A motif runs this far each way from its center, and from edge to edge.
 pub const min_stitches = 8
@@ -15,7 +16,7 @@ pub const max_title_chars = 40
 pub type Title = Text where knots.is_printable(it, max_title_chars)
 
 // One snail's name for the stretch of her face around `center`.
-pub data Side { maker: Text, center: Along, title: Title }
+pub data Side { maker: Text, center: Along, title: Title, serial: Serial = 0 }
 
 // The pictures are from when it was named, so they outlast any unpicking.
 pub data Motif { first: Side, second: Side, pictures: (Picture, Picture), lap: Int }

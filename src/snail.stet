@@ -7,6 +7,7 @@ import ./knots { Knot, Knots, Note }
 import ./picture { Lens }
 import ./refusal { Refusal }
 import ./ribbon { Across, Along, Direction, Spot, Steps }
+import ./serial { Serials }
 import ./stitch { Lie, Slant, Stitch }
 
 pub type Name = Text where 2 <= it.size <= 16 and it.bytes.all(byte => byte is 'a'..='z')
@@ -124,11 +125,14 @@ pub fn Snail.make(
   now: Age,
   edit cloth: Cloth,
   edit knots: Knots,
+  edit serials: Serials,
 ) -> Track {
   // All that she sews or ties is in her name and dated now, and she takes out only her own.
   claim cloth.is_work_of(name, old cloth, now) and knots.is_work_of(name, old knots)
 
-  claim if succeeds and move is :tie(note) { knots.at(@spot) == Knot { maker: name, note } }
+  claim if succeeds and move is :tie(note) {
+    knots.at(@spot) == Knot { maker: name, note, serial: serials.latest, tied_at: @spot }
+  }
 
   // Whatever others have sewn there, each stitch that she types or trails is her own.
   claim if succeeds and move is :stitch(slants) {
@@ -200,7 +204,7 @@ pub fn Snail.make(
 
   thread = Thread { maker: name, dye: @dye, sewn: now }
   match move {
-    :crawl(direction, steps) => return @crawl(direction, steps, thread, edit cloth)
+    :crawl(direction, steps) => return @crawl(direction, steps, thread, edit cloth, edit serials)
     :go(along, across) => return @go(Spot { along, across: across else @spot.across })
     :through => @spot = @spot.beneath()
     :tug => {}  // Every move tugs at the cloth, and this one does nothing else.
@@ -208,11 +212,14 @@ pub fn Snail.make(
     :snip => @trail = :snipped
     :sew => @trail = :on_top
     :stitch(slants) => for slant in slants {
-      cloth.sew(Stitch { spot: @spot, slant, lie: :front }, thread)
+      stitch = Stitch { spot: @spot, slant, lie: :front }
+      cloth.sew(stitch, Thread { ..thread, serial: serials.next() })
     }
     :dye(color) => @dye = color
     :unpick(reach) => cloth.unpick(name, @spot, reach)
-    :tie(note) => knots.tie(@spot, Knot { maker: name, note })
+    :tie(note) => {
+      knots.tie(@spot, Knot { maker: name, note, serial: serials.next(), tied_at: @spot })
+    }
     :untie => knots.untie(name, @spot)
     :view(lens) => @lens = lens
   }
@@ -233,6 +240,7 @@ fn Snail.crawl(
   steps: Steps,
   thread: Thread,
   edit cloth: Cloth,
+  edit serials: Serials,
 ) -> Track {
   var track = Track {}
   for done in 0..steps {
@@ -243,7 +251,8 @@ fn Snail.crawl(
     @spot = @spot.step(direction) else fail Refusal.over_the_edge
     track.spots.push(@spot)
     lie = lie_of(@trail) else continue
-    cloth.sew(Stitch { spot: @spot, slant: slant_of(direction), lie }, thread) catch :spool_empty {
+    stitch = Stitch { spot: @spot, slant: slant_of(direction), lie }
+    cloth.sew(stitch, Thread { ..thread, serial: serials.next() }) catch :spool_empty {
       @trail = :snipped
       track.ran_out = @spot
     }

@@ -13,6 +13,7 @@ import ./motifs { Motifs, Side, Title }
 import ./picture { Picture }
 import ./refusal { Refusal }
 import ./ribbon { Along, Spot }
+import ./serial { Serials }
 import ./snail { Move, Name, Snail }
 import ./stitch { Stitch }
 
@@ -25,6 +26,7 @@ pub type World {
   pub readonly age: Age = Age {},
   pub readonly motifs: Motifs = Motifs.new(),
   album: Album = Album.new(),
+  serials: Serials = Serials.new(),
 }
 
 pub World is store.Tables
@@ -118,7 +120,7 @@ pub fn World.play(edit self, name: Name, moves: [Move]) -> Outcome {
       snail.moved_by_all(home, moves[..earlier]) is some(spot) and path.has(spot)
     }
 
-    track = player.make(name, move, @age, edit @cloth, edit @knots)
+    track = player.make(name, move, @age, edit @cloth, edit @knots, edit @serials)
     path.extend(track.spots)
     path.add(player.spot)
     ran_out = ran_out else track.ran_out
@@ -134,7 +136,8 @@ pub fn World.play(edit self, name: Name, moves: [Move]) -> Outcome {
 
 // Returns the new motif's number, or none if the other face has yet to be named.
 pub fn World.name_motif(edit self, name: Name, title: Title) -> Int? {
-  @motifs.name(Side { maker: name, center: @spot_of(name).along, title }, @cloth, @age.lap())
+  side = Side { maker: name, center: @spot_of(name).along, title, serial: @serials.next() }
+  @motifs.name(side, @cloth, @age.lap())
 }
 
 // The ancient snail takes one step.

@@ -70,7 +70,8 @@ test "a motif is made when the second face is named, and an offer is answered on
   expect world.name_motif("ann", "rose") is none
   world.type_in("bo", "e7")
   expect world.name_motif("bo", "heron") == 1
-  expect world.motifs.named.get(1)?.second == Side { maker: "bo", center: 270, title: "heron" }
+  expect world.motifs.named.get(1)?.second
+    == Side { maker: "bo", center: 270, title: "heron", serial: world.serials.latest }
 
   world.type_in("bo", "w7")
   expect world.name_motif("bo", "heron") is none
@@ -255,6 +256,23 @@ test "go takes the path and the steps of a crawl along her row, and then north o
   // It's counted from wherever the moves before it lead.
   expect snail.count_steps(from, [go]) == snail.count_steps(from, crawls)
   expect snail.count_steps(from, crawls + [go, go]) == snail.count_steps(from, crawls)
+}
+
+test "stitches, knots, offers and motifs are numbered in the order that they happen" {
+  var world = rose_and_heron()
+  world.type_in("ann", "sew n x")
+  _ = world.name_motif("ann", "rose")
+  world.type_in("ann", "knot hello")
+  _ = world.name_motif("bo", "heron")
+
+  // Redyeing doesn't make thread new.
+  for _ in 0..2 { world.finish_lap() }
+
+  spot = world.spot_of("ann")
+  motif = world.motifs.named.get(1) else panic("no motif")
+  expect world.cloth.stitches_at(spot).map(((_, thread)) => thread.serial) == [17, 18, 19]
+  expect motif.first.serial == 20 and world.knots.at(spot)?.serial == 21
+  expect motif.second.serial == 22
 }
 
 fn World.dyes_under(self, name: Name) -> List<Dye> {
