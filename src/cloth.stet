@@ -24,12 +24,13 @@ type OwnKey = (Text, u8, Along, Across, u8)
 
 fn own_key(maker: Str, pile: Pile) -> OwnKey { (maker, pile.3, pile.0, pile.1, pile.2) }
 
-data ThreadIndexes { maker: store.Index<Text>, own: store.Index<OwnKey> }
+data ThreadIndexes { maker: store.Index<Text>, own: store.Index<OwnKey>, serial: store.Index<Int> }
 
 ThreadIndexes is store.Indexes<Key, Thread> {
   fn add_keys(edit self, key: Key, thread: Thread) {
     @maker.add(thread.maker)
     @own.add_unique(own_key(thread.maker, pile_at(key)))
+    @serial.add(thread.serial)
   }
 }
 
@@ -50,6 +51,14 @@ fn pile_of(stitch: Stitch) -> Pile {
     worked.slant.glyph,
     if worked.lie is :front { 0 } else { 1 },
   )
+}
+
+fn stitch_of(pile: Pile) -> Stitch {
+  Stitch {
+    spot: Spot { along: pile.0, across: pile.1 },
+    slant: Slant.all.first_where(slant => slant.glyph == pile.2) else panic("`pile_of` made it"),
+    lie: if pile.3 == 0 { :front } else { :underneath },
+  }
 }
 
 fn key_at(pile: Pile, layer: Int) -> Key { (pile.0, pile.1, pile.2, pile.3, layer) }
@@ -90,6 +99,22 @@ pub fn Cloth.count_sewn(self, maker: Str, center: Along, reach: Steps) -> Int {
   ribbon.stretch(center, reach).sum(along => {
     @threads.all_by(it => it.own).under((maker, 0, along)).count()
   })
+}
+
+// Each of `maker`'s stitches, as she saw it when she sewed it.
+pub fn Cloth.stitches_of(self, maker: Str) -> List<(Stitch, Serial)> {
+  @threads.all_with_key(it => it.maker, maker).map(row => {
+    (stitch_of(pile_at(row.key())), row.read(thread => thread.serial))
+  })
+}
+
+// Visits the threads that were sewn after `serial` in that order, until `visit` returns false. The
+// spot is where its maker stood.
+pub fn Cloth.scan_after(self, serial: Serial, visit: fn(Spot, Thread) -> Bool) {
+  for row in @threads.all_by(it => it.serial).after(serial) {
+    key = row.key()
+    if not row.read(thread => visit(Spot { along: key.0, across: key.1 }, thread)) { return }
+  }
 }
 
 // Makes a stitch and its reverse, over any that others have there. If the maker already has it,

@@ -12,6 +12,8 @@ import ./snail { Move, Name }
 import ./view
 import ./world { database, save_for }
 
+const no_news = "No news."
+
 // Returns none if the player is leaving.
 pub fn answer(name: Name, request: Request) -> Text? {
   match request {
@@ -26,6 +28,7 @@ pub fn answer(name: Name, request: Request) -> Text? {
     :name_motif(title) => name_motif(name, title)
     :show_motif(number) => gallery.show(database.state(), number, database.state().snail(name).lens)
     :list_motifs(latest) => gallery.list(database.state(), latest)
+    :news => save_for(name, (world, me) => world.hear_news(me)) else no_news
     :help => help.commands
     :quit => none
   }

@@ -44,6 +44,14 @@ pub proof fn both_faces_read_alike(knots: Knots, spot: Spot) {
 
 fn Knots.count_of(self, maker: Str) -> Int { @tied.count_by(it => it.maker, maker) }
 
+// Where each of `maker`'s knots is, on one face or the other.
+pub fn Knots.knots_of(self, maker: Str) -> List<(Spot, Serial)> {
+  @tied.all_with_key(it => it.maker, maker).map(row => {
+    (along, across) = row.key()
+    (Spot { along, across }, row.read(knot => knot.serial))
+  })
+}
+
 pub fn Knots.tie(edit self, spot: Spot, knot: Knot) {
   claim succeeds
     == ((old self).at(spot) is none and (old self).count_of(knot.maker) < max_knots_each)

@@ -500,6 +500,64 @@ test "a knot's note, an unanswered offer and a snail's choices survive a restart
   })
 }
 
+fn news(connection: Str) -> List<Text> {
+  send(connection, "news").trim().lines().map(line => copy line)
+}
+
+fn restart() {
+  power_loss()
+  start([])
+}
+
+test "a full reply's news goes on after a restart, and each snail hears her own" {
+  with_server(() => {
+    for name in ["ann", "bo", "cy"] { hatch(name) }
+    for name in ["ann", "bo", "cy"] { _ = send(name, "e480") }
+
+    var lines = news("ann")
+    expect lines[..8].all(line => line.starts_with("bo sewed 60 stitches"))
+    expect lines[0] == "bo sewed 60 stitches by your work, the latest at 270,5, beneath 30,5."
+    expect lines[8..] == [
+      "cy sewed 52 stitches by your work, the latest at 119,5, beneath 359,5.",
+      "cy sewed 60 stitches by your work, the latest at 179,5, beneath 419,5.",
+      "There's more news.",
+    ]
+
+    restart()
+    for name in ["ann", "bo", "cy"] { _ = wake("{name} again", name) }
+    lines = news("ann again")
+    expect lines[..6].all(line => line.starts_with("cy sewed 60 stitches"))
+    expect lines[6..] == ["cy sewed 8 stitches by your work, the latest at 67,5, beneath 307,5."]
+
+    lines = news("bo again")
+    expect lines.size == 8 and lines.all(line => line.starts_with("cy sewed 60 stitches"))
+    expect news("cy again") == ["No news."]
+    expect send("guest", "news").contains("You need a snail")
+  })
+}
+
+test "when snails sew and ask at once, each hears of every stitch once" {
+  with_server(() => {
+    for name in ["ann", "bo", "cy"] { hatch(name) }
+    for name in ["ann", "bo"] { _ = send(name, "e480") }
+    _ = news("ann")
+
+    replies = simulate(only: [], () => {
+      tasks.map(["ann", "bo", "cy"], name => {
+        List.filled_by(3, _ => send(name, if name == "cy" { "e100" } else { "news" }))
+      })
+    })
+
+    for index, name in ["ann", "bo"] {
+      lines = (replies[index].join("") + send(name, "news")).lines()
+      expect lines
+          .filter_map(line => (try line.strip_prefix("cy sewed ")).cut(' ').0.to_int())
+          .sum()
+        == 300
+    }
+  })
+}
+
 test "whatever fails as a snail hatches, she wakes to her password or her name is still free" {
   with_server(() => {
     reply = simulate(() => send("egg", "hatch ann lettuce leaf"))

@@ -58,12 +58,13 @@ pub fn Picture.put(edit self, spot: Spot, symbol: u8) {
   row.dyes[column] = ' '
 }
 
-const panel_columns = 61
+// Each panel of an unrolled ribbon has this many steps. A snail's view is one wider, and isn't cut.
+pub const panel_steps = 60
 
 // The picture between the ribbon's two edges. A long one is cut into panels that fit a terminal.
 pub fn Picture.draw(self, lens: Lens) -> Text {
   var lines = List<Text>()
-  step = if @columns <= panel_columns { panel_columns } else { panel_columns - 1 }
+  step = if @columns <= panel_steps + 1 { panel_steps + 1 } else { panel_steps }
   for from in 0..@columns by step {
     to = min(from + step, @columns)
     lines.push("   {ruler(@start + from, to - from)}")

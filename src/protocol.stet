@@ -25,6 +25,7 @@ pub type Request =
   | name_motif(Title)
   | show_motif(Int)
   | list_motifs(latest: Int?)
+  | news
   | help
   | quit
 
@@ -51,6 +52,7 @@ pub fn parse(line: [u8]) -> Request {
     "motif" => :show_motif(rest.to_int() else fail Refusal.usage("motif NUMBER"))
     "motifs" if rest.is_empty() => :list_motifs(none)
     "motifs" => :list_motifs(rest.to_int() else fail Refusal.usage("motifs [NUMBER]"))
+    "news" => :news
     "help" | "?" => :help
     "quit" => :quit
     else => :moves(parse_moves(text.lower_ascii()))

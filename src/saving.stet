@@ -39,6 +39,7 @@ fn World.is_changed_only_by(self, name: Name, before: World) -> Bool {
     and @knots.is_changed_only_by(name, before.knots)
     and @motifs.is_changed_only_by(name, before.motifs)
     and @snails.all_changes(before.snails, (changed, _, _) => changed == name)
+    and @bookmarks.is_changed_only_by(name, before.bookmarks)
     and @album.is_unchanged(before.album)
     and @age == before.age  // Moving the clock on would make everyone's thread old.
 }
@@ -48,6 +49,7 @@ fn World.is_only_redyed(self, before: World) -> Bool {
     and @knots.is_unchanged(before.knots)
     and @motifs.is_unchanged(before.motifs)
     and @snails.all_changes(before.snails, (_, _, _) => false)
+    and @bookmarks.is_unchanged(before.bookmarks)
 }
 
 // These hold whoever a change is made for.

@@ -91,6 +91,10 @@ test "nobody may take away another's offer without answering it" {
   expect who_may(world, after => motifs.withdraw(edit after.motifs, "ann")) == [:snail("ann")]
 }
 
+test "only a snail herself may mark her news as heard" {
+  expect who_may(rose_and_heron(), after => { _ = after.hear_news("ann") }) == [:snail("ann")]
+}
+
 test "only the ancient snail may add a lap's picture" {
   expect who_may(rose_and_heron(), after => after.album.add(2, after.whole_ribbon())) == [:ancient]
 }

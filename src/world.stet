@@ -10,6 +10,7 @@ import ./ancient { Age }
 import ./cloth { Cloth }
 import ./knots { Knots }
 import ./motifs { Motifs, Side, Title }
+import ./news { Bookmarks }
 import ./picture { Picture }
 import ./refusal { Refusal }
 import ./ribbon { Along, Spot }
@@ -26,7 +27,8 @@ pub type World {
   pub readonly age: Age = Age {},
   pub readonly motifs: Motifs = Motifs.new(),
   album: Album = Album.new(),
-  serials: Serials = Serials.new(),
+  pub readonly serials: Serials = Serials.new(),
+  pub readonly bookmarks: Bookmarks = Bookmarks.new(),
 }
 
 pub World is store.Tables
@@ -138,6 +140,16 @@ pub fn World.play(edit self, name: Name, moves: [Move]) -> Outcome {
 pub fn World.name_motif(edit self, name: Name, title: Title) -> Int? {
   side = Side { maker: name, center: @spot_of(name).along, title, serial: @serials.next() }
   @motifs.name(side, @cloth, @age.lap())
+}
+
+// Returns her next reply's worth of news, if she has any, and marks it as heard.
+pub fn World.hear_news(edit self, name: Name) -> Text? {
+  // It changes no stitch, knot, offer or motif.
+  claim identical(self, World { ..old self, bookmarks: @bookmarks })
+
+  (reply, mark) = news.next_reply(self, name)
+  @bookmarks.put(name, mark)
+  reply
 }
 
 // The ancient snail takes one step.

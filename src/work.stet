@@ -1,0 +1,42 @@
+// Where a snail's stitches and knots are, and since when. Only what she made before a thing, and
+// still has, makes it news to her.
+import ./cloth { Cloth }
+import ./knots { Knots }
+import ./ribbon { Spot }
+import ./serial { Serial }
+
+const reach = 3
+
+pub type Work {
+  // The serial of the earliest piece that she still has.
+  pub readonly began: Serial? = none,
+  // The same for the pieces within reach of each spot, on either face.
+  near_since: List<Serial?> = List.filled(ribbon.lap * ribbon.width, none),
+}
+
+pub fn of(name: Str, cloth: Cloth, knots: Knots) -> Work {
+  var work = Work {}
+  for (stitch, serial) in cloth.stitches_of(name) { work.add(stitch.spot, serial) }
+  for (spot, serial) in knots.knots_of(name) { work.add(spot, serial) }
+
+  work
+}
+
+fn Work.add(edit self, spot: Spot, serial: Serial) {
+  @began = min(@began else serial, serial)
+  for center in [spot, spot.beneath()] {
+    for along in ribbon.stretch(center.along, reach) {
+      for across in max(center.across - reach, 0)..min(center.across + reach + 1, ribbon.width) {
+        at = index_of(Spot { along, across })
+        @near_since[at] = min(@near_since[at] else serial, serial)
+      }
+    }
+  }
+}
+
+fn index_of(spot: Spot) -> Int { spot.along * ribbon.width + spot.across }
+
+// Whether a thing with this serial, made at this spot, is by her work.
+pub fn Work.is_by(self, spot: Spot, serial: Serial) -> Bool {
+  @near_since[index_of(spot)] is some(since) and since < serial
+}
