@@ -1,12 +1,16 @@
 // One reply's worth of news, and its words.
+import ./gallery
+import ./knots { Knot }
+import ./motifs { Motif, Side }
 import ./picture
 import ./ribbon { Spot }
 import ./serial { Serial }
+import ./view
 
 // One sewer's stitches from one panel. `latest` is where she stood for the last of them.
 pub data Stitches { maker: Text, latest: Spot, count: Int = 1 }
 
-pub type Line = stitches(Stitches)
+pub type Line = stitches(Stitches) | knot(Spot, Knot) | offer(Side) | motif(Int, Motif)
 
 // Things have to be added in the order that they happened.
 pub type Bulletin {
@@ -50,5 +54,9 @@ fn describe(line: Line) -> Text {
     :stitches(sewn) =>
       "{sewn.maker} sewed {sewn.count.with_noun("stitch", "stitches")} by your work, "
         + "the latest at {sewn.latest.label()}, beneath {sewn.latest.beneath().label()}."
+    :knot(spot, knot) => view.describe_knot(spot, knot)
+    :offer(side) => "{side.maker} calls her side \"{side.title}\", "
+      + "and waits for yours at {ribbon.opposite(side.center)}."
+    :motif(number, motif) => gallery.caption(number, motif)
   }
 }

@@ -11,7 +11,7 @@ const max_nearby = 3
 
 fn describe(side: Side) -> Text { "{side.maker}'s \"{side.title}\" at {side.center}" }
 
-fn caption(number: Int, motif: Motif) -> Text {
+pub fn caption(number: Int, motif: Motif) -> Text {
   "Motif {number}, from lap {motif.lap}: {describe(motif.first)} and {describe(motif.second)}."
 }
 

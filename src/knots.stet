@@ -52,6 +52,13 @@ pub fn Knots.knots_of(self, maker: Str) -> List<(Spot, Serial)> {
   })
 }
 
+// The knots that were tied after `serial`, and where each one's maker stood.
+pub fn Knots.tied_after(self, serial: Serial) -> List<(Spot, Knot)> {
+  @tied.all().values().filter(knot => knot.serial > serial).map(knot => {
+    (knot.tied_at else panic("a knot with a serial has a spot"), knot)
+  })
+}
+
 pub fn Knots.tie(edit self, spot: Spot, knot: Knot) {
   claim succeeds
     == ((old self).at(spot) is none and (old self).count_of(knot.maker) < max_knots_each)

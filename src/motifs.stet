@@ -18,7 +18,8 @@ pub type Title = Text where knots.is_printable(it, max_title_chars)
 // One snail's name for the stretch of her face around `center`.
 pub data Side { maker: Text, center: Along, title: Title, serial: Serial = 0 }
 
-// The pictures are from when it was named, so they outlast any unpicking.
+// The pictures are from when it was named, so they outlast any unpicking. The first side is the
+// offer, and the second side's serial tells when the motif was made.
 pub data Motif { first: Side, second: Side, pictures: (Picture, Picture), lap: Int }
 
 data OfferIndexes { center: store.Index<Along> }
@@ -57,7 +58,7 @@ fn Motifs.has_room(self, maker: Str) -> Bool {
   @named.count_by(it => it.maker, maker) < max_motifs_each
 }
 
-fn Motifs.offers_at(self, center: Along) -> List<Side> {
+pub fn Motifs.offers_at(self, center: Along) -> List<Side> {
   claim every offer in result { offer.center == center }
   claim every maker: Text {
     if @offers.row(maker) is some(offer) and offer.center == center { result.has(offer) }
@@ -78,6 +79,21 @@ spec fn Motifs.can_answer(self, side: Side, offer: Side, cloth: Cloth) -> Bool {
   @is_open(offer, side.maker, side.center, cloth)
     and @has_room(side.maker)
     and is_worked(Side { ..side, center: opposite(offer.center) }, cloth)
+}
+
+// Whether a snail could answer this offer, given enough stitches of her own on its other face.
+pub fn Motifs.would_accept(self, offer: Side, name: Str, cloth: Cloth) -> Bool {
+  claim result == (@is_open(offer, name, opposite(offer.center), cloth) and @has_room(name))
+
+  offer.maker != name and @has_room(name) and @has_room(offer.maker) and is_worked(offer, cloth)
+}
+
+// The motifs that answered one of `maker`'s offers after `serial`, with their numbers.
+pub fn Motifs.answers_after(self, maker: Str, serial: Serial) -> List<(Int, Motif)> {
+  @named
+    .all_with_key(it => it.maker, maker)
+    .to_list()
+    .filter(((_, motif)) => { motif.first.maker == maker and motif.second.serial > serial })
 }
 
 // The offers that a snail here could answer, nearest first.

@@ -1,18 +1,23 @@
 // What others have made of a snail's work. It's looked up on the ribbon when she asks, so sewing
 // costs the same however many would hear of it, and whatever has been unpicked is never found.
 import server/store
-import ./bulletin { Bulletin }
+import ./bulletin { Bulletin, Line }
+import ./motifs { Side }
+import ./ribbon
 import ./serial { Serial }
-import ./work
+import ./work { Work }
 import ./world { World }
 
-pub const max_lines = 10
+const max_lines = 10
 
 // How far a snail has got with her news.
 pub data Bookmark {
-  // Nothing up to here is news any more. What wasn't by her work when she asked never will be,
-  // since only work that's older than it counts.
+  // No stitch, knot or motif up to here is news any more. What wasn't by her work when she asked
+  // never will be, since only work that's older than it counts.
   heard: Serial = 0,
+  // An offer can become news long after it was made, if its maker unpicks too much and then sews it
+  // again. So these are remembered one by one.
+  heard_offers: Set<Serial> = Set(),
 }
 
 pub type Bookmarks { marks: store.Table<Text, Bookmark> = store.Table() }
@@ -35,23 +40,88 @@ pub fn Bookmarks.is_unchanged(self, before: Bookmarks) -> Bool {
 
 // Her next reply, if she has news, and where her bookmark belongs once she has heard it.
 pub fn next_reply(world: World, name: Str) -> (Text?, Bookmark) {
-  mark = world.bookmarks.of(name)
-  found = gather(world, name, mark, max_lines)
-  heard = if found.stopped_at is some(next) { next - 1 } else { world.serials.latest }
-  (found.text(), Bookmark { heard })
+  var mark = world.bookmarks.of(name)
+  hers = work.of(name, world.cloth, world.knots)
+  found = gather(world, name, hers, mark, max_lines)
+
+  // It stays where it is if the reply stopped at an offer that's behind it.
+  mark.heard = match found.stopped_at {
+    some(next) => max(mark.heard, next - 1)
+    none => world.serials.latest
+  }
+
+  // She can forget an offer that has gone, or that her work is no longer enough for.
+  waiting = Set.of(offers_over(world, hers).map(offer => offer.serial))
+  mark.heard_offers.retain(serial => waiting.has(serial))
+  for line in found.lines {
+    if line is :offer(side) { mark.heard_offers.add(side.serial) }
+  }
+
+  (found.text(), mark)
 }
 
-fn gather(world: World, name: Str, mark: Bookmark, room: Size) -> Bulletin {
-  hers = work.of(name, world.cloth, world.knots)
+// There may be any number of stitches, so they're walked in order, and only until the reply is
+// full.
+fn gather(world: World, name: Str, hers: Work, mark: Bookmark, room: Size) -> Bulletin {
   var found = Bulletin(room)
-  began = hers.began else return found
-  world.cloth.scan_after(max(mark.heard, began), (spot, thread) => {
-    if hers.is_by(spot, thread.serial) and thread.maker != name {
+  var others = all_but_stitches(world, name, hers, mark, room).sorted_by(other => -other.0)
+  if hers.began is some(began) {
+    world.cloth.scan_after(max(mark.heard, began), (spot, thread) => {
+      if not hers.is_by(spot, thread.serial) or thread.maker == name { return true }
+      add_earlier(edit found, edit others, thread.serial)
       found.add_stitch(thread.serial, thread.maker, spot)
-    }
+      found.stopped_at is none
+    })
+  }
 
-    found.stopped_at is none
-  })
+  add_earlier(edit found, edit others, world.serials.latest + 1)
+  found
+}
+
+// `others` has the earliest last.
+fn add_earlier(edit found: Bulletin, edit others: List<(Serial, Line)>, before: Int) {
+  while others.last() is some(next) and next.0 < before {
+    found.add_line(next.0, next.1)
+    _ = others.pop()
+  }
+}
+
+fn all_but_stitches(
+  world: World,
+  name: Str,
+  hers: Work,
+  mark: Bookmark,
+  room: Size,
+) -> List<(Serial, Line)> {
+  var found = List<(Serial, Line)>()
+  for offer in offers_over(world, hers).sorted_by(offer => offer.serial) {
+    if found.size > room { break }  // No reply could reach the rest, and each is costly to check.
+    if mark.heard_offers.has(offer.serial) { continue }
+    if world.motifs.would_accept(offer, name, world.cloth) {
+      found.push((offer.serial, :offer(offer)))
+    }
+  }
+
+  for (spot, knot) in world.knots.tied_after(mark.heard) {
+    if knot.maker != name and hers.is_by(spot, knot.serial) {
+      found.push((knot.serial, :knot(spot, knot)))
+    }
+  }
+
+  for (number, motif) in world.motifs.answers_after(name, mark.heard) {
+    found.push((motif.second.serial, :motif(number, motif)))
+  }
 
   found
+}
+
+// The waiting offers that she has enough older stitches to answer.
+fn offers_over(world: World, hers: Work) -> List<Side> {
+  var offers = List<Side>()
+  for center in 0..ribbon.lap {
+    since = hers.enough_since(ribbon.opposite(center)) else continue
+    offers.append(world.motifs.offers_at(center).filter(offer => since < offer.serial))
+  }
+
+  offers
 }

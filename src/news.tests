@@ -87,3 +87,121 @@ test "a full reply stops at an eleventh line, though a later stitch has a line i
     "cy sewed 1 stitch by your work, the latest at 2,5, beneath 242,5.",
   ]
 }
+
+const heron_stitches = "bo sewed 8 stitches by your work, the latest at 273,6, beneath 33,4."
+const heron_offer = `bo calls her side "a heron", and waits for yours at 33.`
+
+fn heron_under(anns_line: Str) -> World {
+  var world = four_snails()
+  type_in(edit world, "ann", anns_line)
+  for line in ["snip s x e x e x e x", "name a duck", "name a heron"] {
+    type_in(edit world, "bo", line)
+  }
+
+  world
+}
+
+test "a waiting offer is news, and so is the motif that answers it, but only to its maker" {
+  var world = heron_under("x e x e x e x e x snip e100")
+  expect ask(edit world, "ann") == [heron_stitches, heron_offer]
+
+  for line in ["go 33", "name a rose"] { type_in(edit world, "ann", line) }
+  expect ask(edit world, "ann") == []
+
+  // This needs none of her work to be left.
+  type_in(edit world, "bo", each("tug", "unpick 480"))
+  expect ask(edit world, "bo")
+    == [`Motif 1, from lap 1: bo's "a heron" at 273 and ann's "a rose" at 33.`]
+  expect ask(edit world, "bo") == []
+}
+
+test "an offer is news only if she has 8 older stitches in it, sewn through from her face" {
+  (before, after, is_news) = each(
+    ("x", "tug", false),
+    ("x + go 26 x go 40 x", "tug", true),
+    ("x + go 26 x go 40 / go 41 /", "tug", false),
+    ("x + go 26 x go 40 /", "x", false),
+    ("x + go 26 x go 40 x", "unpick x", false),
+    ("x + go 26 x go 38 dip e2", "tug", false),
+    ("x + go 26 x go 280 x", "tug", false),
+  )
+  var world = heron_under(before)
+  type_in(edit world, "ann", after)
+  expect ask(edit world, "ann")
+    == if is_news { [heron_stitches, heron_offer] } else { [heron_stitches] }
+}
+
+test "an offer that another snail has answered isn't news" {
+  var world = heron_under("x e x e x e x e x")
+  for line in ["go 33,10 x + e x +", "name a reed"] { type_in(edit world, "cy", line) }
+  expect ask(edit world, "ann") == [heron_stitches]
+}
+
+test "an offer whose stitches are unpicked and sewn again is told once, whenever she asked" {
+  var world = heron_under("x e x e x e x e x"), heard = List<Text>()
+  if each(true, false) { heard.append(ask(edit world, "ann")) }
+
+  type_in(edit world, "bo", "unpick")
+  expect not ask(edit world, "ann").has(heron_offer)
+
+  type_in(edit world, "bo", "x")
+  for _ in 0..2 { heard.append(ask(edit world, "ann")) }
+  expect heard.count(line => line == heron_offer) == 1
+}
+
+test "a reply that stops at such an offer doesn't bring back what she has heard" {
+  var world = four_snails()
+  type_in(edit world, "ann", "x + e x +")
+  sewers = List.filled_by(12, i => Name.of("sewer{Char(u8('a' + i))}") else panic("it's a name"))
+  for name in sewers {
+    world.hatch(name, "hash")
+    for line in ["go 275,0 x + e x +", "name a heron", "unpick"] { type_in(edit world, name, line) }
+  }
+
+  type_in(edit world, "bo", "x")
+  expect ask(edit world, "ann").size == 1
+  for name in sewers { type_in(edit world, name, "x +") }
+
+  offers = sewers.map(name => "{name} calls her side \"a heron\", and waits for yours at 36.")
+  expect ask(edit world, "ann") == offers[..10] + ["There's more news."]
+  expect ask(edit world, "ann") == offers[10..]
+  expect ask(edit world, "ann") == []
+}
+
+test "an offer isn't news once either snail has 100 motifs" {
+  var world = heron_under("x e x e x e x e x")
+  (name, count) = (each<Name>("ann", "bo"), each(99, 100))
+  type_in(edit world, name, "go 100 x + e x +")
+  type_in(edit world, "cy", "go 340 x + e x +")
+  for _ in 0..count {
+    type_in(edit world, "cy", "name a reed")
+    type_in(edit world, name, "name a weed")
+  }
+
+  expect ask(edit world, "ann").has(heron_offer) == (count == 99)
+}
+
+test "a knot is news at the spot where it was tied, until it's untied" {
+  var world = four_snails()
+  type_in(edit world, "ann", "x")
+  for line in [
+    "go 273,8", "knot one", "go 27,3", "knot two", "go 26", "knot far", "go 29", "knot gone",
+    "untie",
+  ] {
+    type_in(edit world, "bo", line)
+  }
+
+  type_in(edit world, "ann", "knot mine")
+  expect ask(edit world, "ann") == ["bo's knot at 273,8 says: one", "bo's knot at 27,3 says: two"]
+  expect ask(edit world, "ann") == []
+}
+
+test "a bookmark keeps no offer that has stopped waiting" {
+  var world = heron_under("x e x e x e x e x")
+  for _ in 0..3 {
+    expect ask(edit world, "ann").has(heron_offer)
+    type_in(edit world, "bo", "name a heron")
+  }
+
+  expect world.bookmarks.of("ann").heard_offers.size == 1
+}

@@ -115,7 +115,7 @@ pub fn read_knots(world: World, name: Name) -> Text {
   found.map(((spot, knot)) => describe_knot(spot, knot)).join("\n")
 }
 
-fn describe_knot(spot: Spot, knot: Knot) -> Text {
+pub fn describe_knot(spot: Spot, knot: Knot) -> Text {
   "{knot.maker}'s knot at {spot.label()} says: {knot.note}"
 }
 

@@ -2,7 +2,8 @@
 // still has, makes it news to her.
 import ./cloth { Cloth }
 import ./knots { Knots }
-import ./ribbon { Spot }
+import ./motifs
+import ./ribbon { Along, Spot }
 import ./serial { Serial }
 
 const reach = 3
@@ -12,11 +13,17 @@ pub type Work {
   pub readonly began: Serial? = none,
   // The same for the pieces within reach of each spot, on either face.
   near_since: List<Serial?> = List.filled(ribbon.lap * ribbon.width, none),
+  // For each center of a motif, the serials of her earliest stitches that count toward it.
+  sides: List<List<Serial>> = List.filled(ribbon.lap, []),
 }
 
 pub fn of(name: Str, cloth: Cloth, knots: Knots) -> Work {
   var work = Work {}
-  for (stitch, serial) in cloth.stitches_of(name) { work.add(stitch.spot, serial) }
+  for (stitch, serial) in cloth.stitches_of(name).sorted_by(sewn => sewn.1) {
+    work.add(stitch.spot, serial)
+    if stitch.lie is :front { work.add_to_sides(stitch.spot.along, serial) }
+  }
+
   for (spot, serial) in knots.knots_of(name) { work.add(spot, serial) }
 
   work
@@ -32,6 +39,17 @@ fn Work.add(edit self, spot: Spot, serial: Serial) {
       }
     }
   }
+}
+
+fn Work.add_to_sides(edit self, along: Along, serial: Serial) {
+  for center in ribbon.stretch(along, motifs.reach) {
+    if @sides[center].size < motifs.min_stitches { @sides[center].push(serial) }
+  }
+}
+
+// The serial of the stitch that gave her enough for a motif's side here, if she has enough.
+pub fn Work.enough_since(self, center: Along) -> Serial? {
+  @sides[center].get(motifs.min_stitches - 1)
 }
 
 fn index_of(spot: Spot) -> Int { spot.along * ribbon.width + spot.across }
