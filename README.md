@@ -71,6 +71,7 @@ a thread underneath. Next time, come back with `wake ann lettuce leaf`.
 | `knot Is that a heron?`, `read`, `untie` | leave a note, read those nearby, or take yours out |
 | `name a rose` | name your side. It's a motif once a snail on the other face names hers |
 | `motifs`, `motif 1` | list the motifs, or see both faces of one |
+| `news`, `news again` | hear what others have sewn, tied and named by your work, ten lines at a time, or repeat the latest you heard |
 | `season` | hear where Old Selvage is, and what color she's dyeing old thread |
 | `unroll`, `unroll 1`, `unroll 1 color` | see the whole ribbon, today or after one of her laps. This needs no snail |
 | `help`, `quit` | |

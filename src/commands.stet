@@ -4,6 +4,7 @@ import ./awake
 import ./gallery
 import ./help
 import ./motifs { Title }
+import ./news
 import ./picture { Lens }
 import ./protocol { Request, Unrolling }
 import ./refusal { Refusal }
@@ -29,6 +30,7 @@ pub fn answer(name: Name, request: Request) -> Text? {
     :show_motif(number) => gallery.show(database.state(), number, database.state().snail(name).lens)
     :list_motifs(latest) => gallery.list(database.state(), latest)
     :news => save_for(name, (world, me) => world.hear_news(me)) else no_news
+    :news_again => database.state().bookmarks.of(name).last_reply else no_news
     :help => help.commands
     :quit => none
   }
@@ -36,7 +38,9 @@ pub fn answer(name: Name, request: Request) -> Text? {
 
 pub fn welcome(name: Name) -> Text {
   tug(name, Set.of([database.state().spot_of(name)]))
-  "Welcome, {name}. {help.first_steps}\n{look(name)}"
+  greeting = "Welcome, {name}. {help.first_steps}\n{look(name)}"
+  if not news.has_any(database.state(), name) { return greeting }
+  "{greeting}\nYou have news. Type: news"
 }
 
 // A guest may ask for this too.

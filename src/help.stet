@@ -37,6 +37,9 @@ pub const commands = """
     name TITLE            name your side of the cloth, 7 steps each way from here
     motifs [NUMBER]       list the latest motifs, or those up to a number
     motif NUMBER          see both faces of one, as they were when it was named
+  News
+    news                  what others have sewn, tied and named by your work
+    news again            repeat your latest news
   Looking
     look (l)              see what's around you
     feel (f)              whose threads are under your foot

@@ -53,6 +53,7 @@ fn replies_around(password: Str) -> List<Text> {
       for line in [
         "n4 e4", "knot hello", "name a hook", "look", "peek", "feel", "read", "season", "unroll",
         "unroll 1", "motifs", "motif 1", "help", "n9", "through s2 untie", "wake ann a guess",
+        "go 33,4", "news", "news again",
       ] {
         replies.push(send(name, line))
       }
@@ -533,6 +534,64 @@ test "a full reply's news goes on after a restart, and each snail hears her own"
     expect lines.size == 8 and lines.all(line => line.starts_with("cy sewed 60 stitches"))
     expect news("cy again") == ["No news."]
     expect send("guest", "news").contains("You need a snail")
+  })
+}
+
+test "a snail wakes to her news until she has heard it, and can have it repeated" {
+  with_server(() => {
+    hatch("ann")
+    hatch("bo")
+    for line in ["x e x e x e x e x", "name a rose", "quit"] { _ = send("ann", line) }
+    for line in ["snip s x e x e x e x", "name a heron", "knot Do you like it?"] {
+      _ = send("bo", line)
+    }
+
+    restart()
+    for connection in ["first", "second"] {
+      expect wake(connection, "ann").ends_with("\nYou have news. Type: news\n\n")
+    }
+
+    lines: List<Text> = [
+      "bo sewed 8 stitches by your work, the latest at 273,6, beneath 33,4.",
+      `Motif 1, from lap 1: ann's "a rose" at 34 and bo's "a heron" at 274.`,
+      "bo's knot at 273,6 says: Do you like it?",
+    ]
+    expect send("second", "news again") == "No news.\n\n"
+    expect send("second", "news please") == "That goes like this: news [again]\n\n"
+    expect news("second") == lines
+    expect news("second") == ["No news."]
+
+    restart()
+    expect not wake("third", "ann").contains("news")
+    expect send("third", "news again") == "{lines.join("\n")}\n\n"
+
+    _ = wake("bo again", "bo")
+    expect news("bo again") == ["No news."] and send("bo again", "news again") == "No news.\n\n"
+
+    // It's word for word, whatever has happened since, and the new knot is still to be heard.
+    for line in ["unpick 9 untie", "knot Sorry"] { _ = send("bo again", line) }
+    expect send("third", "news again") == "{lines.join("\n")}\n\n"
+    expect news("third") == ["bo's knot at 273,6 says: Sorry"]
+    expect send("guest", "news again").contains("You need a snail")
+  })
+}
+
+test "whatever fails as she asks, her news is still waiting or can be repeated, but not both" {
+  with_server(() => {
+    for name in ["ann", "bo"] {
+      hatch(name)
+      _ = send(name, "x")
+    }
+
+    reply = simulate(() => send("ann", "news"))
+
+    restart()
+    told = "bo sewed 2 stitches by your work, the latest at 270,5, beneath 30,5.\n\n"
+    is_waiting = wake("back", "ann").contains("You have news")
+    expect (send("back", "news again"), send("back", "news"))
+      == if is_waiting { ("No news.\n\n", told) } else { (told, "No news.\n\n") }
+    if reply.contains(told) { expect not is_waiting }
+    if reply.contains("nothing was done") { expect is_waiting }
   })
 }
 

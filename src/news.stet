@@ -18,6 +18,8 @@ pub data Bookmark {
   // An offer can become news long after it was made, if its maker unpicks too much and then sews it
   // again. So these are remembered one by one.
   heard_offers: Set<Serial> = Set(),
+  // Her latest reply that had news.
+  last_reply: Text? = none,
 }
 
 pub type Bookmarks { marks: store.Table<Text, Bookmark> = store.Table() }
@@ -57,7 +59,15 @@ pub fn next_reply(world: World, name: Str) -> (Text?, Bookmark) {
     if line is :offer(side) { mark.heard_offers.add(side.serial) }
   }
 
-  (found.text(), mark)
+  reply = found.text()
+  mark.last_reply = reply else mark.last_reply
+  (reply, mark)
+}
+
+// It looks with no room for a line, so that it stops at the first piece.
+pub fn has_any(world: World, name: Str) -> Bool {
+  hers = work.of(name, world.cloth, world.knots)
+  gather(world, name, hers, world.bookmarks.of(name), 0).stopped_at is not none
 }
 
 // There may be any number of stitches, so they're walked in order, and only until the reply is

@@ -26,6 +26,7 @@ pub type Request =
   | show_motif(Int)
   | list_motifs(latest: Int?)
   | news
+  | news_again
   | help
   | quit
 
@@ -52,7 +53,9 @@ pub fn parse(line: [u8]) -> Request {
     "motif" => :show_motif(rest.to_int() else fail Refusal.usage("motif NUMBER"))
     "motifs" if rest.is_empty() => :list_motifs(none)
     "motifs" => :list_motifs(rest.to_int() else fail Refusal.usage("motifs [NUMBER]"))
-    "news" => :news
+    "news" if rest.is_empty() => :news
+    "news" if rest.lower_ascii() == "again" => :news_again
+    "news" => fail Refusal.usage("news [again]")
     "help" | "?" => :help
     "quit" => :quit
     else => :moves(parse_moves(text.lower_ascii()))

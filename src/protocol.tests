@@ -29,6 +29,11 @@ test "go takes a place or a spot on the ribbon, and nothing else" {
   expect parse("go 99999999999999999999999") fails :usage(_)
 }
 
+test "news takes again, or nothing" {
+  expect parse("News ") == :news and parse("news  Again") == :news_again
+  expect parse(each("news 2", "news again again", "news e")) fails :usage("news [again]")
+}
+
 test "a note keeps its case, and can't take over a reader's terminal" {
   expect parse("KNOT  Héron, e 3 ") == :moves([:tie("Héron, e 3")])
   expect parse("knot {"𝄞".repeat(200)}") is :moves(_)
