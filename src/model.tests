@@ -2,6 +2,7 @@
 // a stitch once for each face, and shares no code or constants with the server.
 import random
 import ./motifs { Side }
+import ./news
 import ./picture { Picture }
 import ./protocol
 import ./refusal { Refusal }
@@ -17,6 +18,9 @@ data Player { place: Place, dye: Text, trail: Text = "front", spool: Int = 2_000
 data Look { glyph: Char, dye: Char = ' ' }  // The dye is its initial.
 data Offer { maker: Text, center: Int }
 
+type Made = stitch(Piece) | knot(Place) | offer(Offer) | motif(Text, caption: Text)
+data Deed { maker: Text, made: Made, heard_by: Set<Text> = Set() }
+
 data Model {
   players: Map<Text, Player>,
   pieces: Map<Piece, List<Yarn>> = Map(),  // latest first
@@ -26,11 +30,18 @@ data Model {
   steps: Int = 0,
   unsewn: List<Place> = [],  // each place where a spool ran out
   laps: List<Map<Place, Look>> = [],
+  deeds: List<Deed> = [],  // all that's still there, earliest first
 }
 
 fn under(place: Place) -> Place { ((place.0 + 240) % 480, 10 - place.1) }
 
 fn apart(a: Int, b: Int) -> Int { min((a - b).abs(), 480 - (a - b).abs()) }
+
+fn is_within(steps: Int, one: Place, other: Place) -> Bool {
+  [one, under(one)].any(place => {
+    apart(place.0, other.0) <= steps and (place.1 - other.1).abs() <= steps
+  })
+}
 
 fn has_hers(pile: [Yarn], name: Str) -> Bool { pile.any(yarn => yarn.maker == name) }
 
@@ -51,6 +62,7 @@ fn Model.sew(edit self, name: Str, slant: Char, lie: Str) -> Bool {
     @pieces.get_or_insert(face, []).insert(0, Yarn { maker: name, dye: me.dye, sewn: @steps })
   }
 
+  @deeds.push(Deed { maker: name, made: :stitch(piece) })
   true
 }
 
@@ -93,22 +105,25 @@ fn Model.make(edit self, name: Str, word: Str) -> Bool {
     "dye woad" => me.dye = "woad"
     "unpick 1" => {
       for piece, edit pile in @pieces {
-        is_near = [piece.place, under(piece.place)].any(place => {
-          apart(place.0, me.place.0) <= 1 and (place.1 - me.place.1).abs() <= 1
-        })
-
-        if is_near { pile.retain(yarn => yarn.maker != name) }
+        if is_within(1, piece.place, me.place) { pile.retain(yarn => yarn.maker != name) }
       }
 
       @pieces.retain((_, pile) => not pile.is_empty())
+      @deeds.retain(deed => {
+        not (deed.maker == name
+          and deed.made is :stitch(piece)
+          and is_within(1, piece.place, me.place))
+      })
     }
     "knot hello" => {
       if @knots.has(me.place) { return false }
       for place in [me.place, under(me.place)] { @knots[place] = name }
+      @deeds.push(Deed { maker: name, made: :knot(me.place) })
     }
     "untie" => {
       if @knots.get(me.place) != name { return false }
       for place in [me.place, under(me.place)] { @knots.swap_remove(place) }
+      @deeds.retain(deed => not (deed.made is :knot(place) and is_within(0, place, me.place)))
     }
     else => panic("the model has no {word}")
   }
@@ -133,6 +148,10 @@ fn Model.name_side(edit self, name: Str) -> Bool {
       if not @is_worked(first) or not @is_worked(second) { continue }
       @motifs.push((first, second))
       @offers.retain(offer => offer != first)
+      @deeds.retain(deed => deed.made != :offer(first))
+      caption = "Motif {@motifs.size}, from lap {@steps / 480 + 1}: "
+        + "{first.maker}'s \"rose\" at {first.center} and {name}'s \"rose\" at {second.center}."
+      @deeds.push(Deed { maker: name, made: :motif(first.maker, caption) })
       return true
     }
   }
@@ -140,7 +159,59 @@ fn Model.name_side(edit self, name: Str) -> Bool {
   if not @is_worked(Offer { maker: name, center: along }) { return false }
   @offers.retain(offer => offer.maker != name)
   @offers.push(Offer { maker: name, center: along })
+  @deeds.retain(deed => not (deed.maker == name and deed.made is :offer(_)))
+  @deeds.push(Deed { maker: name, made: :offer(Offer { maker: name, center: along }) })
   true
+}
+
+fn Model.is_news(self, name: Str, index: Int) -> Bool {
+  deed = @deeds[index]
+  if deed.maker == name or deed.heard_by.has(name) { return false }
+  earlier = @deeds[..index]
+  match deed.made {
+    :stitch(Piece { place, .. }) | :knot(place) => earlier.any(work => {
+      work.maker == name
+        and work.made is :stitch(Piece { place: hers, .. }) | :knot(hers)
+        and is_within(3, hers, place)
+    })
+    :offer(offer) => @is_worked(offer)
+      and earlier.count(work => {
+        work.maker == name
+          and work.made is :stitch(piece)
+          and piece.lie == "front"
+          and apart(piece.place.0, (offer.center + 240) % 480) <= 7
+      }) >= 8
+    :motif(offerer, _) => offerer == name
+  }
+}
+
+fn label(place: Place) -> Text { "{place.0},{place.1}" }
+
+fn Model.hear_news(edit self, name: Str) -> Text? {
+  var lines = Map<Text, Text>(), counts = Map<Text, Int>()
+  for index in 0..@deeds.size {
+    if not @is_news(name, index) { continue }
+    Deed { maker, made, .. } = @deeds[index]
+    key = if made is :stitch(piece) { "{maker} {piece.place.0 / 60}" } else { "{index}" }
+    if lines.size == 10 and not lines.has(key) {
+      return "{lines.values().join("\n")}\nThere's more news."
+    }
+
+    counts.increment(key)
+    lines[key] = match made {
+      :stitch(piece) =>
+        "{maker} sewed {counts[key]} stitch{if counts[key] == 1 { "" } else { "es" }} "
+          + "by your work, the latest at {label(piece.place)}, beneath {label(under(piece.place))}."
+      :knot(place) => "{maker}'s knot at {label(place)} says: hello"
+      :offer(offer) =>
+        "{maker} calls her side \"rose\", and waits for yours at {(offer.center + 240) % 480}."
+      :motif(_, caption) => caption
+    }
+
+    @deeds[index].heard_by.add(name)
+  }
+
+  if lines.is_empty() { none } else { lines.values().join("\n") }
 }
 
 fn Model.advance(edit self) {
@@ -227,6 +298,14 @@ fn expect_alike(world: World, model: Model) {
   expect made.map(motif => (offer_of(motif.first), offer_of(motif.second))) == model.motifs
 }
 
+// Returns false if she had no news.
+fn expect_same_news(edit world: World, edit model: Model, name: Name) -> Bool {
+  reply = model.hear_news(name)
+  expect news.has_any(world, name) == (reply is not none)
+  expect world.hear_news(name) == reply
+  reply is not none
+}
+
 const names: [Name] = ["ann", "bo", "cy", "di"]
 
 const shared_moves: [Str] = [
@@ -271,7 +350,13 @@ test "the world agrees with a plain model" (seed: u64) {
   expect type_in(edit world, "di", "snip n5 w139 {patch} e139 n5 sew")
   model.players["di"].spool = 20
 
+  // In some games they ask so seldom that replies fill up.
+  asks_every = 1 + rng.below(30)
   for _ in 0..530 {
+    if rng.below(asks_every) == 0 {
+      _ = expect_same_news(edit world, edit model, names[rng.below(names.size)])
+    }
+
     name = names[rng.below(names.size)]
     match rng.below(20) {
       0 => for _ in 0..rng.below(500) {
@@ -290,6 +375,10 @@ test "the world agrees with a plain model" (seed: u64) {
         expect type_in(edit world, name, words.join(" "), runs_out) == is_done
       }
     }
+  }
+
+  for name in names {
+    while expect_same_news(edit world, edit model, name) {}
   }
 
   expect_alike(world, model)
