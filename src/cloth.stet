@@ -19,16 +19,16 @@ type Pile = (Along, Across, u8, u8)
 // A pile and a layer in it. Later thread is on a higher layer, and unpicking may leave gaps.
 type Key = (Along, Across, u8, u8, Int)
 
-// A maker and a pile, in an order that keeps her stitches through one column together.
+// A maker and a pile, in an order that keeps her stitches together, and within them those that go
+// through one column.
 type OwnKey = (Text, u8, Along, Across, u8)
 
 fn own_key(maker: Str, pile: Pile) -> OwnKey { (maker, pile.3, pile.0, pile.1, pile.2) }
 
-data ThreadIndexes { maker: store.Index<Text>, own: store.Index<OwnKey>, serial: store.Index<Int> }
+data ThreadIndexes { own: store.Index<OwnKey>, serial: store.Index<Int> }
 
 ThreadIndexes is store.Indexes<Key, Thread> {
   fn add_keys(edit self, key: Key, thread: Thread) {
-    @maker.add(thread.maker)
     @own.add_unique(own_key(thread.maker, pile_at(key)))
     @serial.add(thread.serial)
   }
@@ -89,7 +89,7 @@ pub proof fn stitch_and_reverse_agree(cloth: Cloth, stitch: Stitch, count: Size)
 }
 
 pub fn Cloth.spool_left(self, maker: Str) -> Int {
-  spool_size - @threads.count_by(it => it.maker, maker)
+  spool_size - @threads.all_by(it => it.own).under(maker).count()
 }
 
 // How many stitches `maker` has sewn through from this face, within `reach` along the ribbon.
@@ -103,7 +103,7 @@ pub fn Cloth.count_sewn(self, maker: Str, center: Along, reach: Steps) -> Int {
 
 // Each of `maker`'s stitches, as she saw it when she sewed it.
 pub fn Cloth.stitches_of(self, maker: Str) -> List<(Stitch, Serial)> {
-  @threads.all_with_key(it => it.maker, maker).map(row => {
+  @threads.all_by(it => it.own).under(maker).map(row => {
     (stitch_of(pile_at(row.key())), row.read(thread => thread.serial))
   })
 }
@@ -172,7 +172,7 @@ pub fn Cloth.unpick(edit self, maker: Str, spot: Spot, reach: Steps) {
     }
   }
 
-  for key in @threads.all_with_key(it => it.maker, maker).keys() {
+  for key in @threads.all_by(it => it.own).under(maker).keys() {
     worked_from = Spot { along: key.0, across: key.1 }
     if min(spot.distance(worked_from), spot.distance(worked_from.beneath())) <= reach {
       @threads.remove(key)
