@@ -22,10 +22,13 @@ pub data Side { maker: Text, center: Along, title: Title, serial: Serial = 0 }
 // offer, and the second side's serial tells when the motif was made.
 pub data Motif { first: Side, second: Side, pictures: (Picture, Picture), lap: Int }
 
-data OfferIndexes { center: store.Index<Along> }
+data OfferIndexes { center: store.Index<Along>, serial: store.Index<Int> }
 
 OfferIndexes is store.Indexes<Text, Side> {
-  fn add_keys(edit self, _maker: Text, side: Side) { @center.add(side.center) }
+  fn add_keys(edit self, _maker: Text, side: Side) {
+    @center.add(side.center)
+    @serial.add(side.serial)
+  }
 }
 
 data MotifIndexes { maker: store.Index<Text>, center: store.Index<Along> }
@@ -58,7 +61,7 @@ fn Motifs.has_room(self, maker: Str) -> Bool {
   @named.count_by(it => it.maker, maker) < max_motifs_each
 }
 
-pub fn Motifs.offers_at(self, center: Along) -> List<Side> {
+fn Motifs.offers_at(self, center: Along) -> List<Side> {
   claim every offer in result { offer.center == center }
   claim every maker: Text {
     if @offers.row(maker) is some(offer) and offer.center == center { result.has(offer) }
@@ -86,6 +89,21 @@ pub fn Motifs.would_accept(self, offer: Side, name: Str, cloth: Cloth) -> Bool {
   claim result == (@is_open(offer, name, opposite(offer.center), cloth) and @has_room(name))
 
   offer.maker != name and @has_room(name) and @has_room(offer.maker) and is_worked(offer, cloth)
+}
+
+// The earliest few of the waiting offers that are wanted.
+pub fn Motifs.first_offers(self, count: Size, is_wanted: fn(Side) -> Bool) -> List<Side> {
+  var found = List<Side>()
+  for row in @offers.all_by(it => it.serial) {
+    if found.size == count { break }
+    if row.read(is_wanted) { found.push(row.value()) }
+  }
+
+  found
+}
+
+pub fn Motifs.is_waiting(self, offer: Serial) -> Bool {
+  @offers.count_by(it => it.serial, offer) > 0
 }
 
 // The motifs that answered one of `maker`'s offers after `serial`, with their numbers.

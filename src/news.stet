@@ -2,8 +2,6 @@
 // costs the same however many would hear of it, and whatever has been unpicked is never found.
 import server/store
 import ./bulletin { Bulletin, Line }
-import ./motifs { Side }
-import ./ribbon
 import ./serial { Serial }
 import ./work { Work }
 import ./world { World }
@@ -43,8 +41,7 @@ pub fn Bookmarks.is_unchanged(self, before: Bookmarks) -> Bool {
 // Her next reply, if she has news, and where her bookmark belongs once she has heard it.
 pub fn next_reply(world: World, name: Str) -> (Text?, Bookmark) {
   var mark = world.bookmarks.of(name)
-  hers = work.of(name, world.cloth, world.knots)
-  found = gather(world, name, hers, mark, max_lines)
+  found = gather(world, name, mark, max_lines)
 
   // It stays where it is if the reply stopped at an offer that's behind it.
   mark.heard = match found.stopped_at {
@@ -52,9 +49,7 @@ pub fn next_reply(world: World, name: Str) -> (Text?, Bookmark) {
     none => world.serials.latest
   }
 
-  // She can forget an offer that has gone, or that her work is no longer enough for.
-  waiting = Set.of(offers_over(world, hers).map(offer => offer.serial))
-  mark.heard_offers.retain(serial => waiting.has(serial))
+  mark.heard_offers.retain(serial => world.motifs.is_waiting(serial))
   for line in found.lines {
     if line is :offer(side) { mark.heard_offers.add(side.serial) }
   }
@@ -66,13 +61,13 @@ pub fn next_reply(world: World, name: Str) -> (Text?, Bookmark) {
 
 // It looks with no room for a line, so that it stops at the first piece.
 pub fn has_any(world: World, name: Str) -> Bool {
-  hers = work.of(name, world.cloth, world.knots)
-  gather(world, name, hers, world.bookmarks.of(name), 0).stopped_at is not none
+  gather(world, name, world.bookmarks.of(name), 0).stopped_at is not none
 }
 
 // There may be any number of stitches, so they're walked in order, and only until the reply is
 // full.
-fn gather(world: World, name: Str, hers: Work, mark: Bookmark, room: Size) -> Bulletin {
+fn gather(world: World, name: Str, mark: Bookmark, room: Size) -> Bulletin {
+  hers = work.of(name, world.cloth, world.knots)
   var found = Bulletin(room)
   var others = all_but_stitches(world, name, hers, mark, room).sorted_by(other => -other.0)
   if hers.began is some(began) {
@@ -103,14 +98,15 @@ fn all_but_stitches(
   mark: Bookmark,
   room: Size,
 ) -> List<(Serial, Line)> {
+  // One more than fits is enough to stop the reply.
+  offers = world.motifs.first_offers(room + 1, offer => {
+    hers.is_enough_for(offer)
+      and not mark.heard_offers.has(offer.serial)
+      and world.motifs.would_accept(offer, name, world.cloth)
+  })
+
   var found = List<(Serial, Line)>()
-  for offer in offers_over(world, hers).sorted_by(offer => offer.serial) {
-    if found.size > room { break }  // No reply could reach the rest, and each is costly to check.
-    if mark.heard_offers.has(offer.serial) { continue }
-    if world.motifs.would_accept(offer, name, world.cloth) {
-      found.push((offer.serial, :offer(offer)))
-    }
-  }
+  for offer in offers { found.push((offer.serial, :offer(offer))) }
 
   for (spot, knot) in world.knots.tied_after(mark.heard) {
     if knot.maker != name and hers.is_by(spot, knot.serial) {
@@ -123,15 +119,4 @@ fn all_but_stitches(
   }
 
   found
-}
-
-// The waiting offers that she has enough older stitches to answer.
-fn offers_over(world: World, hers: Work) -> List<Side> {
-  var offers = List<Side>()
-  for center in 0..ribbon.lap {
-    since = hers.enough_since(ribbon.opposite(center)) else continue
-    offers.append(world.motifs.offers_at(center).filter(offer => since < offer.serial))
-  }
-
-  offers
 }

@@ -2,7 +2,7 @@
 // still has, makes it news to her.
 import ./cloth { Cloth }
 import ./knots { Knots }
-import ./motifs
+import ./motifs { Side }
 import ./ribbon { Along, Spot }
 import ./serial { Serial }
 
@@ -47,14 +47,15 @@ fn Work.add_to_sides(edit self, along: Along, serial: Serial) {
   }
 }
 
-// The serial of the stitch that gave her enough for a motif's side here, if she has enough.
-pub fn Work.enough_since(self, center: Along) -> Serial? {
-  @sides[center].get(motifs.min_stitches - 1)
-}
-
 fn index_of(spot: Spot) -> Int { spot.along * ribbon.width + spot.across }
 
 // Whether a thing with this serial, made at this spot, is by her work.
 pub fn Work.is_by(self, spot: Spot, serial: Serial) -> Bool {
   @near_since[index_of(spot)] is some(since) and since < serial
+}
+
+// Whether she has enough stitches from before this offer, on its other face, to answer it.
+pub fn Work.is_enough_for(self, offer: Side) -> Bool {
+  side = @sides[ribbon.opposite(offer.center)]
+  side.count(serial => serial < offer.serial) >= motifs.min_stitches
 }
