@@ -1,4 +1,5 @@
 // Carries out a signed-in snail's requests. A change gets its reply only once it's on disk.
+import cores
 import server/store
 import ./awake
 import ./gallery
@@ -29,7 +30,7 @@ pub fn answer(name: Name, request: Request) -> Text? {
     :name_motif(title) => name_motif(name, title)
     :show_motif(number) => gallery.show(database.state(), number, database.state().snail(name).lens)
     :list_motifs(latest) => gallery.list(database.state(), latest)
-    :news => save_for(name, (world, me) => world.hear_news(me)) else no_news
+    :news => hear_news(name)
     :news_again => database.state().bookmarks.of(name).last_reply else no_news
     :help => help.commands
     :quit => none
@@ -39,8 +40,26 @@ pub fn answer(name: Name, request: Request) -> Text? {
 pub fn welcome(name: Name) -> Text {
   tug(name, Set.of([database.state().spot_of(name)]))
   greeting = "Welcome, {name}. {help.first_steps}\n{look(name)}"
-  if not news.has_any(database.state(), name) { return greeting }
-  "{greeting}\nYou have news. Type: news"
+  world = database.state()
+  match cores.compute(() => news.has_any(world, name)) {
+    some(true) => "{greeting}\nYou have news. Type: news"
+    some(false) | none => greeting  // It's none only if her connection is being ended.
+  }
+}
+
+// Finding news takes longer the more has been sewn since she asked. So it's done outside the change
+// that marks it as heard, and others go on meanwhile. Returns none if her connection is being
+// ended.
+fn hear_news(name: Name) -> Text? {
+  loop {
+    saved = database.state()
+    reading = try cores.compute(() => news.read_next(saved, name))
+
+    // A connection that this one displaced may have got there first.
+    if save_for(name, (world, me) => world.mark_heard(me, reading)) {
+      return reading.reply else no_news
+    }
+  }
 }
 
 // A guest may ask for this too.

@@ -617,6 +617,24 @@ test "when snails sew and ask at once, each hears of every stitch once" {
   })
 }
 
+test "when she asks as she's being woken elsewhere, just one connection hears it" {
+  with_server(() => {
+    for name in ["ann", "bo"] {
+      hatch(name)
+      _ = send(name, "x")
+    }
+
+    replies = simulate(only: [], () => {
+      tasks.map(
+        [("ann", "news"), ("again", "wake ann lettuce leaf\nnews")],
+        ((connection, lines)) => { send(connection, lines) + notices(connection) },
+      )
+    })
+
+    expect replies.join("").count("bo sewed 2 stitches") == 1
+  })
+}
+
 test "whatever fails as a snail hatches, she wakes to her password or her name is still free" {
   with_server(() => {
     reply = simulate(() => send("egg", "hatch ann lettuce leaf"))

@@ -302,7 +302,8 @@ fn expect_alike(world: World, model: Model) {
 fn expect_same_news(edit world: World, edit model: Model, name: Name) -> Bool {
   reply = model.hear_news(name)
   expect news.has_any(world, name) == (reply is not none)
-  expect world.hear_news(name) == reply
+  reading = news.read_next(world, name)
+  expect reading.reply == reply and world.mark_heard(name, reading)
   reply is not none
 }
 

@@ -28,7 +28,15 @@ pub fn Bookmarks.new() -> Bookmarks { Bookmarks {} }
 
 pub fn Bookmarks.of(self, name: Str) -> Bookmark { @marks.get(name) else Bookmark {} }
 
-pub fn Bookmarks.put(edit self, name: Str, take mark: Bookmark) { @marks.put(name, mark) }
+// A snail's next reply, if she has news, and how hearing it moves her bookmark.
+pub type Reading { pub readonly reply: Text?, from: Bookmark, to: Bookmark }
+
+// Returns false if her bookmark has moved since the reading was made, which may then be a repeat.
+pub fn Bookmarks.move_on(edit self, name: Str, reading: Reading) -> Bool {
+  if @of(name) != reading.from { return false }
+  @marks.put(name, reading.to)
+  true
+}
 
 pub fn Bookmarks.is_changed_only_by(self, name: Str, before: Bookmarks) -> Bool {
   @marks.all_changes(before.marks, (changed, _, _) => changed == name)
@@ -38,9 +46,9 @@ pub fn Bookmarks.is_unchanged(self, before: Bookmarks) -> Bool {
   @marks.all_changes(before.marks, (_, _, _) => false)
 }
 
-// Her next reply, if she has news, and where her bookmark belongs once she has heard it.
-pub fn next_reply(world: World, name: Str) -> (Text?, Bookmark) {
-  var mark = world.bookmarks.of(name)
+pub fn read_next(world: World, name: Str) -> Reading {
+  from = world.bookmarks.of(name)
+  var mark = copy from
   found = gather(world, name, mark, max_lines)
 
   // It stays where it is if the reply stopped at an offer that's behind it.
@@ -56,7 +64,7 @@ pub fn next_reply(world: World, name: Str) -> (Text?, Bookmark) {
 
   reply = found.text()
   mark.last_reply = reply else mark.last_reply
-  (reply, mark)
+  Reading { reply, from, to: mark }
 }
 
 // It looks with no room for a line, so that it stops at the first piece.

@@ -18,7 +18,9 @@ fn type_in(edit world: World, name: Name, line: Str) {
 }
 
 fn ask(edit world: World, name: Name) -> List<Text> {
-  (world.hear_news(name) else "").lines().map(line => copy line)
+  reading = read_next(world, name)
+  expect world.mark_heard(name, reading)
+  (reading.reply else "").lines().map(line => copy line)
 }
 
 test "a stitch is news within 3 steps of her work, around the seam and on either face" {
@@ -204,4 +206,16 @@ test "a bookmark keeps no offer that has stopped waiting" {
   }
 
   expect world.bookmarks.of("ann").heard_offers.size == 1
+}
+
+test "what's sewn while her news is being found is told next time, and no reading is heard twice" {
+  var world = heron_under("x e x e x e x e x")
+  reading = read_next(world, "ann")
+  type_in(edit world, "bo", "+")
+  expect world.mark_heard("ann", reading)
+  expect not world.mark_heard("ann", reading)
+  expect ask(edit world, "ann")
+    == ["bo sewed 2 stitches by your work, the latest at 273,6, beneath 33,4."]
+  expect not world.mark_heard("ann", reading)
+  expect ask(edit world, "ann") == []
 }

@@ -92,7 +92,9 @@ test "nobody may take away another's offer without answering it" {
 }
 
 test "only a snail herself may mark her news as heard" {
-  expect who_may(rose_and_heron(), after => { _ = after.hear_news("ann") }) == [:snail("ann")]
+  world = rose_and_heron()
+  reading = news.read_next(world, "ann")
+  expect who_may(world, after => { _ = after.mark_heard("ann", reading) }) == [:snail("ann")]
 }
 
 test "only the ancient snail may add a lap's picture" {

@@ -10,7 +10,7 @@ import ./ancient { Age }
 import ./cloth { Cloth }
 import ./knots { Knots }
 import ./motifs { Motifs, Side, Title }
-import ./news { Bookmarks }
+import ./news { Bookmarks, Reading }
 import ./picture { Picture }
 import ./refusal { Refusal }
 import ./ribbon { Along, Spot }
@@ -142,14 +142,12 @@ pub fn World.name_motif(edit self, name: Name, title: Title) -> Int? {
   @motifs.name(side, @cloth, @age.lap())
 }
 
-// Returns her next reply's worth of news, if she has any, and marks it as heard.
-pub fn World.hear_news(edit self, name: Name) -> Text? {
+// Returns false if the reading is out of date, and mustn't be sent.
+pub fn World.mark_heard(edit self, name: Name, reading: Reading) -> Bool {
   // It changes no stitch, knot, offer or motif.
   claim identical(self, World { ..old self, bookmarks: @bookmarks })
 
-  (reply, mark) = news.next_reply(self, name)
-  @bookmarks.put(name, mark)
-  reply
+  @bookmarks.move_on(name, reading)
 }
 
 // The ancient snail takes one step.
