@@ -29,6 +29,10 @@ pub fn check(reply: Str, expected: Str) {
   if not reply.contains(expected) { panic("expected {expected}, but got {reply}") }
 }
 
+pub fn check_exactly(reply: Str, expected: Str) {
+  if reply != expected { panic("expected just {expected}, but got {reply}") }
+}
+
 pub fn connect(port: net.Port) -> Client {
   var client = Client { socket: net.connect("127.0.0.1", port) }
   check(client.reply(), "ENDLESS HEM")

@@ -5,7 +5,7 @@ import io
 import net
 import settings
 import tasks
-import ./harness { check, Client, connect, hatch, start_server, stop_server }
+import ./harness { check, check_exactly, Client, connect, hatch, start_server, stop_server }
 
 const crowd_size = 44
 
@@ -19,6 +19,7 @@ fn send_costliest_lines(port: net.Port) {
   check(ann.ask("n e480 n e480 n e480"), "77 stitches")
   check(ann.ask("unpick ".repeat(146)), "79 stitches")
   check(ann.ask("n {"sew e480 ".repeat(113)}"), "Your spool ran out at 109,1,")
+  check(ann.ask("go 270,0 go 30,1 ".repeat(60)), "at 30,1")
   check(ann.ask("knot {"𝄞".repeat(200)}"), "ann's knot")
 }
 
@@ -59,9 +60,42 @@ fn sew_over_an_old_ribbon(port: net.Port) {
   stop_server(server)
 }
 
+// A build from before there was news saved this, and unrolled it so, after these lines:
+//   ann: x e x e x e x e x
+//   bo: snip s x e x e x e x; name a heron
+const ribbon_before_news = embed "ribbon_before_news/"
+const unrolled_before_news: Str = embed "unrolled_before_news.txt"
+
+fn hear_only_whats_new_on_an_old_ribbon(port: net.Port) {
+  io.make_folders("quiet")
+  for (name, bytes) in ribbon_before_news { io.save("quiet/{name}", bytes) }
+
+  server = start_server(port, "1h", "quiet")
+  var ann = connect(port), bo = connect(port)
+  check_exactly(ann.ask("unroll"), unrolled_before_news)
+  welcomes = ann.ask("wake ann lettuce leaf") + bo.ask("wake bo lettuce leaf")
+  if welcomes.contains("news") { panic("old work isn't news: {welcomes}") }
+  check_exactly(bo.ask("news"), "No news.")
+
+  check(bo.ask("e x"), "at 274,6")
+  check_exactly(
+    ann.ask("news"),
+    "bo sewed 2 stitches by your work, the latest at 274,6, beneath 34,4.",
+  )
+
+  // The offer is old, but its answer is new.
+  check(ann.ask("name a rose"), "Motif 1")
+  check_exactly(
+    bo.ask("news"),
+    `Motif 1, from lap 1: bo's "a heron" at 273 and ann's "a rose" at 33.`,
+  )
+  stop_server(server)
+}
+
 fn main() {
   port = settings.port("PORT") else panic("PORT isn't set")
   sew_over_an_old_ribbon(port)
+  hear_only_whats_new_on_an_old_ribbon(port)
 
   first_run = start_server(port, "1h")
   send_costliest_lines(port)

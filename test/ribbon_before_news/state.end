@@ -1,0 +1,2 @@
+
+1730884077 6539 15 2 4965
