@@ -5,7 +5,7 @@ import ./ancient { Age }
 import ./dye { Dye }
 import ./refusal { Refusal }
 import ./ribbon { Across, Along, Spot, Steps }
-import ./serial { Serial }
+import ./serial { Serial, Serials }
 import ./stitch { Lie, Slant, Stitch }
 
 // How many stitches one snail may have on the ribbon, so that she can't fill it alone.
@@ -283,6 +283,23 @@ pub fn Cloth.is_changed_only_by(self, name: Str, before: Cloth, now: Age) -> Boo
     (was is none or was?.maker == name)
       and (thread is none or (thread?.maker == name and thread?.sewn == now))
   })
+}
+
+// What `is_numbered` means, for every row.
+pub spec fn Cloth.has_serials(self, before: Cloth, from: Serials, to: Serials) -> Bool {
+  every key: Key {
+    if @threads.row(key) != before.threads.row(key) and @threads.row(key) is some(thread) {
+      to.is_new(thread.serial, from)
+    }
+  }
+}
+
+// Whether each stitch that has been sewn since `before` has a serial that was given out meanwhile.
+pub fn Cloth.is_numbered(self, before: Cloth, from: Serials, to: Serials) -> Bool {
+  @threads.all_changes(
+    before.threads,
+    (_, _, row) => row is not some(thread) or to.is_new(thread.serial, from),
+  )
 }
 
 // Whether all that has changed since `before` is the color of thread that's a lap old by `now`.

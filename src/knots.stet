@@ -2,7 +2,7 @@
 import server/store
 import ./refusal { Refusal }
 import ./ribbon { Across, Along, Spot, Steps }
-import ./serial { Serial }
+import ./serial { Serial, Serials }
 
 pub const max_knots_each = 50
 pub const max_note_chars = 200
@@ -127,6 +127,23 @@ pub fn Knots.is_changed_only_by(self, name: Str, before: Knots) -> Bool {
   @tied.all_changes(before.tied, (_, was, knot) => {
     (was is none or was?.maker == name) and (knot is none or knot?.maker == name)
   })
+}
+
+// What `is_numbered` means, for every row.
+pub spec fn Knots.has_serials(self, before: Knots, from: Serials, to: Serials) -> Bool {
+  every key: Key {
+    if @tied.row(key) != before.tied.row(key) and @tied.row(key) is some(knot) {
+      to.is_new(knot.serial, from)
+    }
+  }
+}
+
+// Whether each knot that has been tied since `before` has a serial that was given out meanwhile.
+pub fn Knots.is_numbered(self, before: Knots, from: Serials, to: Serials) -> Bool {
+  @tied.all_changes(
+    before.tied,
+    (_, _, row) => row is not some(knot) or to.is_new(knot.serial, from),
+  )
 }
 
 pub fn Knots.is_unchanged(self, before: Knots) -> Bool {

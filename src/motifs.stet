@@ -6,7 +6,7 @@ import ./knots
 import ./picture { Picture }
 import ./refusal { Refusal }
 import ./ribbon { Along, opposite }
-import ./serial { Serial }
+import ./serial { Serial, Serials }
 
 pub const reach = 7  // A motif runs this far each way from its center, and from edge to edge.
 pub const min_stitches = 8
@@ -170,7 +170,7 @@ pub fn Motifs.name(edit self, side: Side, cloth: Cloth, lap: Int) -> Int? {
       and (old @named).row(number) is none
       and @named.differs_only_at(old @named, number)
       and @named.row(number) is some(motif)
-      and (motif.second.maker, motif.second.title) == (side.maker, side.title)
+      and motif.second == Side { ..side, center: motif.second.center }
       and (old self).offers_at(motif.first.center).has(motif.first)
       and @offers.differs_only_at(old @offers, motif.first.maker)
       and @offers.row(motif.first.maker) is none
@@ -251,6 +251,18 @@ pub fn Motifs.is_changed_only_by(self, name: Str, before: Motifs) -> Bool {
         and motif.second.maker == name
         and before.offers_at(motif.first.center).has(motif.first)
     })
+}
+
+// Whether each offer and motif since `before` has a serial that was given out meanwhile.
+pub fn Motifs.is_numbered(self, before: Motifs, from: Serials, to: Serials) -> Bool {
+  @offers.all_changes(
+    before.offers,
+    (_, _, row) => row is not some(offer) or to.is_new(offer.serial, from),
+  )
+    and @named.all_changes(
+      before.named,
+      (_, _, row) => row is not some(motif) or to.is_new(motif.second.serial, from),
+    )
 }
 
 pub fn Motifs.is_unchanged(self, before: Motifs) -> Bool {

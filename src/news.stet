@@ -29,7 +29,11 @@ pub fn Bookmarks.new() -> Bookmarks { Bookmarks {} }
 pub fn Bookmarks.of(self, name: Str) -> Bookmark { @marks.get(name) else Bookmark {} }
 
 // A snail's next reply, if she has news, and how hearing it moves her bookmark.
-pub type Reading { pub readonly reply: Text?, from: Bookmark, to: Bookmark }
+pub type Reading {
+  pub readonly reply: Text?,
+  pub readonly from: Bookmark,
+  pub readonly to: Bookmark,
+}
 
 // Returns false if her bookmark has moved since the reading was made, which may then be a repeat.
 pub fn Bookmarks.move_on(edit self, name: Str, reading: Reading) -> Bool {
@@ -47,6 +51,12 @@ pub fn Bookmarks.is_unchanged(self, before: Bookmarks) -> Bool {
 }
 
 pub fn read_next(world: World, name: Str) -> Reading {
+  claim result.from == world.bookmarks.of(name)
+
+  // What `news again` repeats is her latest reply that had news.
+  claim result.to.last_reply
+    == if result.reply is none { result.from.last_reply } else { result.reply }
+
   from = world.bookmarks.of(name)
   var mark = copy from
   found = gather(world, name, mark, max_lines)

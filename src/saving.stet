@@ -14,6 +14,11 @@ pub inline fn save_for<T: Copy + Owned, E: Copy + Owned>(
     is_her_own = world.is_changed_only_by(name, before)
     tx.guard_rule("a snail changes only what's hers", is_her_own)
     must_be_proved(is_her_own)
+
+    // Otherwise it could land behind a bookmark, and never be told, or stay ahead of one forever.
+    is_numbered = world.is_numbered(before)
+    tx.guard_rule("what's new is numbered after all that came before", is_numbered)
+    must_be_proved(is_numbered)
     outcome
   })
 }
@@ -44,12 +49,20 @@ fn World.is_changed_only_by(self, name: Name, before: World) -> Bool {
     and @age == before.age  // Moving the clock on would make everyone's thread old.
 }
 
+fn World.is_numbered(self, before: World) -> Bool {
+  @serials.latest >= before.serials.latest
+    and @cloth.is_numbered(before.cloth, before.serials, @serials)
+    and @knots.is_numbered(before.knots, before.serials, @serials)
+    and @motifs.is_numbered(before.motifs, before.serials, @serials)
+}
+
 fn World.is_only_redyed(self, before: World) -> Bool {
   @cloth.is_only_redyed(before.cloth, @age)
     and @knots.is_unchanged(before.knots)
     and @motifs.is_unchanged(before.motifs)
     and @snails.all_changes(before.snails, (_, _, _) => false)
     and @bookmarks.is_unchanged(before.bookmarks)
+    and @serials.latest == before.serials.latest
 }
 
 // These hold whoever a change is made for.

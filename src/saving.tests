@@ -97,6 +97,28 @@ test "only a snail herself may mark her news as heard" {
   expect who_may(world, after => { _ = after.mark_heard("ann", reading) }) == [:snail("ann")]
 }
 
+test "a stitch, knot, offer or motif has to have a serial that's new" {
+  var world = rose_and_heron()
+  _ = world.name_motif("ann", "rose")
+  var after = copy world
+  (ahead, is_fair) = each((-1, false), (0, true), (1, false))
+  serial = after.serials.next() + ahead
+  spot = Spot { along: 0, across: 0 }
+  match each("stitch", "knot", "ann", "bo") {
+    "stitch" => after.cloth.sew(
+      Stitch { spot, slant: :flat, lie: :front },
+      Thread { maker: "bo", dye: :woad, serial },
+    )
+    "knot" => after.knots.tie(spot, Knot { maker: "bo", note: "hello", serial })
+    maker => {
+      side = Side { maker, center: world.spot_of(maker).along, title: "heron", serial }
+      _ = after.motifs.name(side, world.cloth, 1)
+    }
+  }
+
+  expect after.is_numbered(world) == is_fair
+}
+
 test "only the ancient snail may add a lap's picture" {
   expect who_may(rose_and_heron(), after => after.album.add(2, after.whole_ribbon())) == [:ancient]
 }

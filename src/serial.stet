@@ -11,6 +11,11 @@ pub Serials is store.Row
 
 pub fn Serials.new() -> Serials { Serials {} }
 
+// Whether this number has been given out since `before`.
+pub fn Serials.is_new(self, serial: Serial, before: Serials) -> Bool {
+  before.latest < serial <= @latest
+}
+
 pub fn Serials.next(edit self) -> Serial {
   @latest += 1
   @latest

@@ -130,6 +130,10 @@ pub fn Snail.make(
   // All that she sews or ties is in her name and dated now, and she takes out only her own.
   claim cloth.is_work_of(name, old cloth, now) and knots.is_work_of(name, old knots)
 
+  claim serials.latest >= old serials.latest
+    and cloth.has_serials(old cloth, old serials, serials)
+    and knots.has_serials(old knots, old serials, serials)
+
   claim if succeeds and move is :tie(note) {
     knots.at(@spot) == Knot { maker: name, note, serial: serials.latest, tied_at: @spot }
   }

@@ -83,6 +83,9 @@ pub fn World.play(edit self, name: Name, moves: [Move]) -> Outcome {
 
   claim @cloth.is_work_of(name, old @cloth, @age) and @knots.is_work_of(name, old @knots)
   claim if succeeds { @snails.differs_only_at(old @snails, name) }
+  claim @serials.latest >= old @serials.latest
+    and @cloth.has_serials(old @cloth, old @serials, @serials)
+    and @knots.has_serials(old @knots, old @serials, @serials)
 
   // She's saved where her moves lead, one step at a time.
   claim if succeeds and (old @snails).row(name) is some(was) {
@@ -146,6 +149,10 @@ pub fn World.name_motif(edit self, name: Name, title: Title) -> Int? {
 pub fn World.mark_heard(edit self, name: Name, reading: Reading) -> Bool {
   // It changes no stitch, knot, offer or motif.
   claim identical(self, World { ..old self, bookmarks: @bookmarks })
+
+  // A reading is heard just if her bookmark is still where it began, and then it's where it ended.
+  claim result == ((old @bookmarks).of(name) == reading.from)
+  claim @bookmarks.of(name) == if result { reading.to } else { (old @bookmarks).of(name) }
 
   @bookmarks.move_on(name, reading)
 }
