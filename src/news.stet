@@ -42,6 +42,10 @@ pub fn Bookmarks.move_on(edit self, name: Str, reading: Reading) -> Bool {
   true
 }
 
+pub spec fn Bookmarks.differs_only_at(self, before: Bookmarks, name: Str) -> Bool {
+  @marks.has_same_origin(before.marks) and @marks.differs_only_at(before.marks, name)
+}
+
 pub fn Bookmarks.is_changed_only_by(self, name: Str, before: Bookmarks) -> Bool {
   @marks.all_changes(before.marks, (changed, _, _) => changed == name)
 }

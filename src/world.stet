@@ -147,8 +147,9 @@ pub fn World.name_motif(edit self, name: Name, title: Title) -> Int? {
 
 // Returns false if the reading is out of date, and mustn't be sent.
 pub fn World.mark_heard(edit self, name: Name, reading: Reading) -> Bool {
-  // It changes no stitch, knot, offer or motif.
+  // It changes no stitch, knot, offer or motif, and nobody else's bookmark.
   claim identical(self, World { ..old self, bookmarks: @bookmarks })
+  claim @bookmarks.differs_only_at(old @bookmarks, name)
 
   // A reading is heard just if her bookmark is still where it began, and then it's where it ended.
   claim result == ((old @bookmarks).of(name) == reading.from)
