@@ -63,17 +63,19 @@ None.
   the other face, and answers the nearest offer that she can. A tie goes to the western one, and
   then to the maker whose name sorts first. A snail has one offer at a time.
 - Naming a motif doesn't lock its cloth. It keeps its pictures from when it was named.
-- News is what other snails have done that she hasn't yet heard by `news`, connected or not: stitches
-  and knots by her work, a waiting offer that she could answer with her work by going there, and a
-  motif that answered her offer. Whatever has since been unpicked, untied, replaced or answered isn't
-  news. Nor is dyeing, or anything on a ribbon from before there was news.
-- For each thing, her work is her stitches and knots that were there before it, and still are. By her
-  work is within 3 steps on either face, as `unpick 3` measures.
-- An offer isn't news while its maker has too few stitches left there. If she sews enough again, it's
-  news to those who haven't heard it. Naming a side again makes a new offer, even in the same words.
+- News is what other snails have done that she hasn't yet heard by `news`, connected or not:
+  stitches and knots by her work, a waiting offer that she could answer with her work by going
+  there, and a motif that answered her offer. Whatever has since been unpicked, untied, replaced or
+  answered isn't news. Nor is dyeing, or anything on a ribbon from before there was news.
+- For each thing, her work is her stitches and knots that were there before it, and still are. By
+  her work is within 3 steps on either face, as `unpick 3` measures.
+- An offer isn't news while its maker has too few stitches left there. If she sews enough again,
+  it's news to those who haven't heard it. Naming a side again makes a new offer, even in the same
+  words.
 - `news` goes in the order that things happened. A sewer's stitches share a line for each 60-step
-  panel that she stood in. A reply stops just before the first thing that needs an eleventh line, says
-  "There's more news.", and the next goes on from there.
+  panel that she stood in. A reply stops just before the first thing that needs an eleventh line,
+  says "There's more news.", and the next goes on from there. A large count has commas, as a spool's
+  does.
 - News is heard once its reply is saved, even if the connection or the server then fails before it
   arrives. `news again` repeats her latest reply that had news, word for word, and marks nothing.
 - If she has news when she wakes, the welcome's last line says so. Waking marks nothing as heard.

@@ -13,21 +13,32 @@ somebody else's view.
 long the ancient snail takes over a step, so a lap takes her 80 minutes. Try `--pace 100ms` to watch
 the seasons turn. There's no TLS, so players shouldn't use a password that matters.
 
-A ribbon from before snails could sew over each other opens as it was. The earlier build can't open
-it again, so copy the folder first if you may want to go back.
+A ribbon that an earlier build saved opens as it was, and nothing that's already on it is news. That
+build can't open it again, so copy the folder first if you may want to go back.
 
 ### Memory
-Stitches and motifs are kept in memory, and nothing clears them away. One address can hatch 100
-snails an hour. As measured on the built server, over 500 snails with the longest names, that adds:
+Stitches, motifs and each snail's latest news are kept in memory, and nothing clears them away. One
+address can hatch 100 snails an hour. As measured on the built server, over 500 snails with the
+longest names, that adds:
 
 | By | In an hour | Memory |
 |-|-|-|
-| stitches | 100 full spools, or 200,000 stitches | about 18 MB |
-| motifs | 5,000, since the same work may be named again | about 15 MB |
+| stitches | 100 full spools, or 200,000 stitches | about 15 MB |
+| motifs | 5,000, since the same work may be named again | about 13 MB |
+| news | 100 of the longest replies, kept for `news again` | about 1 MB |
 
-Together that's about 800 MB a day. Once three quarters of `STET_MEMORY` (or of the machine's
-memory) is in use, hatching fails with "The loom is stuck". Leave room for Old Selvage too, who
-briefly needs about 300 bytes for each thread that she redyes in a step.
+Together that's about 700 MB a day. A snail also keeps a number for each waiting offer that she has
+heard of. Once three quarters of `STET_MEMORY` (or of the machine's memory) is in use, hatching
+fails with "The loom is stuck", and so may `news`, which has to save what she has heard.
+
+### Waits
+Each of Old Selvage's steps is one save, so that a column is never half dyed. All moves, namings,
+hatchings and `news` wait for it, and she briefly needs about 400 bytes for each thread that she
+redyes, so leave room for that. With 10,000 snails' thread on one column, or 1.6 million threads to
+redye, the wait was about 7 seconds and she took 660 MB. It comes again each season.
+
+Waking and `news` look through what has been sewn since the snail last asked. That takes up to about
+0.15 s for each 100 full spools, and other snails go on meanwhile.
 
 ### Behind a proxy
 The server sees only the proxy's address, so it takes all of its players for one visitor.
@@ -89,6 +100,9 @@ They're also checked as each change runs, and nothing is saved if one is broken.
   line is saved as that snail's, is only tested.
 - **The ancient snail changes only the color of thread that's a lap old.** She makes or removes no
   stitch, and touches no knot, motif, offer or snail. Nobody else moves her on.
+- **Nobody else can mark a snail's news as heard,** or change what `news again` repeats to her.
+- **Each new stitch, knot, offer and motif is numbered after all that earlier changes made.** `news`
+  goes by those numbers. The order within one line of moves is only tested.
 - **A new motif has two different makers on opposite faces,** each with at least 8 stitches counted
   for her side. One had offered her name for it, and the other answers. The counting is only tested.
 - **A finished lap's saved picture never changes,** nor does a named motif, nor a snail's password.
@@ -102,6 +116,11 @@ and putting the world into words and pictures, are only tested.
 - **Crawling straight on, east or west, leads over the other face and home** in one lap and no
   sooner, whatever is left on the spool. Only the edge can refuse any other crawl. After any line of
   moves, a snail is saved where its steps lead. Which way each direction points is only tested.
+- **`go` and `news` change no stitch, knot, offer or motif.** Once its spot has been read, `go` is
+  never refused, ends there, and leaves her thread set as it was. The way that it takes, and the
+  turns that it costs, are only tested.
+- **A reply is marked as heard only if she's still as far on with her news as when it was worked
+  out.** One that has news is kept for `news again`, and "No news." leaves the one before.
 - **A crawl snips the thread only if the spool is empty and a step needs a new stitch.** It then
   gives the first spot that it left unsewn. Counting the spool, and choosing the first such spot in
   a whole line, are only tested.
@@ -124,14 +143,19 @@ The proofs take the store's word for how its tables behave, and say nothing of a
 
 ## What's only tested
 - **Whatever was answered survives a restart.** src/main.tests runs the server on a simulated disk.
-  It tries crashes, power failures and disk faults during a line of moves, a hatching, a naming and
-  the end of a lap.
+  It tries crashes, power failures and disk faults during a line of moves, a hatching, a naming,
+  `news` and the end of a lap.
+- **`news` tells each piece of her news exactly once.** That covers what counts as news, its order,
+  where a full reply stops and the next goes on, and the welcome's last line. If a reply is saved
+  but never arrives, `news again` has it.
 - **No reply depends on a password,** beyond whether she hatches or wakes. One test plays the same
   scene with two passwords, and compares the replies. The compiler keeps the code that words a reply
   from reading a password's hash.
-- **Moves, knots, motifs, redyeing and each lap's picture follow NOTES.md.** src/model.tests has
-  four snails play at random, and compares the outcome with a plain model.
+- **Moves, knots, motifs, news, redyeing and each lap's picture follow NOTES.md.** src/model.tests
+  has four snails play at random, and compares the outcome with a plain model.
 - Tugs, notices, views, rate limits and the numbers in the quotas have tests of their own.
 - test/run.stet covers the whole ribbon with stitches on the built server, sends the costliest
-  lines, and kills it. It also opens a ribbon that an earlier build saved.
+  lines, and kills it. It also opens the ribbons that two earlier builds saved.
 - test/piles.stet times a step, `look` and `unroll` with 100 spools piled on the same stitches.
+- test/news.stet times waking, `news` and a step with 100 spools sewn by one snail's work, and far
+  from another's.
