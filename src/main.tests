@@ -617,6 +617,19 @@ test "when snails sew and ask at once, each hears of every stitch once" {
   })
 }
 
+test "a stitch that's sewn just as she asks is in that reply or the next" {
+  with_server(() => {
+    hatch("ann")
+    hatch("bo")
+    _ = send("ann", "x")
+    replies = simulate(only: [], () => {
+      tasks.map(["ann", "bo"], name => send(name, if name == "ann" { "news" } else { "/" }))
+    })
+
+    expect (replies[0] + send("ann", "news")).count("bo sewed 1 stitch ") == 1
+  })
+}
+
 test "when she asks as she's being woken elsewhere, just one connection hears it" {
   with_server(() => {
     for name in ["ann", "bo"] {
