@@ -21,6 +21,10 @@ None.
 10. `news` tells me each piece of my news exactly once. No full reply, restart or other snail's
     asking drops or repeats any.
 11. `news` and `go` change no stitch, knot, offer or motif.
+12. No two snails ever have the same name at once.
+13. Once I'm told my new name, it wakes my snail with my password, also after a restart, until I
+    rename again.
+14. A refused `rename` changes nothing.
 
 ## Other rules
 - A lap is the whole trip over both faces, which is twice the length of the cloth.
@@ -61,8 +65,9 @@ None.
 - A motif runs 7 steps each way from where the first snail named it. Each maker needs 8 stitches
   there, sewn through from her own face, and a cross counts as two. The second stands within it, on
   the other face, and answers the nearest offer that she can. A tie goes to the western one, and
-  then to the maker whose name sorts first. A snail has one offer at a time.
-- Naming a motif doesn't lock its cloth. It keeps its pictures from when it was named.
+  then to the maker whose name now sorts first. A snail has one offer at a time.
+- Naming a motif doesn't lock its cloth. It keeps its pictures, and the names that its makers had,
+  from when it was named. It still counts as theirs if they rename.
 - News is what other snails have done that she hasn't yet heard by `news`, connected or not:
   stitches and knots by her work, a waiting offer that she could answer with her work by going
   there, and a motif that answered her offer. Whatever has since been unpicked, untied, replaced or
@@ -77,10 +82,16 @@ None.
   says "There's more news.", and the next goes on from there. A large count has commas, as a spool's
   does.
 - News is heard once its reply is saved, even if the connection or the server then fails before it
-  arrives. `news again` repeats her latest reply that had news, word for word, and marks nothing.
+  arrives. `news again` repeats her latest reply that had news, word for word, even if a snail in it
+  has since renamed, and marks nothing.
 - If she has news when she wakes, the welcome's last line says so. Waking marks nothing as heard.
 - A name is 2 to 16 letters, in any case. A password is 8 characters or more, and can't be changed.
   After five wrong ones, an address has to wait before it tries that name again.
+- `rename` takes a line to itself, and changes only her name. Others see the new one wherever they
+  meet her, her thread, her knots or her waiting offer, and get no notice of it. She may rename as
+  often as she likes. It isn't a hatching, and gives her no fresh quota or burst of lines.
+- Her old name is free at once, and wakes nobody until it's taken. Whoever takes it gets none of her
+  work, news or notices. Renaming to the name that she has succeeds, and changes nothing.
 - A guest's connection is closed after a wrong password, a line that's no command, or 5 idle
   minutes.
 - Quotas: a snail has 2,000 stitches and 50 knots on the ribbon at once, and 100 motifs. A line is
