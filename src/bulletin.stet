@@ -5,10 +5,12 @@ import ./motifs { Motif, Side }
 import ./picture
 import ./ribbon { Spot }
 import ./serial { Serial }
+import ./snail_id { SnailId }
 import ./view
+import ./world { World }
 
 // One sewer's stitches from one panel. `latest` is where she stood for the last of them.
-pub data Stitches { maker: Text, latest: Spot, count: Int = 1 }
+pub data Stitches { maker: SnailId, latest: Spot, count: Int = 1 }
 
 pub type Line = stitches(Stitches) | knot(Spot, Knot) | offer(Side) | motif(Int, Motif)
 
@@ -27,7 +29,7 @@ pub fn Bulletin.add_line(edit self, serial: Serial, take line: Line) {
   if @lines.size < @max_lines { @lines.push(line) } else { @stopped_at = serial }
 }
 
-pub fn Bulletin.add_stitch(edit self, serial: Serial, maker: Str, spot: Spot) {
+pub fn Bulletin.add_stitch(edit self, serial: Serial, maker: SnailId, spot: Spot) {
   if @stopped_at is not none { return }
   for edit line in @lines {
     if edit line is :stitches(sewn) and panel(sewn.latest) == panel(spot) and sewn.maker == maker {
@@ -43,19 +45,19 @@ pub fn Bulletin.add_stitch(edit self, serial: Serial, maker: Str, spot: Spot) {
 fn panel(spot: Spot) -> Int { spot.along / picture.panel_steps }
 
 // Returns none if there's no news.
-pub fn Bulletin.text(self) -> Text? {
+pub fn Bulletin.text(self, world: World) -> Text? {
   if @lines.is_empty() { return none }
-  news = @lines.map(describe).join("\n")
+  news = @lines.map(line => describe(world, line)).join("\n")
   if @stopped_at is none { news } else { "{news}\nThere's more news." }
 }
 
-fn describe(line: Line) -> Text {
+fn describe(world: World, line: Line) -> Text {
   match line {
-    :stitches(sewn) =>
-      "{sewn.maker} sewed {sewn.count.with_noun("stitch", "stitches")} by your work, "
-        + "the latest at {sewn.latest.label()}, beneath {sewn.latest.beneath().label()}."
-    :knot(spot, knot) => view.describe_knot(spot, knot)
-    :offer(side) => "{side.maker} calls her side \"{side.title}\", "
+    :stitches(sewn) => "{world.name_of(sewn.maker)} sewed "
+      + "{sewn.count.with_noun("stitch", "stitches")} by your work, "
+      + "the latest at {sewn.latest.label()}, beneath {sewn.latest.beneath().label()}."
+    :knot(spot, knot) => view.describe_knot(world, spot, knot)
+    :offer(side) => "{world.name_of(side.maker)} calls her side \"{side.title}\", "
       + "and waits for yours at {ribbon.opposite(side.center)}."
     :motif(number, motif) => gallery.caption(number, motif)
   }

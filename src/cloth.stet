@@ -6,12 +6,13 @@ import ./dye { Dye }
 import ./refusal { Refusal }
 import ./ribbon { Across, Along, Spot, Steps }
 import ./serial { Serial, Serials }
+import ./snail_id { SnailId }
 import ./stitch { Lie, Slant, Stitch }
 
 // How many stitches one snail may have on the ribbon, so that she can't fill it alone.
 pub const spool_size = 2_000
 
-pub data Thread { maker: Text, dye: Dye, sewn: Age = Age {}, serial: Serial = 0 }
+pub data Thread { maker: SnailId, dye: Dye, sewn: Age = Age {}, serial: Serial = 0 }
 
 // The spot that a stitch was worked from, its slant's glyph there, and 1 if it runs underneath.
 type Pile = (Along, Across, u8, u8)
@@ -21,9 +22,9 @@ type Key = (Along, Across, u8, u8, Int)
 
 // A maker and a pile, in an order that keeps her stitches together, and within them those that go
 // through one column.
-type OwnKey = (Text, u8, Along, Across, u8)
+type OwnKey = (SnailId, u8, Along, Across, u8)
 
-fn own_key(maker: Str, pile: Pile) -> OwnKey { (maker, pile.3, pile.0, pile.1, pile.2) }
+fn own_key(maker: SnailId, pile: Pile) -> OwnKey { (maker, pile.3, pile.0, pile.1, pile.2) }
 
 data ThreadIndexes { own: store.Index<OwnKey>, serial: store.Index<Int> }
 
@@ -69,7 +70,7 @@ pub spec fn Cloth.thread(self, stitch: Stitch, layer: Int) -> Thread? {
   @threads.row(key_at(pile_of(stitch), layer))
 }
 
-pub spec fn Cloth.is_sewn_by(self, maker: Str, stitch: Stitch) -> Bool {
+pub spec fn Cloth.is_sewn_by(self, maker: SnailId, stitch: Stitch) -> Bool {
   any layer: Int { @thread(stitch, layer)?.maker == maker }
 }
 
@@ -88,12 +89,12 @@ pub proof fn stitch_and_reverse_agree(cloth: Cloth, stitch: Stitch, count: Size)
   claim cloth.top_threads(stitch, count) == cloth.top_threads(stitch.reverse(), count)
 }
 
-pub fn Cloth.spool_left(self, maker: Str) -> Int {
+pub fn Cloth.spool_left(self, maker: SnailId) -> Int {
   spool_size - @threads.all_by(it => it.own).under(maker).count()
 }
 
 // How many stitches `maker` has sewn through from this face, within `reach` along the ribbon.
-pub fn Cloth.count_sewn(self, maker: Str, center: Along, reach: Steps) -> Int {
+pub fn Cloth.count_sewn(self, maker: SnailId, center: Along, reach: Steps) -> Int {
   require reach < ribbon.length  // A longer stretch would overlap itself.
 
   ribbon.stretch(center, reach).sum(along => {
@@ -102,7 +103,7 @@ pub fn Cloth.count_sewn(self, maker: Str, center: Along, reach: Steps) -> Int {
 }
 
 // Each of `maker`'s stitches, as she saw it when she sewed it.
-pub fn Cloth.stitches_of(self, maker: Str) -> List<(Stitch, Serial)> {
+pub fn Cloth.stitches_of(self, maker: SnailId) -> List<(Stitch, Serial)> {
   @threads.all_by(it => it.own).under(maker).map(row => {
     (stitch_of(pile_at(row.key())), row.read(thread => thread.serial))
   })
@@ -146,12 +147,12 @@ pub fn Cloth.sew(edit self, stitch: Stitch, take thread: Thread) {
   @threads.insert(key_at(pile, if top is some(key) { key.4 + 1 } else { 0 }), thread)
 }
 
-fn Cloth.has_own(self, maker: Str, pile: Pile) -> Bool {
+fn Cloth.has_own(self, maker: SnailId, pile: Pile) -> Bool {
   @threads.find(it => it.own, own_key(maker, pile)) is not none
 }
 
 // Takes out the stitches that `maker` has within `reach` steps of a spot, from either face.
-pub fn Cloth.unpick(edit self, maker: Str, spot: Spot, reach: Steps) {
+pub fn Cloth.unpick(edit self, maker: SnailId, spot: Spot, reach: Steps) {
   claim every now: Age { @is_work_of(maker, old self, now) }
 
   // Nobody else's are touched.
@@ -267,21 +268,21 @@ fn Cloth.tops_worked_from(self, spot: Spot) -> List<(Pile, Thread)> {
 
 // What `is_changed_only_by` means, for every row. It's in this form that a proof follows it
 // through a line of moves.
-pub spec fn Cloth.is_work_of(self, name: Str, before: Cloth, now: Age) -> Bool {
+pub spec fn Cloth.is_work_of(self, id: SnailId, before: Cloth, now: Age) -> Bool {
   @threads.has_same_origin(before.threads) and every key: Key {
     if @threads.row(key) != before.threads.row(key) {
-      (if before.threads.row(key) is some(was) { was.maker == name })
-        and (if @threads.row(key) is some(thread) { thread.maker == name and thread.sewn == now })
+      (if before.threads.row(key) is some(was) { was.maker == id })
+        and (if @threads.row(key) is some(thread) { thread.maker == id and thread.sewn == now })
     }
   }
 }
 
-// Whether each stitch that has been sewn, altered or unpicked since `before` is `name`'s, and each
+// Whether each stitch that has been sewn, altered or unpicked since `before` is `id`'s, and each
 // that she has sewn is dated `now`.
-pub fn Cloth.is_changed_only_by(self, name: Str, before: Cloth, now: Age) -> Bool {
+pub fn Cloth.is_changed_only_by(self, id: SnailId, before: Cloth, now: Age) -> Bool {
   @threads.all_changes(before.threads, (_, was, thread) => {
-    (was is none or was?.maker == name)
-      and (thread is none or (thread?.maker == name and thread?.sewn == now))
+    (was is none or was?.maker == id)
+      and (thread is none or (thread?.maker == id and thread?.sewn == now))
   })
 }
 

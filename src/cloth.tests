@@ -1,7 +1,7 @@
 const here = Spot { along: 10, across: 2 }
 const beneath = Spot { along: 250, across: 8 }
 
-fn by(maker: Str) -> Thread { Thread { maker, dye: :woad } }
+fn by(maker: Str) -> Thread { Thread { maker: SnailId(maker), dye: :woad } }
 
 fn flat_at(along: Along, across: Across) -> Stitch {
   Stitch { spot: Spot { along, across }, slant: :flat, lie: :front }
@@ -31,9 +31,9 @@ test "a stitch goes on top of the pile, whatever has been unpicked from it" {
   for maker in ["cy", "ann", "bo"] { cloth.sew(flat_at(10, 2), by(maker)) }
 
   (maker, order) = each(("cy", "cy bo ann"), ("ann", "ann bo cy"), ("bo", "bo ann cy"))
-  cloth.unpick(maker, here, 0)
+  cloth.unpick(SnailId(maker), here, 0)
   cloth.sew(flat_at(10, 2), by(maker))
-  expect cloth.top_threads(flat_at(10, 2), 9).map(thread => thread.maker).join(" ") == order
+  expect cloth.top_threads(flat_at(10, 2), 9).map(thread => Text(thread.maker)).join(" ") == order
 }
 
 test "unpicking reaches around the seam and through the cloth, and no further than asked" {

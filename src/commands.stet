@@ -10,38 +10,39 @@ import ./picture { Lens }
 import ./protocol { Request, Unrolling }
 import ./refusal { Refusal }
 import ./ribbon { Spot }
-import ./snail { Move, Name }
+import ./snail { Move }
+import ./snail_id { SnailId }
 import ./view
 import ./world { database, save_for }
 
 const no_news = "No news."
 
 // Returns none if the player is leaving.
-pub fn answer(name: Name, request: Request) -> Text? {
+pub fn answer(id: SnailId, request: Request) -> Text? {
   match request {
     :hatch(_, _) | :wake(_, _) => fail Refusal.already_awake
-    :moves(moves) => play(name, moves)
-    :look => look(name)
-    :peek => view.peek(database.state(), name, awake.names())
-    :feel => view.feel(database.state(), name)
-    :read_knots => view.read_knots(database.state(), name)
+    :moves(moves) => play(id, moves)
+    :look => look(id)
+    :peek => view.peek(database.state(), id, awake.ids())
+    :feel => view.feel(database.state(), id)
+    :read_knots => view.read_knots(database.state(), id)
     :season => view.season(database.state())
-    :unroll(unrolling) => unroll(unrolling, database.state().snail(name).lens)
-    :name_motif(title) => name_motif(name, title)
-    :show_motif(number) => gallery.show(database.state(), number, database.state().snail(name).lens)
+    :unroll(unrolling) => unroll(unrolling, database.state().snail(id).lens)
+    :name_motif(title) => name_motif(id, title)
+    :show_motif(number) => gallery.show(database.state(), number, database.state().snail(id).lens)
     :list_motifs(latest) => gallery.list(database.state(), latest)
-    :news => hear_news(name)
-    :news_again => database.state().bookmarks.of(name).last_reply else no_news
+    :news => hear_news(id)
+    :news_again => database.state().bookmarks.of(id).last_reply else no_news
     :help => help.commands
     :quit => none
   }
 }
 
-pub fn welcome(name: Name) -> Text {
-  tug(name, Set.of([database.state().spot_of(name)]))
-  greeting = "Welcome, {name}. {help.first_steps}\n{look(name)}"
+pub fn welcome(id: SnailId) -> Text {
+  tug(id, Set.of([database.state().spot_of(id)]))
   world = database.state()
-  match cores.compute(() => news.has_any(world, name)) {
+  greeting = "Welcome, {world.name_of(id)}. {help.first_steps}\n{look(id)}"
+  match cores.compute(() => news.has_any(world, id)) {
     some(true) => "{greeting}\nYou have news. Type: news"
     some(false) | none => greeting  // It's none only if her connection is being ended.
   }
@@ -50,13 +51,13 @@ pub fn welcome(name: Name) -> Text {
 // Finding news takes longer the more has been sewn since she asked. So it's done outside the change
 // that marks it as heard, and others go on meanwhile. Returns none if her connection is being
 // ended.
-fn hear_news(name: Name) -> Text? {
+fn hear_news(id: SnailId) -> Text? {
   loop {
     saved = database.state()
-    reading = try cores.compute(() => news.read_next(saved, name))
+    reading = try cores.compute(() => news.read_next(saved, id))
 
     // A connection that this one displaced may have got there first.
-    if save_for(name, (world, me) => world.mark_heard(me, reading)) {
+    if save_for(id, (world, me) => world.mark_heard(me, reading)) {
       return reading.reply else no_news
     }
   }
@@ -69,25 +70,25 @@ pub fn unroll(unrolling: Unrolling, usual_lens: Lens) -> Text {
   store.read_state(database.state(), world => view.unroll_lap(world, lap, lens))
 }
 
-fn look(name: Name) -> Text { view.look(database.state(), name, awake.names()) }
+fn look(id: SnailId) -> Text { view.look(database.state(), id, awake.ids()) }
 
-fn play(name: Name, moves: [Move]) -> Text {
-  outcome = save_for(name, (world, me) => world.play(me, moves))
-  tug(name, outcome.path)
-  view.look(database.state(), name, awake.names(), outcome.ran_out)
+fn play(id: SnailId, moves: [Move]) -> Text {
+  outcome = save_for(id, (world, me) => world.play(me, moves))
+  tug(id, outcome.path)
+  view.look(database.state(), id, awake.ids(), outcome.ran_out)
 }
 
-fn tug(name: Name, path: Set<Spot>) {
-  awake.deliver(view.tugs(database.state(), name, path, awake.names()))
+fn tug(id: SnailId, path: Set<Spot>) {
+  awake.deliver(view.tugs(database.state(), id, path, awake.ids()))
 }
 
-fn name_motif(name: Name, title: Title) -> Text {
-  number = save_for(name, (world, me) => world.name_motif(me, title)) else {
-    awake.deliver(gallery.offer_notices(database.state(), name, title, awake.names()))
+fn name_motif(id: SnailId, title: Title) -> Text {
+  number = save_for(id, (world, me) => world.name_motif(me, title)) else {
+    awake.deliver(gallery.offer_notices(database.state(), id, title, awake.ids()))
     return "You call this side \"{title}\". It's a motif once a snail on the other face names hers."
   }
 
   world = database.state()
-  awake.deliver(gallery.motif_notices(world, number, awake.names().filter(other => other != name)))
-  gallery.show(world, number, world.snail(name).lens)
+  awake.deliver(gallery.motif_notices(world, number, awake.ids().filter(other => other != id)))
+  gallery.show(world, number, world.snail(id).lens)
 }

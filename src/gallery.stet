@@ -4,12 +4,13 @@ import ./motifs { Motif, Side, Title }
 import ./picture { Lens }
 import ./refusal { Refusal }
 import ./ribbon
+import ./snail_id { SnailId }
 import ./world { World }
 
 const page_size = 20
 const max_nearby = 3
 
-fn describe(side: Side) -> Text { "{side.maker}'s \"{side.title}\" at {side.center}" }
+fn describe(side: Side) -> Text { "{Str(side.maker)}'s \"{side.title}\" at {side.center}" }
 
 pub fn caption(number: Int, motif: Motif) -> Text {
   "Motif {number}, from lap {motif.lap}: {describe(motif.first)} and {describe(motif.second)}."
@@ -34,26 +35,32 @@ pub fn list(world: World, latest: Int?) -> Text {
   if earliest == 1 { captions } else { "{captions}\nFor earlier ones: motifs {earliest - 1}" }
 }
 
-fn invitation(maker: Str, title: Title) -> Text {
-  "Beneath you, {maker} calls her side \"{title}\", and waits for a name for this one."
+fn invitation(world: World, maker: SnailId, title: Title) -> Text {
+  name = world.name_of(maker)
+  "Beneath you, {name} calls her side \"{title}\", and waits for a name for this one."
 }
 
 // The motifs that a snail is standing in, and the offers that she could answer.
-pub fn nearby(world: World, name: Str) -> List<Text> {
-  along = world.spot_of(name).along
-  offers = world.motifs.offers_beneath(name, along, world.cloth)
+pub fn nearby(world: World, id: SnailId) -> List<Text> {
+  along = world.spot_of(id).along
+  offers = world.motifs.offers_beneath(id, along, world.cloth)
   world.motifs.numbers_at(along, max_nearby).map(number => caption_of(world, number))
-    + offers.first_items(max_nearby).map(offer => invitation(offer.maker, offer.title))
+    + offers.first_items(max_nearby).map(offer => invitation(world, offer.maker, offer.title))
 }
 
-pub fn offer_notices(world: World, name: Str, title: Title, awake_names: [Text]) -> List<Notice> {
-  beneath = world.spot_of(name).beneath()
-  awake_names
+pub fn offer_notices(
+  world: World,
+  id: SnailId,
+  title: Title,
+  awake_ids: [SnailId],
+) -> List<Notice> {
+  beneath = world.spot_of(id).beneath()
+  awake_ids
     .filter(other => ribbon.gap(world.spot_of(other).along, beneath.along) <= motifs.reach)
-    .map(other => Notice { to: other, text: invitation(name, title) })
+    .map(other => Notice { to: other, text: invitation(world, id, title) })
 }
 
-pub fn motif_notices(world: World, number: Int, awake_names: [Text]) -> List<Notice> {
+pub fn motif_notices(world: World, number: Int, awake_ids: [SnailId]) -> List<Notice> {
   text = "Newly named! {caption_of(world, number)}"
-  awake_names.map(other => Notice { to: other, text })
+  awake_ids.map(other => Notice { to: other, text })
 }

@@ -3,6 +3,7 @@ import server/store
 import ./refusal { Refusal }
 import ./ribbon { Across, Along, Spot, Steps }
 import ./serial { Serial, Serials }
+import ./snail_id { SnailId }
 
 pub const max_knots_each = 50
 pub const max_note_chars = 200
@@ -15,11 +16,11 @@ pub fn is_printable(text: Str, max_chars: Int) -> Bool {
 }
 
 // `tied_at` tells which face it was tied from. One from before there were serials has none.
-pub data Knot { maker: Text, note: Note, serial: Serial = 0, tied_at: Spot? = none }
+pub data Knot { maker: SnailId, note: Note, serial: Serial = 0, tied_at: Spot? = none }
 
 type Key = (Along, Across)
 
-data KnotIndexes { maker: store.Index<Text> }
+data KnotIndexes { maker: store.Index<SnailId> }
 
 KnotIndexes is store.Indexes<Key, Knot> {
   fn add_keys(edit self, _key: Key, knot: Knot) { @maker.add(knot.maker) }
@@ -42,10 +43,10 @@ pub proof fn both_faces_read_alike(knots: Knots, spot: Spot) {
   claim knots.at(spot) == knots.at(spot.beneath())
 }
 
-fn Knots.count_of(self, maker: Str) -> Int { @tied.count_by(it => it.maker, maker) }
+fn Knots.count_of(self, maker: SnailId) -> Int { @tied.count_by(it => it.maker, maker) }
 
 // Where each of `maker`'s knots is, on one face or the other.
-pub fn Knots.knots_of(self, maker: Str) -> List<(Spot, Serial)> {
+pub fn Knots.knots_of(self, maker: SnailId) -> List<(Spot, Serial)> {
   @tied.all_with_key(it => it.maker, maker).map(row => {
     (along, across) = row.key()
     (Spot { along, across }, row.read(knot => knot.serial))
@@ -77,7 +78,7 @@ pub fn Knots.tie(edit self, spot: Spot, knot: Knot) {
   @tied.insert(key_of(spot), knot)
 }
 
-pub fn Knots.untie(edit self, maker: Str, spot: Spot) {
+pub fn Knots.untie(edit self, maker: SnailId, spot: Spot) {
   claim succeeds == ((old self).at(spot) is some(knot) and knot.maker == maker)
   claim if succeeds { @at(spot) is none }
 
@@ -113,19 +114,19 @@ pub fn Knots.near(self, center: Spot, reach: Steps) -> List<(Spot, Knot)> {
 }
 
 // What `is_changed_only_by` means, for every row.
-pub spec fn Knots.is_work_of(self, name: Str, before: Knots) -> Bool {
+pub spec fn Knots.is_work_of(self, id: SnailId, before: Knots) -> Bool {
   @tied.has_same_origin(before.tied) and every key: Key {
     if @tied.row(key) != before.tied.row(key) {
-      (if before.tied.row(key) is some(was) { was.maker == name })
-        and (if @tied.row(key) is some(knot) { knot.maker == name })
+      (if before.tied.row(key) is some(was) { was.maker == id })
+        and (if @tied.row(key) is some(knot) { knot.maker == id })
     }
   }
 }
 
-// Whether each knot that has been tied, altered or untied since `before` is `name`'s.
-pub fn Knots.is_changed_only_by(self, name: Str, before: Knots) -> Bool {
+// Whether each knot that has been tied, altered or untied since `before` is `id`'s.
+pub fn Knots.is_changed_only_by(self, id: SnailId, before: Knots) -> Bool {
   @tied.all_changes(before.tied, (_, was, knot) => {
-    (was is none or was?.maker == name) and (knot is none or knot?.maker == name)
+    (was is none or was?.maker == id) and (knot is none or knot?.maker == id)
   })
 }
 

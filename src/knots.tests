@@ -1,4 +1,4 @@
-fn knot_by(maker: Str) -> Knot { Knot { maker, note: "hello" } }
+fn knot_by(maker: SnailId) -> Knot { Knot { maker, note: "hello" } }
 
 test "a snail's knots run out at 50, until she unties one" {
   var knots = Knots.new()

@@ -8,6 +8,7 @@ import ./protocol
 import ./refusal { Refusal }
 import ./ribbon { Spot }
 import ./snail { Name }
+import ./snail_id { SnailId }
 import ./world { World }
 
 type Place = (Int, Int)  // along and across
@@ -273,12 +274,12 @@ fn looks_of(picture: Picture) -> Map<Place, Look> {
 
 fn spot_at(place: Place) -> Spot { Spot { along: place.0, across: place.1 } }
 
-fn offer_of(side: Side) -> Offer { Offer { maker: side.maker, center: side.center } }
+fn offer_of(side: Side) -> Offer { Offer { maker: Text(side.maker), center: side.center } }
 
 fn expect_alike(world: World, model: Model) {
   for name, player in model.players {
-    expect world.spot_of(name) == spot_at(player.place)
-    expect world.cloth.spool_left(name) == model.spool_left(name)
+    expect world.spot_of(SnailId(name)) == spot_at(player.place)
+    expect world.cloth.spool_left(SnailId(name)) == model.spool_left(name)
   }
 
   var pieces = Map<Piece, List<Yarn>>()
@@ -287,13 +288,13 @@ fn expect_alike(world: World, model: Model) {
       expect world.cloth.top_threads(stitch, 1) == [top]
       piece = Piece { place, slant: Char(stitch.slant.glyph), lie: stitch.lie.name }
       pieces[piece] = world.cloth.top_threads(stitch, 99).map(thread => {
-        Yarn { maker: thread.maker, dye: thread.dye.name, sewn: thread.sewn.steps }
+        Yarn { maker: Text(thread.maker), dye: thread.dye.name, sewn: thread.sewn.steps }
       })
     }
   }
 
   expect pieces == model.pieces
-  expect model.knots.all((place, maker) => world.knots.at(spot_at(place))?.maker == maker)
+  expect model.knots.all((place, maker) => world.knots.at(spot_at(place))?.maker == SnailId(maker))
   made = world.motifs.named.all().values()
   expect made.map(motif => (offer_of(motif.first), offer_of(motif.second))) == model.motifs
 }
@@ -301,9 +302,9 @@ fn expect_alike(world: World, model: Model) {
 // Returns false if she had no news.
 fn expect_same_news(edit world: World, edit model: Model, name: Name) -> Bool {
   reply = model.hear_news(name)
-  expect news.has_any(world, name) == (reply is not none)
-  reading = news.read_next(world, name)
-  expect reading.reply == reply and world.mark_heard(name, reading)
+  expect news.has_any(world, SnailId(name)) == (reply is not none)
+  reading = news.read_next(world, SnailId(name))
+  expect reading.reply == reply and world.mark_heard(SnailId(name), reading)
   reply is not none
 }
 
@@ -325,7 +326,7 @@ fn try_edit(edit world: World, make_edit: fn(edit World) fails Refusal) -> Bool 
 fn type_in(edit world: World, name: Name, line: Str, runs_out: Place? = none) -> Bool {
   try_edit(edit world, draft => {
     :moves(moves) = protocol.parse(line) else panic("that's no move")
-    outcome = draft.play(name, moves)
+    outcome = draft.play(SnailId(name), moves)
     expect outcome.ran_out == runs_out.map(spot_at)
   })
 }
@@ -364,7 +365,7 @@ test "the world agrees with a plain model" (seed: u64) {
         world.advance()
         model.advance()
       }
-      1..=4 => expect try_edit(edit world, draft => { _ = draft.name_motif(name, "rose") })
+      1..=4 => expect try_edit(edit world, draft => { _ = draft.name_motif(SnailId(name), "rose") })
         == model.name_side(name)
       5 => expect type_in(edit world, name, "knot hello") == model.make(name, "knot hello")
       else => {

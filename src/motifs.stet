@@ -7,6 +7,7 @@ import ./picture { Picture }
 import ./refusal { Refusal }
 import ./ribbon { Along, opposite }
 import ./serial { Serial, Serials }
+import ./snail_id { SnailId }
 
 pub const reach = 7  // A motif runs this far each way from its center, and from edge to edge.
 pub const min_stitches = 8
@@ -16,7 +17,7 @@ pub const max_title_chars = 40
 pub type Title = Text where knots.is_printable(it, max_title_chars)
 
 // One snail's name for the stretch of her face around `center`.
-pub data Side { maker: Text, center: Along, title: Title, serial: Serial = 0 }
+pub data Side { maker: SnailId, center: Along, title: Title, serial: Serial = 0 }
 
 // The pictures are from when it was named, so they outlast any unpicking. The first side is the
 // offer, and the second side's serial tells when the motif was made.
@@ -24,14 +25,14 @@ pub data Motif { first: Side, second: Side, pictures: (Picture, Picture), lap: I
 
 data OfferIndexes { center: store.Index<Along>, serial: store.Index<Int> }
 
-OfferIndexes is store.Indexes<Text, Side> {
-  fn add_keys(edit self, _maker: Text, side: Side) {
+OfferIndexes is store.Indexes<SnailId, Side> {
+  fn add_keys(edit self, _maker: SnailId, side: Side) {
     @center.add(side.center)
     @serial.add(side.serial)
   }
 }
 
-data MotifIndexes { maker: store.Index<Text>, center: store.Index<Along> }
+data MotifIndexes { maker: store.Index<SnailId>, center: store.Index<Along> }
 
 MotifIndexes is store.Indexes<Int, Motif> {
   fn add_keys(edit self, _number: Int, motif: Motif) {
@@ -44,7 +45,7 @@ MotifIndexes is store.Indexes<Int, Motif> {
 
 pub type Motifs {
   // Each snail's latest offer, until it's answered.
-  offers: store.Table<Text, Side, store.InMemory, OfferIndexes> = store.Table(),
+  offers: store.Table<SnailId, Side, store.InMemory, OfferIndexes> = store.Table(),
   // These are numbered from 1.
   pub readonly named: store.Table<Int, Motif, store.InMemory, MotifIndexes> = store.Table(),
 }
@@ -57,13 +58,13 @@ fn is_worked(side: Side, cloth: Cloth) -> Bool {
   cloth.count_sewn(side.maker, side.center, reach) >= min_stitches
 }
 
-fn Motifs.has_room(self, maker: Str) -> Bool {
+fn Motifs.has_room(self, maker: SnailId) -> Bool {
   @named.count_by(it => it.maker, maker) < max_motifs_each
 }
 
 fn Motifs.offers_at(self, center: Along) -> List<Side> {
   claim every offer in result { offer.center == center }
-  claim every maker: Text {
+  claim every maker: SnailId {
     if @offers.row(maker) is some(offer) and offer.center == center { result.has(offer) }
   }
 
@@ -71,8 +72,8 @@ fn Motifs.offers_at(self, center: Along) -> List<Side> {
 }
 
 // Whether a snail at `along` stands within an offer that's open to her, on its other face.
-spec fn Motifs.is_open(self, offer: Side, name: Str, along: Along, cloth: Cloth) -> Bool {
-  offer.maker != name
+spec fn Motifs.is_open(self, offer: Side, id: SnailId, along: Along, cloth: Cloth) -> Bool {
+  offer.maker != id
     and ribbon.gap(offer.center, opposite(along)) <= reach
     and is_worked(offer, cloth)
     and @has_room(offer.maker)
@@ -85,10 +86,10 @@ spec fn Motifs.can_answer(self, side: Side, offer: Side, cloth: Cloth) -> Bool {
 }
 
 // Whether a snail could answer this offer, given enough stitches of her own on its other face.
-pub fn Motifs.would_accept(self, offer: Side, name: Str, cloth: Cloth) -> Bool {
-  claim result == (@is_open(offer, name, opposite(offer.center), cloth) and @has_room(name))
+pub fn Motifs.would_accept(self, offer: Side, id: SnailId, cloth: Cloth) -> Bool {
+  claim result == (@is_open(offer, id, opposite(offer.center), cloth) and @has_room(id))
 
-  offer.maker != name and @has_room(name) and @has_room(offer.maker) and is_worked(offer, cloth)
+  offer.maker != id and @has_room(id) and @has_room(offer.maker) and is_worked(offer, cloth)
 }
 
 // The earliest few of the waiting offers that are wanted.
@@ -107,7 +108,7 @@ pub fn Motifs.is_waiting(self, offer: Serial) -> Bool {
 }
 
 // The motifs that answered one of `maker`'s offers after `serial`, with their numbers.
-pub fn Motifs.answers_after(self, maker: Str, serial: Serial) -> List<(Int, Motif)> {
+pub fn Motifs.answers_after(self, maker: SnailId, serial: Serial) -> List<(Int, Motif)> {
   @named
     .all_with_key(it => it.maker, maker)
     .to_list()
@@ -115,15 +116,13 @@ pub fn Motifs.answers_after(self, maker: Str, serial: Serial) -> List<(Int, Moti
 }
 
 // The offers that a snail here could answer, nearest first.
-pub fn Motifs.offers_beneath(self, name: Str, along: Along, cloth: Cloth) -> List<Side> {
+pub fn Motifs.offers_beneath(self, id: SnailId, along: Along, cloth: Cloth) -> List<Side> {
   claim every offer in result {
-    @offers_at(offer.center).has(offer) and @is_open(offer, name, along, cloth)
+    @offers_at(offer.center).has(offer) and @is_open(offer, id, along, cloth)
   }
 
-  claim every maker: Text {
-    if @offers.row(maker) is some(offer) and @is_open(offer, name, along, cloth) {
-      result.has(offer)
-    }
+  claim every maker: SnailId {
+    if @offers.row(maker) is some(offer) and @is_open(offer, id, along, cloth) { result.has(offer) }
   }
 
   claim every far in 0..result.size {
@@ -134,7 +133,7 @@ pub fn Motifs.offers_beneath(self, name: Str, along: Along, cloth: Cloth) -> Lis
   }
 
   @offers_near(opposite(along))
-    .filter(offer => offer.maker != name and is_worked(offer, cloth) and @has_room(offer.maker))
+    .filter(offer => offer.maker != id and is_worked(offer, cloth) and @has_room(offer.maker))
     .sorted_by(offer => ribbon.gap(offer.center, opposite(along)))
 }
 
@@ -143,7 +142,7 @@ fn Motifs.offers_near(self, along: Along) -> List<Side> {
     @offers_at(offer.center).has(offer) and ribbon.gap(offer.center, along) <= reach
   }
 
-  claim every maker: Text {
+  claim every maker: SnailId {
     if @offers.row(maker) is some(offer) and ribbon.gap(offer.center, along) <= reach {
       result.has(offer)
     }
@@ -190,7 +189,7 @@ pub fn Motifs.name(edit self, side: Side, cloth: Cloth, lap: Int) -> Int? {
   }
 
   // If there's an offer that she can answer, a motif is made, and no such offer is nearer.
-  claim every maker: Text {
+  claim every maker: SnailId {
     if (old @offers).row(maker) is some(offer) and (old self).can_answer(side, offer, cloth) {
       succeeds
         and result is some(number)
@@ -238,17 +237,17 @@ pub fn Motif.is_made_by_two(self, cloth: Cloth) -> Bool {
     and cloth.count_sewn(@second.maker, @second.center, reach) >= min_stitches
 }
 
-// Whether each offer that has changed since `before` is `name`'s, or has become the next motif, and
+// Whether each offer that has changed since `before` is `id`'s, or has become the next motif, and
 // each new motif is her answer to an offer that was waiting.
-pub fn Motifs.is_changed_only_by(self, name: Str, before: Motifs) -> Bool {
+pub fn Motifs.is_changed_only_by(self, id: SnailId, before: Motifs) -> Bool {
   answered = @named.get(before.named.size() + 1)?.first.maker
   @offers.all_changes(before.offers, (maker, _, row) => match row {
-    some(offer) => maker == name and offer.maker == name
-    none => maker == name or maker == answered
+    some(offer) => maker == id and offer.maker == id
+    none => maker == id or maker == answered
   })
     and @named.all_changes(before.named, (_, _, row) => {
       row is some(motif)
-        and motif.second.maker == name
+        and motif.second.maker == id
         and before.offers_at(motif.first.center).has(motif.first)
     })
 }

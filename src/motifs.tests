@@ -10,4 +10,4 @@ pub fn forge(edit motifs: Motifs, first: Side, second: Side) {
   motifs.named.insert(99, Motif { first, second, pictures: (blank, blank), lap: 1 })
 }
 
-pub fn withdraw(edit motifs: Motifs, maker: Str) { motifs.offers.remove(maker) }
+pub fn withdraw(edit motifs: Motifs, maker: SnailId) { motifs.offers.remove(maker) }

@@ -3,6 +3,7 @@
 import server/store
 import ./bulletin { Bulletin, Line }
 import ./serial { Serial }
+import ./snail_id { SnailId }
 import ./work { Work }
 import ./world { World }
 
@@ -20,13 +21,13 @@ pub data Bookmark {
   last_reply: Text? = none,
 }
 
-pub type Bookmarks { marks: store.Table<Text, Bookmark> = store.Table() }
+pub type Bookmarks { marks: store.Table<SnailId, Bookmark> = store.Table() }
 
 pub Bookmarks is store.Tables
 
 pub fn Bookmarks.new() -> Bookmarks { Bookmarks {} }
 
-pub fn Bookmarks.of(self, name: Str) -> Bookmark { @marks.get(name) else Bookmark {} }
+pub fn Bookmarks.of(self, id: SnailId) -> Bookmark { @marks.get(id) else Bookmark {} }
 
 // A snail's next reply, if she has news, and how hearing it moves her bookmark.
 pub type Reading {
@@ -36,34 +37,34 @@ pub type Reading {
 }
 
 // Returns false if her bookmark has moved since the reading was made, which may then be a repeat.
-pub fn Bookmarks.move_on(edit self, name: Str, reading: Reading) -> Bool {
-  if @of(name) != reading.from { return false }
-  @marks.put(name, reading.to)
+pub fn Bookmarks.move_on(edit self, id: SnailId, reading: Reading) -> Bool {
+  if @of(id) != reading.from { return false }
+  @marks.put(id, reading.to)
   true
 }
 
-pub spec fn Bookmarks.differs_only_at(self, before: Bookmarks, name: Str) -> Bool {
-  @marks.has_same_origin(before.marks) and @marks.differs_only_at(before.marks, name)
+pub spec fn Bookmarks.differs_only_at(self, before: Bookmarks, id: SnailId) -> Bool {
+  @marks.has_same_origin(before.marks) and @marks.differs_only_at(before.marks, id)
 }
 
-pub fn Bookmarks.is_changed_only_by(self, name: Str, before: Bookmarks) -> Bool {
-  @marks.all_changes(before.marks, (changed, _, _) => changed == name)
+pub fn Bookmarks.is_changed_only_by(self, id: SnailId, before: Bookmarks) -> Bool {
+  @marks.all_changes(before.marks, (changed, _, _) => changed == id)
 }
 
 pub fn Bookmarks.is_unchanged(self, before: Bookmarks) -> Bool {
   @marks.all_changes(before.marks, (_, _, _) => false)
 }
 
-pub fn read_next(world: World, name: Str) -> Reading {
-  claim result.from == world.bookmarks.of(name)
+pub fn read_next(world: World, id: SnailId) -> Reading {
+  claim result.from == world.bookmarks.of(id)
 
   // What `news again` repeats is her latest reply that had news.
   claim result.to.last_reply
     == if result.reply is none { result.from.last_reply } else { result.reply }
 
-  from = world.bookmarks.of(name)
+  from = world.bookmarks.of(id)
   var mark = copy from
-  found = gather(world, name, mark, max_lines)
+  found = gather(world, id, mark, max_lines)
 
   // It stays where it is if the reply stopped at an offer that's behind it.
   mark.heard = match found.stopped_at {
@@ -76,25 +77,25 @@ pub fn read_next(world: World, name: Str) -> Reading {
     if line is :offer(side) { mark.heard_offers.add(side.serial) }
   }
 
-  reply = found.text()
+  reply = found.text(world)
   mark.last_reply = reply else mark.last_reply
   Reading { reply, from, to: mark }
 }
 
 // It looks with no room for a line, so that it stops at the first piece.
-pub fn has_any(world: World, name: Str) -> Bool {
-  gather(world, name, world.bookmarks.of(name), 0).stopped_at is not none
+pub fn has_any(world: World, id: SnailId) -> Bool {
+  gather(world, id, world.bookmarks.of(id), 0).stopped_at is not none
 }
 
 // There may be any number of stitches, so they're walked in order, and only until the reply is
 // full.
-fn gather(world: World, name: Str, mark: Bookmark, room: Size) -> Bulletin {
-  hers = work.of(name, world.cloth, world.knots)
+fn gather(world: World, id: SnailId, mark: Bookmark, room: Size) -> Bulletin {
+  hers = work.of(id, world.cloth, world.knots)
   var found = Bulletin(room)
-  var others = all_but_stitches(world, name, hers, mark, room).sorted_by(other => -other.0)
+  var others = all_but_stitches(world, id, hers, mark, room).sorted_by(other => -other.0)
   if hers.began is some(began) {
     world.cloth.scan_after(max(mark.heard, began), (spot, thread) => {
-      if not hers.is_by(spot, thread.serial) or thread.maker == name { return true }
+      if not hers.is_by(spot, thread.serial) or thread.maker == id { return true }
       add_earlier(edit found, edit others, thread.serial)
       found.add_stitch(thread.serial, thread.maker, spot)
       found.stopped_at is none
@@ -115,7 +116,7 @@ fn add_earlier(edit found: Bulletin, edit others: List<(Serial, Line)>, before: 
 
 fn all_but_stitches(
   world: World,
-  name: Str,
+  id: SnailId,
   hers: Work,
   mark: Bookmark,
   room: Size,
@@ -124,19 +125,19 @@ fn all_but_stitches(
   offers = world.motifs.first_offers(room + 1, offer => {
     hers.is_enough_for(offer)
       and not mark.heard_offers.has(offer.serial)
-      and world.motifs.would_accept(offer, name, world.cloth)
+      and world.motifs.would_accept(offer, id, world.cloth)
   })
 
   var found = List<(Serial, Line)>()
   for offer in offers { found.push((offer.serial, :offer(offer))) }
 
   for (spot, knot) in world.knots.tied_after(mark.heard) {
-    if knot.maker != name and hers.is_by(spot, knot.serial) {
+    if knot.maker != id and hers.is_by(spot, knot.serial) {
       found.push((knot.serial, :knot(spot, knot)))
     }
   }
 
-  for (number, motif) in world.motifs.answers_after(name, mark.heard) {
+  for (number, motif) in world.motifs.answers_after(id, mark.heard) {
     found.push((motif.second.serial, :motif(number, motif)))
   }
 

@@ -11,15 +11,15 @@ fn four_snails() -> World {
 
 fn type_in(edit world: World, name: Name, line: Str) {
   match protocol.parse(line) {
-    :moves(moves) => _ = world.play(name, moves)
-    :name_motif(title) => _ = world.name_motif(name, title)
+    :moves(moves) => _ = world.play(SnailId(name), moves)
+    :name_motif(title) => _ = world.name_motif(SnailId(name), title)
     else => panic("that changes nothing")
   }
 }
 
 fn ask(edit world: World, name: Name) -> List<Text> {
-  reading = read_next(world, name)
-  expect world.mark_heard(name, reading)
+  reading = read_next(world, SnailId(name))
+  expect world.mark_heard(SnailId(name), reading)
   (reading.reply else "").lines().map(line => copy line)
 }
 

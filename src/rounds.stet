@@ -13,5 +13,5 @@ pub fn run(pace: Duration) {
 
 fn take_step() {
   save_ancient_step()
-  awake.deliver(view.ancient_notices(database.state(), awake.names()))
+  awake.deliver(view.ancient_notices(database.state(), awake.ids()))
 }

@@ -2,16 +2,16 @@
 part of world
 
 // Makes a change for one snail, and returns once it's on disk. The store doesn't know who is
-// connected, so her rule is applied here. `make_edit` is handed the name, since a proof can't tell
+// connected, so her rule is applied here. `make_edit` is handed the id, since a proof can't tell
 // that one which it captured is the same.
 pub inline fn save_for<T: Copy + Owned, E: Copy + Owned>(
-  name: Name,
-  make_edit: fn(edit World, Name) -> T fails E,
+  id: SnailId,
+  make_edit: fn(edit World, SnailId) -> T fails E,
 ) -> T {
   database.change(rules.no_caller(), (world, tx) => {
     before = copy world
-    outcome = make_edit(edit world, name)
-    is_her_own = world.is_changed_only_by(name, before)
+    outcome = make_edit(edit world, id)
+    is_her_own = world.is_changed_only_by(id, before)
     tx.guard_rule("a snail changes only what's hers", is_her_own)
     must_be_proved(is_her_own)
 
@@ -39,12 +39,12 @@ fn must_be_proved(rule: Bool) {
   proved require rule
 }
 
-fn World.is_changed_only_by(self, name: Name, before: World) -> Bool {
-  @cloth.is_changed_only_by(name, before.cloth, before.age)
-    and @knots.is_changed_only_by(name, before.knots)
-    and @motifs.is_changed_only_by(name, before.motifs)
-    and @snails.all_changes(before.snails, (changed, _, _) => changed == name)
-    and @bookmarks.is_changed_only_by(name, before.bookmarks)
+fn World.is_changed_only_by(self, id: SnailId, before: World) -> Bool {
+  @cloth.is_changed_only_by(id, before.cloth, before.age)
+    and @knots.is_changed_only_by(id, before.knots)
+    and @motifs.is_changed_only_by(id, before.motifs)
+    and @snails.all_changes(before.snails, (changed, _, _) => changed == id)
+    and @bookmarks.is_changed_only_by(id, before.bookmarks)
     and @album.is_unchanged(before.album)
     and @age == before.age  // Moving the clock on would make everyone's thread old.
 }

@@ -5,13 +5,13 @@ import server/saved_state_disk
 import ./cloth { Thread }
 import ./knots { Knot }
 
-type Hand = snail(Name) | ancient
+type Hand = snail(SnailId) | ancient
 
 fn may(hand: Hand, before: World, make_edit: fn(edit World)) -> Bool {
   var after = copy before
   make_edit(edit after)
   match hand {
-    :snail(name) => after.is_changed_only_by(name, before)
+    :snail(id) => after.is_changed_only_by(id, before)
     :ancient => after.is_only_redyed(before)
   }
 }
@@ -47,7 +47,7 @@ test "nobody may take over another's stitch or knot, or misdate her own thread" 
     after.cloth.unpick("ann", spot, 0)
     after.cloth.sew(
       Stitch { ..stitch, spot: spot.beneath(), lie: :back },
-      Thread { maker, dye: :woad, sewn },
+      Thread { maker: SnailId(maker), dye: :woad, sewn },
     )
   }) == []
 
@@ -111,7 +111,8 @@ test "a stitch, knot, offer or motif has to have a serial that's new" {
     )
     "knot" => after.knots.tie(spot, Knot { maker: "bo", note: "hello", serial })
     maker => {
-      side = Side { maker, center: world.spot_of(maker).along, title: "heron", serial }
+      id = SnailId(maker)
+      side = Side { maker: id, center: world.spot_of(id).along, title: "heron", serial }
       _ = after.motifs.name(side, world.cloth, 1)
     }
   }
@@ -126,7 +127,7 @@ test "only the ancient snail may add a lap's picture" {
 test "a change that's made for one snail, and unpicks another's work, isn't saved"
     with Fs, Disk, FileInfo, FileControl = FakeDisk.new() {
   with saved_state.Store = saved_state_disk.open_in(database, "data") {
-    save_for("ann", (world, me) => world.hatch(me, "hash"))
+    save_for("ann", (world, _) => world.hatch("ann", "hash"))
     _ = save_for("ann", (world, me) => world.play(me, [:crawl(:e, 3)]))
     expect save_for("bo", (world, _) => world.play("ann", [:unpick(9)])) fails error.Error {
       status: 500,
@@ -147,7 +148,10 @@ test "no pile of thread is too deep for the ancient snail to pass"
       database.change(rules.no_caller(), (world, _) => {
         world.age = Age { steps: ribbon.lap + 29 }
         for i in 0..2_200 {
-          world.cloth.sew(stitch, Thread { maker: "{batch} {i}".pad_end(8_000), dye: :woad })
+          world.cloth.sew(stitch, Thread {
+            maker: SnailId("{batch} {i}".pad_end(8_000)),
+            dye: :woad,
+          })
         }
       })
     }

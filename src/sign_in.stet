@@ -6,11 +6,12 @@ import server/listener
 import server/rate
 import ./refusal { Refusal }
 import ./snail { Name }
+import ./snail_id { SnailId }
 import ./world { database, save_for }
 
 const hatchings = rate.Rate { name: "hatchings", n: 100, per: 1h }
 
-pub fn hatch(connection: listener.Connection, name: Name, password: Str) {
+pub fn hatch(connection: listener.Connection, name: Name, password: Str) -> SnailId {
   if not rate.spend(hatchings, "{connection.source()}", 1) { fail Refusal.hatching_too_fast }
   hash = account.check_and_hash(
     password,
@@ -19,19 +20,20 @@ pub fn hatch(connection: listener.Connection, name: Name, password: Str) {
     fail Refusal.bad_password
   }
 
-  save_for(name, (world, me) => world.hatch(me, hash))
+  save_for(SnailId(name), (world, _) => world.hatch(name, hash))
+  SnailId(name)
 }
 
-pub type Waking = woken | wrong_password | try_later
+pub type Waking = woken(SnailId) | wrong_password | try_later
 
 pub fn wake(connection: listener.Connection, name: Name, password: Str) -> Waking {
   outcome = account.authenticate_conn(
     connection.socket,
     credentials.wrap_password(name, password),
-    user => (user, try database.state().password_hash(user), 0),
+    user => (user, try database.state().password_hash(SnailId(user)), 0),
   )
   match outcome {
-    :known(_) => :woken
+    :known(caller) => :woken(SnailId(caller.caller_id))
     :unknown | :bad | :expired | :bad_with_reason(_) => :wrong_password
     :down | :failed(_) => :try_later
   }

@@ -8,6 +8,7 @@ import ./picture { Lens }
 import ./refusal { Refusal }
 import ./ribbon { Across, Along, Direction, Spot, Steps }
 import ./serial { Serials }
+import ./snail_id { SnailId }
 import ./stitch { Lie, Slant, Stitch }
 
 pub type Name = Text where 2 <= it.size <= 16 and it.bytes.all(byte => byte is 'a'..='z')
@@ -120,7 +121,7 @@ spec fn Track.has_run_out_by(self, step: Int) -> Bool {
 
 pub fn Snail.make(
   edit self,
-  name: Name,
+  id: SnailId,
   move: Move,
   now: Age,
   edit cloth: Cloth,
@@ -128,26 +129,26 @@ pub fn Snail.make(
   edit serials: Serials,
 ) -> Track {
   // All that she sews or ties is in her name and dated now, and she takes out only her own.
-  claim cloth.is_work_of(name, old cloth, now) and knots.is_work_of(name, old knots)
+  claim cloth.is_work_of(id, old cloth, now) and knots.is_work_of(id, old knots)
 
   claim serials.latest >= old serials.latest
     and cloth.has_serials(old cloth, old serials, serials)
     and knots.has_serials(old knots, old serials, serials)
 
   claim if succeeds and move is :tie(note) {
-    knots.at(@spot) == Knot { maker: name, note, serial: serials.latest, tied_at: @spot }
+    knots.at(@spot) == Knot { maker: id, note, serial: serials.latest, tied_at: @spot }
   }
 
   // Whatever others have sewn there, each stitch that she types or trails is her own.
   claim if succeeds and move is :stitch(slants) {
     every slant in slants {
-      cloth.is_sewn_by(name, Stitch { spot: @spot, slant, lie: :front })
+      cloth.is_sewn_by(id, Stitch { spot: @spot, slant, lie: :front })
     }
   }
 
   claim if succeeds and move is :crawl(direction, _) and lie_of(old @trail) is some(lie) {
     every step, spot in result.spots {
-      cloth.is_sewn_by(name, Stitch { spot, slant: slant_of(direction), lie })
+      cloth.is_sewn_by(id, Stitch { spot, slant: slant_of(direction), lie })
         or result.has_run_out_by(step)
     }
   }
@@ -157,8 +158,8 @@ pub fn Snail.make(
   claim if succeeds and result.ran_out is some(spot) {
     move is :crawl(direction, _)
       and lie_of(old @trail) is some(lie)
-      and not cloth.is_sewn_by(name, Stitch { spot, slant: slant_of(direction), lie })
-      and cloth.spool_left(name) <= 0
+      and not cloth.is_sewn_by(id, Stitch { spot, slant: slant_of(direction), lie })
+      and cloth.spool_left(id) <= 0
       and @trail is :snipped
   }
 
@@ -176,7 +177,7 @@ pub fn Snail.make(
   // Unpicking takes just those of her stitches that are within reach of her, on either face.
   claim if move is :unpick(reach) {
     every stitch: Stitch, layer: Int {
-      if (old cloth).thread(stitch, layer) is some(was) and was.maker == name {
+      if (old cloth).thread(stitch, layer) is some(was) and was.maker == id {
         (cloth.thread(stitch, layer) is none)
           == (@spot.distance(stitch.spot) <= reach
             or @spot.distance(stitch.spot.beneath()) <= reach)
@@ -206,7 +207,7 @@ pub fn Snail.make(
       and identical(knots, old knots)
   }
 
-  thread = Thread { maker: name, dye: @dye, sewn: now }
+  thread = Thread { maker: id, dye: @dye, sewn: now }
   match move {
     :crawl(direction, steps) => return @crawl(direction, steps, thread, edit cloth, edit serials)
     :go(along, across) => return @go(Spot { along, across: across else @spot.across })
@@ -220,11 +221,11 @@ pub fn Snail.make(
       cloth.sew(stitch, Thread { ..thread, serial: serials.next() })
     }
     :dye(color) => @dye = color
-    :unpick(reach) => cloth.unpick(name, @spot, reach)
+    :unpick(reach) => cloth.unpick(id, @spot, reach)
     :tie(note) => {
-      knots.tie(@spot, Knot { maker: name, note, serial: serials.next(), tied_at: @spot })
+      knots.tie(@spot, Knot { maker: id, note, serial: serials.next(), tied_at: @spot })
     }
-    :untie => knots.untie(name, @spot)
+    :untie => knots.untie(id, @spot)
     :view(lens) => @lens = lens
   }
 

@@ -11,7 +11,8 @@ import ./help
 import ./protocol { max_line_size, Request }
 import ./refusal { Refusal }
 import ./sign_in
-import ./snail { Name }
+import ./snail
+import ./snail_id { SnailId }
 import ./ribbon
 import ./world { database }
 
@@ -34,7 +35,7 @@ const farewell = "You draw into your shell. The ribbon will keep."
 type Line = request(Request) | unreadable(why: Text)
 
 // What to do after a line.
-type Next = reply(Text) | close(Text) | become(Name)
+type Next = reply(Text) | close(Text) | become(SnailId)
 
 pub fn handle_connection(edit connection: listener.Connection) {
   say(edit connection, help.greeting)
@@ -54,19 +55,16 @@ pub fn handle_connection(edit connection: listener.Connection) {
     match next {
       :reply(text) => say(edit connection, text)
       :close(text) => return say(edit connection, text)
-      :become(name) => return serve_snail(edit connection, name)
+      :become(id) => return serve_snail(edit connection, id)
     }
   }
 }
 
 fn answer_guest(connection: listener.Connection, request: Request) -> Next {
   match request {
-    :hatch(name, password) => {
-      sign_in.hatch(connection, name, password)
-      :become(name)
-    }
+    :hatch(name, password) => :become(sign_in.hatch(connection, name, password))
     :wake(name, password) => match sign_in.wake(connection, name, password) {
-      :woken => :become(name)
+      :woken(id) => :become(id)
       :wrong_password => :close("No snail wakes to that name and password.")
       :try_later => :reply("She can't be woken just now. Try again in a little while.")
     }
@@ -77,16 +75,16 @@ fn answer_guest(connection: listener.Connection, request: Request) -> Next {
   }
 }
 
-fn serve_snail(edit connection: listener.Connection, name: Name) {
+fn serve_snail(edit connection: listener.Connection, id: SnailId) {
   // A connection acts for a snail only if she's still its own once it has waited its turn.
   claim before commands.answer(_, _) {
     (last awake.Session.is_current returned true)
       and after wait_for_turn returned _ { awake.Session.is_current returned true }
   }
 
-  session = awake.begin(name)
+  session = awake.begin(id)
   connection.idle_timeout = forever  // A snail may just sit. TCP keepalive drops a dead client.
-  say(edit connection, commands.welcome(name))
+  say(edit connection, commands.welcome(id))
   loop {
     notices = session.take_notices()
       else return say(edit connection, "Your snail has been woken somewhere else.")
@@ -94,9 +92,9 @@ fn serve_snail(edit connection: listener.Connection, name: Name) {
 
     connection.mark_idle()
     line = read_line_or_notices(edit connection, session) else continue
-    for _ in 0..line.turns(name) { wait_for_turn(edit connection, name) }
+    for _ in 0..line.turns(id) { wait_for_turn(edit connection, Str(id)) }
     if not session.is_current() { continue }
-    reply = answer_snail(name, line) else return say(edit connection, farewell)
+    reply = answer_snail(id, line) else return say(edit connection, farewell)
     say(edit connection, reply)
   }
 }
@@ -118,10 +116,10 @@ fn read_line_or_notices(edit connection: listener.Connection, session: awake.Ses
 }
 
 // Returns none if the player is leaving.
-fn answer_snail(name: Name, line: Line) -> Text? {
+fn answer_snail(id: SnailId, line: Line) -> Text? {
   match line {
     :unreadable(why) => why
-    :request(request) => commands.answer(name, request) catch e {
+    :request(request) => commands.answer(id, request) catch e {
       match e {
         Refusal(refusal) => refusal.message()
         error.Error(failure) => explain(failure)
@@ -131,9 +129,9 @@ fn answer_snail(name: Name, line: Line) -> Text? {
 }
 
 // A line takes a turn for each lap's worth of work in it, since one can hold hundreds of laps.
-fn Line.turns(self, name: Name) -> Int {
+fn Line.turns(self, id: SnailId) -> Int {
   :request(:moves(moves)) = self else return 1
-  crawling = snail.count_steps(database.state().spot_of(name), moves)
+  crawling = snail.count_steps(database.state().spot_of(id), moves)
 
   // Each one looks through all of her stitches.
   unpicking = moves.count(move => move is :unpick(_)) * (ribbon.lap / 10)

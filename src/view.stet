@@ -1,12 +1,13 @@
 // Puts what a snail can see and feel into words.
 import ./ancient
 import ./awake { Notice }
-import ./cloth { Cloth, Thread }
+import ./cloth { Thread }
 import ./gallery
 import ./knots { Knot }
 import ./picture { Lens, Picture }
 import ./ribbon { Spot }
-import ./snail { Name, Trail }
+import ./snail { Trail }
+import ./snail_id { SnailId }
 import ./stitch { Stitch }
 import ./world { World }
 
@@ -14,27 +15,33 @@ const sight = 30  // how far a snail sees each way
 const reading_reach = 5
 const max_listed = 5
 
-pub fn look(world: World, name: Name, awake_names: [Text], ran_out: Spot? = none) -> Text {
-  me = world.snail(name)
-  var scene = scene_at(world, me.spot, awake_names)
+pub fn look(world: World, id: SnailId, awake_ids: [SnailId], ran_out: Spot? = none) -> Text {
+  me = world.snail(id)
+  var scene = scene_at(world, me.spot, awake_ids)
   scene.put(me.spot, '@')
-  var lines: List<Text> = [scene.draw(me.lens), status(world, name)]
+  var lines: List<Text> = [scene.draw(me.lens), status(world, id)]
   if ran_out is some(spot) {
     lines.push("Your spool ran out at {spot.label()}, so your thread was snipped.")
   }
 
-  if world.knots.at(me.spot) is some(knot) { lines.push(describe_knot(me.spot, knot)) }
+  if world.knots.at(me.spot) is some(knot) { lines.push(describe_knot(world, me.spot, knot)) }
 
-  var others =
-    awake_names.filter(other => other != name).map(other => (other, world.spot_of(other)))
-  others.insert(0, (ancient.name, world.age.spot()))
-  (lines + company(me.spot, others) + gallery.nearby(world, name)).join("\n")
+  others = awake_ids.filter(other => other != id)
+  (lines + company(world, me.spot, others) + gallery.nearby(world, id)).join("\n")
 }
 
 // Who can be seen or felt from a spot.
-fn company(here: Spot, others: [(Text, Spot)]) -> List<Text> {
+fn company(world: World, here: Spot, others: [SnailId]) -> List<Text> {
+  var nearby: List<(Text, Spot)> = [(ancient.name, world.age.spot())]
+  for other in others {
+    spot = world.spot_of(other)
+    if here.distance(spot) <= sight or spot == here.beneath() {
+      nearby.push((world.name_of(other), spot))
+    }
+  }
+
   var in_sight = List<Text>(), beneath = List<Text>(), lines = List<Text>()
-  for (other, spot) in others {
+  for (other, spot) in nearby {
     if here.distance(spot) <= sight { in_sight.push("{other} at {spot.label()}") }
     if spot == here.beneath() { beneath.push(other) }
   }
@@ -48,16 +55,16 @@ fn company(here: Spot, others: [(Text, Spot)]) -> List<Text> {
 }
 
 // The other face, as those who are on it see it.
-pub fn peek(world: World, name: Name, awake_names: [Text]) -> Text {
-  me = world.snail(name)
+pub fn peek(world: World, id: SnailId, awake_ids: [SnailId]) -> Text {
+  me = world.snail(id)
   beneath = me.spot.beneath()
-  scene = scene_at(world, beneath, awake_names)
+  scene = scene_at(world, beneath, awake_ids)
   "{scene.draw(me.lens)}\nThis is the other face, half a lap away. You're under {beneath.label()}."
 }
 
-fn scene_at(world: World, center: Spot, awake_names: [Text]) -> Picture {
+fn scene_at(world: World, center: Spot, awake_ids: [SnailId]) -> Picture {
   var scene = world.stretch(ribbon.around(center.along - sight), 2 * sight + 1)
-  for name in awake_names { scene.put(world.spot_of(name), '&') }
+  for id in awake_ids { scene.put(world.spot_of(id), '&') }
   scene.put(world.age.spot(), 'Q')
 
   scene
@@ -69,9 +76,9 @@ fn some_of(items: [Text]) -> Text {
   if items.size <= max_listed { listed } else { "{listed} and {items.size - max_listed} more" }
 }
 
-fn status(world: World, name: Name) -> Text {
-  me = world.snail(name)
-  left = world.cloth.spool_left(name).with_noun("stitch", "stitches")
+fn status(world: World, id: SnailId) -> Text {
+  me = world.snail(id)
+  left = world.cloth.spool_left(id).with_noun("stitch", "stitches")
   "You are at {me.spot.label()}, {describe_trail(me.trail, me.dye.name)}, with {left} on your spool."
 }
 
@@ -84,21 +91,22 @@ fn describe_trail(trail: Trail, dye: Str) -> Text {
 }
 
 // Lists the threads under a snail's foot.
-pub fn feel(world: World, name: Name) -> Text {
-  stitches = world.cloth.stitches_at(world.snail(name).spot)
+pub fn feel(world: World, id: SnailId) -> Text {
+  stitches = world.cloth.stitches_at(world.snail(id).spot)
   if stitches.is_empty() { return "Bare linen." }
-  stitches.flat_map(((stitch, _)) => describe_pile(world.cloth, stitch)).join("\n")
+  stitches.flat_map(((stitch, _)) => describe_pile(world, stitch)).join("\n")
 }
 
-fn describe_pile(cloth: Cloth, stitch: Stitch) -> List<Text> {
-  var lines = cloth.top_threads(stitch, max_listed).map(thread => describe_stitch(stitch, thread))
-  left = cloth.count_threads(stitch) - lines.size
+fn describe_pile(world: World, stitch: Stitch) -> List<Text> {
+  var lines = world.cloth.top_threads(stitch, max_listed)
+    .map(thread => describe_stitch(world, stitch, thread))
+  left = world.cloth.count_threads(stitch) - lines.size
   if left > 0 { lines.push("{Char(stitch.slant.glyph)} and {left} more") }
 
   lines
 }
 
-fn describe_stitch(stitch: Stitch, thread: Thread) -> Text {
+fn describe_stitch(world: World, stitch: Stitch, thread: Thread) -> Text {
   how = match stitch.lie {
     :front => "sewn from this face"
     :back => "sewn from the other face"
@@ -106,27 +114,27 @@ fn describe_stitch(stitch: Stitch, thread: Thread) -> Text {
     :loose => "lying loose on top"
   }
 
-  "{Char(stitch.slant.glyph)} {thread.maker}'s {thread.dye.name}, {how}"
+  "{Char(stitch.slant.glyph)} {world.name_of(thread.maker)}'s {thread.dye.name}, {how}"
 }
 
-pub fn read_knots(world: World, name: Name) -> Text {
-  found = world.knots.near(world.snail(name).spot, reading_reach)
+pub fn read_knots(world: World, id: SnailId) -> Text {
+  found = world.knots.near(world.snail(id).spot, reading_reach)
   if found.is_empty() { return "There's no knot within {reading_reach} steps." }
-  found.map(((spot, knot)) => describe_knot(spot, knot)).join("\n")
+  found.map(((spot, knot)) => describe_knot(world, spot, knot)).join("\n")
 }
 
-pub fn describe_knot(spot: Spot, knot: Knot) -> Text {
-  "{knot.maker}'s knot at {spot.label()} says: {knot.note}"
+pub fn describe_knot(world: World, spot: Spot, knot: Knot) -> Text {
+  "{world.name_of(knot.maker)}'s knot at {spot.label()} says: {knot.note}"
 }
 
 // A snail's moves are felt by those who are directly beneath any part of her path.
-pub fn tugs(world: World, name: Name, path: Set<Spot>, awake_names: [Text]) -> List<Notice> {
-  now_at = world.spot_of(name)
-  awake_names.filter_map(other => {
+pub fn tugs(world: World, id: SnailId, path: Set<Spot>, awake_ids: [SnailId]) -> List<Notice> {
+  now_at = world.spot_of(id)
+  awake_ids.filter_map(other => {
     beneath = world.spot_of(other).beneath()
-    if other == name or not path.has(beneath) { return none }
+    if other == id or not path.has(beneath) { return none }
     doing = if beneath == now_at { "is directly" } else { "passes" }
-    Notice { to: other, text: "A tug: {name} {doing} beneath you." }
+    Notice { to: other, text: "A tug: {world.name_of(id)} {doing} beneath you." }
   })
 }
 
@@ -139,21 +147,21 @@ pub fn season(world: World) -> Text {
 }
 
 // What the snails notice of the step that the ancient one has just taken.
-pub fn ancient_notices(world: World, awake_names: [Text]) -> List<Notice> {
+pub fn ancient_notices(world: World, awake_ids: [SnailId]) -> List<Notice> {
   (age, her_spot) = (world.age, world.age.spot())
   dye = age.season().dye.name
   var notices = List<Notice>()
-  for name in awake_names {
+  for id in awake_ids {
     if her_spot.along == 0 {
       text = "{ancient.name} begins her lap {age.lap()}. It's {age.season().name}."
-      notices.push(Notice { to: name, text })
+      notices.push(Notice { to: id, text })
     }
 
-    spot = world.spot_of(name)
+    spot = world.spot_of(id)
     if spot.along == her_spot.along {
-      notices.push(Notice { to: name, text: "{ancient.name} glides by, smelling of {dye}." })
+      notices.push(Notice { to: id, text: "{ancient.name} glides by, smelling of {dye}." })
     } else if spot.beneath() == her_spot {
-      notices.push(Notice { to: name, text: "A slow, deep tug: {ancient.name} is beneath you." })
+      notices.push(Notice { to: id, text: "A slow, deep tug: {ancient.name} is beneath you." })
     }
   }
 

@@ -1,5 +1,6 @@
 import ./dye { Dye }
 import ./protocol
+import ./snail { Name }
 
 fn ann_and_bo() -> World {
   var world = World.new()
@@ -10,7 +11,7 @@ fn ann_and_bo() -> World {
 
 fn type_in(edit world: World, name: Name, line: Str) {
   :moves(moves) = protocol.parse(line) else panic("that's no move")
-  _ = world.play(name, moves)
+  _ = world.play(SnailId(name), moves)
 }
 
 test "a snail is told of another just when she's in the picture" {
@@ -34,7 +35,7 @@ test "an earlier lap and a motif are captioned with their own time" {
   for _ in 0..3 * ribbon.lap { world.advance() }
   for name in ["ann", "bo"] {
     type_in(edit world, name, "n4 e4")
-    _ = world.name_motif(name, "a hook")
+    _ = world.name_motif(SnailId(name), "a hook")
   }
 
   expect unroll_lap(world, 3, :plain).ends_with("finished her lap 3, in spring.")

@@ -5,6 +5,7 @@ import ./knots { Knots }
 import ./motifs { Side }
 import ./ribbon { Along, Spot }
 import ./serial { Serial }
+import ./snail_id { SnailId }
 
 const reach = 3
 
@@ -17,14 +18,14 @@ pub type Work {
   sides: List<List<Serial>> = List.filled(ribbon.lap, []),
 }
 
-pub fn of(name: Str, cloth: Cloth, knots: Knots) -> Work {
+pub fn of(id: SnailId, cloth: Cloth, knots: Knots) -> Work {
   var work = Work {}
-  for (stitch, serial) in cloth.stitches_of(name).sorted_by(sewn => sewn.1) {
+  for (stitch, serial) in cloth.stitches_of(id).sorted_by(sewn => sewn.1) {
     work.add(stitch.spot, serial)
     if stitch.lie is :front { work.add_to_sides(stitch.spot.along, serial) }
   }
 
-  for (spot, serial) in knots.knots_of(name) { work.add(spot, serial) }
+  for (spot, serial) in knots.knots_of(id) { work.add(spot, serial) }
 
   work
 }

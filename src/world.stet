@@ -16,12 +16,13 @@ import ./refusal { Refusal }
 import ./ribbon { Along, Spot }
 import ./serial { Serials }
 import ./snail { Move, Name, Snail }
+import ./snail_id { SnailId }
 import ./stitch { Stitch }
 
 const max_snails = 100_000
 
 pub type World {
-  snails: store.Table<Text, Snail> = store.Table(max_rows: max_snails),
+  snails: store.Table<SnailId, Snail> = store.Table(max_rows: max_snails),
   pub readonly cloth: Cloth = Cloth.new(),
   pub readonly knots: Knots = Knots.new(),
   pub readonly age: Age = Age {},
@@ -41,59 +42,62 @@ pub const store_options = saved_state.Options { max_change_bytes: system.no_limi
 
 pub fn World.new() -> World { World {} }
 
-pub fn World.password_hash(self, name: Str) -> Text? { @snails.get(name)?.hash() }
+pub fn World.password_hash(self, id: SnailId) -> Text? { @snails.get(id)?.hash() }
 
 pub fn World.hatch(edit self, name: Name, password_hash: Str) {
-  claim succeeds == ((old @snails).row(name) is none and (old @snails).size() < max_snails)
+  claim succeeds == ((old @snails).row(SnailId(name)) is none and (old @snails).size() < max_snails)
   claim identical(self, World { ..old self, snails: @snails })
   claim if succeeds {
-    (old @snails).row(name) is none
-      and @snails.differs_only_at(old @snails, name)
-      and @snails.row(name)?.hash() == password_hash
+    (old @snails).row(SnailId(name)) is none
+      and @snails.differs_only_at(old @snails, SnailId(name))
+      and @snails.row(SnailId(name))?.hash() == password_hash
   }
 
-  if @snails.has(name) { fail Refusal.name_taken }
+  if @snails.has(SnailId(name)) { fail Refusal.name_taken }
   if @snails.size() >= max_snails { fail Refusal.too_many_snails }
-  @snails.insert(name, snail.hatchling(password_hash, @snails.size()))
+  @snails.insert(SnailId(name), snail.hatchling(password_hash, @snails.size()))
 }
 
-pub fn World.snail(self, name: Str) -> Snail {
-  @snails.get(name) else panic("a snail who has signed in is never removed")
+// What players call her.
+pub fn World.name_of(self, id: SnailId) -> Text { Text(id) }
+
+pub fn World.snail(self, id: SnailId) -> Snail {
+  @snails.get(id) else panic("a snail who has signed in is never removed")
 }
 
-pub fn World.spot_of(self, name: Str) -> Spot {
-  @snails.read(name, one => one.spot) else panic("a snail who has signed in is never removed")
+pub fn World.spot_of(self, id: SnailId) -> Spot {
+  @snails.read(id, one => one.spot) else panic("a snail who has signed in is never removed")
 }
 
 // Where a line of moves pulled at the cloth, and the first spot that it had no thread for.
 pub data Outcome { path: Set<Spot>, ran_out: Spot? }
 
 // If this fails, the change that it's in is discarded, so a line is done whole or not at all.
-pub fn World.play(edit self, name: Name, moves: [Move]) -> Outcome {
+pub fn World.play(edit self, id: SnailId, moves: [Move]) -> Outcome {
   // Whatever a snail does, every other snail's stitches and knots stay just as they were.
   claim every stitch: Stitch, layer: Int {
-    if (old @cloth).thread(stitch, layer) is some(was) and was.maker != name {
+    if (old @cloth).thread(stitch, layer) is some(was) and was.maker != id {
       @cloth.thread(stitch, layer) == was
     }
   }
 
   claim every spot: Spot {
-    if (old @knots).at(spot) is some(was) and was.maker != name { @knots.at(spot) == was }
+    if (old @knots).at(spot) is some(was) and was.maker != id { @knots.at(spot) == was }
   }
 
-  claim @cloth.is_work_of(name, old @cloth, @age) and @knots.is_work_of(name, old @knots)
-  claim if succeeds { @snails.differs_only_at(old @snails, name) }
+  claim @cloth.is_work_of(id, old @cloth, @age) and @knots.is_work_of(id, old @knots)
+  claim if succeeds { @snails.differs_only_at(old @snails, id) }
   claim @serials.latest >= old @serials.latest
     and @cloth.has_serials(old @cloth, old @serials, @serials)
     and @knots.has_serials(old @knots, old @serials, @serials)
 
   // She's saved where her moves lead, one step at a time.
-  claim if succeeds and (old @snails).row(name) is some(was) {
-    @snails.row(name) is some(now) and snail.moved_by_all(was.spot, moves) == now.spot
+  claim if succeeds and (old @snails).row(id) is some(was) {
+    @snails.row(id) is some(now) and snail.moved_by_all(was.spot, moves) == now.spot
   }
 
   // She pulls at the cloth wherever one of her moves begins or ends.
-  claim if succeeds and (old @snails).row(name) is some(was) {
+  claim if succeeds and (old @snails).row(id) is some(was) {
     every done in 0..=moves.size {
       snail.moved_by_all(was.spot, moves[..done]) is some(spot) and result.path.has(spot)
     }
@@ -101,8 +105,8 @@ pub fn World.play(edit self, name: Name, moves: [Move]) -> Outcome {
 
   // So one crawl straight on has her on the other face after half a lap, and home after a whole.
   claim if succeeds and moves is [:crawl(:e | :w, steps)] and steps > 0 {
-    (old @snails).row(name) is some(was)
-      and @snails.row(name) is some(now)
+    (old @snails).row(id) is some(was)
+      and @snails.row(id) is some(now)
       and (now.spot == was.spot) == (steps == ribbon.lap)
       and (now.spot.beneath().along == was.spot.along) == (steps * 2 == ribbon.lap)
   }
@@ -115,7 +119,7 @@ pub fn World.play(edit self, name: Name, moves: [Move]) -> Outcome {
     succeeds and identical(self, World { ..old self, snails: @snails })
   }
 
-  var player = @snail(name)
+  var player = @snail(id)
   var path = Set.of([player.spot])
   var ran_out: Spot? = none
   spec home = player.spot
@@ -125,7 +129,7 @@ pub fn World.play(edit self, name: Name, moves: [Move]) -> Outcome {
       snail.moved_by_all(home, moves[..earlier]) is some(spot) and path.has(spot)
     }
 
-    track = player.make(name, move, @age, edit @cloth, edit @knots, edit @serials)
+    track = player.make(id, move, @age, edit @cloth, edit @knots, edit @serials)
     path.extend(track.spots)
     path.add(player.spot)
     ran_out = ran_out else track.ran_out
@@ -135,27 +139,27 @@ pub fn World.play(edit self, name: Name, moves: [Move]) -> Outcome {
     ribbon.straight_on_leads_home(home, direction, steps)
   }
 
-  @snails.put(name, player)
+  @snails.put(id, player)
   Outcome { path, ran_out }
 }
 
 // Returns the new motif's number, or none if the other face has yet to be named.
-pub fn World.name_motif(edit self, name: Name, title: Title) -> Int? {
-  side = Side { maker: name, center: @spot_of(name).along, title, serial: @serials.next() }
+pub fn World.name_motif(edit self, id: SnailId, title: Title) -> Int? {
+  side = Side { maker: id, center: @spot_of(id).along, title, serial: @serials.next() }
   @motifs.name(side, @cloth, @age.lap())
 }
 
 // Returns false if the reading is out of date, and mustn't be sent.
-pub fn World.mark_heard(edit self, name: Name, reading: Reading) -> Bool {
+pub fn World.mark_heard(edit self, id: SnailId, reading: Reading) -> Bool {
   // It changes no stitch, knot, offer or motif, and nobody else's bookmark.
   claim identical(self, World { ..old self, bookmarks: @bookmarks })
-  claim @bookmarks.differs_only_at(old @bookmarks, name)
+  claim @bookmarks.differs_only_at(old @bookmarks, id)
 
   // A reading is heard just if her bookmark is still where it began, and then it's where it ended.
-  claim result == ((old @bookmarks).of(name) == reading.from)
-  claim @bookmarks.of(name) == if result { reading.to } else { (old @bookmarks).of(name) }
+  claim result == ((old @bookmarks).of(id) == reading.from)
+  claim @bookmarks.of(id) == if result { reading.to } else { (old @bookmarks).of(id) }
 
-  @bookmarks.move_on(name, reading)
+  @bookmarks.move_on(id, reading)
 }
 
 // The ancient snail takes one step.

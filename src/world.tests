@@ -15,7 +15,7 @@ fn world_of(names: [Name]) -> World {
 
 fn World.type_in(edit self, name: Name, line: Str) {
   :moves(moves) = protocol.parse(line) else panic("that's no move")
-  _ = @play(name, moves)
+  _ = @play(SnailId(name), moves)
 }
 
 fn World.finish_lap(edit self) {
@@ -101,8 +101,12 @@ test "the store refuses a motif without two snails' work on opposite faces" {
     (("bo", 30), ("ann", 270), false),
     (("ann", 270), ("bo", 30), false),
   )
-  [one, other] = [first, second].map(((maker, center)) => Side { maker, center, title: "rose" })
-    else panic("there are two")
+  [one, other] = [first, second].map(((name, center)) => Side {
+    maker: SnailId(name),
+    center,
+    title: "rose",
+  }) else panic("there are two")
+
   expect is_allowed(world, after => motifs.forge(edit after.motifs, one, other)) == is_fair
 }
 
@@ -115,7 +119,7 @@ test "no motif is made alone, from one face, from afar, or of work that has been
     ("bo", "sew e16 snip w8"),
   )
   world.type_in(name, line)
-  expect world.name_motif(name, "heron") is none
+  expect world.name_motif(SnailId(name), "heron") is none
 
   var unpicked = rose_and_heron()
   _ = unpicked.name_motif("ann", "rose")
@@ -148,7 +152,7 @@ test "a snail's motifs run out, and they're listed a page at a time" {
 
 // Takes a snail along her row to this place, where she sews just enough to name her side.
 fn World.settle(edit self, name: Name, along: Along) {
-  @type_in(name, "snip e{ribbon.around(along - @spot_of(name).along)} w4 sew e8 snip w4")
+  @type_in(name, "snip e{ribbon.around(along - @spot_of(SnailId(name)).along)} w4 sew e8 snip w4")
 }
 
 test "a motif keeps a picture of each face, 7 steps each way" {
@@ -170,12 +174,12 @@ test "the nearest offer is answered, whichever was made first" {
   world.type_in("cy", "snip n")
   world.settle("cy", 35)
   order: [Name; 2] = each(["ann", "cy"], ["cy", "ann"])
-  for name in order { _ = world.name_motif(name, "rose") }
+  for name in order { _ = world.name_motif(SnailId(name), "rose") }
 
   (along, nearest, other) = each((272, "ann", "cy"), (273, "cy", "ann"))
   world.settle("bo", along)
   for number in 1..=2 { expect world.name_motif("bo", "heron") == number }
-  expect world.motifs.named.all().values().map(motif => motif.first.maker) == [nearest, other]
+  expect world.motifs.named.all().values().map(motif => Text(motif.first.maker)) == [nearest, other]
 }
 
 test "an offer isn't answered once its maker has 100 motifs" {
@@ -276,7 +280,7 @@ test "stitches, knots, offers and motifs are numbered in the order that they hap
 }
 
 fn World.dyes_under(self, name: Name) -> List<Dye> {
-  @cloth.stitches_at(@spot_of(name)).map(((_, thread)) => thread.dye)
+  @cloth.stitches_at(@spot_of(SnailId(name))).map(((_, thread)) => thread.dye)
 }
 
 test "thread sewn late in a lap keeps its color until it has lain a whole lap" {
@@ -307,7 +311,7 @@ test "the ancient snail dyes for three laps in each season's color" {
 test "there's room for 100,000 snails" {
   var world = World.new()
   egg = snail.hatchling("hash", 0)
-  for i in 1..100_000 { world.snails.put("{i}", egg) }
+  for i in 1..100_000 { world.snails.put(SnailId("{i}"), egg) }
 
   world.hatch("ann", "hash")
   expect world.hatch("bo", "hash") fails :too_many_snails
