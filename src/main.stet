@@ -15,7 +15,7 @@ import ./talk
 import ./world { database, store_options }
 
 // No command can get around the rules about who may change what.
-claim never uses saved_state.Database.change except [world.save_for, world.save_ancient_step]
+claim never uses saved_state.Database.change except [world.save_for_one, world.save_ancient_step]
 
 type Pace = Duration where it >= 1ms
 

@@ -1,15 +1,34 @@
 // How a change to the world is saved, and the rules that every change has to keep.
 part of world
 
-// Makes a change for one snail, and returns once it's on disk. The store doesn't know who is
-// connected, so her rule is applied here. `make_edit` is handed the id, since a proof can't tell
-// that one which it captured is the same.
+// Makes a change for one snail, and returns once it's on disk. `make_edit` is handed the id, since
+// a proof can't tell that one which it captured is the same.
 pub inline fn save_for<T: Copy + Owned, E: Copy + Owned>(
   id: SnailId,
   make_edit: fn(edit World, SnailId) -> T fails E,
 ) -> T {
+  save_for_one(_ => id, make_edit)
+}
+
+// The same for a new snail, whose id depends on who has hatched before her.
+pub fn save_hatching(name: Name, password_hash: Str) -> SnailId {
+  save_for_one(
+    world => world.next_id(name),
+    (world, me) => {
+      world.hatch(name, password_hash)
+      me
+    },
+  )
+}
+
+// The store doesn't know who is connected, so her rule is applied here.
+pub inline fn save_for_one<T: Copy + Owned, E: Copy + Owned>(
+  find_her: fn(World) -> SnailId,
+  make_edit: fn(edit World, SnailId) -> T fails E,
+) -> T {
   database.change(rules.no_caller(), (world, tx) => {
     before = copy world
+    id = find_her(before)
     outcome = make_edit(edit world, id)
     is_her_own = world.is_changed_only_by(id, before)
     tx.guard_rule("a snail changes only what's hers", is_her_own)

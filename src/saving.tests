@@ -36,6 +36,27 @@ test "only a snail herself may move, or sew, unpick, tie and untie in her name" 
   expect may(:snail("cy"), world, after => after.hatch("cy", "hash"))
 }
 
+test "only a snail herself may change her name, and not one who has taken her old one" {
+  var world = rose_and_heron()
+  expect who_may(world, after => after.rename("ann", "rosa")) == [:snail("ann")]
+
+  world.rename("ann", "rosa")
+  world.rename("bo", "ann")
+  expect who_may(world, after => after.rename("ann", "rose")) == [:snail("ann")]
+}
+
+test "the store refuses to give two snails one name"
+    with Fs, Disk, FileInfo, FileControl = FakeDisk.new() {
+  with saved_state.Store = saved_state_disk.open_in(database, "data") {
+    for name in ["ann", "bo"] { _ = save_hatching(name, "hash") }
+    expect save_for(
+      "bo",
+      (world, me) => world.snails.put(me, world.snail(me).renamed("ann")),
+    ) fails error.Error { status: 409, .. }
+    expect database.state().name_of("bo") == "bo"
+  }
+}
+
 test "nobody may take over another's stitch or knot, or misdate her own thread" {
   var world = rose_and_heron()
   world.type_in("ann", "knot hello")
@@ -127,7 +148,7 @@ test "only the ancient snail may add a lap's picture" {
 test "a change that's made for one snail, and unpicks another's work, isn't saved"
     with Fs, Disk, FileInfo, FileControl = FakeDisk.new() {
   with saved_state.Store = saved_state_disk.open_in(database, "data") {
-    save_for("ann", (world, _) => world.hatch("ann", "hash"))
+    _ = save_hatching("ann", "hash")
     _ = save_for("ann", (world, me) => world.play(me, [:crawl(:e, 3)]))
     expect save_for("bo", (world, _) => world.play("ann", [:unpick(9)])) fails error.Error {
       status: 500,

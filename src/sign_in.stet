@@ -7,7 +7,7 @@ import server/rate
 import ./refusal { Refusal }
 import ./snail { Name }
 import ./snail_id { SnailId }
-import ./world { database, save_for }
+import ./world { database, save_hatching }
 
 const hatchings = rate.Rate { name: "hatchings", n: 100, per: 1h }
 
@@ -20,8 +20,7 @@ pub fn hatch(connection: listener.Connection, name: Name, password: Str) -> Snai
     fail Refusal.bad_password
   }
 
-  save_for(SnailId(name), (world, _) => world.hatch(name, hash))
-  SnailId(name)
+  save_hatching(name, hash)
 }
 
 pub type Waking = woken(SnailId) | wrong_password | try_later
@@ -30,10 +29,18 @@ pub fn wake(connection: listener.Connection, name: Name, password: Str) -> Wakin
   outcome = account.authenticate_conn(
     connection.socket,
     credentials.wrap_password(name, password),
-    user => (user, try database.state().password_hash(SnailId(user)), 0),
+    user => {
+      world = database.state()
+      id = try world.id_of(user)
+      (Text(id), try world.password_hash(id), 0)
+    },
   )
   match outcome {
-    :known(caller) => :woken(SnailId(caller.caller_id))
+    :known(caller) => {
+      // The name may have changed hands while the password was being checked.
+      id = SnailId(caller.caller_id)
+      if database.state().id_of(name) == id { :woken(id) } else { :wrong_password }
+    }
     :unknown | :bad | :expired | :bad_with_reason(_) => :wrong_password
     :down | :failed(_) => :try_later
   }

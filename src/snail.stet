@@ -19,6 +19,8 @@ pub type Trail = on_top | underneath | snipped
 // The hash is private, so that code which is handed a snail to describe can't put it in a reply.
 pub type Snail {
   password_hash: Text,
+  // One who hatched before there was `rename` has none until she renames, and is called by her id.
+  chosen_name: Name? = none,
   pub spot: Spot,
   pub dye: Dye,
   pub trail: Trail = :on_top,
@@ -26,6 +28,24 @@ pub type Snail {
 }
 
 pub Snail is store.Row
+
+pub fn Snail.name(self, id: SnailId) -> Text { @chosen_name else Text(id) }
+
+pub fn Snail.renamed(self, name: Name) -> Snail { Snail { ..self, chosen_name: name } }
+
+// The store refuses any change that would leave two snails with one name.
+pub data SnailIndexes { name: store.Index<Text> }
+
+pub SnailIndexes is store.Indexes<SnailId, Snail> {
+  fn add_keys(edit self, id: SnailId, snail: Snail) { @name.add_unique(snail.name(id)) }
+}
+
+pub type Snails = store.Table<SnailId, Snail, store.InMemory, SnailIndexes>
+
+// What players call her now.
+pub fn name_of(snails: Snails, id: SnailId) -> Text {
+  snails.read(id, one => one.name(id)) else panic("a snail is never removed")
+}
 
 // package.stet says who may call this.
 pub fn Snail.hash(self) -> Text { @password_hash }
@@ -55,8 +75,13 @@ fn nest(snails_before: Size) -> Spot {
   if snails_before % 2 == 0 { spot } else { spot.beneath() }
 }
 
-pub fn hatchling(password_hash: Str, snails_before: Size) -> Snail {
-  Snail { password_hash, spot: nest(snails_before), dye: Dye.all[snails_before % Dye.all.size] }
+pub fn hatchling(name: Name, password_hash: Str, snails_before: Size) -> Snail {
+  Snail {
+    password_hash,
+    chosen_name: name,
+    spot: nest(snails_before),
+    dye: Dye.all[snails_before % Dye.all.size],
+  }
 }
 
 table slant_of(direction: Direction) -> Slant {

@@ -15,14 +15,14 @@ import ./picture { Picture }
 import ./refusal { Refusal }
 import ./ribbon { Along, Spot }
 import ./serial { Serials }
-import ./snail { Move, Name, Snail }
+import ./snail { Move, Name, Snail, Snails }
 import ./snail_id { SnailId }
 import ./stitch { Stitch }
 
 const max_snails = 100_000
 
 pub type World {
-  snails: store.Table<SnailId, Snail> = store.Table(max_rows: max_snails),
+  snails: Snails = store.Table(max_rows: max_snails),
   pub readonly cloth: Cloth = Cloth.new(),
   pub readonly knots: Knots = Knots.new(),
   pub readonly age: Age = Age {},
@@ -44,22 +44,37 @@ pub fn World.new() -> World { World {} }
 
 pub fn World.password_hash(self, id: SnailId) -> Text? { @snails.get(id)?.hash() }
 
-pub fn World.hatch(edit self, name: Name, password_hash: Str) {
-  claim succeeds == ((old @snails).row(SnailId(name)) is none and (old @snails).size() < max_snails)
-  claim identical(self, World { ..old self, snails: @snails })
-  claim if succeeds {
-    (old @snails).row(SnailId(name)) is none
-      and @snails.differs_only_at(old @snails, SnailId(name))
-      and @snails.row(SnailId(name))?.hash() == password_hash
-  }
+// Who has this name now.
+pub fn World.id_of(self, name: Str) -> SnailId? { @snails.find(it => it.name, name)?.0 }
 
-  if @snails.has(SnailId(name)) { fail Refusal.name_taken }
-  if @snails.size() >= max_snails { fail Refusal.too_many_snails }
-  @snails.insert(SnailId(name), snail.hatchling(password_hash, @snails.size()))
+pub fn World.name_of(self, id: SnailId) -> Text { snail.name_of(@snails, id) }
+
+// The id of the next snail, if she hatches under this name. It's spelled as her name is, like those
+// on older ribbons, unless an earlier snail has that id. Then it's a number, which no name is.
+fn World.next_id(self, name: Name) -> SnailId {
+  if @snails.has(SnailId(name)) { SnailId("{@snails.size()}") } else { SnailId(name) }
 }
 
-// What players call her.
-pub fn World.name_of(self, id: SnailId) -> Text { Text(id) }
+pub fn World.hatch(edit self, name: Name, password_hash: Str) {
+  claim succeeds == ((old self).id_of(name) is none and (old @snails).size() < max_snails)
+  claim identical(self, World { ..old self, snails: @snails })
+  claim if succeeds {
+    (old @snails).row((old self).next_id(name)) is none
+      and @snails.differs_only_at(old @snails, (old self).next_id(name))
+      and @snails.row((old self).next_id(name))?.hash() == password_hash
+  }
+
+  if @id_of(name) is not none { fail Refusal.name_taken }
+  if @snails.size() >= max_snails { fail Refusal.too_many_snails }
+  @snails.insert(@next_id(name), snail.hatchling(name, password_hash, @snails.size()))
+}
+
+pub fn World.rename(edit self, id: SnailId, name: Name) {
+  match @id_of(name) {
+    none => @snails.put(id, @snail(id).renamed(name))
+    some(holder) => if holder != id { fail Refusal.name_taken }
+  }
+}
 
 pub fn World.snail(self, id: SnailId) -> Snail {
   @snails.get(id) else panic("a snail who has signed in is never removed")

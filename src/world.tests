@@ -54,7 +54,7 @@ test "the store refuses a change to the past, or to a snail's password" {
   expect is_allowed(world, after => after.finish_lap())
   expect not is_allowed(world, after => after.album.add(2, after.whole_ribbon()))
   expect not is_allowed(world, after => { after.age = Age {} })
-  expect not is_allowed(world, after => after.snails.put("ann", snail.hatchling("other", 0)))
+  expect not is_allowed(world, after => after.snails.put("ann", snail.hatchling("ann", "other", 0)))
 }
 
 // ann starts at 30, and bo directly beneath her at 270.
@@ -310,9 +310,31 @@ test "the ancient snail dyes for three laps in each season's color" {
 
 test "there's room for 100,000 snails" {
   var world = World.new()
-  egg = snail.hatchling("hash", 0)
-  for i in 1..100_000 { world.snails.put(SnailId("{i}"), egg) }
+  for i in 1..100_000 {
+    name: Name = "egg{"{i}".bytes.map(digit => "{Char(digit - '0' + 'a')}").join("")}"
+    world.hatch(name, "hash")
+  }
 
   world.hatch("ann", "hash")
   expect world.hatch("bo", "hash") fails :too_many_snails
+
+  // Renaming takes no room.
+  world.rename("ann", "bo")
+  expect world.id_of("bo") == "ann"
+}
+
+test "a name has one holder, however often it changes hands" {
+  var world = world_of(["ann", "bo"])
+  for name in ["rosa", "iris", "lily"] {
+    earlier = world.id_of("ann") else panic("nobody is called ann")
+    world.rename(earlier, name)
+    expect world.id_of("ann") is none
+
+    world.hatch("ann", "{name}'s heir")
+    heir = world.id_of("ann") else panic("nobody is called ann")
+    expect heir != earlier and world.password_hash(heir) == "{name}'s heir"
+    expect world.id_of(name) == earlier and world.name_of(earlier) == name
+    expect world.rename(earlier, "ann") fails :name_taken
+    expect world.hatch(name, "hash") fails :name_taken
+  }
 }
