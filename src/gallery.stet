@@ -10,10 +10,12 @@ import ./world { World }
 const page_size = 20
 const max_nearby = 3
 
-fn describe(side: Side) -> Text { "{Str(side.maker)}'s \"{side.title}\" at {side.center}" }
+fn describe(side: Side, name: Str) -> Text { "{name}'s \"{side.title}\" at {side.center}" }
 
 pub fn caption(number: Int, motif: Motif) -> Text {
-  "Motif {number}, from lap {motif.lap}: {describe(motif.first)} and {describe(motif.second)}."
+  names = motif.names()
+  "Motif {number}, from lap {motif.lap}: "
+    + "{describe(motif.first, names.0)} and {describe(motif.second, names.1)}."
 }
 
 fn caption_of(world: World, number: Int) -> Text {
@@ -43,7 +45,7 @@ fn invitation(world: World, maker: SnailId, title: Title) -> Text {
 // The motifs that a snail is standing in, and the offers that she could answer.
 pub fn nearby(world: World, id: SnailId) -> List<Text> {
   along = world.spot_of(id).along
-  offers = world.motifs.offers_beneath(id, along, world.cloth)
+  offers = world.offers_beneath(id)
   world.motifs.numbers_at(along, max_nearby).map(number => caption_of(world, number))
     + offers.first_items(max_nearby).map(offer => invitation(world, offer.maker, offer.title))
 }

@@ -7,6 +7,7 @@ import ./picture { Picture }
 import ./refusal { Refusal }
 import ./ribbon { Along, opposite }
 import ./serial { Serial, Serials }
+import ./snail { Snails }
 import ./snail_id { SnailId }
 
 pub const reach = 7  // A motif runs this far each way from its center, and from edge to edge.
@@ -21,7 +22,18 @@ pub data Side { maker: SnailId, center: Along, title: Title, serial: Serial = 0 
 
 // The pictures are from when it was named, so they outlast any unpicking. The first side is the
 // offer, and the second side's serial tells when the motif was made.
-pub data Motif { first: Side, second: Side, pictures: (Picture, Picture), lap: Int }
+pub data Motif {
+  first: Side,
+  second: Side,
+  pictures: (Picture, Picture),
+  lap: Int,
+  signatures: (Text, Text)? = none,
+}
+
+// What its makers were called when it was named. Before there was `rename`, that was their ids.
+pub fn Motif.names(self) -> (Text, Text) {
+  @signatures else (Text(@first.maker), Text(@second.maker))
+}
 
 data OfferIndexes { center: store.Index<Along>, serial: store.Index<Int> }
 
@@ -116,7 +128,13 @@ pub fn Motifs.answers_after(self, maker: SnailId, serial: Serial) -> List<(Int, 
 }
 
 // The offers that a snail here could answer, nearest first.
-pub fn Motifs.offers_beneath(self, id: SnailId, along: Along, cloth: Cloth) -> List<Side> {
+pub fn Motifs.offers_beneath(
+  self,
+  id: SnailId,
+  along: Along,
+  cloth: Cloth,
+  snails: Snails,
+) -> List<Side> {
   claim every offer in result {
     @offers_at(offer.center).has(offer) and @is_open(offer, id, along, cloth)
   }
@@ -132,12 +150,13 @@ pub fn Motifs.offers_beneath(self, id: SnailId, along: Along, cloth: Cloth) -> L
     }
   }
 
-  @offers_near(opposite(along))
+  @offers_near(opposite(along), snails)
     .filter(offer => offer.maker != id and is_worked(offer, cloth) and @has_room(offer.maker))
     .sorted_by(offer => ribbon.gap(offer.center, opposite(along)))
 }
 
-fn Motifs.offers_near(self, along: Along) -> List<Side> {
+// From west to east, and then by their makers' names.
+fn Motifs.offers_near(self, along: Along, snails: Snails) -> List<Side> {
   claim every offer in result {
     @offers_at(offer.center).has(offer) and ribbon.gap(offer.center, along) <= reach
   }
@@ -148,11 +167,13 @@ fn Motifs.offers_near(self, along: Along) -> List<Side> {
     }
   }
 
-  ribbon.stretch(along, reach).flat_map(center => @offers_at(center))
+  ribbon.stretch(along, reach).flat_map(center => {
+    @offers_at(center).sorted_by(offer => snail.name_of(snails, offer.maker))
+  })
 }
 
 // Names `side`. Returns the new motif's number, or none if this is only an offer so far.
-pub fn Motifs.name(edit self, side: Side, cloth: Cloth, lap: Int) -> Int? {
+pub fn Motifs.name(edit self, side: Side, cloth: Cloth, snails: Snails, lap: Int) -> Int? {
   // A motif takes two snails on opposite faces, each with enough stitches sewn from her own.
   claim every number: Int {
     if @named.row(number) is some(motif) and (old @named).row(number) is none {
@@ -200,13 +221,14 @@ pub fn Motifs.name(edit self, side: Side, cloth: Cloth, lap: Int) -> Int? {
   }
 
   if not @has_room(side.maker) { fail Refusal.too_many_motifs }
-  for first in @offers_beneath(side.maker, side.center, cloth) {
+  for first in @offers_beneath(side.maker, side.center, cloth, snails) {
     second = Side { ..side, center: opposite(first.center) }
     if not is_worked(second, cloth) { continue }
 
     number = @named.size() + 1
     pictures = (portrait(first, cloth), portrait(second, cloth))
-    @named.insert(number, Motif { first, second, pictures, lap })
+    signatures = (snail.name_of(snails, first.maker), snail.name_of(snails, second.maker))
+    @named.insert(number, Motif { first, second, pictures, lap, signatures })
     @offers.remove(first.maker)
     return number
   }

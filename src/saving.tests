@@ -134,7 +134,7 @@ test "a stitch, knot, offer or motif has to have a serial that's new" {
     maker => {
       id = SnailId(maker)
       side = Side { maker: id, center: world.spot_of(id).along, title: "heron", serial }
-      _ = after.motifs.name(side, world.cloth, 1)
+      _ = after.motifs.name(side, world.cloth, world.snails, 1)
     }
   }
 

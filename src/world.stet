@@ -161,7 +161,12 @@ pub fn World.play(edit self, id: SnailId, moves: [Move]) -> Outcome {
 // Returns the new motif's number, or none if the other face has yet to be named.
 pub fn World.name_motif(edit self, id: SnailId, title: Title) -> Int? {
   side = Side { maker: id, center: @spot_of(id).along, title, serial: @serials.next() }
-  @motifs.name(side, @cloth, @age.lap())
+  @motifs.name(side, @cloth, @snails, @age.lap())
+}
+
+// The offers that she could answer where she stands, nearest first.
+pub fn World.offers_beneath(self, id: SnailId) -> List<Side> {
+  @motifs.offers_beneath(id, @spot_of(id).along, @cloth, @snails)
 }
 
 // Returns false if the reading is out of date, and mustn't be sent.

@@ -182,6 +182,64 @@ test "the nearest offer is answered, whichever was made first" {
   expect world.motifs.named.all().values().map(motif => Text(motif.first.maker)) == [nearest, other]
 }
 
+test "of two offers at one place, the one whose maker's name now sorts first is answered" {
+  var world = world_of(["ann", "bo", "cy"])
+  for name in ["ann", "cy"] {
+    world.settle(name, 30)
+    _ = world.name_motif(SnailId(name), "rose")
+  }
+
+  (name, first) = each<(Name, Str)>(("ada", "ada"), ("rosa", "cy"))
+  world.rename("ann", name)
+  world.settle("bo", 270)
+  expect gallery.nearby(world, "bo")[0].starts_with("Beneath you, {first} calls")
+  expect world.name_motif("bo", "heron") == 1
+  expect gallery.list(world, none).contains("{first}'s \"rose\"")
+}
+
+test "a motif keeps the names that its makers had when it was named" {
+  var world = rose_and_heron()
+  _ = world.name_motif("ann", "rose")
+  world.rename("ann", "rosa")
+  world.rename("bo", "ann")
+  _ = world.name_motif("bo", "heron")
+  shown = gallery.show(world, 1, :plain)
+  expect shown.ends_with(`rosa's "rose" at 30 and ann's "heron" at 270.`)
+
+  world.rename("ann", "iris")
+  world.rename("bo", "rosa")
+  expect gallery.show(world, 1, :plain) == shown
+}
+
+test "her quotas and her work stay hers, and don't go with her old name" {
+  var world = rose_and_heron()
+  for _ in 0..motifs.max_motifs_each {
+    for id in [SnailId("ann"), SnailId("bo")] { _ = world.name_motif(id, "rose") }
+  }
+
+  world.type_in("ann", "knot hello")
+  world.rename("ann", "rosa")
+  expect world.name_motif("ann", "rose") fails :too_many_motifs
+
+  world.hatch("ann", "hash")
+  heir = world.id_of("ann") else panic("she has hatched")
+  _ = world.play(heir, [:go(30, 5), :unpick(9)])
+  expect world.play(heir, [:untie]) fails :not_your_knot
+  expect world.name_motif(heir, "rose") fails :too_little_work
+  expect world.cloth.spool_left("ann") == 1_992 and world.cloth.spool_left(heir) == 2_000
+
+  _ = world.play(heir, [:crawl(:e, 8)])
+  expect world.name_motif(heir, "rose") is none
+}
+
+test "a snail can't answer her own offer under another name" {
+  var world = rose_and_heron()
+  _ = world.name_motif("ann", "rose")
+  world.rename("ann", "rosa")
+  world.type_in("ann", "through sew e4 n w8 snip e4")
+  expect world.name_motif("ann", "heron") is none
+}
+
 test "an offer isn't answered once its maker has 100 motifs" {
   var world = world_of(["ann", "bo", "cy"])
   world.settle("ann", 30)
