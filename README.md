@@ -85,6 +85,7 @@ a thread underneath. Next time, come back with `wake ann lettuce leaf`.
 | `news`, `news again` | hear what others have sewn, tied and named by your work, ten lines at a time, or repeat the latest you heard |
 | `season` | hear where Old Selvage is, and what color she's dyeing old thread |
 | `unroll`, `unroll 1`, `unroll 1 color` | see the whole ribbon, today or after one of her laps. This needs no snail |
+| `rename rosa` | change your name, and wake by it from then on. Your old one is free for anyone to take. Motifs keep the names that they were made under |
 | `help`, `quit` | |
 
 The moves from crawling down to `view` can share a line. You can sew over anyone's thread, and hers

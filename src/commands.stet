@@ -10,7 +10,7 @@ import ./picture { Lens }
 import ./protocol { Request, Unrolling }
 import ./refusal { Refusal }
 import ./ribbon { Spot }
-import ./snail { Move }
+import ./snail { Move, Name }
 import ./snail_id { SnailId }
 import ./view
 import ./world { database, save_for }
@@ -21,6 +21,7 @@ const no_news = "No news."
 pub fn answer(id: SnailId, request: Request) -> Text? {
   match request {
     :hatch(_, _) | :wake(_, _) => fail Refusal.already_awake
+    :rename(name) => rename(id, name)
     :moves(moves) => play(id, moves)
     :look => look(id)
     :peek => view.peek(database.state(), id, awake.ids())
@@ -46,6 +47,11 @@ pub fn welcome(id: SnailId) -> Text {
     some(true) => "{greeting}\nYou have news. Type: news"
     some(false) | none => greeting  // It's none only if her connection is being ended.
   }
+}
+
+fn rename(id: SnailId, name: Name) -> Text {
+  save_for(id, (world, me) => world.rename(me, name))
+  "You are now called {name}."
 }
 
 // Finding news takes longer the more has been sewn since she asked. So it's done outside the change

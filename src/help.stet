@@ -17,6 +17,7 @@ pub const commands = """
   Coming and going
     hatch NAME PASSWORD   become a new snail
     wake NAME PASSWORD    come back as yours
+    rename NAME           change your name, and keep your password and your work
     quit                  go to sleep where you are
   Crawling
     n ne e se s sw w nw   crawl a step, or many, as in: e 12

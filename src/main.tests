@@ -51,9 +51,28 @@ fn replies_around(password: Str) -> List<Text> {
     hatch("bo")
     for name in ["ann", "bo"] {
       for line in [
-        "n4 e4", "knot hello", "name a hook", "look", "peek", "feel", "read", "season", "unroll",
-        "unroll 1", "motifs", "motif 1", "help", "n9", "through s2 untie", "wake ann a guess",
-        "go 33,4", "news", "news again",
+        "n4 e4",
+        "knot hello",
+        "name a hook",
+        "look",
+        "peek",
+        "feel",
+        "read",
+        "season",
+        "unroll",
+        "unroll 1",
+        "motifs",
+        "motif 1",
+        "help",
+        "n9",
+        "through s2 untie",
+        "wake ann a guess",
+        "go 33,4",
+        "news",
+        "news again",
+        "rename bo",
+        "rename {name}x",
+        "rename {name}",
       ] {
         replies.push(send(name, line))
       }
@@ -645,6 +664,133 @@ test "when she asks as she's being woken elsewhere, just one connection hears it
     })
 
     expect replies.join("").count("bo sewed 2 stitches") == 1
+  })
+}
+
+fn with_ann_and_bo(scenario: fn()) {
+  with_server(() => {
+    hatch("ann")
+    hatch("bo")
+    scenario()
+  })
+}
+
+fn rename(connection: Str, name: Str) {
+  expect send(connection, "rename {name}") == "You are now called {name.lower_ascii()}.\n\n"
+}
+
+const name_taken = "There's already a snail of that name.\n\n"
+const nobody_wakes = "No snail wakes to that name and password.\n\n"
+
+test "a snail who renames is as she was, and wakes only to her new name after a restart" {
+  with_ann_and_bo(() => {
+    sight = send("ann", "dye woad dip e3 view letters")
+    rename("ann", "ROSA")
+    status = "You are at 33,5, running woad underneath, with 1,997 stitches on your spool."
+    expect send("ann", "look") == sight and sight.contains(status)
+    expect send("ann", "help").contains("rename NAME")
+
+    restart()
+    expect wake("old", "ann") == nobody_wakes
+    welcome = wake("new", "rosa")
+    expect welcome.starts_with("Welcome, rosa.") and welcome.contains(status)
+  })
+}
+
+test "her earlier thread and knots go by her new name, but news that was heard is as it was" {
+  with_ann_and_bo(() => {
+    _ = send("bo", "x")
+    for line in ["-", "knot Hello"] { _ = send("ann", line) }
+    rename("ann", "rosa")
+    expect send("bo", "feel").ends_with("- rosa's madder, sewn from the other face\n\n")
+    expect send("bo", "read") == "rosa's knot at 270,5 says: Hello\n\n"
+    expect send("bo", "look").contains("rosa's knot at 270,5 says: Hello")
+    lines: List<Text> = [
+      "rosa sewed 1 stitch by your work, the latest at 30,5, beneath 270,5.",
+      "rosa's knot at 30,5 says: Hello",
+    ]
+    expect news("bo") == lines
+
+    rename("ann", "iris")
+    rename("bo", "rosa")
+    expect news("bo") == ["No news."]
+    expect send("bo", "news again") == "{lines.join("\n")}\n\n"
+  })
+}
+
+test "there's no notice of a new name, and she's felt and seen by it" {
+  with_ann_and_bo(() => {
+    rename("ann", "rosa")
+    expect notices("bo") == ""
+    expect send("bo", "look").contains("You feel the tug of rosa beneath you.")
+    _ = send("ann", "tug")
+    expect notices("bo") == "* A tug: rosa is directly beneath you.\n\n"
+    _ = send("bo", "tug")
+    expect notices("ann") == "* A tug: bo is directly beneath you.\n\n"
+    expect send("bo", "through w").contains("You see Old Selvage at 0,5 and rosa at 30,5.")
+  })
+}
+
+test "her waiting offer goes by her new name, and its motif keeps that one" {
+  with_ann_and_bo(() => {
+    for line in ["snip e3 x e x e x e x", "name a rose"] { _ = send("ann", line) }
+    rename("ann", "rosa")
+    expect send("bo", "look")
+      .contains(`Beneath you, rosa calls her side "a rose", and waits for a name for this one.`)
+
+    _ = send("bo", "n4 e4")
+    motif = send("bo", "name a heron")
+    caption = `Motif 1, from lap 1: rosa's "a rose" at 36 and bo's "a heron" at 276.`
+    expect motif.contains(caption) and notices("ann").contains(caption)
+    rename("ann", "iris")
+    expect news("ann").last() == caption
+
+    restart()
+    _ = wake("back", "iris")
+    expect send("back", "motif 1") == motif
+  })
+}
+
+test "a rename that's refused says why, and she keeps her name" {
+  with_ann_and_bo(() => {
+    _ = send("bo", "quit")
+    for line in ["rename", "rename rosa bud"] {
+      expect send("ann", line) == "That goes like this: rename NAME\n\n"
+    }
+
+    for name in ["r", "r2d2", "abcdefghijklmnopq"] {
+      expect send("ann", "rename {name}") == "A snail's name is 2 to 16 letters, from a to z.\n\n"
+    }
+
+    expect send("ann", "rename BO") == name_taken
+    rename("ann", "Ann")
+    expect wake("back", "ann").starts_with("Welcome, ann.")
+    expect send("guest", "rename rosa")
+      == "You need a snail for that: hatch NAME PASSWORD, or wake NAME PASSWORD\n\n"
+  })
+}
+
+test "her old name is free at once, and whoever hatches under it is another snail" {
+  with_ann_and_bo(() => {
+    // The server remembers a password that has matched lately.
+    expect wake("first", "ann").starts_with("Welcome, ann.")
+    for name in ["rosa", "ann", "rosa"] { rename("first", name) }
+    expect send("guest", "hatch rosa other words") == name_taken
+    welcome = send("guest", "hatch ann other words")
+    expect welcome.starts_with("Welcome, ann.") and welcome.contains("at 67,5, trailing woad")
+    expect send("first", "rename ann") == name_taken
+
+    expect wake("stale", "ann") == nobody_wakes
+    _ = send("bo", "tug")
+    expect notices("first").contains("A tug") and notices("guest") == ""
+
+    // Waking her by her new name ends her own earlier connection, and no other.
+    expect wake("second", "rosa").contains("at 30,5")
+    expect notices("first") == "Your snail has been woken somewhere else.\n\n"
+    expect send("guest", "e").contains("at 68,5")
+
+    restart()
+    expect send("third", "wake ann other words").contains("at 68,5")
   })
 }
 

@@ -15,6 +15,7 @@ pub data Unrolling { lap: Int? = none, lens: Lens? = none }
 pub type Request =
   | hatch(name: Name, password: Text)
   | wake(name: Name, password: Text)
+  | rename(Name)
   | moves(List<Move>)
   | look
   | peek
@@ -41,6 +42,10 @@ pub fn parse(line: [u8]) -> Request {
     "wake" => {
       (name, password) = parse_credentials(rest, "wake NAME PASSWORD")
       :wake(name, password)
+    }
+    "rename" => {
+      [name] = rest.words().list() else fail Refusal.usage("rename NAME")
+      :rename(parse_name(name))
     }
     "" | "look" | "l" => :look
     "peek" | "p" => :peek
@@ -71,8 +76,10 @@ fn split_word(text: Str) -> (Str, Str) {
 fn parse_credentials(text: Str, usage: Str) -> (Name, Text) {
   (name, password) = split_word(text)
   if password.is_empty() { fail Refusal.usage(usage) }
-  (Name.of(name.lower_ascii()) else fail Refusal.bad_name, password)
+  (parse_name(name), password)
 }
+
+fn parse_name(word: Str) -> Name { Name.of(word.lower_ascii()) else fail Refusal.bad_name }
 
 const unroll_usage = "unroll [LAP] [plain|color|letters]"
 

@@ -59,3 +59,10 @@ test "a motif's name is 1 to 40 characters, and can't take over a reader's termi
   expect parse("name {"É".repeat(40)}") == :name_motif("É".repeat(40))
   expect parse("name {each("", "a\u{1b}[2J", "a".repeat(41))}") fails :bad_title
 }
+
+test "rename takes one name, on a line of its own" {
+  expect parse(" Rename  ABCDEFGHijklmnop ") == :rename("abcdefghijklmnop")
+  expect parse("rename {each("", "rosa bud", "rosa\te3", "r 2")}") fails :usage("rename NAME")
+  expect parse("rename {each("r", "r2d2", "abcdefghijklmnopq", "zoë")}") fails :bad_name
+  expect parse("e3 rename rosa") fails :unknown_word
+}
