@@ -794,6 +794,70 @@ test "her old name is free at once, and whoever hatches under it is another snai
   })
 }
 
+test "when several rename and hatch to one name at once, just one gets it" {
+  with_ann_and_bo(() => {
+    replies = simulate(only: [], () => {
+      tasks.map(["ann", "bo", "egg"], connection => {
+        send(
+          connection,
+          if connection == "egg" { "hatch rosa lettuce leaf" } else { "rename rosa" },
+        )
+      })
+    })
+
+    expect replies.count(reply => reply == name_taken) == 2
+    winner = replies.find_where(reply => reply.contains(" rosa.")) else panic("nobody got it")
+    restart()
+    expect wake("back", "rosa").contains(["at 30,5", "at 270,5", "at 67,5"][winner])
+    for index, name in ["ann", "bo"] {
+      expect (wake("{name} again", name) == nobody_wakes) == (index == winner)
+    }
+  })
+}
+
+test "a name that changes hands as it's being woken doesn't wake the wrong snail" {
+  with_server(() => {
+    hatch("ann")
+    expect send("bo", "hatch bo other words").contains("Welcome, bo.")
+    replies = simulate(only: [], () => {
+      tasks.map(
+        [("ann", "rename rosa"), ("bo", "rename ann"), ("guest", "wake ann lettuce leaf")],
+        ((connection, line)) => send(connection, line),
+      )
+    })
+
+    expect replies[2] == nobody_wakes
+      or (replies[2].starts_with("Welcome, ann.") and replies[2].contains("You are at 30,5"))
+    expect send("bo", "look").contains("You are at 270,5")
+  })
+}
+
+test "whatever fails as she renames, just one name wakes her, and it's the one she was told" {
+  with_server(() => {
+    hatch("ann")
+    reply = simulate(() => send("ann", "rename rosa"))
+
+    restart()
+    is_renamed = wake("new", "rosa").starts_with("Welcome, rosa.")
+    expect wake("old", "ann").starts_with("Welcome, ann.") == not is_renamed
+    if reply.contains("You are now called") { expect is_renamed }
+    if reply.contains("nothing was done") { expect not is_renamed }
+  })
+}
+
+test "renaming isn't hatching, so an address can do it when its eggs have run out" {
+  with_server(() => {
+    hatch("ann")
+    for _ in 0..60 {
+      for name in ["rosa", "ann"] { rename("ann", name) }
+    }
+
+    expect send("bo", "hatch bo lettuce leaf").contains("You are at 270,5")
+    expect write_bytes("egg", "hatch cy short\n".repeat(120), 2s).contains("Too many eggs")
+    rename("ann", "rosa")
+  })
+}
+
 test "whatever fails as a snail hatches, she wakes to her password or her name is still free" {
   with_server(() => {
     reply = simulate(() => send("egg", "hatch ann lettuce leaf"))
@@ -882,6 +946,18 @@ test "every line takes a turn, however it's answered" {
     hatch("ann")
     line = each("", "tug", "n9", "lokk", "e 481", "motif 1", "wake bo lettuce leaf")
     expect 4s <= time_to_answer(line.pad_end(each(0, 1025)), 250) <= 6s
+  })
+}
+
+test "her limit on lines stays with her when she renames, and doesn't go with her old name" {
+  with_server(() => {
+    hatch("ann")
+    expect time_to_answer("feel", 200) < 1s
+    rename("ann", "rosa")
+    expect 4s <= time_to_answer("feel", 50) <= 6s
+
+    _ = send("heir", "hatch ann other words")
+    expect write_bytes("heir", "feel\n".repeat(100), 1s).bytes() == "Bare linen.\n\n".repeat(100)
   })
 }
 
