@@ -1,7 +1,8 @@
 // Four snails play at random, on the real world and on a plain model of NOTES.md. The model keeps
-// a stitch once for each face, and shares no code or constants with the server.
+// a stitch once for each face, knows snails only by name, and shares no code or constants with the
+// server.
 import random
-import ./motifs { Side }
+import ./motifs { Motif }
 import ./news
 import ./picture { Picture }
 import ./protocol
@@ -165,6 +166,33 @@ fn Model.name_side(edit self, name: Str) -> Bool {
   true
 }
 
+// Returns false if it's refused. The name is rewritten everywhere but in the motifs' captions.
+fn Model.rename(edit self, was: Str, now: Str) -> Bool {
+  if @players.has(now) { return now == was }
+  @players[now] = @players.swap_remove(was) else panic("she's playing")
+  for _, edit pile in @pieces {
+    for edit yarn in pile { rewrite(edit yarn.maker, was, now) }
+  }
+
+  for _, edit maker in @knots { rewrite(edit maker, was, now) }
+  for edit offer in @offers { rewrite(edit offer.maker, was, now) }
+  for edit deed in @deeds {
+    rewrite(edit deed.maker, was, now)
+    if edit deed.made is :offer(offer) { rewrite(edit offer.maker, was, now) }
+    if edit deed.made is :motif(offerer, _) { rewrite(edit offerer, was, now) }
+    if deed.heard_by.has(was) {
+      deed.heard_by.swap_remove(was)
+      deed.heard_by.add(now)
+    }
+  }
+
+  true
+}
+
+fn rewrite(edit name: Text, was: Str, now: Str) {
+  if name == was { name = now }
+}
+
 fn Model.is_news(self, name: Str, index: Int) -> Bool {
   deed = @deeds[index]
   if deed.maker == name or deed.heard_by.has(name) { return false }
@@ -274,12 +302,20 @@ fn looks_of(picture: Picture) -> Map<Place, Look> {
 
 fn spot_at(place: Place) -> Spot { Spot { along: place.0, across: place.1 } }
 
-fn offer_of(side: Side) -> Offer { Offer { maker: Text(side.maker), center: side.center } }
+fn offers_of(motif: Motif) -> (Offer, Offer) {
+  (first, second) = motif.names()
+  (
+    Offer { maker: first, center: motif.first.center },
+    Offer { maker: second, center: motif.second.center },
+  )
+}
+
+fn id_of(world: World, name: Str) -> SnailId { world.id_of(name) else panic("there's no {name}") }
 
 fn expect_alike(world: World, model: Model) {
   for name, player in model.players {
-    expect world.spot_of(SnailId(name)) == spot_at(player.place)
-    expect world.cloth.spool_left(SnailId(name)) == model.spool_left(name)
+    expect world.spot_of(id_of(world, name)) == spot_at(player.place)
+    expect world.cloth.spool_left(id_of(world, name)) == model.spool_left(name)
   }
 
   var pieces = Map<Piece, List<Yarn>>()
@@ -288,27 +324,29 @@ fn expect_alike(world: World, model: Model) {
       expect world.cloth.top_threads(stitch, 1) == [top]
       piece = Piece { place, slant: Char(stitch.slant.glyph), lie: stitch.lie.name }
       pieces[piece] = world.cloth.top_threads(stitch, 99).map(thread => {
-        Yarn { maker: Text(thread.maker), dye: thread.dye.name, sewn: thread.sewn.steps }
+        Yarn { maker: world.name_of(thread.maker), dye: thread.dye.name, sewn: thread.sewn.steps }
       })
     }
   }
 
   expect pieces == model.pieces
-  expect model.knots.all((place, maker) => world.knots.at(spot_at(place))?.maker == SnailId(maker))
+  expect model.knots.all(
+    (place, maker) => world.knots.at(spot_at(place))?.maker == id_of(world, maker)
+  )
   made = world.motifs.named.all().values()
-  expect made.map(motif => (offer_of(motif.first), offer_of(motif.second))) == model.motifs
+  expect made.map(offers_of) == model.motifs
 }
 
 // Returns false if she had no news.
 fn expect_same_news(edit world: World, edit model: Model, name: Name) -> Bool {
   reply = model.hear_news(name)
-  expect news.has_any(world, SnailId(name)) == (reply is not none)
-  reading = news.read_next(world, SnailId(name))
-  expect reading.reply == reply and world.mark_heard(SnailId(name), reading)
+  expect news.has_any(world, id_of(world, name)) == (reply is not none)
+  reading = news.read_next(world, id_of(world, name))
+  expect reading.reply == reply and world.mark_heard(id_of(world, name), reading)
   reply is not none
 }
 
-const names: [Name] = ["ann", "bo", "cy", "di"]
+const all_names: [Name] = ["abe", "ann", "bo", "cy", "di", "eve"]
 
 const shared_moves: [Str] = [
   "n", "ne", "e", "se", "s", "sw", "w", "nw", "x", "x", "+", "through", "dip", "snip", "sew",
@@ -326,7 +364,7 @@ fn try_edit(edit world: World, make_edit: fn(edit World) fails Refusal) -> Bool 
 fn type_in(edit world: World, name: Name, line: Str, runs_out: Place? = none) -> Bool {
   try_edit(edit world, draft => {
     :moves(moves) = protocol.parse(line) else panic("that's no move")
-    outcome = draft.play(SnailId(name), moves)
+    outcome = draft.play(id_of(draft, name), moves)
     expect outcome.ran_out == runs_out.map(spot_at)
   })
 }
@@ -354,7 +392,16 @@ test "the world agrees with a plain model" (seed: u64) {
 
   // In some games they ask so seldom that replies fill up.
   asks_every = 1 + rng.below(30)
+  var names: List<Name> = ["ann", "bo", "cy", "di"]
   for _ in 0..530 {
+    if rng.below(15) == 0 {
+      (who, wanted) = (rng.below(names.size), all_names[rng.below(all_names.size)])
+      is_done = model.rename(names[who], wanted)
+      expect try_edit(edit world, draft => draft.rename(id_of(draft, names[who]), wanted))
+        == is_done
+      if is_done { names[who] = wanted }
+    }
+
     if rng.below(asks_every) == 0 {
       _ = expect_same_news(edit world, edit model, names[rng.below(names.size)])
     }
@@ -365,8 +412,9 @@ test "the world agrees with a plain model" (seed: u64) {
         world.advance()
         model.advance()
       }
-      1..=4 => expect try_edit(edit world, draft => { _ = draft.name_motif(SnailId(name), "rose") })
-        == model.name_side(name)
+      1..=4 => expect try_edit(edit world, draft => {
+        _ = draft.name_motif(id_of(draft, name), "rose")
+      }) == model.name_side(name)
       5 => expect type_in(edit world, name, "knot hello") == model.make(name, "knot hello")
       else => {
         words = List.filled_by(1 + rng.below(5), _ => shared_moves[rng.below(shared_moves.size)])
@@ -383,6 +431,7 @@ test "the world agrees with a plain model" (seed: u64) {
     while expect_same_news(edit world, edit model, name) {}
   }
 
+  expect all_names.all(name => (world.id_of(name) is not none) == model.players.has(name))
   expect_alike(world, model)
   expect looks_of(world.whole_ribbon()) == model.looks()
   for index, looks in model.laps { expect looks_of(world.on_lap(index + 1)) == looks }
