@@ -31,6 +31,17 @@ fn main() {
   check_is_immediate(edit client, "unpick 1 sew e w", "at 55,5")
   check_is_immediate(edit client, "feel", "- and 95 more")
   check_is_immediate(edit client, "unroll", "x".repeat(30))
+
+  // She has nearly a whole spool on the ribbon, and each try is a real change.
+  var best = 1h
+  for name in ["rosa", "iris", "lily", "fern", "abcdefghijklmnop"] {
+    since = Clock.monotonic()
+    check(client.ask("rename {name}"), "You are now called {name}.")
+    best = min(best, Clock.monotonic() - since)
+  }
+
+  if best > 100ms { panic("rename took {best}") }
+  check(client.ask("feel"), "abcdefghijklmnop's")
   check(client.ask("through"), "at 295,5")
   check_is_immediate(edit client, "look", "waits for a name")
   stop_server(server)

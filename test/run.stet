@@ -21,6 +21,8 @@ fn send_costliest_lines(port: net.Port) {
   check(ann.ask("n {"sew e480 ".repeat(113)}"), "Your spool ran out at 109,1,")
   check(ann.ask("go 270,0 go 30,1 ".repeat(60)), "at 30,1")
   check(ann.ask("knot {"𝄞".repeat(200)}"), "ann's knot")
+  check(ann.ask("rename {"a".repeat(1_017)}"), "2 to 16 letters")
+  check(ann.ask("rename{" a".repeat(509)}"), "rename NAME")
 }
 
 // Four snails go around each row at once, and between them they cover the ribbon.
@@ -92,10 +94,56 @@ fn hear_only_whats_new_on_an_old_ribbon(port: net.Port) {
   stop_server(server)
 }
 
+// A build from before there was `rename` saved this, after these lines:
+//   ann: x e x e x e x e x; name a rose
+//   bo: snip s x e x e x e x; name a heron
+//   ann: news; knot Hello; name a stem
+const ribbon_before_rename = embed "ribbon_before_rename/"
+
+fn trade_names_on_an_old_ribbon(port: net.Port) {
+  io.make_folders("named")
+  for (name, bytes) in ribbon_before_rename { io.save("named/{name}", bytes) }
+
+  first_run = start_server(port, "1h", "named")
+  var ann = connect(port), bo = connect(port)
+  check(ann.ask("wake ann lettuce leaf"), "Welcome, ann.")
+  check(bo.ask("wake bo lettuce leaf"), "Welcome, bo.")
+  check_exactly(bo.ask("rename ann"), "There's already a snail of that name.")
+  check_exactly(ann.ask("rename rosa"), "You are now called rosa.")
+  check_exactly(bo.ask("rename ann"), "You are now called ann.")
+  check(connect_and_ask(port, "hatch bo other words"), "You are at 67,5")
+  _ = exec.stop(first_run, :kill, 10s)
+
+  second_run = start_server(port, "1h", "named")
+  caption = `Motif 1, from lap 1: ann's "a rose" at 34 and bo's "a heron" at 274.`
+  check_exactly(
+    connect_and_ask(port, "wake bo lettuce leaf"),
+    "No snail wakes to that name and password.",
+  )
+  ann = connect(port)
+  check(ann.ask("wake rosa lettuce leaf"), "at 34,5, trailing madder on top, with 1,986 stitches")
+  check_exactly(ann.ask("news"), "No news.")
+  check(ann.ask("news again"), "bo sewed 8 stitches")
+
+  bo = connect(port)
+  check(bo.ask("wake ann lettuce leaf"), "{caption}\nBeneath you, rosa calls her side \"a stem\"")
+  check(bo.ask("news"), "rosa's knot at 34,5 says: Hello")
+  check(bo.ask("n"), "at 273,5")
+  check(bo.ask("feel"), "- rosa's madder, sewn from the other face")
+  check(bo.ask("name a reed"), `rosa's "a stem" at 34 and ann's "a reed" at 274.`)
+  stop_server(second_run)
+}
+
+fn connect_and_ask(port: net.Port, line: Str) -> Text {
+  var client = connect(port)
+  client.ask(line)
+}
+
 fn main() {
   port = settings.port("PORT") else panic("PORT isn't set")
   sew_over_an_old_ribbon(port)
   hear_only_whats_new_on_an_old_ribbon(port)
+  trade_names_on_an_old_ribbon(port)
 
   first_run = start_server(port, "1h")
   send_costliest_lines(port)
