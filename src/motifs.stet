@@ -167,9 +167,13 @@ fn Motifs.offers_near(self, along: Along, snails: Snails) -> List<Side> {
     }
   }
 
-  ribbon.stretch(along, reach).flat_map(center => {
-    @offers_at(center).sorted_by(offer => snail.name_of(snails, offer.maker))
-  })
+  ribbon.stretch(along, reach).flat_map(center => by_name(@offers_at(center), snails))
+}
+
+fn by_name(offers: [Side], snails: Snails) -> List<Side> {
+  claim every offer: Side { result.has(offer) == offers.has(offer) }
+
+  offers.sorted_by(offer => snail.name_of(snails, offer.maker))
 }
 
 // Names `side`. Returns the new motif's number, or none if this is only an offer so far.
@@ -207,6 +211,12 @@ pub fn Motifs.name(edit self, side: Side, cloth: Cloth, snails: Snails, lap: Int
     (old self).is_open(motif.first, side.maker, side.center, cloth)
       and (old self).has_room(side.maker)
       and motif.pictures == (portrait(motif.first, cloth), portrait(motif.second, cloth))
+  }
+
+  // It's signed with the names that its makers have now.
+  claim if succeeds and result is some(number) and @named.row(number) is some(motif) {
+    snails.row(motif.first.maker)?.name(motif.first.maker) == motif.names().0
+      and snails.row(side.maker)?.name(side.maker) == motif.names().1
   }
 
   // If there's an offer that she can answer, a motif is made, and no such offer is nearer.

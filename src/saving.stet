@@ -94,6 +94,11 @@ pub World is saved_state.Stored {
     kept_owners = tx.keeps_rule("a snail never passes to another player", same_owners)
     proved require kept_owners
 
+    // The index of names checks this as each change runs.
+    if not tx.skips_proof {
+      proved require if before.has_no_namesakes() { after.has_no_namesakes() }
+    }
+
     same_past = after.age.steps >= before.age.steps
       and after.album.keeps_laps(before.album, before.age.laps_done())
     kept_past = tx.keeps_rule("a finished lap never changes", same_past)

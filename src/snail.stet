@@ -218,7 +218,7 @@ pub fn Snail.make(
   }
 
   claim if succeeds { moved(old @spot, move) == @spot }
-  claim @password_hash == old @password_hash
+  claim @password_hash == old @password_hash and @chosen_name == old @chosen_name
 
   // Only the edge can stop a crawl, so nothing stops one that's straight on.
   claim if move is :crawl(_, _) { succeeds or fails Refusal.over_the_edge }

@@ -45,7 +45,23 @@ pub fn World.new() -> World { World {} }
 pub fn World.password_hash(self, id: SnailId) -> Text? { @snails.get(id)?.hash() }
 
 // Who has this name now.
-pub fn World.id_of(self, name: Str) -> SnailId? { @snails.find(it => it.name, name)?.0 }
+pub fn World.id_of(self, name: Str) -> SnailId? {
+  claim every id: SnailId { (result == id) == @is_called(id, name) }
+
+  @snails.find(it => it.name, name)?.0
+}
+
+spec fn World.is_called(self, id: SnailId, name: Str) -> Bool {
+  @snails.row(id) is some(one) and one.name(id) == name
+}
+
+spec fn World.has_no_namesakes(self) -> Bool {
+  every id: SnailId, other: SnailId {
+    if id != other and @snails.row(id) is some(one) { not @is_called(other, one.name(id)) }
+  }
+}
+
+pub proof fn new_world_has_no_namesakes() { claim World.new().has_no_namesakes() }
 
 pub fn World.name_of(self, id: SnailId) -> Text { snail.name_of(@snails, id) }
 
@@ -62,6 +78,7 @@ pub fn World.hatch(edit self, name: Name, password_hash: Str) {
     (old @snails).row((old self).next_id(name)) is none
       and @snails.differs_only_at(old @snails, (old self).next_id(name))
       and @snails.row((old self).next_id(name))?.hash() == password_hash
+      and @is_called((old self).next_id(name), name)
   }
 
   if @id_of(name) is not none { fail Refusal.name_taken }
@@ -70,6 +87,24 @@ pub fn World.hatch(edit self, name: Name, password_hash: Str) {
 }
 
 pub fn World.rename(edit self, id: SnailId, name: Name) {
+  // It's refused just if another snail has the name. That changes nothing, and nor does her own.
+  claim fails == any other: SnailId { other != id and (old self).is_called(other, name) }
+  claim if fails or (old self).is_called(id, name) { identical(self, old self) }
+
+  // Otherwise it's hers, and nobody else's.
+  claim if succeeds {
+    every other: SnailId { @is_called(other, name) == (other == id) }
+  }
+
+  // Nothing else changes, about her or anything else.
+  claim identical(self, World { ..old self, snails: @snails })
+  claim @snails.differs_only_at(old @snails, id)
+  claim if (old @snails).row(id) is some(was) {
+    @snails.row(id) is some(now)
+      and (now.hash(), now.spot, now.dye, now.trail, now.lens)
+        == (was.hash(), was.spot, was.dye, was.trail, was.lens)
+  }
+
   match @id_of(name) {
     none => @snails.put(id, @snail(id).renamed(name))
     some(holder) => if holder != id { fail Refusal.name_taken }
@@ -105,6 +140,9 @@ pub fn World.play(edit self, id: SnailId, moves: [Move]) -> Outcome {
   claim @serials.latest >= old @serials.latest
     and @cloth.has_serials(old @cloth, old @serials, @serials)
     and @knots.has_serials(old @knots, old @serials, @serials)
+
+  // No move changes her name.
+  claim if (old @snails).row(id) is some(was) { @is_called(id, was.name(id)) }
 
   // She's saved where her moves lead, one step at a time.
   claim if succeeds and (old @snails).row(id) is some(was) {
