@@ -134,6 +134,34 @@ fn trade_names_on_an_old_ribbon(port: net.Port) {
   stop_server(second_run)
 }
 
+// A real hash takes long enough for a name to change hands while a password is being checked.
+fn wake_as_a_name_changes_hands(port: net.Port) {
+  server = start_server(port, "1h", "traded")
+  for round in ["a", "b", "c", "d", "e"] {
+    var ann = connect(port), bo = connect(port), guest = connect(port)
+    check(ann.ask("hatch ann{round} lettuce leaf"), "Welcome")
+    check(ann.ask("dye woad"), "trailing woad")
+    check(bo.ask("hatch bo{round} other words"), "Welcome")
+    check(bo.ask("dye fern"), "trailing fern")
+
+    guest.send("wake ann{round} lettuce leaf")
+    _ = tasks.sleep(2ms)
+    if ann.ask("rename rosa{round}") != "You are now called rosa{round}." {
+      check(guest.reply(), "trailing woad")  // The guest got there first, and displaced her.
+      continue
+    }
+
+    check_exactly(bo.ask("rename ann{round}"), "You are now called ann{round}.")
+    reply = guest.reply()
+    if reply != "No snail wakes to that name and password." {
+      check(reply, "Welcome, ann{round}.")
+      check(reply, "trailing woad")
+    }
+  }
+
+  stop_server(server)
+}
+
 fn connect_and_ask(port: net.Port, line: Str) -> Text {
   var client = connect(port)
   client.ask(line)
@@ -144,6 +172,7 @@ fn main() {
   sew_over_an_old_ribbon(port)
   hear_only_whats_new_on_an_old_ribbon(port)
   trade_names_on_an_old_ribbon(port)
+  wake_as_a_name_changes_hands(port)
 
   first_run = start_server(port, "1h")
   send_costliest_lines(port)
