@@ -13,8 +13,9 @@ somebody else's view.
 long the ancient snail takes over a step, so a lap takes her 80 minutes. Try `--pace 100ms` to watch
 the seasons turn. There's no TLS, so players shouldn't use a password that matters.
 
-A ribbon that an earlier build saved opens as it was, and nothing that's already on it is news. That
-build can't open it again, so copy the folder first if you may want to go back.
+A ribbon that an earlier build saved opens as it was, and its snails can rename. If it's from before
+`news`, nothing that's already on it is news. That build can't open it again, so copy the folder
+first if you may want to go back.
 
 ### Memory
 Stitches, motifs and each snail's latest news are kept in memory, and nothing clears them away. One
@@ -29,13 +30,14 @@ longest names, that adds:
 
 Together that's about 700 MB a day. A snail also keeps a number for each waiting offer that she has
 heard of. Once three quarters of `STET_MEMORY` (or of the machine's memory) is in use, hatching
-fails with "The loom is stuck", and so may `news`, which has to save what she has heard.
+fails with "The loom is stuck", and so may `rename`, and `news`, which has to save what she has
+heard.
 
 ### Waits
 Each of Old Selvage's steps is one save, so that a column is never half dyed. All moves, namings,
-hatchings and `news` wait for it, and she briefly needs about 400 bytes for each thread that she
-redyes, so leave room for that. With 10,000 snails' thread on one column, or 1.6 million threads to
-redye, the wait was about 7 seconds and she took 660 MB. It comes again each season.
+hatchings, renamings and `news` wait for it, and she briefly needs about 400 bytes for each thread
+that she redyes, so leave room for that. With 10,000 snails' thread on one column, or 1.6 million
+threads to redye, the wait was about 7 seconds and she took 660 MB. It comes again each season.
 
 Waking and `news` look through what has been sewn since the snail last asked. That takes up to about
 0.15 s for each 100 full spools, and other snails go on meanwhile.
@@ -99,6 +101,7 @@ They're also checked as each change runs, and nothing is saved if one is broken.
   her name, and new thread is dated to that moment. She adds no lap's picture, and takes away
   another's offer only by answering it. That a player is the snail she says she is, and that her
   line is saved as that snail's, is only tested.
+- **No two snails ever have the same name,** and nobody can change a snail's name but herself.
 - **The ancient snail changes only the color of thread that's a lap old.** She makes or removes no
   stitch, and touches no knot, motif, offer or snail. Nobody else moves her on.
 - **Nobody else can mark a snail's news as heard,** or change what `news again` repeats to her.
@@ -111,6 +114,10 @@ They're also checked as each change runs, and nothing is saved if one is broken.
 
 These are proved of the code that carries out each command. Reading a typed line as those commands,
 and putting the world into words and pictures, are only tested.
+- **`rename` is refused just if another snail has the name,** and then changes nothing. Nor does
+  asking for the name that she has. Otherwise the new name finds her and nobody else, and her
+  password, place, thread and view are as they were, along with everything else on the ribbon. No
+  move changes her name. Waking her by it, and showing it to others, are only tested.
 - **A stitch and its reverse agree.** Looking up either finds the same threads, and the reverse is
   half a lap away, flipped edge for edge. A knot is the same from both faces too. Gathering a spot's
   stitches for a picture is only tested.
@@ -137,26 +144,29 @@ and putting the world into words and pictures, are only tested.
 - **Each of the ancient snail's steps gives the season's dye to all the old thread where she is,**
   and to no other. The order of the seasons, and her pace, are only tested.
 - **Naming a side answers the nearest offer that can be answered,** if there is one. Neither maker
-  had reached her quota of motifs, and the motif keeps a picture of each face. Counting a snail's
-  motifs, and measuring the distance, are only tested.
+  had reached her quota of motifs, and the motif keeps a picture of each face and the names that its
+  makers have then. Counting a snail's motifs, measuring the distance, and breaking a tie are only
+  tested.
 
 The proofs take the store's word for how its tables behave, and say nothing of a call that panics.
 
 ## What's only tested
 - **Whatever was answered survives a restart.** src/main.tests runs the server on a simulated disk.
   It tries crashes, power failures and disk faults during a line of moves, a hatching, a naming,
-  `news` and the end of a lap.
+  a renaming, `news` and the end of a lap.
 - **`news` tells each piece of her news exactly once.** That covers what counts as news, its order,
   where a full reply stops and the next goes on, and the welcome's last line. If a reply is saved
   but never arrives, `news again` has it.
 - **No reply depends on a password,** beyond whether she hatches or wakes. One test plays the same
   scene with two passwords, and compares the replies. The compiler keeps the code that words a reply
   from reading a password's hash.
-- **Moves, knots, motifs, news, redyeing and each lap's picture follow NOTES.md.** src/model.tests
-  has four snails play at random, and compares the outcome with a plain model.
+- **Moves, knots, motifs, news, renaming, redyeing and each lap's picture follow NOTES.md.**
+  src/model.tests has four snails play at random, and compares the outcome with a plain model.
 - Tugs, notices, views, rate limits and the numbers in the quotas have tests of their own.
 - test/run.stet covers the whole ribbon with stitches on the built server, sends the costliest
-  lines, and kills it. It also opens the ribbons that two earlier builds saved.
-- test/piles.stet times a step, `look` and `unroll` with 100 spools piled on the same stitches.
+  lines, and kills it. It also opens the ribbons that three earlier builds saved, and has a name
+  change hands while a password is being checked.
+- test/piles.stet times a step, `look`, `unroll` and `rename` with 100 spools piled on the same
+  stitches.
 - test/news.stet times waking, `news` and a step with 100 spools sewn by one snail's work, and far
   from another's.
