@@ -95,12 +95,16 @@ stays under yours. If your spool runs out as you crawl, your thread is snipped a
 NOTES.md has the smaller rules.
 
 ## What's proved
+Some gaps apply to every rule here. It's only tested that a player is the snail she says she is,
+that her line is read rightly and carried out as that snail's, and that replies and pictures show
+what happened. A command that a rule allows can still fail because the disk or the memory is full.
+The proofs take the store's word for how its tables behave, and say nothing of a call that panics.
+
 These are proved of every change that's saved, so a command that's added later has to keep them too.
 They're also checked as each change runs, and nothing is saved if one is broken.
 - **A snail changes only her own stitches, knots and snail.** All that she sews, ties or names is in
   her name, and new thread is dated to that moment. She adds no lap's picture, and takes away
-  another's offer only by answering it. That a player is the snail she says she is, and that her
-  line is saved as that snail's, is only tested.
+  another's offer only by answering it.
 - **No two snails ever have the same name,** and nobody can change a snail's name but herself.
 - **The ancient snail changes only the color of thread that's a lap old.** She makes or removes no
   stitch, and touches no knot, motif, offer or snail. Nobody else moves her on.
@@ -112,12 +116,11 @@ They're also checked as each change runs, and nothing is saved if one is broken.
 - **A finished lap's saved picture never changes,** nor does a named motif, nor a snail's password.
   What a lap's picture holds, and finding the right one to unroll, are only tested.
 
-These are proved of the code that carries out each command. Reading a typed line as those commands,
-and putting the world into words and pictures, are only tested.
-- **`rename` is refused just if another snail has the name,** and then changes nothing. Nor does
-  asking for the name that she has. Otherwise the new name finds her and nobody else, and her
-  password, place, thread and view are as they were, along with everything else on the ribbon. No
-  move changes her name. Waking her by it, and showing it to others, are only tested.
+These are proved of the code that carries out each command.
+- **`rename` takes any well-formed name, unless another snail has it.** If another has it, or it's
+  hers already, nothing changes. Otherwise the name is hers alone, and nothing else changes about
+  her or the ribbon. No move changes her name. Which names are well formed, and waking her by the
+  new one, are only tested.
 - **A stitch and its reverse agree.** Looking up either finds the same threads, and the reverse is
   half a lap away, flipped edge for edge. A knot is the same from both faces too. Gathering a spot's
   stitches for a picture is only tested.
@@ -127,8 +130,9 @@ and putting the world into words and pictures, are only tested.
 - **`go` and `news` change no stitch, knot, offer or motif.** Once its spot has been read, `go` is
   never refused, ends there, and leaves her thread set as it was. The way that it takes, and the
   turns that it costs, are only tested.
-- **A reply is marked as heard only if she's still as far on with her news as when it was worked
-  out.** One that has news is kept for `news again`, and "No news." leaves the one before.
+- **A `news` reply isn't marked as heard if she has heard other news since it was worked out.** Her
+  latest reply that had news is kept for `news again`, and "No news." doesn't replace it. What a
+  reply holds, and how much is marked as heard, are only tested.
 - **A crawl snips the thread only if the spool is empty and a step needs a new stitch.** It then
   gives the first spot that it left unsewn. Counting the spool, and choosing the first such spot in
   a whole line, are only tested.
@@ -137,18 +141,16 @@ and putting the world into words and pictures, are only tested.
   stitches that are within reach, and no other move takes any out. That's proved of one move. Which
   stitch a step leaves, which thread lies on top, measuring the distance, and saving the work of
   every move in a line are only tested.
-- **A snail pulls at the cloth wherever one of her moves begins or ends.** The steps in between,
-  and telling whoever is beneath, are only tested.
-- **A connection starts a command only if its snail is still its own** after waiting for its turn.
-  Keeping track of whose she is, is only tested.
+- **A snail tugs at the cloth wherever one of her moves begins or ends.** The steps in between, and
+  telling whoever is beneath, are only tested.
+- **Before each command, a connection checks that its snail hasn't been woken elsewhere,** after any
+  wait for its turn. That the check gives the right answer is only tested.
 - **Each of the ancient snail's steps gives the season's dye to all the old thread where she is,**
   and to no other. The order of the seasons, and her pace, are only tested.
 - **Naming a side answers the nearest offer that can be answered,** if there is one. Neither maker
   had reached her quota of motifs, and the motif keeps a picture of each face and the names that its
-  makers have then. Counting a snail's motifs, measuring the distance, and breaking a tie are only
-  tested.
-
-The proofs take the store's word for how its tables behave, and say nothing of a call that panics.
+  makers have then. Measuring the distance from where she stands, breaking a tie, counting a snail's
+  motifs, and what the pictures hold are only tested.
 
 ## What's only tested
 - **Whatever was answered survives a restart.** src/main.tests runs the server on a simulated disk.
