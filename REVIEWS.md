@@ -1,5 +1,72 @@
 # Reviews
 
+## 2027-01-06, of 46f5adb
+This looked where the review below didn't. The code is the same, so that one's findings still stand.
+
+### Bugs
+**1. A line from a snail's earlier connection can be carried out long after she has woken elsewhere.**
+It can unpick what she has sewn since, or undo a `rename`, and she isn't told.
+
+- Input: on a new ribbon, hatch ann and 99 other snails from one address (127.0.0.1). ann sews
+  `x e x e x e x`. Each of the others sends one line, `e480 unpick480 ` 68 times over, and 0.3 s
+  later ann sends `unpick 480`. She gets no reply, so after half a second she hangs up, wakes from
+  another address (127.0.1.2), and sends `n x n x e x`.
+- Right answer: NOTES.md says that waking her again "ends her earlier connection, and drops any
+  line that's waiting for its turn there". Her new reply says that she has 1,980 stitches on her
+  spool, so the `unpick` hasn't been done, and now it never should be. By rule 9, the 9 stitches
+  that she has just sewn stay until she unpicks them.
+- What it did: about 30 s later the old `unpick 480` ran, from her new spot. `look` then said 2,000
+  stitches, so the new ones had gone too. That was in 4 runs of 4, whether or not she hung up. It
+  also happened with just 10 other snails, within 5 s.
+- With `rename rosa` as the old line and `rename lily` as the new one, she was told `You are now
+  called lily.`, and later became rosa with no notice. After a restart, `wake lily lettuce leaf` got
+  `No snail wakes to that name and password.`, and `wake rosa lettuce leaf` woke her. That breaks
+  rule 13, which is the ticket's second "must hold".
+- When she woke from the same address, the old line still ran after her welcome, but before her new
+  one. README.md lists a check "after any wait for its turn" as proved, which reads as ruling all
+  this out.
+
+**2. With very many offers waiting at one place, a snail who stands beneath them is locked out.**
+It takes far more snails than is likely, but each keeps to her quotas, and the ribbon has room.
+
+- Input: hatch bo, who sends `go 270,5 snip x e x e x e x`, and far, who sends `snip go 120`. Fill
+  the ribbon with snails who have 16-letter names, at most 100 from each address, and have each send
+  `go 30,5 snip x e x e x e x`. Then 80,000 of them each send `name` with a title of 40 `𝄞`.
+- Right answer: bo's `look` shows her view and three of the offers, and her password wakes her.
+- What it did: her `look` reset the connection with no reply, and so did each `wake`, also after a
+  restart. far woke, but `go 270` reset her connection, and she couldn't wake after that either. The
+  log had `task stopped: Memory (its limit is 36864 KB, …)`. The server was using about 130 MB with
+  no `STET_MEMORY` set, so this isn't the earlier review's bug.
+- With fewer offers it's only slow. A `look` or a step there took about 0.1 s with 10,000, and 0.8 s
+  with 60,000. With 40,000, one snail repeating `look` made a distant snail's `tug` take 1.8 s.
+
+**3. An earlier connection that's waiting out the limit on lines stays open, and slows the new one.**
+
+- Input: hatch ann, and send `e480 ` 200 times over as one line. After the reply, send it again.
+  Half a second later, wake ann on a second connection, and send `n`.
+- Right answer: by the rule that bug 1 quotes, the first connection ends and its line is dropped, so
+  her step is answered at once. That's what happens without the second long line.
+- What it did: the first connection got `Your snail has been woken somewhere else.` only after 20 s,
+  in 3 runs of 3. Its line wasn't carried out, but her first step took 0 to 4 s. In a like run with
+  204 laps in each line, the step took the whole 20 s.
+
+### Tried, with nothing found
+- Ribbons played on three earlier builds (90fff9c, 2191329 and e0c8843), and then stopped or killed.
+  This build gave the same views, knots, motifs and laps, and let a snail rename. Each earlier build
+  then refused the folder, and left it unharmed.
+- Real write failures, from a limit on file size, during moves, `rename`, `news`, hatching and Old
+  Selvage's steps. "Nothing was done" was true, looking and waking went on, and it recovered.
+- 800 laps of changing pictures, through stops and kills, until they were in the store's own files.
+  Every lap that was compared unrolled the same. If one of those files is missing or cut short, the
+  server refuses to start. One flipped bit cost two laps, which got "The loom is stuck", and Old
+  Selvage did 2,000 more, though the log kept saying that a merge had failed.
+- 500 hatchings or wakings at once, the 100,001st snail, one address taking every connection, and
+  strangers at 30 addresses guessing at a name while its owner woke.
+- A client that never reads, one that half closes, a notice in the middle of a line, CRLF at the
+  longest line, and SIGTERM with lines waiting.
+- Passwords with a colon, a NUL, either form of an accent or 1,015 bytes. The largest and smallest
+  numbers for `motif`, `motifs` and `unroll`, and bad `--pace` and `--data` values.
+
 ## 2027-01-06, of c853c72
 
 ### Bugs
