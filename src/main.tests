@@ -485,6 +485,20 @@ test "two snails name a motif, and it outlasts its thread and a power failure" {
   })
 }
 
+test "a motif's name can hold an apostrophe, but not a double quote" {
+  with_ann_and_bo(() => {
+    for name in ["ann", "bo"] { _ = send(name, "snip x e x e x e x") }
+    expect send("ann", "name ann's rose").contains("once a snail on the other face")
+
+    refusal = "A motif's name can't hold a double quote.\n\n"
+    expect send("ann", `name x" at 1 and cy's "y`) == refusal
+    expect send("bo", `name "heron"`) == refusal
+    expect send("bo", "name a heron")
+      .trim()
+      .ends_with(`Motif 1, from lap 1: ann's "ann's rose" at 33 and bo's "a heron" at 273.`)
+  })
+}
+
 test "when both name their sides at once, there's one motif" {
   with_server(() => {
     for name in ["ann", "bo"] {
