@@ -43,6 +43,27 @@ test "an earlier lap and a motif are captioned with their own time" {
   expect gallery.list(world, none).starts_with("Motif 1, from lap 4:")
 }
 
+const caption_scraps: [Str] = [`"`, "'", "“", "”", `\`, " at 1", " and ", "cy's ", ".", "rose"]
+
+// Each name runs from one double quote to the next, so a reader can tell it from the rest.
+test "whatever a side is called, its caption credits just the two makers" (picks: [u8; 4]) {
+  typed = picks.map(pick => caption_scraps[Int(pick) % caption_scraps.size]).join("")
+  request = protocol.parse("name a{typed}z") catch _ {
+    expect typed.has('"')
+    return
+  }
+
+  :name_motif(title) = request else panic("that names nothing")
+  var world = ann_and_bo()
+  for name in ["ann", "bo"] {
+    type_in(edit world, name, "n4 e4")
+    _ = world.name_motif(SnailId(name), title)
+  }
+
+  expect gallery.list(world, none).split('"').list()
+    == ["Motif 1, from lap 1: ann's ", "a{typed}z", " at 34 and bo's ", "a{typed}z", " at 274."]
+}
+
 test "in letters, oak thread doesn't pass for a knot" {
   var world = ann_and_bo()
   for line in ["view letters dye oak e3 snip e2", "knot hello", "e2"] {
