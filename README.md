@@ -82,7 +82,7 @@ a thread underneath. Next time, come back with `wake ann lettuce leaf`.
 | `view color`, `view letters`, `view plain` | choose how dyes are shown. A dye's letter is its initial, but oak's is `k` |
 | `look`, `peek`, `feel` | see this face, the other face, or whose thread is underfoot |
 | `knot Is that a heron?`, `read`, `untie` | leave a note, read those nearby, or take yours out |
-| `name a rose` | name your side. It's a motif once a snail on the other face names hers |
+| `name a rose` | name your side. It's a motif once a snail on the other face names hers. A name can't hold `"`, though characters that only look like it, such as `”`, are allowed |
 | `motifs`, `motif 1` | list the motifs, or see both faces of one |
 | `news`, `news again` | hear what others have sewn, tied and named by your work, ten lines at a time, or repeat the latest you heard |
 | `season` | hear where Old Selvage is, and what color she's dyeing old thread |

@@ -54,7 +54,7 @@ pub fn parse(line: [u8]) -> Request {
     "read" | "r" => :read_knots
     "season" => :season
     "unroll" => :unroll(parse_unrolling(rest.lower_ascii()) else fail Refusal.usage(unroll_usage))
-    "name" => :name_motif(Title.of(rest) else fail Refusal.bad_title)
+    "name" => :name_motif(parse_title(rest))
     "motif" => :show_motif(rest.to_int() else fail Refusal.usage("motif NUMBER"))
     "motifs" if rest.is_empty() => :list_motifs(none)
     "motifs" => :list_motifs(rest.to_int() else fail Refusal.usage("motifs [NUMBER]"))
@@ -80,6 +80,14 @@ fn parse_credentials(text: Str, usage: Str) -> (Name, Text) {
 }
 
 fn parse_name(word: Str) -> Name { Name.of(word.lower_ascii()) else fail Refusal.bad_name }
+
+// A caption puts double quotes around a title. `Title` itself has to allow them, since older
+// ribbons may have such titles.
+fn parse_title(text: Str) -> Title {
+  title = Title.of(text) else fail Refusal.bad_title
+  if title.has('"') { fail Refusal.quote_in_title }
+  title
+}
 
 const unroll_usage = "unroll [LAP] [plain|color|letters]"
 

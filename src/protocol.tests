@@ -60,6 +60,11 @@ test "a motif's name is 1 to 40 characters, and can't take over a reader's termi
   expect parse("name {each("", "a\u{1b}[2J", "a".repeat(41))}") fails :bad_title
 }
 
+test "a double quote is the reason for refusing only a name that's otherwise good" {
+  expect parse("name {`"`.repeat(each(1, 40))}") fails :quote_in_title
+  expect parse("name \"{each("\u{1b}", "a".repeat(40))}") fails :bad_title
+}
+
 test "rename takes one name, on a line of its own" {
   expect parse(" Rename  ABCDEFGHijklmnop ") == :rename("abcdefghijklmnop")
   expect parse("rename {each("", "rosa bud", "rosa\te3", "r 2")}") fails :usage("rename NAME")

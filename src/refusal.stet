@@ -26,6 +26,7 @@ pub type Refusal =
   | not_your_knot
   | no_such_lap(laps_done: Int)
   | bad_title
+  | quote_in_title
   | too_little_work
   | too_many_motifs
   | no_such_motif
@@ -53,6 +54,7 @@ pub fn Refusal.message(self) -> Text {
     :no_such_lap(0) => "{ancient.name} is still on her first lap. For the ribbon today: unroll"
     :no_such_lap(laps_done) => "{ancient.name} has finished laps 1 to {laps_done}."
     :bad_title => "A motif's name is 1 to {motifs.max_title_chars} printable characters."
+    :quote_in_title => "A motif's name can't hold a double quote."
     :too_little_work => "First sew {motifs.min_stitches} stitches on this face, "
       + "within {motifs.reach} steps east or west of here."
     :too_many_motifs => "You've named {motifs.max_motifs_each} motifs, which is a life's work."
