@@ -348,6 +348,46 @@ test "a knot is read from the other face, and only its maker unties it" {
   })
 }
 
+test "each snail may have one knot on a spot, and unties only her own" {
+  with_ann_and_bo(() => {
+    _ = send("ann", "knot One")
+    expect send("bo", "knot Two")
+      .contains("bo's knot at 270,5 says: Two\nann's knot at 270,5 says: One\n")
+    expect news("ann") == ["bo's knot at 270,5 says: Two"]
+    expect send("ann", "read") == "bo's knot at 30,5 says: Two\nann's knot at 30,5 says: One\n\n"
+    for _ in 0..2 {
+      expect send("ann", "knot Again") == "There's a knot here already.\n\n"
+      _ = send("ann", "through")
+    }
+
+    _ = send("ann", "untie")
+    expect send("ann", "read") == "bo's knot at 30,5 says: Two\n\n"
+    expect send("ann", "untie") == "Only the snail who tied that knot can untie it.\n\n"
+  })
+}
+
+test "look and read give a spot's three latest knots, and count the rest" {
+  with_server(() => {
+    for name in ["ann", "bo", "cy", "di", "ed"] {
+      hatch(name)
+      _ = send(name, "go 30,5")
+      expect send(name, "knot Hi").contains("more at 30,5.") == (name is "di" | "ed")
+    }
+
+    notes = """
+      ed's knot at 30,5 says: Hi
+      di's knot at 30,5 says: Hi
+      cy's knot at 30,5 says: Hi
+      And 2 more at 30,5.
+      """
+    expect send("ann", "read") == "{notes}\n\n"
+
+    restart()
+    expect wake("back", "ann").contains("on your spool.\n{notes}\n")
+    expect send("back", "read") == "{notes}\n\n"
+  })
+}
+
 test "a snail feels the tug of one directly beneath her, and of nobody else" {
   with_server(() => {
     hatch("ann")
