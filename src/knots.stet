@@ -43,7 +43,9 @@ pub proof fn both_faces_read_alike(knots: Knots, spot: Spot) {
   claim knots.at(spot) == knots.at(spot.beneath())
 }
 
-fn Knots.count_of(self, maker: SnailId) -> Int { @tied.count_by(it => it.maker, maker) }
+pub spec fn Knots.is_tied_by(self, maker: SnailId, spot: Spot) -> Bool { @at(spot)?.maker == maker }
+
+pub fn Knots.count_of(self, maker: SnailId) -> Int { @tied.count_by(it => it.maker, maker) }
 
 // Where each of `maker`'s knots is, on one face or the other.
 pub fn Knots.knots_of(self, maker: SnailId) -> List<(Spot, Serial)> {

@@ -10,6 +10,7 @@ import ./refusal { Refusal }
 import ./ribbon { Spot }
 import ./snail { Name }
 import ./snail_id { SnailId }
+import ./view
 import ./world { World }
 
 type Place = (Int, Int)  // along and across
@@ -26,7 +27,6 @@ data Deed { maker: Text, made: Made, heard_by: Set<Text> = Set() }
 data Model {
   players: Map<Text, Player>,
   pieces: Map<Piece, List<Yarn>> = Map(),  // latest first
-  knots: Map<Place, Text> = Map(),
   offers: List<Offer> = [],
   motifs: List<(Offer, Offer)> = [],
   steps: Int = 0,
@@ -70,6 +70,15 @@ fn Model.sew(edit self, name: Str, slant: Char, lie: Str) -> Bool {
 
 fn Model.spool_left(self, name: Str) -> Int {
   @players[name].spool - @pieces.count((_, pile) => has_hers(pile, name)) / 2
+}
+
+fn Deed.is_knot_at(self, place: Place) -> Bool {
+  @made is :knot(tied) and is_within(0, tied, place)
+}
+
+// Their makers, latest first.
+fn Model.knots_at(self, place: Place) -> List<Text> {
+  @deeds.filter(deed => deed.is_knot_at(place)).map(deed => deed.maker).reversed()
 }
 
 // Returns false if the move is refused.
@@ -118,14 +127,12 @@ fn Model.make(edit self, name: Str, word: Str) -> Bool {
       })
     }
     "knot hello" => {
-      if @knots.has(me.place) { return false }
-      for place in [me.place, under(me.place)] { @knots[place] = name }
+      if @knots_at(me.place).has(name) { return false }
       @deeds.push(Deed { maker: name, made: :knot(me.place) })
     }
     "untie" => {
-      if @knots.get(me.place) != name { return false }
-      for place in [me.place, under(me.place)] { @knots.swap_remove(place) }
-      @deeds.retain(deed => not (deed.made is :knot(place) and is_within(0, place, me.place)))
+      if not @knots_at(me.place).has(name) { return false }
+      @deeds.retain(deed => not (deed.maker == name and deed.is_knot_at(me.place)))
     }
     else => panic("the model has no {word}")
   }
@@ -174,7 +181,6 @@ fn Model.rename(edit self, was: Str, now: Str) -> Bool {
     for edit yarn in pile { rewrite(edit yarn.maker, was, now) }
   }
 
-  for _, edit maker in @knots { rewrite(edit maker, was, now) }
   for edit offer in @offers { rewrite(edit offer.maker, was, now) }
   for edit deed in @deeds {
     rewrite(edit deed.maker, was, now)
@@ -215,6 +221,24 @@ fn Model.is_news(self, name: Str, index: Int) -> Bool {
 }
 
 fn label(place: Place) -> Text { "{place.0},{place.1}" }
+
+fn Model.read_knots(self, name: Str) -> Text {
+  (along, across) = @players[name].place
+  var lines = List<Text>()
+  for east in -5..=5 {
+    for row in max(across - 5, 0)..=min(across + 5, 10) {
+      place = ((along + east + 480) % 480, row)
+      makers = @knots_at(place)
+      for maker in makers.first_items(3) {
+        lines.push("{maker}'s knot at {label(place)} says: hello")
+      }
+
+      if makers.size > 3 { lines.push("And {makers.size - 3} more at {label(place)}.") }
+    }
+  }
+
+  if lines.is_empty() { "There's no knot within 5 steps." } else { lines.join("\n") }
+}
 
 fn Model.hear_news(edit self, name: Str) -> Text? {
   var lines = Map<Text, Text>(), counts = Map<Text, Int>()
@@ -280,7 +304,10 @@ fn Model.looks(self) -> Map<Place, Look> {
     looks[place] = Look { glyph, dye: if first is some(piece) { @dye_of(piece) } else { ' ' } }
   }
 
-  for place, _ in @knots { looks[place] = Look { glyph: 'o' } }
+  for deed in @deeds {
+    :knot(tied) = deed.made else continue
+    for place in [tied, under(tied)] { looks[place] = Look { glyph: 'o' } }
+  }
 
   looks
 }
@@ -316,6 +343,7 @@ fn expect_alike(world: World, model: Model) {
   for name, player in model.players {
     expect world.spot_of(id_of(world, name)) == spot_at(player.place)
     expect world.cloth.spool_left(id_of(world, name)) == model.spool_left(name)
+    expect view.read_knots(world, id_of(world, name)) == model.read_knots(name)
   }
 
   var pieces = Map<Piece, List<Yarn>>()
@@ -330,9 +358,13 @@ fn expect_alike(world: World, model: Model) {
   }
 
   expect pieces == model.pieces
-  expect model.knots.all(
-    (place, maker) => world.knots.at(spot_at(place))?.maker == id_of(world, maker)
-  )
+  for deed in model.deeds {
+    :knot(place) = deed.made else continue
+    for face in [place, under(place)] {
+      expect world.knots.at(spot_at(face))?.maker == id_of(world, deed.maker)
+    }
+  }
+
   made = world.motifs.named.all().values()
   expect made.map(offers_of) == model.motifs
 }

@@ -3,7 +3,7 @@ import server/store
 import ./ancient { Age }
 import ./cloth { Cloth, Thread }
 import ./dye { Dye }
-import ./knots { Knot, Knots, Note }
+import ./knots { Knot, Knots, max_knots_each, Note }
 import ./picture { Lens }
 import ./refusal { Refusal }
 import ./ribbon { Across, Along, Direction, Spot, Steps }
@@ -159,6 +159,11 @@ pub fn Snail.make(
   claim serials.latest >= old serials.latest
     and cloth.has_serials(old cloth, old serials, serials)
     and knots.has_serials(old knots, old serials, serials)
+
+  // Only her own knots can stop her tying one.
+  claim if move is :tie(_) {
+    fails == ((old knots).is_tied_by(id, @spot) or (old knots).count_of(id) >= max_knots_each)
+  }
 
   claim if succeeds and move is :tie(note) {
     knots.at(@spot) == Knot { maker: id, note, serial: serials.latest, tied_at: @spot }
