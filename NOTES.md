@@ -25,6 +25,7 @@ None.
 13. Once I'm told my new name, it wakes my snail with my password, also after a restart, until I
     rename again.
 14. A refused `rename` changes nothing.
+15. No other snail's knot stops me tying mine, and mine stays until I untie it.
 
 ## Other rules
 - A lap is the whole trip over both faces, which is twice the length of the cloth.
@@ -54,7 +55,10 @@ None.
   and drops any line that's waiting for its turn there.
 - A notice begins with `* `, and a blank line ends each notice and reply. A client that's 32 notices
   behind misses the later ones.
-- One knot fits on a spot, counting both faces. `read` reaches 5 steps.
+- Each snail may have one knot on a spot, counting both faces. `untie` takes out only hers. Quotas
+  and news count every knot.
+- `look` and `read` give a spot's knots latest first. After three, they give the count left, as in
+  `And 2 more at 30,5.` `read` reaches 5 steps.
 - Old Selvage crawls east along the middle row, and only while the server runs. She dyes from edge
   to edge and through the cloth, each thread by its own age, buried or not. That never changes which
   lies on top. A season is 3 laps: celadon, honey, bracken and then dusk. Each of her steps is one

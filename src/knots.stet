@@ -18,101 +18,158 @@ pub fn is_printable(text: Str, max_chars: Int) -> Bool {
 // `tied_at` tells which face it was tied from. One from before there were serials has none.
 pub data Knot { maker: SnailId, note: Note, serial: Serial = 0, tied_at: Spot? = none }
 
-type Key = (Along, Across)
+// A piece of cloth, by its spot on the first face.
+type Pile = (Along, Across)
 
-data KnotIndexes { maker: store.Index<SnailId> }
+// A pile and a layer in it. A later knot is on a higher layer, and untying may leave gaps.
+type Key = (Along, Across, Int)
+
+data KnotIndexes { own: store.Index<(SnailId, Along, Across)>, serial: store.Index<Int> }
 
 KnotIndexes is store.Indexes<Key, Knot> {
-  fn add_keys(edit self, _key: Key, knot: Knot) { @maker.add(knot.maker) }
+  fn add_keys(edit self, key: Key, knot: Knot) {
+    @own.add_unique((knot.maker, key.0, key.1))
+    @serial.add(knot.serial)
+  }
 }
 
 pub type Knots { tied: store.Table<Key, Knot, store.InMemory, KnotIndexes> = store.Table() }
 
-pub Knots is store.Tables
+// The first version had one knot on a spot, and no layers.
+pub Knots is store.Tables { tied as store.key_version(2, by: on_first_layer) }
+
+fn on_first_layer(pile: Pile) -> Key? { key_at(pile, 0) }
 
 pub fn Knots.new() -> Knots { Knots {} }
 
-fn key_of(spot: Spot) -> Key {
+fn pile_of(spot: Spot) -> Pile {
   first = if spot.along < ribbon.length { spot } else { spot.beneath() }
   (first.along, first.across)
 }
 
-pub fn Knots.at(self, spot: Spot) -> Knot? { @tied.get(key_of(spot)) }
+fn key_at(pile: Pile, layer: Int) -> Key { (pile.0, pile.1, layer) }
 
-pub proof fn both_faces_read_alike(knots: Knots, spot: Spot) {
-  claim knots.at(spot) == knots.at(spot.beneath())
+pub spec fn Knots.knot(self, spot: Spot, layer: Int) -> Knot? {
+  @tied.row(key_at(pile_of(spot), layer))
 }
 
-pub spec fn Knots.is_tied_by(self, maker: SnailId, spot: Spot) -> Bool { @at(spot)?.maker == maker }
+pub spec fn Knots.is_tied_by(self, maker: SnailId, spot: Spot) -> Bool {
+  any layer: Int { @knot(spot, layer)?.maker == maker }
+}
 
-pub fn Knots.count_of(self, maker: SnailId) -> Int { @tied.count_by(it => it.maker, maker) }
+// The latest few knots on a spot, latest first.
+pub fn Knots.latest_at(self, spot: Spot, count: Size) -> List<Knot> {
+  @tied.all().under(pile_of(spot)).reversed().limit(count).values()
+}
+
+pub fn Knots.count_at(self, spot: Spot) -> Int { @tied.count_under(pile_of(spot)) }
+
+pub proof fn both_faces_read_alike(knots: Knots, spot: Spot, count: Size) {
+  claim every layer: Int { knots.knot(spot, layer) == knots.knot(spot.beneath(), layer) }
+  claim knots.latest_at(spot, count) == knots.latest_at(spot.beneath(), count)
+}
+
+pub fn Knots.count_of(self, maker: SnailId) -> Int {
+  @tied.all_by(it => it.own).under(maker).count()
+}
 
 // Where each of `maker`'s knots is, on one face or the other.
 pub fn Knots.knots_of(self, maker: SnailId) -> List<(Spot, Serial)> {
-  @tied.all_with_key(it => it.maker, maker).map(row => {
-    (along, across) = row.key()
+  @tied.all_by(it => it.own).under(maker).map(row => {
+    (along, across, _) = row.key()
     (Spot { along, across }, row.read(knot => knot.serial))
   })
 }
 
-// The knots that were tied after `serial`, and where each one's maker stood.
-pub fn Knots.tied_after(self, serial: Serial) -> List<(Spot, Knot)> {
-  @tied.all().values().filter(knot => knot.serial > serial).map(knot => {
-    (knot.tied_at else panic("a knot with a serial has a spot"), knot)
-  })
-}
-
-pub fn Knots.tie(edit self, spot: Spot, knot: Knot) {
-  claim succeeds
-    == ((old self).at(spot) is none and (old self).count_of(knot.maker) < max_knots_each)
-  claim if succeeds { @at(spot) == knot }
-  claim every other: Spot {
-    other == spot or other == spot.beneath() or @at(other) == (old self).at(other)
-  }
-
-  // No knot is ever tied over.
-  claim every other: Spot {
-    if (old self).at(other) is some(was) { @at(other) == was }
-  }
-
-  if @at(spot) is not none { fail Refusal.knot_in_the_way }
-  if @count_of(knot.maker) >= max_knots_each { fail Refusal.too_many_knots }
-  @tied.insert(key_of(spot), knot)
-}
-
-pub fn Knots.untie(edit self, maker: SnailId, spot: Spot) {
-  claim succeeds == ((old self).at(spot) is some(knot) and knot.maker == maker)
-  claim if succeeds { @at(spot) is none }
-
-  // Nobody else's is touched.
-  claim every other: Spot {
-    if (old self).at(other) is some(was) and was.maker != maker { @at(other) == was }
-  }
-
-  knot = @at(spot) else fail Refusal.no_knot
-  if knot.maker != maker { fail Refusal.not_your_knot }
-  @tied.remove(key_of(spot))
-}
-
-// Where the knots show, on both faces.
-pub fn Knots.spots(self) -> List<Spot> {
-  @tied.all().keys().flat_map(((along, across)) => {
-    spot = Spot { along, across }
-    [spot, spot.beneath()]
-  })
-}
-
-// The knots within `reach` steps of a spot, from west to east.
-pub fn Knots.near(self, center: Spot, reach: Steps) -> List<(Spot, Knot)> {
+// The earliest few of the wanted knots that were tied after `serial`, and where each one's maker
+// stood.
+pub fn Knots.first_after(
+  self,
+  serial: Serial,
+  count: Size,
+  is_wanted: fn(Spot, Knot) -> Bool,
+) -> List<(Spot, Knot)> {
   var found = List<(Spot, Knot)>()
-  for along in ribbon.stretch(center.along, reach) {
-    for across in 0..ribbon.width {
-      spot = Spot { along, across }
-      if center.distance(spot) <= reach and @at(spot) is some(knot) { found.push((spot, knot)) }
-    }
+  for row in @tied.all_by(it => it.serial).after(serial) {
+    if found.size == count { break }
+    knot = row.value()
+    spot = knot.tied_at else panic("a knot with a serial has a spot")
+    if is_wanted(spot, knot) { found.push((spot, knot)) }
   }
 
   found
+}
+
+fn Knots.own_key(self, maker: SnailId, pile: Pile) -> Key? {
+  @tied.find(it => it.own, (maker, pile.0, pile.1))?.0
+}
+
+// Ties a knot over any that others have there.
+pub fn Knots.tie(edit self, spot: Spot, knot: Knot) {
+  claim fails
+    == ((old self).is_tied_by(knot.maker, spot)
+      or (old self).count_of(knot.maker) >= max_knots_each)
+  claim if succeeds {
+    any layer: Int { @knot(spot, layer) == knot }
+  }
+
+  // All that's new is this knot, on this spot.
+  claim every other: Spot, layer: Int {
+    if (old self).knot(other, layer) is none and @knot(other, layer) is some(added) {
+      added == knot and (other == spot or other == spot.beneath())
+    }
+  }
+
+  // No knot is ever tied away.
+  claim every other: Spot, layer: Int {
+    if (old self).knot(other, layer) is some(was) { @knot(other, layer) == was }
+  }
+
+  pile = pile_of(spot)
+  if @own_key(knot.maker, pile) is not none { fail Refusal.knot_in_the_way }
+  if @count_of(knot.maker) >= max_knots_each { fail Refusal.too_many_knots }
+  top = @tied.all().under(pile).reversed().limit(1).keys().first()
+  @tied.insert(key_at(pile, if top is some(key) { key.2 + 1 } else { 0 }), knot)
+}
+
+pub fn Knots.untie(edit self, maker: SnailId, spot: Spot) {
+  claim succeeds == (old self).is_tied_by(maker, spot)
+  claim not @is_tied_by(maker, spot)
+
+  // Nobody else's is touched, and nor is one of hers elsewhere.
+  claim every other: Spot, layer: Int {
+    if (old self).knot(other, layer) is some(was)
+        and (was.maker != maker or (other != spot and other != spot.beneath())) {
+      @knot(other, layer) == was
+    }
+  }
+
+  key = @own_key(maker, pile_of(spot)) else {
+    if @count_at(spot) == 0 { fail Refusal.no_knot }
+    fail Refusal.not_your_knot
+  }
+
+  @tied.remove(key)
+}
+
+// The spots at `along` that have a knot. The walk starts again for each, so that a deep pile costs
+// no more than a shallow one.
+pub fn Knots.spots_at(self, along: Along) -> List<Spot> {
+  var spots = List<Spot>(), pile: Pile? = none
+  loop {
+    rest = @tied.all().under(along % ribbon.length).after(pile)
+    key = rest.limit(1).keys().first() else return spots
+    pile = (key.0, key.1)
+    spot = Spot { along: key.0, across: key.1 }
+    spots.push(if spot.along == along { spot } else { spot.beneath() })
+  }
+}
+
+// The spots within `reach` steps that have a knot, from west to east and then north to south.
+pub fn Knots.near(self, center: Spot, reach: Steps) -> List<Spot> {
+  ribbon.stretch(center.along, reach)
+    .flat_map(along => @spots_at(along).sorted_by(spot => spot.across))
+    .filter(spot => center.distance(spot) <= reach)
 }
 
 // What `is_changed_only_by` means, for every row.

@@ -342,7 +342,8 @@ test "a knot is read from the other face, and only its maker unties it" {
 
     expect send("bo", "snip s2 untie").contains("Only the snail who tied")
     _ = send("bo", "snip s2 unpick 9")
-    expect send("bo", "knot mine now").contains("a knot here already")
+    expect send("bo", "knot mine too").contains("ann's knot")
+    expect send("bo", "untie").contains("ann's knot")
     _ = send("ann", "untie")
     expect send("bo", "read").contains("no knot")
   })

@@ -361,7 +361,8 @@ fn expect_alike(world: World, model: Model) {
   for deed in model.deeds {
     :knot(place) = deed.made else continue
     for face in [place, under(place)] {
-      expect world.knots.at(spot_at(face))?.maker == id_of(world, deed.maker)
+      expect world.knots.latest_at(spot_at(face), 99).map(knot => world.name_of(knot.maker))
+        == model.knots_at(face)
     }
   }
 

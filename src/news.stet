@@ -131,10 +131,12 @@ fn all_but_stitches(
   var found = List<(Serial, Line)>()
   for offer in offers { found.push((offer.serial, :offer(offer))) }
 
-  for (spot, knot) in world.knots.tied_after(mark.heard) {
-    if knot.maker != id and hers.is_by(spot, knot.serial) {
-      found.push((knot.serial, :knot(spot, knot)))
-    }
+  if hers.began is some(began) {
+    knots = world.knots.first_after(max(mark.heard, began), room + 1, (spot, knot) => {
+      knot.maker != id and hers.is_by(spot, knot.serial)
+    })
+
+    for (spot, knot) in knots { found.push((knot.serial, :knot(spot, knot))) }
   }
 
   for (number, motif) in world.motifs.answers_after(id, mark.heard) {

@@ -198,6 +198,20 @@ test "a knot is news at the spot where it was tied, until it's untied" {
   expect ask(edit world, "ann") == []
 }
 
+test "every knot on a spot is news, however many replies that takes" {
+  var world = four_snails()
+  type_in(edit world, "ann", "x")
+  names = List.filled_by(12, i => Name.of("tier{Char(u8('a' + i))}") else panic("it's a name"))
+  for name in names {
+    world.hatch(name, "hash")
+    for line in ["go 30,5", "knot Hi"] { type_in(edit world, name, line) }
+  }
+
+  notes = names.map(name => "{name}'s knot at 30,5 says: Hi")
+  expect ask(edit world, "ann") == notes[..10] + ["There's more news."]
+  expect ask(edit world, "ann") == notes[10..]
+}
+
 test "a bookmark keeps no offer that has stopped waiting" {
   var world = heron_under("x e x e x e x e x")
   for _ in 0..3 {

@@ -166,7 +166,9 @@ pub fn Snail.make(
   }
 
   claim if succeeds and move is :tie(note) {
-    knots.at(@spot) == Knot { maker: id, note, serial: serials.latest, tied_at: @spot }
+    any layer: Int {
+      knots.knot(@spot, layer) == Knot { maker: id, note, serial: serials.latest, tied_at: @spot }
+    }
   }
 
   // Whatever others have sewn there, each stitch that she types or trails is her own.
@@ -202,7 +204,14 @@ pub fn Snail.make(
     }
   }
 
-  claim if succeeds and move is :untie { knots.at(@spot) is none }
+  claim if succeeds and move is :untie { not knots.is_tied_by(id, @spot) }
+
+  // A knot of her own stays too, unless she unties it where it is.
+  claim every spot: Spot, layer: Int {
+    if (old knots).knot(spot, layer) is some(was) and knots.knot(spot, layer) != was {
+      move is :untie and (spot == @spot or spot == @spot.beneath())
+    }
+  }
 
   // Unpicking takes just those of her stitches that are within reach of her, on either face.
   claim if move is :unpick(reach) {

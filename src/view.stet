@@ -14,6 +14,7 @@ import ./world { World }
 const sight = 30  // how far a snail sees each way
 const reading_reach = 5
 const max_listed = 5
+const max_notes = 3  // for one spot
 
 pub fn look(world: World, id: SnailId, awake_ids: [SnailId], ran_out: Spot? = none) -> Text {
   me = world.snail(id)
@@ -24,7 +25,7 @@ pub fn look(world: World, id: SnailId, awake_ids: [SnailId], ran_out: Spot? = no
     lines.push("Your spool ran out at {spot.label()}, so your thread was snipped.")
   }
 
-  if world.knots.at(me.spot) is some(knot) { lines.push(describe_knot(world, me.spot, knot)) }
+  lines.append(describe_knots(world, me.spot))
 
   others = awake_ids.filter(other => other != id)
   (lines + company(world, me.spot, others) + gallery.nearby(world, id)).join("\n")
@@ -120,7 +121,15 @@ fn describe_stitch(world: World, stitch: Stitch, thread: Thread) -> Text {
 pub fn read_knots(world: World, id: SnailId) -> Text {
   found = world.knots.near(world.snail(id).spot, reading_reach)
   if found.is_empty() { return "There's no knot within {reading_reach} steps." }
-  found.map(((spot, knot)) => describe_knot(world, spot, knot)).join("\n")
+  found.flat_map(spot => describe_knots(world, spot)).join("\n")
+}
+
+fn describe_knots(world: World, spot: Spot) -> List<Text> {
+  var lines = world.knots.latest_at(spot, max_notes).map(knot => describe_knot(world, spot, knot))
+  left = world.knots.count_at(spot) - lines.size
+  if left > 0 { lines.push("And {left} more at {spot.label()}.") }
+
+  lines
 }
 
 pub fn describe_knot(world: World, spot: Spot, knot: Knot) -> Text {

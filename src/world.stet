@@ -131,8 +131,10 @@ pub fn World.play(edit self, id: SnailId, moves: [Move]) -> Outcome {
     }
   }
 
-  claim every spot: Spot {
-    if (old @knots).at(spot) is some(was) and was.maker != id { @knots.at(spot) == was }
+  claim every spot: Spot, layer: Int {
+    if (old @knots).knot(spot, layer) is some(was) and was.maker != id {
+      @knots.knot(spot, layer) == was
+    }
   }
 
   claim @cloth.is_work_of(id, old @cloth, @age) and @knots.is_work_of(id, old @knots)
@@ -241,7 +243,9 @@ pub fn World.advance(edit self) {
 // The thread and knots on a stretch of the ribbon.
 pub fn World.stretch(self, start: Along, columns: Size) -> Picture {
   var scene = picture.of(@cloth, start, columns)
-  for spot in @knots.spots() { scene.put(spot, 'o') }
+  for column in 0..columns {
+    for spot in @knots.spots_at(ribbon.around(start + column)) { scene.put(spot, 'o') }
+  }
 
   scene
 }

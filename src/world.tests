@@ -333,7 +333,7 @@ test "stitches, knots, offers and motifs are numbered in the order that they hap
   spot = world.spot_of("ann")
   motif = world.motifs.named.get(1) else panic("no motif")
   expect world.cloth.stitches_at(spot).map(((_, thread)) => thread.serial) == [17, 18, 19]
-  expect motif.first.serial == 20 and world.knots.at(spot)?.serial == 21
+  expect motif.first.serial == 20 and world.knots.latest_at(spot, 1)[0].serial == 21
   expect motif.second.serial == 22
 }
 
