@@ -389,6 +389,21 @@ test "look and read give a spot's three latest knots, and count the rest" {
   })
 }
 
+test "a cross shows over the knots that were there before it, on its own face" {
+  with_ann_and_bo(() => {
+    for line in ["knot One", "snip n"] { _ = send("ann", line) }
+    expect middle_of(send("bo", "snip x n")) == [" 4      @", " 5      x"]
+    expect middle_of(send("ann", "look")) == [" 4      @", " 5      o"]
+    expect send("ann", "unroll").lines().filter(row => row.starts_with(" 5 "))
+      == [" 5{"o".pad_start(32)}", " 5{"x".pad_start(32)}"]
+    expect send("bo", "read") == "ann's knot at 270,5 says: One\n\n"
+
+    for line in ["s", "knot Two"] { _ = send("bo", line) }
+    expect middle_of(send("bo", "n")) == [" 4      @", " 5      o"]
+    expect middle_of(send("bo", "s untie n")) == [" 4      @", " 5      x"]
+  })
+}
+
 test "a snail feels the tug of one directly beneath her, and of nobody else" {
   with_server(() => {
     hatch("ann")
