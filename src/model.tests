@@ -106,6 +106,7 @@ fn Model.make(edit self, name: Str, word: Str) -> Bool {
       }
     }
     "x" => return @sew(name, '/', "front") and @sew(name, '\\', "front")
+    "/" => return @sew(name, '/', "front")
     "+" => return @sew(name, '-', "front") and @sew(name, '|', "front")
     "go 1,4" => me.place = (1, 4)
     "go 238" => me.place.0 = 238
@@ -304,9 +305,15 @@ fn Model.looks(self) -> Map<Place, Look> {
     looks[place] = Look { glyph, dye: if first is some(piece) { @dye_of(piece) } else { ' ' } }
   }
 
-  for deed in @deeds {
+  for index, deed in @deeds {
     :knot(tied) = deed.made else continue
-    for place in [tied, under(tied)] { looks[place] = Look { glyph: 'o' } }
+    for place in [tied, under(tied)] {
+      is_crossed = `/\`.char_list().all(slant => {
+        @deeds[index..].any(later => later.made == :stitch(Piece { place, slant, lie: "front" }))
+      })
+
+      if not is_crossed { looks[place] = Look { glyph: 'o' } }
+    }
   }
 
   looks
@@ -468,4 +475,34 @@ test "the world agrees with a plain model" (seed: u64) {
   expect_alike(world, model)
   expect looks_of(world.whole_ribbon()) == model.looks()
   for index, looks in model.laps { expect looks_of(world.on_lap(index + 1)) == looks }
+}
+
+const moves_on_a_spot: [Str] = [
+  "knot hello", "knot hello", "untie", "x", "/", "unpick 1", "through",
+]
+
+test "knots and crosses that pile up on one spot agree with the model" (seed: u64) {
+  var rng = random.new(seed), world = World.new(), model = Model { players: Map() }
+  for name in all_names {
+    world.hatch(name, "hash")
+    expect type_in(edit world, name, "go 1,4 dye fern")
+    model.players[name] = Player { place: (1, 4), dye: "fern" }
+  }
+
+  for _ in 0..60 {
+    name = all_names[rng.below(all_names.size)]
+    word = moves_on_a_spot[rng.below(moves_on_a_spot.size)]
+    expect type_in(edit world, name, word) == model.make(name, word)
+    expect view.read_knots(world, id_of(world, name)) == model.read_knots(name)
+
+    looks = model.looks()
+    for place in [(1, 4), under((1, 4))] {
+      glyph = Char(world.stretch(place.0, 1).rows[place.1].glyphs[0])
+      expect glyph == (looks.get(place)?.glyph else ' ')
+    }
+  }
+
+  for name in all_names {
+    while expect_same_news(edit world, edit model, name) {}
+  }
 }
