@@ -59,6 +59,9 @@ None.
   and news count every knot.
 - `look` and `read` give a spot's knots latest first. After three, they give the count left, as in
   `And 2 more at 30,5.` `read` reaches 5 steps.
+- A knot shows as `o`, unless a cross sewn from this face has both of its showing threads later than
+  every knot now on that spot. The notes can still be read. Where the cross and the knot are both
+  from before there was news, their order isn't known, and `o` shows.
 - Old Selvage crawls east along the middle row, and only while the server runs. She dyes from edge
   to edge and through the cloth, each thread by its own age, buried or not. That never changes which
   lies on top. A season is 3 laps: celadon, honey, bracken and then dusk. Each of her steps is one

@@ -152,23 +152,25 @@ pub fn Knots.untie(edit self, maker: SnailId, spot: Spot) {
   @tied.remove(key)
 }
 
-// The spots at `along` that have a knot. The walk starts again for each, so that a deep pile costs
-// no more than a shallow one.
-pub fn Knots.spots_at(self, along: Along) -> List<Spot> {
-  var spots = List<Spot>(), pile: Pile? = none
+// The spots at `along` that have a knot, each with its latest one's serial. The walk starts again
+// for each, so that a deep pile costs no more than a shallow one.
+pub fn Knots.tops_at(self, along: Along) -> List<(Spot, Serial)> {
+  var tops = List<(Spot, Serial)>(), pile: Pile? = none
   loop {
-    rest = @tied.all().under(along % ribbon.length).after(pile)
-    key = rest.limit(1).keys().first() else return spots
-    pile = (key.0, key.1)
-    spot = Spot { along: key.0, across: key.1 }
-    spots.push(if spot.along == along { spot } else { spot.beneath() })
+    rest = @tied.all().under(along % ribbon.length).before(pile)
+    row = rest.reversed().first() else return tops
+    spot = Spot { along: row.key().0, across: row.key().1 }
+    pile = pile_of(spot)
+    tops.push(
+      (if spot.along == along { spot } else { spot.beneath() }, row.read(knot => knot.serial))
+    )
   }
 }
 
 // The spots within `reach` steps that have a knot, from west to east and then north to south.
 pub fn Knots.near(self, center: Spot, reach: Steps) -> List<Spot> {
   ribbon.stretch(center.along, reach)
-    .flat_map(along => @spots_at(along).sorted_by(spot => spot.across))
+    .flat_map(along => @tops_at(along).map(top => top.0).sorted_by(spot => spot.across))
     .filter(spot => center.distance(spot) <= reach)
 }
 

@@ -2,6 +2,7 @@
 import ./cloth { Cloth, Thread }
 import ./dye { Dye }
 import ./ribbon { Along, Spot }
+import ./serial { Serial }
 import ./stitch { Slant, Stitch }
 
 // How a player's client shows dyes: not at all, by a terminal's colors, or each as a letter.
@@ -37,6 +38,13 @@ fn showing(stitches: [(Stitch, Thread)]) -> List<(Stitch, Thread)> {
     stitches.filter(((stitch, _)) => stitch.lie is :front and stitch.slant is :rising | :falling)
   if cross.size == 2 { return cross }
   stitches.filter(((stitch, _)) => stitch.lie is not :underneath)
+}
+
+// Whether a cross that's sewn from this face shows here, with both threads later than `serial`.
+pub fn is_crossed_after(cloth: Cloth, spot: Spot, serial: Serial) -> Bool {
+  [Slant.rising, Slant.falling].all(slant => {
+    cloth.top_threads(Stitch { spot, slant, lie: :front }, 1) is [top] and top.serial > serial
+  })
 }
 
 fn glyph(shown: [(Stitch, Thread)]) -> u8 {

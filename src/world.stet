@@ -244,7 +244,9 @@ pub fn World.advance(edit self) {
 pub fn World.stretch(self, start: Along, columns: Size) -> Picture {
   var scene = picture.of(@cloth, start, columns)
   for column in 0..columns {
-    for spot in @knots.spots_at(ribbon.around(start + column)) { scene.put(spot, 'o') }
+    for (spot, tied) in @knots.tops_at(ribbon.around(start + column)) {
+      if not picture.is_crossed_after(@cloth, spot, tied) { scene.put(spot, 'o') }
+    }
   }
 
   scene

@@ -337,6 +337,19 @@ test "stitches, knots, offers and motifs are numbered in the order that they hap
   expect motif.second.serial == 22
 }
 
+test "a knot still hides a cross if both are from before there were serials" {
+  var world = world_of(["ann"])
+  spot = world.spot_of("ann")
+  world.knots.tie(spot, knots.Knot { maker: "ann", note: "hello" })
+  for slant in [stitch.Slant.rising, stitch.Slant.falling] {
+    world.cloth.sew(Stitch { spot, slant, lie: :front }, cloth.Thread { maker: "ann", dye: :woad })
+  }
+
+  expect world.stretch(30, 1).draw(:letters).lines()[6] == " 5 o"
+  world.type_in("ann", "unpick x")
+  expect world.stretch(30, 1).draw(:letters).lines()[6] == " 5 m"
+}
+
 fn World.dyes_under(self, name: Name) -> List<Dye> {
   @cloth.stitches_at(@spot_of(SnailId(name))).map(((_, thread)) => thread.dye)
 }

@@ -131,6 +131,13 @@ fn trade_names_on_an_old_ribbon(port: net.Port) {
   check(bo.ask("n"), "at 273,5")
   check(bo.ask("feel"), "- rosa's madder, sewn from the other face")
   check(bo.ask("name a reed"), `rosa's "a stem" at 34 and ann's "a reed" at 274.`)
+
+  // That build had room for only one knot on a spot.
+  check(bo.ask("e"), "at 274,5")
+  check(bo.ask("knot Hi"), "ann's knot at 274,5 says: Hi\nrosa's knot at 274,5 says: Hello")
+  check_exactly(ann.ask("knot Again"), "There's a knot here already.")
+  check(ann.ask("untie"), "at 34,5")
+  check_exactly(ann.ask("read"), "ann's knot at 34,5 says: Hi")
   stop_server(second_run)
 }
 
