@@ -1,0 +1,65 @@
+// 80,000 snails each have an offer waiting beneath bo. On the built server, he then has to wake,
+// look, move and name there. Hatching them over TCP would take a password hash each, so they're
+// saved straight into the ribbon's folder.
+import settings
+import tasks
+import server/saved_state
+import server/saved_state_disk
+import /src/motifs { Title }
+import /src/protocol
+import /src/snail { Name }
+import /src/world { database, save_for, save_hatching, store_options }
+import ./harness { check, Client, connect, start_server, stop_server }
+
+const crowd_size = 80_000
+const crosses = "snip x e x e x e x"
+const title: Title = "𝄞".repeat(40)
+
+// These have 16 letters, and sort by their numbers.
+fn crowd_name(number: Int) -> Name {
+  letters = number.zero_pad(16).bytes.map(digit => "{Char(digit - '0' + 'a')}").join("")
+  Name.of(letters) else panic("it's a name")
+}
+
+fn gather_crowd() {
+  :moves(moves) = protocol.parse("go 30,5 {crosses}") else panic("those are moves")
+  with saved_state.Store = saved_state_disk.open_in(database, "data", store_options) {
+    database.upkeep().run(() => tasks.each_index(crowd_size, max_tasks: 500, i => {
+      id = save_hatching(crowd_name(i), "hash")
+      _ = save_for(id, (world, me) => world.play(me, moves))
+      _ = save_for(id, (world, me) => world.name_motif(me, title))
+    }))
+  }
+}
+
+fn offers_from(first: Int) -> Text {
+  List
+    .filled_by(3, i => {
+      "Beneath you, {crowd_name(first + i)} calls her side \"{title}\", "
+        + "and waits for a name for this one."
+    })
+    .join("\n")
+}
+
+fn main() {
+  port = settings.port("PORT") else panic("PORT isn't set")
+  first_run = start_server(port, "1h")
+  var ann = connect(port), bo = connect(port)
+  check(ann.ask("hatch ann lettuce leaf"), "Welcome")
+  check(bo.ask("hatch bo lettuce leaf"), "Welcome")
+  check(bo.ask(crosses), "at 273,5")
+  stop_server(first_run)
+  gather_crowd()
+
+  server = start_server(port, "1h")
+  (ann, bo) = (connect(port), connect(port))
+  for line in ["wake bo lettuce leaf", "look", "w", "e"] { check(bo.ask(line), offers_from(0)) }
+  check(
+    bo.ask("name a heron"),
+    "Motif 1, from lap 1: {crowd_name(0)}'s \"{title}\" at 33 and bo's \"a heron\" at 273.",
+  )
+
+  check(ann.ask("wake ann lettuce leaf"), "Welcome")
+  check(ann.ask("go 270"), offers_from(1))
+  stop_server(server)
+}
