@@ -45,9 +45,9 @@ fn invitation(world: World, maker: SnailId, title: Title) -> Text {
 // The motifs that a snail is standing in, and the offers that she could answer.
 pub fn nearby(world: World, id: SnailId) -> List<Text> {
   along = world.spot_of(id).along
-  offers = world.offers_beneath(id)
+  offers = world.offers_beneath(id, max_nearby)
   world.motifs.numbers_at(along, max_nearby).map(number => caption_of(world, number))
-    + offers.first_items(max_nearby).map(offer => invitation(world, offer.maker, offer.title))
+    + offers.map(offer => invitation(world, offer.maker, offer.title))
 }
 
 pub fn offer_notices(

@@ -74,14 +74,7 @@ fn Motifs.has_room(self, maker: SnailId) -> Bool {
   @named.count_by(it => it.maker, maker) < max_motifs_each
 }
 
-fn Motifs.offers_at(self, center: Along) -> List<Side> {
-  claim every offer in result { offer.center == center }
-  claim every maker: SnailId {
-    if @offers.row(maker) is some(offer) and offer.center == center { result.has(offer) }
-  }
-
-  @offers.all_with_key(it => it.center, center).values()
-}
+fn Motifs.has_offer(self, offer: Side) -> Bool { @offers.get(offer.maker) == offer }
 
 // Whether a snail at `along` stands within an offer that's open to her, on its other face.
 spec fn Motifs.is_open(self, offer: Side, id: SnailId, along: Along, cloth: Cloth) -> Bool {
@@ -127,20 +120,20 @@ pub fn Motifs.answers_after(self, maker: SnailId, serial: Serial) -> List<(Int, 
     .filter(((_, motif)) => { motif.first.maker == maker and motif.second.serial > serial })
 }
 
-// The offers that a snail here could answer, nearest first.
+// The first few of the offers that a snail here could answer, nearest first.
 pub fn Motifs.offers_beneath(
   self,
   id: SnailId,
   along: Along,
+  count: Size,
   cloth: Cloth,
   snails: Snails,
 ) -> List<Side> {
-  claim every offer in result {
-    @offers_at(offer.center).has(offer) and @is_open(offer, id, along, cloth)
-  }
-
+  claim every offer in result { @has_offer(offer) and @is_open(offer, id, along, cloth) }
   claim every maker: SnailId {
-    if @offers.row(maker) is some(offer) and @is_open(offer, id, along, cloth) { result.has(offer) }
+    if @offers.row(maker) is some(offer) and @is_open(offer, id, along, cloth) {
+      result.has(offer) or result.size >= count
+    }
   }
 
   claim every far in 0..result.size {
@@ -150,30 +143,88 @@ pub fn Motifs.offers_beneath(
     }
   }
 
-  @offers_near(opposite(along), snails)
-    .filter(offer => offer.maker != id and is_worked(offer, cloth) and @has_room(offer.maker))
-    .sorted_by(offer => ribbon.gap(offer.center, opposite(along)))
-}
+  var found = List<Side>()
+  centers = centers_beneath(along)
+  for done, center in centers {
+    invariant every offer in found { centers[..done].has(offer.center) }
+    invariant every maker: SnailId {
+      if @offers.row(maker) is some(offer) and @is_open(offer, id, along, cloth) {
+        found.has(offer) or found.size >= count or not centers[..done].has(offer.center)
+      }
+    }
 
-// From west to east, and then by their makers' names.
-fn Motifs.offers_near(self, along: Along, snails: Snails) -> List<Side> {
-  claim every offer in result {
-    @offers_at(offer.center).has(offer) and ribbon.gap(offer.center, along) <= reach
+    if found.size >= count { break }
+    found.append(@open_offers_at(center, id, count - found.size, cloth, snails))
   }
 
-  claim every maker: SnailId {
-    if @offers.row(maker) is some(offer) and ribbon.gap(offer.center, along) <= reach {
-      result.has(offer)
+  found
+}
+
+// Where an offer can be that a snail here stands within. The nearest come first, and of two that
+// are as near, the western one.
+fn centers_beneath(along: Along) -> List<Along> {
+  claim every center: Along {
+    result.has(center) == (ribbon.gap(center, opposite(along)) <= reach)
+  }
+
+  claim every far in 0..result.size {
+    every near in 0..far {
+      ribbon.gap(result[near], opposite(along)) <= ribbon.gap(result[far], opposite(along))
     }
   }
 
-  ribbon.stretch(along, reach).flat_map(center => by_name(@offers_at(center), snails))
+  ribbon.stretch(opposite(along), reach).sorted_by(center => ribbon.gap(center, opposite(along)))
 }
 
-fn by_name(offers: [Side], snails: Snails) -> List<Side> {
-  claim every offer: Side { result.has(offer) == offers.has(offer) }
+// Of the offers at one place that are open to a snail, the few whose makers' names sort first.
+// Every snail may have one there, which is more than a connection has the memory to copy.
+fn Motifs.open_offers_at(
+  self,
+  center: Along,
+  id: SnailId,
+  count: Size,
+  cloth: Cloth,
+  snails: Snails,
+) -> List<Side> {
+  claim every offer in result {
+    @has_offer(offer) and offer.center == center and @is_open(offer, id, opposite(center), cloth)
+  }
 
-  offers.sorted_by(offer => snail.name_of(snails, offer.maker))
+  claim every maker: SnailId {
+    if @offers.row(maker) is some(offer) and offer.center == center {
+      if @is_open(offer, id, opposite(center), cloth) { result.has(offer) or result.size >= count }
+    }
+  }
+
+  var first = List<(Text, Side)>()
+  for row in @offers.all_with_key(it => it.center, center) {
+    invariant every named in first {
+      @has_offer(named.1)
+        and named.1.center == center
+        and @is_open(named.1, id, opposite(center), cloth)
+    }
+
+    invariant every maker: SnailId {
+      if @offers.row(maker) is some(offer)
+          and offer.center == center
+          and @is_open(offer, id, opposite(center), cloth) {
+        first.any(named => named.1 == offer) or first.size >= count or _rest.rows_left().has(maker)
+      }
+    }
+
+    name = snail.name_of(snails, row.key())
+    place = first.count(other => other.0 < name)
+    if place >= count { continue }
+
+    offer = row.value()
+    if offer.maker != row.key() { panic("an offer is kept under its maker") }
+    if offer.maker != id and is_worked(offer, cloth) and @has_room(offer.maker) {
+      first.insert(place, (name, offer))
+      first.truncate(count)
+    }
+  }
+
+  first.map(named => named.1)
 }
 
 // Names `side`. Returns the new motif's number, or none if this is only an offer so far.
@@ -195,7 +246,7 @@ pub fn Motifs.name(edit self, side: Side, cloth: Cloth, snails: Snails, lap: Int
       and @named.differs_only_at(old @named, number)
       and @named.row(number) is some(motif)
       and motif.second == Side { ..side, center: motif.second.center }
-      and (old self).offers_at(motif.first.center).has(motif.first)
+      and (old self).has_offer(motif.first)
       and @offers.differs_only_at(old @offers, motif.first.maker)
       and @offers.row(motif.first.maker) is none
   }
@@ -231,9 +282,17 @@ pub fn Motifs.name(edit self, side: Side, cloth: Cloth, snails: Snails, lap: Int
   }
 
   if not @has_room(side.maker) { fail Refusal.too_many_motifs }
-  for first in @offers_beneath(side.maker, side.center, cloth, snails) {
-    second = Side { ..side, center: opposite(first.center) }
+  centers = centers_beneath(side.center)
+  for done, center in centers {
+    invariant every maker: SnailId {
+      if @offers.row(maker) is some(offer) and @can_answer(side, offer, cloth) {
+        not centers[..done].has(offer.center)
+      }
+    }
+
+    second = Side { ..side, center: opposite(center) }
     if not is_worked(second, cloth) { continue }
+    [first, ..] = @open_offers_at(center, side.maker, 1, cloth, snails) else continue
 
     number = @named.size() + 1
     pictures = (portrait(first, cloth), portrait(second, cloth))
@@ -278,9 +337,7 @@ pub fn Motifs.is_changed_only_by(self, id: SnailId, before: Motifs) -> Bool {
     none => maker == id or maker == answered
   })
     and @named.all_changes(before.named, (_, _, row) => {
-      row is some(motif)
-        and motif.second.maker == id
-        and before.offers_at(motif.first.center).has(motif.first)
+      row is some(motif) and motif.second.maker == id and before.has_offer(motif.first)
     })
 }
 

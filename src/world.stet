@@ -204,9 +204,9 @@ pub fn World.name_motif(edit self, id: SnailId, title: Title) -> Int? {
   @motifs.name(side, @cloth, @snails, @age.lap())
 }
 
-// The offers that she could answer where she stands, nearest first.
-pub fn World.offers_beneath(self, id: SnailId) -> List<Side> {
-  @motifs.offers_beneath(id, @spot_of(id).along, @cloth, @snails)
+// The first few of the offers that she could answer where she stands, nearest first.
+pub fn World.offers_beneath(self, id: SnailId, count: Size) -> List<Side> {
+  @motifs.offers_beneath(id, @spot_of(id).along, count, @cloth, @snails)
 }
 
 // Returns false if the reading is out of date, and mustn't be sent.

@@ -197,6 +197,30 @@ test "of two offers at one place, the one whose maker's name now sorts first is 
   expect gallery.list(world, none).contains("{first}'s \"rose\"")
 }
 
+test "the offers shown are the nearest three that are open, and then the western, and then by name" (
+  crowd: [(u8, Bool); 8],
+) {
+  var world = world_of(["ann", "bo"]), open = List<(Int, Int, Text)>()
+  for index, (place, is_unpicked) in crowd {
+    // Their names sort the other way from their ids.
+    id: Name = "egg{Char(u8('a' + index))}"
+    name: Name = "snail{Char(u8('z' - index))}"
+    east = [0, 0, 1, -1, 7, -8][Int(place) % 6]
+    world.hatch(id, "hash")
+    world.settle(id, 30 + east)
+    _ = world.name_motif(SnailId(id), "rose")
+    world.rename(SnailId(id), name)
+    if is_unpicked {
+      world.type_in(id, "unpick")
+    } else if east != -8 {
+      open.push((east.abs(), east, name))
+    }
+  }
+
+  expect world.offers_beneath("bo", 3).map(offer => world.name_of(offer.maker))
+    == open.sorted().first_items(3).map(offer => offer.2)
+}
+
 test "a motif keeps the names that its makers had when it was named" {
   var world = rose_and_heron()
   _ = world.name_motif("ann", "rose")
