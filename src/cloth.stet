@@ -97,9 +97,13 @@ pub fn Cloth.spool_left(self, maker: SnailId) -> Int {
 pub fn Cloth.count_sewn(self, maker: SnailId, center: Along, reach: Steps) -> Int {
   require reach < ribbon.length  // A longer stretch would overlap itself.
 
-  ribbon.stretch(center, reach).sum(along => {
-    @threads.all_by(it => it.own).under((maker, 0, along)).count()
-  })
+  (west, east) = (ribbon.around(center - reach), ribbon.around(center + reach))
+  if west <= east { return @count_between(maker, west, east) }
+  @count_between(maker, west, ribbon.lap - 1) + @count_between(maker, 0, east)
+}
+
+fn Cloth.count_between(self, maker: SnailId, west: Along, east: Along) -> Int {
+  @threads.all_by(it => it.own).from((maker, 0, west)).through((maker, 0, east)).count()
 }
 
 // Each of `maker`'s stitches, as she saw it when she sewed it.

@@ -76,3 +76,14 @@ test "thread is redyed once it's a lap old, on both faces, and only where the an
   expect ages.flat_map(((stitch, _)) => cloth.top_threads(stitch, 9)).map(thread => thread.dye)
     == [:bracken, :bracken, :woad, :woad]
 }
+
+test "her stitches are counted to each end of a stretch, and around the seam" {
+  var cloth = Cloth.new()
+  for along in 0..ribbon.lap {
+    for across in [0, 10] { cloth.sew(flat_at(along, across), by("ann")) }
+    cloth.sew(Stitch { ..flat_at(along, 5), lie: :underneath }, by("ann"))
+    cloth.sew(flat_at(along, 5), by("anna"))
+  }
+
+  for center in 0..ribbon.lap { expect cloth.count_sewn("ann", center, 7) == 30 }
+}
