@@ -1,4 +1,5 @@
 // These tests run the real main on a simulated network, disk and clock.
+import runtime
 import tasks
 import server/scenarios {
   checkpoint, close, count_writes_containing, power_loss, send_sigterm, set_disk_fault, start, wait,
@@ -977,6 +978,22 @@ test "on a full disk a snail is told that nothing was done, and she can still lo
     set_disk_fault(:ok)
     wait(1m)
     expect send("ann", "e 3 x").contains("at 33,5")
+  })
+}
+
+const loom_is_stuck = "The loom is stuck, and nothing was done. Try again later.\n\n"
+
+test "when memory is too full for new work, a snail still wakes, crawls snipped and unpicks" {
+  with_ann_and_bo(() => {
+    for line in ["e5", "quit"] { _ = send("ann", line) }
+    runtime.simulate_memory_shortage(true)
+    expect send("bo", "e480") == loom_is_stuck
+    expect wake("back", "ann").starts_with("Welcome, ann.")
+
+    restart()
+    expect wake("again", "ann").starts_with("Welcome, ann.")
+    expect send("again", "snip e unpick 480")
+      .contains("You are at 36,5, your madder thread snipped, with 2,000 stitches on your spool.")
   })
 }
 
