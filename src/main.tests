@@ -997,6 +997,59 @@ test "when memory is too full for new work, a snail still wakes, crawls snipped 
   })
 }
 
+// What ann is sent as she wakes and sends a line, and the notices that bo gets of it.
+fn wake_and_send(line: Str, is_memory_full: Bool) -> List<Text> {
+  var replies = List<Text>()
+  with_ann_and_bo(() => {
+    for name in ["ann", "bo"] {
+      for work in ["n4 e4", "knot Hi", "name a hook"] { _ = send(name, work) }
+    }
+
+    _ = send("ann", "quit")
+    runtime.simulate_memory_shortage(is_memory_full)
+    replies = [wake("back", "ann"), send("back", line), notices("bo")]
+    runtime.simulate_memory_shortage(false)
+  })
+
+  replies
+}
+
+test "full memory makes no difference to a line that adds nothing" {
+  line = each(
+    "look",
+    "peek",
+    "feel",
+    "read",
+    "season",
+    "unroll",
+    "motifs",
+    "motif 1",
+    "news again",
+    "help",
+    "snip e480",
+    "snip e300",
+    "w",
+    "go 479,10",
+    "through",
+    "tug",
+    "dip",
+    "dye saffron",
+    "view letters",
+    "unpick",
+    "unpick 480",
+    "untie",
+    "n9",
+    "rename ann",
+    "quit",
+  )
+  expect wake_and_send(line, true) == wake_and_send(line, false)
+}
+
+test "full memory refuses new work, and says so" {
+  line = each("e", "x", "dip w", "unpick e480", "name an eye", "news")
+  expect wake_and_send(line, true)[1] == loom_is_stuck
+}
+
 test "a flood of lines is slowed, and every one is answered" {
   with_server(() => {
     hatch("ann")
