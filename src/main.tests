@@ -1148,7 +1148,43 @@ test "a line that's waiting for its turn isn't done once the snail has been woke
     expect wake("again", "ann").contains("at 30,5")
     wait(5s)
     expect send("again", "look").contains("at 30,5")
-    expect notices("ann") == "Your snail has been woken somewhere else.\n\n"
+    expect notices("ann") == woken_elsewhere
+  })
+}
+
+const woken_elsewhere = "Your snail has been woken somewhere else.\n\n"
+
+test "a line that's being saved as she wakes elsewhere is in her welcome, or is never done" {
+  with_ann_and_bo(() => {
+    _ = send("ann", "x e x e x e x")
+    set_disk_fault(:slow(1s))
+    _ = write_bytes("ann", "unpick 480\n", 500ms)
+    was_done = wake("again", "ann").contains("2,000 stitches")
+
+    set_disk_fault(:ok)
+    spool = if was_done { "1,991 stitches" } else { "1,980 stitches" }
+    expect send("again", "n x n x e x").contains(spool)
+    wait(1m)
+    expect send("again", "look").contains(spool)
+  })
+}
+
+test "a connection that's waiting out the limit on lines ends as soon as she wakes elsewhere" {
+  with_ann_and_bo(() => {
+    _ = send("ann", "e480 ".repeat(200))
+    _ = write_bytes("ann", "{"e480 ".repeat(200)}\n", 500ms)
+    since = checkpoint()
+    _ = wake("again", "ann")
+    expect send("again", "n")
+      .contains("You are at 30,4, trailing madder on top, with 1,519 stitches on your spool.")
+    goodbye = write_bytes("ann", "", 100ms)
+    expect goodbye.bytes() == woken_elsewhere and goodbye.is_closed()
+    expect checkpoint().at - since.at < 1_000
+
+    // Waking gives her no fresh burst.
+    close("ann")
+    _ = wake("ann", "ann")
+    expect 4s <= time_to_answer("feel", 50) <= 6s
   })
 }
 

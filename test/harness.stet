@@ -1,6 +1,7 @@
 // Starts the built server, whose path is in PROGRAM, and talks to it.
 import exec
 import net
+import sockets { Sockets }
 
 pub type Client { socket: net.Conn, unread: Text = "" }
 
@@ -33,8 +34,15 @@ pub fn check_exactly(reply: Str, expected: Str) {
   if reply != expected { panic("expected just {expected}, but got {reply}") }
 }
 
-pub fn connect(port: net.Port) -> Client {
-  var client = Client { socket: net.connect("127.0.0.1", port) }
+// Each number is another loopback address.
+pub fn connect(port: net.Port, address: u8 = 1) -> Client {
+  :ok(socket) = Sockets.open(:ipv4) else panic("there's no socket")
+  if Sockets.bind(socket, net.any_host("127.0.0.{address}"), 0) is not :done
+      or Sockets.connect(socket, "127.0.0.1", port) is not :connected {
+    panic("it couldn't connect")
+  }
+
+  var client = Client { socket }
   check(client.reply(), "ENDLESS HEM")
   client
 }
