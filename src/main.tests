@@ -1169,6 +1169,36 @@ test "a line that's being saved as she wakes elsewhere is in her welcome, or is 
   })
 }
 
+// All that a snail can find out without changing anything.
+fn survey(connection: Str) -> List<Text> {
+  ["look", "read", "motifs", "news again"].map(line => send(connection, line))
+    + [send("bo", "look")]
+}
+
+test "whatever she sent earlier, and however long it takes, nothing changes once she's welcomed" {
+  set_time_limit(120s)
+  with_ann_and_bo(() => {
+    for name in ["ann", "bo"] { _ = send(name, "n4 e4") }
+    _ = send("bo", "name an eye")
+
+    line = each("unpick 480", "knot Hi", "name a hook", "news", "rename rosa", "e\nx\ne")
+    set_disk_fault(:slow(each(1s, 12s)))
+    _ = notices("ann")
+    _ = write_bytes("ann", "{line}\n", 10ms)
+    match each("waits", "hangs up", "tries twice") {
+      "hangs up" => close("ann")
+      "tries twice" => _ = write_bytes("between", "wake ann lettuce leaf\nw\n", 10ms)
+      else => {}
+    }
+
+    _ = notices("again")
+    welcome = write_bytes("again", "wake ann lettuce leaf\n", 1m)
+    then = survey("again")
+    wait(1m)
+    expect welcome.contains(then[0].trim()) and survey("again") == then
+  })
+}
+
 test "a connection that's waiting out the limit on lines ends as soon as she wakes elsewhere" {
   with_ann_and_bo(() => {
     _ = send("ann", "e480 ".repeat(200))
