@@ -26,6 +26,7 @@ None.
     rename again.
 14. A refused `rename` changes nothing.
 15. No other snail's knot stops me tying mine, and mine stays until I untie it.
+16. Once I'm welcomed, nothing sent on an earlier connection of mine changes anything.
 
 ## Other rules
 - A lap is the whole trip over both faces, which is twice the length of the cloth.
@@ -51,8 +52,11 @@ None.
   shows, and one sewn from this face comes first.
 - `unpick` takes your stitches from both faces, and winds them back onto your spool.
 - Snails hatch in pairs, one directly beneath the other.
-- Only a snail who's connected is seen or felt. Waking her again ends her earlier connection,
-  and drops any line that's waiting for its turn there.
+- Only a snail who's connected is seen or felt. Waking her again ends her earlier connection, within
+  a second on a quiet server, and gives her no fresh burst of lines.
+- A line from her earlier connection is either done before her welcome, which then shows it, or
+  never. If it's still being saved after 30 seconds, she's told to try again. A `wake` that was held
+  up doesn't take her from a later one.
 - A notice begins with `* `, and a blank line ends each notice and reply. A client that's 32 notices
   behind misses the later ones.
 - Each snail may have one knot on a spot, counting both faces. `untie` takes out only hers. Quotas

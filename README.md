@@ -143,8 +143,9 @@ These are proved of the code that carries out each command.
   every move in a line are only tested.
 - **A snail tugs at the cloth wherever one of her moves begins or ends.** The steps in between, and
   telling whoever is beneath, are only tested.
-- **Before each command, a connection checks that its snail hasn't been woken elsewhere,** after any
-  wait for its turn. That the check gives the right answer is only tested.
+- **Before each command, a connection takes hold of its snail,** after any wait for the limit on
+  lines, and a welcome is worked out only after a wait for any earlier hold to end. That a hold is
+  refused once she has woken elsewhere, and lasts until the line is saved or dropped, is only tested.
 - **Each of the ancient snail's steps gives the season's dye to all the old thread where she is,**
   and to no other. The order of the seasons, and her pace, are only tested.
 - **Naming a side answers the nearest offer that can be answered,** if there is one. Neither maker
@@ -156,6 +157,9 @@ These are proved of the code that carries out each command.
 - **Whatever was answered survives a restart.** src/main.tests runs the server on a simulated disk.
   It tries crashes, power failures and disk faults during a line of moves, a hatching, a naming,
   a renaming, `news` and the end of a lap.
+- **Once she's welcomed, nothing sent on an earlier connection changes anything.** src/main.tests
+  wakes her while each kind of change waits for a slow disk, and test/displaced.stet while a line
+  waits behind a busy crowd's.
 - **`news` tells each piece of her news exactly once.** That covers what counts as news, its order,
   where a full reply stops and the next goes on, and the welcome's last line. If a reply is saved
   but never arrives, `news again` has it.

@@ -1,10 +1,22 @@
 with Awake = new()
 
 test "a client that's 32 notices behind misses the later ones, until it catches up" {
-  session = begin("ann")
+  session = arrive().session("ann")
+  expect session.take_over()
   deliver(List.filled_by(40, i => Notice { to: "ann", text: "{i}" }))
   expect session.take_notices() == List.filled_by(32, i => "{i}")
 
   deliver([Notice { to: "ann", text: "again" }, Notice { to: "bo", text: "not hers" }])
   expect session.take_notices() == ["again"]
+}
+
+test "a wake that was held up doesn't take her from a later one, even if that has ended" {
+  held_up = arrive()
+  later = arrive().session("ann")
+  expect later.take_over()
+  if each(true, false) { Awake.end("ann", later.id) }
+
+  earlier = held_up.session("ann")
+  expect earlier.take_over()
+  expect not earlier.is_current() and earlier.hold() is none
 }

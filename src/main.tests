@@ -897,8 +897,9 @@ test "a name that changes hands as it's being woken doesn't wake the wrong snail
       )
     })
 
+    name = if replies[0].contains("You are now called rosa.") { "rosa" } else { "ann" }
     expect replies[2] == nobody_wakes
-      or (replies[2].starts_with("Welcome, ann.") and replies[2].contains("You are at 30,5"))
+      or (replies[2].starts_with("Welcome, {name}.") and replies[2].contains("You are at 30,5"))
     expect send("bo", "look").contains("You are at 270,5")
   })
 }
@@ -1074,6 +1075,18 @@ fn time_to_answer(line: Str, times: Size) -> Duration {
   Duration.from_ms(checkpoint().at - since.at)
 }
 
+test "all of a line that's too long is skipped, and none of the next" {
+  with_server(() => {
+    hatch("ann")
+    line = "x".repeat(each(1025, 2047, 2048, 2049, 100_000)) + each("\n", "\r\n")
+    replies = write_bytes_until("ann", "{line}feel\n", 2s, reply => {
+      reply.bytes().utf8_lossy().count("\n\n") == 2
+    })
+
+    expect replies.bytes() == "That line is too long, so none of it was done.\n\nBare linen.\n\n"
+  })
+}
+
 test "a flood of lines that are too long is slowed" {
   with_server(() => {
     hatch("ann")
@@ -1199,6 +1212,24 @@ test "whatever she sent earlier, and however long it takes, nothing changes once
   })
 }
 
+const try_later = "She can't be woken just now. Try again in a little while.\n\n"
+
+test "for as long as her earlier line is stuck on its way to the disk, she's told to try again" {
+  with_ann_and_bo(() => {
+    set_disk_fault(:slow(each(100s, 20m)))
+    _ = send("ann", "x")
+    _ = notices("again")
+    expect write_bytes("again", "wake ann lettuce leaf\n", 1m).bytes() == try_later
+
+    var reply: Text = try_later
+    while reply == try_later {
+      reply = write_bytes("again", "wake ann lettuce leaf\n", 2h).bytes().utf8_lossy()
+    }
+
+    expect reply.starts_with("Welcome, ann.") and reply.contains("1,998 stitches")
+  })
+}
+
 test "a connection that's waiting out the limit on lines ends as soon as she wakes elsewhere" {
   with_ann_and_bo(() => {
     _ = send("ann", "e480 ".repeat(200))
@@ -1215,6 +1246,16 @@ test "a connection that's waiting out the limit on lines ends as soon as she wak
     close("ann")
     _ = wake("ann", "ann")
     expect 4s <= time_to_answer("feel", 50) <= 6s
+  })
+}
+
+test "a connection that's partway through a line, however long, ends as she wakes elsewhere" {
+  with_ann_and_bo(() => {
+    _ = notices("ann")
+    _ = write_bytes("ann", "x".repeat(each(10, 2_000)), 100ms)
+    _ = wake("again", "ann")
+    goodbye = write_bytes("ann", "", 100ms)
+    expect goodbye.bytes() == woken_elsewhere and goodbye.is_closed()
   })
 }
 

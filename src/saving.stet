@@ -42,6 +42,12 @@ pub inline fn save_for_one<T: Copy + Owned, E: Copy + Owned>(
   })
 }
 
+// Returns once every earlier change is on disk, or the disk has failed and the store has dropped
+// it.
+pub fn wait_for_saves(id: SnailId) {
+  save_for(id, (_, _) => {}) catch failure { Log.line("earlier saves didn't finish: {failure}") }
+}
+
 // Moves the ancient snail on by a step, and returns once it's on disk.
 pub fn save_ancient_step() {
   database.change(rules.no_caller(), (world, tx) => {

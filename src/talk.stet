@@ -30,6 +30,7 @@ const line_rate = rate.Rate { name: "lines", n: 10, per: 1s, burst: 200 }
 
 const too_long = "That line is too long, so none of it was done."
 const farewell = "You draw into your shell. The ribbon will keep."
+const try_later = "She can't be woken just now. Try again in a little while."
 
 // What a snail has typed.
 type Line = request(Request) | unreadable(why: Text)
@@ -39,10 +40,21 @@ type Next = reply(Text) | close(Text) | become(SnailId)
 
 pub fn handle_connection(edit connection: listener.Connection) {
   say(edit connection, help.greeting)
+  (session, welcome) = serve_guest(edit connection) else return
+  say(edit connection, welcome)
+  serve_snail(edit connection, session)
+}
+
+// Returns a snail's session and her welcome, or none if the guest is leaving.
+fn serve_guest(edit connection: listener.Connection) -> (awake.Session, Text)? {
+  // Her welcome is worked out only once her earlier connections can change nothing more.
+  claim before commands.welcome(_) { last awake.Session.take_over returned true }
+
   loop {
     connection.mark_idle()
     line = connection.read_line(max_line_size)
-    wait_for_turn(edit connection, "guest {connection.source()}")
+    arrival = awake.arrive()
+    wait_for_turn(edit connection, "guest {connection.source()}", () => true)
     next = answer_guest(connection, protocol.parse(line)) catch e {
       match e {
         // This may be some other protocol, whose later lines mustn't run as commands.
@@ -54,8 +66,16 @@ pub fn handle_connection(edit connection: listener.Connection) {
 
     match next {
       :reply(text) => say(edit connection, text)
-      :close(text) => return say(edit connection, text)
-      :become(id) => return serve_snail(edit connection, id)
+      :close(text) => {
+        say(edit connection, text)
+        return none
+      }
+      :become(id) => {
+        session = arrival.session(id)
+        if session.take_over() { return (session, commands.welcome(id)) }
+        _ = take session
+        say(edit connection, try_later)
+      }
     }
   }
 }
@@ -66,7 +86,7 @@ fn answer_guest(connection: listener.Connection, request: Request) -> Next {
     :wake(name, password) => match sign_in.wake(connection, name, password) {
       :woken(id) => :become(id)
       :wrong_password => :close("No snail wakes to that name and password.")
-      :try_later => :reply("She can't be woken just now. Try again in a little while.")
+      :try_later => :reply(try_later)
     }
     :unroll(unrolling) => :reply(commands.unroll(unrolling, :plain))
     :help => :reply(help.commands)
@@ -75,16 +95,14 @@ fn answer_guest(connection: listener.Connection, request: Request) -> Next {
   }
 }
 
-fn serve_snail(edit connection: listener.Connection, id: SnailId) {
+fn serve_snail(edit connection: listener.Connection, session: awake.Session) {
   // A connection acts for a snail only if she's still its own once it has waited its turn.
   claim before commands.answer(_, _) {
-    (last awake.Session.is_current returned true)
-      and after wait_for_turn returned _ { awake.Session.is_current returned true }
+    (last awake.Awake.hold returned true)
+      and after wait_for_turn returned _ { awake.Awake.hold returned true }
   }
 
-  session = awake.begin(id)
   connection.idle_timeout = forever  // A snail may just sit. TCP keepalive drops a dead client.
-  say(edit connection, commands.welcome(id))
   loop {
     notices = session.take_notices()
       else return say(edit connection, "Your snail has been woken somewhere else.")
@@ -92,10 +110,14 @@ fn serve_snail(edit connection: listener.Connection, id: SnailId) {
 
     connection.mark_idle()
     line = read_line_or_notices(edit connection, session) else continue
-    for _ in 0..line.turns(id) { wait_for_turn(edit connection, Str(id)) }
-    if not session.is_current() { continue }
-    reply = answer_snail(id, line) else return say(edit connection, farewell)
-    say(edit connection, reply)
+    for _ in 0..line.turns(session.snail) {
+      wait_for_turn(edit connection, Str(session.snail), () => session.is_current())
+    }
+
+    match answer_snail(session, line) {
+      some(reply) => say(edit connection, reply)
+      none => if session.is_current() { return say(edit connection, farewell) }
+    }
   }
 }
 
@@ -106,7 +128,7 @@ fn read_line_or_notices(edit connection: listener.Connection, session: awake.Ses
     session.notice_key(),
     () => session.has_notices(),
   ) catch :too_long {
-    connection.skip_line()
+    skip_long_line(edit connection, session)
     return :unreadable(too_long)
   }
 
@@ -115,14 +137,39 @@ fn read_line_or_notices(edit connection: listener.Connection, session: awake.Ses
   :request(request)
 }
 
-// Returns none if the player is leaving.
-fn answer_snail(id: SnailId, line: Line) -> Text? {
-  match line {
-    :unreadable(why) => why
-    :request(request) => commands.answer(id, request) catch e {
-      match e {
-        Refusal(refusal) => refusal.message()
-        error.Error(failure) => explain(failure)
+// Unlike `connection.skip_line`, this stops waiting for the line's end if she wakes elsewhere.
+fn skip_long_line(edit connection: listener.Connection, session: awake.Session) {
+  loop {
+    connection.skip(max_line_size)
+    _ = connection.read_line_or(
+      max_line_size,
+      session.notice_key(),
+      () => not session.is_current(),
+    ) catch :too_long {
+      continue
+    }
+
+    return
+  }
+}
+
+// Returns none if the player is leaving, or if the line is dropped since she has woken elsewhere.
+fn answer_snail(session: awake.Session, line: Line) -> Text? {
+  _hold = try session.hold()
+  request = match line {
+    :unreadable(why) => return why
+    :request(request) => request
+  }
+
+  session.until_displaced(() => commands.answer(session.snail, request)) catch e {
+    match e {
+      Refusal(refusal) => refusal.message()
+      error.Error(failure) => {
+        if failure.had_no_effect() and not session.is_current() { return none }
+
+        // A save that was cut short may yet reach the disk, and mustn't do so after the hold ends.
+        if not failure.had_no_effect() { world.wait_for_saves(session.snail) }
+        explain(failure)
       }
     }
   }
@@ -138,8 +185,9 @@ fn Line.turns(self, id: SnailId) -> Int {
   max((crawling + unpicking) / ribbon.lap, 1)
 }
 
-fn wait_for_turn(edit connection: listener.Connection, who: Str) {
-  while not rate.spend(line_rate, who, 1) {
+// It gives up, and takes no turn, once the line isn't wanted.
+fn wait_for_turn(edit connection: listener.Connection, who: Str, is_wanted: fn() -> Bool) {
+  while is_wanted() and not rate.spend(line_rate, who, 1) {
     connection.flush()
     if tasks.sleep(100ms) is not :woke { fail listener.EndReason.aborted }
   }
