@@ -47,12 +47,21 @@ pub fn connect(port: net.Port, address: u8 = 1) -> Client {
   client
 }
 
-pub fn start_server(port: net.Port, pace: Str, data: Str = "data") -> exec.Child {
+pub fn start_server(
+  port: net.Port,
+  pace: Str,
+  data: Str = "data",
+  memory: Literal? = none,
+) -> exec.Child {
   program = Env.get("PROGRAM") else panic("PROGRAM isn't set")
   command =
     exec.any_program(program, ["--listen", "127.0.0.1:{port}", "--pace", pace, "--data", data])
-  :started(server) = exec.start(command, exec.Start { output: :pipe, error: :inherit })
-    else panic("the server didn't start")
+  var options = exec.Start { output: :pipe, error: :inherit }
+  if memory is some(limit) {
+    options.settings.push(exec.EnvVar { name: "STET_MEMORY", value: "{limit}" })
+  }
+
+  :started(server) = exec.start(command, options) else panic("the server didn't start")
   if Exec.stream(server, :output)?.next() is none { panic("the server didn't start") }
   server
 }

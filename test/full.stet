@@ -1,0 +1,67 @@
+// 1,300 snails fill the built server's memory with thread. They then have to be able to wake and
+// unpick it. A scene can have the store refuse new work, but only here does memory really run out.
+import net
+import settings
+import tasks
+import ./harness { check, Client, connect, start_server, stop_server }
+
+const crowd_size = 1_300
+const loom_is_stuck = "The loom is stuck, and nothing was done. Try again later."
+
+// Like real players', these don't come in the order that they sort.
+fn crowd_name(number: Int) -> Text {
+  "sn" + number.zero_pad(4).bytes.reversed().map(digit => "{Char(digit - '0' + 'a')}").join("")
+}
+
+// Each hundred of the crowd has an address of its own.
+fn connect_for(port: net.Port, number: Int) -> Client { connect(port, u8(2 + number / 100)) }
+
+fn wake(port: net.Port, number: Int) -> Client {
+  var client = connect_for(port, number)
+  check(client.ask("wake {crowd_name(number)} lettuce leaf"), "Welcome")
+  client
+}
+
+fn fill_memory(port: net.Port) {
+  tasks.each_index(crowd_size, max_tasks: 4, number => {
+    var client = connect_for(port, number)
+    check(client.ask("hatch {crowd_name(number)} lettuce leaf"), "Welcome")
+  })
+
+  for number in 0..crowd_size {
+    var client = wake(port, number)
+    if client.ask("e480 n e480 n e480 n e480 n e80") == loom_is_stuck { return }
+  }
+
+  panic("the memory never filled")
+}
+
+fn main() {
+  port = settings.port("PORT") else panic("PORT isn't set")
+  first_run = start_server(port, "1h", memory: "128M")
+  var ann = connect(port), bo = connect(port)
+  check(ann.ask("hatch ann lettuce leaf"), "Welcome")
+  check(bo.ask("hatch bo lettuce leaf"), "Welcome")
+  check(ann.ask("e5"), "1,995 stitches")
+  _ = ann.ask("quit")
+  fill_memory(port)
+  ann = connect(port)
+  check(ann.ask("wake ann lettuce leaf"), "Welcome, ann.")
+  stop_server(first_run)
+
+  server = start_server(port, "1h", memory: "128M")
+  ann = connect(port)
+  check(ann.ask("wake ann lettuce leaf"), "Welcome, ann.")
+  check(
+    ann.ask("snip e unpick 480"),
+    "You are at 36,5, your madder thread snipped, with 2,000 stitches on your spool.",
+  )
+
+  // Taking out a whole spool needs about a megabyte while it's being saved.
+  for number in 0..10 {
+    var client = wake(port, number)
+    check(client.ask("unpick 480"), "2,000 stitches")
+  }
+
+  stop_server(server)
+}
