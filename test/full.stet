@@ -3,18 +3,11 @@
 import net
 import settings
 import tasks
-import ./harness { check, Client, connect, start_server, stop_server }
-
-const crowd_size = 1_300
-const loom_is_stuck = "The loom is stuck, and nothing was done. Try again later."
-
-// Like real players', these don't come in the order that they sort.
-fn crowd_name(number: Int) -> Text {
-  "sn" + number.zero_pad(4).bytes.reversed().map(digit => "{Char(digit - '0' + 'a')}").join("")
+import ./harness {
+  check, Client, connect, connect_for, crowd_name, loom_is_stuck, start_server, stop_server,
 }
 
-// Each hundred of the crowd has an address of its own.
-fn connect_for(port: net.Port, number: Int) -> Client { connect(port, u8(2 + number / 100)) }
+const crowd_size = 1_300
 
 fn wake(port: net.Port, number: Int) -> Client {
   var client = connect_for(port, number)

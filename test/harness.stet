@@ -3,6 +3,8 @@ import exec
 import net
 import sockets { Sockets }
 
+pub const loom_is_stuck = "The loom is stuck, and nothing was done. Try again later."
+
 pub type Client { socket: net.Conn, unread: Text = "" }
 
 // Returns the next reply, and skips notices. Each ends with a blank line.
@@ -76,3 +78,11 @@ pub fn hatch(port: net.Port, number: Size) -> Client {
   check(client.ask("hatch {name} lettuce leaf"), "Welcome")
   client
 }
+
+// Like real players' names, these don't come in the order that they sort.
+pub fn crowd_name(number: Int) -> Text {
+  "sn" + number.zero_pad(4).bytes.reversed().map(digit => "{Char(digit - '0' + 'a')}").join("")
+}
+
+// Each hundred of a crowd has an address of its own.
+pub fn connect_for(port: net.Port, number: Int) -> Client { connect(port, u8(2 + number / 100)) }
