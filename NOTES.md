@@ -27,6 +27,8 @@ None.
 14. A refused `rename` changes nothing.
 15. No other snail's knot stops me tying mine, and mine stays until I untie it.
 16. Once I'm welcomed, nothing sent on an earlier connection of mine changes anything.
+17. Whatever others have sewn, tied or named, my right password gets a welcome, or tells me to try
+    again later.
 
 ## Other rules
 - A lap is the whole trip over both faces, which is twice the length of the cloth.
@@ -103,6 +105,9 @@ None.
   often as she likes. It isn't a hatching, and gives her no fresh quota or burst of lines.
 - Her old name is free at once, and wakes nobody until it's taken. Whoever takes it gets none of her
   work, news or notices. Renaming to the name that she has succeeds, and changes nothing.
+- When memory is too full for new work, a snail still wakes, looks, crawls snipped and unpicks. A
+  line that there's no room for is refused in words. If there's no room even to wake her, she gets
+  `She can't be woken just now. Try again in a little while.`
 - A guest's connection is closed after a wrong password, a line that's no command, or 5 idle
   minutes.
 - Quotas: a snail has 2,000 stitches and 50 knots on the ribbon at once, and 100 motifs. A line is

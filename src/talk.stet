@@ -40,8 +40,8 @@ type Next = reply(Text) | close(Text) | become(SnailId)
 
 pub fn handle_connection(edit connection: listener.Connection) {
   say(edit connection, help.greeting)
-  (session, welcome) = serve_guest(edit connection) else return
-  say(edit connection, welcome)
+  (session, first_reply) = serve_guest(edit connection) else return
+  say(edit connection, first_reply)
   serve_snail(edit connection, session)
 }
 
@@ -72,11 +72,19 @@ fn serve_guest(edit connection: listener.Connection) -> (awake.Session, Text)? {
       }
       :become(id) => {
         session = arrival.session(id)
-        if session.take_over() { return (session, commands.welcome(id)) }
+        if session.take_over() and welcome(id) is some(text) { return (session, text) }
         _ = take session
         say(edit connection, try_later)
       }
     }
+  }
+}
+
+// Returns none if there's no room to work it out.
+fn welcome(id: SnailId) -> Text? {
+  contained(() => commands.welcome(id)) catch failure {
+    Log.line("a snail couldn't be woken: {failure}")
+    none
   }
 }
 
@@ -88,7 +96,7 @@ fn answer_guest(connection: listener.Connection, request: Request) -> Next {
       :wrong_password => :close("No snail wakes to that name and password.")
       :try_later => :reply(try_later)
     }
-    :unroll(unrolling) => :reply(commands.unroll(unrolling, :plain))
+    :unroll(unrolling) => :reply(contained(() => commands.unroll(unrolling, :plain)))
     :help => :reply(help.commands)
     :quit => :close(farewell)
     else => fail Refusal.not_awake
@@ -161,7 +169,7 @@ fn answer_snail(session: awake.Session, line: Line) -> Text? {
     :request(request) => request
   }
 
-  session.until_displaced(() => commands.answer(session.snail, request)) catch e {
+  session.until_displaced(() => contained(() => commands.answer(session.snail, request))) catch e {
     match e {
       Refusal(refusal) => refusal.message()
       error.Error(failure) => {
@@ -190,6 +198,15 @@ fn wait_for_turn(edit connection: listener.Connection, who: Str, is_wanted: fn()
   while is_wanted() and not rate.spend(line_rate, who, 1) {
     connection.flush()
     if tasks.sleep(100ms) is not :woke { fail listener.EndReason.aborted }
+  }
+}
+
+// When memory is nearly full, the runtime stops any task that needs much of it. This makes that a
+// failure of `work` alone, so that the connection is still there to say so.
+inline fn contained<T: Copy + Owned, E: Copy>(work: concurrent fn() -> T fails E) -> T {
+  tasks.isolated(work) catch tasks.StopReport(report) {
+    if report.had_side_effect { fail error.outcome_unknown("it was stopped", :stopped, :app) }
+    fail error.failed("it was stopped", :stopped, :app)
   }
 }
 
