@@ -18,20 +18,36 @@ A ribbon that an earlier build saved opens as it was, and its snails can rename.
 first if you may want to go back.
 
 ### Memory
-Stitches, motifs and each snail's latest news are kept in memory, and nothing clears them away. One
-address can hatch 100 snails an hour. As measured on the built server, over 500 snails with the
-longest names, that adds:
+Stitches, knots, motifs and each snail's latest news are kept in memory, and nothing clears them
+away. One address can hatch 100 snails an hour. As measured on the built server, over 500 snails
+with the longest names, that adds:
 
 | By | In an hour | Memory |
 |-|-|-|
 | stitches | 100 full spools, or 200,000 stitches | about 15 MB |
+| knots | 5,000 with the longest notes | about 5 MB |
 | motifs | 5,000, since the same work may be named again | about 13 MB |
 | news | 100 of the longest replies, kept for `news again` | about 1 MB |
 
-Together that's about 700 MB a day. A snail also keeps a number for each waiting offer that she has
-heard of. Once three quarters of `STET_MEMORY` (or of the machine's memory) is in use, hatching
-fails with "The loom is stuck", and so may `rename`, and `news`, which has to save what she has
-heard.
+Together that's about 800 MB a day. A snail also keeps a number for each waiting offer that she has
+heard of.
+
+The limit is `STET_MEMORY`, or else the machine's memory. What full memory refuses gets "The loom is
+stuck, and nothing was done":
+- **From 70% of the limit:** new stitches, knots, offers and motifs. So a crawl that trails thread
+  over bare linen is refused too. The rest of the memory is left for unpicking.
+- **From about 75%:** hatching, and perhaps `rename`, and `news`, which has to save what she has
+  heard. Old Selvage may lose steps.
+- **When there's next to no room,** as after the limit has been lowered: any line that needs much,
+  such as unpicking a whole spool at once. A smaller `unpick`, such as `unpick 20`, needs less. If
+  there's no room even to wake a snail, she gets "She can't be woken just now".
+
+Short of that, she can still wake, look, read, crawl snipped, `go`, unpick and untie.
+
+**To recover,** restart the server with a higher `STET_MEMORY`. Nothing is lost. Players can also
+make room by unpicking and untying, though some of it comes back only at the next restart. Set the
+limit to 112M or more. Below that, no memory is kept for checking passwords, so a snail who hasn't
+woken lately can't wake while it's full.
 
 ### Waits
 Each of Old Selvage's steps is one save, so that a column is never half dyed. All moves, namings,

@@ -44,6 +44,8 @@ fn on_first_layer(pile: Pile) -> Key? { key_at(pile, 0) }
 
 pub fn Cloth.new() -> Cloth { Cloth {} }
 
+pub fn Cloth.count_all(self) -> Int { @threads.size() }
+
 fn pile_of(stitch: Stitch) -> Pile {
   worked = if stitch.lie is :front | :underneath { stitch } else { stitch.reverse() }
   (

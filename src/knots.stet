@@ -42,6 +42,8 @@ fn on_first_layer(pile: Pile) -> Key? { key_at(pile, 0) }
 
 pub fn Knots.new() -> Knots { Knots {} }
 
+pub fn Knots.count_all(self) -> Int { @tied.size() }
+
 fn pile_of(spot: Spot) -> Pile {
   first = if spot.along < ribbon.length { spot } else { spot.beneath() }
   (first.along, first.across)

@@ -988,7 +988,7 @@ test "when memory is too full for new work, a snail still wakes, crawls snipped 
   with_ann_and_bo(() => {
     for line in ["e5", "quit"] { _ = send("ann", line) }
     runtime.simulate_memory_shortage(true)
-    expect send("bo", "e480") == loom_is_stuck
+    for line in ["e480", "knot Hi"] { expect send("bo", line) == loom_is_stuck }
     expect wake("back", "ann").starts_with("Welcome, ann.")
 
     restart()

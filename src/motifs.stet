@@ -66,6 +66,8 @@ pub Motifs is store.Tables
 
 pub fn Motifs.new() -> Motifs { Motifs {} }
 
+pub fn Motifs.count_sides(self) -> Int { @offers.size() + 2 * @named.size() }
+
 fn is_worked(side: Side, cloth: Cloth) -> Bool {
   cloth.count_sewn(side.maker, side.center, reach) >= min_stitches
 }

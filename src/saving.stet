@@ -26,10 +26,16 @@ pub inline fn save_for_one<T: Copy + Owned, E: Copy + Owned>(
   find_her: fn(World) -> SnailId,
   make_edit: fn(edit World, SnailId) -> T fails E,
 ) -> T {
+  // The store itself takes new work until there may be no room left to unpick a whole spool.
+  has_room = config.has_memory_for_growth()
   database.change(rules.no_caller(), (world, tx) => {
     before = copy world
     id = find_her(before)
     outcome = make_edit(edit world, id)
+    if not has_room and world.count_work() > before.count_work() {
+      fail error.failed("memory is too full for new work", :no_memory, :app)
+    }
+
     is_her_own = world.is_changed_only_by(id, before)
     tx.guard_rule("a snail changes only what's hers", is_her_own)
     must_be_proved(is_her_own)
@@ -62,6 +68,10 @@ pub fn save_ancient_step() {
 // A closure can't have a `proved require` of its own.
 fn must_be_proved(rule: Bool) {
   proved require rule
+}
+
+fn World.count_work(self) -> Int {
+  @cloth.count_all() + @knots.count_all() + @motifs.count_sides()
 }
 
 fn World.is_changed_only_by(self, id: SnailId, before: World) -> Bool {

@@ -1,7 +1,9 @@
 // Everything that's saved.
 part saving
 
+import error
 import system
+import server/config
 import server/rules
 import server/saved_state
 import server/store
