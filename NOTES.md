@@ -79,6 +79,7 @@ None.
   there, sewn through from her own face, and a cross counts as two. The second stands within it, on
   the other face, and answers the nearest offer that she can. A tie goes to the western one, and
   then to the maker whose name now sorts first. A snail has one offer at a time.
+- A new name for a side can't hold `"`. One that's too long or unprintable is refused for that first.
 - Naming a motif doesn't lock its cloth. It keeps its pictures, and the names that its makers had,
   from when it was named. It still counts as theirs if they rename.
 - News is what other snails have done that she hasn't yet heard by `news`, connected or not:

@@ -14,8 +14,8 @@ long the ancient snail takes over a step, so a lap takes her 80 minutes. Try `--
 the seasons turn. There's no TLS, so players shouldn't use a password that matters.
 
 A ribbon that an earlier build saved opens as it was, and its snails can rename. If it's from before
-`news`, nothing that's already on it is news. That build can't open it again, so copy the folder
-first if you may want to go back.
+`news`, nothing that's already on it is news. Its motifs and offers keep their names, even those
+that hold `"`. That build can't open it again, so copy the folder first if you may want to go back.
 
 ### Memory
 Stitches, knots, motifs and each snail's latest news are kept in memory, and nothing clears them
@@ -58,6 +58,8 @@ threads to redye, the wait was about 7 seconds and she took 660 MB. It comes aga
 Waking and `news` look through what has been sewn since the snail last asked. That takes up to about
 0.15 s for each 100 full spools, and other snails go on meanwhile.
 
+Beneath 80,000 waiting offers, waking, `look`, a step and `name` each take about 0.06 s.
+
 ### Behind a proxy
 The server sees only the proxy's address, so it takes all of its players for one visitor.
 - They share the 100 hatchings an hour, and guests share one limit on lines.
@@ -97,7 +99,7 @@ a thread underneath. Next time, come back with `wake ann lettuce leaf`.
 | `tug` | tug at the cloth. A snail directly beneath feels this, and any other move |
 | `view color`, `view letters`, `view plain` | choose how dyes are shown. A dye's letter is its initial, but oak's is `k` |
 | `look`, `peek`, `feel` | see this face, the other face, or whose thread is underfoot |
-| `knot Is that a heron?`, `read`, `untie` | leave a note, read those nearby, or take yours out |
+| `knot Is that a heron?`, `read`, `untie` | leave a note, read those nearby, or take yours out. Each snail may have one on a spot, and a cross that's sewn there later shows in place of the `o` |
 | `name a rose` | name your side. It's a motif once a snail on the other face names hers. A name can't hold `"`, though characters that only look like it, such as `”`, are allowed |
 | `motifs`, `motif 1` | list the motifs, or see both faces of one |
 | `news`, `news again` | hear what others have sewn, tied and named by your work, ten lines at a time, or repeat the latest you heard |
@@ -157,6 +159,9 @@ These are proved of the code that carries out each command.
   stitches that are within reach, and no other move takes any out. That's proved of one move. Which
   stitch a step leaves, which thread lies on top, measuring the distance, and saving the work of
   every move in a line are only tested.
+- **No other snail's knot stops a snail tying hers.** It's refused only if she has one on that spot,
+  on either face, or has used her quota. No move but her own `untie` there takes it out. Counting
+  her knots, the order that they're read in, and when a cross shows over them are only tested.
 - **A snail tugs at the cloth wherever one of her moves begins or ends.** The steps in between, and
   telling whoever is beneath, are only tested.
 - **Before each command, a connection takes hold of its snail,** after any wait for the limit on
@@ -176,6 +181,11 @@ These are proved of the code that carries out each command.
 - **Once she's welcomed, nothing sent on an earlier connection changes anything.** src/main.tests
   wakes her while each kind of change waits for a slow disk, and test/displaced.stet while a line
   waits behind a busy crowd's.
+- **Her right password gets a welcome, or tells her to try again later.** test/full.stet fills the
+  built server's memory, and has snails wake and unpick. test/cramped.stet and slow/squeezed.stet
+  leave too little for some lines, which still have to be answered. test/crowd.stet has a snail
+  wake, look, move and name beneath 80,000 offers.
+- **A new motif's caption reads back as just its two makers,** whatever they call their sides.
 - **`news` tells each piece of her news exactly once.** That covers what counts as news, its order,
   where a full reply stops and the next goes on, and the welcome's last line. If a reply is saved
   but never arrives, `news again` has it.
@@ -192,3 +202,6 @@ These are proved of the code that carries out each command.
   stitches.
 - test/news.stet times waking, `news` and a step with 100 spools sewn by one snail's work, and far
   from another's.
+
+`stet test --scripts` runs the scripts in test/. The one in slow/ takes over a minute, so it's run by
+hand, from an empty folder, with the built server's path in `PROGRAM` and a free port in `PORT`.
