@@ -161,7 +161,8 @@ fn wake_as_a_name_changes_hands(port: net.Port) {
     check_exactly(bo.ask("rename ann{round}"), "You are now called ann{round}.")
     reply = guest.reply()
     if reply != "No snail wakes to that name and password." {
-      check(reply, "Welcome, ann{round}.")
+      // Her earlier connection's rename was done, so the welcome has to show it.
+      check(reply, "Welcome, rosa{round}.")
       check(reply, "trailing woad")
     }
   }
