@@ -185,7 +185,12 @@ fn main() {
   first_run = start_server(port, "1h")
   send_costliest_lines(port)
   sew_in_a_crowd(port)
-  var guest = connect(port)
+  var guest = connect(port), ann = connect(port)
+  if guest.ask("unroll").count("x") != 480 * 11 { panic("later crosses should hide the knot") }
+
+  check(ann.ask("wake ann lettuce leaf"), "ann's knot")
+  _ = ann.ask("untie")
+  check(ann.ask("knot Again"), "says: Again")
   ribbon = guest.ask("unroll color")
   if ribbon.count("x") != 480 * 11 - 2 { panic("all but the knot should be crosses: {ribbon}") }
   _ = exec.stop(first_run, :kill, 10s)
