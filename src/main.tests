@@ -1319,3 +1319,87 @@ test "whatever fails as the ancient snail finishes a lap, that lap can be unroll
     expect send("guest", "unroll 1").count("---") == 2
   })
 }
+
+test "a command's short form gets just what its long one does" {
+  with_ann_and_bo(() => {
+    for line in ["x", "knot Hi"] { _ = send("ann", line) }
+    for (short, long) in [
+      ("l", "look"),
+      ("", "look"),
+      ("look at me", "look"),
+      ("p", "peek"),
+      ("f", "feel"),
+      ("r", "read"),
+      ("?", "help"),
+    ] {
+      expect send("ann", short) == send("ann", long)
+    }
+
+    expect send("ann", "d e")
+      .contains("You are at 31,5, running madder underneath, with 1,997 stitches on your spool.")
+    _ = send("ann", "n2 snip")
+    expect send("ann", "p")
+      .ends_with("This is the other face, half a lap away. You're under 271,7.\n\n")
+  })
+}
+
+test "a command that has nothing to show or lacks a word says so, and changes nothing" {
+  with_ann_and_bo(() => {
+    expect send("ann", "motifs") == "No motif has been named yet.\n\n"
+    expect send("ann", "motif") == "That goes like this: motif NUMBER\n\n"
+    expect send("ann", "motifs all") == "That goes like this: motifs [NUMBER]\n\n"
+    expect send("ann", "e dye")
+      == "The dyes are madder, saffron, woad, fern, plum, rose, oak, ivory, celadon, honey, "
+        + "bracken, dusk.\n\n"
+    expect send("ann", "look")
+      .contains("You are at 30,5, trailing madder on top, with 2,000 stitches on your spool.")
+  })
+}
+
+test "every snail who's awake gets one notice of a new motif, but for the one who answered" {
+  with_ann_and_bo(() => {
+    hatch("cy")
+    for name in ["ann", "bo"] { _ = send(name, "snip x e x e x e x") }
+    _ = send("ann", "name a rose")
+    reply = send("bo", "name a heron")
+
+    caption = `Motif 1, from lap 1: ann's "a rose" at 33 and bo's "a heron" at 273.`
+    for name in ["ann", "cy"] { expect notices(name) == "* Newly named! {caption}\n\n" }
+    expect not (reply + notices("bo")).contains("Newly named")
+  })
+}
+
+test "look names five of the snails beneath her, and counts the rest" {
+  with_ann_and_bo(() => {
+    for name in ["cy", "di", "ed", "fay", "gil"] { hatch(name) }
+    for name in ["cy", "di", "ed", "fay", "gil", "bo"] { _ = send(name, "go 270,5") }
+    expect send("ann", "look")
+      .ends_with("You feel the tug of bo and cy and di and ed and fay and 1 more beneath you.\n\n")
+  })
+}
+
+test "a snail with 50 knots is told of her own knot on the spot first, and then of her quota" {
+  with_ann_and_bo(() => {
+    for along in 0..50 {
+      for line in ["go {along}", "knot Hi"] { _ = send("ann", line) }
+    }
+
+    expect send("ann", "knot Hi") == "There's a knot here already.\n\n"
+    _ = send("ann", "go 50")
+    expect send("ann", "knot Hi") == "You have 50 knots tied. Untie one first.\n\n"
+  })
+}
+
+test "a snail is told why her connection ends, whether she quits or the server stops" {
+  with_ann_and_bo(() => {
+    _ = notices("bo")
+    farewell = write_bytes("bo", "quit now\n", 2s)
+    expect farewell.bytes() == "You draw into your shell. The ribbon will keep.\n\n"
+    expect farewell.is_closed()
+
+    _ = notices("ann")
+    send_sigterm()
+    goodbye = write_bytes("ann", "", 1s)
+    expect goodbye.bytes() == "The ribbon is being put away for now.\n\n" and goodbye.is_closed()
+  })
+}
