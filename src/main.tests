@@ -8,8 +8,34 @@ import server/scenarios {
 
 with scenarios
 
+const name_taken = "There's already a snail of that name.\n\n"
+const nobody_wakes = "No snail wakes to that name and password.\n\n"
+const loom_is_stuck = "The loom is stuck, and nothing was done. Try again later.\n\n"
+const woken_elsewhere = "Your snail has been woken somewhere else.\n\n"
+const try_later = "She can't be woken just now. Try again in a little while.\n\n"
+const too_long = "That line is too long, so none of it was done.\n\n"
+const needs_a_snail = "You need a snail for that: hatch NAME PASSWORD, or wake NAME PASSWORD\n\n"
+const bare_linen = "Bare linen.\n\n"
+const already_tied = "There's a knot here already.\n\n"
+const no_news = "No news.\n\n"
+
 fn with_server(pace: Str = "1h", scenario: fn()) {
   scenarios.run(main, settings: ["--listen", "127.0.0.1:8090", "--pace", pace], scenario)
+}
+
+// ann is at 30,5, and bo is directly beneath her at 270,5.
+fn with_ann_and_bo(scenario: fn()) {
+  with_server(() => {
+    hatch("ann")
+    hatch("bo")
+    scenario()
+  })
+}
+
+// The power fails, so only what was synced is kept.
+fn restart() {
+  power_loss()
+  start([])
 }
 
 // Returns the notices that have come on a connection since it was last used.
@@ -28,17 +54,41 @@ fn hatch(name: Str) {
 
 fn wake(connection: Str, name: Str) -> Text { send(connection, "wake {name} lettuce leaf") }
 
+fn rename(connection: Str, name: Str) {
+  expect send(connection, "rename {name}") == "You are now called {name.lower_ascii()}.\n\n"
+}
+
+fn news(connection: Str) -> List<Text> {
+  send(connection, "news").trim().lines().map(line => copy line)
+}
+
+// The rows of a picture that have anything in them, cut down to the middle of a snail's view.
+fn middle_of(reply: Str) -> List<Text> {
+  rows = reply.lines()[1..12].filter(row => row.size > 2)
+  rows.map(row => "{row[..3]}{row[28..]}")
+}
+
+// How long ann waits for the replies to a line that she sends many times at once.
+fn time_to_answer(line: Str, times: Size) -> Duration {
+  since = checkpoint()
+  replies = write_bytes_until("ann", "{line}\n".repeat(times), 2m, reply => {
+    reply.bytes().utf8_lossy().count("\n\n") == times
+  })
+
+  expect replies.bytes().utf8_lossy().count("\n\n") == times
+  Duration.from_ms(checkpoint().at - since.at)
+}
+
 test "only her password wakes a snail, even after a power failure" {
   with_server(() => {
     hatch("ann")
-    power_loss()
-    start([])
+    restart()
 
-    expect send("thief", "hatch ANN another one").contains("already a snail of that name")
+    expect send("thief", "hatch ANN another one") == name_taken
     refused = write_bytes("thief", "wake ann another one\nlook\n", 2s)
-    expect refused.bytes() == "No snail wakes to that name and password.\n\n"
+    expect refused.bytes() == nobody_wakes
     expect refused.is_closed()
-    expect wake("stranger", "nobody").contains("No snail wakes")
+    expect wake("stranger", "nobody") == nobody_wakes
     expect wake("back", "ann").contains("Welcome, ann.")
     expect count_writes_containing("lettuce leaf") == 0
   })
@@ -96,7 +146,7 @@ test "no reply depends on a snail's password" {
 
 test "a guest is told what's wrong, and is dropped only for what's no command" {
   with_server(() => {
-    expect send("guest", "look").contains("You need a snail")
+    expect send("guest", "look") == needs_a_snail
     expect send("guest", "hatch ann").contains("hatch NAME PASSWORD")
     expect send("guest", "hatch a1 lettuce leaf").contains("2 to 16 letters")
     expect send("guest", "hatch ann short").contains("8 characters")
@@ -110,8 +160,8 @@ test "a snail's typing mistakes don't end her connection, and quit does" {
   with_server(() => {
     hatch("ann")
     expect send("ann", "lokk").contains("no such command")
-    expect send("ann", "e ".repeat(600)) == "That line is too long, so none of it was done.\n\n"
-    expect send("ann", "look".pad_end(1025)).contains("too long")
+    expect send("ann", "e ".repeat(600)) == too_long
+    expect send("ann", "look".pad_end(1025)) == too_long
     expect send("ann", "look".pad_end(1024)).contains("at 30,5")
     expect send("ann", "look").contains("at 30,5")
     expect send("ann", "hatch bo lettuce leaf").contains("already a snail")
@@ -204,9 +254,7 @@ test "a line that would go over the edge moves nothing and sews nothing" {
 }
 
 test "a neighbor feels the back of a stitch and the thread run under it, and can't unpick them" {
-  with_server(() => {
-    hatch("ann")
-    hatch("bo")
+  with_ann_and_bo(() => {
     _ = send("ann", "snip sw dip dye woad ne /")
     _ = send("bo", "- unpick 480")
     expect send("ann", "feel")
@@ -215,14 +263,12 @@ test "a neighbor feels the back of a stitch and the thread run under it, and can
       == "\\ ann's woad, sewn from the other face\n\\ ann's woad, lying loose on top\n\n"
 
     _ = send("ann", "unpick")
-    expect send("bo", "feel") == "Bare linen.\n\n"
+    expect send("bo", "feel") == bare_linen
   })
 }
 
 test "when two sew the same stitch at once, each has her own" {
-  with_server(() => {
-    hatch("ann")
-    hatch("bo")
+  with_ann_and_bo(() => {
     _ = send("bo", "through")
     replies = simulate(only: [], () => tasks.map(["ann", "bo"], name => send(name, "/")))
     expect replies.count(reply => reply.contains("1,999 stitches")) == 2
@@ -267,16 +313,8 @@ test "whatever fails, a line is sewn whole or not at all, and is kept if it was 
   })
 }
 
-// The rows of a picture that have anything in them, cut down to the middle of a snail's view.
-fn middle_of(reply: Str) -> List<Text> {
-  rows = reply.lines()[1..12].filter(row => row.size > 2)
-  rows.map(row => "{row[..3]}{row[28..]}")
-}
-
 test "a tidy rose leaves a tangle in the neighbor's view" {
-  with_server(() => {
-    hatch("ann")
-    hatch("bo")
+  with_ann_and_bo(() => {
     expect middle_of(send("ann", "dip n2 x e2 x s x sw2 x snip e"))
       == [` 3     x.x`, ` 4     . x`, ` 5      .`, ` 6     x@`]
     expect middle_of(send("bo", "look"))
@@ -287,9 +325,7 @@ test "a tidy rose leaves a tangle in the neighbor's view" {
 }
 
 test "stitches sewn over another's can be named, and stay when she unpicks hers" {
-  with_server(() => {
-    hatch("ann")
-    hatch("bo")
+  with_ann_and_bo(() => {
     _ = send("ann", "e480")
     expect send("bo", "e8").contains("at 278,5, trailing saffron on top, with 1,992 stitches")
     expect send("bo", "feel").trim().lines() == [
@@ -308,9 +344,7 @@ test "stitches sewn over another's can be named, and stay when she unpicks hers"
 }
 
 test "the thread sewn last shows from either face, even after a restart, until it's unpicked" {
-  with_server(() => {
-    hatch("ann")
-    hatch("bo")
+  with_ann_and_bo(() => {
     _ = send("ann", "dye fern x snip e2")
     expect middle_of(send("bo", "through dye rose x snip e view letters")) == [" 5     r@&"]
     expect middle_of(send("bo", "peek")) == [" 5     r"]
@@ -319,8 +353,7 @@ test "the thread sewn last shows from either face, even after a restart, until i
     expect send("ann", "w2 x e2").contains("1,998 stitches")
     expect middle_of(send("bo", "look")) == [" 5     r@&"]
 
-    power_loss()
-    start([])
+    restart()
     _ = wake("back", "bo")
     expect middle_of(send("back", "look")) == [" 5     r@"]
     expect middle_of(send("back", "unpick 1")) == [" 5     f@"]
@@ -328,9 +361,7 @@ test "the thread sewn last shows from either face, even after a restart, until i
 }
 
 test "a knot is read from the other face, and only its maker unties it" {
-  with_server(() => {
-    hatch("ann")
-    hatch("bo")
+  with_ann_and_bo(() => {
     _ = send("ann", "snip n2")
     expect send("ann", "knot Is that a heron?").contains("at 30,3 says: Is that a heron?")
     expect middle_of(send("bo", "look")) == [" 5      @", " 7      o"]
@@ -358,7 +389,7 @@ test "each snail may have one knot on a spot, and unties only her own" {
     expect news("ann") == ["bo's knot at 270,5 says: Two"]
     expect send("ann", "read") == "bo's knot at 30,5 says: Two\nann's knot at 30,5 says: One\n\n"
     for _ in 0..2 {
-      expect send("ann", "knot Again") == "There's a knot here already.\n\n"
+      expect send("ann", "knot Again") == already_tied
       _ = send("ann", "through")
     }
 
@@ -406,9 +437,7 @@ test "a cross shows over the knots that were there before it, on its own face" {
 }
 
 test "a snail feels the tug of one directly beneath her, and of nobody else" {
-  with_server(() => {
-    hatch("ann")
-    hatch("bo")
+  with_ann_and_bo(() => {
     expect notices("ann") == "* A tug: bo is directly beneath you.\n\n"
     expect not send("ann", "n2").contains("tug")
 
@@ -425,9 +454,7 @@ test "a snail feels the tug of one directly beneath her, and of nobody else" {
 }
 
 test "a snail feels the one beneath her leave" {
-  with_server(() => {
-    hatch("ann")
-    hatch("bo")
+  with_ann_and_bo(() => {
     _ = send("ann", each("e", "through"))
     expect notices("bo") == "* A tug: ann passes beneath you.\n\n"
   })
@@ -449,14 +476,12 @@ test "go crawls east on a tie, is felt on the way, and sews nothing" {
 
     expect send("ann", "look").contains(status)
     expect send("ann", "go 33").contains("at 33,2")
-    expect send("guest", "go 33").contains("You need a snail")
+    expect send("guest", "go 33") == needs_a_snail
   })
 }
 
 test "snails on one face see each other" {
-  with_server(() => {
-    hatch("ann")
-    hatch("bo")
+  with_ann_and_bo(() => {
     _ = send("bo", "snip through e2")
     sight = send("ann", "look")
     expect middle_of(sight) == [" 5      @ &"]
@@ -465,9 +490,7 @@ test "snails on one face see each other" {
 }
 
 test "waking a snail again ends her earlier connection, and she stays awake" {
-  with_server(() => {
-    hatch("ann")
-    hatch("bo")
+  with_ann_and_bo(() => {
     expect wake("again", "bo").contains("Welcome, bo.")
     expect write_bytes("bo", "", 1s).is_closed()
 
@@ -486,8 +509,7 @@ test "the ancient snail circles, is felt as she passes, and carries on after a r
     expect notices("bo").contains("tug: Old Selvage is beneath you.")
 
     wait(4m)
-    power_loss()
-    start([])
+    restart()
     _ = wake("ann again", "ann")
     expect send("ann again", "feel").contains("ann's madder")
 
@@ -508,8 +530,7 @@ test "a guest unrolls an earlier lap as it was, after unpicking and a power fail
 
     wait(50s)
     _ = send("ann", "unpick 9")
-    power_loss()
-    start([])
+    restart()
     expect send("later", "unroll 1").starts_with(then)
     expect send("later", "unroll 1 letters").count("mmmm") == 2
     expect not send("later", "unroll").contains("---")
@@ -518,9 +539,7 @@ test "a guest unrolls an earlier lap as it was, after unpicking and a power fail
 }
 
 test "two snails name a motif, and it outlasts its thread and a power failure" {
-  with_server(() => {
-    hatch("ann")
-    hatch("bo")
+  with_ann_and_bo(() => {
     _ = send("ann", "dip x e x e x e x")
     _ = send("bo", "n4 e4")
     expect send("ann", "name a rose").contains("once a snail on the other face")
@@ -533,8 +552,7 @@ test "two snails name a motif, and it outlasts its thread and a power failure" {
     expect notices("ann").contains(caption)
     expect send("ann", "unpick 9").contains(caption)
 
-    power_loss()
-    start([])
+    restart()
     _ = wake("back", "ann")
     expect send("back", "motif 1") == motif
     expect send("back", "motifs") == "{caption}\n\n"
@@ -557,12 +575,8 @@ test "a motif's name can hold an apostrophe, but not a double quote" {
 }
 
 test "when both name their sides at once, there's one motif" {
-  with_server(() => {
-    for name in ["ann", "bo"] {
-      hatch(name)
-      _ = send(name, "n4 e4")
-    }
-
+  with_ann_and_bo(() => {
+    for name in ["ann", "bo"] { _ = send(name, "n4 e4") }
     _ = simulate(only: [], () => tasks.map(["ann", "bo"], name => send(name, "name a hook")))
     expect send("ann", "motifs").count("Motif") == 1
   })
@@ -591,15 +605,6 @@ test "a knot's note, an unanswered offer and a snail's choices survive a restart
   })
 }
 
-fn news(connection: Str) -> List<Text> {
-  send(connection, "news").trim().lines().map(line => copy line)
-}
-
-fn restart() {
-  power_loss()
-  start([])
-}
-
 test "a full reply's news goes on after a restart, and each snail hears her own" {
   with_server(() => {
     for name in ["ann", "bo", "cy"] { hatch(name) }
@@ -623,14 +628,12 @@ test "a full reply's news goes on after a restart, and each snail hears her own"
     lines = news("bo again")
     expect lines.size == 8 and lines.all(line => line.starts_with("cy sewed 60 stitches"))
     expect news("cy again") == ["No news."]
-    expect send("guest", "news").contains("You need a snail")
+    expect send("guest", "news") == needs_a_snail
   })
 }
 
 test "a snail wakes to her news until she has heard it, and can have it repeated" {
-  with_server(() => {
-    hatch("ann")
-    hatch("bo")
+  with_ann_and_bo(() => {
     for line in ["x e x e x e x e x", "name a rose", "quit"] { _ = send("ann", line) }
     for line in ["snip s x e x e x e x", "name a heron", "knot Do you like it?"] {
       _ = send("bo", line)
@@ -646,7 +649,7 @@ test "a snail wakes to her news until she has heard it, and can have it repeated
       `Motif 1, from lap 1: ann's "a rose" at 34 and bo's "a heron" at 274.`,
       "bo's knot at 273,6 says: Do you like it?",
     ]
-    expect send("second", "news again") == "No news.\n\n"
+    expect send("second", "news again") == no_news
     expect send("second", "news please") == "That goes like this: news [again]\n\n"
     expect news("second") == lines
     expect news("second") == ["No news."]
@@ -656,30 +659,26 @@ test "a snail wakes to her news until she has heard it, and can have it repeated
     expect send("third", "news again") == "{lines.join("\n")}\n\n"
 
     _ = wake("bo again", "bo")
-    expect news("bo again") == ["No news."] and send("bo again", "news again") == "No news.\n\n"
+    expect news("bo again") == ["No news."] and send("bo again", "news again") == no_news
 
     // It's word for word, whatever has happened since, and the new knot is still to be heard.
     for line in ["unpick 9 untie", "knot Sorry"] { _ = send("bo again", line) }
     expect send("third", "news again") == "{lines.join("\n")}\n\n"
     expect news("third") == ["bo's knot at 273,6 says: Sorry"]
-    expect send("guest", "news again").contains("You need a snail")
+    expect send("guest", "news again") == needs_a_snail
   })
 }
 
 test "whatever fails as she asks, her news is still waiting or can be repeated, but not both" {
-  with_server(() => {
-    for name in ["ann", "bo"] {
-      hatch(name)
-      _ = send(name, "x")
-    }
-
+  with_ann_and_bo(() => {
+    for name in ["ann", "bo"] { _ = send(name, "x") }
     reply = simulate(() => send("ann", "news"))
 
     restart()
     told = "bo sewed 2 stitches by your work, the latest at 270,5, beneath 30,5.\n\n"
     is_waiting = wake("back", "ann").contains("You have news")
     expect (send("back", "news again"), send("back", "news"))
-      == if is_waiting { ("No news.\n\n", told) } else { (told, "No news.\n\n") }
+      == if is_waiting { (no_news, told) } else { (told, no_news) }
     if reply.contains(told) { expect not is_waiting }
     if reply.contains("nothing was done") { expect is_waiting }
   })
@@ -708,9 +707,7 @@ test "when snails sew and ask at once, each hears of every stitch once" {
 }
 
 test "a stitch that's sewn just as she asks is in that reply or the next" {
-  with_server(() => {
-    hatch("ann")
-    hatch("bo")
+  with_ann_and_bo(() => {
     _ = send("ann", "x")
     replies = simulate(only: [], () => {
       tasks.map(["ann", "bo"], name => send(name, if name == "ann" { "news" } else { "/" }))
@@ -721,12 +718,8 @@ test "a stitch that's sewn just as she asks is in that reply or the next" {
 }
 
 test "when she asks as she's being woken elsewhere, just one connection hears it" {
-  with_server(() => {
-    for name in ["ann", "bo"] {
-      hatch(name)
-      _ = send(name, "x")
-    }
-
+  with_ann_and_bo(() => {
+    for name in ["ann", "bo"] { _ = send(name, "x") }
     replies = simulate(only: [], () => {
       tasks.map(
         [("ann", "news"), ("again", "wake ann lettuce leaf\nnews")],
@@ -737,21 +730,6 @@ test "when she asks as she's being woken elsewhere, just one connection hears it
     expect replies.join("").count("bo sewed 2 stitches") == 1
   })
 }
-
-fn with_ann_and_bo(scenario: fn()) {
-  with_server(() => {
-    hatch("ann")
-    hatch("bo")
-    scenario()
-  })
-}
-
-fn rename(connection: Str, name: Str) {
-  expect send(connection, "rename {name}") == "You are now called {name.lower_ascii()}.\n\n"
-}
-
-const name_taken = "There's already a snail of that name.\n\n"
-const nobody_wakes = "No snail wakes to that name and password.\n\n"
 
 test "a snail who renames is as she was, and wakes only to her new name after a restart" {
   with_ann_and_bo(() => {
@@ -836,8 +814,7 @@ test "a rename that's refused says why, and she keeps her name" {
     expect send("ann", "rename BO") == name_taken
     rename("ann", "Ann")
     expect wake("back", "ann").starts_with("Welcome, ann.")
-    expect send("guest", "rename rosa")
-      == "You need a snail for that: hatch NAME PASSWORD, or wake NAME PASSWORD\n\n"
+    expect send("guest", "rename rosa") == needs_a_snail
   })
 }
 
@@ -857,7 +834,7 @@ test "her old name is free at once, and whoever hatches under it is another snai
 
     // Waking her by her new name ends her own earlier connection, and no other.
     expect wake("second", "rosa").contains("at 30,5")
-    expect notices("first") == "Your snail has been woken somewhere else.\n\n"
+    expect notices("first") == woken_elsewhere
     expect send("guest", "e").contains("at 68,5")
 
     restart()
@@ -934,8 +911,7 @@ test "whatever fails as a snail hatches, she wakes to her password or her name i
   with_server(() => {
     reply = simulate(() => send("egg", "hatch ann lettuce leaf"))
 
-    power_loss()
-    start([])
+    restart()
     does_wake = wake("back", "ann").contains("Welcome, ann.")
     expect send("other", "hatch ann another one").contains("Welcome, ann.") == not does_wake
     if reply.contains("Welcome") { expect does_wake }
@@ -944,17 +920,12 @@ test "whatever fails as a snail hatches, she wakes to her password or her name i
 }
 
 test "whatever fails as a motif is named, either it's made or its offer still stands" {
-  with_server(() => {
-    for name in ["ann", "bo"] {
-      hatch(name)
-      _ = send(name, "n4 e4")
-    }
-
+  with_ann_and_bo(() => {
+    for name in ["ann", "bo"] { _ = send(name, "n4 e4") }
     _ = send("ann", "name a hook")
     reply = simulate(() => send("bo", "name an eye"))
 
-    power_loss()
-    start([])
+    restart()
     caption = `Motif 1, from lap 1: ann's "a hook" at 34 and bo's "an eye" at 274.`
     sight = wake("back", "bo")
     was_made = sight.contains(caption)
@@ -973,7 +944,7 @@ test "on a full disk a snail is told that nothing was done, and she can still lo
     hatch("ann")
     before = send("ann", "look")
     set_disk_fault(:full)
-    expect send("ann", "e 3 x").contains("nothing was done")
+    expect send("ann", "e 3 x") == loom_is_stuck
     expect send("ann", "look") == before
 
     set_disk_fault(:ok)
@@ -981,8 +952,6 @@ test "on a full disk a snail is told that nothing was done, and she can still lo
     expect send("ann", "e 3 x").contains("at 33,5")
   })
 }
-
-const loom_is_stuck = "The loom is stuck, and nothing was done. Try again later.\n\n"
 
 test "when memory is too full for new work, a snail still wakes, crawls snipped and unpicks" {
   with_ann_and_bo(() => {
@@ -1059,20 +1028,9 @@ test "a flood of lines is slowed, and every one is answered" {
       reply.bytes().utf8_lossy().count("Bare linen.") == 250
     })
 
-    expect replies.bytes() == "Bare linen.\n\n".repeat(250)
+    expect replies.bytes() == bare_linen.repeat(250)
     expect 4_000 <= checkpoint().at - since.at <= 6_000
   })
-}
-
-// How long ann waits for the replies to a line that she sends many times at once.
-fn time_to_answer(line: Str, times: Size) -> Duration {
-  since = checkpoint()
-  replies = write_bytes_until("ann", "{line}\n".repeat(times), 2m, reply => {
-    reply.bytes().utf8_lossy().count("\n\n") == times
-  })
-
-  expect replies.bytes().utf8_lossy().count("\n\n") == times
-  Duration.from_ms(checkpoint().at - since.at)
 }
 
 test "all of a line that's too long is skipped, and none of the next" {
@@ -1083,7 +1041,7 @@ test "all of a line that's too long is skipped, and none of the next" {
       reply.bytes().utf8_lossy().count("\n\n") == 2
     })
 
-    expect replies.bytes() == "That line is too long, so none of it was done.\n\nBare linen.\n\n"
+    expect replies.bytes() == too_long + bare_linen
   })
 }
 
@@ -1110,7 +1068,7 @@ test "her limit on lines stays with her when she renames, and doesn't go with he
     expect 4s <= time_to_answer("feel", 50) <= 6s
 
     _ = send("heir", "hatch ann other words")
-    expect write_bytes("heir", "feel\n".repeat(100), 1s).bytes() == "Bare linen.\n\n".repeat(100)
+    expect write_bytes("heir", "feel\n".repeat(100), 1s).bytes() == bare_linen.repeat(100)
   })
 }
 
@@ -1165,8 +1123,6 @@ test "a line that's waiting for its turn isn't done once the snail has been woke
   })
 }
 
-const woken_elsewhere = "Your snail has been woken somewhere else.\n\n"
-
 test "a line that's being saved as she wakes elsewhere is in her welcome, or is never done" {
   with_ann_and_bo(() => {
     _ = send("ann", "x e x e x e x")
@@ -1211,8 +1167,6 @@ test "whatever she sent earlier, and however long it takes, nothing changes once
     expect welcome.contains(then[0].trim()) and survey("again") == then
   })
 }
-
-const try_later = "She can't be woken just now. Try again in a little while.\n\n"
 
 test "for as long as her earlier line is stuck on its way to the disk, she's told to try again" {
   with_ann_and_bo(() => {
@@ -1384,7 +1338,7 @@ test "a snail with 50 knots is told of her own knot on the spot first, and then 
       for line in ["go {along}", "knot Hi"] { _ = send("ann", line) }
     }
 
-    expect send("ann", "knot Hi") == "There's a knot here already.\n\n"
+    expect send("ann", "knot Hi") == already_tied
     _ = send("ann", "go 50")
     expect send("ann", "knot Hi") == "You have 50 knots tied. Untie one first.\n\n"
   })
