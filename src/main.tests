@@ -1,30 +1,37 @@
-// These tests run the real main on a simulated network, disk and clock.
+// A scene runs the real main on a simulated network, disk and clock. These are the helpers and the
+// expected replies that scenes share. The scenes themselves are in scenes/, by subject.
+import net
 import runtime
 import tasks
 import server/scenarios {
-  checkpoint, close, count_writes_containing, power_loss, send_sigterm, set_disk_fault, start, wait,
-  write_bytes, write_bytes_until,
+  checkpoint, close, power_loss, send_sigterm, set_disk_fault, start, wait, write_bytes,
+  write_bytes_until,
 }
 
 with scenarios
 
-const name_taken = "There's already a snail of that name.\n\n"
-const nobody_wakes = "No snail wakes to that name and password.\n\n"
-const loom_is_stuck = "The loom is stuck, and nothing was done. Try again later.\n\n"
-const woken_elsewhere = "Your snail has been woken somewhere else.\n\n"
-const try_later = "She can't be woken just now. Try again in a little while.\n\n"
-const too_long = "That line is too long, so none of it was done.\n\n"
-const needs_a_snail = "You need a snail for that: hatch NAME PASSWORD, or wake NAME PASSWORD\n\n"
-const bare_linen = "Bare linen.\n\n"
-const already_tied = "There's a knot here already.\n\n"
-const no_news = "No news.\n\n"
+pub const name_taken = "There's already a snail of that name.\n\n"
+pub const nobody_wakes = "No snail wakes to that name and password.\n\n"
+pub const loom_is_stuck = "The loom is stuck, and nothing was done. Try again later.\n\n"
+pub const woken_elsewhere = "Your snail has been woken somewhere else.\n\n"
+pub const try_later = "She can't be woken just now. Try again in a little while.\n\n"
+pub const too_long = "That line is too long, so none of it was done.\n\n"
 
-fn with_server(pace: Str = "1h", scenario: fn()) {
-  scenarios.run(main, settings: ["--listen", "127.0.0.1:8090", "--pace", pace], scenario)
+pub const needs_a_snail =
+  "You need a snail for that: hatch NAME PASSWORD, or wake NAME PASSWORD\n\n"
+
+pub const bare_linen = "Bare linen.\n\n"
+pub const already_tied = "There's a knot here already.\n\n"
+pub const no_news = "No news.\n\n"
+
+pub fn with_flags(flags: [Text], scenario: fn()) { scenarios.run(main, settings: flags, scenario) }
+
+pub fn with_server(pace: Str = "1h", scenario: fn()) {
+  with_flags(["--listen", "127.0.0.1:8090", "--pace", pace], scenario)
 }
 
 // ann is at 30,5, and bo is directly beneath her at 270,5.
-fn with_ann_and_bo(scenario: fn()) {
+pub fn with_ann_and_bo(scenario: fn()) {
   with_server(() => {
     hatch("ann")
     hatch("bo")
@@ -33,43 +40,43 @@ fn with_ann_and_bo(scenario: fn()) {
 }
 
 // The power fails, so only what was synced is kept.
-fn restart() {
+pub fn restart() {
   power_loss()
   start([])
 }
 
 // Returns the notices that have come on a connection since it was last used.
-fn notices(connection: Str) -> Text { write_bytes(connection, "", 10ms).bytes().utf8_lossy() }
+pub fn notices(connection: Str) -> Text { write_bytes(connection, "", 10ms).bytes().utf8_lossy() }
 
 // Sends a line on the named connection, which stays open, and returns the reply.
-fn send(connection: Str, line: Str) -> Text {
+pub fn send(connection: Str, line: Str) -> Text {
   _ = notices(connection)
   write_bytes(connection, "{line}\n", 2s).bytes().utf8_lossy()
 }
 
 // Hatches a snail, on a connection of the same name.
-fn hatch(name: Str) {
+pub fn hatch(name: Str) {
   expect send(name, "hatch {name} lettuce leaf").contains("Welcome, {name}.")
 }
 
-fn wake(connection: Str, name: Str) -> Text { send(connection, "wake {name} lettuce leaf") }
+pub fn wake(connection: Str, name: Str) -> Text { send(connection, "wake {name} lettuce leaf") }
 
-fn rename(connection: Str, name: Str) {
+pub fn rename(connection: Str, name: Str) {
   expect send(connection, "rename {name}") == "You are now called {name.lower_ascii()}.\n\n"
 }
 
-fn news(connection: Str) -> List<Text> {
+pub fn news(connection: Str) -> List<Text> {
   send(connection, "news").trim().lines().map(line => copy line)
 }
 
 // The rows of a picture that have anything in them, cut down to the middle of a snail's view.
-fn middle_of(reply: Str) -> List<Text> {
+pub fn middle_of(reply: Str) -> List<Text> {
   rows = reply.lines()[1..12].filter(row => row.size > 2)
   rows.map(row => "{row[..3]}{row[28..]}")
 }
 
 // How long ann waits for the replies to a line that she sends many times at once.
-fn time_to_answer(line: Str, times: Size) -> Duration {
+pub fn time_to_answer(line: Str, times: Size) -> Duration {
   since = checkpoint()
   replies = write_bytes_until("ann", "{line}\n".repeat(times), 2m, reply => {
     reply.bytes().utf8_lossy().count("\n\n") == times
@@ -77,136 +84,6 @@ fn time_to_answer(line: Str, times: Size) -> Duration {
 
   expect replies.bytes().utf8_lossy().count("\n\n") == times
   Duration.from_ms(checkpoint().at - since.at)
-}
-
-test "only her password wakes a snail, even after a power failure" {
-  with_server(() => {
-    hatch("ann")
-    restart()
-
-    expect send("thief", "hatch ANN another one") == name_taken
-    refused = write_bytes("thief", "wake ann another one\nlook\n", 2s)
-    expect refused.bytes() == nobody_wakes
-    expect refused.is_closed()
-    expect wake("stranger", "nobody") == nobody_wakes
-    expect wake("back", "ann").contains("Welcome, ann.")
-    expect count_writes_containing("lettuce leaf") == 0
-  })
-}
-
-// Every kind of reply and refusal that a guest, a neighbor or ann herself is sent.
-fn replies_around(password: Str) -> List<Text> {
-  var replies = List<Text>()
-  with_server(() => {
-    replies.push(send("ann", "hatch ann {password}"))
-    hatch("bo")
-    for name in ["ann", "bo"] {
-      for line in [
-        "n4 e4",
-        "knot hello",
-        "name a hook",
-        "look",
-        "peek",
-        "feel",
-        "read",
-        "season",
-        "unroll",
-        "unroll 1",
-        "motifs",
-        "motif 1",
-        "help",
-        "n9",
-        "through s2 untie",
-        "wake ann a guess",
-        "go 33,4",
-        "news",
-        "news again",
-        "rename bo",
-        "rename {name}x",
-        "rename {name}",
-      ] {
-        replies.push(send(name, line))
-      }
-    }
-
-    replies.push(notices("ann"))
-    for line in ["unroll", "hatch ann a wild guess", "wake ann a wild guess"] {
-      replies.push(send("guest", line))
-    }
-
-    replies.push(send("back", "wake ann {password}"))
-  })
-
-  replies
-}
-
-test "no reply depends on a snail's password" {
-  expect replies_around("lettuce leaf") == replies_around("a much longer dandelion")
-}
-
-test "a guest is told what's wrong, and is dropped only for what's no command" {
-  with_server(() => {
-    expect send("guest", "look") == needs_a_snail
-    expect send("guest", "hatch ann").contains("hatch NAME PASSWORD")
-    expect send("guest", "hatch a1 lettuce leaf").contains("2 to 16 letters")
-    expect send("guest", "hatch ann short").contains("8 characters")
-
-    reply = write_bytes("guest", "EHLO there\nhatch ann lettuce leaf\n", 2s)
-    expect reply.is_closed() and not reply.contains("Welcome")
-  })
-}
-
-test "a snail's typing mistakes don't end her connection, and quit does" {
-  with_server(() => {
-    hatch("ann")
-    expect send("ann", "lokk").contains("no such command")
-    expect send("ann", "e ".repeat(600)) == too_long
-    expect send("ann", "look".pad_end(1025)) == too_long
-    expect send("ann", "look".pad_end(1024)).contains("at 30,5")
-    expect send("ann", "look").contains("at 30,5")
-    expect send("ann", "hatch bo lettuce leaf").contains("already a snail")
-    expect write_bytes("ann", "QUIT\r\n", 2s).is_closed()
-  })
-}
-
-test "when several hatch under one name at once, just one gets it" {
-  with_server(() => {
-    replies = simulate(only: [], () => {
-      tasks.map_index(3, i => send("egg-{i}", "hatch ann lettuce leaf {i}"))
-    })
-
-    expect replies.count(reply => reply.contains("Welcome")) == 1
-  })
-}
-
-test "an address may try to hatch 100 snails an hour, on any number of connections" {
-  with_server(() => {
-    for i in 0..99 {
-      expect send("egg-{i % 2}", "hatch ann short").contains("8 characters")
-    }
-
-    hatch("ann")
-    expect send("early", "hatch bo lettuce leaf").contains("Too many eggs")
-    expect wake("back", "ann").contains("Welcome, ann.")
-
-    wait(55m)
-    expect send("still early", "hatch bo lettuce leaf").contains("Too many eggs")
-    wait(10m)
-    hatch("bo")
-  })
-}
-
-test "an idle guest is dropped after 5 minutes, and an idle snail isn't" {
-  with_server(() => {
-    hatch("ann")
-    _ = send("guest", "help")
-    wait(290s)
-    expect not write_bytes("guest", "", 1s).is_closed()
-    wait(20s)
-    expect write_bytes("guest", "", 1s).is_closed()
-    wait(20m)
-    expect send("ann", "look").contains("at 30,5")
-  })
 }
 
 test "crawling straight on goes over the other face and home" {
@@ -486,16 +363,6 @@ test "snails on one face see each other" {
     sight = send("ann", "look")
     expect middle_of(sight) == [" 5      @ &"]
     expect sight.contains("You see Old Selvage at 0,5 and bo at 32,5.")
-  })
-}
-
-test "waking a snail again ends her earlier connection, and she stays awake" {
-  with_ann_and_bo(() => {
-    expect wake("again", "bo").contains("Welcome, bo.")
-    expect write_bytes("bo", "", 1s).is_closed()
-
-    _ = send("ann", "tug")
-    expect notices("again").contains("ann is directly beneath you")
   })
 }
 
@@ -907,18 +774,6 @@ test "renaming isn't hatching, so an address can do it when its eggs have run ou
   })
 }
 
-test "whatever fails as a snail hatches, she wakes to her password or her name is still free" {
-  with_server(() => {
-    reply = simulate(() => send("egg", "hatch ann lettuce leaf"))
-
-    restart()
-    does_wake = wake("back", "ann").contains("Welcome, ann.")
-    expect send("other", "hatch ann another one").contains("Welcome, ann.") == not does_wake
-    if reply.contains("Welcome") { expect does_wake }
-    if reply.contains("nothing was done") { expect not does_wake }
-  })
-}
-
 test "whatever fails as a motif is named, either it's made or its offer still stands" {
   with_ann_and_bo(() => {
     for name in ["ann", "bo"] { _ = send(name, "n4 e4") }
@@ -1033,18 +888,6 @@ test "a flood of lines is slowed, and every one is answered" {
   })
 }
 
-test "all of a line that's too long is skipped, and none of the next" {
-  with_server(() => {
-    hatch("ann")
-    line = "x".repeat(each(1025, 2047, 2048, 2049, 100_000)) + each("\n", "\r\n")
-    replies = write_bytes_until("ann", "{line}feel\n", 2s, reply => {
-      reply.bytes().utf8_lossy().count("\n\n") == 2
-    })
-
-    expect replies.bytes() == too_long + bare_linen
-  })
-}
-
 test "a flood of lines that are too long is slowed" {
   with_server(() => {
     hatch("ann")
@@ -1111,108 +954,6 @@ test "the longest line of honest embroidery takes one turn, and the longest craw
   })
 }
 
-test "a line that's waiting for its turn isn't done once the snail has been woken elsewhere" {
-  with_server(() => {
-    hatch("ann")
-    _ = time_to_answer("feel", 200)
-    _ = write_bytes("ann", "{"unpick 9 ".repeat(100)}e5\n", 10ms)
-    expect wake("again", "ann").contains("at 30,5")
-    wait(5s)
-    expect send("again", "look").contains("at 30,5")
-    expect notices("ann") == woken_elsewhere
-  })
-}
-
-test "a line that's being saved as she wakes elsewhere is in her welcome, or is never done" {
-  with_ann_and_bo(() => {
-    _ = send("ann", "x e x e x e x")
-    set_disk_fault(:slow(1s))
-    _ = write_bytes("ann", "unpick 480\n", 500ms)
-    was_done = wake("again", "ann").contains("2,000 stitches")
-
-    set_disk_fault(:ok)
-    spool = if was_done { "1,991 stitches" } else { "1,980 stitches" }
-    expect send("again", "n x n x e x").contains(spool)
-    wait(1m)
-    expect send("again", "look").contains(spool)
-  })
-}
-
-// All that a snail can find out without changing anything.
-fn survey(connection: Str) -> List<Text> {
-  ["look", "read", "motifs", "news again"].map(line => send(connection, line))
-    + [send("bo", "look")]
-}
-
-test "whatever she sent earlier, and however long it takes, nothing changes once she's welcomed" {
-  set_time_limit(120s)
-  with_ann_and_bo(() => {
-    for name in ["ann", "bo"] { _ = send(name, "n4 e4") }
-    _ = send("bo", "name an eye")
-
-    line = each("unpick 480", "knot Hi", "name a hook", "news", "rename rosa", "e\nx\ne")
-    set_disk_fault(:slow(each(1s, 12s)))
-    _ = notices("ann")
-    _ = write_bytes("ann", "{line}\n", 10ms)
-    match each("waits", "hangs up", "tries twice") {
-      "hangs up" => close("ann")
-      "tries twice" => _ = write_bytes("between", "wake ann lettuce leaf\nw\n", 10ms)
-      else => {}
-    }
-
-    _ = notices("again")
-    welcome = write_bytes("again", "wake ann lettuce leaf\n", 1m)
-    then = survey("again")
-    wait(1m)
-    expect welcome.contains(then[0].trim()) and survey("again") == then
-  })
-}
-
-test "for as long as her earlier line is stuck on its way to the disk, she's told to try again" {
-  with_ann_and_bo(() => {
-    set_disk_fault(:slow(each(100s, 20m)))
-    _ = send("ann", "x")
-    _ = notices("again")
-    expect write_bytes("again", "wake ann lettuce leaf\n", 1m).bytes() == try_later
-
-    var reply: Text = try_later
-    while reply == try_later {
-      reply = write_bytes("again", "wake ann lettuce leaf\n", 2h).bytes().utf8_lossy()
-    }
-
-    expect reply.starts_with("Welcome, ann.") and reply.contains("1,998 stitches")
-  })
-}
-
-test "a connection that's waiting out the limit on lines ends as soon as she wakes elsewhere" {
-  with_ann_and_bo(() => {
-    _ = send("ann", "e480 ".repeat(200))
-    _ = write_bytes("ann", "{"e480 ".repeat(200)}\n", 500ms)
-    since = checkpoint()
-    _ = wake("again", "ann")
-    expect send("again", "n")
-      .contains("You are at 30,4, trailing madder on top, with 1,519 stitches on your spool.")
-    goodbye = write_bytes("ann", "", 100ms)
-    expect goodbye.bytes() == woken_elsewhere and goodbye.is_closed()
-    expect checkpoint().at - since.at < 1_000
-
-    // Waking gives her no fresh burst.
-    close("ann")
-    _ = wake("ann", "ann")
-    expect 4s <= time_to_answer("feel", 50) <= 6s
-  })
-}
-
-test "a connection that's partway through a line, however long, ends as she wakes elsewhere" {
-  with_ann_and_bo(() => {
-    _ = notices("ann")
-    _ = write_bytes("ann", "x".repeat(each(10, 2_000)), 100ms)
-    _ = wake("again", "ann")
-    goodbye = write_bytes("ann", "", 100ms)
-    expect goodbye.bytes() == woken_elsewhere and goodbye.is_closed()
-  })
-}
-
 test "guests at one address share the limit on lines" {
   with_server(() => {
     since = checkpoint()
@@ -1243,7 +984,7 @@ fn visit_from(machine: Str, lines: Str) -> Text {
 }
 
 test "one address doesn't use up another's hatchings or lines" {
-  scenarios.run(main, settings: ["--listen", "0.0.0.0:8090"], () => {
+  with_flags(["--listen", "0.0.0.0:8090"], () => {
     expect visit_from("busy", "hatch ann short\n".repeat(200)).count("Too many eggs") == 100
 
     since = checkpoint()
@@ -1253,7 +994,7 @@ test "one address doesn't use up another's hatchings or lines" {
 }
 
 test "at her usual pace, the ancient snail takes a step every 10 seconds" {
-  scenarios.run(main, settings: ["--listen", "127.0.0.1:8090"], () => {
+  with_flags(["--listen", "127.0.0.1:8090"], () => {
     hatch("ann")
     wait(65s)
     expect send("ann", "season").contains("is at 6,5")
@@ -1271,42 +1012,6 @@ test "whatever fails as the ancient snail finishes a lap, that lap can be unroll
 
     wait(3s)
     expect send("guest", "unroll 1").count("---") == 2
-  })
-}
-
-test "a command's short form gets just what its long one does" {
-  with_ann_and_bo(() => {
-    for line in ["x", "knot Hi"] { _ = send("ann", line) }
-    for (short, long) in [
-      ("l", "look"),
-      ("", "look"),
-      ("look at me", "look"),
-      ("p", "peek"),
-      ("f", "feel"),
-      ("r", "read"),
-      ("?", "help"),
-    ] {
-      expect send("ann", short) == send("ann", long)
-    }
-
-    expect send("ann", "d e")
-      .contains("You are at 31,5, running madder underneath, with 1,997 stitches on your spool.")
-    _ = send("ann", "n2 snip")
-    expect send("ann", "p")
-      .ends_with("This is the other face, half a lap away. You're under 271,7.\n\n")
-  })
-}
-
-test "a command that has nothing to show or lacks a word says so, and changes nothing" {
-  with_ann_and_bo(() => {
-    expect send("ann", "motifs") == "No motif has been named yet.\n\n"
-    expect send("ann", "motif") == "That goes like this: motif NUMBER\n\n"
-    expect send("ann", "motifs all") == "That goes like this: motifs [NUMBER]\n\n"
-    expect send("ann", "e dye")
-      == "The dyes are madder, saffron, woad, fern, plum, rose, oak, ivory, celadon, honey, "
-        + "bracken, dusk.\n\n"
-    expect send("ann", "look")
-      .contains("You are at 30,5, trailing madder on top, with 2,000 stitches on your spool.")
   })
 }
 
@@ -1341,19 +1046,5 @@ test "a snail with 50 knots is told of her own knot on the spot first, and then 
     expect send("ann", "knot Hi") == already_tied
     _ = send("ann", "go 50")
     expect send("ann", "knot Hi") == "You have 50 knots tied. Untie one first.\n\n"
-  })
-}
-
-test "a snail is told why her connection ends, whether she quits or the server stops" {
-  with_ann_and_bo(() => {
-    _ = notices("bo")
-    farewell = write_bytes("bo", "quit now\n", 2s)
-    expect farewell.bytes() == "You draw into your shell. The ribbon will keep.\n\n"
-    expect farewell.is_closed()
-
-    _ = notices("ann")
-    send_sigterm()
-    goodbye = write_bytes("ann", "", 1s)
-    expect goodbye.bytes() == "The ribbon is being put away for now.\n\n" and goodbye.is_closed()
   })
 }
