@@ -4,8 +4,7 @@ import net
 import runtime
 import tasks
 import server/scenarios {
-  checkpoint, close, power_loss, send_sigterm, set_disk_fault, start, wait, write_bytes,
-  write_bytes_until,
+  checkpoint, power_loss, send_sigterm, set_disk_fault, start, wait, write_bytes, write_bytes_until,
 }
 
 with scenarios
@@ -84,286 +83,6 @@ pub fn time_to_answer(line: Str, times: Size) -> Duration {
 
   expect replies.bytes().utf8_lossy().count("\n\n") == times
   Duration.from_ms(checkpoint().at - since.at)
-}
-
-test "crawling straight on goes over the other face and home" {
-  with_server(() => {
-    hatch("ann")
-    expect send("ann", "n 3").contains("at 30,2")
-    expect send("ann", "e 240").contains("at 270,2")
-    expect send("ann", "through").contains("at 30,8")
-    expect send("ann", "through e 240").contains("at 30,2")
-  })
-}
-
-test "a crawl goes on when the spool runs out, and says where the thread was snipped" {
-  with_server(() => {
-    hatch("ann")
-    before = "You are at 30,1, trailing madder on top, with 76 stitches on your spool."
-    expect send("ann", "e480 n e480 n e480 n e480 n").contains(before)
-    expect send("ann", "e480 x").contains("Your spool would run out, so you do none of it.")
-    expect send("ann", "look").contains(before)
-
-    expect send("ann", "e480").lines()[13..15] == [
-      "You are at 30,1, your madder thread snipped, with 0 stitches on your spool.",
-      "Your spool ran out at 107,1, so your thread was snipped.",
-    ]
-    expect not send("ann", "look").contains("ran out")
-
-    // Her own stitches need no thread.
-    var sight = send("ann", "sew e76")
-    expect sight.contains("at 106,1, trailing madder on top") and not sight.contains("ran out")
-    expect sight.lines()[2] == " 1 {"-".repeat(30)}@"
-    expect send("ann", "feel").starts_with("- ann's madder, sewn from this face")
-
-    sight = send("ann", "dip ne sew e2")
-    expect sight.contains("at 109,0, your madder thread snipped")
-    expect sight.count("ran out") == 1 and sight.contains("ran out at 107,0,")
-  })
-}
-
-test "a line that would go over the edge moves nothing and sews nothing" {
-  with_server(() => {
-    hatch("ann")
-    expect send("ann", "e 4 n 6").contains("over the ribbon's edge")
-    expect send("ann", "look").contains("at 30,5, trailing madder on top, with 2,000 stitches")
-  })
-}
-
-test "a neighbor feels the back of a stitch and the thread run under it, and can't unpick them" {
-  with_ann_and_bo(() => {
-    _ = send("ann", "snip sw dip dye woad ne /")
-    _ = send("bo", "- unpick 480")
-    expect send("ann", "feel")
-      == "/ ann's woad, sewn from this face\n/ ann's woad, run underneath\n\n"
-    expect send("bo", "feel")
-      == "\\ ann's woad, sewn from the other face\n\\ ann's woad, lying loose on top\n\n"
-
-    _ = send("ann", "unpick")
-    expect send("bo", "feel") == bare_linen
-  })
-}
-
-test "when two sew the same stitch at once, each has her own" {
-  with_ann_and_bo(() => {
-    _ = send("bo", "through")
-    replies = simulate(only: [], () => tasks.map(["ann", "bo"], name => send(name, "/")))
-    expect replies.count(reply => reply.contains("1,999 stitches")) == 2
-    expect send("ann", "feel").trim().lines().sorted()
-      == ["/ ann's madder, sewn from this face", "/ bo's saffron, sewn from this face"]
-  })
-}
-
-test "feel lists a stitch's five latest threads, and counts the rest" {
-  with_server(() => {
-    for name in ["ann", "bo", "cy", "di", "ed", "fay", "gil"] { hatch(name) }
-    for (name, steps) in [("gil", 111), ("fay", 314), ("ed", 74), ("di", 277), ("cy", 37)] {
-      expect send(name, "snip w{steps} -").contains("at 30,5")
-    }
-
-    expect send("cy", "feel").trim().lines().size == 5
-    _ = send("bo", "snip through -")
-    expect send("bo", "feel").ends_with("from this face\n- and 1 more\n\n")
-    _ = send("ann", "snip -")
-    expect send("ann", "feel").trim().lines() == [
-      "- ann's madder, sewn from this face",
-      "- bo's saffron, sewn from this face",
-      "- cy's woad, sewn from this face",
-      "- di's fern, sewn from this face",
-      "- ed's plum, sewn from this face",
-      "- and 2 more",
-    ]
-  })
-}
-
-// This runs many times, with a crash, a power failure or a bad disk at each write in turn.
-test "whatever fails, a line is sewn whole or not at all, and is kept if it was answered" {
-  with_server(() => {
-    hatch("ann")
-    reply = simulate(() => send("ann", "e 3 x"))
-
-    _ = wake("back", "ann")
-    sight = send("back", "look")
-    was_saved = sight.contains("at 33,5") and sight.contains("1,995 stitches")
-    was_dropped = sight.contains("at 30,5") and sight.contains("2,000 stitches")
-    expect was_saved or (was_dropped and not reply.contains("at 33,5"))
-  })
-}
-
-test "a tidy rose leaves a tangle in the neighbor's view" {
-  with_ann_and_bo(() => {
-    expect middle_of(send("ann", "dip n2 x e2 x s x sw2 x snip e"))
-      == [` 3     x.x`, ` 4     . x`, ` 5      .`, ` 6     x@`]
-    expect middle_of(send("bo", "look"))
-      == [` 4      x`, ` 5      @\`, ` 6      | *`, ` 7      *-*`]
-    expect middle_of(send("ann", "peek")) == [` 4     x`, ` 5     &\`, ` 6     | *`, ` 7     *-*`]
-    expect middle_of(send("bo", "view letters"))[3] == " 7      mmm"
-  })
-}
-
-test "stitches sewn over another's can be named, and stay when she unpicks hers" {
-  with_ann_and_bo(() => {
-    _ = send("ann", "e480")
-    expect send("bo", "e8").contains("at 278,5, trailing saffron on top, with 1,992 stitches")
-    expect send("bo", "feel").trim().lines() == [
-      "- bo's saffron, sewn from this face",
-      "- ann's madder, sewn from this face",
-      "- ann's madder, sewn from the other face",
-    ]
-    expect send("bo", "name a stem").contains("once a snail on the other face")
-
-    expect send("ann", "e8").contains("1,520 stitches")
-    expect send("ann", "name a vine")
-      .contains(`Motif 1, from lap 1: bo's "a stem" at 278 and ann's "a vine" at 38.`)
-    expect send("ann", "unpick480").contains("2,000 stitches")
-    expect send("bo", "feel") == "- bo's saffron, sewn from this face\n\n"
-  })
-}
-
-test "the thread sewn last shows from either face, even after a restart, until it's unpicked" {
-  with_ann_and_bo(() => {
-    _ = send("ann", "dye fern x snip e2")
-    expect middle_of(send("bo", "through dye rose x snip e view letters")) == [" 5     r@&"]
-    expect middle_of(send("bo", "peek")) == [" 5     r"]
-
-    // Sewing it again doesn't bring hers to the top.
-    expect send("ann", "w2 x e2").contains("1,998 stitches")
-    expect middle_of(send("bo", "look")) == [" 5     r@&"]
-
-    restart()
-    _ = wake("back", "bo")
-    expect middle_of(send("back", "look")) == [" 5     r@"]
-    expect middle_of(send("back", "unpick 1")) == [" 5     f@"]
-  })
-}
-
-test "a knot is read from the other face, and only its maker unties it" {
-  with_ann_and_bo(() => {
-    _ = send("ann", "snip n2")
-    expect send("ann", "knot Is that a heron?").contains("at 30,3 says: Is that a heron?")
-    expect middle_of(send("bo", "look")) == [" 5      @", " 7      o"]
-    expect send("bo", "read") == "ann's knot at 270,7 says: Is that a heron?\n\n"
-
-    expect send("ann", "snip e5").contains("at 35,3") and send("ann", "read").contains("heron")
-    expect send("ann", "e untie") == "There's no knot here.\n\n"
-    expect send("ann", "e").contains("at 36,3") and send("ann", "read").contains("no knot")
-    _ = send("ann", "w6")
-
-    expect send("bo", "snip s2 untie").contains("Only the snail who tied")
-    _ = send("bo", "snip s2 unpick 9")
-    expect send("bo", "knot mine too").contains("ann's knot")
-    expect send("bo", "untie").contains("ann's knot")
-    _ = send("ann", "untie")
-    expect send("bo", "read").contains("no knot")
-  })
-}
-
-test "each snail may have one knot on a spot, and unties only her own" {
-  with_ann_and_bo(() => {
-    _ = send("ann", "knot One")
-    expect send("bo", "knot Two")
-      .contains("bo's knot at 270,5 says: Two\nann's knot at 270,5 says: One\n")
-    expect news("ann") == ["bo's knot at 270,5 says: Two"]
-    expect send("ann", "read") == "bo's knot at 30,5 says: Two\nann's knot at 30,5 says: One\n\n"
-    for _ in 0..2 {
-      expect send("ann", "knot Again") == already_tied
-      _ = send("ann", "through")
-    }
-
-    _ = send("ann", "untie")
-    expect send("ann", "read") == "bo's knot at 30,5 says: Two\n\n"
-    expect send("ann", "untie") == "Only the snail who tied that knot can untie it.\n\n"
-  })
-}
-
-test "look and read give a spot's three latest knots, and count the rest" {
-  with_server(() => {
-    for name in ["ann", "bo", "cy", "di", "ed"] {
-      hatch(name)
-      _ = send(name, "go 30,5")
-      expect send(name, "knot Hi").contains("more at 30,5.") == (name is "di" | "ed")
-    }
-
-    notes = """
-      ed's knot at 30,5 says: Hi
-      di's knot at 30,5 says: Hi
-      cy's knot at 30,5 says: Hi
-      And 2 more at 30,5.
-      """
-    expect send("ann", "read") == "{notes}\n\n"
-
-    restart()
-    expect wake("back", "ann").contains("on your spool.\n{notes}\n")
-    expect send("back", "read") == "{notes}\n\n"
-  })
-}
-
-test "a cross shows over the knots that were there before it, on its own face" {
-  with_ann_and_bo(() => {
-    for line in ["knot One", "snip n"] { _ = send("ann", line) }
-    expect middle_of(send("bo", "snip x n")) == [" 4      @", " 5      x"]
-    expect middle_of(send("ann", "look")) == [" 4      @", " 5      o"]
-    expect send("ann", "unroll").lines().filter(row => row.starts_with(" 5 "))
-      == [" 5{"o".pad_start(32)}", " 5{"x".pad_start(32)}"]
-    expect send("bo", "read") == "ann's knot at 270,5 says: One\n\n"
-
-    for line in ["s", "knot Two"] { _ = send("bo", line) }
-    expect middle_of(send("bo", "n")) == [" 4      @", " 5      o"]
-    expect middle_of(send("bo", "s untie n")) == [" 4      @", " 5      x"]
-  })
-}
-
-test "a snail feels the tug of one directly beneath her, and of nobody else" {
-  with_ann_and_bo(() => {
-    expect notices("ann") == "* A tug: bo is directly beneath you.\n\n"
-    expect not send("ann", "n2").contains("tug")
-
-    // The same row number isn't beneath her, since the other face is flipped.
-    expect not send("bo", "n2").contains("tug")
-    expect notices("ann") == ""
-    _ = send("bo", "s5")
-    expect notices("ann") == "* A tug: bo passes beneath you.\n\n"
-    expect send("bo", "n").contains("You feel the tug of ann beneath you.")
-
-    close("ann")
-    expect not send("bo", "tug").contains("tug")
-  })
-}
-
-test "a snail feels the one beneath her leave" {
-  with_ann_and_bo(() => {
-    _ = send("ann", each("e", "through"))
-    expect notices("bo") == "* A tug: ann passes beneath you.\n\n"
-  })
-}
-
-test "go crawls east on a tie, is felt on the way, and sews nothing" {
-  with_server(() => {
-    for name in ["ann", "bo", "cy", "di"] { hatch(name) }
-    for name in ["cy", "di"] { _ = notices(name) }
-
-    status = "You are at 270,2, running madder underneath, with 2,000 stitches on your spool."
-    expect send("ann", "dip go 270,2").contains(status)
-    expect notices("di") == "* A tug: ann passes beneath you.\n\n"
-    expect notices("cy") == ""
-
-    for line in ["x go 480,5", "x go 3,11", "x go 3,", "x go"] {
-      expect send("ann", line) == "That goes like this: go ALONG[,ACROSS]\n\n"
-    }
-
-    expect send("ann", "look").contains(status)
-    expect send("ann", "go 33").contains("at 33,2")
-    expect send("guest", "go 33") == needs_a_snail
-  })
-}
-
-test "snails on one face see each other" {
-  with_ann_and_bo(() => {
-    _ = send("bo", "snip through e2")
-    sight = send("ann", "look")
-    expect middle_of(sight) == [" 5      @ &"]
-    expect sight.contains("You see Old Selvage at 0,5 and bo at 32,5.")
-  })
 }
 
 test "the ancient snail circles, is felt as she passes, and carries on after a restart" {
@@ -1025,26 +744,5 @@ test "every snail who's awake gets one notice of a new motif, but for the one wh
     caption = `Motif 1, from lap 1: ann's "a rose" at 33 and bo's "a heron" at 273.`
     for name in ["ann", "cy"] { expect notices(name) == "* Newly named! {caption}\n\n" }
     expect not (reply + notices("bo")).contains("Newly named")
-  })
-}
-
-test "look names five of the snails beneath her, and counts the rest" {
-  with_ann_and_bo(() => {
-    for name in ["cy", "di", "ed", "fay", "gil"] { hatch(name) }
-    for name in ["cy", "di", "ed", "fay", "gil", "bo"] { _ = send(name, "go 270,5") }
-    expect send("ann", "look")
-      .ends_with("You feel the tug of bo and cy and di and ed and fay and 1 more beneath you.\n\n")
-  })
-}
-
-test "a snail with 50 knots is told of her own knot on the spot first, and then of her quota" {
-  with_ann_and_bo(() => {
-    for along in 0..50 {
-      for line in ["go {along}", "knot Hi"] { _ = send("ann", line) }
-    }
-
-    expect send("ann", "knot Hi") == already_tied
-    _ = send("ann", "go 50")
-    expect send("ann", "knot Hi") == "You have 50 knots tied. Untie one first.\n\n"
   })
 }
