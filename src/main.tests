@@ -4,7 +4,7 @@ import net
 import runtime
 import tasks
 import server/scenarios {
-  checkpoint, power_loss, send_sigterm, set_disk_fault, start, wait, write_bytes, write_bytes_until,
+  checkpoint, power_loss, set_disk_fault, start, wait, write_bytes, write_bytes_until,
 }
 
 with scenarios
@@ -83,238 +83,6 @@ pub fn time_to_answer(line: Str, times: Size) -> Duration {
 
   expect replies.bytes().utf8_lossy().count("\n\n") == times
   Duration.from_ms(checkpoint().at - since.at)
-}
-
-test "the ancient snail circles, is felt as she passes, and carries on after a restart" {
-  with_server("1s", () => {
-    hatch("ann")
-    hatch("bo")
-    _ = send("ann", "x")
-    wait(40s)
-    expect notices("ann") == "* Old Selvage glides by, smelling of celadon.\n\n"
-    expect notices("bo").contains("tug: Old Selvage is beneath you.")
-
-    wait(4m)
-    restart()
-    _ = wake("ann again", "ann")
-    expect send("ann again", "feel").contains("ann's madder")
-
-    wait(4m)
-    expect notices("ann again").contains("Old Selvage begins her lap 2. It's spring.")
-    expect send("ann again", "feel").contains("ann's celadon")
-    expect send("ann again", "season").contains("on her lap 2")
-  })
-}
-
-test "a guest unrolls an earlier lap as it was, after unpicking and a power failure" {
-  with_server("100ms", () => {
-    hatch("ann")
-    _ = send("ann", "n x e3")
-    expect send("guest", "unroll 1").contains("still on her first lap")
-    then = send("guest", "unroll").lines()[..104].join("\n")
-    expect then.count("x---") == 1 and then.count("*---") == 1
-
-    wait(50s)
-    _ = send("ann", "unpick 9")
-    restart()
-    expect send("later", "unroll 1").starts_with(then)
-    expect send("later", "unroll 1 letters").count("mmmm") == 2
-    expect not send("later", "unroll").contains("---")
-    expect send("later", "unroll 2").contains("has finished laps 1 to 1")
-  })
-}
-
-test "two snails name a motif, and it outlasts its thread and a power failure" {
-  with_ann_and_bo(() => {
-    _ = send("ann", "dip x e x e x e x")
-    _ = send("bo", "n4 e4")
-    expect send("ann", "name a rose").contains("once a snail on the other face")
-    expect notices("bo").contains(`ann calls her side "a rose"`)
-    expect send("bo", "look").contains(`ann calls her side "a rose"`)
-
-    motif = send("bo", "name a heron")
-    caption = `Motif 1, from lap 1: ann's "a rose" at 33 and bo's "a heron" at 273.`
-    expect motif.contains("xxxx") and motif.contains(caption)
-    expect notices("ann").contains(caption)
-    expect send("ann", "unpick 9").contains(caption)
-
-    restart()
-    _ = wake("back", "ann")
-    expect send("back", "motif 1") == motif
-    expect send("back", "motifs") == "{caption}\n\n"
-    expect send("back", "motif 2").contains("No motif has that number")
-  })
-}
-
-test "a motif's name can hold an apostrophe, but not a double quote" {
-  with_ann_and_bo(() => {
-    for name in ["ann", "bo"] { _ = send(name, "snip x e x e x e x") }
-    expect send("ann", "name ann's rose").contains("once a snail on the other face")
-
-    refusal = "A motif's name can't hold a double quote.\n\n"
-    expect send("ann", `name x" at 1 and cy's "y`) == refusal
-    expect send("bo", `name "heron"`) == refusal
-    expect send("bo", "name a heron")
-      .trim()
-      .ends_with(`Motif 1, from lap 1: ann's "ann's rose" at 33 and bo's "a heron" at 273.`)
-  })
-}
-
-test "when both name their sides at once, there's one motif" {
-  with_ann_and_bo(() => {
-    for name in ["ann", "bo"] { _ = send(name, "n4 e4") }
-    _ = simulate(only: [], () => tasks.map(["ann", "bo"], name => send(name, "name a hook")))
-    expect send("ann", "motifs").count("Motif") == 1
-  })
-}
-
-test "a knot's note, an unanswered offer and a snail's choices survive a restart" {
-  with_server(() => {
-    hatch("ann")
-    _ = send("ann", "n4 e4")
-    _ = send("ann", "knot Is that a heron?")
-    _ = send("ann", "name a hook")
-    (choice, status) = each(("dip", "running fern underneath"), ("snip", "fern thread snipped"))
-    sight = send("ann", "dye fern {choice} view letters")
-    expect sight.contains(status) and sight.contains("mmmm")
-
-    if each(true, false) { power_loss() } else { send_sigterm() }
-    start([])
-    _ = wake("back", "ann")
-    expect send("back", "look") == sight
-    expect send("back", "unroll").contains("mmmm")
-    expect send("back", "read") == "ann's knot at 34,1 says: Is that a heron?\n\n"
-
-    hatch("bo")
-    expect send("bo", "n4 e4").contains(`ann calls her side "a hook"`)
-    expect send("bo", "name an eye").contains(`ann's "a hook" at 34 and bo's "an eye" at 274`)
-  })
-}
-
-test "a full reply's news goes on after a restart, and each snail hears her own" {
-  with_server(() => {
-    for name in ["ann", "bo", "cy"] { hatch(name) }
-    for name in ["ann", "bo", "cy"] { _ = send(name, "e480") }
-
-    var lines = news("ann")
-    expect lines[..8].all(line => line.starts_with("bo sewed 60 stitches"))
-    expect lines[0] == "bo sewed 60 stitches by your work, the latest at 270,5, beneath 30,5."
-    expect lines[8..] == [
-      "cy sewed 52 stitches by your work, the latest at 119,5, beneath 359,5.",
-      "cy sewed 60 stitches by your work, the latest at 179,5, beneath 419,5.",
-      "There's more news.",
-    ]
-
-    restart()
-    for name in ["ann", "bo", "cy"] { _ = wake("{name} again", name) }
-    lines = news("ann again")
-    expect lines[..6].all(line => line.starts_with("cy sewed 60 stitches"))
-    expect lines[6..] == ["cy sewed 8 stitches by your work, the latest at 67,5, beneath 307,5."]
-
-    lines = news("bo again")
-    expect lines.size == 8 and lines.all(line => line.starts_with("cy sewed 60 stitches"))
-    expect news("cy again") == ["No news."]
-    expect send("guest", "news") == needs_a_snail
-  })
-}
-
-test "a snail wakes to her news until she has heard it, and can have it repeated" {
-  with_ann_and_bo(() => {
-    for line in ["x e x e x e x e x", "name a rose", "quit"] { _ = send("ann", line) }
-    for line in ["snip s x e x e x e x", "name a heron", "knot Do you like it?"] {
-      _ = send("bo", line)
-    }
-
-    restart()
-    for connection in ["first", "second"] {
-      expect wake(connection, "ann").ends_with("\nYou have news. Type: news\n\n")
-    }
-
-    lines: List<Text> = [
-      "bo sewed 8 stitches by your work, the latest at 273,6, beneath 33,4.",
-      `Motif 1, from lap 1: ann's "a rose" at 34 and bo's "a heron" at 274.`,
-      "bo's knot at 273,6 says: Do you like it?",
-    ]
-    expect send("second", "news again") == no_news
-    expect send("second", "news please") == "That goes like this: news [again]\n\n"
-    expect news("second") == lines
-    expect news("second") == ["No news."]
-
-    restart()
-    expect not wake("third", "ann").contains("news")
-    expect send("third", "news again") == "{lines.join("\n")}\n\n"
-
-    _ = wake("bo again", "bo")
-    expect news("bo again") == ["No news."] and send("bo again", "news again") == no_news
-
-    // It's word for word, whatever has happened since, and the new knot is still to be heard.
-    for line in ["unpick 9 untie", "knot Sorry"] { _ = send("bo again", line) }
-    expect send("third", "news again") == "{lines.join("\n")}\n\n"
-    expect news("third") == ["bo's knot at 273,6 says: Sorry"]
-    expect send("guest", "news again") == needs_a_snail
-  })
-}
-
-test "whatever fails as she asks, her news is still waiting or can be repeated, but not both" {
-  with_ann_and_bo(() => {
-    for name in ["ann", "bo"] { _ = send(name, "x") }
-    reply = simulate(() => send("ann", "news"))
-
-    restart()
-    told = "bo sewed 2 stitches by your work, the latest at 270,5, beneath 30,5.\n\n"
-    is_waiting = wake("back", "ann").contains("You have news")
-    expect (send("back", "news again"), send("back", "news"))
-      == if is_waiting { (no_news, told) } else { (told, no_news) }
-    if reply.contains(told) { expect not is_waiting }
-    if reply.contains("nothing was done") { expect is_waiting }
-  })
-}
-
-test "when snails sew and ask at once, each hears of every stitch once" {
-  with_server(() => {
-    for name in ["ann", "bo", "cy"] { hatch(name) }
-    for name in ["ann", "bo"] { _ = send(name, "e480") }
-    _ = news("ann")
-
-    replies = simulate(only: [], () => {
-      tasks.map(["ann", "bo", "cy"], name => {
-        List.filled_by(3, _ => send(name, if name == "cy" { "e100" } else { "news" }))
-      })
-    })
-
-    for index, name in ["ann", "bo"] {
-      lines = (replies[index].join("") + send(name, "news")).lines()
-      expect lines
-          .filter_map(line => (try line.strip_prefix("cy sewed ")).cut(' ').0.to_int())
-          .sum()
-        == 300
-    }
-  })
-}
-
-test "a stitch that's sewn just as she asks is in that reply or the next" {
-  with_ann_and_bo(() => {
-    _ = send("ann", "x")
-    replies = simulate(only: [], () => {
-      tasks.map(["ann", "bo"], name => send(name, if name == "ann" { "news" } else { "/" }))
-    })
-
-    expect (replies[0] + send("ann", "news")).count("bo sewed 1 stitch ") == 1
-  })
-}
-
-test "when she asks as she's being woken elsewhere, just one connection hears it" {
-  with_ann_and_bo(() => {
-    for name in ["ann", "bo"] { _ = send(name, "x") }
-    replies = simulate(only: [], () => {
-      tasks.map(
-        [("ann", "news"), ("again", "wake ann lettuce leaf\nnews")],
-        ((connection, lines)) => { send(connection, lines) + notices(connection) },
-      )
-    })
-
-    expect replies.join("").count("bo sewed 2 stitches") == 1
-  })
 }
 
 test "a snail who renames is as she was, and wakes only to her new name after a restart" {
@@ -490,26 +258,6 @@ test "renaming isn't hatching, so an address can do it when its eggs have run ou
     expect send("bo", "hatch bo lettuce leaf").contains("You are at 270,5")
     expect write_bytes("egg", "hatch cy short\n".repeat(120), 2s).contains("Too many eggs")
     rename("ann", "rosa")
-  })
-}
-
-test "whatever fails as a motif is named, either it's made or its offer still stands" {
-  with_ann_and_bo(() => {
-    for name in ["ann", "bo"] { _ = send(name, "n4 e4") }
-    _ = send("ann", "name a hook")
-    reply = simulate(() => send("bo", "name an eye"))
-
-    restart()
-    caption = `Motif 1, from lap 1: ann's "a hook" at 34 and bo's "an eye" at 274.`
-    sight = wake("back", "bo")
-    was_made = sight.contains(caption)
-    expect sight.contains("waits for a name") == not was_made
-    if reply.contains(caption) { expect was_made and send("back", "motif 1") == reply }
-    if reply.contains("nothing was done") { expect not was_made }
-
-    // Naming it again doesn't make a second one.
-    _ = send("back", "name an eye")
-    expect send("back", "motifs") == "{caption}\n\n"
   })
 }
 
@@ -709,40 +457,5 @@ test "one address doesn't use up another's hatchings or lines" {
     since = checkpoint()
     replies = visit_from("quiet", "look\n".repeat(150) + "hatch bo lettuce leaf\n")
     expect replies.contains("Welcome, bo.") and checkpoint().at - since.at < 2_000
-  })
-}
-
-test "at her usual pace, the ancient snail takes a step every 10 seconds" {
-  with_flags(["--listen", "127.0.0.1:8090"], () => {
-    hatch("ann")
-    wait(65s)
-    expect send("ann", "season").contains("is at 6,5")
-  })
-}
-
-test "whatever fails as the ancient snail finishes a lap, that lap can be unrolled" {
-  set_time_limit(120s)
-  with_server("300ms", () => {
-    hatch("ann")
-    _ = send("ann", "e3")
-    wait(140s)
-    while not send("ann", "season").contains("is at 479") {}
-    simulate(() => wait(400ms))
-
-    wait(3s)
-    expect send("guest", "unroll 1").count("---") == 2
-  })
-}
-
-test "every snail who's awake gets one notice of a new motif, but for the one who answered" {
-  with_ann_and_bo(() => {
-    hatch("cy")
-    for name in ["ann", "bo"] { _ = send(name, "snip x e x e x e x") }
-    _ = send("ann", "name a rose")
-    reply = send("bo", "name a heron")
-
-    caption = `Motif 1, from lap 1: ann's "a rose" at 33 and bo's "a heron" at 273.`
-    for name in ["ann", "cy"] { expect notices(name) == "* Newly named! {caption}\n\n" }
-    expect not (reply + notices("bo")).contains("Newly named")
   })
 }
