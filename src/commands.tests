@@ -5,20 +5,10 @@ import server/rules
 import server/saved_state
 import server/saved_state_disk
 import ./awake { Awake }
-import ./world { store_options, World }
+import ./helpers { type_in }
+import ./world { store_options }
 
 with Awake = awake.new(), Fs, Disk, FileInfo, FileControl = FakeDisk.new()
-
-fn hatch(edit world: World, name: Name, lines: [Text]) {
-  world.hatch(name, "hash")
-  for line in lines {
-    match protocol.parse(line) {
-      :moves(moves) => _ = world.play(SnailId(name), moves)
-      :name_motif(title) => _ = world.name_motif(SnailId(name), title)
-      else => panic("that changes nothing")
-    }
-  }
-}
 
 // These have 16 letters, and sort by their numbers.
 fn crowd_name(number: Int) -> Name {
@@ -29,8 +19,13 @@ fn crowd_name(number: Int) -> Name {
 // bo sews at 270,5, and then each snail of a crowd sends the same lines.
 fn gather_crowd(size: Size, lines: [Text]) {
   database.change(rules.no_caller(), (world, _) => {
-    hatch(edit world, "bo", ["go 270,5 snip x e x e x e x"])
-    for number in reverse 0..size { hatch(edit world, crowd_name(number), lines) }
+    world.hatch("bo", "hash")
+    type_in(edit world, "bo", "go 270,5 snip x e x e x e x")
+    for number in reverse 0..size {
+      name = crowd_name(number)
+      world.hatch(name, "hash")
+      for line in lines { type_in(edit world, name, line) }
+    }
   })
 }
 

@@ -2,8 +2,6 @@
 // expected replies that scenes share. The scenes themselves are in scenes/, by subject.
 import server/scenarios { checkpoint, power_loss, start, write_bytes, write_bytes_until }
 
-with scenarios
-
 pub const name_taken = "There's already a snail of that name.\n\n"
 pub const nobody_wakes = "No snail wakes to that name and password.\n\n"
 pub const loom_is_stuck = "The loom is stuck, and nothing was done. Try again later.\n\n"

@@ -1,6 +1,6 @@
-// Four snails play at random, on the real world and on a plain model of NOTES.md. The model keeps
-// a stitch once for each face, knows snails only by name, and shares no code or constants with the
-// server.
+// Four snails play at random, on the real world and on a plain model of the rules in README.md and
+// NOTES.md. The model keeps a stitch once for each face, knows snails only by name, and shares no
+// code or constants with the server.
 import random
 import ./motifs { Motif }
 import ./news
@@ -401,7 +401,7 @@ fn try_edit(edit world: World, make_edit: fn(edit World) fails Refusal) -> Bool 
   true
 }
 
-fn type_in(edit world: World, name: Name, line: Str, runs_out: Place? = none) -> Bool {
+fn try_line(edit world: World, name: Name, line: Str, runs_out: Place? = none) -> Bool {
   try_edit(edit world, draft => {
     :moves(moves) = protocol.parse(line) else panic("that's no move")
     outcome = draft.play(id_of(draft, name), moves)
@@ -421,13 +421,13 @@ test "the world agrees with a plain model" (seed: u64) {
     ("di", "w68", (239, 5), "ivory"),
   ] {
     world.hatch(name, "hash")
-    expect type_in(edit world, name, "snip {line} sew dye {dye}")
+    expect try_line(edit world, name, "snip {line} sew dye {dye}")
     model.players[name] = Player { place, dye }
   }
 
   // di has used all but 20 of her stitches, well out of everyone's way.
   patch = List.filled(11, "{"x + e ".repeat(45)} w45").join(" s ")
-  expect type_in(edit world, "di", "snip n5 w139 {patch} e139 n5 sew")
+  expect try_line(edit world, "di", "snip n5 w139 {patch} e139 n5 sew")
   model.players["di"].spool = 20
 
   // In some games they ask so seldom that replies fill up.
@@ -455,14 +455,14 @@ test "the world agrees with a plain model" (seed: u64) {
       1..=4 => expect try_edit(edit world, draft => {
         _ = draft.name_motif(id_of(draft, name), "rose")
       }) == model.name_side(name)
-      5 => expect type_in(edit world, name, "knot hello") == model.make(name, "knot hello")
+      5 => expect try_line(edit world, name, "knot hello") == model.make(name, "knot hello")
       else => {
         words = List.filled_by(1 + rng.below(5), _ => shared_moves[rng.below(shared_moves.size)])
         var draft = copy model
         is_done = words.all(word => draft.make(name, word))
         runs_out = draft.unsewn.get(model.unsewn.size)
         if is_done { model = draft }
-        expect type_in(edit world, name, words.join(" "), runs_out) == is_done
+        expect try_line(edit world, name, words.join(" "), runs_out) == is_done
       }
     }
   }
@@ -485,14 +485,14 @@ test "knots and crosses that pile up on one spot agree with the model" (seed: u6
   var rng = random.new(seed), world = World.new(), model = Model { players: Map() }
   for name in all_names {
     world.hatch(name, "hash")
-    expect type_in(edit world, name, "go 1,4 dye fern")
+    expect try_line(edit world, name, "go 1,4 dye fern")
     model.players[name] = Player { place: (1, 4), dye: "fern" }
   }
 
   for _ in 0..60 {
     name = all_names[rng.below(all_names.size)]
     word = moves_on_a_spot[rng.below(moves_on_a_spot.size)]
-    expect type_in(edit world, name, word) == model.make(name, word)
+    expect try_line(edit world, name, word) == model.make(name, word)
     expect view.read_knots(world, id_of(world, name)) == model.read_knots(name)
 
     looks = model.looks()

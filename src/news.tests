@@ -1,21 +1,7 @@
-import ./protocol
+import ./helpers { type_in, world_of }
 import ./snail { Name }
 
-// They hatch at 30,5, 270,5, 67,5 and 307,5.
-fn four_snails() -> World {
-  var world = World.new()
-  for name in ["ann", "bo", "cy", "di"] { world.hatch(name, "hash") }
-
-  world
-}
-
-fn type_in(edit world: World, name: Name, line: Str) {
-  match protocol.parse(line) {
-    :moves(moves) => _ = world.play(SnailId(name), moves)
-    :name_motif(title) => _ = world.name_motif(SnailId(name), title)
-    else => panic("that changes nothing")
-  }
-}
+const four_snails: [Name] = ["ann", "bo", "cy", "di"]
 
 fn ask(edit world: World, name: Name) -> List<Text> {
   reading = read_next(world, SnailId(name))
@@ -24,7 +10,7 @@ fn ask(edit world: World, name: Name) -> List<Text> {
 }
 
 test "a stitch is news within 3 steps of her work, around the seam and on either face" {
-  var world = four_snails()
+  var world = world_of(four_snails)
   type_in(edit world, "ann", "go 479,0 -")
   type_in(edit world, "bo", "go 2,3 - go 3,3 - go 242,7 | go 242,6 |")
   expect ask(edit world, "ann") == [
@@ -35,7 +21,7 @@ test "a stitch is news within 3 steps of her work, around the seam and on either
 }
 
 test "a stitch is news by a knot that's older than it, while both are there" {
-  var world = four_snails()
+  var world = world_of(four_snails)
   type_in(edit world, "bo", "knot Anyone there?")
   type_in(edit world, "ann", "x dip e5")
   expect ask(edit world, "ann") == []
@@ -55,7 +41,7 @@ test "a stitch is news by a knot that's older than it, while both are there" {
 }
 
 test "neither dyeing nor sewing a stitch that she already has is news, but sewing it anew is" {
-  var world = four_snails()
+  var world = world_of(four_snails)
   type_in(edit world, "ann", "x")
   type_in(edit world, "bo", "x")
   news = ask(edit world, "ann")
@@ -70,7 +56,7 @@ test "neither dyeing nor sewing a stitch that she already has is news, but sewin
 }
 
 test "a full reply stops at an eleventh line, though a later stitch has a line in it" {
-  var world = four_snails()
+  var world = world_of(four_snails)
   type_in(edit world, "ann", "e480")
   type_in(edit world, "bo", "e480")
   type_in(edit world, "cy", "go 0 | go 60 |")
@@ -94,7 +80,7 @@ const heron_stitches = "bo sewed 8 stitches by your work, the latest at 273,6, b
 const heron_offer = `bo calls her side "a heron", and waits for yours at 33.`
 
 fn heron_under(anns_line: Str) -> World {
-  var world = four_snails()
+  var world = world_of(four_snails)
   type_in(edit world, "ann", anns_line)
   for line in ["snip s x e x e x e x", "name a duck", "name a heron"] {
     type_in(edit world, "bo", line)
@@ -152,7 +138,7 @@ test "an offer whose stitches are unpicked and sewn again is told once, whenever
 }
 
 test "a reply that stops at such an offer doesn't bring back what she has heard" {
-  var world = four_snails()
+  var world = world_of(four_snails)
   type_in(edit world, "ann", "x + e x +")
   sewers = List.filled_by(12, i => Name.of("sewer{Char(u8('a' + i))}") else panic("it's a name"))
   for name in sewers {
@@ -184,7 +170,7 @@ test "an offer isn't news once either snail has 100 motifs" {
 }
 
 test "a knot is news at the spot where it was tied, until it's untied" {
-  var world = four_snails()
+  var world = world_of(four_snails)
   type_in(edit world, "ann", "x")
   for line in [
     "go 273,8", "knot one", "go 27,3", "knot two", "go 26", "knot far", "go 29", "knot gone",
@@ -199,7 +185,7 @@ test "a knot is news at the spot where it was tied, until it's untied" {
 }
 
 test "every knot on a spot is news, however many replies that takes" {
-  var world = four_snails()
+  var world = world_of(four_snails)
   type_in(edit world, "ann", "x")
   names = List.filled_by(12, i => Name.of("tier{Char(u8('a' + i))}") else panic("it's a name"))
   for name in names {

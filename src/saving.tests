@@ -3,6 +3,7 @@ import error
 import system { FakeDisk }
 import server/saved_state_disk
 import ./cloth { Thread }
+import ./helpers { type_in }
 import ./knots { Knot }
 
 type Hand = snail(SnailId) | ancient
@@ -24,10 +25,10 @@ fn who_may(before: World, make_edit: fn(edit World)) -> List<Hand> {
 
 test "only a snail herself may move, or sew, unpick, tie and untie in her name" {
   var world = rose_and_heron()
-  world.type_in("ann", "knot hello")
+  type_in(edit world, "ann", "knot hello")
   world.age = Age { steps: 1_000 }
   line = each("e", "x", "unpick", "unpick dye woad -", "untie", "dye woad")
-  expect who_may(world, after => after.type_in("ann", line)) == [:snail("ann")]
+  expect who_may(world, after => type_in(edit after, "ann", line)) == [:snail("ann")]
 
   knot = Knot { maker: "ann", note: "forged" }
   expect who_may(world, after => after.knots.tie(Spot { along: 0, across: 0 }, knot))
@@ -59,7 +60,7 @@ test "the store refuses to give two snails one name"
 
 test "nobody may take over another's stitch or knot, or misdate her own thread" {
   var world = rose_and_heron()
-  world.type_in("ann", "knot hello")
+  type_in(edit world, "ann", "knot hello")
   world.age = Age { steps: 1_000 }
   spot = world.spot_of("ann")
   stitch = Stitch { spot, slant: :flat, lie: :front }
@@ -81,7 +82,7 @@ test "nobody may take over another's stitch or knot, or misdate her own thread" 
 test "only the ancient snail may redye, and only thread that's a lap old" {
   var world = rose_and_heron()
   world.age = Age { steps: 30 }
-  world.type_in("ann", "n |")
+  type_in(edit world, "ann", "n |")
   lap_later = Age { steps: 30 + 480 }
 
   world.age = lap_later

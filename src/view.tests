@@ -1,21 +1,10 @@
 import ./dye { Dye }
+import ./helpers { type_in, world_of }
 import ./protocol
 import ./snail { Name }
 
-fn ann_and_bo() -> World {
-  var world = World.new()
-  for name in ["ann", "bo"] { world.hatch(name, "hash") }
-
-  world
-}
-
-fn type_in(edit world: World, name: Name, line: Str) {
-  :moves(moves) = protocol.parse(line) else panic("that's no move")
-  _ = world.play(SnailId(name), moves)
-}
-
 test "a snail is told of another just when she's in the picture" {
-  var world = ann_and_bo()
+  var world = world_of(["ann", "bo"])
   (line, is_seen) = each(("e30", true), ("e31", false), ("n w30", true), ("n w31", false))
   type_in(edit world, "bo", "snip through {line}")
   seen = look(world, "ann", ["ann", "bo"])
@@ -23,7 +12,7 @@ test "a snail is told of another just when she's in the picture" {
 }
 
 test "an offer is announced only to those who stand within it, on the other face" {
-  var world = ann_and_bo()
+  var world = world_of(["ann", "bo"])
   (line, is_told) = each(("e7", true), ("w7", true), ("e8", false), ("through", false))
   type_in(edit world, "bo", line)
   told = gallery.offer_notices(world, "ann", "rose", ["ann", "bo"]).map(notice => notice.to)
@@ -31,7 +20,7 @@ test "an offer is announced only to those who stand within it, on the other face
 }
 
 test "an earlier lap and a motif are captioned with their own time" {
-  var world = ann_and_bo()
+  var world = world_of(["ann", "bo"])
   for _ in 0..3 * ribbon.lap { world.advance() }
   for name in ["ann", "bo"] {
     type_in(edit world, name, "n4 e4")
@@ -54,7 +43,7 @@ test "whatever a side is called, its caption credits just the two makers" (picks
   }
 
   :name_motif(title) = request else panic("that names nothing")
-  var world = ann_and_bo()
+  var world = world_of(["ann", "bo"])
   for name in ["ann", "bo"] {
     type_in(edit world, name, "n4 e4")
     _ = world.name_motif(SnailId(name), title)
@@ -65,7 +54,7 @@ test "whatever a side is called, its caption credits just the two makers" (picks
 }
 
 test "in letters, oak thread doesn't pass for a knot" {
-  var world = ann_and_bo()
+  var world = world_of(["ann", "bo"])
   for line in ["view letters dye oak e3 snip e2", "knot hello", "e2"] {
     type_in(edit world, "ann", line)
   }
@@ -74,7 +63,7 @@ test "in letters, oak thread doesn't pass for a knot" {
 }
 
 test "no dye's letter is a mark that means something else" {
-  var world = ann_and_bo()
+  var world = world_of(["ann", "bo"])
   for line in ["snip n x e + e / e \\ e - e | e / - dip e snip e", "knot hello", "w8 s"] {
     type_in(edit world, "ann", line)
   }
@@ -86,7 +75,7 @@ test "no dye's letter is a mark that means something else" {
 }
 
 test "a buried thread is redyed by its own age, and stays buried" {
-  var world = ann_and_bo()
+  var world = world_of(["ann", "bo"])
   type_in(edit world, "ann", "dye fern x snip e2")
   for _ in 0..500 { world.advance() }
   type_in(edit world, "bo", "through dye rose x")
@@ -117,7 +106,7 @@ test "a snail can sew and name her work on a ribbon that others have covered" {
 }
 
 test "running out is told just after where she is, even if she unpicks and sews on" {
-  var world = ann_and_bo()
+  var world = world_of(["ann", "bo"])
   for line in ["{"e480 n ".repeat(4)} e76", "knot the end"] { type_in(edit world, "ann", line) }
 
   outcome = world.play("ann", [:crawl(:n, 1), :unpick(1), :sew, :crawl(:s, 1)])

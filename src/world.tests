@@ -1,22 +1,10 @@
 import server/saved_state { fake_tx, run_rules }
 import ./dye { Dye }
 import ./gallery
+import ./helpers { type_in, world_of }
 import ./motifs
-import ./protocol
 import ./ribbon { Across }
 import ./stitch { Lie }
-
-fn world_of(names: [Name]) -> World {
-  var world = World.new()
-  for name in names { world.hatch(name, "hash") }
-
-  world
-}
-
-fn World.type_in(edit self, name: Name, line: Str) {
-  :moves(moves) = protocol.parse(line) else panic("that's no move")
-  _ = @play(SnailId(name), moves)
-}
 
 fn World.finish_lap(edit self) {
   for _ in 0..ribbon.lap { @advance() }
@@ -32,7 +20,7 @@ fn is_allowed(before: World, make_edit: fn(edit World)) -> Bool {
 test "each finished lap unrolls as it looked then, whatever is done later" {
   var world = world_of(["ann"]), looks = List<Picture>()
   for line in ["e5 x", "tug", "tug", "knot hello", "unpick 9 untie", "tug", "e5"] {
-    world.type_in("ann", line)
+    type_in(edit world, "ann", line)
     world.finish_lap()
     looks.push(world.whole_ribbon())
   }
@@ -49,7 +37,7 @@ test "the store refuses a change to the past, or to a snail's password" {
   var world = world_of(["ann"])
   world.finish_lap()
   world.finish_lap()
-  world.type_in("ann", "x")
+  type_in(edit world, "ann", "x")
 
   expect is_allowed(world, after => after.finish_lap())
   expect not is_allowed(world, after => after.album.add(2, after.whole_ribbon()))
@@ -60,7 +48,7 @@ test "the store refuses a change to the past, or to a snail's password" {
 // ann starts at 30, and bo directly beneath her at 270.
 fn rose_and_heron() -> World {
   var world = world_of(["ann", "bo"])
-  for name in ["ann", "bo"] { world.type_in(name, "snip w4 sew e8 snip w4") }
+  for name in ["ann", "bo"] { type_in(edit world, name, "snip w4 sew e8 snip w4") }
 
   world
 }
@@ -68,12 +56,12 @@ fn rose_and_heron() -> World {
 test "a motif is made when the second face is named, and an offer is answered once" {
   var world = rose_and_heron()
   expect world.name_motif("ann", "rose") is none
-  world.type_in("bo", "e7")
+  type_in(edit world, "bo", "e7")
   expect world.name_motif("bo", "heron") == 1
   expect world.motifs.named.get(1)?.second
     == Side { maker: "bo", center: 270, title: "heron", serial: world.serials.latest }
 
-  world.type_in("bo", "w7")
+  type_in(edit world, "bo", "w7")
   expect world.name_motif("bo", "heron") is none
 }
 
@@ -93,7 +81,7 @@ test "the store refuses to change or forget a named motif" {
 
 test "the store refuses a motif without two snails' work on opposite faces" {
   var world = rose_and_heron()
-  world.type_in("ann", "through sew n e4 n w8 snip e4")
+  type_in(edit world, "ann", "through sew n e4 n w8 snip e4")
   (first, second, is_fair) = each(
     (("ann", 30), ("bo", 270), true),
     (("ann", 30), ("ann", 270), false),
@@ -118,20 +106,24 @@ test "no motif is made alone, from one face, from afar, or of work that has been
     ("bo", "through sew n e4 n w8 snip e4"),
     ("bo", "sew e16 snip w8"),
   )
-  world.type_in(name, line)
+  type_in(edit world, name, line)
   expect world.name_motif(SnailId(name), "heron") is none
 
   var unpicked = rose_and_heron()
   _ = unpicked.name_motif("ann", "rose")
-  unpicked.type_in("ann", "unpick")
+  type_in(edit unpicked, "ann", "unpick")
   expect unpicked.name_motif("bo", "heron") is none
 }
 
 test "only her own stitches, sewn through from this face and nearby, let a snail name it" {
   var world = rose_and_heron()
   _ = world.name_motif("ann", "rose")
-  world.type_in("bo", "unpick 9")
-  world.type_in("bo", each("sew e7", "dip e4 w8", "through sew n5 s9 through", "sew e8 snip w8"))
+  type_in(edit world, "bo", "unpick 9")
+  type_in(
+    edit world,
+    "bo",
+    each("sew e7", "dip e4 w8", "through sew n5 s9 through", "sew e8 snip w8"),
+  )
   expect world.name_motif("bo", "heron") fails :too_little_work
 }
 
@@ -152,14 +144,18 @@ test "a snail's motifs run out, and they're listed a page at a time" {
 
 // Takes a snail along her row to this place, where she sews just enough to name her side.
 fn World.settle(edit self, name: Name, along: Along) {
-  @type_in(name, "snip e{ribbon.around(along - @spot_of(SnailId(name)).along)} w4 sew e8 snip w4")
+  type_in(
+    edit self,
+    name,
+    "snip e{ribbon.around(along - @spot_of(SnailId(name)).along)} w4 sew e8 snip w4",
+  )
 }
 
 test "a motif keeps a picture of each face, 7 steps each way" {
   var world = rose_and_heron()
-  world.type_in("ann", "n2 w7 x e14 / e | s2 w8")
+  type_in(edit world, "ann", "n2 w7 x e14 / e | s2 w8")
   _ = world.name_motif("ann", "rose")
-  world.type_in("bo", "e3")
+  type_in(edit world, "bo", "e3")
   _ = world.name_motif("bo", "heron")
 
   (first, second) = world.motifs.named.get(1)?.pictures else panic("no motif")
@@ -171,7 +167,7 @@ test "a motif keeps a picture of each face, 7 steps each way" {
 test "the nearest offer is answered, whichever was made first" {
   var world = world_of(["ann", "bo", "cy"])
   world.settle("ann", 30)
-  world.type_in("cy", "snip n")
+  type_in(edit world, "cy", "snip n")
   world.settle("cy", 35)
   order: [Name; 2] = each(["ann", "cy"], ["cy", "ann"])
   for name in order { _ = world.name_motif(SnailId(name), "rose") }
@@ -211,7 +207,7 @@ test "the offers shown are the nearest three that are open, and then the western
     _ = world.name_motif(SnailId(id), "rose")
     world.rename(SnailId(id), name)
     if is_unpicked {
-      world.type_in(id, "unpick")
+      type_in(edit world, id, "unpick")
     } else if east != -8 {
       open.push((east.abs(), east, name))
     }
@@ -241,7 +237,7 @@ test "her quotas and her work stay hers, and don't go with her old name" {
     for id in [SnailId("ann"), SnailId("bo")] { _ = world.name_motif(id, "rose") }
   }
 
-  world.type_in("ann", "knot hello")
+  type_in(edit world, "ann", "knot hello")
   world.rename("ann", "rosa")
   expect world.name_motif("ann", "rose") fails :too_many_motifs
 
@@ -260,7 +256,7 @@ test "a snail can't answer her own offer under another name" {
   var world = rose_and_heron()
   _ = world.name_motif("ann", "rose")
   world.rename("ann", "rosa")
-  world.type_in("ann", "through sew e4 n w8 snip e4")
+  type_in(edit world, "ann", "through sew e4 n w8 snip e4")
   expect world.name_motif("ann", "heron") is none
 }
 
@@ -303,7 +299,7 @@ test "a step leaves a stitch that slants the way it went" {
     ("w", '-'),
     ("nw", '\\'),
   )
-  world.type_in("ann", direction)
+  type_in(edit world, "ann", direction)
   [(stitch, _)] = world.cloth.stitches_at(world.spot_of("ann")) else panic("not just one stitch")
   expect Char(stitch.slant.glyph) == glyph and stitch.lie is :front
 }
@@ -320,13 +316,13 @@ test "dip, snip and sew choose where the next step's thread lies" {
     ("dip sew", [:front]),
     ("dip snip", []),
   )
-  world.type_in("ann", "{line} e")
+  type_in(edit world, "ann", "{line} e")
   expect world.cloth.stitches_at(world.spot_of("ann")).map(((stitch, _)) => stitch.lie) == lies
 }
 
 test "go takes the path and the steps of a crawl along her row, and then north or south" {
   var world = world_of(["ann"])
-  world.type_in("ann", "snip {each("", "through n2", "nw5 w25", "s5 w31")}")
+  type_in(edit world, "ann", "snip {each("", "through n2", "nw5 w25", "s5 w31")}")
   from = world.spot_of("ann")
   (east, across) = (each(-239, -40, -1, 0, 1, 239, 240), each<Across>(0, 4, 5, 10))
   go: Move = :go(ribbon.around(from.along + east), across)
@@ -346,9 +342,9 @@ test "go takes the path and the steps of a crawl along her row, and then north o
 
 test "stitches, knots, offers and motifs are numbered in the order that they happen" {
   var world = rose_and_heron()
-  world.type_in("ann", "sew n x")
+  type_in(edit world, "ann", "sew n x")
   _ = world.name_motif("ann", "rose")
-  world.type_in("ann", "knot hello")
+  type_in(edit world, "ann", "knot hello")
   _ = world.name_motif("bo", "heron")
 
   // Redyeing doesn't make thread new.
@@ -370,7 +366,7 @@ test "a knot still hides a cross if both are from before there were serials" {
   }
 
   expect world.stretch(30, 1).draw(:letters).lines()[6] == " 5 o"
-  world.type_in("ann", "unpick x")
+  type_in(edit world, "ann", "unpick x")
   expect world.stretch(30, 1).draw(:letters).lines()[6] == " 5 m"
 }
 
@@ -381,7 +377,7 @@ fn World.dyes_under(self, name: Name) -> List<Dye> {
 test "thread sewn late in a lap keeps its color until it has lain a whole lap" {
   var world = world_of(["ann"])
   world.age = Age { steps: 400 }
-  world.type_in("ann", "e |")
+  type_in(edit world, "ann", "e |")
 
   // She passes 31 and its other face at steps 511, 751 and 991. Only the last is a lap after 400.
   while world.age.steps < 990 { world.advance() }
@@ -392,7 +388,7 @@ test "thread sewn late in a lap keeps its color until it has lain a whole lap" {
 
 test "the ancient snail dyes for three laps in each season's color" {
   var world = world_of(["ann"]), dyes = List<Dye>()
-  world.type_in("ann", "/")
+  type_in(edit world, "ann", "/")
   for laps_done in 1..=12 {
     world.age = Age { steps: laps_done * 480 + 29 }
     world.advance()
