@@ -5,16 +5,16 @@ import tasks
 import server/saved_state
 import server/saved_state_disk
 import /src/protocol
-import /src/snail { Name }
 import /src/world { database, save_for, save_hatching, store_options }
 import /test/cramped { spool, try_each_line, wake }
-import /test/harness { check, connect, crowd_name, start_server, stop_server }
+import /test/harness { check, connect, start_server, stop_server }
+import /test/names { scattered_name }
 
 fn sew_spools() {
   :moves(moves) = protocol.parse(spool) else panic("those are moves")
   with saved_state.Store = saved_state_disk.open_in(database, "data", store_options) {
     database.upkeep().run(() => tasks.each_index(750, max_tasks: 10, number => {
-      id = save_hatching(Name.of(crowd_name(100 + number)) else panic("it's a name"), "hash")
+      id = save_hatching(scattered_name(100 + number), "hash")
       _ = save_for(id, (world, me) => world.play(me, moves))
     }))
   }
@@ -28,7 +28,7 @@ fn main() {
   first_run = start_server(port, "1h")
   for number in 0..limits.size {
     var client = connect(port)
-    check(client.ask("hatch {crowd_name(number)} lettuce leaf"), "Welcome")
+    check(client.ask("hatch {scattered_name(number)} lettuce leaf"), "Welcome")
     check(client.ask(spool), " 0 stitches")
   }
 

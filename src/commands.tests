@@ -4,17 +4,12 @@ import tasks
 import server/rules
 import server/saved_state
 import server/saved_state_disk
+import /test/names { sorted_name }
 import ./awake { Awake }
 import ./helpers { type_in }
 import ./world { store_options }
 
 with Awake = awake.new(), Fs, Disk, FileInfo, FileControl = FakeDisk.new()
-
-// These have 16 letters, and sort by their numbers.
-fn crowd_name(number: Int) -> Name {
-  letters = number.zero_pad(16).bytes.map(digit => "{Char(digit - '0' + 'a')}").join("")
-  Name.of(letters) else panic("it's a name")
-}
 
 // bo sews at 270,5, and then each snail of a crowd sends the same lines.
 fn gather_crowd(size: Size, lines: [Text]) {
@@ -22,7 +17,7 @@ fn gather_crowd(size: Size, lines: [Text]) {
     world.hatch("bo", "hash")
     type_in(edit world, "bo", "go 270,5 snip x e x e x e x")
     for number in reverse 0..size {
-      name = crowd_name(number)
+      name: Name = sorted_name(number)
       world.hatch(name, "hash")
       for line in lines { type_in(edit world, name, line) }
     }

@@ -1,3 +1,4 @@
+import /test/names { sorted_name }
 import ./helpers { type_in, world_of }
 import ./snail { Name }
 
@@ -140,7 +141,7 @@ test "an offer whose stitches are unpicked and sewn again is told once, whenever
 test "a reply that stops at such an offer doesn't bring back what she has heard" {
   var world = world_of(four_snails)
   type_in(edit world, "ann", "x + e x +")
-  sewers = List.filled_by(12, i => Name.of("sewer{Char(u8('a' + i))}") else panic("it's a name"))
+  sewers = List.filled_by(12, i => Name.of(sorted_name(i)) else panic("it's a name"))
   for name in sewers {
     world.hatch(name, "hash")
     for line in ["go 275,0 x + e x +", "name a heron", "unpick"] { type_in(edit world, name, line) }
@@ -187,7 +188,7 @@ test "a knot is news at the spot where it was tied, until it's untied" {
 test "every knot on a spot is news, however many replies that takes" {
   var world = world_of(four_snails)
   type_in(edit world, "ann", "x")
-  names = List.filled_by(12, i => Name.of("tier{Char(u8('a' + i))}") else panic("it's a name"))
+  names = List.filled_by(12, i => Name.of(sorted_name(i)) else panic("it's a name"))
   for name in names {
     world.hatch(name, "hash")
     for line in ["go 30,5", "knot Hi"] { type_in(edit world, name, line) }

@@ -1,3 +1,4 @@
+import /test/names { sorted_name }
 import ./dye { Dye }
 import ./helpers { type_in, world_of }
 import ./protocol
@@ -94,7 +95,7 @@ test "a buried thread is redyed by its own age, and stays buried" {
 test "a snail can sew and name her work on a ribbon that others have covered" {
   var world = World.new()
   for row in 0..ribbon.width {
-    name: Name = "vandal{Char(u8('a' + row))}"
+    name: Name = sorted_name(row)
     world.hatch(name, "hash")
     type_in(edit world, name, "snip n5 s{row} {"x + e ".repeat(480)}")
   }

@@ -1,4 +1,5 @@
 import server/saved_state { fake_tx, run_rules }
+import /test/names { sorted_name }
 import ./dye { Dye }
 import ./gallery
 import ./helpers { type_in, world_of }
@@ -199,8 +200,8 @@ test "the offers shown are the nearest three that are open, and then the western
   var world = world_of(["ann", "bo"]), open = List<(Int, Int, Text)>()
   for index, (place, is_unpicked) in crowd {
     // Their names sort the other way from their ids.
-    id: Name = "egg{Char(u8('a' + index))}"
-    name: Name = "snail{Char(u8('z' - index))}"
+    id: Name = sorted_name(index)
+    name: Name = sorted_name(99 - index)
     east = [0, 0, 1, -1, 7, -8][Int(place) % 6]
     world.hatch(id, "hash")
     world.settle(id, 30 + east)
@@ -402,7 +403,7 @@ test "the ancient snail dyes for three laps in each season's color" {
 test "there's room for 100,000 snails" {
   var world = World.new()
   for i in 1..100_000 {
-    name: Name = "egg{"{i}".bytes.map(digit => "{Char(digit - '0' + 'a')}").join("")}"
+    name: Name = sorted_name(i)
     world.hatch(name, "hash")
   }
 

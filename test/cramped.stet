@@ -3,8 +3,9 @@
 import net
 import settings
 import ./harness {
-  check, check_exactly, Client, connect_for, crowd_name, loom_is_stuck, start_server, stop_server,
+  check, check_exactly, Client, connect_for, loom_is_stuck, start_server, stop_server,
 }
+import ./names { scattered_name }
 
 const crowd_size = 200
 const try_later = "She can't be woken just now. Try again in a little while."
@@ -14,7 +15,7 @@ pub const spool = "e480 n e480 n e480 n e480 n e80"
 // Returns none if she's told to try later.
 pub fn wake(port: net.Port, number: Int) -> Client? {
   var client = connect_for(port, number)
-  reply = client.ask("wake {crowd_name(number)} lettuce leaf")
+  reply = client.ask("wake {scattered_name(number)} lettuce leaf")
   if reply == try_later { return none }
   check(reply, "Welcome")
   client
@@ -35,7 +36,7 @@ fn fill_memory(port: net.Port) {
   // The server remembers a password that has matched, so waking her again needs no room for a hash.
   for number in 0..crowd_size {
     var client = connect_for(port, number)
-    check(client.ask("hatch {crowd_name(number)} lettuce leaf"), "Welcome")
+    check(client.ask("hatch {scattered_name(number)} lettuce leaf"), "Welcome")
     if wake(port, number) is none { panic("nothing has been sewn yet") }
   }
 

@@ -7,25 +7,19 @@ import server/saved_state
 import server/saved_state_disk
 import /src/motifs { Title }
 import /src/protocol
-import /src/snail { Name }
 import /src/world { database, save_for, save_hatching, store_options }
 import ./harness { check, Client, connect, start_server, stop_server }
+import ./names { sorted_name }
 
 const crowd_size = 80_000
 const crosses = "snip x e x e x e x"
 const title: Title = "𝄞".repeat(40)
 
-// These have 16 letters, and sort by their numbers.
-fn crowd_name(number: Int) -> Name {
-  letters = number.zero_pad(16).bytes.map(digit => "{Char(digit - '0' + 'a')}").join("")
-  Name.of(letters) else panic("it's a name")
-}
-
 fn gather_crowd() {
   :moves(moves) = protocol.parse("go 30,5 {crosses}") else panic("those are moves")
   with saved_state.Store = saved_state_disk.open_in(database, "data", store_options) {
     database.upkeep().run(() => tasks.each_index(crowd_size, max_tasks: 500, i => {
-      id = save_hatching(crowd_name(i), "hash")
+      id = save_hatching(sorted_name(i), "hash")
       _ = save_for(id, (world, me) => world.play(me, moves))
       _ = save_for(id, (world, me) => world.name_motif(me, title))
     }))
@@ -35,7 +29,7 @@ fn gather_crowd() {
 fn offers_from(first: Int) -> Text {
   List
     .filled_by(3, i => {
-      "Beneath you, {crowd_name(first + i)} calls her side \"{title}\", "
+      "Beneath you, {sorted_name(first + i)} calls her side \"{title}\", "
         + "and waits for a name for this one."
     })
     .join("\n")
@@ -56,7 +50,7 @@ fn main() {
   for line in ["wake bo lettuce leaf", "look", "w", "e"] { check(bo.ask(line), offers_from(0)) }
   check(
     bo.ask("name a heron"),
-    "Motif 1, from lap 1: {crowd_name(0)}'s \"{title}\" at 33 and bo's \"a heron\" at 273.",
+    "Motif 1, from lap 1: {sorted_name(0)}'s \"{title}\" at 33 and bo's \"a heron\" at 273.",
   )
 
   check(ann.ask("wake ann lettuce leaf"), "Welcome")

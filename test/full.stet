@@ -3,22 +3,21 @@
 import net
 import settings
 import tasks
-import ./harness {
-  check, Client, connect, connect_for, crowd_name, loom_is_stuck, start_server, stop_server,
-}
+import ./harness { check, Client, connect, connect_for, loom_is_stuck, start_server, stop_server }
+import ./names { scattered_name }
 
 const crowd_size = 1_300
 
 fn wake(port: net.Port, number: Int) -> Client {
   var client = connect_for(port, number)
-  check(client.ask("wake {crowd_name(number)} lettuce leaf"), "Welcome")
+  check(client.ask("wake {scattered_name(number)} lettuce leaf"), "Welcome")
   client
 }
 
 fn fill_memory(port: net.Port) {
   tasks.each_index(crowd_size, max_tasks: 4, number => {
     var client = connect_for(port, number)
-    check(client.ask("hatch {crowd_name(number)} lettuce leaf"), "Welcome")
+    check(client.ask("hatch {scattered_name(number)} lettuce leaf"), "Welcome")
   })
 
   for number in 0..crowd_size {

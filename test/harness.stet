@@ -2,6 +2,7 @@
 import exec
 import net
 import sockets { Sockets }
+import ./names { scattered_name }
 
 pub const loom_is_stuck = "The loom is stuck, and nothing was done. Try again later."
 
@@ -74,14 +75,8 @@ pub fn stop_server(take server: exec.Child) {
 
 pub fn hatch(port: net.Port, number: Size) -> Client {
   var client = connect(port)
-  name = "snail{Char(u8('a' + number / 26))}{Char(u8('a' + number % 26))}"
-  check(client.ask("hatch {name} lettuce leaf"), "Welcome")
+  check(client.ask("hatch {scattered_name(number)} lettuce leaf"), "Welcome")
   client
-}
-
-// Like real players' names, these don't come in the order that they sort.
-pub fn crowd_name(number: Int) -> Text {
-  "sn" + number.zero_pad(4).bytes.reversed().map(digit => "{Char(digit - '0' + 'a')}").join("")
 }
 
 // Each hundred of a crowd has an address of its own.
