@@ -6,12 +6,12 @@ import server/saved_state
 import server/saved_state_disk
 import /src/protocol
 import /src/world { database, save_for, save_hatching, store_options }
-import /test/cramped { spool, try_each_line, wake }
-import /test/harness { check, connect, start_server, stop_server }
+import /test/harness { check, connect, hatch, start_server, stop_server }
+import /test/memory { try_each_line, try_to_wake, whole_spool }
 import /test/names { scattered_name }
 
 fn sew_spools() {
-  :moves(moves) = protocol.parse(spool) else panic("those are moves")
+  :moves(moves) = protocol.parse(whole_spool) else panic("those are moves")
   with saved_state.Store = saved_state_disk.open_in(database, "data", store_options) {
     database.upkeep().run(() => tasks.each_index(750, max_tasks: 10, number => {
       id = save_hatching(scattered_name(100 + number), "hash")
@@ -27,9 +27,8 @@ fn main() {
   // Each limit gets a snail with a whole spool sewn.
   first_run = start_server(port, "1h")
   for number in 0..limits.size {
-    var client = connect(port)
-    check(client.ask("hatch {scattered_name(number)} lettuce leaf"), "Welcome")
-    check(client.ask(spool), " 0 stitches")
+    var client = hatch(port, number)
+    check(client.ask(whole_spool), " 0 stitches")
   }
 
   stop_server(first_run)
@@ -40,7 +39,7 @@ fn main() {
     server = start_server(port, "1h", memory: limit)
     var guest = connect(port)
     _ = guest.ask("unroll color")
-    var client = wake(port, number)
+    var client = try_to_wake(port, number)
     if edit client is some(awake) {
       woken += 1
       try_each_line(edit awake)

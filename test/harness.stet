@@ -4,8 +4,6 @@ import net
 import sockets { Sockets }
 import ./names { scattered_name }
 
-pub const loom_is_stuck = "The loom is stuck, and nothing was done. Try again later."
-
 pub type Client { socket: net.Conn, unread: Text = "" }
 
 // Returns the next reply, and skips notices. Each ends with a blank line.
@@ -73,11 +71,9 @@ pub fn stop_server(take server: exec.Child) {
   if exec.stop(server, :term, 10s) is not :exited(0) { panic("it didn't stop cleanly") }
 }
 
-pub fn hatch(port: net.Port, number: Size) -> Client {
-  var client = connect(port)
+// Hatches one snail of a crowd.
+pub fn hatch(port: net.Port, number: Size, address: u8 = 1) -> Client {
+  var client = connect(port, address)
   check(client.ask("hatch {scattered_name(number)} lettuce leaf"), "Welcome")
   client
 }
-
-// Each hundred of a crowd has an address of its own.
-pub fn connect_for(port: net.Port, number: Int) -> Client { connect(port, u8(2 + number / 100)) }

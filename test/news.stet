@@ -4,11 +4,11 @@ import net
 import settings
 import tasks
 import ./harness { check, check_exactly, Client, connect, hatch, start_server, stop_server }
+import ./timing { check_best_of_five, time_of }
 
 fn ask_within(limit: Duration, edit client: Client, line: Str) -> Text {
-  since = Clock.monotonic()
-  reply = client.ask(line)
-  took = Clock.monotonic() - since
+  var reply = ""
+  took = time_of(() => { reply = client.ask(line) })
   if took > limit { panic("{line} took {took}") }
   reply
 }
@@ -32,21 +32,19 @@ fn hear_it_all(port: net.Port) {
 }
 
 // To find that bo has no news is to look at every stitch. Her waking marks nothing, so a step can
-// be tried five times while that goes on, since the machine may be busy.
+// be tried five times while that goes on.
 fn hear_nothing(port: net.Port, edit stepper: Client) {
-  var bo = connect(port), best = 1h
+  var bo = connect(port)
   if ask_within(1s, edit bo, "wake bo lettuce leaf").contains("news") { panic("bo has no news") }
-  for _ in 0..5 {
+  check_best_of_five("a step", 50ms, _ => {
     bo = connect(port)
     bo.send("wake bo lettuce leaf")
     _ = tasks.sleep(30ms)
-    since = Clock.monotonic()
-    check(stepper.ask("e"), "You are at")
-    best = min(best, Clock.monotonic() - since)
+    took = time_of(() => check(stepper.ask("e"), "You are at"))
     check(bo.reply(), "Welcome")
-  }
+    took
+  })
 
-  if best > 50ms { panic("a step took {best}") }
   check_exactly(ask_within(1s, edit bo, "news"), "No news.")
 }
 

@@ -2,17 +2,10 @@
 // server then has to answer as promptly as ever.
 import settings
 import ./harness { check, Client, connect, hatch, start_server, stop_server }
+import ./timing { check_best_of_five, time_of }
 
-// It takes the best of five tries, since the machine may be busy.
 fn check_is_immediate(edit client: Client, line: Str, expected: Str) {
-  var best = 1h
-  for _ in 0..5 {
-    since = Clock.monotonic()
-    check(client.ask(line), expected)
-    best = min(best, Clock.monotonic() - since)
-  }
-
-  if best > 100ms { panic("{line} took {best}") }
+  check_best_of_five(line, 100ms, _ => time_of(() => check(client.ask(line), expected)))
 }
 
 fn main() {
@@ -33,14 +26,11 @@ fn main() {
   check_is_immediate(edit client, "unroll", "x".repeat(30))
 
   // She has nearly a whole spool on the ribbon, and each try is a real change.
-  var best = 1h
-  for name in ["rosa", "iris", "lily", "fern", "abcdefghijklmnop"] {
-    since = Clock.monotonic()
-    check(client.ask("rename {name}"), "You are now called {name}.")
-    best = min(best, Clock.monotonic() - since)
-  }
+  names = ["rosa", "iris", "lily", "fern", "abcdefghijklmnop"]
+  check_best_of_five("rename", 100ms, i => {
+    time_of(() => check(client.ask("rename {names[i]}"), "You are now called {names[i]}."))
+  })
 
-  if best > 100ms { panic("rename took {best}") }
   check(client.ask("feel"), "abcdefghijklmnop's")
   check(client.ask("through"), "at 295,5")
   check_is_immediate(edit client, "look", "waits for a name")
