@@ -1,5 +1,10 @@
-// Plays on the built server: a crowd sews at once, the costliest lines are sent, and then the
-// server is killed and has to show the same ribbon. PROGRAM is its path, and PORT is a free port.
+// Five jobs that need the built server, each on a ribbon of its own. PROGRAM is the server's path,
+// and PORT is a free port.
+// 1. A ribbon from before stitches had layers is opened, and sewn over.
+// 2. One from before there was news is opened, and only what's new on it is news.
+// 3. One from before there was `rename` is opened, and its snails trade names.
+// 4. A name changes hands while a password is being checked.
+// 5. The costliest lines are sent and a crowd covers the ribbon, which has to outlast a kill.
 import exec
 import io
 import net
@@ -7,38 +12,14 @@ import settings
 import tasks
 import ./harness { check, check_exactly, Client, connect, hatch, start_server, stop_server }
 
-const crowd_size = 44
-
-// Each line is as long as a line may be.
-fn send_costliest_lines(port: net.Port) {
-  var ann = connect(port)
-  check(ann.ask("hatch ann lettuce leaf"), "Welcome")
-  check(ann.ask("e480 unpick480 ".repeat(68)), "2,000 stitches")
-  check(ann.ask("e480 ".repeat(204)), "1,520 stitches")
-  check(ann.ask("n e480 n e480 n e480 n e480 x"), "spool would run out")
-  check(ann.ask("n e480 n e480 n e480"), "77 stitches")
-  check(ann.ask("unpick ".repeat(146)), "79 stitches")
-  check(ann.ask("n {"sew e480 ".repeat(113)}"), "Your spool ran out at 109,1,")
-  check(ann.ask("go 270,0 go 30,1 ".repeat(60)), "at 30,1")
-  check(ann.ask("knot {"𝄞".repeat(200)}"), "ann's knot")
-  check(ann.ask("rename {"a".repeat(1_017)}"), "2 to 16 letters")
-  check(ann.ask("rename{" a".repeat(509)}"), "rename NAME")
+fn connect_and_ask(port: net.Port, line: Str) -> Text {
+  var client = connect(port)
+  client.ask(line)
 }
 
-// Four snails go around each row at once, and between them they cover the ribbon.
-fn sew_in_a_crowd(port: net.Port) {
-  var crowd = List<Client>()
-  for i in 0..crowd_size {
-    var client = hatch(port, i)
-    check(client.ask("snip n5 s{i % 11}"), "You are at")
-    crowd.push(client)
-  }
-
-  lines: List<Text> = ["sew e120", "snip dip e120", "e x ".repeat(120), "e | ".repeat(120)]
-  for _ in 0..4 {
-    for i, client in crowd { client.send(lines[i / 11]) }
-    for edit client in crowd { check(client.reply(), "You are at") }
-  }
+fn unpack(ribbon: [(Str, [u8])], folder: Path) {
+  io.make_folders(folder)
+  for (name, bytes) in ribbon { io.save("{folder}/{name}", bytes) }
 }
 
 // A build from before stitches had layers saved this, after these lines:
@@ -47,9 +28,7 @@ fn sew_in_a_crowd(port: net.Port) {
 const first_ribbon = embed "first_ribbon/"
 
 fn sew_over_an_old_ribbon(port: net.Port) {
-  io.make_folders("old")
-  for (name, bytes) in first_ribbon { io.save("old/{name}", bytes) }
-
+  unpack(first_ribbon, "old")
   server = start_server(port, "1h", "old")
   var ann = connect(port), bo = connect(port)
   check(ann.ask("wake ann lettuce leaf"), "1,989 stitches")
@@ -69,9 +48,7 @@ const ribbon_before_news = embed "ribbon_before_news/"
 const unrolled_before_news: Str = embed "unrolled_before_news.txt"
 
 fn hear_only_whats_new_on_an_old_ribbon(port: net.Port) {
-  io.make_folders("quiet")
-  for (name, bytes) in ribbon_before_news { io.save("quiet/{name}", bytes) }
-
+  unpack(ribbon_before_news, "quiet")
   server = start_server(port, "1h", "quiet")
   var ann = connect(port), bo = connect(port)
   check_exactly(ann.ask("unroll"), unrolled_before_news)
@@ -101,9 +78,7 @@ fn hear_only_whats_new_on_an_old_ribbon(port: net.Port) {
 const ribbon_before_rename = embed "ribbon_before_rename/"
 
 fn trade_names_on_an_old_ribbon(port: net.Port) {
-  io.make_folders("named")
-  for (name, bytes) in ribbon_before_rename { io.save("named/{name}", bytes) }
-
+  unpack(ribbon_before_rename, "named")
   first_run = start_server(port, "1h", "named")
   var ann = connect(port), bo = connect(port)
   check(ann.ask("wake ann lettuce leaf"), "Welcome, ann.")
@@ -170,18 +145,41 @@ fn wake_as_a_name_changes_hands(port: net.Port) {
   stop_server(server)
 }
 
-fn connect_and_ask(port: net.Port, line: Str) -> Text {
-  var client = connect(port)
-  client.ask(line)
+const crowd_size = 44
+
+// Each line is as long as a line may be.
+fn send_costliest_lines(port: net.Port) {
+  var ann = connect(port)
+  check(ann.ask("hatch ann lettuce leaf"), "Welcome")
+  check(ann.ask("e480 unpick480 ".repeat(68)), "2,000 stitches")
+  check(ann.ask("e480 ".repeat(204)), "1,520 stitches")
+  check(ann.ask("n e480 n e480 n e480 n e480 x"), "spool would run out")
+  check(ann.ask("n e480 n e480 n e480"), "77 stitches")
+  check(ann.ask("unpick ".repeat(146)), "79 stitches")
+  check(ann.ask("n {"sew e480 ".repeat(113)}"), "Your spool ran out at 109,1,")
+  check(ann.ask("go 270,0 go 30,1 ".repeat(60)), "at 30,1")
+  check(ann.ask("knot {"𝄞".repeat(200)}"), "ann's knot")
+  check(ann.ask("rename {"a".repeat(1_017)}"), "2 to 16 letters")
+  check(ann.ask("rename{" a".repeat(509)}"), "rename NAME")
 }
 
-fn main() {
-  port = settings.port("PORT") else panic("PORT isn't set")
-  sew_over_an_old_ribbon(port)
-  hear_only_whats_new_on_an_old_ribbon(port)
-  trade_names_on_an_old_ribbon(port)
-  wake_as_a_name_changes_hands(port)
+// Four snails go around each row at once, and between them they cover the ribbon.
+fn sew_in_a_crowd(port: net.Port) {
+  var crowd = List<Client>()
+  for i in 0..crowd_size {
+    var client = hatch(port, i)
+    check(client.ask("snip n5 s{i % 11}"), "You are at")
+    crowd.push(client)
+  }
 
+  lines: List<Text> = ["sew e120", "snip dip e120", "e x ".repeat(120), "e | ".repeat(120)]
+  for _ in 0..4 {
+    for i, client in crowd { client.send(lines[i / 11]) }
+    for edit client in crowd { check(client.reply(), "You are at") }
+  }
+}
+
+fn cover_the_ribbon_and_kill_it(port: net.Port) {
   first_run = start_server(port, "1h")
   send_costliest_lines(port)
   sew_in_a_crowd(port)
@@ -207,4 +205,13 @@ fn main() {
   check(guest.ask("unroll 1 color"), ribbon.cut_last('\n').0)
   check(guest.ask("unroll 2 letters"), "10 {"c".repeat(60)}")
   stop_server(third_run)
+}
+
+fn main() {
+  port = settings.port("PORT") else panic("PORT isn't set")
+  sew_over_an_old_ribbon(port)
+  hear_only_whats_new_on_an_old_ribbon(port)
+  trade_names_on_an_old_ribbon(port)
+  wake_as_a_name_changes_hands(port)
+  cover_the_ribbon_and_kill_it(port)
 }
