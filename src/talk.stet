@@ -112,19 +112,21 @@ fn serve_snail(edit connection: listener.Connection, session: awake.Session) {
 
   connection.idle_timeout = forever  // A snail may just sit. TCP keepalive drops a dead client.
   loop {
-    notices = session.take_notices()
-      else return say(edit connection, "Your snail has been woken somewhere else.")
-    for notice in notices { say(edit connection, "* {notice}") }
+    if session.is_displaced() {
+      return say(edit connection, "Your snail has been woken somewhere else.")
+    }
+
+    for notice in session.take_notices() { say(edit connection, "* {notice}") }
 
     connection.mark_idle()
     line = read_line_or_notices(edit connection, session) else continue
     for _ in 0..line.turns(session.snail) {
-      wait_for_turn(edit connection, Str(session.snail), () => session.is_current())
+      wait_for_turn(edit connection, Str(session.snail), () => not session.is_displaced())
     }
 
     match answer_snail(session, line) {
       some(reply) => say(edit connection, reply)
-      none => if session.is_current() { return say(edit connection, farewell) }
+      none => if not session.is_displaced() { return say(edit connection, farewell) }
     }
   }
 }
@@ -133,8 +135,8 @@ fn serve_snail(edit connection: listener.Connection, session: awake.Session) {
 fn read_line_or_notices(edit connection: listener.Connection, session: awake.Session) -> Line? {
   arrived = connection.read_line_or(
     max_line_size,
-    session.notice_key(),
-    () => session.has_notices(),
+    awake.bell_of(session.snail),
+    () => session.has_notices() or session.is_displaced(),
   ) catch :too_long {
     skip_long_line(edit connection, session)
     return :unreadable(too_long)
@@ -151,8 +153,8 @@ fn skip_long_line(edit connection: listener.Connection, session: awake.Session) 
     connection.skip(max_line_size)
     _ = connection.read_line_or(
       max_line_size,
-      session.notice_key(),
-      () => not session.is_current(),
+      awake.bell_of(session.snail),
+      () => session.is_displaced(),
     ) catch :too_long {
       continue
     }
@@ -173,7 +175,7 @@ fn answer_snail(session: awake.Session, line: Line) -> Text? {
     match e {
       Refusal(refusal) => refusal.message()
       error.Error(failure) => {
-        if failure.had_no_effect() and not session.is_current() { return none }
+        if failure.had_no_effect() and session.is_displaced() { return none }
 
         // A save that was cut short may yet reach the disk, and mustn't do so after the hold ends.
         if not failure.had_no_effect() { world.wait_for_saves(session.snail) }
