@@ -4,17 +4,16 @@ import net
 import tasks
 import server/account
 import server/listener
-import server/rate
 import ./awake
 import ./commands
+import ./failures { contained, explain }
 import ./help
+import ./line_limit { count_turns, wait_for_turn }
 import ./protocol { max_line_size, Request }
 import ./refusal { Refusal }
 import ./sign_in
-import ./snail
 import ./snail_id { SnailId }
-import ./ribbon
-import ./world { database }
+import ./world
 
 pub const options: listener.Options = listener.Options {
   idle_timeout: 5m,
@@ -24,9 +23,6 @@ pub const options: listener.Options = listener.Options {
   memory_per_connection: 256 << 10,
   limits: tasks.Limits { cpu: :per_slice(10s), memory: account.hash_memory_bytes + (16 << 20) },
 }
-
-// A faster client is made to wait, so that it can't hog the loom or flood a neighbor with tugs.
-const line_rate = rate.Rate { name: "lines", n: 10, per: 1s, burst: 200 }
 
 const too_long = "That line is too long, so none of it was done."
 const farewell = "You draw into your shell. The ribbon will keep."
@@ -120,7 +116,8 @@ fn serve_snail(edit connection: listener.Connection, session: awake.Session) {
 
     connection.mark_idle()
     line = read_line_or_notices(edit connection, session) else continue
-    for _ in 0..line.turns(session.snail) {
+    turns = if line is :request(request) { count_turns(session.snail, request) } else { 1 }
+    for _ in 0..turns {
       wait_for_turn(edit connection, Str(session.snail), () => not session.is_displaced())
     }
 
@@ -183,42 +180,6 @@ fn answer_snail(session: awake.Session, line: Line) -> Text? {
       }
     }
   }
-}
-
-// A line takes a turn for each lap's worth of work in it, since one can hold hundreds of laps.
-fn Line.turns(self, id: SnailId) -> Int {
-  :request(:moves(moves)) = self else return 1
-  crawling = snail.count_steps(database.state().spot_of(id), moves)
-
-  // Each one looks through all of her stitches.
-  unpicking = moves.count(move => move is :unpick(_)) * (ribbon.lap / 10)
-  max((crawling + unpicking) / ribbon.lap, 1)
-}
-
-// It gives up, and takes no turn, once the line isn't wanted.
-fn wait_for_turn(edit connection: listener.Connection, who: Str, is_wanted: fn() -> Bool) {
-  while is_wanted() and not rate.spend(line_rate, who, 1) {
-    connection.flush()
-    if tasks.sleep(100ms) is not :woke { fail listener.EndReason.aborted }
-  }
-}
-
-// When memory is nearly full, the runtime stops any task that needs much of it. This makes that a
-// failure of `work` alone, so that the connection is still there to say so.
-inline fn contained<T: Copy + Owned, E: Copy>(work: concurrent fn() -> T fails E) -> T {
-  tasks.isolated(work) catch tasks.StopReport(report) {
-    if report.had_side_effect { fail error.outcome_unknown("it was stopped", :stopped, :app) }
-    fail error.failed("it was stopped", :stopped, :app)
-  }
-}
-
-fn explain(failure: error.Error) -> Text {
-  Log.line("a command failed: {failure}")
-  if failure.had_no_effect() {
-    return "The loom is stuck, and nothing was done. Try again later."
-  }
-
-  "The loom is stuck, and that may or may not have been done. Look before you try again."
 }
 
 // A blank line follows each reply.

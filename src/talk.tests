@@ -3,6 +3,7 @@ import system { FakeDisk }
 import server/saved_state
 import server/saved_state_disk
 import ./awake { Awake }
+import ./world { database }
 
 with Awake = awake.new(), Fs, Disk, FileInfo, FileControl = FakeDisk.new()
 
