@@ -17,9 +17,12 @@ import ./world { database, save_for }
 
 const no_news = "No news."
 
-// Returns none if the player is leaving.
-pub fn answer(id: SnailId, request: Request) -> Text? {
-  match request {
+// A request is cut off if its waits are canceled before it has anything to tell, or has saved
+// anything. Only `news` can be.
+pub type Answer = reply(Text) | quit | cut_off
+
+pub fn answer(id: SnailId, request: Request) -> Answer {
+  text: Text = match request {
     :hatch(_, _) | :wake(_, _) => fail Refusal.already_awake
     :rename(name) => rename(id, name)
     :moves(moves) => play(id, moves)
@@ -32,11 +35,13 @@ pub fn answer(id: SnailId, request: Request) -> Text? {
     :name_motif(title) => name_motif(id, title)
     :show_motif(number) => gallery.show(database.state(), number, database.state().snail(id).lens)
     :list_motifs(latest) => gallery.list(database.state(), latest)
-    :news => hear_news(id)
+    :news => hear_news(id) else return :cut_off
     :news_again => database.state().bookmarks.of(id).last_reply else no_news
     :help => help.commands
-    :quit => none
+    :quit => return :quit
   }
+
+  :reply(text)
 }
 
 pub fn welcome(id: SnailId) -> Text {
@@ -55,8 +60,7 @@ fn rename(id: SnailId, name: Name) -> Text {
 }
 
 // Finding news takes longer the more has been sewn since she asked. So it's done outside the change
-// that marks it as heard, and others go on meanwhile. Returns none if her connection is being
-// ended.
+// that marks it as heard, and others go on meanwhile. Returns none if it's cut off.
 fn hear_news(id: SnailId) -> Text? {
   loop {
     saved = database.state()

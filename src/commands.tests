@@ -25,7 +25,8 @@ fn gather_crowd(size: Size, lines: [Text]) {
 }
 
 fn ask(line: Str) -> Text {
-  answer("bo", protocol.parse(line)) else panic("he isn't leaving")
+  :reply(text) = answer("bo", protocol.parse(line)) else panic("he isn't leaving")
+  text
 }
 
 const long_knot: Text = "knot {"𝄞".repeat(200)}"

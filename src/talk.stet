@@ -1,4 +1,9 @@
 // Handles one connection, first as a guest's and then as a snail's.
+//
+// It can end in three ways:
+// - A guest's line is answered with `:close`.
+// - `serve_snail` returns an `Ending`, and she's sent its `last_words`.
+// - The listener ends it, such as when the client hangs up, and calls `send_goodbye`.
 import error
 import net
 import tasks
@@ -31,14 +36,27 @@ const try_later = "She can't be woken just now. Try again in a little while."
 // What a snail has typed.
 type Line = request(Request) | unreadable(why: Text)
 
-// What to do after a line.
-type Next = reply(Text) | close(Text) | become(SnailId)
+// What to do after a guest's line, and after a snail's.
+type GuestNext = reply(Text) | close(Text) | become(SnailId)
+type SnailNext = reply(Text) | end(Ending)
+
+// Why the server hangs up on a snail.
+type Ending =
+  | quit       // She asked to leave.
+  | displaced  // She has been woken on another connection.
+  | canceled   // The listener canceled her line partway, as it may when the server stops.
+
+table last_words(ending: Ending) -> Str {
+  :quit or :canceled => farewell
+  :displaced         => "Your snail has been woken somewhere else."
+}
 
 pub fn handle_connection(edit connection: listener.Connection) {
   say(edit connection, help.greeting)
-  (session, first_reply) = serve_guest(edit connection) else return
-  say(edit connection, first_reply)
-  serve_snail(edit connection, session)
+  (session, welcome) = serve_guest(edit connection) else return
+  say(edit connection, welcome)
+  ending = serve_snail(edit connection, session)
+  say(edit connection, last_words(ending))
 }
 
 // Returns a snail's session and her welcome, or none if the guest is leaving.
@@ -54,7 +72,7 @@ fn serve_guest(edit connection: listener.Connection) -> (awake.Session, Text)? {
     next = answer_guest(connection, protocol.parse(line)) catch e {
       match e {
         // This may be some other protocol, whose later lines mustn't run as commands.
-        Refusal(:unknown_word) => Next.close("That's no command. Connect again, and try: help")
+        Refusal(:unknown_word) => GuestNext.close("That's no command. Connect again, and try: help")
         Refusal(refusal) => :reply(refusal.message())
         error.Error(failure) => :reply(explain(failure))
       }
@@ -68,7 +86,7 @@ fn serve_guest(edit connection: listener.Connection) -> (awake.Session, Text)? {
       }
       :become(id) => {
         session = arrival.session(id)
-        if session.take_over() and welcome(id) is some(text) { return (session, text) }
+        if admit(session) is some(welcome) { return (session, welcome) }
         _ = take session
         say(edit connection, try_later)
       }
@@ -76,15 +94,17 @@ fn serve_guest(edit connection: listener.Connection) -> (awake.Session, Text)? {
   }
 }
 
-// Returns none if there's no room to work it out.
-fn welcome(id: SnailId) -> Text? {
-  contained(() => commands.welcome(id)) catch failure {
+// Takes the snail over, and returns her welcome. Returns none if her earlier line is stuck on its
+// way to the disk, or if there's no room to work the welcome out.
+fn admit(session: awake.Session) -> Text? {
+  if not session.take_over() { return none }
+  contained(() => commands.welcome(session.snail)) catch failure {
     Log.line("a snail couldn't be woken: {failure}")
     none
   }
 }
 
-fn answer_guest(connection: listener.Connection, request: Request) -> Next {
+fn answer_guest(connection: listener.Connection, request: Request) -> GuestNext {
   match request {
     :hatch(name, password) => :become(sign_in.hatch(connection, name, password))
     :wake(name, password) => match sign_in.wake(connection, name, password) {
@@ -99,7 +119,7 @@ fn answer_guest(connection: listener.Connection, request: Request) -> Next {
   }
 }
 
-fn serve_snail(edit connection: listener.Connection, session: awake.Session) {
+fn serve_snail(edit connection: listener.Connection, session: awake.Session) -> Ending {
   // A connection acts for a snail only if she's still its own once it has waited its turn.
   claim before commands.answer(_, _) {
     (last awake.Awake.hold returned true)
@@ -108,10 +128,7 @@ fn serve_snail(edit connection: listener.Connection, session: awake.Session) {
 
   connection.idle_timeout = forever  // A snail may just sit. TCP keepalive drops a dead client.
   loop {
-    if session.is_displaced() {
-      return say(edit connection, "Your snail has been woken somewhere else.")
-    }
-
+    if session.is_displaced() { return :displaced }
     for notice in session.take_notices() { say(edit connection, "* {notice}") }
 
     connection.mark_idle()
@@ -122,13 +139,13 @@ fn serve_snail(edit connection: listener.Connection, session: awake.Session) {
     }
 
     match answer_snail(session, line) {
-      some(reply) => say(edit connection, reply)
-      none => if not session.is_displaced() { return say(edit connection, farewell) }
+      :reply(text) => say(edit connection, text)
+      :end(ending) => return ending
     }
   }
 }
 
-// Returns none if there are notices to send first.
+// Returns none if there are notices to send first, or if the session has been displaced.
 fn read_line_or_notices(edit connection: listener.Connection, session: awake.Session) -> Line? {
   arrived = connection.read_line_or(
     max_line_size,
@@ -160,26 +177,41 @@ fn skip_long_line(edit connection: listener.Connection, session: awake.Session) 
   }
 }
 
-// Returns none if the player is leaving, or if the line is dropped since she has woken elsewhere.
-fn answer_snail(session: awake.Session, line: Line) -> Text? {
-  _hold = try session.hold()
+fn answer_snail(session: awake.Session, line: Line) -> SnailNext {
+  _hold = session.hold() else return :end(:displaced)
   request = match line {
-    :unreadable(why) => return why
+    :unreadable(why) => return :reply(why)
     :request(request) => request
   }
 
-  session.until_displaced(() => contained(() => commands.answer(session.snail, request))) catch e {
-    match e {
-      Refusal(refusal) => refusal.message()
-      error.Error(failure) => {
-        if failure.had_no_effect() and session.is_displaced() { return none }
-
-        // A save that was cut short may yet reach the disk, and mustn't do so after the hold ends.
-        if not failure.had_no_effect() { world.wait_for_saves(session.snail) }
-        explain(failure)
-      }
+  answer = session.until_displaced(() => {
+    contained(() => commands.answer(session.snail, request))
+  }) catch e {
+    return match e {
+      Refusal(refusal) => :reply(refusal.message())
+      error.Error(failure) => after_failure(session, failure)
     }
   }
+
+  after_answer(answer, session.is_displaced())
+}
+
+// A line that was carried out gets its reply, even if she has woken elsewhere meanwhile.
+table after_answer(answer: commands.Answer, is_displaced: Bool) -> SnailNext {
+  :reply(text)      | _     => :reply(text)
+  :quit or :cut_off | true  => :end(:displaced)
+  :quit             | false => :end(:quit)
+  :cut_off          | false => :end(:canceled)
+}
+
+// Waking her elsewhere cancels a line's waits, which can make it fail. If it had done nothing by
+// then, it's dropped with no reply.
+fn after_failure(session: awake.Session, failure: error.Error) -> SnailNext {
+  if failure.had_no_effect() and session.is_displaced() { return :end(:displaced) }
+
+  // A save that was cut short may yet reach the disk, and mustn't do so after the hold ends.
+  if not failure.had_no_effect() { world.wait_for_saves(session.snail) }
+  :reply(explain(failure))
 }
 
 // A blank line follows each reply.

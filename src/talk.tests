@@ -11,6 +11,8 @@ with Awake = awake.new(), Fs, Disk, FileInfo, FileControl = FakeDisk.new()
 test "a welcome that's stopped doesn't take its connection with it" {
   sim.allow_panics(1)
   with saved_state.Store = saved_state_disk.open_in(database, "data", world.store_options) {
-    expect welcome("nobody") is none
+    session = awake.arrive().session("nobody")
+    expect session.take_over()
+    expect admit(session) is none
   }
 }
