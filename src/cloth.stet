@@ -3,6 +3,7 @@
 import server/store
 import ./ancient { Age }
 import ./dye { Dye }
+import ./piles
 import ./refusal { Refusal }
 import ./ribbon { Across, Along, Spot, Steps }
 import ./serial { Serial, Serials }
@@ -252,24 +253,13 @@ pub fn Cloth.stitches_at(self, spot: Spot) -> List<(Stitch, Thread)> {
   found
 }
 
-// The top thread of each pile. At a buried thread the walk starts again from the next pile, so that
-// a deep one costs no more than a shallow one.
+// The top thread of each pile that was worked from this spot.
 fn Cloth.tops_worked_from(self, spot: Spot) -> List<(Pile, Thread)> {
-  var tops = List<(Pile, Thread)>(), is_done = false
-  while not is_done {
-    is_done = true
-    for row in @threads.all().under((spot.along, spot.across)).before(tops.last()?.0).reversed() {
-      pile = pile_at(row.key())
-      if pile == tops.last()?.0 {
-        is_done = false
-        break
-      }
-
-      tops.push((pile, row.value()))
-    }
-  }
-
-  tops
+  piles.tops<Key, Thread, Pile, Thread>(
+    pile => @threads.all().under((spot.along, spot.across)).before(pile),
+    pile_at,
+    thread => copy thread,
+  )
 }
 
 // What `is_changed_only_by` means, for every row. It's in this form that a proof follows it

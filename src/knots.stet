@@ -1,5 +1,6 @@
 // Notes tied in knots. A knot goes through the cloth, so it can be read from either face.
 import server/store
+import ./piles
 import ./refusal { Refusal }
 import ./ribbon { Across, Along, Spot, Steps }
 import ./serial { Serial, Serials }
@@ -50,6 +51,11 @@ fn pile_of(spot: Spot) -> Pile {
 }
 
 fn key_at(pile: Pile, layer: Int) -> Key { (pile.0, pile.1, layer) }
+
+fn pile_at(key: Key) -> Pile {
+  (along, across, _) = key
+  (along, across)
+}
 
 pub spec fn Knots.knot(self, spot: Spot, layer: Int) -> Knot? {
   @tied.row(key_at(pile_of(spot), layer))
@@ -154,19 +160,18 @@ pub fn Knots.untie(edit self, maker: SnailId, spot: Spot) {
   @tied.remove(key)
 }
 
-// The spots at `along` that have a knot, each with its latest one's serial. The walk starts again
-// for each, so that a deep pile costs no more than a shallow one.
+// The spots at `along` that have a knot, each with its latest one's serial.
 pub fn Knots.tops_at(self, along: Along) -> List<(Spot, Serial)> {
-  var tops = List<(Spot, Serial)>(), pile: Pile? = none
-  loop {
-    rest = @tied.all().under(along % ribbon.length).before(pile)
-    row = rest.reversed().first() else return tops
-    spot = Spot { along: row.key().0, across: row.key().1 }
-    pile = pile_of(spot)
-    tops.push(
-      (if spot.along == along { spot } else { spot.beneath() }, row.read(knot => knot.serial))
-    )
-  }
+  tops = piles.tops<Key, Knot, Pile, Serial>(
+    pile => @tied.all().under(along % ribbon.length).before(pile),
+    pile_at,
+    knot => knot.serial,
+  )
+
+  tops.map((((first_along, across), serial)) => {
+    spot = Spot { along: first_along, across }
+    (if spot.along == along { spot } else { spot.beneath() }, serial)
+  })
 }
 
 // The spots within `reach` steps that have a knot, from west to east and then north to south.
