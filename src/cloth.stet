@@ -15,17 +15,25 @@ pub const spool_size = 2_000
 
 pub data Thread { maker: SnailId, dye: Dye, sewn: Age = Age {}, serial: Serial = 0 }
 
-// The spot that a stitch was worked from, its slant's glyph there, and 1 if it runs underneath.
-type Pile = (Along, Across, u8, u8)
+// How a thread lies on the face that it was worked from. Keys are saved, so these can't change.
+type LieCode = u8
+const sewn_through: LieCode = 0
+const run_underneath: LieCode = 1
+
+// The spot that a stitch was worked from, its slant's glyph there, and how it lies.
+type Pile = (Along, Across, u8, LieCode)
 
 // A pile and a layer in it. Later thread is on a higher layer, and unpicking may leave gaps.
-type Key = (Along, Across, u8, u8, Int)
+type Key = (Along, Across, u8, LieCode, Int)
 
 // A maker and a pile, in an order that keeps her stitches together, and within them those that go
 // through one column.
-type OwnKey = (SnailId, u8, Along, Across, u8)
+type OwnKey = (SnailId, LieCode, Along, Across, u8)
 
-fn own_key(maker: SnailId, pile: Pile) -> OwnKey { (maker, pile.3, pile.0, pile.1, pile.2) }
+fn own_key(maker: SnailId, pile: Pile) -> OwnKey {
+  (along, across, glyph, lie) = pile
+  (maker, lie, along, across, glyph)
+}
 
 data ThreadIndexes { own: store.Index<OwnKey>, serial: store.Index<Int> }
 
@@ -53,21 +61,32 @@ fn pile_of(stitch: Stitch) -> Pile {
     worked.spot.along,
     worked.spot.across,
     worked.slant.glyph,
-    if worked.lie is :front { 0 } else { 1 },
+    if worked.lie is :front { sewn_through } else { run_underneath },
   )
 }
 
 fn stitch_of(pile: Pile) -> Stitch {
+  (along, across, glyph, lie) = pile
   Stitch {
-    spot: Spot { along: pile.0, across: pile.1 },
-    slant: Slant.all.first_where(slant => slant.glyph == pile.2) else panic("`pile_of` made it"),
-    lie: if pile.3 == 0 { :front } else { :underneath },
+    spot: Spot { along, across },
+    slant: Slant.all.first_where(slant => slant.glyph == glyph) else panic("`pile_of` made it"),
+    lie: if lie == sewn_through { :front } else { :underneath },
   }
 }
 
+// It's one expression, since the proofs about layers don't go through if the pile is taken apart.
 fn key_at(pile: Pile, layer: Int) -> Key { (pile.0, pile.1, pile.2, pile.3, layer) }
 
-fn pile_at(key: Key) -> Pile { (key.0, key.1, key.2, key.3) }
+fn pile_at(key: Key) -> Pile {
+  (along, across, glyph, lie, _) = key
+  (along, across, glyph, lie)
+}
+
+// Where its maker stood.
+fn spot_at(key: Key) -> Spot {
+  (along, across, _, _, _) = key
+  Spot { along, across }
+}
 
 pub spec fn Cloth.thread(self, stitch: Stitch, layer: Int) -> Thread? {
   @threads.row(key_at(pile_of(stitch), layer))
@@ -106,7 +125,11 @@ pub fn Cloth.count_sewn(self, maker: SnailId, center: Along, reach: Steps) -> In
 }
 
 fn Cloth.count_between(self, maker: SnailId, west: Along, east: Along) -> Int {
-  @threads.all_by(it => it.own).from((maker, 0, west)).through((maker, 0, east)).count()
+  @threads
+    .all_by(it => it.own)
+    .from((maker, sewn_through, west))
+    .through((maker, sewn_through, east))
+    .count()
 }
 
 // Each of `maker`'s stitches, as she saw it when she sewed it.
@@ -120,8 +143,7 @@ pub fn Cloth.stitches_of(self, maker: SnailId) -> List<(Stitch, Serial)> {
 // spot is where its maker stood.
 pub fn Cloth.scan_after(self, serial: Serial, visit: fn(Spot, Thread) -> Bool) {
   for row in @threads.all_by(it => it.serial).after(serial) {
-    key = row.key()
-    if not row.read(thread => visit(Spot { along: key.0, across: key.1 }, thread)) { return }
+    if not row.read(thread => visit(spot_at(row.key()), thread)) { return }
   }
 }
 
@@ -151,7 +173,8 @@ pub fn Cloth.sew(edit self, stitch: Stitch, take thread: Thread) {
   if @has_own(thread.maker, pile) { return }
   if @spool_left(thread.maker) <= 0 { fail Refusal.spool_empty }
   top = @threads.all().under(pile).reversed().limit(1).keys().first()
-  @threads.insert(key_at(pile, if top is some(key) { key.4 + 1 } else { 0 }), thread)
+  layer = if top is some((_, _, _, _, top_layer)) { top_layer + 1 } else { 0 }
+  @threads.insert(key_at(pile, layer), thread)
 }
 
 fn Cloth.has_own(self, maker: SnailId, pile: Pile) -> Bool {
@@ -181,7 +204,7 @@ pub fn Cloth.unpick(edit self, maker: SnailId, spot: Spot, reach: Steps) {
   }
 
   for key in @threads.all_by(it => it.own).under(maker).keys() {
-    worked_from = Spot { along: key.0, across: key.1 }
+    worked_from = spot_at(key)
     if min(spot.distance(worked_from), spot.distance(worked_from.beneath())) <= reach {
       @threads.remove(key)
     }
@@ -215,7 +238,8 @@ fn Cloth.redye_column(edit self, along: Along, now: Age) {
   claim every key: Key {
     match (old @threads).row(key) {
       none => @threads.row(key) is none
-      some(was) => @threads.row(key) == if key.0 == along { was.redyed(now) } else { was }
+      some(was) => @threads.row(key)
+        == if spot_at(key).along == along { was.redyed(now) } else { was }
     }
   }
 

@@ -25,11 +25,19 @@ type Pile = (Along, Across)
 // A pile and a layer in it. A later knot is on a higher layer, and untying may leave gaps.
 type Key = (Along, Across, Int)
 
-data KnotIndexes { own: store.Index<(SnailId, Along, Across)>, serial: store.Index<Int> }
+// A maker and a pile, in an order that keeps her knots together.
+type OwnKey = (SnailId, Along, Across)
+
+fn own_key(maker: SnailId, pile: Pile) -> OwnKey {
+  (along, across) = pile
+  (maker, along, across)
+}
+
+data KnotIndexes { own: store.Index<OwnKey>, serial: store.Index<Int> }
 
 KnotIndexes is store.Indexes<Key, Knot> {
   fn add_keys(edit self, key: Key, knot: Knot) {
-    @own.add_unique((knot.maker, key.0, key.1))
+    @own.add_unique(own_key(knot.maker, pile_at(key)))
     @serial.add(knot.serial)
   }
 }
@@ -50,6 +58,7 @@ fn pile_of(spot: Spot) -> Pile {
   (first.along, first.across)
 }
 
+// It's one expression, since the proofs about layers don't go through if the pile is taken apart.
 fn key_at(pile: Pile, layer: Int) -> Key { (pile.0, pile.1, layer) }
 
 fn pile_at(key: Key) -> Pile {
@@ -108,8 +117,8 @@ pub fn Knots.first_after(
   found
 }
 
-fn Knots.own_key(self, maker: SnailId, pile: Pile) -> Key? {
-  @tied.find(it => it.own, (maker, pile.0, pile.1))?.0
+fn Knots.find_own(self, maker: SnailId, pile: Pile) -> Key? {
+  @tied.find(it => it.own, own_key(maker, pile))?.0
 }
 
 // Ties a knot over any that others have there.
@@ -134,10 +143,11 @@ pub fn Knots.tie(edit self, spot: Spot, knot: Knot) {
   }
 
   pile = pile_of(spot)
-  if @own_key(knot.maker, pile) is not none { fail Refusal.knot_in_the_way }
+  if @find_own(knot.maker, pile) is not none { fail Refusal.knot_in_the_way }
   if @count_of(knot.maker) >= max_knots_each { fail Refusal.too_many_knots }
   top = @tied.all().under(pile).reversed().limit(1).keys().first()
-  @tied.insert(key_at(pile, if top is some(key) { key.2 + 1 } else { 0 }), knot)
+  layer = if top is some((_, _, top_layer)) { top_layer + 1 } else { 0 }
+  @tied.insert(key_at(pile, layer), knot)
 }
 
 pub fn Knots.untie(edit self, maker: SnailId, spot: Spot) {
@@ -152,7 +162,7 @@ pub fn Knots.untie(edit self, maker: SnailId, spot: Spot) {
     }
   }
 
-  key = @own_key(maker, pile_of(spot)) else {
+  key = @find_own(maker, pile_of(spot)) else {
     if @count_at(spot) == 0 { fail Refusal.no_knot }
     fail Refusal.not_your_knot
   }
