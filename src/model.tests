@@ -497,7 +497,7 @@ test "knots and crosses that pile up on one spot agree with the model" (seed: u6
 
     looks = model.looks()
     for place in [(1, 4), under((1, 4))] {
-      glyph = Char(world.stretch(place.0, 1).rows[place.1].glyphs[0])
+      glyph = Char(world.picture(place.0, 1).rows[place.1].glyphs[0])
       expect glyph == (looks.get(place)?.glyph else ' ')
     }
   }

@@ -310,7 +310,7 @@ pub fn Motifs.name(edit self, side: Side, cloth: Cloth, snails: Snails, lap: Int
 }
 
 fn portrait(side: Side, cloth: Cloth) -> Picture {
-  picture.of(cloth, ribbon.around(side.center - reach), 2 * reach + 1)
+  picture.of_thread(cloth, ribbon.around(side.center - reach), 2 * reach + 1)
 }
 
 // The numbers of the latest few motifs that take in this place.

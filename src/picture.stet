@@ -1,6 +1,7 @@
 // Pictures of the ribbon: what each spot looks like, and how that's put on a player's screen.
 import ./cloth { Cloth, Thread }
 import ./dye { Dye }
+import ./knots { Knots }
 import ./ribbon { Along, Spot }
 import ./serial { Serial }
 import ./stitch { Slant, Stitch }
@@ -14,47 +15,62 @@ pub data Row { glyphs: List<u8> = [], dyes: List<u8> = [] }
 // A stretch of the ribbon, from edge to edge. Its first column is at `start`.
 pub data Picture { start: Along, columns: Size, rows: List<Row> }
 
-pub fn of(cloth: Cloth, start: Along, columns: Size) -> Picture {
-  var rows = List<Row>()
-  for across in 0..ribbon.width {
-    var row = Row {}
-    for column in 0..columns {
-      stitches = cloth.stitches_at(Spot { along: ribbon.around(start + column), across })
-      shown = showing(stitches)
-      row.glyphs.push(if stitches.is_empty() { ' ' } else { glyph(shown) })
-      row.dyes.push(if shown is [(_, thread), ..] { thread.dye.code } else { ' ' })
-    }
+// What's drawn on one spot.
+data Mark { glyph: u8, dye: u8 = ' ' }
 
-    rows.push(row)
+// The thread and the knots.
+pub fn of(cloth: Cloth, knots: Knots, start: Along, columns: Size) -> Picture {
+  var rows = List.filled(ribbon.width, Row {})
+  for column in 0..columns {
+    along = ribbon.around(start + column)
+    tied = knots.tops_at(along)
+    for across in 0..ribbon.width {
+      spot = Spot { along, across }
+      latest_knot = tied.first_where(((place, _)) => place == spot).map(((_, serial)) => serial)
+      mark = mark_of(cloth.stitches_at(spot), latest_knot)
+      edit row = rows[across]
+      row.glyphs.push(mark.glyph)
+      row.dyes.push(mark.dye)
+    }
   }
 
   Picture { start, columns, rows }
 }
 
-// Those of a spot's stitches that can be seen.
-fn showing(stitches: [(Stitch, Thread)]) -> List<(Stitch, Thread)> {
-  // A cross covers what's under it, so that a rose stays tidy on the face that it was sewn from.
+// The same with no knots, as a motif keeps it.
+pub fn of_thread(cloth: Cloth, start: Along, columns: Size) -> Picture {
+  of(cloth, Knots.new(), start, columns)
+}
+
+// What a spot looks like, given each of its stitches with the thread that's on top.
+fn mark_of(stitches: [(Stitch, Thread)], latest_knot: Serial?) -> Mark {
+  // A cross covers other thread, so that a rose stays tidy on the face that it was sewn from.
   cross =
     stitches.filter(((stitch, _)) => stitch.lie is :front and stitch.slant is :rising | :falling)
-  if cross.size == 2 { return cross }
-  stitches.filter(((stitch, _)) => stitch.lie is not :underneath)
+  has_cross = cross.size == 2
+
+  // It covers knots too, if both of its threads came after them.
+  if latest_knot is some(tied) {
+    is_covered = has_cross and cross.all(((_, thread)) => thread.serial > tied)
+    if not is_covered { return Mark { glyph: 'o' } }
+  }
+
+  if stitches.is_empty() { return Mark { glyph: ' ' } }
+  if has_cross { return mark_of_showing(cross) }
+  mark_of_showing(stitches.filter(((stitch, _)) => stitch.lie is not :underneath))
 }
 
-// Whether a cross that's sewn from this face shows here, with both threads later than `serial`.
-pub fn is_crossed_after(cloth: Cloth, spot: Spot, serial: Serial) -> Bool {
-  [Slant.rising, Slant.falling].all(slant => {
-    cloth.top_threads(Stitch { spot, slant, lie: :front }, 1) is [top] and top.serial > serial
-  })
-}
-
-fn glyph(shown: [(Stitch, Thread)]) -> u8 {
-  match Slant.all.filter(slant => shown.any(((stitch, _)) => stitch.slant == slant)) {
-    [] => '.'
+// The color is the first thread's. If none shows, there's just the pucker of those underneath.
+fn mark_of_showing(shown: [(Stitch, Thread)]) -> Mark {
+  [(_, first), ..] = shown else return Mark { glyph: '.' }
+  glyph: u8 = match Slant.all.filter(slant => shown.any(((stitch, _)) => stitch.slant == slant)) {
     [slant] => slant.glyph
     [:rising, :falling] => 'x'
     [:flat, :upright] => '+'
     else => '*'
   }
+
+  Mark { glyph, dye: first.dye.code }
 }
 
 // Draws something on top of the thread, if its spot is in the picture.

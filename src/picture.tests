@@ -21,13 +21,13 @@ fn sampler() -> Cloth {
 }
 
 test "what's tidy on one face is a tangle on the other" {
-  expect of(sampler(), 0, 6).draw(:plain).lines()[1] == ` 0 /.x+ x`
-  expect of(sampler(), 240, 6).draw(:plain).lines()[11] == `10 \\*+ \`
+  expect of_thread(sampler(), 0, 6).draw(:plain).lines()[1] == ` 0 /.x+ x`
+  expect of_thread(sampler(), 240, 6).draw(:plain).lines()[11] == `10 \\*+ \`
 }
 
 test "a lens shows dyes as letters or as colors" {
-  expect of(sampler(), 0, 3).draw(:letters).lines()[1] == " 0 w.w"
-  expect of(sampler(), 0, 2).draw(:color).lines()[1] == " 0 \u{1b}[38;5;33m/\u{1b}[0m."
+  expect of_thread(sampler(), 0, 3).draw(:letters).lines()[1] == " 0 w.w"
+  expect of_thread(sampler(), 0, 2).draw(:color).lines()[1] == " 0 \u{1b}[38;5;33m/\u{1b}[0m."
 }
 
 test "where threads share a spot, the color is that of one sewn from this face" {
@@ -35,7 +35,7 @@ test "where threads share a spot, the color is that of one sewn from this face" 
   sew(edit cloth, 0, Slant.all, each(:back, :loose, :underneath))
   stitch = Stitch { spot: Spot { along: 0, across: 0 }, slant: each(Slant.all), lie: :front }
   cloth.sew(stitch, Thread { maker: "bo", dye: :fern })
-  expect of(cloth, 0, 1).draw(:letters).lines()[1] == " 0 f"
+  expect of_thread(cloth, 0, 1).draw(:letters).lines()[1] == " 0 f"
 }
 
 test "a cross keeps its own color over the stem that it hides" {
@@ -43,7 +43,7 @@ test "a cross keeps its own color over the stem that it hides" {
   stem = Stitch { spot: Spot { along: 0, across: 0 }, slant: :flat, lie: :front }
   cloth.sew(stem, Thread { maker: "bo", dye: :fern })
   sew(edit cloth, 0, [:rising, :falling], :front)
-  expect of(cloth, 0, 1).draw(:letters).lines()[1] == " 0 w"
+  expect of_thread(cloth, 0, 1).draw(:letters).lines()[1] == " 0 w"
 }
 
 test "a spot's color is that of a thread which is drawn there" (threads: List<(Slant, Lie, Dye)>) {
@@ -53,7 +53,7 @@ test "a spot's color is that of a thread which is drawn there" (threads: List<(S
     cloth.sew(Stitch { spot, slant, lie }, Thread { maker: "ann", dye })
   }
 
-  (picture, stitches) = (of(cloth, 0, 1), cloth.stitches_at(spot))
+  (picture, stitches) = (of_thread(cloth, 0, 1), cloth.stitches_at(spot))
   symbol = Char(picture.rows[0].glyphs[0])
   strokes = match symbol {
     'x' => `/\`
@@ -70,7 +70,7 @@ test "a spot's color is that of a thread which is drawn there" (threads: List<(S
 }
 
 test "a picture runs on over the seam" {
-  var picture = of(sampler(), 469, 21)
+  var picture = of_thread(sampler(), 469, 21)
   picture.put(Spot { along: 478, across: 0 }, '@')
   picture.put(Spot { along: 10, across: 0 }, '&')
   expect picture.draw(:plain).lines()[..2] == ["   =470=======0=========", " 0          @ /.x+ x"]
@@ -84,7 +84,7 @@ test "stitches sewn through the cloth draw as each other's mirror" (sewn: List<(
     cloth.sew(stitch, Thread { maker: "ann", dye: :woad })
   }
 
-  (near, far) = (of(cloth, 0, 3), of(cloth, 240, 3))
+  (near, far) = (of_thread(cloth, 0, 3), of_thread(cloth, 240, 3))
   for across, row in near.rows {
     for column, symbol in row.glyphs {
       pair = [symbol, far.rows[10 - across].glyphs[column]].sorted().utf8_lossy()

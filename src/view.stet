@@ -64,7 +64,7 @@ pub fn peek(world: World, id: SnailId, awake_ids: [SnailId]) -> Text {
 }
 
 fn scene_at(world: World, center: Spot, awake_ids: [SnailId]) -> Picture {
-  var scene = world.stretch(ribbon.around(center.along - sight), 2 * sight + 1)
+  var scene = world.picture(ribbon.around(center.along - sight), 2 * sight + 1)
   for id in awake_ids { scene.put(world.spot_of(id), '&') }
   scene.put(world.age.spot(), 'Q')
 

@@ -89,7 +89,7 @@ test "a buried thread is redyed by its own age, and stays buried" {
   ]
 
   type_in(edit world, "bo", "snip e")
-  expect world.stretch(30, 1).draw(:letters).lines()[6] == " 5 r"
+  expect world.picture(30, 1).draw(:letters).lines()[6] == " 5 r"
 }
 
 test "a snail can sew and name her work on a ribbon that others have covered" {

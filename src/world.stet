@@ -242,19 +242,11 @@ pub fn World.advance(edit self) {
   @cloth.redye(@age)
 }
 
-// The thread and knots on a stretch of the ribbon.
-pub fn World.stretch(self, start: Along, columns: Size) -> Picture {
-  var scene = picture.of(@cloth, start, columns)
-  for column in 0..columns {
-    for (spot, tied) in @knots.tops_at(ribbon.around(start + column)) {
-      if not picture.is_crossed_after(@cloth, spot, tied) { scene.put(spot, 'o') }
-    }
-  }
-
-  scene
+pub fn World.picture(self, start: Along, columns: Size) -> Picture {
+  picture.of(@cloth, @knots, start, columns)
 }
 
-pub fn World.whole_ribbon(self) -> Picture { @stretch(0, ribbon.lap) }
+pub fn World.whole_ribbon(self) -> Picture { @picture(0, ribbon.lap) }
 
 // The whole ribbon as it was when the ancient snail finished this lap.
 pub fn World.on_lap(self, lap: Int) -> Picture {

@@ -165,6 +165,16 @@ test "a motif keeps a picture of each face, 7 steps each way" {
   expect (first.start, second.start) == (23, 263)
 }
 
+test "a motif's pictures show the thread under a knot, and not the knot" {
+  var world = rose_and_heron()
+  for line in ["knot hello", "name rose"] { type_in(edit world, "ann", line) }
+  type_in(edit world, "bo", "name heron")
+
+  (first, second) = world.motifs.named.get(1)?.pictures else panic("no motif")
+  for face in [first, second] { expect face.draw(:plain).lines()[6] == " 5     --------" }
+  expect world.picture(23, 15).draw(:plain).lines()[6] == " 5     ---o----"
+}
+
 test "the nearest offer is answered, whichever was made first" {
   var world = world_of(["ann", "bo", "cy"])
   world.settle("ann", 30)
@@ -366,9 +376,9 @@ test "a knot still hides a cross if both are from before there were serials" {
     world.cloth.sew(Stitch { spot, slant, lie: :front }, cloth.Thread { maker: "ann", dye: :woad })
   }
 
-  expect world.stretch(30, 1).draw(:letters).lines()[6] == " 5 o"
+  expect world.picture(30, 1).draw(:letters).lines()[6] == " 5 o"
   type_in(edit world, "ann", "unpick x")
-  expect world.stretch(30, 1).draw(:letters).lines()[6] == " 5 m"
+  expect world.picture(30, 1).draw(:letters).lines()[6] == " 5 m"
 }
 
 fn World.dyes_under(self, name: Name) -> List<Dye> {
