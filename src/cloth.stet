@@ -53,6 +53,7 @@ fn on_first_layer(pile: Pile) -> Key? { key_at(pile, 0) }
 
 pub fn Cloth.new() -> Cloth { Cloth {} }
 
+// Only memory.stet needs this.
 pub fn Cloth.count_all(self) -> Int { @threads.size() }
 
 fn pile_of(stitch: Stitch) -> Pile {

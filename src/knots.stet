@@ -51,6 +51,7 @@ fn on_first_layer(pile: Pile) -> Key? { key_at(pile, 0) }
 
 pub fn Knots.new() -> Knots { Knots {} }
 
+// Only memory.stet needs this.
 pub fn Knots.count_all(self) -> Int { @tied.size() }
 
 fn pile_of(spot: Spot) -> Pile {

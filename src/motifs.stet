@@ -66,6 +66,7 @@ pub Motifs is store.Tables
 
 pub fn Motifs.new() -> Motifs { Motifs {} }
 
+// Only memory.stet needs this. A motif has two sides, so answering an offer adds one.
 pub fn Motifs.count_sides(self) -> Int { @offers.size() + 2 * @named.size() }
 
 fn is_worked(side: Side, cloth: Cloth) -> Bool {

@@ -1,16 +1,27 @@
 // How a change to the world is saved, and the rules that every change has to keep.
 part of world
 
-// Makes a change for one snail, and returns once it's on disk. `make_edit` is handed the id, since
-// a proof can't tell that one which it captured is the same.
+// Makes a change for one snail, and returns once it's on disk. It's refused if it adds work that
+// memory.stet has no room for. `make_edit` is handed the id, since a proof can't tell that one
+// which it captured is the same.
 pub inline fn save_for<T: Copy + Owned, E: Copy + Owned>(
   id: SnailId,
   make_edit: fn(edit World, SnailId) -> T fails E,
 ) -> T {
-  save_for_one(_ => id, make_edit)
+  has_room = memory.has_room_for_work()
+  save_for_one(
+    _ => id,
+    (world, me) => {
+      work_before = memory.count_work(world)
+      outcome = make_edit(edit world, me)
+      memory.check_growth(has_room, work_before, world)
+      outcome
+    },
+  )
 }
 
-// The same for a new snail, whose id depends on who has hatched before her.
+// The same for a new snail, whose id depends on who has hatched before her. Hatching adds no work,
+// so only the store's own limit on memory stops it.
 pub fn save_hatching(name: Name, password_hash: Str) -> SnailId {
   save_for_one(
     world => world.next_id(name),
@@ -26,15 +37,10 @@ pub inline fn save_for_one<T: Copy + Owned, E: Copy + Owned>(
   find_her: fn(World) -> SnailId,
   make_edit: fn(edit World, SnailId) -> T fails E,
 ) -> T {
-  // The store itself takes new work until there may be no room left to unpick a whole spool.
-  has_room = config.has_memory_for_growth()
   database.change(rules.no_caller(), (world, tx) => {
     before = copy world
     id = find_her(before)
     outcome = make_edit(edit world, id)
-    if not has_room and world.count_work() > before.count_work() {
-      fail error.failed("memory is too full for new work", :no_memory, :app)
-    }
 
     is_her_own = world.is_changed_only_by(id, before)
     tx.guard_rule("a snail changes only what's hers", is_her_own)
@@ -49,7 +55,8 @@ pub inline fn save_for_one<T: Copy + Owned, E: Copy + Owned>(
 }
 
 // Returns once every earlier change is on disk, or the disk has failed and the store has dropped
-// it.
+// it. The store takes changes in order, and answers one only when those before it are settled. So
+// an empty one, which has nothing of its own to save, is a way to wait for them.
 pub fn wait_for_saves(id: SnailId) {
   save_for(id, (_, _) => {}) catch failure { Log.line("earlier saves didn't finish: {failure}") }
 }
@@ -68,10 +75,6 @@ pub fn save_ancient_step() {
 // A closure can't have a `proved require` of its own.
 fn must_be_proved(rule: Bool) {
   proved require rule
-}
-
-fn World.count_work(self) -> Int {
-  @cloth.count_all() + @knots.count_all() + @motifs.count_sides()
 }
 
 fn World.is_changed_only_by(self, id: SnailId, before: World) -> Bool {

@@ -1,9 +1,7 @@
 // Everything that's saved.
 part saving
 
-import error
 import system
-import server/config
 import server/rules
 import server/saved_state
 import server/store
@@ -11,6 +9,7 @@ import ./album { Album }
 import ./ancient { Age }
 import ./cloth { Cloth }
 import ./knots { Knots }
+import ./memory
 import ./motifs { Motifs, Side, Title }
 import ./news { Bookmarks, Reading }
 import ./picture { Picture }
