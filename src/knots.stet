@@ -1,4 +1,7 @@
 // Notes tied in knots. A knot goes through the cloth, so it can be read from either face.
+//
+// Each snail may have one on a spot, and only she unties it. Those rules are claimed by `tie` and
+// `untie` here, and again of a whole move by `Snail.make`. picture.stet says when a knot shows.
 import server/store
 import ./piles
 import ./refusal { Refusal }
@@ -144,7 +147,7 @@ pub fn Knots.tie(edit self, spot: Spot, knot: Knot) {
   }
 
   pile = pile_of(spot)
-  if @find_own(knot.maker, pile) is not none { fail Refusal.knot_in_the_way }
+  if @find_own(knot.maker, pile) is not none { fail Refusal.own_knot_here }
   if @count_of(knot.maker) >= max_knots_each { fail Refusal.too_many_knots }
   top = @tied.all().under(pile).reversed().limit(1).keys().first()
   layer = if top is some((_, _, top_layer)) { top_layer + 1 } else { 0 }

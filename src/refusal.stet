@@ -20,7 +20,7 @@ pub type Refusal =
   | spool_empty
   | no_such_dye
   | bad_note
-  | knot_in_the_way
+  | own_knot_here
   | too_many_knots
   | no_knot
   | not_your_knot
@@ -47,7 +47,7 @@ pub fn Refusal.message(self) -> Text {
     :spool_empty => "Your spool would run out, so you do none of it. Unpick something, or snip."
     :no_such_dye => "The dyes are {Dye.all.map(dye => dye.name).join(", ")}."
     :bad_note => "A knot holds a note of 1 to {knots.max_note_chars} printable characters."
-    :knot_in_the_way => "There's a knot here already."
+    :own_knot_here => "There's a knot here already."
     :too_many_knots => "You have {knots.max_knots_each} knots tied. Untie one first."
     :no_knot => "There's no knot here."
     :not_your_knot => "Only the snail who tied that knot can untie it."

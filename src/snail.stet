@@ -144,6 +144,7 @@ spec fn Track.has_run_out_by(self, step: Int) -> Bool {
   any earlier, spot in @spots { earlier <= step and @ran_out == spot }
 }
 
+// Makes one move. Its claims are in four groups: every move, crawling, stitches and knots.
 pub fn Snail.make(
   edit self,
   id: SnailId,
@@ -153,35 +154,28 @@ pub fn Snail.make(
   edit knots: Knots,
   edit serials: Serials,
 ) -> Track {
+  // --- Every move ---
   // All that she sews or ties is in her name and dated now, and she takes out only her own.
   claim cloth.is_work_of(id, old cloth, now) and knots.is_work_of(id, old knots)
 
+  // What she adds is numbered after all that came before.
   claim serials.latest >= old serials.latest
     and cloth.has_serials(old cloth, old serials, serials)
     and knots.has_serials(old knots, old serials, serials)
 
-  // Only her own knots can stop her tying one.
-  claim if move is :tie(_) {
-    fails == ((old knots).is_tied_by(id, @spot) or (old knots).count_of(id) >= max_knots_each)
-  }
+  // She ends up where the move leads, with the same password and name.
+  claim if succeeds { moved(old @spot, move) == @spot }
+  claim @password_hash == old @password_hash and @chosen_name == old @chosen_name
 
-  claim if succeeds and move is :tie(note) {
-    any layer: Int {
-      knots.knot(@spot, layer) == Knot { maker: id, note, serial: serials.latest, tied_at: @spot }
-    }
-  }
+  // --- Crawling ---
+  // Only the edge can stop a crawl, so nothing stops one that's straight on.
+  claim if move is :crawl(_, _) { succeeds or fails Refusal.over_the_edge }
+  claim if move is :crawl(:e | :w, _) { succeeds }
 
-  // Whatever others have sewn there, each stitch that she types or trails is her own.
-  claim if succeeds and move is :stitch(slants) {
-    every slant in slants {
-      cloth.is_sewn_by(id, Stitch { spot: @spot, slant, lie: :front })
-    }
-  }
-
-  claim if succeeds and move is :crawl(direction, _) and lie_of(old @trail) is some(lie) {
-    every step, spot in result.spots {
-      cloth.is_sewn_by(id, Stitch { spot, slant: slant_of(direction), lie })
-        or result.has_run_out_by(step)
+  // Her track has each spot that a crawl brings her to.
+  claim if succeeds and move is :crawl(direction, steps) {
+    result.spots.size == steps and every step, spot in result.spots {
+      ribbon.crawled(old @spot, direction, step + 1) == spot
     }
   }
 
@@ -197,19 +191,26 @@ pub fn Snail.make(
 
   claim if succeeds and move is :crawl(_, _) and result.ran_out is none { @trail == old @trail }
 
-  // Her track has each spot that a crawl brings her to.
-  claim if succeeds and move is :crawl(direction, steps) {
-    result.spots.size == steps and every step, spot in result.spots {
-      ribbon.crawled(old @spot, direction, step + 1) == spot
+  // Nothing stops `go`, and it changes only where she is.
+  claim if move is :go(_, _) {
+    succeeds
+      and identical(self, Snail { ..old self, spot: @spot })
+      and identical(cloth, old cloth)
+      and identical(knots, old knots)
+  }
+
+  // --- Stitches ---
+  // Whatever others have sewn there, each stitch that she types or trails is her own.
+  claim if succeeds and move is :stitch(slants) {
+    every slant in slants {
+      cloth.is_sewn_by(id, Stitch { spot: @spot, slant, lie: :front })
     }
   }
 
-  claim if succeeds and move is :untie { not knots.is_tied_by(id, @spot) }
-
-  // A knot of her own stays too, unless she unties it where it is.
-  claim every spot: Spot, layer: Int {
-    if (old knots).knot(spot, layer) is some(was) and knots.knot(spot, layer) != was {
-      move is :untie and (spot == @spot or spot == @spot.beneath())
+  claim if succeeds and move is :crawl(direction, _) and lie_of(old @trail) is some(lie) {
+    every step, spot in result.spots {
+      cloth.is_sewn_by(id, Stitch { spot, slant: slant_of(direction), lie })
+        or result.has_run_out_by(step)
     }
   }
 
@@ -231,19 +232,26 @@ pub fn Snail.make(
     }
   }
 
-  claim if succeeds { moved(old @spot, move) == @spot }
-  claim @password_hash == old @password_hash and @chosen_name == old @chosen_name
+  // --- Knots ---
+  // Only her own knots can stop her tying one.
+  claim if move is :tie(_) {
+    fails == ((old knots).is_tied_by(id, @spot) or (old knots).count_of(id) >= max_knots_each)
+  }
 
-  // Only the edge can stop a crawl, so nothing stops one that's straight on.
-  claim if move is :crawl(_, _) { succeeds or fails Refusal.over_the_edge }
-  claim if move is :crawl(:e | :w, _) { succeeds }
+  // One that she ties is there, and one that she unties is gone.
+  claim if succeeds and move is :tie(note) {
+    any layer: Int {
+      knots.knot(@spot, layer) == Knot { maker: id, note, serial: serials.latest, tied_at: @spot }
+    }
+  }
 
-  // Nothing stops `go`, and it changes only where she is.
-  claim if move is :go(_, _) {
-    succeeds
-      and identical(self, Snail { ..old self, spot: @spot })
-      and identical(cloth, old cloth)
-      and identical(knots, old knots)
+  claim if succeeds and move is :untie { not knots.is_tied_by(id, @spot) }
+
+  // A knot of her own stays too, unless she unties it where it is.
+  claim every spot: Spot, layer: Int {
+    if (old knots).knot(spot, layer) is some(was) and knots.knot(spot, layer) != was {
+      move is :untie and (spot == @spot or spot == @spot.beneath())
+    }
   }
 
   thread = Thread { maker: id, dye: @dye, sewn: now }
