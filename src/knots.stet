@@ -4,6 +4,7 @@
 // `untie` here, and again of a whole move by `Snail.make`. picture.stet says when a knot shows.
 import server/store
 import ./piles
+import ./printable { is_printable }
 import ./refusal { Refusal }
 import ./ribbon { Across, Along, Spot, Steps }
 import ./serial { Serial, Serials }
@@ -12,12 +13,7 @@ import ./snail_id { SnailId }
 pub const max_knots_each = 50
 pub const max_note_chars = 200
 
-// Other players' terminals print this, so it can't hold an escape or a line break.
 pub type Note = Text where is_printable(it, max_note_chars)
-
-pub fn is_printable(text: Str, max_chars: Int) -> Bool {
-  1 <= text.char_count() <= max_chars and not text.chars.any(char => char.is_unsafe_to_print())
-}
 
 // `tied_at` tells which face it was tied from. One from before there were serials has none.
 pub data Knot { maker: SnailId, note: Note, serial: Serial = 0, tied_at: Spot? = none }

@@ -2,8 +2,8 @@
 // motif is made when a snail on the other face names that side.
 import server/store
 import ./cloth { Cloth }
-import ./knots
 import ./picture { Picture }
+import ./printable { is_printable }
 import ./refusal { Refusal }
 import ./ribbon { Along, opposite }
 import ./serial { Serial, Serials }
@@ -15,7 +15,7 @@ pub const min_stitches = 8
 pub const max_motifs_each = 100
 pub const max_title_chars = 40
 
-pub type Title = Text where knots.is_printable(it, max_title_chars)
+pub type Title = Text where is_printable(it, max_title_chars)
 
 // One snail's name for the stretch of her face around `center`.
 pub data Side { maker: SnailId, center: Along, title: Title, serial: Serial = 0 }
@@ -79,7 +79,14 @@ fn Motifs.has_room(self, maker: SnailId) -> Bool {
 
 fn Motifs.has_offer(self, offer: Side) -> Bool { @offers.get(offer.maker) == offer }
 
-// Whether a snail at `along` stands within an offer that's open to her, on its other face.
+// An offer is open to any other snail, for as long as its maker has enough stitches there and room
+// for another motif.
+fn Motifs.is_open_to(self, id: SnailId, offer: Side, cloth: Cloth) -> Bool {
+  offer.maker != id and is_worked(offer, cloth) and @has_room(offer.maker)
+}
+
+// Whether a snail at `along` stands within an offer that's open to her, on its other face. This is
+// for claims, and doesn't use `is_open_to`, so as not to share a slip with it.
 spec fn Motifs.is_open(self, offer: Side, id: SnailId, along: Along, cloth: Cloth) -> Bool {
   offer.maker != id
     and ribbon.gap(offer.center, opposite(along)) <= reach
@@ -97,7 +104,7 @@ spec fn Motifs.can_answer(self, side: Side, offer: Side, cloth: Cloth) -> Bool {
 pub fn Motifs.would_accept(self, offer: Side, id: SnailId, cloth: Cloth) -> Bool {
   claim result == (@is_open(offer, id, opposite(offer.center), cloth) and @has_room(id))
 
-  offer.maker != id and @has_room(id) and @has_room(offer.maker) and is_worked(offer, cloth)
+  @has_room(id) and @is_open_to(id, offer, cloth)
 }
 
 // The earliest few of the waiting offers that are wanted.
@@ -221,7 +228,7 @@ fn Motifs.open_offers_at(
 
     offer = row.value()
     if offer.maker != row.key() { panic("an offer is kept under its maker") }
-    if offer.maker != id and is_worked(offer, cloth) and @has_room(offer.maker) {
+    if @is_open_to(id, offer, cloth) {
       first.insert(place, (name, offer))
       first.truncate(count)
     }
