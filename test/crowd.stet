@@ -7,6 +7,8 @@ import server/saved_state
 import server/saved_state_disk
 import /src/motifs { Title }
 import /src/protocol
+import /src/snail { Move }
+import /src/snail_id { SnailId }
 import /src/world { database, save_for, save_hatching, store_options }
 import ./harness { check, Client, connect, start_server, stop_server }
 import ./names { sorted_name }
@@ -15,13 +17,19 @@ const crowd_size = 80_000
 const crosses = "snip x e x e x e x"
 const title: Title = "𝄞".repeat(40)
 
+// Each save has its own function, since the store's rules take too long to prove of several in a
+// row.
+fn sew(id: SnailId, moves: [Move]) { _ = save_for(id, (world, me) => world.play(me, moves)) }
+
+fn offer(id: SnailId) { _ = save_for(id, (world, me) => world.name_motif(me, title)) }
+
 fn gather_crowd() {
   :moves(moves) = protocol.parse("go 30,5 {crosses}") else panic("those are moves")
   with saved_state.Store = saved_state_disk.open_in(database, "data", store_options) {
     database.upkeep().run(() => tasks.each_index(crowd_size, max_tasks: 500, i => {
       id = save_hatching(sorted_name(i), "hash")
-      _ = save_for(id, (world, me) => world.play(me, moves))
-      _ = save_for(id, (world, me) => world.name_motif(me, title))
+      sew(id, moves)
+      offer(id)
     }))
   }
 }
