@@ -60,6 +60,44 @@ test "a tidy rose leaves a tangle in the neighbor's view" {
   })
 }
 
+test "the example in README.md runs as shown" {
+  with_server(() => {
+    hatch("ann")
+    expect send("ann", "dip n2 x n x ne x e x e x se x s x sw x w x w x ne x").trim_end() == """
+         ========10========20========30========40========50========60=
+       0
+       1                              xxx
+       2                             x   x
+       3                             x @ x
+       4                             .xxx
+       5
+       6
+       7
+       8
+       9
+      10
+         =============================================================
+      You are at 32,3, running madder underneath, with 1,966 stitches on your spool.
+      """
+    expect send("ann", "peek").trim_end() == """
+         ========250=======260=======270=======280=======290=======300
+       0
+       1
+       2
+       3
+       4
+       5
+       6                             |**x
+       7                             * x *
+       8                             *   x
+       9                              x**
+      10
+         =============================================================
+      This is the other face, half a lap away. You're under 272,7.
+      """
+  })
+}
+
 test "a neighbor feels the back of a stitch and the thread run under it, and can't unpick them" {
   with_ann_and_bo(() => {
     _ = send("ann", "snip sw dip dye woad ne /")
